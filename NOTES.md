@@ -1,0 +1,20 @@
+# Notes
+
+## Open questions
+- **Is `10.0.0.1/8` a network or a slip for a host?** The spec doesn't say, and firewalls differ.
+  A wrong guess could get a live rule deleted, so it counts as an unreadable address.
+- **Does `::ffff:10.0.0.1` match IPv4 packets?** It's taken as an IPv6 address, which only IPv6
+  packets carry.
+- **What about a line that's wrong in something other than an address?** The spec only makes
+  unreadable addresses undecided. Any other mistake refuses the whole file, since it isn't known
+  that the line is a rule at all.
+
+## Rules that must always hold
+1. Deleting every rule that's called unreachable never changes the fate of any packet.
+2. Every rule that's called reachable comes with a packet that really gets there.
+3. A rule that's covered only by several others together is still caught.
+4. The rules named as hiding another are the earlier ones that really take its packets.
+5. Nothing is guessed. If an address is unreadable or the boxes grow too numerous, the rules
+   affected are undecided, and only those.
+6. Blocking rules that are hidden by permissive ones come first in the report.
+7. An address is only believed once inet_ntop has written it back and a second parse agrees.

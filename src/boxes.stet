@@ -1,0 +1,169 @@
+// Packets, and boxes of them. A box has one range of numbers for each field of a packet.
+
+// An IPv4 address is its 32-bit number. An IPv6 address is its 128-bit number less 2^127, so that
+// it fits an i128 and keeps its order.
+pub table Family | lowest: i128     | highest: i128 {
+  ipv4           | 0                | 0xffff_ffff
+  ipv6           | i128.min_value() | i128.max_value()
+}
+
+pub data Packet {
+  family: Family,
+  protocol: u8,
+  source: i128,
+  source_port: u16,
+  destination: i128,
+  destination_port: u16,
+} where family.addresses().has(source) and family.addresses().has(destination)
+
+// A range of numbers, with both of its ends.
+pub data Span { low: i128, high: i128 } where low <= high
+
+pub const all_protocols = Span { low: 0, high: 255 }
+pub const all_ports = Span { low: 0, high: 65_535 }
+
+pub fn Family.addresses(self) -> Span { Span { low: @lowest, high: @highest } }
+
+pub fn Span.only(number: i128) -> Span { Span { low: number, high: number } }
+
+pub fn Span.has(self, number: i128) -> Bool { @low <= number <= @high }
+
+pub fn Span.contains(self, other: Span) -> Bool { @low <= other.low and other.high <= @high }
+
+fn Span.overlaps(self, other: Span) -> Bool { @low <= other.high and other.low <= @high }
+
+fn Span.shared_with(self, other: Span) -> Span {
+  require @overlaps(other)
+
+  Span { low: max(@low, other.low), high: min(@high, other.high) }
+}
+
+// The second number is preferred to the first, which is often a network's own address or port 0.
+fn Span.pick(self, preferred: i128) -> i128 {
+  if @has(preferred) { preferred } else if @low < @high { @low + 1 } else { @low }
+}
+
+// The fields that a box has a range for.
+pub type Field = protocol | source | source_port | destination | destination_port
+
+// A box is never empty, and holds only packets that could exist.
+pub data PacketBox {
+  family: Family,
+  protocol: Span,
+  source: Span,
+  source_port: Span,
+  destination: Span,
+  destination_port: Span,
+}
+  where all_protocols.contains(protocol)
+    and family.addresses().contains(source)
+    and family.addresses().contains(destination)
+    and all_ports.contains(source_port)
+    and all_ports.contains(destination_port)
+
+pub fn PacketBox.has(self, packet: Packet) -> Bool {
+  @family == packet.family
+    and @protocol.has(packet.protocol)
+    and @source.has(packet.source)
+    and @source_port.has(packet.source_port)
+    and @destination.has(packet.destination)
+    and @destination_port.has(packet.destination_port)
+}
+
+pub fn PacketBox.contains(self, other: PacketBox) -> Bool {
+  claim if result {
+    every packet: Packet {
+      if other.has(packet) { @has(packet) }
+    }
+  }
+
+  @family == other.family
+    and @protocol.contains(other.protocol)
+    and @source.contains(other.source)
+    and @source_port.contains(other.source_port)
+    and @destination.contains(other.destination)
+    and @destination_port.contains(other.destination_port)
+}
+
+pub fn PacketBox.overlaps(self, other: PacketBox) -> Bool {
+  claim if not result {
+    every packet: Packet { not (@has(packet) and other.has(packet)) }
+  }
+
+  @source.overlaps(other.source)
+    and @destination.overlaps(other.destination)
+    and @destination_port.overlaps(other.destination_port)
+    and @source_port.overlaps(other.source_port)
+    and @protocol.overlaps(other.protocol)
+    and @family == other.family
+}
+
+pub fn PacketBox.shared_with(self, other: PacketBox) -> PacketBox {
+  require @overlaps(other)
+  claim every packet: Packet { result.has(packet) == (@has(packet) and other.has(packet)) }
+
+  PacketBox {
+    family: @family,
+    protocol: @protocol.shared_with(other.protocol),
+    source: @source.shared_with(other.source),
+    source_port: @source_port.shared_with(other.source_port),
+    destination: @destination.shared_with(other.destination),
+    destination_port: @destination_port.shared_with(other.destination_port),
+  }
+}
+
+pub fn PacketBox.span(self, field: Field) -> Span {
+  match field {
+    :protocol => @protocol
+    :source => @source
+    :source_port => @source_port
+    :destination => @destination
+    :destination_port => @destination_port
+  }
+}
+
+fn PacketBox.narrowed(self, field: Field, span: Span) -> PacketBox {
+  require @span(field).contains(span)
+
+  match field {
+    :protocol => PacketBox { ..self, protocol: span }
+    :source => PacketBox { ..self, source: span }
+    :source_port => PacketBox { ..self, source_port: span }
+    :destination => PacketBox { ..self, destination: span }
+    :destination_port => PacketBox { ..self, destination_port: span }
+  }
+}
+
+// Cuts the box in two: the packets whose field is below `at`, and the rest.
+pub fn PacketBox.cut(self, field: Field, at: i128) -> (PacketBox, PacketBox) {
+  require @span(field).low < at <= @span(field).high
+  claim every packet: Packet {
+    @has(packet) == (result.0.has(packet) or result.1.has(packet))
+  }
+
+  span = @span(field)
+  below = @narrowed(field, Span { low: span.low, high: at - 1 })
+  (below, @narrowed(field, Span { low: at, high: span.high }))
+}
+
+// 2001:db8::, which is set aside for documentation, as the two IPv4 addresses below are.
+const example_ipv6_network: i128 = i128.min_value() + (i128(0x2001_0db8) << 96)
+
+// Returns a packet from the box, as near as the box allows to an ordinary HTTPS connection.
+pub fn PacketBox.example(self) -> Packet {
+  claim @has(result)
+
+  (source, destination): (i128, i128) = match @family {
+    :ipv4 => (0xc000_0201, 0xc633_6401)  // 192.0.2.1 and 198.51.100.1
+    :ipv6 => (example_ipv6_network + 1, example_ipv6_network + 2)
+  }
+
+  Packet {
+    family: @family,
+    protocol: u8(@protocol.pick(if @protocol.has(6) { 6 } else { 17 })),  // TCP, or else UDP
+    source: @source.pick(source),
+    source_port: u16(@source_port.pick(49_152)),
+    destination: @destination.pick(destination),
+    destination_port: u16(@destination_port.pick(443)),
+  }
+}

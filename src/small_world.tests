@@ -1,5 +1,5 @@
-// Boxes for the tests.
-import ./boxes { Family, PacketBox, Span }
+// Boxes for the tests, including a world that is small enough to try every kind of packet in.
+import ./boxes { Family, Packet, PacketBox, Span }
 
 pub fn everything(family: Family) -> PacketBox {
   PacketBox {
@@ -14,4 +14,53 @@ pub fn everything(family: Family) -> PacketBox {
 
 pub fn to_ports(low: u16, high: u16) -> PacketBox {
   PacketBox { ..everything(:ipv4), destination_port: Span { low, high } }
+}
+
+// A field has three zones: its lowest number, its highest, and all those between.
+pub type Zones = all | lowest | middle | highest | not_lowest | not_highest
+
+fn Zones.of(self, whole: Span) -> Span {
+  match self {
+    :all => whole
+    :lowest => Span.only(whole.low)
+    :middle => Span { low: whole.low + 1, high: whole.high - 1 }
+    :highest => Span.only(whole.high)
+    :not_lowest => Span { ..whole, low: whole.low + 1 }
+    :not_highest => Span { ..whole, high: whole.high - 1 }
+  }
+}
+
+// A field that's none is left whole, which makes it likely that generated boxes overlap.
+pub data Shape {
+  protocol: Zones?,
+  source: Zones?,
+  source_port: Zones?,
+  destination: Zones?,
+  destination_port: Zones?,
+}
+
+pub fn Shape.box(self, family: Family) -> PacketBox {
+  PacketBox {
+    family,
+    protocol: (@protocol else :all).of(boxes.all_protocols),
+    source: (@source else :all).of(family.addresses()),
+    source_port: (@source_port else :all).of(boxes.all_ports),
+    destination: (@destination else :all).of(family.addresses()),
+    destination_port: (@destination_port else :all).of(boxes.all_ports),
+  }
+}
+
+// One packet for each combination of zones. No Shape can tell any other packet from one of these.
+pub fn packets(family: Family) -> List<Packet> {
+  protocols: [u8; 3] = [0, 7, 255]
+  addresses: [i128; 3] = [family.lowest, 7, family.highest]
+  ports: [u16; 3] = [0, 7, 65_535]
+  List.filled_by(243, digits => Packet {
+    family,
+    protocol: protocols[digits % 3],
+    source: addresses[digits / 3 % 3],
+    source_port: ports[digits / 9 % 3],
+    destination: addresses[digits / 27 % 3],
+    destination_port: ports[digits / 81],
+  })
 }

@@ -1,0 +1,104 @@
+// Decides whether any packet can reach a rule.
+import ./boxes { Packet, PacketBox }
+import ./firewall { Rule }
+import ./subtraction { Budget, covers, find_leftover }
+
+pub type Verdict = reachable(Packet) | unreachable | undecided(Doubt)
+
+pub type Doubt =
+  | unreadable_address
+  | behind_unreadable(index: Size)  // That earlier rule may take what the readable ones leave.
+  | too_many_boxes
+
+// The packet gets to the rule, whatever the unreadable addresses before it were meant to be.
+pub spec fn reaches(packet: Packet, rule: Rule, earlier: [Rule]) -> Bool {
+  rule.matches(packet) and every other in earlier { not other.matches(packet) }
+}
+
+pub spec fn is_surely_taken(packet: Packet, earlier: [Rule]) -> Bool {
+  any other in earlier { other.is_readable() and other.matches(packet) }
+}
+
+pub spec fn is_hidden(rule: Rule, earlier: [Rule]) -> Bool {
+  every packet: Packet {
+    if rule.matches(packet) { is_surely_taken(packet, earlier) }
+  }
+}
+
+pub spec fn is_right(verdict: Verdict, rule: Rule, earlier: [Rule]) -> Bool {
+  match verdict {
+    :reachable(packet) => rule.is_readable() and reaches(packet, rule, earlier)
+    :unreachable => rule.is_readable() and is_hidden(rule, earlier)
+    :undecided(:unreadable_address) => not rule.is_readable()
+    :undecided(:behind_unreadable(index)) => index < earlier.size
+      and not earlier[index].is_readable()
+      and not is_hidden(rule, earlier)
+      and every packet: Packet { not reaches(packet, rule, earlier) }
+    :undecided(:too_many_boxes) => rule.is_readable()
+  }
+}
+
+// Returns a verdict for each rule. `max_boxes` limits the boxes that are made for any one rule.
+pub fn judge_all(rules: [Rule], max_boxes: Size) -> List<Verdict> {
+  claim result.size == rules.size
+  claim every index, verdict in result { is_right(verdict, rules[index], rules[..index]) }
+
+  var verdicts = List<Verdict>()
+  for index, rule in rules {
+    var budget = Budget { boxes_left: max_boxes }
+    verdicts.push(judge(rule, rules[..index], edit budget) catch _ { :undecided(:too_many_boxes) })
+  }
+
+  verdicts
+}
+
+fn judge(rule: Rule, earlier: [Rule], edit budget: Budget) -> Verdict {
+  claim if succeeds {
+    is_right(result, rule, earlier) and result is not :undecided(:too_many_boxes)
+  }
+
+  claim if fails { rule.is_readable() and budget.boxes_left == 0 }
+
+  if not rule.is_readable() { return :undecided(:unreadable_address) }
+
+  surely_taken = taken_from(rule, earlier, with_unreadable: false)
+  packet = find_leftover(rule.boxes, surely_taken, edit budget) else return :unreachable
+
+  // Only an unreadable rule can match this packet. If one does, look for a packet that avoids
+  // those.
+  suspect = earlier.find_where(other => other.matches(packet)) else return :reachable(packet)
+  perhaps_taken = taken_from(rule, earlier, with_unreadable: true)
+  if find_leftover(rule.boxes, perhaps_taken, edit budget) is some(safe) { return :reachable(safe) }
+  :undecided(:behind_unreadable(suspect))
+}
+
+// Returns the packets of the rule that earlier rules match too.
+fn taken_from(rule: Rule, earlier: [Rule], with_unreadable: Bool = false) -> List<PacketBox> {
+  claim every packet: Packet {
+    covers(result, packet)
+      == (rule.matches(packet) and any other in earlier {
+        (with_unreadable or other.is_readable()) and other.matches(packet)
+      })
+  }
+
+  var taken = List<PacketBox>()
+  for other in earlier {
+    if with_unreadable or other.is_readable() { add_shared(edit taken, rule, other) }
+  }
+
+  taken
+}
+
+// Adds the packets that both rules match.
+fn add_shared(edit shared: List<PacketBox>, rule: Rule, other: Rule) {
+  claim every packet: Packet {
+    covers(shared, packet)
+      == (covers(old shared, packet) or (rule.matches(packet) and other.matches(packet)))
+  }
+
+  for box in rule.boxes {
+    for other_box in other.boxes {
+      if box.overlaps(other_box) { shared.push(box.shared_with(other_box)) }
+    }
+  }
+}

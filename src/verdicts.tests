@@ -1,0 +1,78 @@
+import ./boxes { Family }
+import ./firewall { Action }
+import ./small_world { Shape, to_ports }
+
+fn rule_of(take boxes: List<PacketBox>, action: Action = :allow, is_readable: Bool = true) -> Rule {
+  Rule { line: 1, text: "", action, boxes, unreadable: if is_readable { [] } else { ["smudged"] } }
+}
+
+fn ports(low: u16, high: u16) -> Rule { rule_of([to_ports(low, high)]) }
+
+fn unreadable(low: u16, high: u16) -> Rule { rule_of([to_ports(low, high)], is_readable: false) }
+
+fn last_verdict(rules: [Rule], max_boxes: Size = 100_000) -> Verdict {
+  judge_all(rules, max_boxes)[rules.size - 1]
+}
+
+test "a rule that's covered only by several others together is unreachable" {
+  expect last_verdict([ports(0, 9), ports(10, 19), ports(5, 15)]) is :unreachable
+  expect last_verdict([ports(0, 9), ports(11, 19), ports(5, 15)])
+    is :reachable(Packet { destination_port: 10, .. })
+}
+
+test "an unreadable rule is undecided, even where it would be hidden" {
+  expect last_verdict([ports(0, 9), unreadable(0, 9)]) == :undecided(:unreadable_address)
+}
+
+test "an unreadable rule only casts doubt on the rules that depend on it" {
+  expect last_verdict([ports(0, 4), unreadable(0, 9), ports(0, 9)])
+    == :undecided(:behind_unreadable(1))
+  expect last_verdict([unreadable(0, 9), ports(0, 10)])
+    is :reachable(Packet { destination_port: 10, .. })
+  expect last_verdict([unreadable(0, 9), ports(0, 9), ports(0, 9)]) is :unreachable
+}
+
+test "a rule that needs too many boxes is undecided, and the next starts afresh" {
+  rules = [ports(0, 9), ports(10, 19), ports(20, 29), ports(0, 29), ports(0, 19)]
+  verdicts = judge_all(rules, 1)
+  expect verdicts[3] == :undecided(:too_many_boxes)
+  expect verdicts[4] is :unreachable
+}
+
+type Families = both | ipv4 | ipv6
+type Legibility = clear | also_clear | clear_too | smudged  // Most rules should be readable.
+data Sketch { shape: Shape, families: Families, action: Action, legibility: Legibility }
+
+fn Sketch.rule(self) -> Rule {
+  families: List<Family> = match @families {
+    :both => [:ipv4, :ipv6]
+    :ipv4 => [:ipv4]
+    :ipv6 => [:ipv6]
+  }
+
+  rule_of(families.map(family => @shape.box(family)), @action, @legibility != :smudged)
+}
+
+test "it agrees with sending every packet through the firewall" (sketches: List<Sketch>) {
+  rules = sketches.map(sketch => sketch.rule())
+  packets = small_world.packets(:ipv4) + small_world.packets(:ipv6)
+
+  // Where each packet stops if the unreadable rules match all that they could, and if they match
+  // none.
+  soonest = packets.map(packet => rules.find_where(rule => rule.matches(packet)))
+  latest =
+    packets.map(packet => rules.find_where(rule => rule.is_readable() and rule.matches(packet)))
+
+  for index, verdict in judge_all(rules, 100_000) {
+    if not rules[index].is_readable() {
+      expect verdict == :undecided(:unreadable_address)
+    } else if soonest.has(index) {
+      expect verdict is :reachable(packet)
+        and rules.find_where(rule => rule.matches(packet)) == index
+    } else if latest.has(index) {
+      expect verdict is :undecided(:behind_unreadable(_))
+    } else {
+      expect verdict is :unreachable
+    }
+  }
+}

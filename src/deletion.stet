@@ -13,7 +13,7 @@ pub spec fn fate(rules: [Rule], packet: Packet) -> Action? {
 pub spec fn without_unreachable(rules: [Rule], judged: [Verdict]) -> [Rule] {
   last = rules.last() else return []
   kept = without_unreachable(rules[..rules.size - 1], judged)
-  if judged.get(rules.size - 1) is some(:unreachable) { kept } else { kept + [last] }
+  if judged.get(rules.size - 1) is some(:unreachable(_)) { kept } else { kept + [last] }
 }
 
 // `meant` is the firewall as its operator meant it, so it only differs in the unreadable rules.

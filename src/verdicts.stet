@@ -3,7 +3,10 @@ import ./boxes { Packet, PacketBox }
 import ./firewall { Rule }
 import ./subtraction { Budget, covers, find_leftover }
 
-pub type Verdict = reachable(Packet) | unreachable | undecided(Doubt)
+pub type Verdict = reachable(Packet) | unreachable(List<Hider>) | undecided(Doubt)
+
+// An earlier rule that hides another, and one of the packets that it takes from it.
+pub data Hider { index: Size, packet: Packet }
 
 pub type Doubt =
   | unreadable_address
@@ -25,10 +28,33 @@ pub spec fn is_hidden(rule: Rule, earlier: [Rule]) -> Bool {
   }
 }
 
+// The rule at `index` is the first readable one that matches the packet.
+pub spec fn takes(rules: [Rule], index: Int, packet: Packet) -> Bool {
+  0 <= index < rules.size
+    and rules[index].is_readable()
+    and rules[index].matches(packet)
+    and not is_surely_taken(packet, rules[..index])
+}
+
+// Each hider takes a packet from the rule, and no other rule takes any.
+pub spec fn are_hiders(hiders: [Hider], rule: Rule, earlier: [Rule]) -> Bool {
+  (every hider in hiders {
+    rule.matches(hider.packet) and takes(earlier, hider.index, hider.packet)
+  })
+    and every index in 0..earlier.size {
+      every packet: Packet {
+        if rule.matches(packet) and takes(earlier, index, packet) {
+          any hider in hiders { hider.index == index }
+        }
+      }
+    }
+}
+
 pub spec fn is_right(verdict: Verdict, rule: Rule, earlier: [Rule]) -> Bool {
   match verdict {
     :reachable(packet) => rule.is_readable() and reaches(packet, rule, earlier)
-    :unreachable => rule.is_readable() and is_hidden(rule, earlier)
+    :unreachable(hiders) =>
+      rule.is_readable() and is_hidden(rule, earlier) and are_hiders(hiders, rule, earlier)
     :undecided(:unreadable_address) => not rule.is_readable()
     :undecided(:behind_unreadable(index)) => index < earlier.size
       and not earlier[index].is_readable()
@@ -62,7 +88,8 @@ fn judge(rule: Rule, earlier: [Rule], edit budget: Budget) -> Verdict {
   if not rule.is_readable() { return :undecided(:unreadable_address) }
 
   surely_taken = taken_from(rule, earlier, with_unreadable: false)
-  packet = find_leftover(rule.boxes, surely_taken, edit budget) else return :unreachable
+  packet = find_leftover(rule.boxes, surely_taken, edit budget)
+    else return :unreachable(find_hiders(rule, earlier, edit budget))
 
   // Only an unreadable rule can match this packet. If one does, look for a packet that avoids
   // those.
@@ -70,6 +97,31 @@ fn judge(rule: Rule, earlier: [Rule], edit budget: Budget) -> Verdict {
   perhaps_taken = taken_from(rule, earlier, with_unreadable: true)
   if find_leftover(rule.boxes, perhaps_taken, edit budget) is some(safe) { return :reachable(safe) }
   :undecided(:behind_unreadable(suspect))
+}
+
+// A rule that overlaps this one only hides it if those packets weren't all taken sooner.
+fn find_hiders(rule: Rule, earlier: [Rule], edit budget: Budget) -> List<Hider> {
+  claim if succeeds { are_hiders(result, rule, earlier) }
+  claim if fails { budget.boxes_left == 0 }
+
+  var hiders = List<Hider>(), taken = List<PacketBox>()
+  for index, other in earlier {
+    invariant are_hiders(hiders, rule, earlier[..index])
+    invariant every packet: Packet {
+      covers(taken, packet) == (rule.matches(packet) and is_surely_taken(packet, earlier[..index]))
+    }
+
+    if not other.is_readable() { continue }
+    var shared = List<PacketBox>()
+    add_shared(edit shared, rule, other)
+    if find_leftover(shared, taken, edit budget) is some(packet) {
+      hiders.push(Hider { index, packet })
+    }
+
+    taken.append(shared)
+  }
+
+  hiders
 }
 
 // Returns the packets of the rule that earlier rules match too.

@@ -14,10 +14,24 @@ fn last_verdict(rules: [Rule], max_boxes: Size = 100_000) -> Verdict {
   judge_all(rules, max_boxes)[rules.size - 1]
 }
 
+fn hider_indexes(verdict: Verdict) -> List<Int>? {
+  :unreachable(hiders) = verdict else return none
+  hiders.map(hider => Int(hider.index))
+}
+
 test "a rule that's covered only by several others together is unreachable" {
-  expect last_verdict([ports(0, 9), ports(10, 19), ports(5, 15)]) is :unreachable
+  expect last_verdict([ports(0, 9), ports(10, 19), ports(5, 15)]) is :unreachable(_)
   expect last_verdict([ports(0, 9), ports(11, 19), ports(5, 15)])
     is :reachable(Packet { destination_port: 10, .. })
+}
+
+test "the hiders are the rules that take its packets, and not all that overlap it" {
+  rules = [ports(0, 9), ports(3, 7), ports(50, 60), ports(8, 19), ports(0, 99), ports(5, 15)]
+  expect hider_indexes(last_verdict(rules)) == [0, 3]
+}
+
+test "a rule that matches no packet is unreachable, and nothing hides it" {
+  expect last_verdict([ports(0, 9), rule_of([])]) == :unreachable([])
 }
 
 test "an unreadable rule is undecided, even where it would be hidden" {
@@ -29,14 +43,14 @@ test "an unreadable rule only casts doubt on the rules that depend on it" {
     == :undecided(:behind_unreadable(1))
   expect last_verdict([unreadable(0, 9), ports(0, 10)])
     is :reachable(Packet { destination_port: 10, .. })
-  expect last_verdict([unreadable(0, 9), ports(0, 9), ports(0, 9)]) is :unreachable
+  expect last_verdict([unreadable(0, 9), ports(0, 9), ports(0, 9)]) is :unreachable(_)
 }
 
 test "a rule that needs too many boxes is undecided, and the next starts afresh" {
   rules = [ports(0, 9), ports(10, 19), ports(20, 29), ports(0, 29), ports(0, 19)]
   verdicts = judge_all(rules, 1)
   expect verdicts[3] == :undecided(:too_many_boxes)
-  expect verdicts[4] is :unreachable
+  expect verdicts[4] is :unreachable(_)
 }
 
 type Families = both | ipv4 | ipv6
@@ -72,7 +86,12 @@ test "it agrees with sending every packet through the firewall" (sketches: List<
     } else if latest.has(index) {
       expect verdict is :undecided(:behind_unreadable(_))
     } else {
-      expect verdict is :unreachable
+      var takers = Set<Int>()
+      for at, packet in packets {
+        if rules[index].matches(packet) { takers.add(latest[at] else panic("it matches a rule")) }
+      }
+
+      expect hider_indexes(verdict) == takers.keys().sorted()
     }
   }
 }

@@ -1,0 +1,89 @@
+import ./small_world { everything }
+
+fn one_rule(text: Str) -> Rule { read_rules(text)[0] }
+
+fn mistake_in(text: Str) -> Text {
+  _ = read_rules(text) catch e { return "{e.line}: {e.message}" }
+  "none"
+}
+
+test "each part of a rule goes to its own field" {
+  rule = one_rule("deny udp from 10.0.0.0/8 port 53 to 0.0.1.2 port 1024-2047")
+  expect rule.action == :deny and rule.is_readable()
+  expect rule.boxes == [
+    PacketBox {
+      family: :ipv4,
+      protocol: Span.only(17),
+      source: Span { low: 0x0a00_0000, high: 0x0aff_ffff },
+      source_port: Span.only(53),
+      destination: Span.only(0x0102),
+      destination_port: Span { low: 1024, high: 2047 },
+    },
+  ]
+}
+
+test "a rule has a box for each family that both of its ends allow" {
+  expect one_rule("allow any from any to any").boxes == [everything(:ipv4), everything(:ipv6)]
+  expect one_rule("allow any from any to ::/0").boxes == [everything(:ipv6)]
+  expect one_rule("allow any from 0.0.0.0/0 to ::/0").boxes.is_empty()
+}
+
+test "comments and blank lines are skipped, but counted" {
+  rules = read_rules("\u{feff}# office\r\n\r\n  allow\t6  from any to any port 22 # ssh\r\n")
+  expect rules.map(rule => (rule.line, rule.text)) == [(3, "allow 6 from any to any port 22")]
+}
+
+test "an unreadable address could be any address, and the rest of its rule still counts" {
+  rule = one_rule("allow tcp from 10.0.0.256 to ::/0")
+  expect rule.unreadable == ["\"10.0.0.256\" isn't an IPv4 or IPv6 address"]
+  expect rule.boxes == [PacketBox { ..everything(:ipv6), protocol: Span.only(6) }]
+  expect one_rule("allow any from here to there").unreadable.size == 2
+}
+
+test "any other mistake is refused with its line" {
+  expect mistake_in("\npermit any from any to any")
+    == "2: expected allow or deny, but found \"permit\""
+  expect mistake_in("deny 256 from any to any").ends_with("from 0 to 255, but found \"256\"")
+  expect mistake_in("deny tcp any to any") == "1: expected \"from\", but found \"any\""
+  expect mistake_in("deny tcp from any") == "1: expected \"to\", but the rule ends"
+  expect mistake_in("deny tcp from any to port 22") == "1: expected an address, but found \"port\""
+  expect mistake_in("deny tcp from any to any log")
+    == "1: expected the end of the rule, but found \"log\""
+}
+
+test "ports have to be a range from 0 to 65535" {
+  ports = each("65536", "1-65536", "9-8", "-1", "1-", "1-2-3", "80,443", "http")
+  expect mistake_in("deny tcp from any to any port {ports}").ends_with("but found \"{ports}\"")
+}
+
+test "a protocol that has no ports can't be given any" {
+  protocol = each("any", "icmp", "0", "255")
+  expect mistake_in("deny {protocol} from any port 1 to any")
+    == "1: only tcp, udp and sctp have ports"
+}
+
+test "a packet is written with ports only if its protocol has them" {
+  packet = everything(:ipv6).example()
+  expect write_packet(packet) == "tcp from 2001:db8::1 port 49152 to 2001:db8::2 port 443"
+  expect write_packet(Packet { ..packet, protocol: 58 }) == "icmpv6 from 2001:db8::1 to 2001:db8::2"
+  expect write_packet(Packet { ..packet, protocol: 89 }) == "89 from 2001:db8::1 to 2001:db8::2"
+}
+
+test "a written packet reads back as a rule for just that packet" (
+  shape: small_world.Shape,
+  family: Family,
+  protocol: u8,
+) {
+  packet = Packet { ..shape.box(family).example(), protocol }
+  rule = one_rule("allow {write_packet(packet) else ""}")
+  expect rule.matches(packet) and rule.boxes.size == 1
+  expect rule.boxes[0].source == Span.only(packet.source)
+  expect rule.boxes[0].destination == Span.only(packet.destination)
+}
+
+test "a damaged rule is read or refused, and never panics" (position: u8, new_byte: u8?) {
+  var input = copy "deny tcp from 10.0.0.0/8 port 1-9 to ::1/128 port 22 # why".bytes
+  index = Int(position) % input.size
+  if new_byte is some(byte) { input[index] = byte } else { input.truncate(index) }
+  _ = mistake_in(input.utf8_lossy())
+}

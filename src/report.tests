@@ -1,0 +1,71 @@
+import ./inet { Inet }
+
+fn report_on(lines: [Str]) -> Text {
+  rules = syntax.read_rules(lines.join("\n"))
+  write(rules, verdicts.judge_all(rules, 1000))
+}
+
+test "the sections come in order of danger, and not in the order of the file" {
+  expect report_on([
+    "allow tcp from any to 10.0.0.0/9",
+    "deny tcp from any to 10.128.0.0/9",
+    "deny udp from printer to 10.0.0.1",
+    "deny udp from any to 10.0.0.1",
+    "allow tcp from any to 10.0.0.1",
+    "deny any from ::1 to 10.0.0.1",
+    "allow tcp from any to 10.200.0.1",
+    "deny tcp from any to 10.0.0.0/8 port 22",
+  ]) == """
+    Blocking rules hidden by permissive ones (1)
+      line 8: deny tcp from any to 10.0.0.0/8 port 22
+        hidden by line 1: allow tcp from any to 10.0.0.0/9
+          which lets through tcp from 192.0.2.1 port 49152 to 10.0.0.1 port 22
+        hidden by line 2: deny tcp from any to 10.128.0.0/9
+          which blocks tcp from 192.0.2.1 port 49152 to 10.128.0.1 port 22
+
+    Permissive rules hidden by blocking ones (1)
+      line 7: allow tcp from any to 10.200.0.1
+        hidden by line 2: deny tcp from any to 10.128.0.0/9
+          which blocks tcp from 192.0.2.1 port 49152 to 10.200.0.1 port 443
+
+    Other unreachable rules (2)
+      line 5: allow tcp from any to 10.0.0.1
+        hidden by line 1: allow tcp from any to 10.0.0.0/9
+          which lets through tcp from 192.0.2.1 port 49152 to 10.0.0.1 port 443
+      line 6: deny any from ::1 to 10.0.0.1
+        matches no packet, since one address is IPv4 and the other is IPv6
+
+    Undecided rules (2)
+      line 3: deny udp from printer to 10.0.0.1
+        "printer" isn't an IPv4 or IPv6 address
+      line 4: deny udp from any to 10.0.0.1
+        may be hidden by an unreadable rule, such as line 3: deny udp from printer to 10.0.0.1
+
+    Reachable rules (2)
+      line 1: allow tcp from any to 10.0.0.0/9
+        reached by tcp from 192.0.2.1 port 49152 to 10.0.0.1 port 443
+      line 2: deny tcp from any to 10.128.0.0/9
+        reached by tcp from 192.0.2.1 port 49152 to 10.128.0.1 port 443
+
+    8 rules: 4 unreachable, 2 undecided, 2 reachable
+
+    """
+}
+
+test "a permissive rule that overlaps a blocking one, but takes nothing from it, is no alarm" {
+  report = report_on([
+    "deny tcp from any to any port 23",
+    "allow tcp from any to any",
+    "deny tcp from any to 10.0.0.1 port 23",
+  ])
+  expect report.starts_with("Other unreachable rules (1)\n  line 3:")
+}
+
+test "a rule can't send control characters to the terminal" {
+  expect not report_on(["deny any from \u{1b}[2J to any", "deny any from any to any"]).has(0x1b)
+}
+
+test "an example that the second parse doesn't confirm isn't printed" {
+  Inet.write.answer_next("10.9.9.9")
+  expect report_on(["deny any from any to any"]) fails UnconfirmedExample {}
+}

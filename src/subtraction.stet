@@ -56,8 +56,12 @@ fn search(piece: PacketBox, taken: [PacketBox], edit budget: Budget) -> Packet? 
   near = taken.filter(box => box.overlaps(piece))
   (field, at) = choose_cut(piece, near)
   (below, above) = piece.cut(field, at)
-  if search(below, near, edit budget) is some(packet) { return packet }
-  search(above, near, edit budget)
+
+  // One packet ends the search, so start with the half that's likelier to have one.
+  is_below_emptier = crowding(below, near) <= crowding(above, near)
+  (first, second) = if is_below_emptier { (below, above) } else { (above, below) }
+  if search(first, near, edit budget) is some(packet) { return packet }
+  search(second, near, edit budget)
 }
 
 // Any cut gives the right answer, so this only decides how many pieces there will be. It takes a
@@ -80,6 +84,16 @@ fn choose_cut(piece: PacketBox, near: [PacketBox]) -> (Field, i128) {
 
   edges.sort()
   (field, edges[edges.size / 2])
+}
+
+// How many of the boxes an average packet of the piece is in.
+fn crowding(piece: PacketBox, near: [PacketBox]) -> F64 {
+  var total = 0.0
+  for box in near {
+    if box.overlaps(piece) { total += volume(box.shared_with(piece)) }
+  }
+
+  total / volume(piece)
 }
 
 // Roughly how many packets the box holds.

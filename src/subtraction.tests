@@ -26,6 +26,11 @@ test "a box for each port doesn't make the recursion deep" {
   expect leftover(everything(:ipv4), each_port[..65_535])?.destination_port == 65_535
 }
 
+test "a gap is found without cutting up the part that's covered" {
+  low_ports = List.filled_by(1024, port => to_ports(u16(port), u16(port)))
+  expect leftover(everything(:ipv4), low_ports, 20)?.destination_port == 1024
+}
+
 test "a lattice of thin boxes doesn't use up the budget when two large ones cover it all" {
   all = everything(:ipv4)
   var taken = List<PacketBox>()

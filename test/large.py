@@ -1,0 +1,45 @@
+#!/usr/bin/env python3
+"""Runs the built program on a large firewall, and on one that's made to exhaust its boxes."""
+import os
+import random
+import subprocess
+
+
+def report_on(rules):
+    run = subprocess.run([os.environ["PROGRAM"]], input="\n".join(rules), capture_output=True, text=True)
+    assert run.returncode == 1, run.stderr
+    return run.stdout
+
+
+def network(number, length):
+    first = number >> (32 - length) << (32 - length)
+    return ".".join(str(byte) for byte in first.to_bytes(4, "big")) + f"/{length}"
+
+
+def office_rule(rng):
+    def inside(lengths):
+        return network(10 << 24 | rng.getrandbits(24), rng.choice(lengths))
+
+    source = "any" if rng.random() < 0.1 else inside([12, 16, 24, 32])
+    port = rng.choice(["22", "443", "0-65535", "1024-65535", rng.randrange(65536)])
+    return f"{rng.choice(['allow', 'deny'])} {rng.choice(['tcp', 'udp'])} from {source} to {inside([16, 24, 32])} port {port}"
+
+
+# The default limit decides all of 10,000 ordinary rules, and even one that thousands of them hide.
+rng = random.Random(1)
+report = report_on([office_rule(rng) for _ in range(10_000)] + ["deny any from any to any"] * 2)
+assert " 0 undecided" in report.splitlines()[-1]
+assert "  line 10002: deny any from any to any\n    hidden by line 1:" in report
+
+# The port rules hide the last but one, but larger rules that cross each other shred it first.
+stripes = [network(number << 24, 9) for number in range(256)]
+report = report_on(
+    [f"allow tcp from {stripe} to any" for stripe in stripes]
+    + [f"allow tcp from any to {stripe}" for stripe in stripes]
+    + [f"allow tcp from any to any port {low}-{low + 63}" for low in range(0, 65536, 64)]
+    + ["deny tcp from 0.0.0.0/0 to any", "deny udp from any to any"]
+)
+assert report.startswith(
+    "Undecided rules (1)\n  line 1537: deny tcp from 0.0.0.0/0 to any\n    the boxes grew too numerous"
+), report[:500]
+assert report.endswith("1,538 rules: 0 unreachable, 1 undecided, 1537 reachable\n")

@@ -18,3 +18,14 @@
    affected are undecided, and only those.
 6. Blocking rules that are hidden by permissive ones come first in the report.
 7. An address is only believed once inet_ntop has written it back and a second parse agrees.
+
+## Other rules
+- A rule from an IPv4 address to an IPv6 one, or the reverse, matches no packet. It's unreachable,
+  and nothing hides it.
+- A rule with an unreadable address is undecided even if earlier rules cover all that it could mean.
+- Only readable rules are named as hiding another, and only they decide its section. The packet
+  shown beside one might be taken sooner by an unreadable rule.
+- Naming the hiders counts toward `--max-boxes`. A rule is undecided if they can't all be named.
+- The default policy isn't part of the file, and no verdict depends on it.
+- A syntax mistake stops the run at the first such line, with no report. So does an example packet
+  whose address the second parse doesn't confirm.

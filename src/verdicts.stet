@@ -106,6 +106,7 @@ fn find_hiders(rule: Rule, earlier: [Rule], edit budget: Budget) -> List<Hider> 
 
   var hiders = List<Hider>(), taken = List<PacketBox>()
   for index, other in earlier {
+    // The hiders are right as far as this rule, and `taken` holds what they took.
     invariant are_hiders(hiders, rule, earlier[..index])
     invariant every packet: Packet {
       covers(taken, packet) == (rule.matches(packet) and is_surely_taken(packet, earlier[..index]))

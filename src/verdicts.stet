@@ -36,11 +36,13 @@ pub spec fn takes(rules: [Rule], index: Int, packet: Packet) -> Bool {
     and not is_surely_taken(packet, rules[..index])
 }
 
-// Each hider takes a packet from the rule, and no other rule takes any.
+// Each hider takes a packet from the rule, and no other rule takes any. They're in the order of the
+// file, so none is named twice.
 pub spec fn are_hiders(hiders: [Hider], rule: Rule, earlier: [Rule]) -> Bool {
   (every hider in hiders {
     rule.matches(hider.packet) and takes(earlier, hider.index, hider.packet)
   })
+    and (every at in 1..hiders.size { hiders[at - 1].index < hiders[at].index })
     and every index in 0..earlier.size {
       every packet: Packet {
         if rule.matches(packet) and takes(earlier, index, packet) {
@@ -58,7 +60,11 @@ pub spec fn is_right(verdict: Verdict, rule: Rule, earlier: [Rule]) -> Bool {
     :undecided(:unreadable_address) => not rule.is_readable()
     :undecided(:behind_unreadable(index)) => index < earlier.size
       and not earlier[index].is_readable()
-      and not is_hidden(rule, earlier)
+      and (any packet: Packet {
+        rule.matches(packet)
+          and earlier[index].matches(packet)
+          and not is_surely_taken(packet, earlier)
+      })
       and every packet: Packet { not reaches(packet, rule, earlier) }
     :undecided(:too_many_boxes) => rule.is_readable()
   }

@@ -46,6 +46,16 @@ test "an unreadable rule only casts doubt on the rules that depend on it" {
   expect last_verdict([unreadable(0, 9), ports(0, 9), ports(0, 9)]) is :unreachable(_)
 }
 
+test "the unreadable rule that's named could take a packet that the readable ones leave" {
+  rules = [unreadable(50, 60), unreadable(0, 4), ports(0, 4), unreadable(5, 9), ports(0, 9)]
+  expect last_verdict(rules) == :undecided(:behind_unreadable(3))
+}
+
+test "a hider is named once, even if it takes packets of both families" {
+  both = rule_of([small_world.everything(:ipv4), small_world.everything(:ipv6)])
+  expect hider_indexes(last_verdict([ports(5, 9), both, both])) == [0, 1]
+}
+
 test "a rule that needs too many boxes is undecided, and the next starts afresh" {
   rules = [ports(0, 9), ports(10, 19), ports(20, 29), ports(0, 29), ports(0, 19)]
   verdicts = judge_all(rules, 1)

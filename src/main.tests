@@ -1,5 +1,7 @@
 // These tests run the real main on a simulated machine.
 import server/scenarios { CommandResult, run_command, start_command }
+import ./faulty_inet { FaultyInet }
+import ./inet { Inet }
 
 const tidy = "deny udp from any to any\n"
 
@@ -73,5 +75,23 @@ test "it exits with 2 if the report is lost" with scenarios {
     process = start_command("tidy")
     process.close_output()
     expect process.wait_for_exit(1m) == 2
+  })
+}
+
+test "it exits with 1 if a rule's address fails its second parse"
+    with scenarios, Inet = FaultyInet { victim: "2001:db8::", fault: :writes_another_address } {
+  with_tool(() => {
+    input = "allow udp from any to 2001:db8::/32\ndeny udp from any to 10.0.0.1\n"
+    result = run_command("", input: input)
+    expect result.exit_code == 1 and result.stdout.contains("written back and parsed again")
+    expect result.stdout.ends_with("0 unreachable, 2 undecided, 0 reachable\n")
+  })
+}
+
+test "it exits with 2 and prints no report if an example fails its second parse"
+    with scenarios, Inet = FaultyInet { victim: "198.51.100.1", fault: :writes_another_address } {
+  with_tool(() => {
+    expect run_command("tidy")
+      == failure("the C library didn't read back an address that it had written")
   })
 }

@@ -1,3 +1,4 @@
+import ./faulty_inet { Fault, FaultyInet }
 import ./inet { Inet }
 
 fn report_on(lines: [Str]) -> Text {
@@ -68,4 +69,40 @@ test "a rule can't send control characters to the terminal" {
 test "an example that the second parse doesn't confirm isn't printed" {
   Inet.write.answer_next("10.9.9.9")
   expect report_on(["deny any from any to any"]) fails UnconfirmedExample {}
+}
+
+test "an address that fails its second parse leaves its rule undecided, and those behind it" {
+  rules = [
+    "allow tcp from 10.1.0.0/16 to any port 22",
+    "deny tcp from 10.1.2.3 to any port 22",
+    "deny tcp from 172.16.0.1 to any port 22",
+    "deny tcp from 10.1.2.3 to any port 22-23",
+    "allow tcp from 10.1.2.3 to any port 22",
+  ]
+  expect report_on(rules).ends_with("2 unreachable, 0 undecided, 3 reachable\n")
+
+  // Line 1 is no longer believed to hide line 2, nor to leave line 3 alone.
+  with Inet = FaultyInet { victim: "10.1.0.0", fault: each(Fault.all) } {
+    expect report_on(rules) == """
+      Permissive rules hidden by blocking ones (1)
+        line 5: allow tcp from 10.1.2.3 to any port 22
+          hidden by line 2: deny tcp from 10.1.2.3 to any port 22
+            which blocks tcp from 10.1.2.3 port 49152 to 198.51.100.1 port 22
+
+      Undecided rules (3)
+        line 1: allow tcp from 10.1.0.0/16 to any port 22
+          "10.1.0.0/16" wasn't the same address when it was written back and parsed again
+        line 2: deny tcp from 10.1.2.3 to any port 22
+          may be hidden by an unreadable rule, such as line 1: {rules[0]}
+        line 3: deny tcp from 172.16.0.1 to any port 22
+          may be hidden by an unreadable rule, such as line 1: {rules[0]}
+
+      Reachable rules (1)
+        line 4: deny tcp from 10.1.2.3 to any port 22-23
+          reached by tcp from 10.1.2.3 port 49152 to 198.51.100.1 port 23
+
+      5 rules: 1 unreachable, 3 undecided, 1 reachable
+
+      """
+  }
 }

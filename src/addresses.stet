@@ -13,6 +13,27 @@ pub table Problem | message: Str {
 
 pub data Network { family: Family, addresses: Span } where family.addresses().contains(addresses)
 
+spec fn bit_count(family: Family) -> Int {
+  if family == :ipv4 { 32 } else { 128 }
+}
+
+// The number that an address's bits spell.
+spec fn unsigned(family: Family, address: i128) -> Int { address - family.lowest }
+
+// These are the address's bytes, in network order.
+spec fn has_bytes(family: Family, address: i128, bytes: [u8]) -> Bool {
+  8 * bytes.size == bit_count(family) and big_endian(bytes) == unsigned(family, address)
+}
+
+// The span holds just the addresses that differ from `number` only in their last `host_bits` bits.
+spec fn is_block(span: Span, family: Family, number: Int, host_bits: Int) -> Bool {
+  host_bits >= 0 and every address: i128 {
+    span.has(address)
+      == (family.addresses().has(address)
+        and unsigned(family, address) / (1 << host_bits) == number / (1 << host_bits))
+  }
+}
+
 // Reads an address, with or without a prefix length, such as "10.0.0.0/8" or "::1".
 pub fn read_network(text: Str) -> Network {
   (address, digits) = text.cut('/')
@@ -42,14 +63,48 @@ fn confirmed_text(family: Family, bytes: [u8]) -> Text? {
 
 // Returns the 2^host_bits addresses from `first`, or none if no prefix starts there.
 fn block(family: Family, first: i128, host_bits: Int) -> Span? {
-  // Only ::/0 has too many addresses for the mask below.
+  proved require family.addresses().has(first) and 0 <= host_bits <= bit_count(family)
+  claim (result is not none) == (unsigned(family, first) % (1 << host_bits) == 0)
+  claim if result is some(span) { is_block(span, family, unsigned(family, first), host_bits) }
+
+  // Only ::/0 has too many addresses for the shifts below.
   if host_bits == 128 {
     return if first == family.lowest { family.addresses() } else { none }
   }
 
-  host_mask = i128.max_value() >> (127 - host_bits)
-  if (first & host_mask) != 0 { return none }
-  Span { low: first, high: first | host_mask }
+  proof shifting_finds_host_bits(family, first, host_bits)
+  if first >> host_bits << host_bits != first { return none }
+  proof block_of_numbers(unsigned(family, first), host_bits, bit_count(family))
+  proof shift_of_sum(host_bits, 127 - host_bits)
+  Span { low: first, high: first + (i128.max_value() >> (127 - host_bits)) }
+}
+
+// An IPv6 address is kept less 2^127, which changes none of its lower bits.
+proof fn shifting_finds_host_bits(family: Family, first: i128, host_bits: Int) {
+  require family.addresses().has(first), 0 <= host_bits < 128
+  claim (first >> host_bits << host_bits == first)
+    == (unsigned(family, first) % (1 << host_bits) == 0)
+
+  spec size = 1 << host_bits
+  spec blocks_below_zero = if family == :ipv4 { 0 } else { 1 << (127 - host_bits) }
+  spec quotient = first >> host_bits
+  shift_of_sum(host_bits, 127 - host_bits)
+  prove blocks_below_zero * size == -family.lowest
+  prove quotient * size <= first < quotient * size + size
+  index_splits(quotient + blocks_below_zero, first - quotient * size, size)
+}
+
+// The 2^host_bits numbers from a multiple of that are those with its leading bits, and they all
+// fit.
+proof fn block_of_numbers(first: Int, host_bits: Int, bits: Int) {
+  require 0 <= host_bits <= bits, 0 <= first < 1 << bits, first % (1 << host_bits) == 0
+  claim first + (1 << host_bits) <= 1 << bits
+  claim every number in 0..1 << bits {
+    (first <= number < first + (1 << host_bits))
+      == (number / (1 << host_bits) == first / (1 << host_bits))
+  }
+
+  shift_of_sum(host_bits, bits - host_bits)
 }
 
 table version(family: Family) -> Version {
@@ -62,6 +117,11 @@ const top_bit: u64 = 1 << 63
 
 // Returns none if there's the wrong number of bytes.
 fn to_number(family: Family, bytes: [u8]) -> i128? {
+  claim (result is not none) == (8 * bytes.size == bit_count(family))
+  claim if result is some(address) {
+    family.addresses().has(address) and has_bytes(family, address, bytes)
+  }
+
   match family {
     :ipv4 if bytes.size == 4 => i128(try bytes.be32(0))
     :ipv6 if bytes.size == 16 => {
@@ -72,6 +132,8 @@ fn to_number(family: Family, bytes: [u8]) -> i128? {
 }
 
 fn to_bytes(family: Family, address: i128) -> List<u8> {
+  claim if family.addresses().has(address) { has_bytes(family, address, result) }
+
   var bytes = List<u8>()
   match family {
     :ipv4 => bytes.put_be32(u32(address))

@@ -74,3 +74,17 @@ test "an IPv6 prefix holds the addresses that share its leading bits" {
   (low, high) = (Inet.write(:v6, first) else "", Inet.write(:v6, last) else "")
   expect ends("{low}/{length}") == "{low} to {high}"
 }
+
+test "a prefix is refused for any one bit that's set beyond it" {
+  length = each(0..=128)
+  for bit in 0..128 {
+    var bytes = List.filled(16, u8(0))
+    bytes[bit / 8] = u8(0x80 >> (bit % 8))
+    text = "{Inet.write(:v6, bytes) else ""}/{length}"
+    if bit < length {
+      expect read_network(text) succeeds
+    } else {
+      expect read_network(text) fails :has_host_bits
+    }
+  }
+}

@@ -34,8 +34,76 @@ spec fn is_block(span: Span, family: Family, number: Int, host_bits: Int) -> Boo
   }
 }
 
+// inet_pton has been given this text, and made these bytes of it.
+spec fn was_parsed(family: Family, text: [u8], bytes: [u8]) -> Bool {
+  any Inet.parse(asked_version, asked) returned some(answer) {
+    asked_version == version(family) and asked.bytes == text and answer == bytes
+  }
+}
+
+// inet_ntop has written the bytes as this text, and inet_pton has made the same bytes of that.
+spec fn was_confirmed(family: Family, bytes: [u8], text: [u8]) -> Bool {
+  was_parsed(family, text, bytes)
+    and any Inet.write(asked_version, asked) returned some(answer) {
+      asked_version == version(family) and asked == bytes and answer.bytes == text
+    }
+}
+
+spec fn family_of(text: [u8]) -> Family {
+  if text.cut('/').0.has(':') { :ipv6 } else { :ipv4 }
+}
+
+// How many bits the text's prefix length leaves free, or none if that isn't a length.
+spec fn host_bits_of(text: [u8]) -> Int? {
+  bits = bit_count(family_of(text))
+  digits = text.cut('/').1 else return 0
+  length = try digits.parse_digits(10)
+  if length <= bits { bits - length } else { none }
+}
+
+// The network is the one that the text names, if inet_pton makes these bytes of its address.
+spec fn is_named(network: Network, text: [u8], bytes: [u8]) -> Bool {
+  network.family == family_of(text)
+    and 8 * bytes.size == bit_count(network.family)
+    and host_bits_of(text) is some(host_bits)
+    and is_block(network.addresses, network.family, big_endian(bytes), host_bits)
+    and big_endian(bytes) == unsigned(network.family, network.addresses.low)
+}
+
+// inet_pton has parsed the text's address, a second parse has agreed, and this is its network.
+pub spec fn was_read(text: [u8], network: Network) -> Bool {
+  any Inet.write(_, bytes) returned some(written) {
+    was_parsed(network.family, text.cut('/').0, bytes)
+      and was_confirmed(network.family, bytes, written)
+      and is_named(network, text, bytes)
+  }
+}
+
 // Reads an address, with or without a prefix length, such as "10.0.0.0/8" or "::1".
 pub fn read_network(text: Str) -> Network {
+  claim if succeeds { was_read(text, result) }
+
+  // An address is only refused for the reason that's given.
+  claim if fails :not_an_address {
+    any Inet.parse(asked_version, asked) returned none {
+      asked_version == version(family_of(text)) and asked.bytes == text.bytes.cut('/').0
+    }
+  }
+
+  claim if fails :unconfirmed {
+    any confirmed_text(_, bytes) returned written {
+      was_parsed(family_of(text), text.bytes.cut('/').0, bytes)
+        and (written is none or 8 * bytes.size != bit_count(family_of(text)))
+    }
+  }
+
+  claim if fails :bad_length { host_bits_of(text) is none }
+  claim if fails :has_host_bits {
+    any Inet.parse returned some(bytes) {
+      host_bits_of(text) is some(host_bits) and big_endian(bytes) % (1 << host_bits) != 0
+    }
+  }
+
   (address, digits) = text.cut('/')
   family: Family = if address.has(':') { :ipv6 } else { :ipv4 }
   bytes = Inet.parse(version(family), address) else fail Problem.not_an_address
@@ -50,12 +118,27 @@ pub fn read_network(text: Str) -> Network {
   Network { family, addresses }
 }
 
+// The text is what inet_ntop made of the address, and it has parsed to that address again.
+pub spec fn was_written(family: Family, address: i128, text: [u8]) -> Bool {
+  any Inet.write(_, bytes) returned some(_) {
+    has_bytes(family, address, bytes) and was_confirmed(family, bytes, text)
+  }
+}
+
 // Returns the address as inet_ntop writes it, or none if that doesn't parse to the same address.
 pub fn write(family: Family, address: i128) -> Text? {
+  proved require family.addresses().has(address)
+  claim if result is some(text) { was_written(family, address, text) }
+
   confirmed_text(family, to_bytes(family, address))
 }
 
 fn confirmed_text(family: Family, bytes: [u8]) -> Text? {
+  claim if result is some(text) { was_confirmed(family, bytes, text) }
+  claim if result is none {
+    Inet.write returned none or any Inet.parse returned again { again != bytes }
+  }
+
   text = try Inet.write(version(family), bytes)
   again = try Inet.parse(version(family), text)
   if again == bytes { text } else { none }

@@ -88,3 +88,10 @@ test "a prefix is refused for any one bit that's set beyond it" {
     }
   }
 }
+
+test "an address of the wrong size isn't believed, even if the second parse agrees" {
+  Inet.parse.answer_next([10, 0, 0])
+  Inet.write.answer_next("10.0.0")
+  Inet.parse.answer_next([10, 0, 0])
+  expect read_network("10.0.0.1") fails :unconfirmed
+}

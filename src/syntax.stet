@@ -2,8 +2,9 @@
 //
 //     ACTION PROTOCOL from ADDRESS [port PORTS] to ADDRESS [port PORTS]
 import ./addresses
-import ./boxes { Family, Packet, PacketBox, Span }
+import ./boxes { Packet, Span }
 import ./firewall { Action, Rule }
+import ./statements { End, Hosts, Statement }
 
 // A mistake in anything but an address. An unreadable address is kept with its rule.
 pub data Mistake { line: Int, message: Text }
@@ -41,46 +42,16 @@ pub fn read_rules(text: Str) -> List<Rule> {
 
 fn read_rule(line: Int, content: Str) -> Rule {
   var words = Words { all: content.words().list() }
+  read_statement(edit words).rule(line, words.all.join(" "))
+}
+
+fn read_statement(edit words: Words) -> Statement {
   action = words.read("allow or deny", word => Action.from_name(word))
   protocol = words.read("any, a protocol's name or a number from 0 to 255", read_protocol)
   source = read_end(edit words, "from", protocol)
   destination = read_end(edit words, "to", protocol)
   if not words.is_done() { fail words.complaint("the end of the rule") }
-
-  Rule {
-    line,
-    text: words.all.join(" "),
-    action,
-    boxes: Family.all.filter_map(family => box_for(family, protocol, source, destination)),
-    unreadable: [source, destination].filter_map(end => end.problem()),
-  }
-}
-
-// A packet's two addresses are of one family, so this is none if either end is of the other.
-fn box_for(family: Family, protocol: Span, source: End, destination: End) -> PacketBox? {
-  PacketBox {
-    family,
-    protocol,
-    source: try source.addresses(family),
-    source_port: source.ports,
-    destination: try destination.addresses(family),
-    destination_port: destination.ports,
-  }
-}
-
-// Where a rule's packets come from, or where they go.
-type End { hosts: Hosts, ports: Span }
-type Hosts = all | network(addresses.Network) | unreadable(problem: Text)
-
-fn End.addresses(self, family: Family) -> Span? {
-  match @hosts {
-    :all | :unreadable(_) => family.addresses()
-    :network(network) => if network.family == family { network.addresses } else { none }
-  }
-}
-
-fn End.problem(self) -> Text? {
-  if @hosts is :unreadable(problem) { problem } else { none }
+  Statement { action, protocol, source, destination }
 }
 
 fn read_end(edit words: Words, keyword: Str, protocol: Span) -> End {

@@ -1,3 +1,4 @@
+import ./boxes { Family, PacketBox }
 import ./small_world { everything }
 
 fn one_rule(text: Str) -> Rule { read_rules(text)[0] }
@@ -38,6 +39,13 @@ test "an unreadable address could be any address, and the rest of its rule still
   expect rule.unreadable == ["\"10.0.0.256\" isn't an IPv4 or IPv6 address"]
   expect rule.boxes == [PacketBox { ..everything(:ipv6), protocol: Span.only(6) }]
   expect one_rule("allow any from here to there").unreadable.size == 2
+}
+
+test "an unreadable address could be of either family, however it's spelled" {
+  word = each("10.0.0.1/8", "10.0.0.0/33", "::1/127", "::/129")
+  both = [everything(:ipv4), everything(:ipv6)]
+  expect one_rule("allow any from {word} to any").boxes == both
+  expect one_rule("allow any from any to {word}").boxes == both
 }
 
 test "any other mistake is refused with its line" {

@@ -4,6 +4,7 @@
 import ./addresses
 import ./boxes { Packet, Span }
 import ./firewall { Action, Rule }
+import ./grammar { clause_at, content_of, holds_rule, is_reading_of, sentence_of }
 import ./statements { End, Hosts, Statement }
 
 // A mistake in anything but an address. An unreadable address is kept with its rule.
@@ -26,9 +27,35 @@ fn protocol_with(number: i128) -> Protocol? {
   Protocol.all.first_where(each => each.number == number)
 }
 
-fn has_ports(number: i128) -> Bool { protocol_with(number)?.has_ports else false }
+fn has_ports(number: i128) -> Bool {
+  claim result == grammar.carries_ports(number)
+
+  protocol_with(number)?.has_ports else false
+}
 
 pub fn read_rules(text: Str) -> List<Rule> {
+  spec lines = text.lines()
+
+  // There's one rule for each line that's more than a comment, in order, and it's what that says.
+  claim if succeeds {
+    result.map(rule => rule.line - 1)
+      == range_list(0, lines.size).filter(at => holds_rule(lines[at]))
+  }
+
+  claim if succeeds {
+    every rule in result {
+      1 <= rule.line <= lines.size
+        and is_reading_of(rule, content_of(lines[rule.line - 1]).word_list())
+    }
+  }
+
+  // Only a line that isn't a rule is refused.
+  claim if fails Mistake { line, .. } {
+    1 <= line <= lines.size
+      and holds_rule(lines[line - 1])
+      and sentence_of(content_of(lines[line - 1]).word_list()) is none
+  }
+
   var rules = List<Rule>()
   for index, whole_line in text.lines() {
     (content, _) = whole_line.cut('#')
@@ -41,11 +68,21 @@ pub fn read_rules(text: Str) -> List<Rule> {
 }
 
 fn read_rule(line: Int, content: Str) -> Rule {
+  claim succeeds == (sentence_of(content.word_list()) is not none)
+  claim if succeeds {
+    result.line == line and is_reading_of(result, content.word_list())
+  }
+
   var words = Words { all: content.words().list() }
   read_statement(edit words).rule(line, words.all.join(" "))
 }
 
 fn read_statement(edit words: Words) -> Statement {
+  proved require words.at == 0
+  claim words.all == old words.all
+  claim succeeds == (sentence_of(words.all) is not none)
+  claim if succeeds { grammar.spells(words.all, result) }
+
   action = words.read("allow or deny", word => Action.from_name(word))
   protocol = words.read("any, a protocol's name or a number from 0 to 255", read_protocol)
   source = read_end(edit words, "from", protocol)
@@ -55,6 +92,13 @@ fn read_statement(edit words: Words) -> Statement {
 }
 
 fn read_end(edit words: Words, keyword: Str, protocol: Span) -> End {
+  spec expected = clause_at(old words.all, old words.at, keyword, protocol)
+  claim words.all == old words.all
+  claim succeeds == (expected is not none)
+  claim if succeeds and expected is some(clause) {
+    grammar.names_end(clause, result) and words.at == clause.next
+  }
+
   if not words.skip(keyword) { fail words.complaint("\"{keyword}\"") }
   hosts = words.read("an address", read_hosts)
   if not words.skip("port") { return End { hosts, ports: boxes.all_ports } }
@@ -68,18 +112,25 @@ fn read_end(edit words: Words, keyword: Str, protocol: Span) -> End {
 }
 
 fn read_hosts(word: Str) -> Hosts? {
+  claim (result is none) == (word == "to" or word == "port")
+  claim if result is some(hosts) { grammar.names_hosts(word, hosts) }
+
   if word == "any" { return :all }
   if word == "to" or word == "port" { return none }  // The address was left out.
   :network(addresses.read_network(word) catch e { return :unreadable("\"{word}\" {e.message}") })
 }
 
 fn read_protocol(word: Str) -> Span? {
+  claim result == grammar.protocols_in(word)
+
   if word == "any" { return boxes.all_protocols }
   if Protocol.from_name(word) is some(named) { return Span.only(named.number) }
   Span.only(try u8.of(try word.parse_digits(10)))
 }
 
 fn read_ports(word: Str) -> Span? {
+  claim result == grammar.ports_in(word)
+
   (first, last) = word.cut('-')
   low = try u16.of(try first.parse_digits(10))
   high = try u16.of(try (last else first).parse_digits(10))

@@ -59,6 +59,11 @@ test "any other mistake is refused with its line" {
     == "1: expected the end of the rule, but found \"log\""
 }
 
+test "a mistake after an unreadable address is still refused" {
+  expect mistake_in("deny tcp from printer port http to any").ends_with("but found \"http\"")
+  expect mistake_in("deny tcp from any to any port").ends_with("but the rule ends")
+}
+
 test "ports have to be a range from 0 to 65535" {
   ports = each("65536", "1-65536", "9-8", "-1", "1-", "1-2-3", "80,443", "http")
   expect mistake_in("deny tcp from any to any port {ports}").ends_with("but found \"{ports}\"")

@@ -1,0 +1,96 @@
+// The syntax in README.md, for the claims on the reader. Nothing here is built into the program.
+import ./addresses
+import ./boxes { Span }
+import ./firewall { Action, Rule }
+import ./statements { End, Hosts, Statement, stands_for }
+
+spec fn action_in(word: [u8]) -> Action? {
+  if word == "allow" { :allow } else if word == "deny" { :deny } else { none }
+}
+
+// The numbers are IANA's.
+spec fn protocol_named(word: [u8]) -> Int? {
+  if word == "icmp" { return 1 }
+  if word == "tcp" { return 6 }
+  if word == "udp" { return 17 }
+  if word == "gre" { return 47 }
+  if word == "esp" { return 50 }
+  if word == "ah" { return 51 }
+  if word == "icmpv6" { return 58 }
+  if word == "sctp" { return 132 }
+  none
+}
+
+pub spec fn carries_ports(protocol: Int) -> Bool {
+  protocol == 6 or protocol == 17 or protocol == 132
+}
+
+pub spec fn protocols_in(word: [u8]) -> Span? {
+  if word == "any" { return Span { low: 0, high: 255 } }
+  number = try (protocol_named(word) else word.parse_digits(10))
+  if 0 <= number <= 255 { Span { low: number, high: number } } else { none }
+}
+
+pub spec fn ports_in(word: [u8]) -> Span? {
+  (first, last) = word.cut('-')
+  low = try first.parse_digits(10)
+  high = try (last else first).parse_digits(10)
+  if 0 <= low <= high <= 65_535 { Span { low, high } } else { none }
+}
+
+// One half of a rule: KEYWORD ADDRESS [port PORTS]
+pub spec data Clause { address: [u8], ports: Span, next: Int }
+
+pub spec fn clause_at(words: [List<u8>], at: Int, keyword: [u8], protocol: Span) -> Clause? {
+  address = try words.get(at + 1)
+  if words.get(at) != keyword or address == "to" or address == "port" { return none }
+  if words.get(at + 2) != "port" {
+    return Clause { address, ports: Span { low: 0, high: 65_535 }, next: at + 2 }
+  }
+
+  if protocol.low != protocol.high or not carries_ports(protocol.low) { return none }
+  Clause { address, ports: try ports_in(try words.get(at + 3)), next: at + 4 }
+}
+
+pub spec data Sentence { action: Action, protocol: Span, from: Clause, to: Clause }
+
+// Returns none if the words aren't a rule.
+pub spec fn sentence_of(words: [List<u8>]) -> Sentence? {
+  action = try action_in(try words.get(0))
+  protocol = try protocols_in(try words.get(1))
+  from = try clause_at(words, 2, "from", protocol)
+  to = try clause_at(words, from.next, "to", protocol)
+  if to.next == words.size { Sentence { action, protocol, from, to } } else { none }
+}
+
+// What an address stands for depends on the answers that the C library has given.
+pub spec fn names_hosts(word: [u8], hosts: Hosts) -> Bool {
+  (word == "any") == (hosts is :all)
+    and (if hosts is :network(network) { addresses.was_read(word, network) })
+    and if hosts is :unreadable(_) {
+      any addresses.read_network(text) failed _ { text.bytes == word }
+    }
+}
+
+pub spec fn names_end(clause: Clause, end: End) -> Bool {
+  names_hosts(clause.address, end.hosts) and end.ports == clause.ports
+}
+
+pub spec fn spells(words: [List<u8>], statement: Statement) -> Bool {
+  sentence_of(words) is some(sentence)
+    and statement.action == sentence.action
+    and statement.protocol == sentence.protocol
+    and names_end(sentence.from, statement.source)
+    and names_end(sentence.to, statement.destination)
+}
+
+// The line without its comment.
+pub spec fn content_of(line: [u8]) -> [u8] { line.cut('#').0 }
+
+pub spec fn holds_rule(line: Str) -> Bool { not line.cut('#').0.is_blank() }
+
+// The rule matches just the packets that the words describe, and quotes them.
+pub spec fn is_reading_of(rule: Rule, words: [List<u8>]) -> Bool {
+  rule.text == words.join(" ")
+    and any statement: Statement { spells(words, statement) and stands_for(rule, statement) }
+}

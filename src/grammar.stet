@@ -1,6 +1,6 @@
 // The syntax in README.md, for the claims on the reader. Nothing here is built into the program.
 import ./addresses
-import ./boxes { Span }
+import ./boxes { Packet, Span }
 import ./firewall { Action, Rule }
 import ./statements { End, Hosts, Statement, stands_for }
 
@@ -93,4 +93,45 @@ pub spec fn holds_rule(line: Str) -> Bool { not line.cut('#').0.is_blank() }
 pub spec fn is_reading_of(rule: Rule, words: [List<u8>]) -> Bool {
   rule.text == words.join(" ")
     and any statement: Statement { spells(words, statement) and stands_for(rule, statement) }
+}
+
+// The two packets differ only in ports that their protocol doesn't have, so they're written alike.
+pub spec fn look_alike(one: Packet, other: Packet) -> Bool {
+  one.family == other.family
+    and one.protocol == other.protocol
+    and one.source == other.source
+    and one.destination == other.destination
+    and if carries_ports(one.protocol) {
+      one.source_port == other.source_port and one.destination_port == other.destination_port
+    }
+}
+
+// Whether the rule matches a packet depends only on what's written of that packet.
+pub spec fn goes_by_looks(rule: Rule) -> Bool {
+  every one: Packet {
+    every other: Packet {
+      if look_alike(one, other) { rule.matches(one) == rule.matches(other) }
+    }
+  }
+}
+
+spec fn end_text(protocol: u8, address: [u8], port: u16) -> [u8] {
+  if carries_ports(protocol) { address + " port {port}" } else { address }
+}
+
+// The words for a packet's protocol and addresses.
+pub spec data Names { protocol: [u8], source: [u8], destination: [u8] }
+
+pub spec fn shows_with(names: Names, text: [u8], packet: Packet) -> Bool {
+  source = end_text(packet.protocol, names.source, packet.source_port)
+  destination = end_text(packet.protocol, names.destination, packet.destination_port)
+  protocols_in(names.protocol) == Span.only(packet.protocol)
+    and addresses.was_written(packet.family, packet.source, names.source)
+    and addresses.was_written(packet.family, packet.destination, names.destination)
+    and text == names.protocol + " from " + source + " to " + destination
+}
+
+// The text gives everything that `look_alike` compares, each part in its own place.
+pub spec fn shows(text: [u8], packet: Packet) -> Bool {
+  any names: Names { shows_with(names, text, packet) }
 }

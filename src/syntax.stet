@@ -49,6 +49,11 @@ pub fn read_rules(text: Str) -> List<Rule> {
     }
   }
 
+  // An example can leave out the ports of a protocol that has none, since no rule looks at them.
+  claim if succeeds {
+    every rule in result { grammar.goes_by_looks(rule) }
+  }
+
   // Only a line that isn't a rule is refused.
   claim if fails Mistake { line, .. } {
     1 <= line <= lines.size
@@ -162,18 +167,24 @@ fn Words.complaint(self, expected: Str) -> Complaint {
 
 // Writes the packet as a rule would name it, or returns none if an address can't be confirmed.
 pub fn write_packet(packet: Packet) -> Text? {
-  protocol = if protocol_with(packet.protocol) is some(named) {
-    "{named.name}"
-  } else {
-    "{packet.protocol}"
-  }
+  claim if result is some(text) { grammar.shows(text, packet) }
 
+  protocol = write_protocol(packet.protocol)
   var source = try addresses.write(packet.family, packet.source)
   var destination = try addresses.write(packet.family, packet.destination)
+  spec names = grammar.Names { protocol, source, destination }
   if has_ports(packet.protocol) {
     source.add(" port {packet.source_port}")
     destination.add(" port {packet.destination_port}")
   }
 
-  "{protocol} from {source} to {destination}"
+  text = "{protocol} from {source} to {destination}"
+  prove grammar.shows_with(names, text, packet)
+  text
+}
+
+fn write_protocol(number: u8) -> Text {
+  claim grammar.protocols_in(result) == Span.only(number)
+
+  if protocol_with(number) is some(named) { "{named.name}" } else { "{number}" }
 }

@@ -75,6 +75,14 @@ test "a protocol that has no ports can't be given any" {
     == "1: only tcp, udp and sctp have ports"
 }
 
+test "the protocols whose rules may have ports are those whose packets are written with them" {
+  protocol = each(0..=255)
+  written = write_packet(Packet { ..everything(:ipv4).example(), protocol: u8(protocol) }) else ""
+  is_accepted = mistake_in("deny {protocol} from any to any port 1") == "none"
+  expect is_accepted == (protocol is 6 | 17 | 132)
+  expect written.count(" port ") == if is_accepted { 2 } else { 0 }
+}
+
 test "a packet is written with ports only if its protocol has them" {
   packet = everything(:ipv6).example()
   expect write_packet(packet) == "tcp from 2001:db8::1 port 49152 to 2001:db8::2 port 443"

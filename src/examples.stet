@@ -1,0 +1,28 @@
+// What an example packet means for an operator who sends it. The report leaves out the ports of a
+// protocol that has none, so what's sent only looks like the packet that was found. Nothing here
+// is built into the program.
+import ./boxes { Packet }
+import ./firewall { Rule }
+import ./grammar { goes_by_looks, look_alike }
+import ./verdicts { Verdict, is_right, reaches, takes }
+
+// Every packet that's written like one of the verdict's does what the verdict says that one does.
+pub spec fn are_true_as_written(verdict: Verdict, rule: Rule, earlier: [Rule]) -> Bool {
+  every sent: Packet {
+    match verdict {
+      :reachable(packet) => if look_alike(packet, sent) { reaches(sent, rule, earlier) }
+      :unreachable(hiders) => every hider in hiders {
+        if look_alike(hider.packet, sent) {
+          rule.matches(sent) and takes(earlier, hider.index, sent)
+        }
+      }
+      :undecided(_) => true
+    }
+  }
+}
+
+pub proof fn examples_are_true_as_written(verdict: Verdict, rule: Rule, earlier: [Rule]) {
+  require is_right(verdict, rule, earlier)
+  require goes_by_looks(rule), every other in earlier { goes_by_looks(other) }
+  claim are_true_as_written(verdict, rule, earlier)
+}

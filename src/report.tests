@@ -62,6 +62,13 @@ test "a permissive rule that overlaps a blocking one, but takes nothing from it,
   expect report.starts_with("Other unreachable rules (1)\n  line 3:")
 }
 
+test "rules with the same words are each reported, in the order of the file" {
+  report = report_on(List.filled(3, "deny any from ::1 to 10.0.0.1"))
+  expect report.starts_with("Other unreachable rules (3)\n")
+  expect report.lines().filter_map(line => line.strip_prefix("  line ")?.cut(':').0)
+    == ["1", "2", "3"]
+}
+
 test "a rule can't send control characters to the terminal" {
   expect not report_on(["deny any from \u{1b}[2J to any", "deny any from any to any"]).has(0x1b)
 }

@@ -1,9 +1,12 @@
 // Sorts the verdicts into sections, and writes them out.
+part report_terms
+
 import printf
 import ./boxes { Packet }
 import ./firewall { Action, Rule }
+import ./grammar { shows }
 import ./syntax
-import ./verdicts { Verdict, is_right, takes }
+import ./verdicts { Hider, Verdict, is_right, takes }
 
 // The C library didn't read an example's address back as it had written it.
 pub data UnconfirmedExample {}
@@ -15,25 +18,6 @@ table Section     | title: Str {
   redundant       | "Other unreachable rules"
   undecided       | "Undecided rules"
   reachable       | "Reachable rules"
-}
-
-// An earlier rule takes one of this rule's packets, and does the opposite with it.
-spec fn is_overridden(rule: Rule, earlier: [Rule]) -> Bool {
-  any index in 0..earlier.size {
-    earlier[index].action != rule.action
-      and any packet: Packet { rule.matches(packet) and takes(earlier, index, packet) }
-  }
-}
-
-spec fn belongs_in(section: Section, verdict: Verdict, rule: Rule, earlier: [Rule]) -> Bool {
-  is_unreachable = verdict is :unreachable(_)
-  match section {
-    :hidden_by_allow => is_unreachable and rule.action == :deny and is_overridden(rule, earlier)
-    :hidden_by_deny => is_unreachable and rule.action == :allow and is_overridden(rule, earlier)
-    :redundant => is_unreachable and not is_overridden(rule, earlier)
-    :undecided => verdict is :undecided(_)
-    :reachable => verdict is :reachable(_)
-  }
 }
 
 fn section_of(verdict: Verdict, rule: Rule, earlier: [Rule]) -> Section {
@@ -64,44 +48,6 @@ fn section_of(verdict: Verdict, rule: Rule, earlier: [Rule]) -> Section {
 // All that the report says of one rule.
 type Entry { section: Section, text: Text }
 
-// Each rule has one entry, which is in the section of its verdict and begins with its line number.
-spec fn are_entries(entries: [Entry], rules: [Rule], judged: [Verdict]) -> Bool {
-  entries.size == rules.size and judged.size == rules.size and every at, entry in entries {
-    belongs_in(entry.section, judged[at], rules[at], rules[..at])
-      and entry.text.starts_with("  line {rules[at].line}: ")
-  }
-}
-
-// A section has each of its own entries once, in the order of the file. An empty one is left out.
-spec fn section_text(section: Section, entries: [Entry]) -> [u8] {
-  own = entries.filter(entry => entry.section == section)
-  if own.size == 0 { return [] }
-  "{section.title} ({own.size})\n" + own.flat_map(entry => entry.text.bytes) + "\n"
-}
-
-spec fn all_sections(entries: [Entry]) -> [u8] {
-  section_text(:hidden_by_allow, entries)
-    + section_text(:hidden_by_deny, entries)
-    + section_text(:redundant, entries)
-    + section_text(:undecided, entries)
-    + section_text(:reachable, entries)
-}
-
-spec fn summary_text(judged: [Verdict]) -> [u8] {
-  unreachable = judged.count(verdict => verdict is :unreachable(_))
-  undecided = judged.count(verdict => verdict is :undecided(_))
-  reachable = judged.count(verdict => verdict is :reachable(_))
-  decimal_with_commas(judged.size)
-    + (if judged.size == 1 { " rule" } else { " rules" })
-    + ": {unreachable} unreachable, {undecided} undecided, {reachable} reachable\n"
-}
-
-pub spec fn is_report(text: [u8], rules: [Rule], judged: [Verdict]) -> Bool {
-  any entries: List<Entry> {
-    are_entries(entries, rules, judged) and text == all_sections(entries) + summary_text(judged)
-  }
-}
-
 pub fn write(rules: [Rule], judged: [Verdict]) -> Text {
   require judged.size == rules.size
   proved require every at, verdict in judged { is_right(verdict, rules[at], rules[..at]) }
@@ -116,7 +62,7 @@ pub fn write(rules: [Rule], judged: [Verdict]) -> Text {
 
   var entries = List<Entry>()
   for at, rule in rules {
-    invariant are_entries(entries, rules[..at], judged[..at])
+    invariant entries.size == at and are_entries(entries, rules, judged)
 
     section = section_of(judged[at], rule, rules[..at])
     entries.push(Entry { section, text: entry_text(judged[at], rule, rules) })
@@ -127,6 +73,9 @@ pub fn write(rules: [Rule], judged: [Verdict]) -> Text {
 
 fn lay_out(entries: [Entry]) -> Text {
   claim result == all_sections(entries)
+  claim if any entry in entries { entry.section == :hidden_by_allow } {
+    result.starts_with("Blocking rules hidden by permissive ones (")
+  }
 
   var report = ""
   for section in Section.all { report.add(write_section(section, entries)) }
@@ -147,20 +96,29 @@ fn write_section(section: Section, entries: [Entry]) -> Text {
 }
 
 fn entry_text(verdict: Verdict, rule: Rule, rules: [Rule]) -> Text {
-  claim if succeeds { result.starts_with("  line {rule.line}: ") }
+  claim if succeeds { is_entry(result, verdict, rule, rules) }
 
-  var text = "  {quote(rule)}\n"
-  for reason in reasons(verdict, rule, rules) { text.add("    {reason}\n") }
+  lines = reasons(verdict, rule, rules)
+  "  {quote(rule)}\n{indent(lines)}"
+}
+
+fn indent(lines: [Text]) -> Text {
+  claim result == indented(lines)
+
+  var text = ""
+  for line in lines { text.add("    {line}\n") }
   text
 }
 
 fn reasons(verdict: Verdict, rule: Rule, rules: [Rule]) -> List<Text> {
+  claim if succeeds { explain(result, verdict, rules) }
+
   match verdict {
     :reachable(packet) => ["reached by {example(packet)}"]
     :unreachable(hiders) if hiders.is_empty() => [
       "matches no packet, since one address is IPv4 and the other is IPv6",
     ]
-    :unreachable(hiders) => hiders.flat_map(hider => hider_lines(rules[hider.index], hider.packet))
+    :unreachable(hiders) => hider_lines(hiders, rules)
     :undecided(:unreadable_address) => rule.unreadable.map(why => printf.replace_control_chars(why))
     :undecided(:behind_unreadable(index)) => [
       "may be hidden by an unreadable rule, such as {quote(rules[index])}",
@@ -171,8 +129,19 @@ fn reasons(verdict: Verdict, rule: Rule, rules: [Rule]) -> List<Text> {
   }
 }
 
-fn hider_lines(hider: Rule, packet: Packet) -> List<Text> {
-  ["hidden by {quote(hider)}", "  which {verb(hider.action)} {example(packet)}"]
+fn hider_lines(hiders: [Hider], rules: [Rule]) -> List<Text> {
+  claim if succeeds { name_hiders(result, hiders, rules) }
+
+  var lines = List<Text>()
+  for at, hider in hiders {
+    invariant name_hiders(lines, hiders[..at], rules)
+
+    rule = rules[hider.index]
+    lines.push("hidden by {quote(rule)}")
+    lines.push("  which {verb(rule.action)} {example(hider.packet)}")
+  }
+
+  lines
 }
 
 table verb(action: Action) -> Str {
@@ -184,7 +153,11 @@ fn quote(rule: Rule) -> Text {
   "line {rule.line}: {printf.replace_control_chars(rule.text)}"
 }
 
-fn example(packet: Packet) -> Text { syntax.write_packet(packet) else fail UnconfirmedExample {} }
+fn example(packet: Packet) -> Text {
+  claim if succeeds { shows(result, packet) }
+
+  syntax.write_packet(packet) else fail UnconfirmedExample {}
+}
 
 fn summary(judged: [Verdict]) -> Text {
   claim result == summary_text(judged)

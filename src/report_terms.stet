@@ -1,0 +1,104 @@
+// What a right report is, for the claims in report.stet. Nothing here is built into the program.
+part of report
+
+// An earlier rule takes one of this rule's packets, and does the opposite with it.
+spec fn is_overridden(rule: Rule, earlier: [Rule]) -> Bool {
+  any index in 0..earlier.size {
+    earlier[index].action != rule.action
+      and any packet: Packet { rule.matches(packet) and takes(earlier, index, packet) }
+  }
+}
+
+spec fn belongs_in(section: Section, verdict: Verdict, rule: Rule, earlier: [Rule]) -> Bool {
+  is_unreachable = verdict is :unreachable(_)
+  match section {
+    :hidden_by_allow => is_unreachable and rule.action == :deny and is_overridden(rule, earlier)
+    :hidden_by_deny => is_unreachable and rule.action == :allow and is_overridden(rule, earlier)
+    :redundant => is_unreachable and not is_overridden(rule, earlier)
+    :undecided => verdict is :undecided(_)
+    :reachable => verdict is :reachable(_)
+  }
+}
+
+spec fn cites(text: [u8], lead: [u8], rule: Rule) -> Bool {
+  text.starts_with(lead + "line {rule.line}: ")
+}
+
+spec fn gives_packet(text: [u8], lead: [u8], packet: Packet) -> Bool {
+  text.starts_with(lead) and shows(text[lead.size..], packet)
+}
+
+// Each hider has two lines, one with its line number and one with what it does to which packet.
+spec fn name_hiders(lines: [Text], hiders: [Hider], rules: [Rule]) -> Bool {
+  lines.size == 2 * hiders.size and every at, hider in hiders {
+    hider.index < rules.size
+      and cites(lines[2 * at], "hidden by ", rules[hider.index])
+      and gives_packet(lines[2 * at + 1], which(rules[hider.index].action), hider.packet)
+  }
+}
+
+spec fn which(action: Action) -> [u8] {
+  if action == :allow { "  which lets through " } else { "  which blocks " }
+}
+
+// The lines below a rule give its verdict's own packets and rules.
+spec fn explain(lines: [Text], verdict: Verdict, rules: [Rule]) -> Bool {
+  match verdict {
+    :reachable(packet) => lines.size == 1 and gives_packet(lines[0], "reached by ", packet)
+    :unreachable(hiders) => hiders.size == 0 or name_hiders(lines, hiders, rules)
+    :undecided(:behind_unreadable(index)) => lines.size == 1
+      and index < rules.size
+      and cites(lines[0], "may be hidden by an unreadable rule, such as ", rules[index])
+    :undecided(_) => true
+  }
+}
+
+spec fn indented(lines: [Text]) -> [u8] { lines.flat_map(line => "    {line}\n".bytes) }
+
+spec fn is_entry(text: [u8], verdict: Verdict, rule: Rule, rules: [Rule]) -> Bool {
+  any lines: List<Text> {
+    explain(lines, verdict, rules)
+      and text
+        == "  line {rule.line}: {printf.replace_control_chars(rule.text)}\n" + indented(lines)
+  }
+}
+
+// Each rule has one entry, which is in the section of its verdict.
+spec fn are_entries(entries: [Entry], rules: [Rule], judged: [Verdict]) -> Bool {
+  entries.size <= rules.size and judged.size == rules.size and every at, entry in entries {
+    belongs_in(entry.section, judged[at], rules[at], rules[..at])
+      and is_entry(entry.text, judged[at], rules[at], rules)
+  }
+}
+
+// A section has each of its own entries once, in the order of the file. An empty one is left out.
+spec fn section_text(section: Section, entries: [Entry]) -> [u8] {
+  own = entries.filter(entry => entry.section == section)
+  if own.size == 0 { return [] }
+  "{section.title} ({own.size})\n" + own.flat_map(entry => entry.text.bytes) + "\n"
+}
+
+spec fn all_sections(entries: [Entry]) -> [u8] {
+  section_text(:hidden_by_allow, entries)
+    + section_text(:hidden_by_deny, entries)
+    + section_text(:redundant, entries)
+    + section_text(:undecided, entries)
+    + section_text(:reachable, entries)
+}
+
+spec fn summary_text(judged: [Verdict]) -> [u8] {
+  unreachable = judged.count(verdict => verdict is :unreachable(_))
+  undecided = judged.count(verdict => verdict is :undecided(_))
+  reachable = judged.count(verdict => verdict is :reachable(_))
+  decimal_with_commas(judged.size)
+    + (if judged.size == 1 { " rule" } else { " rules" })
+    + ": {unreachable} unreachable, {undecided} undecided, {reachable} reachable\n"
+}
+
+pub spec fn is_report(text: [u8], rules: [Rule], judged: [Verdict]) -> Bool {
+  any entries: List<Entry> {
+    entries.size == rules.size
+      and are_entries(entries, rules, judged)
+      and text == all_sections(entries) + summary_text(judged)
+  }
+}

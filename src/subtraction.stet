@@ -30,6 +30,7 @@ pub fn find_leftover(whole: [PacketBox], taken: [PacketBox], edit budget: Budget
   }
 
   claim if fails { budget.boxes_left == 0 }
+  claim PacketBox.cut.calls.size == old budget.boxes_left - budget.boxes_left
 
   for box in whole {
     if search(box, taken, edit budget) is some(packet) { return packet }
@@ -47,6 +48,7 @@ fn search(piece: PacketBox, taken: [PacketBox], edit budget: Budget) -> Packet? 
   }
 
   claim if fails { budget.boxes_left == 0 }
+  claim PacketBox.cut.calls.size == old budget.boxes_left - budget.boxes_left
 
   if taken.any(box => box.contains(piece)) { return none }
   example = piece.example()

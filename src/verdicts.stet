@@ -75,13 +75,25 @@ pub fn judge_all(rules: [Rule], max_boxes: Size) -> List<Verdict> {
   claim result.size == rules.size
   claim every index, verdict in result { is_right(verdict, rules[index], rules[..index]) }
 
-  var verdicts = List<Verdict>()
-  for index, rule in rules {
-    var budget = Budget { boxes_left: max_boxes }
-    verdicts.push(judge(rule, rules[..index], edit budget) catch _ { :undecided(:too_many_boxes) })
+  // Each rule has the whole limit to itself.
+  claim every index, verdict in result {
+    verdict == judge_within(rules[index], rules[..index], max_boxes)
   }
 
+  var verdicts = List<Verdict>()
+  for index, rule in rules { verdicts.push(judge_within(rule, rules[..index], max_boxes)) }
   verdicts
+}
+
+fn judge_within(rule: Rule, earlier: [Rule], max_boxes: Size) -> Verdict {
+  claim is_right(result, rule, earlier)
+
+  // Each cut makes one new box. A rule is only given up on when it has had all that it's allowed.
+  claim if succeeds { PacketBox.cut.calls.size <= max_boxes }
+  claim if result is :undecided(:too_many_boxes) { PacketBox.cut.calls.size == max_boxes }
+
+  var budget = Budget { boxes_left: max_boxes }
+  judge(rule, earlier, edit budget) catch _ { :undecided(:too_many_boxes) }
 }
 
 fn judge(rule: Rule, earlier: [Rule], edit budget: Budget) -> Verdict {
@@ -90,6 +102,7 @@ fn judge(rule: Rule, earlier: [Rule], edit budget: Budget) -> Verdict {
   }
 
   claim if fails { rule.is_readable() and budget.boxes_left == 0 }
+  claim PacketBox.cut.calls.size == old budget.boxes_left - budget.boxes_left
 
   if not rule.is_readable() { return :undecided(:unreadable_address) }
 
@@ -109,6 +122,7 @@ fn judge(rule: Rule, earlier: [Rule], edit budget: Budget) -> Verdict {
 fn find_hiders(rule: Rule, earlier: [Rule], edit budget: Budget) -> List<Hider> {
   claim if succeeds { are_hiders(result, rule, earlier) }
   claim if fails { budget.boxes_left == 0 }
+  claim PacketBox.cut.calls.size == old budget.boxes_left - budget.boxes_left
 
   var hiders = List<Hider>(), taken = List<PacketBox>()
   for index, other in earlier {

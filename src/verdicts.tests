@@ -63,6 +63,21 @@ test "a rule that needs too many boxes is undecided, and the next starts afresh"
   expect verdicts[4] is :unreachable(_)
 }
 
+test "a rule is decided with just enough boxes, whichever search needs the last one" {
+  thirds = [ports(0, 9), ports(10, 19), ports(20, 29)]
+  expect last_verdict(thirds + [ports(0, 29)], 2) is :unreachable(_)
+
+  // One cut shows that it's hidden, and another that the third rule takes nothing.
+  overlaid = [ports(0, 9), ports(10, 19), ports(0, 18), ports(0, 19)]
+  expect last_verdict(overlaid, 1) == :undecided(:too_many_boxes)
+  expect hider_indexes(last_verdict(overlaid, 2)) == [0, 1]
+
+  // The only cut is in the search for a packet that avoids the unreadable rules.
+  doubtful = [unreadable(0, 9), unreadable(10, 19), ports(0, 19)]
+  expect last_verdict(doubtful, 0) == :undecided(:too_many_boxes)
+  expect last_verdict(doubtful, 1) == :undecided(:behind_unreadable(0))
+}
+
 type Families = both | ipv4 | ipv6
 type Legibility = clear | also_clear | clear_too | smudged  // Most rules should be readable.
 data Sketch { shape: Shape, families: Families, action: Action, legibility: Legibility }

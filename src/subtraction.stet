@@ -2,6 +2,7 @@
 // it is enough. A box is cut in two again and again, until each piece either lies inside a box
 // that's being subtracted or yields a packet that's in none.
 import ./boxes { Field, Packet, PacketBox, Span }
+import ./grid { cells, is_edge, most_cuts }
 
 pub data TooManyBoxes {}
 
@@ -32,7 +33,12 @@ pub fn find_leftover(whole: [PacketBox], taken: [PacketBox], edit budget: Budget
   claim if fails { budget.boxes_left == 0 }
   claim PacketBox.cut.calls.size == old budget.boxes_left - budget.boxes_left
 
-  for box in whole {
+  // It makes no more cuts than the grid has, counting the one that it had no budget for.
+  claim old budget.boxes_left - budget.boxes_left + Int(fails) <= most_cuts(whole, taken)
+
+  for at, box in whole {
+    invariant old budget.boxes_left - budget.boxes_left <= most_cuts(whole[..at], taken)
+
     if search(box, taken, edit budget) is some(packet) { return packet }
   }
 
@@ -49,14 +55,16 @@ fn search(piece: PacketBox, taken: [PacketBox], edit budget: Budget) -> Packet? 
 
   claim if fails { budget.boxes_left == 0 }
   claim PacketBox.cut.calls.size == old budget.boxes_left - budget.boxes_left
+  claim old budget.boxes_left - budget.boxes_left + Int(fails) < cells(piece, taken)
 
   if taken.any(box => box.contains(piece)) { return none }
   example = piece.example()
   if not taken.any(box => box.has(example)) { return example }
 
-  budget.spend_one()
   near = taken.filter(box => box.overlaps(piece))
   (field, at) = choose_cut(piece, near)
+  proof grid.cut_shares_cells(piece, taken, near, field, at)
+  budget.spend_one()
   (below, above) = piece.cut(field, at)
 
   // One packet ends the search, so start with the half that's likelier to have one.
@@ -71,6 +79,10 @@ fn search(piece: PacketBox, taken: [PacketBox], edit budget: Budget) -> Packet? 
 // settle the matter before many small ones can shred the piece. It cuts at the middle one of all
 // the edges in that field, which keeps the recursion to some 5 * log2(near.size) levels.
 fn choose_cut(piece: PacketBox, near: [PacketBox]) -> (Field, i128) {
+  proved require every box in near { box.overlaps(piece) }
+  claim piece.span(result.0).low < result.1 <= piece.span(result.0).high
+  claim is_edge(result.1, result.0, piece, near)
+
   largest = near.max_by(box => volume(box.shared_with(piece)))
     else panic("the piece's example is in one of the boxes")
   field = Field.all.first_where(each => not largest.span(each).contains(piece.span(each)))
@@ -79,6 +91,10 @@ fn choose_cut(piece: PacketBox, near: [PacketBox]) -> (Field, i128) {
   whole = piece.span(field)
   var edges = List<i128>()
   for box in near {
+    invariant every edge in edges {
+      whole.low < edge <= whole.high and is_edge(edge, field, piece, near)
+    }
+
     span = box.span(field)
     if span.low > whole.low { edges.push(span.low) }
     if span.high < whole.high { edges.push(span.high + 1) }

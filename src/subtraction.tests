@@ -50,3 +50,16 @@ test "it agrees with trying every packet" (whole: Shape, shapes: List<Shape>) {
     .any(packet => box.has(packet) and not taken.any(other => other.has(packet)))
   expect (leftover(box, taken) is not none) == is_any_left
 }
+
+test "a grid of single cells takes one cut fewer than it has cells" {
+  var squares = List<PacketBox>()
+  for row in 0..4 {
+    for column in 0..3 {
+      squares.push(PacketBox { ..to_ports(u16(column), u16(column)), source: Span.only(row) })
+    }
+  }
+
+  whole = PacketBox { ..to_ports(0, 2), source: Span { low: 0, high: 3 } }
+  expect leftover(whole, squares, 11) is none
+  expect leftover(whole, squares, 10) fails TooManyBoxes {}
+}

@@ -200,3 +200,58 @@ pub proof fn cut_shares_cells(
   cells_by_field(field, above, near)
   cells_by_field(field, piece, taken)
 }
+
+pub proof fn overlap_lies_on(one: PacketBox, other: PacketBox, lines: [PacketBox]) {
+  require lines.has(one), lines.has(other)
+  claim if one.overlaps(other) { lies_on(one.shared_with(other), lines) }
+}
+
+pub proof fn fewer_cuts(pieces: [PacketBox], few: [PacketBox], many: [PacketBox]) {
+  require every box in few { lies_on(box, many) }
+  claim most_cuts(pieces, few) <= most_cuts(pieces, many)
+
+  prove every piece in pieces { cells(piece, few) <= cells(piece, many) } by {
+    fewer_cells(piece, few, piece, many)
+  }
+}
+
+// A part of one of the wholes takes no more cuts than they all do.
+pub proof fn cuts_for_each_piece(
+  pieces: [PacketBox],
+  few: [PacketBox],
+  wholes: [PacketBox],
+  many: [PacketBox],
+) {
+  require every box in few { lies_on(box, many) }
+  require every piece in pieces {
+    any whole in wholes { whole.contains(piece) }
+  }
+
+  claim most_cuts(pieces, few) <= pieces.size * most_cuts(wholes, many)
+
+  if pieces.last() is some(last) {
+    cuts_for_each_piece(pieces[..pieces.size - 1], few, wholes, many)
+    if wholes.first_where(each => each.contains(last)) is some(whole) {
+      fewer_cells(last, few, whole, many)
+      prove cells(whole, many) - 1 <= most_cuts(wholes, many)
+    }
+  }
+}
+
+pub proof fn uncut_is_one_cell(piece: PacketBox, others: [PacketBox]) {
+  require every box in others { box.contains(piece) or not box.overlaps(piece) }
+  claim cells(piece, others) == 1
+
+  prove every field: Field { slices(field, piece, others) == 1 } by {
+    no_edges(piece.span(field).high, field, piece, others)
+  }
+}
+
+proof fn no_edges(high: Int, field: Field, piece: PacketBox, others: [PacketBox]) {
+  require every box in others { box.contains(piece) or not box.overlaps(piece) }
+  require high <= piece.span(field).high
+  decreases high - piece.span(field).low
+  claim edge_count(piece.span(field).low, high, field, piece, others) == 0
+
+  if high > piece.span(field).low { no_edges(high - 1, field, piece, others) }
+}

@@ -1,6 +1,9 @@
 // Decides whether any packet can reach a rule.
+part enough_boxes
+
 import ./boxes { Packet, PacketBox }
 import ./firewall { Rule }
+import ./grid { lies_on, most_cuts }
 import ./subtraction { Budget, covers, find_leftover }
 
 pub type Verdict = reachable(Packet) | unreachable(List<Hider>) | undecided(Doubt)
@@ -75,6 +78,13 @@ pub fn judge_all(rules: [Rule], max_boxes: Size) -> List<Verdict> {
   claim result.size == rules.size
   claim every index, verdict in result { is_right(verdict, rules[index], rules[..index]) }
 
+  // The boxes only run out if the limit is below what the rules themselves could call for.
+  claim every index, verdict in result {
+    if verdict is :undecided(:too_many_boxes) {
+      max_boxes < enough_boxes(rules[index], rules[..index])
+    }
+  }
+
   // Each rule has the whole limit to itself.
   claim every index, verdict in result {
     verdict == judge_within(rules[index], rules[..index], max_boxes)
@@ -87,6 +97,7 @@ pub fn judge_all(rules: [Rule], max_boxes: Size) -> List<Verdict> {
 
 fn judge_within(rule: Rule, earlier: [Rule], max_boxes: Size) -> Verdict {
   claim is_right(result, rule, earlier)
+  claim if result is :undecided(:too_many_boxes) { max_boxes < enough_boxes(rule, earlier) }
 
   // Each cut makes one new box. A rule is only given up on when it has had all that it's allowed.
   claim if succeeds { PacketBox.cut.calls.size <= max_boxes }
@@ -103,10 +114,12 @@ fn judge(rule: Rule, earlier: [Rule], edit budget: Budget) -> Verdict {
 
   claim if fails { rule.is_readable() and budget.boxes_left == 0 }
   claim PacketBox.cut.calls.size == old budget.boxes_left - budget.boxes_left
+  claim if fails { old budget.boxes_left < enough_boxes(rule, earlier) }
 
   if not rule.is_readable() { return :undecided(:unreadable_address) }
 
   surely_taken = taken_from(rule, earlier, with_unreadable: false)
+  proof grid.fewer_cuts(rule.boxes, surely_taken, all_boxes(rule, earlier))
   packet = find_leftover(rule.boxes, surely_taken, edit budget)
     else return :unreachable(find_hiders(rule, earlier, edit budget))
 
@@ -114,6 +127,7 @@ fn judge(rule: Rule, earlier: [Rule], edit budget: Budget) -> Verdict {
   // those.
   suspect = earlier.find_where(other => other.matches(packet)) else return :reachable(packet)
   perhaps_taken = taken_from(rule, earlier, with_unreadable: true)
+  proof grid.fewer_cuts(rule.boxes, perhaps_taken, all_boxes(rule, earlier))
   if find_leftover(rule.boxes, perhaps_taken, edit budget) is some(safe) { return :reachable(safe) }
   :undecided(:behind_unreadable(suspect))
 }
@@ -123,6 +137,10 @@ fn find_hiders(rule: Rule, earlier: [Rule], edit budget: Budget) -> List<Hider> 
   claim if succeeds { are_hiders(result, rule, earlier) }
   claim if fails { budget.boxes_left == 0 }
   claim PacketBox.cut.calls.size == old budget.boxes_left - budget.boxes_left
+  spec lines = all_boxes(rule, earlier)
+  spec cuts = most_cuts(rule.boxes, lines)
+  claim old budget.boxes_left - budget.boxes_left + Int(fails)
+    <= earlier.sum(other => overlap_count(rule, other)) * cuts
 
   var hiders = List<Hider>(), taken = List<PacketBox>()
   for index, other in earlier {
@@ -132,9 +150,15 @@ fn find_hiders(rule: Rule, earlier: [Rule], edit budget: Budget) -> List<Hider> 
       covers(taken, packet) == (rule.matches(packet) and is_surely_taken(packet, earlier[..index]))
     }
 
+    invariant are_pieces(taken, rule, lines)
+    invariant old budget.boxes_left - budget.boxes_left
+      <= earlier[..index].sum(each => overlap_count(rule, each)) * cuts
+
     if not other.is_readable() { continue }
     var shared = List<PacketBox>()
     add_shared(edit shared, rule, other)
+    proof overlaps_are_pieces(rule, earlier, other)
+    proof grid.cuts_for_each_piece(shared, taken, rule.boxes, lines)
     if find_leftover(shared, taken, edit budget) is some(packet) {
       hiders.push(Hider { index, packet })
     }
@@ -154,8 +178,13 @@ fn taken_from(rule: Rule, earlier: [Rule], with_unreadable: Bool = false) -> Lis
       })
   }
 
+  claim are_pieces(result, rule, all_boxes(rule, earlier))
+
   var taken = List<PacketBox>()
   for other in earlier {
+    invariant are_pieces(taken, rule, all_boxes(rule, earlier))
+
+    proof overlaps_are_pieces(rule, earlier, other)
     if with_unreadable or other.is_readable() { add_shared(edit taken, rule, other) }
   }
 
@@ -168,6 +197,9 @@ fn add_shared(edit shared: List<PacketBox>, rule: Rule, other: Rule) {
     covers(shared, packet)
       == (covers(old shared, packet) or (rule.matches(packet) and other.matches(packet)))
   }
+
+  claim shared.size == old shared.size + overlap_count(rule, other)
+  claim every piece in shared { (old shared).has(piece) or is_overlap(piece, rule, other) }
 
   for box in rule.boxes {
     for other_box in other.boxes {

@@ -78,6 +78,12 @@ test "a rule is decided with just enough boxes, whichever search needs the last 
   expect last_verdict(doubtful, 1) == :undecided(:behind_unreadable(0))
 }
 
+test "a rule that no earlier one cuts across is decided with no boxes at all" {
+  rules = [ports(50, 60), ports(0, 19), ports(0, 29), ports(5, 15)]
+  expect hider_indexes(last_verdict(rules, 0)) == [1]
+  expect last_verdict([ports(0, 4), ports(5, 15)], 0) is :reachable(_)
+}
+
 type Families = both | ipv4 | ipv6
 type Legibility = clear | also_clear | clear_too | smudged  // Most rules should be readable.
 data Sketch { shape: Shape, families: Families, action: Action, legibility: Legibility }
@@ -118,5 +124,16 @@ test "it agrees with sending every packet through the firewall" (sketches: List<
 
       expect hider_indexes(verdict) == takers.keys().sorted()
     }
+  }
+}
+
+test "a low limit may leave a rule undecided, but changes no other verdict" (
+  sketches: List<Sketch>,
+  limit: u8,
+) {
+  rules = sketches.map(sketch => sketch.rule())
+  unlimited = judge_all(rules, 100_000)
+  for index, verdict in judge_all(rules, limit % 8) {
+    expect verdict == unlimited[index] or verdict == :undecided(:too_many_boxes)
   }
 }

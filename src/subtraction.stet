@@ -46,6 +46,8 @@ pub fn find_leftover(whole: [PacketBox], taken: [PacketBox], edit budget: Budget
 }
 
 fn search(piece: PacketBox, taken: [PacketBox], edit budget: Budget) -> Packet? {
+  decreases budget.boxes_left
+  claim budget.boxes_left <= old budget.boxes_left
   claim if succeeds and result is some(packet) { piece.has(packet) and not covers(taken, packet) }
   claim if succeeds and result is none {
     every packet: Packet {
@@ -79,7 +81,9 @@ fn search(piece: PacketBox, taken: [PacketBox], edit budget: Budget) -> Packet? 
 // settle the matter before many small ones can shred the piece. It cuts at the middle one of all
 // the edges in that field, which keeps the recursion to some 5 * log2(near.size) levels.
 fn choose_cut(piece: PacketBox, near: [PacketBox]) -> (Field, i128) {
-  proved require every box in near { box.overlaps(piece) }
+  proved require near.size > 0
+  proved require every box in near { box.overlaps(piece) and not box.contains(piece) }
+  claim never panics
   claim piece.span(result.0).low < result.1 <= piece.span(result.0).high
   claim is_edge(result.1, result.0, piece, near)
 

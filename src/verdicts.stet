@@ -75,6 +75,8 @@ pub spec fn is_right(verdict: Verdict, rule: Rule, earlier: [Rule]) -> Bool {
 
 // Returns a verdict for each rule. `max_boxes` limits the boxes that are made for any one rule.
 pub fn judge_all(rules: [Rule], max_boxes: Size) -> List<Verdict> {
+  claim terminates
+  claim never panics except ["deep recursion"]
   claim result.size == rules.size
   claim every index, verdict in result { is_right(verdict, rules[index], rules[..index]) }
 

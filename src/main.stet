@@ -4,6 +4,7 @@
 import cli
 import io
 import system
+import ./examples
 import ./report
 import ./syntax
 import ./verdicts
@@ -29,9 +30,39 @@ fn read_input(file: cli.FileOrDash?) -> Text {
 
 // Returns whether every rule is reachable.
 fn run(options: Options) -> Bool {
+  // The stages are joined up: each is given just what the one before it returned.
+  claim before syntax.read_rules(text) {
+    any read_input(_) returned input { input == text }
+  }
+
+  claim before report.write(rules, judged) {
+    (any syntax.read_rules(_) returned read { read == rules })
+      and judged == verdicts.judge_all(rules, options.max_boxes)
+  }
+
+  claim if succeeds {
+    any report.write(_, judged) returned output {
+      io.printed() == output.bytes
+        and result == every verdict in judged { verdict is :reachable(_) }
+    }
+  }
+
+  // Each example in the report holds as it's written, even if that's without its ports.
+  claim before report.write(rules, judged) {
+    every at, verdict in judged {
+      examples.are_true_as_written(verdict, rules[at], rules[..at])
+    }
+  }
+
   text = read_input(options.file) catch e { fail Failure { message: "{e}" } }
   rules = syntax.read_rules(text) catch e { fail Failure { message: "line {e.line}: {e.message}" } }
   judged = verdicts.judge_all(rules, options.max_boxes)
+  prove every at, verdict in judged {
+    examples.are_true_as_written(verdict, rules[at], rules[..at])
+  } by {
+    examples.examples_are_true_as_written(verdict, rules[at], rules[..at])
+  }
+
   output = report.write(rules, judged) catch _ {
     fail Failure { message: "the C library didn't read back an address that it had written" }
   }
@@ -41,6 +72,12 @@ fn run(options: Options) -> Bool {
 }
 
 fn main() -> u8 {
+  claim every run(_) returned is_all_reachable {
+    result == if is_all_reachable { 0 } else { 1 }
+  }
+
+  claim every run(_) failed _ { result == 2 }
+
   options = cli.read<Options>("deadrules") catch e { return cli.report(e) }
   is_all_reachable = run(options) catch failure {
     return io.report(2, "deadrules: {system.unquoted_line(failure.message)}")

@@ -172,8 +172,9 @@ proof fn shifting_finds_host_bits(family: Family, first: i128, host_bits: Int) {
   spec blocks_below_zero = if family == :ipv4 { 0 } else { 1 << (127 - host_bits) }
   spec quotient = first >> host_bits
   shift_of_sum(host_bits, 127 - host_bits)
+
+  // The offset is a whole number of blocks, so taking it away leaves the remainder as it was.
   prove blocks_below_zero * size == -family.lowest
-  prove quotient * size <= first < quotient * size + size
   index_splits(quotient + blocks_below_zero, first - quotient * size, size)
 }
 
@@ -186,8 +187,6 @@ proof fn block_of_numbers(first: Int, host_bits: Int, bits: Int) {
     (first <= number < first + (1 << host_bits))
       == (number / (1 << host_bits) == first / (1 << host_bits))
   }
-
-  shift_of_sum(host_bits, bits - host_bits)
 }
 
 table version(family: Family) -> Version {

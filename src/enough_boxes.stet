@@ -59,16 +59,6 @@ proof fn overlaps_are_pieces(rule: Rule, earlier: [Rule], other: Rule) {
   claim every piece: PacketBox {
     if is_overlap(piece, rule, other) { is_piece(piece, rule, all_boxes(rule, earlier)) }
   }
-
-  prove every box in rule.boxes {
-    every other_box in other.boxes {
-      if box.overlaps(other_box) {
-        lies_on(box.shared_with(other_box), all_boxes(rule, earlier))
-      }
-    }
-  } by {
-    grid.overlap_lies_on(box, other_box, all_boxes(rule, earlier))
-  }
 }
 
 // The piece lies within the rule, and is made of whole cells.

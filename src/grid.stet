@@ -121,7 +121,6 @@ proof fn fewer_slices(
   (part, whole) = (inner.span(field), outer.span(field))
   fewer_edges(part.low, part.high, field, inner, few, outer, many)
   edges_add_up(whole.low, part.low, part.high, field, outer, many)
-  edges_add_up(whole.low, part.high, whole.high, field, outer, many)
 }
 
 // The product of the slices in these fields, leaving out `across`.
@@ -140,9 +139,7 @@ spec fn cross_section(
 
 proof fn cells_by_field(field: Field, piece: PacketBox, others: [PacketBox]) {
   claim cells(piece, others)
-      == slices(field, piece, others) * cross_section(field, Field.all, piece, others) by {
-    cases field
-  }
+    == slices(field, piece, others) * cross_section(field, Field.all, piece, others)
 }
 
 proof fn smaller_cross_section(
@@ -187,7 +184,6 @@ pub proof fn cut_shares_cells(
 
   (below, above) = piece.cut(field, at)
   whole = piece.span(field)
-  prove every box in near { lies_on(box, taken) }
   fewer_edges(whole.low, at - 1, field, below, near, piece, taken)
   fewer_edges(at, whole.high, field, above, near, piece, taken)
   edges_add_up(whole.low, at, whole.high, field, piece, taken)
@@ -199,11 +195,6 @@ pub proof fn cut_shares_cells(
   cells_by_field(field, below, near)
   cells_by_field(field, above, near)
   cells_by_field(field, piece, taken)
-}
-
-pub proof fn overlap_lies_on(one: PacketBox, other: PacketBox, lines: [PacketBox]) {
-  require lines.has(one), lines.has(other)
-  claim if one.overlaps(other) { lies_on(one.shared_with(other), lines) }
 }
 
 pub proof fn fewer_cuts(pieces: [PacketBox], few: [PacketBox], many: [PacketBox]) {
@@ -233,7 +224,6 @@ pub proof fn cuts_for_each_piece(
     cuts_for_each_piece(pieces[..pieces.size - 1], few, wholes, many)
     if wholes.first_where(each => each.contains(last)) is some(whole) {
       fewer_cells(last, few, whole, many)
-      prove cells(whole, many) - 1 <= most_cuts(wholes, many)
     }
   }
 }

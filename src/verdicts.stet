@@ -186,7 +186,6 @@ fn taken_from(rule: Rule, earlier: [Rule], with_unreadable: Bool = false) -> Lis
   for other in earlier {
     invariant are_pieces(taken, rule, all_boxes(rule, earlier))
 
-    proof overlaps_are_pieces(rule, earlier, other)
     if with_unreadable or other.is_readable() { add_shared(edit taken, rule, other) }
   }
 

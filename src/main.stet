@@ -72,6 +72,11 @@ fn run(options: Options) -> Bool {
 }
 
 fn main() -> u8 {
+  claim run called or cli.read<Options> failed _
+  claim before run(options) {
+    any cli.read<Options>(_, _, _, _, _) returned given { given.max_boxes == options.max_boxes }
+  }
+
   claim every run(_) returned is_all_reachable {
     result == if is_all_reachable { 0 } else { 1 }
   }

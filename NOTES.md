@@ -11,12 +11,14 @@
 
 ## Rules that must always hold
 1. Deleting every rule that's called unreachable never changes the fate of any packet.
-2. Every rule that's called reachable comes with a packet that really gets there.
+2. Every rule that's called reachable comes with a packet that really gets there, as it's printed.
 3. A rule that's covered only by several others together is still caught.
-4. The rules named as hiding another are the earlier ones that really take its packets.
+4. The rules named as hiding another are the earlier ones that really take its packets, each
+   named once, in the order of the file.
 5. Nothing is guessed. If an address is unreadable or the boxes grow too numerous, the rules
    affected are undecided, and only those.
-6. Blocking rules that are hidden by permissive ones come first in the report.
+6. Each rule is reported once, in the section of its verdict. Blocking rules that are hidden by
+   permissive ones come first.
 7. An address is only believed once inet_ntop has written it back and a second parse agrees.
 
 ## Other rules
@@ -26,6 +28,7 @@
 - Only readable rules are named as hiding another, and only they decide its section. The packet
   shown beside one might be taken sooner by an unreadable rule.
 - Naming the hiders counts toward `--max-boxes`. A rule is undecided if they can't all be named.
+- Within a section, the rules are in the order of the file.
 - The default policy isn't part of the file, and no verdict depends on it.
 - A syntax mistake stops the run at the first such line, with no report. So does an example packet
   whose address the second parse doesn't confirm.

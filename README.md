@@ -46,26 +46,58 @@ Time grows with the square of the number of rules, or faster if many of them cro
 
 ## What's proved
 
-These hold for every list of rules once it has been read into boxes, and for every packet.
+The proofs run from the text of the file to the text of the report, for every file and every packet.
+They take an address to be the bytes that inet_pton made of it.
 
+**Reading** (src/grammar.stet, src/statements.stet, src/addresses.stet)
+- Each line that's more than a comment becomes one rule, in order. The reader refuses a file exactly
+  when such a line breaks the syntax above in something other than an address.
+- A rule matches just the packets that its words describe: the protocol, the ports, the families that
+  both ends allow, and the addresses that share a prefix's leading bits.
+- An address is unreadable only if inet_pton refuses it, the second parse doesn't confirm it, it has
+  the wrong number of bytes, its prefix length is wrong, or it has bits set beyond that. It then
+  stands for every address of both families, and its rule is undecided.
+
+**Judging** (src/verdicts.stet)
 - Deleting all the rules called unreachable changes no packet's fate, whatever the unreadable rules
   were meant to be (src/deletion.stet).
-- A reachable rule's packet matches it, and is outside the boxes of every earlier rule.
+- A reachable rule's packet matches it and no earlier rule, whatever the unreadable addresses were
+  meant to be.
 - A readable rule that earlier readable ones cover, alone or together, is called unreachable, unless
   the boxes run out.
-- A rule is only undecided because of another if it isn't covered by the readable rules, and no
-  packet of its own avoids the unreadable ones as well.
+- The boxes only run out for a rule when exactly `--max-boxes` have been made for it alone. That can't
+  happen at or above a limit that follows from the rules (src/enough_boxes.stet): the cuts that would
+  divide it along every edge of the earlier rules, times the number of searches. It's 0 for a rule
+  that no other cuts across, but far above the default where many cross in several fields.
+- A rule is only undecided because of another if no packet of its own avoids the earlier rules. The
+  one that's named is unreadable, and could take a packet that the readable ones leave.
 - The rules named as hiding another are exactly those that are the first readable match for some
-  packet of it, and each comes with such a packet.
-- An unreachable rule is given the first section exactly when it blocks, and one of those allows.
+  packet of it. Each is named once, in the order of the file, and comes with such a packet.
+- Judging ends, and can't panic unless it runs out of stack or memory.
+
+**Reporting** (src/report_terms.stet, src/main.stet)
+- Each rule is printed once, in the section of its verdict, and the counts are right. The first
+  section has just the unreachable blocking rules from which a permissive one takes a packet.
+- The packets and hiders that are printed below a rule are those of its verdict.
+- A packet of a protocol without ports is printed without them. Whatever ports it's taken to have, it
+  still does what the report says (src/examples.stet).
+- That report is what's printed. After it the exit code is 0 if every rule is reachable, and else 1.
 
 ## What isn't
 
-**Checked on every run:** each address that inet_pton reads, and each one in an example packet, is
-written by inet_ntop and has to parse again to the same bytes. The C code runs in a sandbox.
+**Checked on every run:** nothing is proved of the C code, which runs in a sandbox. Each address that
+inet_pton reads, and each one in an example packet, is written by inet_ntop and has to parse again to
+the same bytes. It's proved that none is believed or printed without that check, but a library that
+was wrong in the same way in both directions would pass it.
 
-**Only tested:** reading the rules into boxes (prefixes, protocols, ports, and the widening of an
-unreadable address), what it means for a box to hold a packet, the report's text and order, the
-exit codes, that the search ends without a panic, and that the default limit is enough for ordinary
-firewalls. test/reference.py compares the built program with a separate simulation on 500 random
-firewalls, and test/large.py runs it on 10,000 rules.
+**Only tested:**
+- That inet_pton and inet_ntop, as src/inet.c calls them, read and write addresses rightly.
+- The command line, getting the text from a file or standard input, and the error messages.
+- The titles of the later sections, the reasons given for an unreadable address, for too many boxes
+  and for a rule that matches no packet, and that no control character reaches the terminal.
+- That reading and reporting don't panic, and that the search stays shallow enough for the stack.
+- The speed, and that the default limit is enough for ordinary firewalls.
+
+test/reference.py compares the built program with a separate simulation on 500 random firewalls, and
+test/large.py runs it on 10,000 rules. Other tests give it a C library that's wrong about one address,
+and follow that through to the report and the exit code.

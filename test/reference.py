@@ -2,7 +2,7 @@
 """Compares the built program's report on random firewalls with a plain simulation of each.
 
 The simulation reads the same text with Python's ipaddress, and tries a packet on each side of
-every edge of every rule. So it also checks the parts that no proof covers: reading and printing.
+every edge of every rule. So it also checks what no proof covers: the C code, and the claims' terms.
 """
 import ipaddress
 import itertools

@@ -52,8 +52,8 @@ They take an address to be the bytes that inet_pton made of it.
 **Reading** (src/grammar.stet, src/statements.stet, src/addresses.stet)
 - Each line that's more than a comment becomes one rule, in order. The reader refuses a file exactly
   when such a line breaks the syntax above in something other than an address.
-- A rule matches just the packets that its words describe: the protocol, the ports, the families that
-  both ends allow, and the addresses that share a prefix's leading bits.
+- A rule matches just the packets that its words describe: the protocol, the ports, the families
+  that both ends allow, and the addresses that share a prefix's leading bits.
 - An address is unreadable only if inet_pton refuses it, the second parse doesn't confirm it, it has
   the wrong number of bytes, its prefix length is wrong, or it has bits set beyond that. It then
   stands for every address of both families, and its rule is undecided.
@@ -65,10 +65,11 @@ They take an address to be the bytes that inet_pton made of it.
   meant to be.
 - A readable rule that earlier readable ones cover, alone or together, is called unreachable, unless
   the boxes run out.
-- The boxes only run out for a rule when exactly `--max-boxes` have been made for it alone. That can't
-  happen at or above a limit that follows from the rules (src/enough_boxes.stet): the cuts that would
-  divide it along every edge of the earlier rules, times the number of searches. It's 0 for a rule
-  that no other cuts across, but far above the default where many cross in several fields.
+- The boxes only run out for a rule when exactly `--max-boxes` have been made for it alone. That
+  can't happen at or above a limit that follows from the rules (src/enough_boxes.stet): the cuts
+  that would divide it along every edge of the earlier rules, times the number of searches. It's 0
+  for a rule that each earlier one either misses or holds whole, but far above the default where
+  many cross in several fields.
 - A rule is only undecided because of another if no packet of its own avoids the earlier rules. The
   one that's named is unreadable, and could take a packet that the readable ones leave.
 - The rules named as hiding another are exactly those that are the first readable match for some
@@ -79,16 +80,16 @@ They take an address to be the bytes that inet_pton made of it.
 - Each rule is printed once, in the section of its verdict, and the counts are right. The first
   section has just the unreachable blocking rules from which a permissive one takes a packet.
 - The packets and hiders that are printed below a rule are those of its verdict.
-- A packet of a protocol without ports is printed without them. Whatever ports it's taken to have, it
-  still does what the report says (src/examples.stet).
+- A packet of a protocol without ports is printed without them. Whatever ports it's taken to have,
+  it still does what the report says (src/examples.stet).
 - That report is what's printed. After it the exit code is 0 if every rule is reachable, and else 1.
 
 ## What isn't
 
-**Checked on every run:** nothing is proved of the C code, which runs in a sandbox. Each address that
-inet_pton reads, and each one in an example packet, is written by inet_ntop and has to parse again to
-the same bytes. It's proved that none is believed or printed without that check, but a library that
-was wrong in the same way in both directions would pass it.
+**Checked on every run:** nothing is proved of the C code, which runs in a sandbox. Each address
+that inet_pton reads, and each one in an example packet, is written by inet_ntop and has to parse
+again to the same bytes. It's proved that no rule or example uses one without that check, but a
+library that was wrong in the same way in both directions would pass it.
 
 **Only tested:**
 - That inet_pton and inet_ntop, as src/inet.c calls them, read and write addresses rightly.
@@ -99,5 +100,5 @@ was wrong in the same way in both directions would pass it.
 - The speed, and that the default limit is enough for ordinary firewalls.
 
 test/reference.py compares the built program with a separate simulation on 500 random firewalls, and
-test/large.py runs it on 10,000 rules. Other tests give it a C library that's wrong about one address,
-and follow that through to the report and the exit code.
+test/large.py runs it on 10,000 rules. Other tests give it a C library that's wrong about one
+address, and follow that through to the report and the exit code.

@@ -70,6 +70,14 @@ test "it exits with 2 and prints no report if the rules can't be read" with scen
   })
 }
 
+test "a comment that ends with a lone CR doesn't swallow the rules after it" with scenarios {
+  with_tool(() => {
+    input = "# office\rallow tcp from any to any\rdeny tcp from any to any port 22\r"
+    expect run_command("", input: input)
+      == failure("line 1: has a line break that isn't LF or CR LF")
+  })
+}
+
 test "it exits with 2 if the report is lost" with scenarios {
   with_tool(() => {
     process = start_command("tidy")

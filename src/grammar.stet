@@ -84,6 +84,12 @@ pub spec fn spells(words: [List<u8>], statement: Statement) -> Bool {
     and names_end(sentence.to, statement.destination)
 }
 
+// An editor may show this as several lines. The characters are those at which Unicode always breaks
+// a line, apart from LF.
+pub spec fn looks_like_several(line: Str) -> Bool {
+  line.trim().chars.any(char => Int(char) is 0x0b..=0x0d | 0x85 | 0x2028 | 0x2029)
+}
+
 // The line without its comment.
 pub spec fn content_of(line: [u8]) -> [u8] { line.cut('#').0 }
 

@@ -49,6 +49,11 @@ pub fn read_rules(text: Str) -> List<Rule> {
     }
   }
 
+  // No comment runs on over what the operator sees as the next line.
+  claim if succeeds {
+    every line in lines { not grammar.looks_like_several(line) }
+  }
+
   // An example can leave out the ports of a protocol that has none, since no rule looks at them.
   claim if succeeds {
     every rule in result { grammar.goes_by_looks(rule) }

@@ -34,6 +34,43 @@ test "comments and blank lines are skipped, but counted" {
   expect rules.map(rule => (rule.line, rule.text)) == [(3, "allow 6 from any to any port 22")]
 }
 
+// What an editor or a terminal may show as the end of a line.
+table Ending          | text: Str  | is_usual: Bool {
+  lf                  | "\n"       | true
+  cr_lf               | "\r\n"     | true
+  cr_cr_lf            | "\r\r\n"   | true
+  lf_cr               | "\n\r"     | true
+  cr                  | "\r"       | false
+  vertical_tab        | "\u{b}"    | false
+  form_feed           | "\u{c}"    | false
+  next_line           | "\u{85}"   | false
+  line_separator      | "\u{2028}" | false
+  paragraph_separator | "\u{2029}" | false
+}
+
+data ShownLine { has_rule: Bool, has_comment: Bool, ending: Ending }
+
+test "however its lines end, a file has all its rules read or is refused" (lines: List<ShownLine>) {
+  var text = "", shown = List<Text>()
+  for number, line in lines {
+    if line.has_rule {
+      rule = "deny {number % 256} from any to any"
+      text.add(rule)
+      shown.push(rule)
+    }
+
+    if line.has_comment { text.add("# why") }
+    text.add(line.ending.text)
+  }
+
+  rules = read_rules(text) catch _ {
+    expect lines.any(line => not line.ending.is_usual)
+    return
+  }
+
+  expect rules.map(rule => rule.text) == shown
+}
+
 test "an unreadable address could be any address, and the rest of its rule still counts" {
   rule = one_rule("allow tcp from 10.0.0.256 to ::/0")
   expect rule.unreadable == ["\"10.0.0.256\" isn't an IPv4 or IPv6 address"]

@@ -21,7 +21,8 @@ rule is reachable, 1 if any is unreachable or undecided, and 2 on an error.
 
 ## Rules
 
-A rule is one line, and `#` starts a comment.
+A rule is one line, and `#` starts a comment. Lines end with LF or CR LF. A file with another kind
+of line break inside a line, such as a lone CR, is refused, since a comment could hide a rule there.
 
     ACTION PROTOCOL from ADDRESS [port PORTS] to ADDRESS [port PORTS]
 
@@ -51,7 +52,8 @@ They take an address to be the bytes that inet_pton made of it.
 
 **Reading** (src/grammar.stet, src/statements.stet, src/addresses.stet)
 - Each line that's more than a comment becomes one rule, in order. The reader refuses a file exactly
-  when such a line breaks the syntax above in something other than an address.
+  when such a line breaks the syntax above in something other than an address, or when any line has
+  another kind of line break inside it.
 - A rule matches just the packets that its words describe: the protocol, the ports, the families
   that both ends allow, and the addresses that share a prefix's leading bits.
 - An address is unreadable only if inet_pton refuses it, the second parse doesn't confirm it, it has

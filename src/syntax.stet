@@ -59,22 +59,35 @@ pub fn read_rules(text: Str) -> List<Rule> {
     every rule in result { grammar.goes_by_looks(rule) }
   }
 
-  // Only a line that isn't a rule is refused.
+  // A line is only refused if it looks like several, or isn't a rule.
   claim if fails Mistake { line, .. } {
     1 <= line <= lines.size
-      and holds_rule(lines[line - 1])
-      and sentence_of(content_of(lines[line - 1]).word_list()) is none
+      and (grammar.looks_like_several(lines[line - 1])
+        or (holds_rule(lines[line - 1])
+          and sentence_of(content_of(lines[line - 1]).word_list()) is none))
   }
 
   var rules = List<Rule>()
   for index, whole_line in text.lines() {
+    line = index + 1
+    if has_stray_break(whole_line) {
+      fail Mistake { line, message: "has a line break that isn't LF or CR LF" }
+    }
+
     (content, _) = whole_line.cut('#')
     if content.is_blank() { continue }
-    line = index + 1
     rules.push(read_rule(line, content) catch e { fail Mistake { line, message: e.message } })
   }
 
   rules
+}
+
+// A spare CR at either end of the line, as in CR CR LF, does no harm.
+fn has_stray_break(line: Str) -> Bool {
+  claim result == grammar.looks_like_several(line)
+
+  line.trim().chars
+    .any(char => char is '\r' | '\u{b}' | '\u{c}' | '\u{85}' | '\u{2028}' | '\u{2029}')
 }
 
 fn read_rule(line: Int, content: Str) -> Rule {

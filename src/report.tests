@@ -62,6 +62,25 @@ test "a permissive rule that overlaps a blocking one, but takes nothing from it,
   expect report.starts_with("Other unreachable rules (1)\n  line 3:")
 }
 
+test "a hider isn't said to block a packet that an unreadable rule may let through" {
+  report = report_on([
+    "allow tcp from 10.0.0.1/8 to any port 22",
+    "deny any from any to any",
+    "deny tcp from 10.0.0.0/24 to any port 22",
+    "deny tcp from 10.0.0.0/24 to any port 23",
+  ])
+  expect report.starts_with("""
+    Other unreachable rules (2)
+      line 3: deny tcp from 10.0.0.0/24 to any port 22
+        hidden by line 2: deny any from any to any
+          which, unless unreadable line 1 takes it first, blocks tcp from 10.0.0.1 port 49152 to 198.51.100.1 port 22
+      line 4: deny tcp from 10.0.0.0/24 to any port 23
+        hidden by line 2: deny any from any to any
+          which blocks tcp from 10.0.0.1 port 49152 to 198.51.100.1 port 23
+
+    """)
+}
+
 test "rules with the same words are each reported, in the order of the file" {
   report = report_on(List.filled(3, "deny any from ::1 to 10.0.0.1"))
   expect report.starts_with("Other unreachable rules (3)\n")

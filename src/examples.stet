@@ -13,7 +13,9 @@ pub spec fn are_true_as_written(verdict: Verdict, rule: Rule, earlier: [Rule]) -
       :reachable(packet) => if look_alike(packet, sent) { reaches(sent, rule, earlier) }
       :unreachable(hiders) => every hider in hiders {
         if look_alike(hider.packet, sent) {
-          rule.matches(sent) and takes(earlier, hider.index, sent)
+          rule.matches(sent)
+            and takes(earlier, hider.index, sent)
+            and every other in earlier { other.matches(sent) == other.matches(hider.packet) }
         }
       }
       :undecided(_) => true

@@ -33,12 +33,27 @@ spec fn name_hiders(lines: [Text], hiders: [Hider], rules: [Rule]) -> Bool {
   lines.size == 2 * hiders.size and every at, hider in hiders {
     hider.index < rules.size
       and cites(lines[2 * at], "hidden by ", rules[hider.index])
-      and gives_packet(lines[2 * at + 1], which(rules[hider.index].action), hider.packet)
+      and tells_fate(lines[2 * at + 1], hider.packet, rules[hider.index], rules[..hider.index])
   }
 }
 
-spec fn which(action: Action) -> [u8] {
-  if action == :allow { "  which lets through " } else { "  which blocks " }
+// What a rule does to a packet is only stated outright if no unreadable rule could take it sooner.
+// Otherwise the text names one that could.
+spec fn tells_fate(text: [u8], packet: Packet, rule: Rule, earlier: [Rule]) -> Bool {
+  does: [u8] = if rule.action == :allow { "lets through " } else { "blocks " }
+  if every other in earlier { other.is_readable() or not other.matches(packet) } {
+    gives_packet(text, "  which " + does, packet)
+  } else {
+    any other in earlier {
+      not other.is_readable()
+        and other.matches(packet)
+        and gives_packet(text, which_unless(other) + does, packet)
+    }
+  }
+}
+
+spec fn which_unless(rule: Rule) -> [u8] {
+  "  which, unless unreadable line {rule.line} takes it first, "
 }
 
 // The lines below a rule give its verdict's own packets and rules.

@@ -121,6 +121,10 @@ def check(rules):
             for taker, packet in zip(takers, details[1::2]):
                 kind = matched_by(packet, rules)
                 assert at in kind and first_readable(kind) == taker
+                # The packet stops at the hider, or else the report says where it may stop.
+                warning = re.search(r"unless unreadable line (\d+)", packet)
+                assert kind[0] == (int(warning[1]) - 1 if warning else taker)
+                assert not warning or kind[0] != taker
 
     # The promise itself: without the unreachable rules, each packet stops where it did.
     assert all(entries[kind[0]][0] > 2 for kind in kinds if kind)

@@ -16,7 +16,8 @@
 4. The rules named as hiding another are the earlier ones that really take its packets, each
    named once, in the order of the file.
 5. Nothing is guessed. If an address is unreadable or the boxes grow too numerous, the rules
-   affected are undecided, and only those.
+   affected are undecided, and only those. A packet's fate is never stated outright if an
+   unreadable rule could change it.
 6. Each rule is reported once, in the section of its verdict. Blocking rules that are hidden by
    permissive ones come first.
 7. An address is only believed once inet_ntop has written it back and a second parse agrees.
@@ -25,8 +26,7 @@
 - A rule from an IPv4 address to an IPv6 one, or the reverse, matches no packet. It's unreachable,
   and nothing hides it.
 - A rule with an unreadable address is undecided even if earlier rules cover all that it could mean.
-- Only readable rules are named as hiding another, and only they decide its section. The packet
-  shown beside one might be taken sooner by an unreadable rule.
+- Only readable rules are named as hiding another, and only they decide its section.
 - Naming the hiders counts toward `--max-boxes`. A rule is undecided if they can't all be named.
 - Within a section, the rules are in the order of the file.
 - The default policy isn't part of the file, and no verdict depends on it.

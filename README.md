@@ -37,7 +37,8 @@ of line break inside a line, such as a lone CR, is refused, since a comment coul
 
 - **Its address is unreadable.** That includes a prefix with bits set beyond it, like `10.0.0.1/8`.
 - **It depends on such a rule.** An unreadable address could have meant any address. A later rule is
-  still decided if its verdict is the same whatever was meant.
+  still decided if its verdict is the same whatever was meant. If the packet beside one of its
+  hiders could stop sooner, the report says `unless unreadable line N takes it first`.
 - **The boxes grew too numerous.** A rule is a box of ranges, which is cut up until each piece lies
   inside an earlier rule, or one has a packet that's in none. `--max-boxes N` limits the new boxes
   for each rule, and is 100,000 by default.
@@ -81,7 +82,8 @@ They take an address to be the bytes that inet_pton made of it.
 **Reporting** (src/report_terms.stet, src/main.stet)
 - Each rule is printed once, in the section of its verdict, and the counts are right. The first
   section has just the unreachable blocking rules from which a permissive one takes a packet.
-- The packets and hiders that are printed below a rule are those of its verdict.
+- The packets and hiders that are printed below a rule are those of its verdict. A hider is only
+  said outright to block a packet or let it through if no unreadable rule could take it sooner.
 - A packet of a protocol without ports is printed without them. Whatever ports it's taken to have,
   it still does what the report says (src/examples.stet).
 - That report is what's printed. After it the exit code is 0 if every rule is reachable, and else 1.

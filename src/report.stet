@@ -132,16 +132,44 @@ fn reasons(verdict: Verdict, rule: Rule, rules: [Rule]) -> List<Text> {
 fn hider_lines(hiders: [Hider], rules: [Rule]) -> List<Text> {
   claim if succeeds { name_hiders(result, hiders, rules) }
 
+  unreadable = unreadable_indexes(rules)
   var lines = List<Text>()
   for at, hider in hiders {
     invariant name_hiders(lines, hiders[..at], rules)
 
-    rule = rules[hider.index]
-    lines.push("hidden by {quote(rule)}")
-    lines.push("  which {verb(rule.action)} {example(hider.packet)}")
+    lines.push("hidden by {quote(rules[hider.index])}")
+    lines.push(fate_line(hider, rules, unreadable))
   }
 
   lines
+}
+
+// A rule may have thousands of hiders, so they don't each look through the readable rules.
+fn unreadable_indexes(rules: [Rule]) -> List<Size> {
+  claim are_unreadable(result, rules)
+
+  var indexes = List<Size>()
+  for index, rule in rules {
+    invariant are_unreadable(indexes, rules[..index])
+
+    if not rule.is_readable() { indexes.push(index) }
+  }
+
+  indexes
+}
+
+// A hider is the first readable match for its packet, so only an unreadable rule can come sooner.
+fn fate_line(hider: Hider, rules: [Rule], unreadable: [Size]) -> Text {
+  require hider.index < rules.size
+  proved require are_unreadable(unreadable, rules)
+  claim if succeeds {
+    tells_fate(result, hider.packet, rules[hider.index], rules[..hider.index])
+  }
+
+  fate = "{verb(rules[hider.index].action)} {example(hider.packet)}"
+  sooner = unreadable.first_where(at => at < hider.index and rules[at].matches(hider.packet))
+    else return "  which {fate}"
+  "  which, unless unreadable line {rules[sooner].line} takes it first, {fate}"
 }
 
 table verb(action: Action) -> Str {

@@ -113,7 +113,7 @@ test "an address that fails its second parse leaves its rule undecided, and thos
       Permissive rules hidden by blocking ones (1)
         line 5: allow tcp from 10.1.2.3 to any port 22
           hidden by line 2: deny tcp from 10.1.2.3 to any port 22
-            which blocks tcp from 10.1.2.3 port 49152 to 198.51.100.1 port 22
+            which, unless unreadable line 1 takes it first, blocks tcp from 10.1.2.3 port 49152 to 198.51.100.1 port 22
 
       Undecided rules (3)
         line 1: allow tcp from 10.1.0.0/16 to any port 22

@@ -56,6 +56,12 @@ spec fn which_unless(rule: Rule) -> [u8] {
   "  which, unless unreadable line {rule.line} takes it first, "
 }
 
+// These are the indexes of all the unreadable rules, and of no others.
+spec fn are_unreadable(indexes: [Size], rules: [Rule]) -> Bool {
+  (every index in indexes { index < rules.size and not rules[index].is_readable() })
+    and every index, rule in rules { rule.is_readable() or indexes.has(index) }
+}
+
 // The lines below a rule give its verdict's own packets and rules.
 spec fn explain(lines: [Text], verdict: Verdict, rules: [Rule]) -> Bool {
   match verdict {

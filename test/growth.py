@@ -1,0 +1,51 @@
+#!/usr/bin/env python3
+"""Checks that naming a hider costs about the same, however many others hide the same rule.
+
+Dead rules are put after a list and a catch-all, so that the whole list hides each of them. A short
+list with many dead rules names as many hiders as a long list with few, so it should take as long.
+"""
+import ipaddress
+import os
+import random
+import resource
+import subprocess
+
+HIDERS = 120_000
+SHORT, LONG = 500, 8_000
+rng = random.Random(1)
+
+
+def run_on(rules):
+    """Returns the report, and the processor time that it took."""
+    before = resource.getrusage(resource.RUSAGE_CHILDREN).ru_utime
+    run = subprocess.run([os.environ["PROGRAM"]], input="\n".join(rules), capture_output=True, text=True)
+    assert " 0 undecided" in run.stdout[-100:], run.stderr
+    return run.stdout, resource.getrusage(resource.RUSAGE_CHILDREN).ru_utime - before
+
+
+def time_to_name_hiders(make_list, dead_rule, size):
+    live = make_list(size) + ["deny any from any to any"]
+    report, seconds = run_on(live + [dead_rule.format(number + 1) for number in range(HIDERS // size)])
+    assert report.count("hidden by line") >= HIDERS
+    return seconds - run_on(live)[1]
+
+
+def hosts(count):
+    return [ipaddress.IPv4Address(number) for number in rng.sample(range(2**32), count)]
+
+
+def senders(count):
+    return [f"deny any from {host} to any" for host in hosts(count)]
+
+
+CASES = {
+    "senders": (senders, "allow tcp from any to 10.0.0.{} port 22"),
+}
+
+slow = []
+for name, case in CASES.items():
+    short, long = (time_to_name_hiders(*case, size) for size in (SHORT, LONG))
+    print(f"{name}: {short:.1f} s for the short list, and {long:.1f} s for the long one")
+    if long > 3 * short:
+        slow.append(name)
+assert not slow, slow

@@ -38,8 +38,29 @@ def senders(count):
     return [f"deny any from {host} to any" for host in hosts(count)]
 
 
+def ipv6_receivers(count):
+    return [f"deny any from any to 2002::{host}" for host in sorted(hosts(count))]
+
+
+def ports(count):
+    return [f"deny tcp from any to any port {port}" for port in rng.sample(range(65536), count)]
+
+
+def both_ways(count):
+    return [rule for host in hosts(count // 2) for rule in (f"deny any from {host} to any", f"deny any from any to {host}")]
+
+
+# The first packet that's tried for each hider is one for port 443.
+def senders_behind_https(count):
+    return ["allow tcp from any to any port 443"] + senders(count)
+
+
 CASES = {
     "senders": (senders, "allow tcp from any to 10.0.0.{} port 22"),
+    "IPv6 receivers, in order": (ipv6_receivers, "allow udp from fd00::{} to any"),
+    "ports": (ports, "allow tcp from 10.0.0.{} to any"),
+    "hosts blocked both ways": (both_ways, "allow tcp from any to any port {}"),
+    "senders behind HTTPS": (senders_behind_https, "allow any from any to 10.0.0.{}"),
 }
 
 slow = []

@@ -38,6 +38,10 @@ fn Span.shared_with(self, other: Span) -> Span {
   Span { low: max(@low, other.low), high: min(@high, other.high) }
 }
 
+fn Span.widened_to(self, other: Span) -> Span {
+  Span { low: min(@low, other.low), high: max(@high, other.high) }
+}
+
 // The second number is preferred to the first, which is often a network's own address or port 0.
 fn Span.pick(self, preferred: i128) -> i128 {
   if @has(preferred) { preferred } else if @low < @high { @low + 1 } else { @low }
@@ -109,6 +113,21 @@ pub fn PacketBox.shared_with(self, other: PacketBox) -> PacketBox {
     source_port: @source_port.shared_with(other.source_port),
     destination: @destination.shared_with(other.destination),
     destination_port: @destination_port.shared_with(other.destination_port),
+  }
+}
+
+// Returns the smallest box that contains both.
+pub fn PacketBox.widened_to(self, other: PacketBox) -> PacketBox {
+  require @family == other.family
+  claim result.contains(self) and result.contains(other)
+
+  PacketBox {
+    family: @family,
+    protocol: @protocol.widened_to(other.protocol),
+    source: @source.widened_to(other.source),
+    source_port: @source_port.widened_to(other.source_port),
+    destination: @destination.widened_to(other.destination),
+    destination_port: @destination_port.widened_to(other.destination_port),
   }
 }
 

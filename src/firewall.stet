@@ -16,3 +16,8 @@ pub data Rule {
 pub fn Rule.is_readable(self) -> Bool { @unreadable.is_empty() }
 
 pub fn Rule.matches(self, packet: Packet) -> Bool { @boxes.any(box => box.has(packet)) }
+
+// Whether each of the other rule's boxes lies inside one of this rule's.
+pub fn Rule.contains(self, other: Rule) -> Bool {
+  other.boxes.all(inner => @boxes.any(box => box.contains(inner)))
+}

@@ -1,6 +1,7 @@
 // Decides whether any packet can reach a rule.
 part enough_boxes
 
+import ./box_index { BoxIndex, Entry }
 import ./boxes { Packet, PacketBox }
 import ./firewall { Rule }
 import ./grid { lies_on, most_cuts }
@@ -144,31 +145,95 @@ fn find_hiders(rule: Rule, earlier: [Rule], edit budget: Budget) -> List<Hider> 
   claim old budget.boxes_left - budget.boxes_left + Int(fails)
     <= earlier.sum(other => overlap_count(rule, other)) * cuts
 
-  var hiders = List<Hider>(), taken = List<PacketBox>()
-  for index, other in earlier {
-    // The hiders are right as far as this rule, and `taken` holds what they took.
-    invariant are_hiders(hiders, rule, earlier[..index])
-    invariant every packet: Packet {
-      covers(taken, packet) == (rule.matches(packet) and is_surely_taken(packet, earlier[..index]))
+  rivals = earlier[..rival_count(rule, earlier)]
+  taken = index_overlaps(rule, rivals)
+  prove every other in rivals {
+    every piece: PacketBox {
+      if is_overlap(piece, rule, other) { is_piece(piece, rule, lines) }
     }
+  } by {
+    overlaps_are_pieces(rule, earlier, other)
+  }
 
-    invariant are_pieces(taken, rule, lines)
+  prove are_pieces(taken.boxes(), rule, lines)
+  var hiders = List<Hider>()
+  for index, other in rivals {
+    invariant are_hiders(hiders, rule, earlier[..index])
     invariant old budget.boxes_left - budget.boxes_left
       <= earlier[..index].sum(each => overlap_count(rule, each)) * cuts
 
     if not other.is_readable() { continue }
     var shared = List<PacketBox>()
     add_shared(edit shared, rule, other)
-    proof overlaps_are_pieces(rule, earlier, other)
-    proof grid.cuts_for_each_piece(shared, taken, rule.boxes, lines)
-    if find_leftover(shared, taken, edit budget) is some(packet) {
-      hiders.push(Hider { index, packet })
+    prove every packet: Packet {
+      taken.takes(packet, index)
+        == (rule.matches(packet) and is_surely_taken(packet, earlier[..index]))
     }
 
-    taken.append(shared)
+    proof grid.cuts_for_each_piece(shared, taken.boxes(), rule.boxes, lines)
+    if taken.find_untaken(shared, index, edit budget) is some(packet) {
+      hiders.push(Hider { index, packet })
+    }
   }
 
+  proof no_later_hiders(hiders, rule, earlier, rivals.size)
   hiders
+}
+
+proof fn no_later_hiders(hiders: [Hider], rule: Rule, earlier: [Rule], count: Int) {
+  require 0 <= count <= earlier.size, are_hiders(hiders, rule, earlier[..count])
+  require count == earlier.size or is_hidden(rule, earlier[..count])
+  claim are_hiders(hiders, rule, earlier)
+}
+
+// Nothing is left for the rules that come after one that holds this rule whole.
+fn rival_count(rule: Rule, earlier: [Rule]) -> Size {
+  claim result == earlier.size or (result < earlier.size and is_hidden(rule, earlier[..result]))
+
+  last = earlier.find_where(other => other.is_readable() and other.contains(rule))
+    else return earlier.size
+  last + 1
+}
+
+// Returns an index of what the rule shares with each earlier one that's readable.
+fn index_overlaps(rule: Rule, earlier: [Rule]) -> BoxIndex {
+  claim every count in 0..=earlier.size {
+    every packet: Packet {
+      result.takes(packet, count)
+        == (rule.matches(packet) and is_surely_taken(packet, earlier[..count]))
+    }
+  }
+
+  claim every box in result.boxes() {
+    any other in earlier { is_overlap(box, rule, other) }
+  }
+
+  var entries = List<Entry>()
+  for index, other in earlier {
+    invariant are_overlaps(entries, rule, earlier[..index])
+
+    if not other.is_readable() { continue }
+    var shared = List<PacketBox>()
+    add_shared(edit shared, rule, other)
+    for box in shared { entries.push(Entry { rule: index, box }) }
+  }
+
+  BoxIndex(entries)
+}
+
+spec fn are_overlaps(entries: [Entry], rule: Rule, earlier: [Rule]) -> Bool {
+  (every entry in entries {
+    entry.rule < earlier.size
+      and earlier[entry.rule].is_readable()
+      and is_overlap(entry.box, rule, earlier[entry.rule])
+  })
+    and every index, other in earlier {
+      every packet: Packet {
+        if other.is_readable() and other.matches(packet) and rule.matches(packet) {
+          any entry in entries { entry.rule == index and entry.box.has(packet) }
+        }
+      }
+    }
 }
 
 // Returns the packets of the rule that earlier rules match too.

@@ -1,0 +1,157 @@
+// Finds which of many rules' boxes lie near a packet or a box, without looking at them all. The
+// boxes are sorted and put in groups, and a group is skipped if the box around it is elsewhere.
+import ./boxes { Packet, PacketBox }
+import ./grid { most_cuts }
+import ./subtraction { Budget, covers, find_leftover }
+
+// A box, and the index of the rule that it comes from.
+pub data Entry { rule: Size, box: PacketBox }
+
+type Group { bounds: PacketBox, entries: List<Entry> }
+  claim every entry in @entries { @bounds.contains(entry.box) }
+
+pub type BoxIndex { groups: List<Group> }
+
+pub spec fn BoxIndex.has(self, entry: Entry) -> Bool {
+  any group in @groups { group.entries.has(entry) }
+}
+
+pub spec fn BoxIndex.boxes(self) -> [PacketBox] {
+  claim every box: PacketBox {
+    result.has(box) == any entry: Entry { @has(entry) and entry.box == box }
+  }
+
+  @groups.flat_map(group => group.entries).map(entry => entry.box)
+}
+
+// The box comes from one of the rules before that index.
+spec fn BoxIndex.lists(self, box: PacketBox, before: Int) -> Bool {
+  any entry: Entry { @has(entry) and entry.rule < before and entry.box == box }
+}
+
+pub spec fn BoxIndex.takes(self, packet: Packet, before: Int) -> Bool {
+  any entry: Entry {
+    @has(entry) and entry.rule < before and entry.box.has(packet)
+  }
+}
+
+pub fn BoxIndex.new(take entries: List<Entry>) -> BoxIndex {
+  claim every entry: Entry { result.has(entry) == (old entries).has(entry) }
+
+  // Any order gives the right answers. This one keeps a group's boxes close together.
+  entries.sort_by(entry => position(entry.box))
+  group_size = entries.size.isqrt()
+  var index = BoxIndex { groups: [] }
+  for at, entry in entries {
+    invariant every each: Entry { index.has(each) == entries[..at].has(each) }
+
+    index.add(entry, group_size)
+  }
+
+  index
+}
+
+fn position(box: PacketBox) -> (Int, i128, i128, i128, i128) {
+  (
+    Int(box.family),
+    box.source.low,
+    box.destination.low,
+    box.destination_port.low,
+    box.source_port.low,
+  )
+}
+
+fn BoxIndex.add(edit self, entry: Entry, group_size: Int) {
+  claim every each: Entry { @has(each) == ((old self).has(each) or each == entry) }
+
+  if edit @groups.last() is some(group)
+      and group.entries.size < group_size
+      and group.bounds.family == entry.box.family {
+    group.bounds = group.bounds.widened_to(entry.box)
+    group.entries.push(entry)
+  } else {
+    @groups.push(Group { bounds: entry.box, entries: [entry] })
+  }
+}
+
+// Returns a packet of the pieces that no rule before that index takes, or none if there's none.
+pub fn BoxIndex.find_untaken(
+  self,
+  pieces: [PacketBox],
+  before: Size,
+  edit budget: Budget,
+) -> Packet? {
+  claim if succeeds and result is some(packet) {
+    covers(pieces, packet) and not @takes(packet, before)
+  }
+
+  claim if succeeds and result is none {
+    every packet: Packet {
+      if covers(pieces, packet) { @takes(packet, before) }
+    }
+  }
+
+  claim if fails { budget.boxes_left == 0 }
+  claim PacketBox.cut.calls.size == old budget.boxes_left - budget.boxes_left
+  claim old budget.boxes_left - budget.boxes_left + Int(fails) <= most_cuts(pieces, @boxes())
+
+  // This usually settles it, and saves listing the boxes that cross the pieces.
+  example = (try pieces.first()).example()
+  if not @holds(example, before) { return example }
+
+  var near = List<PacketBox>()
+  for at, piece in pieces {
+    invariant every box in near { @lists(box, before) }
+    invariant every packet: Packet {
+      if covers(pieces[..at], packet) and @takes(packet, before) { covers(near, packet) }
+    }
+
+    @add_near(edit near, piece, before)
+  }
+
+  proof grid.fewer_cuts(pieces, near, @boxes())
+  find_leftover(pieces, near, edit budget)
+}
+
+// Whether the packet is in a box of one of the rules before that index.
+fn BoxIndex.holds(self, packet: Packet, before: Size) -> Bool {
+  claim result == @takes(packet, before)
+
+  @groups.any(
+    group => group.bounds.has(packet)
+      and group.entries.any(entry => entry.rule < before and entry.box.has(packet))
+  )
+}
+
+// Adds boxes of the rules before that index, enough to cover all that those take from the piece.
+fn BoxIndex.add_near(self, edit near: List<PacketBox>, piece: PacketBox, before: Size) {
+  claim every box in old near { near.has(box) }
+  claim every box in near { (old near).has(box) or @lists(box, before) }
+  claim every packet: Packet {
+    if piece.has(packet) and @takes(packet, before) { covers(near, packet) }
+  }
+
+  for done, group in @groups {
+    invariant every box in old near { near.has(box) }
+    invariant every box in near { (old near).has(box) or @lists(box, before) }
+    invariant every passed in @groups[..done] { are_listed(passed.entries, near, piece, before) }
+
+    if not group.bounds.overlaps(piece) { continue }
+    for at, entry in group.entries {
+      invariant every box in old near { near.has(box) }
+      invariant every box in near { (old near).has(box) or @lists(box, before) }
+      invariant every passed in @groups[..done] { are_listed(passed.entries, near, piece, before) }
+      invariant are_listed(group.entries[..at], near, piece, before)
+
+      if entry.rule >= before or not entry.box.overlaps(piece) { continue }
+      near.push(entry.box)
+      if entry.box.contains(piece) { return }
+    }
+  }
+}
+
+spec fn are_listed(entries: [Entry], near: [PacketBox], piece: PacketBox, before: Int) -> Bool {
+  every entry in entries {
+    if entry.rule < before and entry.box.overlaps(piece) { near.has(entry.box) }
+  }
+}

@@ -81,6 +81,31 @@ test "a hider isn't said to block a packet that an unreadable rule may let throu
     """)
 }
 
+// Real firewalls begin with such rules. Each takes the packet that's tried first for a hider.
+const openings: List<Text> = [
+  "deny any from 192.0.2.0/24 to any",
+  "deny any from any to 198.51.100.0/24",
+  "deny udp from any port 49152-65535 to any",
+  "allow tcp from any to any port 443",
+  "allow tcp from any to any",
+]
+
+test "a second catch-all is decided, though it has more hiders than it may have boxes" {
+  var lines = List<Text>()
+  for opening in openings {
+    if each(true, false) { lines.push(opening) }
+  }
+
+  for host in 0..60 {
+    lines.extend(["deny any from 10.0.{host}.1 to any", "deny any from any to 10.0.{host}.1"])
+  }
+
+  lines.extend(["deny any from any to any", "deny any from any to any"])
+  rules = syntax.read_rules(lines.join("\n"))
+  expect verdicts.judge_all(rules, 50).last() is some(:unreachable(hiders))
+    and hiders.size == lines.size - 1
+}
+
 test "rules with the same words are each reported, in the order of the file" {
   report = report_on(List.filled(3, "deny any from ::1 to 10.0.0.1"))
   expect report.starts_with("Other unreachable rules (3)\n")

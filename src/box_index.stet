@@ -96,8 +96,7 @@ pub fn BoxIndex.find_untaken(
   claim old budget.boxes_left - budget.boxes_left + Int(fails) <= most_cuts(pieces, @boxes())
 
   // This usually settles it, and saves listing the boxes that cross the pieces.
-  example = (try pieces.first()).example()
-  if not @holds(example, before) { return example }
+  if @guess_untaken(try pieces.first(), before) is some(packet) { return packet }
 
   var near = List<PacketBox>()
   for at, piece in pieces {
@@ -113,14 +112,37 @@ pub fn BoxIndex.find_untaken(
   find_leftover(pieces, near, edit budget)
 }
 
-// Whether the packet is in a box of one of the rules before that index.
-fn BoxIndex.holds(self, packet: Packet, before: Size) -> Bool {
-  claim result == @takes(packet, before)
+// Enough to get past a firewall's opening rules. The search takes over from there.
+const max_guesses = 16
 
-  @groups.any(
-    group => group.bounds.has(packet)
-      and group.entries.any(entry => entry.rule < before and entry.box.has(packet))
-  )
+// Tries the piece's example, and if a box holds that, steps aside from that box and tries again.
+fn BoxIndex.guess_untaken(self, piece: PacketBox, before: Size) -> Packet? {
+  claim if result is some(packet) { piece.has(packet) and not @takes(packet, before) }
+
+  var rest = piece
+  for _ in 0..max_guesses {
+    invariant piece.contains(rest)
+
+    example = rest.example()
+    holder = @find_holder(example, before) else return example
+    rest = try rest.part_beside(holder)
+  }
+
+  none
+}
+
+// Returns a box that holds the packet, of one of the rules before that index.
+fn BoxIndex.find_holder(self, packet: Packet, before: Size) -> PacketBox? {
+  claim if result is none { not @takes(packet, before) }
+  claim if result is some(box) { box.has(packet) }
+
+  for group in @groups {
+    if not group.bounds.has(packet) { continue }
+    holder = group.entries.first_where(entry => entry.rule < before and entry.box.has(packet))
+    if holder is some(entry) { return entry.box }
+  }
+
+  none
 }
 
 // Adds boxes of the rules before that index, enough to cover all that those take from the piece.

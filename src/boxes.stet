@@ -165,6 +165,21 @@ pub fn PacketBox.cut(self, field: Field, at: i128) -> (PacketBox, PacketBox) {
   (below, @narrowed(field, Span { low: at, high: span.high }))
 }
 
+// Returns one part of the box that's outside the other, or none if the other contains it. It tries
+// the protocol last, which keeps that part's example an ordinary packet.
+pub fn PacketBox.part_beside(self, other: PacketBox) -> PacketBox? {
+  require @overlaps(other)
+  claim if result is some(part) { @contains(part) and not part.overlaps(other) }
+
+  field = try Field.all.last_where(each => not other.span(each).contains(@span(each)))
+  (own, others) = (@span(field), other.span(field))
+  if others.high < own.high {
+    return @narrowed(field, Span { ..own, low: others.high + 1 })
+  }
+
+  @narrowed(field, Span { ..own, high: others.low - 1 })
+}
+
 // 2001:db8::, which is set aside for documentation, as the two IPv4 addresses below are.
 const example_ipv6_network: i128 = i128.min_value() + (i128(0x2001_0db8) << 96)
 

@@ -44,7 +44,11 @@ of line break inside a line, such as a lone CR, is refused, since a comment coul
   for each rule, and is 100,000 by default.
 
 Time grows with the square of the number of rules, or faster if many of them cross. On one core,
-1,000 ordinary rules took 0.1 seconds, 10,000 took 3 seconds and 50,000 took about a minute.
+1,000 ordinary rules took 0.1 seconds, 10,000 took 3 seconds and 50,000 took about a minute. A bogon
+filter and 10,000 rules that cross, half blocking a sender and half a receiver, took 20 seconds.
+
+Every hider is printed, so dead rules behind a long blocklist make a long report. 200 of them behind
+10,000 blocked senders took 30 seconds and 900 MB of memory, for a report of 280 MB.
 
 ## What's proved
 
@@ -86,7 +90,7 @@ They take an address to be the bytes that inet_pton made of it.
   said outright to block a packet or let it through if no unreadable rule could take it sooner.
 - A packet of a protocol without ports is printed without them. Whatever ports it's taken to have,
   it still does what the report says (src/examples.stet).
-- That report is what's printed. After it the exit code is 0 if every rule is reachable, and else 1.
+- If a report is printed, it's that one. After it the exit code is 0 if every rule is reachable, and else 1.
 
 ## What isn't
 
@@ -98,11 +102,13 @@ library that was wrong in the same way in both directions would pass it.
 **Only tested:**
 - That inet_pton and inet_ntop, as src/inet.c calls them, read and write addresses rightly.
 - The command line, getting the text from a file or standard input, and the error messages.
+- That writing the report only gives up when the second parse fails or the output is lost.
 - The titles of the later sections, the reasons given for an unreadable address, for too many boxes
   and for a rule that matches no packet, and that no control character reaches the terminal.
 - That reading and reporting don't panic, and that the search stays shallow enough for the stack.
 - The speed, and that the default limit is enough for ordinary firewalls.
 
-test/reference.py compares the built program with a separate simulation on 500 random firewalls, and
-test/large.py runs it on 10,000 rules. Other tests give it a C library that's wrong about one
-address, and follow that through to the report and the exit code.
+test/reference.py compares the built program with a separate simulation on 500 random firewalls,
+test/large.py runs it on 10,000 rules, and test/growth.py times it on dead rules behind long lists.
+Other tests give it a C library that's wrong about one address, and follow that through to the
+report and the exit code.

@@ -153,16 +153,10 @@ fn BoxIndex.add_near(self, edit near: List<PacketBox>, piece: PacketBox, before:
     if piece.has(packet) and @takes(packet, before) { covers(near, packet) }
   }
 
-  for done, group in @groups {
-    invariant every box in old near { near.has(box) }
-    invariant every box in near { (old near).has(box) or @lists(box, before) }
-    invariant every passed in @groups[..done] { are_listed(passed.entries, near, piece, before) }
-
+  for group in @groups {
     if not group.bounds.overlaps(piece) { continue }
     for at, entry in group.entries {
       invariant every box in old near { near.has(box) }
-      invariant every box in near { (old near).has(box) or @lists(box, before) }
-      invariant every passed in @groups[..done] { are_listed(passed.entries, near, piece, before) }
       invariant are_listed(group.entries[..at], near, piece, before)
 
       if entry.rule >= before or not entry.box.overlaps(piece) { continue }

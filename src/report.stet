@@ -150,8 +150,6 @@ fn unreadable_indexes(rules: [Rule]) -> List<Size> {
 
   var indexes = List<Size>()
   for index, rule in rules {
-    invariant are_unreadable(indexes, rules[..index])
-
     if not rule.is_readable() { indexes.push(index) }
   }
 

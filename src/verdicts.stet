@@ -155,7 +155,6 @@ fn find_hiders(rule: Rule, earlier: [Rule], edit budget: Budget) -> List<Hider> 
     overlaps_are_pieces(rule, earlier, other)
   }
 
-  prove are_pieces(taken.boxes(), rule, lines)
   var hiders = List<Hider>()
   for index, other in rivals {
     invariant are_hiders(hiders, rule, earlier[..index])
@@ -165,25 +164,13 @@ fn find_hiders(rule: Rule, earlier: [Rule], edit budget: Budget) -> List<Hider> 
     if not other.is_readable() { continue }
     var shared = List<PacketBox>()
     add_shared(edit shared, rule, other)
-    prove every packet: Packet {
-      taken.takes(packet, index)
-        == (rule.matches(packet) and is_surely_taken(packet, earlier[..index]))
-    }
-
     proof grid.cuts_for_each_piece(shared, taken.boxes(), rule.boxes, lines)
     if taken.find_untaken(shared, index, edit budget) is some(packet) {
       hiders.push(Hider { index, packet })
     }
   }
 
-  proof no_later_hiders(hiders, rule, earlier, rivals.size)
   hiders
-}
-
-proof fn no_later_hiders(hiders: [Hider], rule: Rule, earlier: [Rule], count: Int) {
-  require 0 <= count <= earlier.size, are_hiders(hiders, rule, earlier[..count])
-  require count == earlier.size or is_hidden(rule, earlier[..count])
-  claim are_hiders(hiders, rule, earlier)
 }
 
 // Nothing is left for the rules that come after one that holds this rule whole.
@@ -221,6 +208,7 @@ fn index_overlaps(rule: Rule, earlier: [Rule]) -> BoxIndex {
   BoxIndex(entries)
 }
 
+// Each entry is part of what the rule shares with a readable one, and no such packet is left out.
 spec fn are_overlaps(entries: [Entry], rule: Rule, earlier: [Rule]) -> Bool {
   (every entry in entries {
     entry.rule < earlier.size

@@ -1,17 +1,6 @@
 # Notes
 
 ## Open questions
-- **Is `10.0.0.1/8` a network or a slip for a host?** The spec doesn't say, and firewalls differ.
-  A wrong guess could get a live rule deleted, so it counts as an unreadable address.
-- **Does `::ffff:10.0.0.1` match IPv4 packets?** It's taken as an IPv6 address, which only IPv6
-  packets carry. So a rule from it to `10.0.0.2` is called unreachable, and on a firewall that maps
-  such addresses, deleting that rule would change a packet's fate.
-- **What about a line that's wrong in something other than an address?** The spec only makes
-  unreadable addresses undecided. Any other mistake refuses the whole file, since it isn't known
-  that the line is a rule at all.
-- **Should an unreadable `allow` raise the alarm?** If one comes before a readable `deny` that hides
-  a second `deny`, the second is among the other unreachable rules, though its packets may be let
-  through. It could go in the first section, at the price of false alarms.
 - **Should every hider be named?** A rule after a blocklist and a catch-all is hidden by each of
   them, so the one line that matters comes after thousands. Naming just one rule, where that alone
   is enough, would be far shorter, but wouldn't show which rules take the packets today.
@@ -33,13 +22,17 @@
 7. An address is only believed once inet_ntop has written it back and a second parse agrees.
 
 ## Other rules
+- `10.0.0.1/8` is an unreadable address, since it may mean a host or a network.
+- `::ffff:10.0.0.1` is an IPv6 address only, and matches no IPv4 packet.
+- A mistake outside an address refuses the whole file. The run stops at the first such line, with no
+  report.
 - A rule from an IPv4 address to an IPv6 one, or the reverse, matches no packet. It's unreachable,
   and nothing hides it.
 - A rule with an unreadable address is undecided even if earlier rules cover all that it could mean.
-- Only readable rules are named as hiding another, and only they decide its section.
-- Boxes that are made to name the hiders count toward `--max-boxes`, though most hiders need none.
-  A rule is undecided if they can't all be named.
+- Only readable rules are named as hiding another, and only they decide its section. So an
+  unreadable `allow` puts no rule in the first section.
+- Boxes that are made to find the hiders count toward `--max-boxes`, though most hiders need none.
+  A rule is undecided if they can't all be found within the limit.
 - Within a section, the rules are in the order of the file.
 - The default policy isn't part of the file, and no verdict depends on it.
-- A syntax mistake stops the run at the first such line, with no report. So does an example packet
-  whose address the second parse doesn't confirm.
+- An example packet whose address the second parse doesn't confirm stops the run, with no report.

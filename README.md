@@ -33,6 +33,10 @@ of line break inside a line, such as a lone CR, is refused, since a comment coul
 | ADDRESS | `any`, which covers IPv4 and IPv6, or an address with an optional prefix length, as in `10.0.0.0/8` or `2001:db8::1` |
 | PORTS | `22` or `1024-65535`, for tcp, udp and sctp only |
 
+**Warning:** an IPv4-mapped address, such as `::ffff:10.0.0.1`, is taken to be IPv6 only. The
+verdicts don't hold for a firewall that matches IPv4 packets against such addresses. There, deleting
+a rule that's called unreachable could change a packet's fate.
+
 ## Undecided rules
 
 - **Its address is unreadable.** That includes a prefix with bits set beyond it, like `10.0.0.1/8`.

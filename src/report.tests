@@ -157,3 +157,18 @@ test "an address that fails its second parse leaves its rule undecided, and thos
       """
   }
 }
+
+// A thousand blocked senders, and then an allow that exposes a database.
+fn report_on_blocklist() -> Text {
+  senders = List.filled_by(1000, host => "deny any from 172.16.{host / 256}.{host % 256} to any")
+  report_on([
+    senders.join("\n"),
+    "allow tcp from any to 10.2.0.0/24",
+    "deny tcp from any to 10.2.0.20 port 5432",
+  ])
+}
+
+test "the summary's total has no comma, like its other numbers" {
+  expect report_on_blocklist().lines().last()
+    == "1002 rules: 1 unreachable, 0 undecided, 1001 reachable"
+}

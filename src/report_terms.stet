@@ -107,11 +107,12 @@ spec fn all_sections(entries: [Entry]) -> [u8] {
     + section_text(:reachable, entries)
 }
 
+// Scripts read this line, so each number is plain digits.
 spec fn summary_text(judged: [Verdict]) -> [u8] {
   unreachable = judged.count(verdict => verdict is :unreachable(_))
   undecided = judged.count(verdict => verdict is :undecided(_))
   reachable = judged.count(verdict => verdict is :reachable(_))
-  decimal_with_commas(judged.size)
+  signed_decimal(judged.size)
     + (if judged.size == 1 { " rule" } else { " rules" })
     + ": {unreachable} unreachable, {undecided} undecided, {reachable} reachable\n"
 }

@@ -191,6 +191,6 @@ fn summary(judged: [Verdict]) -> Text {
   unreachable = judged.count(verdict => verdict is :unreachable(_))
   undecided = judged.count(verdict => verdict is :undecided(_))
   reachable = judged.count(verdict => verdict is :reachable(_))
-  total = judged.size.with_noun("rule", "rules")
+  total = "{judged.size} {if judged.size == 1 { "rule" } else { "rules" }}"
   "{total}: {unreachable} unreachable, {undecided} undecided, {reachable} reachable\n"
 }

@@ -42,4 +42,4 @@ report = report_on(
 assert report.startswith(
     "Undecided rules (1)\n  line 1537: deny tcp from 0.0.0.0/0 to any\n    the boxes grew too numerous"
 ), report[:500]
-assert report.endswith("1,538 rules: 0 unreachable, 1 undecided, 1537 reachable\n")
+assert report.endswith("1538 rules: 0 unreachable, 1 undecided, 1537 reachable\n")

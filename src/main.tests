@@ -78,6 +78,29 @@ test "a comment that ends with a lone CR doesn't swallow the rules after it" wit
   })
 }
 
+test "a byte order mark in the middle of a file can be seen in the message" with scenarios {
+  with_tool(() => {
+    input = "allow tcp from any to any port 22\n\u{feff}deny any from any to any\n"
+    expect run_command("", input: input)
+      == failure(`line 2: expected allow or deny, but found "\xef\xbb\xbfdeny"`)
+  })
+}
+
+test "a no-break space after an address can be seen in the reason" with scenarios {
+  with_tool(() => {
+    result = run_command("", input: "allow tcp from 10.0.0.1\u{a0} to any port 22\n")
+    expect result.exit_code == 1
+    expect result.stdout == """
+      Undecided rules (1)
+        line 1: allow tcp from 10.0.0.1\u{a0} to any port 22
+          "10.0.0.1\\xc2\\xa0" isn't an IPv4 or IPv6 address
+
+      1 rule: 0 unreachable, 1 undecided, 0 reachable
+
+      """
+  })
+}
+
 test "it exits with 2 if the report is lost" with scenarios {
   with_tool(() => {
     process = start_command("tidy")

@@ -1,3 +1,4 @@
+import codec
 import ./boxes { Family, PacketBox }
 import ./small_world { everything }
 
@@ -94,6 +95,44 @@ test "any other mistake is refused with its line" {
   expect mistake_in("deny tcp from any to port 22") == "1: expected an address, but found \"port\""
   expect mistake_in("deny tcp from any to any log")
     == "1: expected the end of the rule, but found \"log\""
+}
+
+// Each kind of message that quotes a word, with a ? in that word.
+const misspellings: List<Text> = [
+  "de?ny tcp from any to any",
+  "deny t?cp from any to any",
+  "deny tcp fr?om any to any",
+  "deny tcp from a?ny to any",
+  "deny tcp from any port x?x to any",
+  "deny tcp from any t?o any",
+  "deny tcp from any to 10.0.0.0/x?x",
+  "deny tcp from any to any port x?x",
+  "deny tcp from any to any x?x",
+]
+
+fn check_quoting(char: Char) {
+  var spelled = ""
+  for byte in "{char}".bytes {
+    spelled.add(if byte is 0x20..=0x7e { "{Char(byte)}" } else { "\\x{codec.hex([byte])}" })
+  }
+
+  for pattern in misspellings {
+    line = pattern.replace("?", "{char}")
+
+    // These characters end a word, so they're never in one.
+    if char is '#' | ' ' | '\t' | '\n' or has_stray_break(line) { continue }
+    message = (copy one_rule(line).unreadable[0]) catch e { e.message }
+    word = pattern.words().first_where(each => each.has('?')) else panic("each has a ?")
+    expect message.contains("\"{word.replace("?", spelled)}\"")
+  }
+}
+
+test "a quoted word keeps printable ASCII, even quotes and backslashes, and spells out the rest" {
+  check_quoting(Char(u8(each(0..=255))))
+}
+
+test "every message that quotes a word shows whatever character is in it" (char: Char) {
+  check_quoting(char)
 }
 
 test "a mistake after an unreadable address is still refused" {

@@ -37,6 +37,10 @@ of line break inside a line, such as a lone CR, is refused, since a comment coul
 verdicts don't hold for a firewall that matches IPv4 packets against such addresses. There, deleting
 a rule that's called unreachable could change a packet's fate.
 
+Where a syntax error or an unreadable address's reason quotes a word, each byte outside printable
+ASCII is written as `\xNN`. So a stray byte order mark shows as `"\xef\xbb\xbfdeny"`. Bytes that
+aren't UTF-8 show as `\xef\xbf\xbd`.
+
 ## Undecided rules
 
 - **Its address is unreadable.** That includes a prefix with bits set beyond it, like `10.0.0.1/8`.

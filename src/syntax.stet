@@ -140,7 +140,9 @@ fn read_hosts(word: Str) -> Hosts? {
 
   if word == "any" { return :all }
   if word == "to" or word == "port" { return none }  // The address was left out.
-  :network(addresses.read_network(word) catch e { return :unreadable("\"{word}\" {e.message}") })
+  :network(addresses.read_network(word) catch e {
+    return :unreadable("{quoted(word)} {e.message}")
+  })
 }
 
 fn read_protocol(word: Str) -> Span? {
@@ -179,8 +181,19 @@ fn Words.read<T: Owned>(edit self, expected: Str, convert: fn(Str) -> T?) -> T {
 }
 
 fn Words.complaint(self, expected: Str) -> Complaint {
-  found = if @all.get(@at) is some(word) { "found \"{word}\"" } else { "the rule ends" }
+  found = if @all.get(@at) is some(word) { "found {quoted(word)}" } else { "the rule ends" }
   Complaint { message: "expected {expected}, but {found}" }
+}
+
+// A byte outside printable ASCII is written as \xNN, since it may be invisible or look like
+// another. Unlike codec.escape_bytes, this leaves quotes and backslashes alone.
+fn quoted(word: Str) -> Text {
+  var text = ""
+  for byte in word.bytes {
+    if byte is ' '..='~' { text.push(byte) } else { text.add("\\x{byte.hex(2)}") }
+  }
+
+  "\"{text}\""
 }
 
 // Writes the packet as a rule would name it, or returns none if an address can't be confirmed.

@@ -172,3 +172,51 @@ test "the summary's total has no comma, like its other numbers" {
   expect report_on_blocklist().lines().last()
     == "1002 rules: 1 unreachable, 0 undecided, 1001 reachable"
 }
+
+test "the allow behind a long blocklist is near the top of the report" {
+  expect report_on_blocklist().lines()[4..8] == [
+    "    hidden by 998 more deny rules: lines 2-999",
+    "    hidden by line 1000: deny any from 172.16.3.231 to any",
+    "      which blocks tcp from 172.16.3.231 port 49152 to 10.2.0.20 port 5432",
+    "    hidden by line 1001: allow tcp from any to 10.2.0.0/24",
+  ]
+}
+
+test "a shortened run leaves out the lines that aren't hiders, and they don't end it" {
+  var lines = List.filled_by(13, at => "deny any from 203.0.113.{at + 1} to any")
+  lines[6] = "# added in March"
+  lines[8] = "allow udp from any to 10.2.0.53 port 53"
+  lines.extend(["allow tcp from any to 10.2.0.0/24", "deny tcp from any to 10.2.0.20 port 5432"])
+  expect report_on([lines.join("\n")]).starts_with("""
+    Blocking rules hidden by permissive ones (1)
+      line 15: deny tcp from any to 10.2.0.20 port 5432
+        hidden by line 1: deny any from 203.0.113.1 to any
+          which blocks tcp from 203.0.113.1 port 49152 to 10.2.0.20 port 5432
+        hidden by 9 more deny rules: lines 2-6, 8, 10-12
+        hidden by line 13: deny any from 203.0.113.13 to any
+          which blocks tcp from 203.0.113.13 port 49152 to 10.2.0.20 port 5432
+        hidden by line 14: allow tcp from any to 10.2.0.0/24
+          which lets through tcp from 192.0.2.1 port 49152 to 10.2.0.20 port 5432
+
+    Reachable rules (13)
+    """)
+}
+
+test "a run of ten is printed in full, and a run of eleven after it is shortened" {
+  var lines = List.filled_by(21, at => {
+    "{if at < 10 { "deny" } else { "allow" }} tcp from any to 10.2.0.20 port {6001 + at}"
+  })
+
+  lines.insert(13, "")
+  lines.push("allow tcp from any to 10.2.0.20 port 6001-6021")
+  report = report_on([lines.join("\n")])
+  expect report.count("which blocks") == 10
+  expect report.lines()[22..28] == [
+    "    hidden by line 11: allow tcp from any to 10.2.0.20 port 6011",
+    "      which lets through tcp from 192.0.2.1 port 49152 to 10.2.0.20 port 6011",
+    "    hidden by 9 more allow rules: lines 12-13, 15-21",
+    "    hidden by line 22: allow tcp from any to 10.2.0.20 port 6021",
+    "      which lets through tcp from 192.0.2.1 port 49152 to 10.2.0.20 port 6021",
+    "",
+  ]
+}

@@ -5,6 +5,7 @@ import printf
 import ./boxes { Packet }
 import ./firewall { Action, Rule }
 import ./grammar { shows }
+import ./line_ranges
 import ./syntax
 import ./verdicts { Hider, Verdict, is_right, takes }
 

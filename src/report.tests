@@ -220,3 +220,60 @@ test "a run of ten is printed in full, and a run of eleven after it is shortened
     "",
   ]
 }
+
+// Some hiders that have one action, and perhaps a line after them that's no hider.
+data Stretch { action: Action, size: StretchSize, gap: Gap? }
+type StretchSize = Int where 1 <= it <= 12
+type Gap = comment | other_rule
+
+// Returns the line and the action of each hider that's named, and whether it's named in full.
+fn read_hiders(report: Str) -> List<(Int, Action?, Bool)> {
+  var named = List<(Int, Action?, Bool)>()
+  for line in report.lines() {
+    words = line.words().list()
+    if words is ["hidden", "by", "line", number, action, ..] {
+      named.push((number_in(number), Action.from_name(action), true))
+    } else if words is ["hidden", "by", count, "more", action, "rules:", "lines", ..] {
+      size_before = named.size
+      for range in words[7..] {
+        (first, last) = range.cut('-')
+        for number in number_in(first)..=number_in(last else first) {
+          named.push((number, Action.from_name(action), false))
+        }
+      }
+
+      expect named.size - size_before == number_in(count)
+    }
+  }
+
+  named
+}
+
+fn number_in(word: Str) -> Int {
+  word.trim_chars(ascii_set(":,")).to_int() else panic("no number")
+}
+
+test "every hider is named once, in order, and only the inside of a long run is shortened" (
+  stretches: List<Stretch>,
+) {
+  var lines = List<Text>(), hiders = List<(Int, Action)>()
+  for stretch in stretches + [Stretch { action: :allow, size: 1, gap: none }] {
+    for _ in 0..stretch.size {
+      lines.push("{stretch.action.name} tcp from any to 10.0.0.1 port {hiders.size + 1}")
+      hiders.push((lines.size, stretch.action))
+    }
+
+    if stretch.gap == :comment { lines.push("# why") }
+    if stretch.gap == :other_rule { lines.push("allow udp from any to any port {lines.size}") }
+  }
+
+  lines.push("deny tcp from any to 10.0.0.1 port 1-{hiders.size}")
+  var expected = List<(Int, Action?, Bool)>()
+  for run in hiders.chunks_by(hider => hider.1) {
+    for at, (line, action) in run {
+      expected.push((line, action, run.size <= 10 or at == 0 or at == run.size - 1))
+    }
+  }
+
+  expect read_hiders(report_on([lines.join("\n")])) == expected
+}

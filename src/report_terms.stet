@@ -28,8 +28,41 @@ spec fn gives_packet(text: [u8], lead: [u8], packet: Packet) -> Bool {
   text.starts_with(lead) and shows(text[lead.size..], packet)
 }
 
-// Each hider has two lines, one with its line number and one with what it does to which packet.
+// The lines name each run in turn. A run is a longest stretch of hiders that have the same action.
 spec fn name_hiders(lines: [Text], hiders: [Hider], rules: [Rule]) -> Bool {
+  runs = hiders.chunks_by(hider => rules.get(hider.index)?.action)
+  any blocks: List<List<Text>> {
+    blocks.size == runs.size
+      and (every at, block in blocks { name_run(block, runs[at], rules) })
+      and lines == blocks.flat_map(block => block)
+  }
+}
+
+spec fn name_run(lines: [Text], run: [Hider], rules: [Rule]) -> Bool {
+  if run.size <= 10 {
+    name_in_full(lines, run, rules)
+  } else {
+    lines.size == 5
+      and name_in_full(lines[..2], run[..1], rules)
+      and names_briefly(lines[2], run[1..run.size - 1], rules)
+      and name_in_full(lines[3..], run[run.size - 1..], rules)
+  }
+}
+
+// The text has the count of the hiders, the action that's true of them all, and just their lines.
+spec fn names_briefly(text: [u8], hiders: [Hider], rules: [Rule]) -> Bool {
+  any action: Action {
+    lead = "hidden by {hiders.size} more {action.name} rules: lines "
+    (every hider in hiders {
+      hider.index < rules.size and rules[hider.index].action == action
+    })
+      and text.starts_with(lead)
+      and line_ranges.lists(text[lead.size..], hiders.map(hider => rules[hider.index].line))
+  }
+}
+
+// Each hider has two lines, one with its line number and one with what it does to which packet.
+spec fn name_in_full(lines: [Text], hiders: [Hider], rules: [Rule]) -> Bool {
   lines.size == 2 * hiders.size and every at, hider in hiders {
     hider.index < rules.size
       and cites(lines[2 * at], "hidden by ", rules[hider.index])

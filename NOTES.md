@@ -1,9 +1,6 @@
 # Notes
 
 ## Open questions
-- **Should every hider be named?** A rule after a blocklist and a catch-all is hidden by each of
-  them, so the one line that matters comes after thousands. Naming just one rule, where that alone
-  is enough, would be far shorter, but wouldn't show which rules take the packets today.
 - **Is `icmpv6` only for IPv6, and `icmp` only for IPv4?** Each is taken as a protocol number, in
   both families. So the example for `icmpv6 from any to any` is an IPv4 packet, and that rule is
   reachable even after `icmpv6 from ::/0 to any`. Tying them to a family would call it unreachable.
@@ -12,8 +9,8 @@
 1. Deleting every rule that's called unreachable never changes the fate of any packet.
 2. Every rule that's called reachable comes with a packet that really gets there, as it's printed.
 3. A rule that's covered only by several others together is still caught.
-4. The rules named as hiding another are the earlier ones that really take its packets, each
-   named once, in the order of the file.
+4. The lines named as hiding a rule, in full or in a shortened run, are exactly the earlier rules
+   that really take its packets, each once, in the order of the file, and with its true action.
 5. Nothing is guessed. If an address is unreadable or the boxes grow too numerous, the rules
    affected are undecided, and only those. A packet's fate is never stated outright if an
    unreadable rule could change it.

@@ -2,6 +2,33 @@
 
 data LineRange { first: Int, last: Int } where first <= last
 
+pub fn write(numbers: [Int]) -> Text {
+  claim lists(result, numbers)
+
+  ranges_of(numbers).map(write_range).join(", ")
+}
+
+fn ranges_of(numbers: [Int]) -> List<LineRange> {
+  claim are_ranges_of(result, numbers)
+
+  var ranges = List<LineRange>()
+  for at, number in numbers {
+    invariant are_ranges_of(ranges, numbers[..at])
+
+    if edit ranges.last() is some(range) and range.last.checked_add(1) == number {
+      range.last = number
+    } else {
+      ranges.push(LineRange { first: number, last: number })
+    }
+  }
+
+  ranges
+}
+
+fn write_range(range: LineRange) -> Text {
+  if range.first < range.last { "{range.first}-{range.last}" } else { "{range.first}" }
+}
+
 // The text gives just these numbers, in order, and consecutive ones always share a range.
 pub spec fn lists(text: [u8], numbers: [Int]) -> Bool {
   any ranges: List<LineRange> {

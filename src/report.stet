@@ -6,6 +6,7 @@ import ./boxes { Packet }
 import ./firewall { Action, Rule }
 import ./grammar { shows }
 import ./line_ranges
+import ./outline { Topic }
 import ./syntax
 import ./verdicts { Hider, Verdict, is_right, takes }
 
@@ -66,7 +67,10 @@ pub fn write(rules: [Rule], judged: [Verdict]) -> Text {
     invariant entries.size == at and are_entries(entries, rules, judged)
 
     section = section_of(judged[at], rule, rules[..at])
-    entries.push(Entry { section, text: entry_text(judged[at], rule, rules) })
+    text = entry_text(judged[at], rule, rules)
+    prove is_entry(text, judged[at], rules[at], rules)
+    prove are_entries(entries, rules, judged)
+    entries.push(Entry { section, text })
   }
 
   lay_out(entries) + summary(judged)
@@ -131,18 +135,33 @@ fn reasons(verdict: Verdict, rule: Rule, rules: [Rule]) -> List<Text> {
 }
 
 fn hider_lines(hiders: [Hider], rules: [Rule]) -> List<Text> {
-  claim if succeeds { name_hiders(result, hiders, rules) }
+  claim if succeeds {
+    name_hiders(result, outline.topics_for(hiders, rules), rules)
+  }
 
   unreadable = unreadable_indexes(rules)
+  topics = outline.of(hiders, rules)
   var lines = List<Text>()
-  for at, hider in hiders {
-    invariant name_hiders(lines, hiders[..at], rules)
+  for at, topic in topics {
+    invariant name_hiders(lines, topics[..at], rules)
 
-    lines.push("hidden by {quote(rules[hider.index])}")
-    lines.push(fate_line(hider, rules, unreadable))
+    lines.push(match topic {
+      :hider(hider) => "hidden by {quote(rules[hider.index])}"
+      :fate(hider) => fate_line(hider, rules, unreadable)
+      :more(rest) => brief_line(rest, rules)
+    })
   }
 
   lines
+}
+
+fn brief_line(hiders: [Hider], rules: [Rule]) -> Text {
+  proved require outline.have_one_action(hiders, rules)
+  claim names_briefly(result, hiders, rules)
+
+  action = rules[hiders[0].index].action
+  lines = line_ranges.write(hiders.map(hider => rules[hider.index].line))
+  "hidden by {hiders.size} more {action.name} rules: lines {lines}"
 }
 
 // A rule may have thousands of hiders, so they don't each look through the readable rules.

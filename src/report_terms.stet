@@ -28,29 +28,24 @@ spec fn gives_packet(text: [u8], lead: [u8], packet: Packet) -> Bool {
   text.starts_with(lead) and shows(text[lead.size..], packet)
 }
 
-// The lines name each run in turn. A run is a longest stretch of hiders that have the same action.
-spec fn name_hiders(lines: [Text], hiders: [Hider], rules: [Rule]) -> Bool {
-  runs = hiders.chunks_by(hider => rules.get(hider.index)?.action)
-  any blocks: List<List<Text>> {
-    blocks.size == runs.size
-      and (every at, block in blocks { name_run(block, runs[at], rules) })
-      and lines == blocks.flat_map(block => block)
-  }
+// There's a line for each topic of the hiders' outline, in order.
+spec fn name_hiders(lines: [Text], topics: [Topic], rules: [Rule]) -> Bool {
+  lines.size == topics.size and every at, topic in topics { tells(lines[at], topic, rules) }
 }
 
-spec fn name_run(lines: [Text], run: [Hider], rules: [Rule]) -> Bool {
-  if run.size <= 10 {
-    name_in_full(lines, run, rules)
-  } else {
-    lines.size == 5
-      and name_in_full(lines[..2], run[..1], rules)
-      and names_briefly(lines[2], run[1..run.size - 1], rules)
-      and name_in_full(lines[3..], run[run.size - 1..], rules)
+spec fn tells(text: [u8], topic: Topic, rules: [Rule]) -> Bool {
+  match topic {
+    :hider(hider) => hider.index < rules.size and cites(text, "hidden by ", rules[hider.index])
+    :fate(hider) => hider.index < rules.size
+      and tells_fate(text, hider.packet, rules[hider.index], rules[..hider.index])
+    :more(hiders) => names_briefly(text, hiders, rules)
   }
 }
 
 // The text has the count of the hiders, the action that's true of them all, and just their lines.
 spec fn names_briefly(text: [u8], hiders: [Hider], rules: [Rule]) -> Bool {
+  opaque
+
   any action: Action {
     lead = "hidden by {hiders.size} more {action.name} rules: lines "
     (every hider in hiders {
@@ -58,15 +53,6 @@ spec fn names_briefly(text: [u8], hiders: [Hider], rules: [Rule]) -> Bool {
     })
       and text.starts_with(lead)
       and line_ranges.lists(text[lead.size..], hiders.map(hider => rules[hider.index].line))
-  }
-}
-
-// Each hider has two lines, one with its line number and one with what it does to which packet.
-spec fn name_in_full(lines: [Text], hiders: [Hider], rules: [Rule]) -> Bool {
-  lines.size == 2 * hiders.size and every at, hider in hiders {
-    hider.index < rules.size
-      and cites(lines[2 * at], "hidden by ", rules[hider.index])
-      and tells_fate(lines[2 * at + 1], hider.packet, rules[hider.index], rules[..hider.index])
   }
 }
 
@@ -99,7 +85,8 @@ spec fn are_unreadable(indexes: [Size], rules: [Rule]) -> Bool {
 spec fn explain(lines: [Text], verdict: Verdict, rules: [Rule]) -> Bool {
   match verdict {
     :reachable(packet) => lines.size == 1 and gives_packet(lines[0], "reached by ", packet)
-    :unreachable(hiders) => hiders.size == 0 or name_hiders(lines, hiders, rules)
+    :unreachable(hiders) =>
+      hiders.size == 0 or name_hiders(lines, outline.topics_for(hiders, rules), rules)
     :undecided(:behind_unreadable(index)) => lines.size == 1
       and index < rules.size
       and cites(lines[0], "may be hidden by an unreadable rule, such as ", rules[index])

@@ -3,10 +3,13 @@
 
 Dead rules are put after a list and a catch-all, so that the whole list hides each of them. A short
 list with many dead rules names as many hiders as a long list with few, so it should take as long.
+The actions alternate, so that each hider is printed in full. Each list is also timed with one
+action, which makes it a run that's shortened.
 """
 import ipaddress
 import os
 import random
+import re
 import resource
 import subprocess
 
@@ -23,11 +26,18 @@ def run_on(rules):
     return run.stdout, resource.getrusage(resource.RUSAGE_CHILDREN).ru_utime - before
 
 
+def time_with_dead_rules(live, dead_rule, size):
+    report, seconds = run_on(live + [dead_rule.format(number + 1) for number in range(HIDERS // size)])
+    shortened = sum(int(count) for count in re.findall(r"hidden by (\d+) more", report))
+    assert report.count("hidden by line") + shortened >= HIDERS
+    return seconds
+
+
 def time_to_name_hiders(make_list, dead_rule, size):
     live = make_list(size) + ["deny any from any to any"]
-    report, seconds = run_on(live + [dead_rule.format(number + 1) for number in range(HIDERS // size)])
-    assert report.count("hidden by line") >= HIDERS
-    return seconds - run_on(live)[1]
+    alternating = [rule.replace("deny", "allow") if at % 2 else rule for at, rule in enumerate(live)]
+    slowest = max(time_with_dead_rules(rules, dead_rule, size) for rules in (alternating, live))
+    return slowest - run_on(live)[1]
 
 
 def hosts(count):

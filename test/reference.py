@@ -98,6 +98,21 @@ def read_report(report):
     return entries
 
 
+def name_hiders(takers, rules):
+    """Returns the lines that should name the hiders, and the hiders that should have a packet."""
+    headings, in_full = [], []
+    for action, group in itertools.groupby(takers, lambda taker: rules[taker].split()[0]):
+        run = list(group)
+        shown = run if len(run) <= 10 else [run[0], run[-1]]
+        in_full += shown
+        headings += [f"    hidden by line {taker + 1}: {rules[taker]}" for taker in shown]
+        if rest := [taker + 1 for taker in run if taker not in shown]:
+            ends = zip([n for n in rest if n - 1 not in rest], [n for n in rest if n + 1 not in rest])
+            lines = ", ".join(f"{low}-{high}" if low < high else str(low) for low, high in ends)
+            headings.insert(-1, f"    hidden by {len(rest)} more {action} rules: lines {lines}")
+    return headings, in_full
+
+
 def check(rules):
     """Returns the sections that the rules were put in."""
     run = subprocess.run([os.environ["PROGRAM"]], input="\n".join(rules), capture_output=True, text=True)
@@ -117,8 +132,11 @@ def check(rules):
             action = rules[at].split()[0]
             is_overridden = any(not rules[taker].startswith(action) for taker in takers)
             assert section == (["deny", "allow"].index(action) if is_overridden else 2)
-            assert [int(n) - 1 for n in re.findall(r"hidden by line (\d+)", "".join(details))] == takers
-            for taker, packet in zip(takers, details[1::2]):
+            headings, in_full = name_hiders(takers, rules)
+            assert [line for line in details if line.startswith("    hidden")] == headings
+            packets = [line for line in details if line.startswith("      which")]
+            assert len(packets) == len(in_full)
+            for taker, packet in zip(in_full, packets):
                 kind = matched_by(packet, rules)
                 assert at in kind and first_readable(kind) == taker
                 # The packet stops at the hider, or else the report says where it may stop.
@@ -148,9 +166,17 @@ def random_firewall(rng):
     return rules
 
 
+def blocklist_firewall(rng):
+    """Puts a long run among the other rules, which may break it up or take some of its packets."""
+    rules, action = random_firewall(rng), rng.choice(["allow", "deny"])
+    for host in range(rng.randint(9, 20)):
+        rules.insert(rng.randint(0, host + 2), f"{action} any from 203.0.113.{host} to any")
+    return rules + ["deny udp from any to any"] * 2
+
+
 sections_seen = set()
-for seed in range(500):
-    firewall = random_firewall(random.Random(seed))
+for seed, make_firewall in enumerate([random_firewall] * 500 + [blocklist_firewall] * 100):
+    firewall = make_firewall(random.Random(seed))
     try:
         sections_seen |= check(firewall)
     except AssertionError:

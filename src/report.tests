@@ -277,3 +277,35 @@ test "every hider is named once, in order, and only the inside of a long run is 
 
   expect read_hiders(report_on([lines.join("\n")])) == expected
 }
+
+test "an example of icmpv6 is an IPv6 packet, and one of icmp is an IPv4 packet" {
+  rules = ["allow icmpv6 from any to any", "allow icmp from any to any", "deny 58 from any to any"]
+  expect report_on(rules) == """
+    Blocking rules hidden by permissive ones (1)
+      line 3: deny 58 from any to any
+        hidden by line 1: allow icmpv6 from any to any
+          which lets through icmpv6 from 2001:db8::1 to 2001:db8::2
+
+    Reachable rules (2)
+      line 1: allow icmpv6 from any to any
+        reached by icmpv6 from 2001:db8::1 to 2001:db8::2
+      line 2: allow icmp from any to any
+        reached by icmp from 192.0.2.1 to 198.51.100.1
+
+    3 rules: 1 unreachable, 0 undecided, 2 reachable
+
+    """
+}
+
+test "a rule that only odd packets reach is reachable, and is shown with one" {
+  expect report_on(["allow icmpv6 from ::/0 to any", "deny icmpv6 from any to any"]) == """
+    Reachable rules (2)
+      line 1: allow icmpv6 from ::/0 to any
+        reached by icmpv6 from 2001:db8::1 to 2001:db8::2
+      line 2: deny icmpv6 from any to any
+        reached by icmpv6 from 192.0.2.1 to 198.51.100.1
+
+    2 rules: 0 unreachable, 0 undecided, 2 reachable
+
+    """
+}

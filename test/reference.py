@@ -13,6 +13,7 @@ import subprocess
 
 PROTOCOLS = {"icmp": 1, "tcp": 6, "udp": 17, "gre": 47, "esp": 50, "ah": 51, "icmpv6": 58, "sctp": 132}
 WITH_PORTS = (6, 17, 132)
+ODD_PROTOCOL = {4: PROTOCOLS["icmpv6"], 6: PROTOCOLS["icmp"]}
 UNREADABLE = ["10.0.0.256", "10.0.0.1/8", "::/129"]
 ADDRESSES = [
     ["0.0.0.0/0", "0.0.0.0/1", "128.0.0.0/1", "255.255.255.255", "0.0.0.0"],
@@ -59,7 +60,7 @@ def is_readable(rule):
     return not any(word in UNREADABLE for word in rule.split())
 
 
-def kinds_of_packet(rules):
+def kinds_of_packet(rules, with_odd=True):
     """Returns every list of rules, by their indexes, that some packet matches."""
     kinds = set()
     for version in (4, 6):
@@ -68,6 +69,8 @@ def kinds_of_packet(rules):
         for field, (lowest, highest) in enumerate(whole_space(version)):
             spans = {at: box[field] for at, box in boxes.items()}
             values = {lowest} | {edge for low, high in spans.values() for edge in (low, high + 1)}
+            if field == 0 and not with_odd:
+                values = (values | {ODD_PROTOCOL[version] + 1}) - {ODD_PROTOCOL[version]}
             choices.append({
                 frozenset(at for at, (low, high) in spans.items() if low <= value <= high)
                 for value in values - {highest + 1}
@@ -84,6 +87,10 @@ def matched_by(packet_text, rules):
         at for at, rule in enumerate(rules)
         if (box := ranges(rule, version)) and all(low <= x <= high for x, (low, high) in zip(packet, box))
     ]
+
+
+def is_odd(packet_text):
+    return FIELDS.search(packet_text)[1] == ("icmp" if ":" in packet_text else "icmpv6")
 
 
 def read_report(report):
@@ -117,6 +124,7 @@ def check(rules):
     """Returns the sections that the rules were put in."""
     run = subprocess.run([os.environ["PROGRAM"]], input="\n".join(rules), capture_output=True, text=True)
     entries, kinds = read_report(run.stdout), kinds_of_packet(rules)
+    sensible_kinds = kinds_of_packet(rules, with_odd=False)
     assert sorted(entries) == list(range(len(rules))), run.stderr
 
     def first_readable(kind):
@@ -126,6 +134,7 @@ def check(rules):
         takers = sorted({first_readable(kind) for kind in kinds if at in kind} - {None})
         if is_readable(rules[at]) and any(kind[:1] == [at] for kind in kinds):
             assert section == 4 and matched_by(details[0], rules)[0] == at
+            assert is_odd(details[0]) != any(kind[:1] == [at] for kind in sensible_kinds)
         elif not is_readable(rules[at]) or at in takers:
             assert section == 3
         else:
@@ -139,6 +148,7 @@ def check(rules):
             for taker, packet in zip(in_full, packets):
                 kind = matched_by(packet, rules)
                 assert at in kind and first_readable(kind) == taker
+                assert is_odd(packet) != any(at in each and first_readable(each) == taker for each in sensible_kinds)
                 # The packet stops at the hider, or else the report says where it may stop.
                 warning = re.search(r"unless unreadable line (\d+)", packet)
                 assert kind[0] == (int(warning[1]) - 1 if warning else taker)
@@ -174,8 +184,19 @@ def blocklist_firewall(rng):
     return rules + ["deny udp from any to any"] * 2
 
 
+def icmp_firewall(rng):
+    """Once the usual protocols are taken, even a rule for any protocol may get an odd example."""
+    addresses = rng.choice(ADDRESSES) + rng.choice(ADDRESSES) + ["any"] * 10 + UNREADABLE[:1]
+    taken = rng.sample(["tcp", "udp", "0", "2", "7", "56", "57", "59"], rng.randint(0, 8))
+    return [f"allow {protocol} from any to any" for protocol in taken] + [
+        f"{rng.choice(['allow', 'deny'])} {rng.choice(['icmp', 'icmpv6', 'any'])}"
+        f" from {rng.choice(addresses)} to {rng.choice(addresses)}"
+        for _ in range(rng.randint(1, 12))
+    ]
+
+
 sections_seen = set()
-for seed, make_firewall in enumerate([random_firewall] * 500 + [blocklist_firewall] * 100):
+for seed, make_firewall in enumerate([random_firewall] * 500 + [blocklist_firewall] * 100 + [icmp_firewall] * 400):
     firewall = make_firewall(random.Random(seed))
     try:
         sections_seen |= check(firewall)

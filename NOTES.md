@@ -1,13 +1,12 @@
 # Notes
 
 ## Open questions
-- **Is `icmpv6` only for IPv6, and `icmp` only for IPv4?** Each is taken as a protocol number, in
-  both families. So the example for `icmpv6 from any to any` is an IPv4 packet, and that rule is
-  reachable even after `icmpv6 from ::/0 to any`. Tying them to a family would call it unreachable.
+None.
 
 ## Rules that must always hold
 1. Deleting every rule that's called unreachable never changes the fate of any packet.
 2. Every rule that's called reachable comes with a packet that really gets there, as it's printed.
+   Every other packet that's printed really does what the report says, too.
 3. A rule that's covered only by several others together is still caught.
 4. The lines named as hiding a rule, in full or in a shortened run, are exactly the earlier rules
    that really take its packets, each once, in the order of the file, and with its true action.
@@ -30,6 +29,10 @@
   unreadable `allow` puts no rule in the first section.
 - Boxes that are made to find the hiders count toward `--max-boxes`, though most hiders need none.
   A rule is undecided if they can't all be found within the limit.
+- The search for an example that isn't odd comes after the verdict, and has just the boxes that the
+  rule has left. It changes no verdict, and no example that wasn't odd.
+- A hider is shown with a packet that isn't odd even if that needs "unless unreadable line N takes it
+  first", and an odd one wouldn't.
 - Within a section, the rules are in the order of the file.
 - The default policy isn't part of the file, and no verdict depends on it.
 - An example packet whose address the second parse doesn't confirm stops the run, with no report.

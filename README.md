@@ -46,6 +46,20 @@ Where a syntax error or an unreadable address's reason quotes a word, each byte 
 ASCII is written as `\xNN`. So a stray byte order mark shows as `"\xef\xbb\xbfdeny"`. Bytes that
 aren't UTF-8 show as `\xef\xbf\xbd`.
 
+## Odd examples
+
+A packet is odd if it's icmpv6 over IPv4, or icmp over IPv6. No ordinary host sends one, but it can
+be forged. So both protocols match in both families, and a rule that only odd packets reach is
+reachable.
+
+An odd example, such as `icmpv6 from 192.0.2.1 to 198.51.100.1`, tells you that only odd packets
+reach that rule, or that the hider takes only odd ones from it. So check whether the rule has the
+wrong protocol or family. Deleting a reachable one can still change a forged packet's fate.
+
+There are two exceptions. Unreadable rules may be able to take all of a reachable rule's other
+packets, so mend those first. Or the boxes may have run out in the search for another example, which
+a higher `--max-boxes` may find.
+
 ## Undecided rules
 
 - **Its address is unreadable.** That includes a prefix with bits set beyond it, like `10.0.0.1/8`.

@@ -2,9 +2,9 @@
 
 // An IPv4 address is its 32-bit number. An IPv6 address is its 128-bit number less 2^127, so that
 // it fits an i128 and keeps its order.
-pub table Family | lowest: i128     | highest: i128 {
-  ipv4           | 0                | 0xffff_ffff
-  ipv6           | i128.min_value() | i128.max_value()
+pub table Family | lowest: i128     | highest: i128    | odd_protocol: u8 {
+  ipv4           | 0                | 0xffff_ffff      | 58
+  ipv6           | i128.min_value() | i128.max_value() | 1
 }
 
 pub data Packet {
@@ -15,6 +15,10 @@ pub data Packet {
   destination: i128,
   destination_port: u16,
 } where family.addresses().has(source) and family.addresses().has(destination)
+
+// Whether it's icmpv6 over IPv4, or icmp over IPv6. That makes a poor example, but it can be
+// forged, so rules match it like any other packet.
+pub fn Packet.is_odd(self) -> Bool { @protocol == @family.odd_protocol }
 
 // A range of numbers, with both of its ends.
 pub data Span { low: i128, high: i128 } where low <= high
@@ -178,6 +182,30 @@ pub fn PacketBox.part_beside(self, other: PacketBox) -> PacketBox? {
   }
 
   @narrowed(field, Span { ..own, high: others.low - 1 })
+}
+
+// Returns the parts of the boxes whose packets aren't odd.
+pub fn without_odd(wholes: [PacketBox]) -> List<PacketBox> {
+  claim every packet: Packet {
+    result.any(part => part.has(packet))
+      == (not packet.is_odd() and wholes.any(box => box.has(packet)))
+  }
+
+  var parts = List<PacketBox>()
+  for box in wholes {
+    (span, odd) = (box.protocol, i128(box.family.odd_protocol))
+
+    // The higher protocols come first, since the only one below icmp is 0.
+    if span.high > odd {
+      parts.push(box.narrowed(:protocol, Span { ..span, low: max(span.low, odd + 1) }))
+    }
+
+    if span.low < odd {
+      parts.push(box.narrowed(:protocol, Span { ..span, high: min(span.high, odd - 1) }))
+    }
+  }
+
+  parts
 }
 
 // 2001:db8::, which is set aside for documentation, as the two IPv4 addresses below are.

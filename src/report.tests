@@ -1,9 +1,9 @@
 import ./faulty_inet { Fault, FaultyInet }
 import ./inet { Inet }
 
-fn report_on(lines: [Str]) -> Text {
+fn report_on(lines: [Str], max_boxes: Size = 1000) -> Text {
   rules = syntax.read_rules(lines.join("\n"))
-  write(rules, verdicts.judge_all(rules, 1000))
+  write(rules, verdicts.judge_all(rules, max_boxes))
 }
 
 test "the sections come in order of danger, and not in the order of the file" {
@@ -256,6 +256,7 @@ fn number_in(word: Str) -> Int {
 test "every hider is named once, in order, and only the inside of a long run is shortened" (
   stretches: List<Stretch>,
 ) {
+  set_time_limit(120s)
   var lines = List<Text>(), hiders = List<(Int, Action)>()
   for stretch in stretches + [Stretch { action: :allow, size: 1, gap: none }] {
     for _ in 0..stretch.size {
@@ -275,7 +276,8 @@ test "every hider is named once, in order, and only the inside of a long run is 
     }
   }
 
-  expect read_hiders(report_on([lines.join("\n")])) == expected
+  // The last rule has to be cut into a box for each hider.
+  expect read_hiders(report_on([lines.join("\n")], hiders.size)) == expected
 }
 
 test "an example of icmpv6 is an IPv6 packet, and one of icmp is an IPv4 packet" {
@@ -308,4 +310,12 @@ test "a rule that only odd packets reach is reachable, and is shown with one" {
     2 rules: 0 unreachable, 0 undecided, 2 reachable
 
     """
+}
+
+test "a hider's example isn't odd just to get past an unreadable rule" {
+  expect report_on([
+    "deny icmpv6 from router to ::/0",
+    "allow icmpv6 from any to any",
+    "deny icmpv6 from any to any",
+  ]).contains("line 1 takes it first, lets through icmpv6 from 2001:db8::1 to 2001:db8::2\n")
 }

@@ -1,5 +1,5 @@
 // Decides whether any packet can reach a rule.
-part enough_boxes
+part enough_boxes, odd_examples
 
 import ./box_index { BoxIndex, Entry }
 import ./boxes { Packet, PacketBox }
@@ -106,8 +106,17 @@ fn judge_within(rule: Rule, earlier: [Rule], max_boxes: Size) -> Verdict {
   claim if succeeds { PacketBox.cut.calls.size <= max_boxes }
   claim if result is :undecided(:too_many_boxes) { PacketBox.cut.calls.size == max_boxes }
 
+  // An example is only odd if no other would be true, or if the boxes ran out.
+  claim if succeeds and not has_no_needless_odd_example(result, rule, earlier) {
+    PacketBox.cut.calls.size == max_boxes
+  }
+
+  // Looking for better examples changes no verdict, no hider and no example that isn't odd.
+  claim every judge(_, _, _) returned first { differ_only_where_odd(first, result) }
+
   var budget = Budget { boxes_left: max_boxes }
-  judge(rule, earlier, edit budget) catch _ { :undecided(:too_many_boxes) }
+  verdict = judge(rule, earlier, edit budget) catch _ { return :undecided(:too_many_boxes) }
+  avoid_odd_examples(verdict, rule, earlier, edit budget)
 }
 
 fn judge(rule: Rule, earlier: [Rule], edit budget: Budget) -> Verdict {

@@ -1,4 +1,4 @@
-import ./boxes { Family }
+import ./boxes { Family, Span }
 import ./firewall { Action }
 import ./small_world { Shape, to_ports }
 
@@ -82,6 +82,33 @@ test "a rule that no earlier one cuts across is decided with no boxes at all" {
   rules = [ports(50, 60), ports(0, 19), ports(0, 29), ports(5, 15)]
   expect hider_indexes(last_verdict(rules, 0)) == [1]
   expect last_verdict([ports(0, 4), ports(5, 15)], 0) is :reachable(_)
+}
+
+fn icmpv6(family: Family) -> PacketBox {
+  PacketBox { ..small_world.everything(family), protocol: Span.only(58) }
+}
+
+test "if the boxes run out in looking for a better example, the odd one and the verdict stay" {
+  // The first rule takes the IPv6 packet that's tried first, so it takes a cut to find another.
+  both = rule_of([icmpv6(:ipv4), icmpv6(:ipv6)])
+  low_half = PacketBox { ..icmpv6(:ipv6), source: Span { low: i128.min_value(), high: 0 } }
+  expect last_verdict([rule_of([low_half]), both], 0) is :reachable(Packet { family: :ipv4, .. })
+  expect last_verdict([rule_of([low_half]), both], 1) is :reachable(Packet { family: :ipv6, .. })
+
+  // There are more of these than a hider's example can step past without a cut.
+  first_tried = icmpv6(:ipv6).example().source
+  senders = List.filled_by(40, at => rule_of([
+    PacketBox { ..icmpv6(:ipv6), source: Span.only(first_tried + at) },
+  ]))
+  (limit, family) = each((0, Family.ipv4), (100, Family.ipv6))
+  expect last_verdict(senders + [both, both], limit) is :unreachable(hiders)
+    and hiders.size == 41
+    and hiders[40].packet.family == family
+}
+
+test "a reachable rule keeps its odd example if an unreadable rule could take all the others" {
+  rules = [rule_of([icmpv6(:ipv6)], is_readable: false), rule_of([icmpv6(:ipv4), icmpv6(:ipv6)])]
+  expect last_verdict(rules) is :reachable(Packet { family: :ipv4, .. })
 }
 
 type Families = both | ipv4 | ipv6

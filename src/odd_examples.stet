@@ -1,0 +1,130 @@
+// Replaces a verdict's odd examples with others, where there are any. This comes after the verdict,
+// and only has the boxes that are left over, so running out of them can't change it.
+part of verdicts
+
+fn avoid_odd_examples(
+  take verdict: Verdict,
+  rule: Rule,
+  earlier: [Rule],
+  edit budget: Budget,
+) -> Verdict {
+  proved require is_right(verdict, rule, earlier)
+  claim is_right(result, rule, earlier)
+  claim differ_only_where_odd(old verdict, result)
+  claim budget.boxes_left == 0 or has_no_needless_odd_example(result, rule, earlier)
+  claim PacketBox.cut.calls.size == old budget.boxes_left - budget.boxes_left
+
+  match take verdict {
+    :reachable(packet) => :reachable(better_example(packet, rule, earlier, edit budget))
+    :unreachable(hiders) => :unreachable(better_hiders(hiders, rule, earlier, edit budget))
+    :undecided(doubt) => :undecided(doubt)
+  }
+}
+
+fn better_example(packet: Packet, rule: Rule, earlier: [Rule], edit budget: Budget) -> Packet {
+  claim result == packet or (packet.is_odd() and reaches(result, rule, earlier))
+  claim if result.is_odd() {
+    budget.boxes_left == 0 or only_odd_packets_reach(rule, earlier)
+  }
+
+  claim PacketBox.cut.calls.size == old budget.boxes_left - budget.boxes_left
+
+  if not packet.is_odd() { return packet }
+  pieces = boxes.without_odd(rule.boxes)
+  if pieces.is_empty() { return packet }
+  perhaps_taken = taken_from(rule, earlier, with_unreadable: true)
+  better = find_leftover(pieces, perhaps_taken, edit budget) catch _ { return packet }
+  better else packet
+}
+
+fn better_hiders(
+  take hiders: List<Hider>,
+  rule: Rule,
+  earlier: [Rule],
+  edit budget: Budget,
+) -> List<Hider> {
+  proved require are_hiders(hiders, rule, earlier)
+  claim are_hiders(result, rule, earlier) and are_same_hiders(old hiders, result)
+  claim budget.boxes_left == 0 or every hider in result { is_best(hider, rule, earlier) }
+  claim PacketBox.cut.calls.size == old budget.boxes_left - budget.boxes_left
+
+  if not hiders.any(hider => hider.packet.is_odd()) { return hiders }
+  taken = index_overlaps(rule, earlier[..rival_count(rule, earlier)])
+  var better = List<Hider>()
+  for at, hider in hiders {
+    invariant are_same_hiders(hiders[..at], better)
+    invariant every each in better {
+      rule.matches(each.packet) and takes(earlier, each.index, each.packet)
+    }
+
+    invariant budget.boxes_left == 0 or every each in better { is_best(each, rule, earlier) }
+
+    better.push(better_hider(hider, rule, earlier, taken, edit budget))
+  }
+
+  better
+}
+
+fn better_hider(
+  hider: Hider,
+  rule: Rule,
+  earlier: [Rule],
+  taken: BoxIndex,
+  edit budget: Budget,
+) -> Hider {
+  proved require rule.matches(hider.packet) and takes(earlier, hider.index, hider.packet)
+  proved require every packet: Packet {
+    taken.takes(packet, hider.index)
+      == (rule.matches(packet) and is_surely_taken(packet, earlier[..hider.index]))
+  }
+
+  claim result == hider or (hider.packet.is_odd() and result.index == hider.index)
+  claim rule.matches(result.packet) and takes(earlier, result.index, result.packet)
+  claim budget.boxes_left == 0 or is_best(result, rule, earlier)
+  claim budget.boxes_left <= old budget.boxes_left
+  claim PacketBox.cut.calls.size == old budget.boxes_left - budget.boxes_left
+
+  if not hider.packet.is_odd() { return hider }
+  var shared = List<PacketBox>()
+  add_shared(edit shared, rule, earlier[hider.index])
+  pieces = boxes.without_odd(shared)
+  better = taken.find_untaken(pieces, hider.index, edit budget) catch _ { return hider }
+  Hider { ..hider, packet: better else hider.packet }
+}
+
+// Each example is only odd if no other packet would be true in its place.
+spec fn has_no_needless_odd_example(verdict: Verdict, rule: Rule, earlier: [Rule]) -> Bool {
+  match verdict {
+    :reachable(packet) => not packet.is_odd() or only_odd_packets_reach(rule, earlier)
+    :unreachable(hiders) => every hider in hiders { is_best(hider, rule, earlier) }
+    :undecided(_) => true
+  }
+}
+
+spec fn only_odd_packets_reach(rule: Rule, earlier: [Rule]) -> Bool {
+  every packet: Packet {
+    if reaches(packet, rule, earlier) { packet.is_odd() }
+  }
+}
+
+// The hider's packet is only odd if all those that it takes from the rule are.
+spec fn is_best(hider: Hider, rule: Rule, earlier: [Rule]) -> Bool {
+  not hider.packet.is_odd() or every packet: Packet {
+    if rule.matches(packet) and takes(earlier, hider.index, packet) { packet.is_odd() }
+  }
+}
+
+spec fn differ_only_where_odd(first: Verdict, second: Verdict) -> Bool {
+  match first {
+    :reachable(packet) => second is :reachable(other) and (other == packet or packet.is_odd())
+    :unreachable(hiders) => second is :unreachable(others) and are_same_hiders(hiders, others)
+    :undecided(_) => second == first
+  }
+}
+
+// They name the same rules, with the same packets except where the first list's are odd.
+spec fn are_same_hiders(first: [Hider], second: [Hider]) -> Bool {
+  first.size == second.size and every at, hider in first {
+    second[at].index == hider.index and (second[at].packet == hider.packet or hider.packet.is_odd())
+  }
+}

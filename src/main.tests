@@ -38,6 +38,21 @@ test "it reads a file or standard input, and exits with 0 if every rule is reach
   })
 }
 
+test "a rule for port 8443 gets its report" with scenarios {
+  with_tool(() => {
+    report = """
+      Reachable rules (1)
+        line 1: allow tcp from any to any port 8443
+          reached by tcp from 192.0.2.1 port 49152 to 198.51.100.1 port 8443
+
+      1 rule: 0 unreachable, 0 undecided, 1 reachable
+
+      """
+    expect run_command("", input: "allow tcp from any to any port 8443\n")
+      == CommandResult { stdout: report }
+  })
+}
+
 test "it exits with 1 if a rule is unreachable" with scenarios {
   with_tool(() => {
     result = run_command("halves")

@@ -16,6 +16,7 @@ None.
 6. Each rule is reported once, in the section of its verdict. Blocking rules that are hidden by
    permissive ones come first.
 7. An address is only believed once inet_ntop has written it back and a second parse agrees.
+8. A file that's accepted gets its report, unless the second parse fails or the output is lost.
 
 ## Other rules
 - `10.0.0.1/8` is an unreadable address, since it may mean a host or a network.

@@ -49,6 +49,22 @@ spec fn was_confirmed(family: Family, bytes: [u8], text: [u8]) -> Bool {
     }
 }
 
+// inet_ntop has been given these bytes, and wrote nothing, or text that didn't parse to them again.
+spec fn was_unconfirmed(family: Family, bytes: [u8]) -> Bool {
+  any Inet.write(asked_version, asked) returned answer {
+    asked_version == version(family)
+      and asked == bytes
+      and (answer is none or (answer is some(text) and was_parsed_otherwise(family, text, bytes)))
+  }
+}
+
+// inet_pton has been given this text, and refused it or made other bytes of it.
+spec fn was_parsed_otherwise(family: Family, text: [u8], bytes: [u8]) -> Bool {
+  any Inet.parse(asked_version, asked) returned answer {
+    asked_version == version(family) and asked.bytes == text and answer != bytes
+  }
+}
+
 spec fn family_of(text: [u8]) -> Family {
   if text.cut('/').0.has(':') { :ipv6 } else { :ipv4 }
 }
@@ -125,19 +141,25 @@ pub spec fn was_written(family: Family, address: i128, text: [u8]) -> Bool {
   }
 }
 
+// The C library has been asked to write this address, and the second parse has failed.
+pub spec fn failed_second_parse(family: Family, address: i128) -> Bool {
+  any Inet.write(_, bytes) returned _ {
+    has_bytes(family, address, bytes) and was_unconfirmed(family, bytes)
+  }
+}
+
 // Returns the address as inet_ntop writes it, or none if that doesn't parse to the same address.
 pub fn write(family: Family, address: i128) -> Text? {
   proved require family.addresses().has(address)
   claim if result is some(text) { was_written(family, address, text) }
+  claim if result is none { failed_second_parse(family, address) }
 
   confirmed_text(family, to_bytes(family, address))
 }
 
 fn confirmed_text(family: Family, bytes: [u8]) -> Text? {
   claim if result is some(text) { was_confirmed(family, bytes, text) }
-  claim if result is none {
-    Inet.write returned none or any Inet.parse returned again { again != bytes }
-  }
+  claim if result is none { was_unconfirmed(family, bytes) }
 
   text = try Inet.write(version(family), bytes)
   again = try Inet.parse(version(family), text)

@@ -1,4 +1,5 @@
 // Writes many line numbers briefly, as in "2-6, 8, 10-12".
+must only panic explicitly
 
 data LineRange { first: Int, last: Int } where first <= last
 

@@ -24,6 +24,8 @@ Options is cli.Cli { file as "FILE", max_boxes as "--max-boxes N" }
 type Failure { message: Text }
 
 fn read_input(file: cli.FileOrDash?) -> Text {
+  claim if fails { io.reader_or_stdin failed _ or io.Reader.read_all failed _ }
+
   // Only a comment or an unreadable address can hold a byte that isn't UTF-8, and be accepted.
   io.reader_or_stdin(file?.path()).read_all().utf8_lossy()
 }
@@ -45,6 +47,14 @@ fn run(options: Options) -> Bool {
       io.printed() == output.bytes
         and result == every verdict in judged { verdict is :reachable(_) }
     }
+  }
+
+  // A file that's accepted gets its report, unless the second parse fails or the output is lost.
+  claim if fails {
+    read_input failed _
+      or syntax.read_rules failed _
+      or report.write failed _
+      or io.write_stdout failed _
   }
 
   // Each example in the report holds as it's written, even if that's without its ports.

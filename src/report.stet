@@ -1,4 +1,6 @@
 // Sorts the verdicts into sections, and writes them out.
+must only panic explicitly
+
 part report_terms
 
 import printf
@@ -23,6 +25,7 @@ table Section     | title: Str {
 }
 
 fn section_of(verdict: Verdict, rule: Rule, earlier: [Rule]) -> Section {
+  proved require names_only(verdict, earlier)
   claim if is_right(verdict, rule, earlier) { belongs_in(result, verdict, rule, earlier) }
 
   // An unreachable rule is reported first exactly when it would block a packet that gets through.
@@ -54,6 +57,9 @@ pub fn write(rules: [Rule], judged: [Verdict]) -> Text {
   require judged.size == rules.size
   proved require every at, verdict in judged { is_right(verdict, rules[at], rules[..at]) }
   claim if succeeds { is_report(result, rules, judged) }
+
+  // There's always a report, unless an example's address fails its second parse.
+  claim if fails { syntax.write_packet returned none }
 
   // If a dead blocking rule has packets that are let through, the report opens with the alarm.
   claim if succeeds and any at, rule in rules {
@@ -101,6 +107,7 @@ fn write_section(section: Section, entries: [Entry]) -> Text {
 }
 
 fn entry_text(verdict: Verdict, rule: Rule, rules: [Rule]) -> Text {
+  proved require names_only(verdict, rules)
   claim if succeeds { is_entry(result, verdict, rule, rules) }
 
   lines = reasons(verdict, rule, rules)
@@ -116,6 +123,7 @@ fn indent(lines: [Text]) -> Text {
 }
 
 fn reasons(verdict: Verdict, rule: Rule, rules: [Rule]) -> List<Text> {
+  proved require names_only(verdict, rules)
   claim if succeeds { explain(result, verdict, rules) }
 
   match verdict {
@@ -135,6 +143,7 @@ fn reasons(verdict: Verdict, rule: Rule, rules: [Rule]) -> List<Text> {
 }
 
 fn hider_lines(hiders: [Hider], rules: [Rule]) -> List<Text> {
+  proved require every hider in hiders { hider.index < rules.size }
   claim if succeeds {
     name_hiders(result, outline.topics_for(hiders, rules), rules)
   }
@@ -156,6 +165,7 @@ fn hider_lines(hiders: [Hider], rules: [Rule]) -> List<Text> {
 }
 
 fn brief_line(hiders: [Hider], rules: [Rule]) -> Text {
+  proved require hiders.size > 0 and every hider in hiders { hider.index < rules.size }
   proved require outline.have_one_action(hiders, rules)
   claim names_briefly(result, hiders, rules)
 

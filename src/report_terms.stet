@@ -20,6 +20,15 @@ spec fn belongs_in(section: Section, verdict: Verdict, rule: Rule, earlier: [Rul
   }
 }
 
+// Each rule that the verdict names is one of these.
+spec fn names_only(verdict: Verdict, rules: [Rule]) -> Bool {
+  match verdict {
+    :unreachable(hiders) => every hider in hiders { hider.index < rules.size }
+    :undecided(:behind_unreadable(index)) => index < rules.size
+    :reachable(_) | :undecided(_) => true
+  }
+}
+
 spec fn cites(text: [u8], lead: [u8], rule: Rule) -> Bool {
   text.starts_with(lead + "line {rule.line}: ")
 }

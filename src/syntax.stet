@@ -199,6 +199,10 @@ fn quoted(word: Str) -> Text {
 // Writes the packet as a rule would name it, or returns none if an address can't be confirmed.
 pub fn write_packet(packet: Packet) -> Text? {
   claim if result is some(text) { grammar.shows(text, packet) }
+  claim if result is none {
+    addresses.failed_second_parse(packet.family, packet.source)
+      or addresses.failed_second_parse(packet.family, packet.destination)
+  }
 
   protocol = write_protocol(packet.protocol)
   var source = try addresses.write(packet.family, packet.source)

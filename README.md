@@ -74,8 +74,9 @@ Time grows with the square of the number of rules, or faster if many of them cro
 1,000 ordinary rules took 0.1 seconds, 10,000 took 3 seconds and 50,000 took about a minute. A bogon
 filter and 10,000 rules that cross, half blocking a sender and half a receiver, took 20 seconds.
 
-Every hider is printed, so dead rules behind a long blocklist make a long report. 200 of them behind
-10,000 blocked senders took 30 seconds and 900 MB of memory, for a report of 280 MB.
+Every hider is named, so dead rules behind a long blocklist add to that. 200 of them behind 10,000
+blocked senders took 4 seconds and 120 MB of memory. Where `allow` and `deny` alternate, no run is
+shortened, and the same took 27 seconds and 900 MB, for a report of 280 MB.
 
 ## What's proved
 
@@ -99,25 +100,33 @@ They take an address to be the bytes that inet_pton made of it.
   meant to be.
 - A readable rule that earlier readable ones cover, alone or together, is called unreachable, unless
   the boxes run out.
-- The boxes only run out for a rule when exactly `--max-boxes` have been made for it alone. That
-  can't happen at or above a limit that follows from the rules (src/enough_boxes.stet): the cuts
-  that would divide it along every edge of the earlier rules, times the number of searches. It's 0
-  for a rule that each earlier one either misses or holds whole, but far above the default where
-  many cross in several fields.
+- A rule is only undecided for want of boxes when exactly `--max-boxes` have been made for it alone.
+  That can't happen at or above a limit that follows from the rules (src/enough_boxes.stet): the
+  cuts that would divide it along every edge of the earlier rules, times the number of searches.
+  It's 0 for a rule that each earlier one either misses or holds whole, but far above the default
+  where many cross in several fields.
 - A rule is only undecided because of another if no packet of its own avoids the earlier rules. The
   one that's named is unreadable, and could take a packet that the readable ones leave.
 - The rules named as hiding another are exactly those that are the first readable match for some
   packet of it. Each is named once, in the order of the file, and comes with such a packet.
+- An example is only odd if no other packet would be true there, or if all of `--max-boxes` have
+  been made for that rule. Looking for another changes no verdict, no hider and no example that
+  isn't odd (src/odd_examples.stet).
 - Judging ends, and can't panic unless it runs out of stack or memory.
 
-**Reporting** (src/report_terms.stet, src/main.stet)
+**Reporting** (src/report_terms.stet, src/outline.stet, src/main.stet)
 - Each rule is printed once, in the section of its verdict, and the counts are right. The first
   section has just the unreachable blocking rules from which a permissive one takes a packet.
 - The packets and hiders that are printed below a rule are those of its verdict. A hider is only
   said outright to block a packet or let it through if no unreadable rule could take it sooner.
+- Each hider is named once, in order, in full or in a shortened run. Just the runs of more than ten
+  are shortened, and the line for the rest has their count, their action and exactly their lines.
 - A packet of a protocol without ports is printed without them. Whatever ports it's taken to have,
   it still does what the report says (src/examples.stet).
-- If a report is printed, it's that one. After it the exit code is 0 if every rule is reachable, and else 1.
+- Once a file is accepted, the run only ends in an error if an example's address fails its second
+  parse, or the output is lost. Panics and hangs outside the judging are left to the tests.
+- If a report is printed, it's that one. After it the exit code is 0 if every rule is reachable, and
+  else 1.
 
 ## What isn't
 
@@ -129,13 +138,15 @@ library that was wrong in the same way in both directions would pass it.
 **Only tested:**
 - That inet_pton and inet_ntop, as src/inet.c calls them, read and write addresses rightly.
 - The command line, getting the text from a file or standard input, and the error messages.
-- That writing the report only gives up when the second parse fails or the output is lost.
+- That a quoted word's bytes are spelled out, and that the odd protocols are the right ones.
 - The titles of the later sections, the reasons given for an unreadable address, for too many boxes
   and for a rule that matches no packet, and that no control character reaches the terminal.
-- That reading and reporting don't panic, and that the search stays shallow enough for the stack.
+- That reading and reporting don't panic or hang, and that the search stays shallow enough for the
+  stack. If the C library crashes, the program panics.
 - The speed, and that the default limit is enough for ordinary firewalls.
 
-test/reference.py compares the built program with a separate simulation on 500 random firewalls,
+test/reference.py compares the built program with a separate simulation on 1,000 random firewalls,
 test/large.py runs it on 10,000 rules, and test/growth.py times it on dead rules behind long lists.
+test/every_port.py has it report on every port, protocol and prefix length.
 Other tests give it a C library that's wrong about one address, and follow that through to the
 report and the exit code.

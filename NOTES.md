@@ -32,8 +32,8 @@ None.
   A rule is undecided if they can't all be found within the limit.
 - The search for an example that isn't odd comes after the verdict, and has just the boxes that the
   rule has left. It changes no verdict, and no example that wasn't odd.
-- A hider is shown with a packet that isn't odd even if that needs "unless unreadable line N takes it
-  first", and an odd one wouldn't.
+- A hider is shown with a packet that isn't odd even if that needs "unless unreadable line N takes
+  it first", and an odd one wouldn't.
 - Within a section, the rules are in the order of the file.
 - The default policy isn't part of the file, and no verdict depends on it.
 - An example packet whose address the second parse doesn't confirm stops the run, with no report.

@@ -19,8 +19,8 @@ Then come the permissive rules hidden by blocking ones, the other unreachable ru
 ones and the reachable ones. With no file, or `-`, it reads standard input. It exits with 0 if every
 rule is reachable, 1 if any is unreachable or undecided, and 2 on an error.
 
-A run is a longest stretch of one rule's hiders that have the same action. In a run of more than ten,
-the first and the last are printed as above, and one line between them names the rest:
+A run is a longest stretch of one rule's hiders that have the same action. In a run of more than
+ten, the first and the last are printed as above, and one line between them names the rest:
 
         hidden by 9 more deny rules: lines 2-6, 8, 10-12
 

@@ -193,7 +193,6 @@ proof fn shifting_finds_host_bits(family: Family, first: i128, host_bits: Int) {
   spec size = 1 << host_bits
   spec blocks_below_zero = if family == :ipv4 { 0 } else { 1 << (127 - host_bits) }
   spec quotient = first >> host_bits
-  shift_of_sum(host_bits, 127 - host_bits)
 
   // The offset is a whole number of blocks, so taking it away leaves the remainder as it was.
   prove blocks_below_zero * size == -family.lowest

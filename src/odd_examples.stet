@@ -57,6 +57,7 @@ fn better_hiders(
       rule.matches(each.packet) and takes(earlier, each.index, each.packet)
     }
 
+    // Boxes never come back, so while any are left, no search so far was cut short.
     invariant budget.boxes_left == 0 or every each in better { is_best(each, rule, earlier) }
 
     better.push(better_hider(hider, rule, earlier, taken, edit budget))

@@ -1,10 +1,14 @@
 # Notes
 
 ## Open questions
-None.
+- Is an exception a list of its own, for "once per list that has it"? It's taken to be, since it's
+  written `except LIST`. So `from printer except printer` gives the reason twice.
+- Should the word `except`, where an address belongs, refuse the file, as `to` and `port` do? It
+  doesn't, so that `from except to any` keeps its report: that's an unreadable address.
 
 ## Rules that must always hold
-1. Deleting every rule that's called unreachable never changes the fate of any packet.
+1. Deleting every rule that's called unreachable, and striking every item that's called unreachable
+   from its own rule, never changes the fate of any packet.
 2. Every rule that's called reachable comes with a packet that really gets there, as it's printed.
    Every other packet that's printed really does what the report says, too.
 3. A rule that's covered only by several others together is still caught.
@@ -14,9 +18,13 @@ None.
    affected are undecided, and only those. A packet's fate is never stated outright if an
    unreadable rule could change it.
 6. Each rule is reported once, in the section of its verdict. Blocking rules that are hidden by
-   permissive ones come first.
+   permissive ones come first, and then those that have an item hidden by one.
 7. An address is only believed once inet_ntop has written it back and a second parse agrees.
 8. A file that's accepted gets its report, unless the second parse fails or the output is lost.
+9. A rule matches exactly the packets that its lists, groups and exceptions describe.
+10. An item's verdict is that of its rule with the list cut down to that item, so rules 2 to 5 hold
+    for items too.
+11. A file with no lists, groups or exceptions pays nothing for them, in its report or in time.
 
 ## Other rules
 - `10.0.0.1/8` is an unreadable address, since it may mean a host or a network.
@@ -34,6 +42,14 @@ None.
   rule has left. It changes no verdict, and no example that wasn't odd.
 - A hider is shown with a packet that isn't odd even if that needs "unless unreadable line N takes
   it first", and an odd one wouldn't.
+- Groups of all three kinds share one set of names. A group can't use its own name.
+- A word that begins with `@` always names a group, so it's never an unreadable address.
+- `any` may be an item of a list of protocols or addresses, in a group or an exception too.
+- Items are told apart by their spelling, so `tcp,6` has two. An item is only hidden by earlier
+  rules, and never by another item of its own rule.
+- An exception's readable items still take their addresses away when another of its items is
+  unreadable.
+- A list isn't multiplied out, so its length alone uses none of `--max-boxes`.
 - Within a section, the rules are in the order of the file.
 - The default policy isn't part of the file, and no verdict depends on it.
 - An example packet whose address the second parse doesn't confirm stops the run, with no report.

@@ -1,8 +1,9 @@
 // Reads and writes addresses through the C library. No answer of its is believed until the bytes
 // have been written as text, and parsed again to the same bytes.
 import u128 { U128 }
-import ./boxes { Family, Span }
+import ./boxes { Family }
 import ./inet { Inet, Version }
+import ./spans { Span }
 
 pub table Problem | message: Str {
   not_an_address  | "isn't an IPv4 or IPv6 address"

@@ -1,4 +1,5 @@
 // Packets, and boxes of them. A box has one range of numbers for each field of a packet.
+import ./spans { Span }
 
 // An IPv4 address is its 32-bit number. An IPv6 address is its 128-bit number less 2^127, so that
 // it fits an i128 and keeps its order.
@@ -20,36 +21,10 @@ pub data Packet {
 // forged, so rules match it like any other packet.
 pub fn Packet.is_odd(self) -> Bool { @protocol == @family.odd_protocol }
 
-// A range of numbers, with both of its ends.
-pub data Span { low: i128, high: i128 } where low <= high
-
 pub const all_protocols = Span { low: 0, high: 255 }
 pub const all_ports = Span { low: 0, high: 65_535 }
 
 pub fn Family.addresses(self) -> Span { Span { low: @lowest, high: @highest } }
-
-pub fn Span.only(number: i128) -> Span { Span { low: number, high: number } }
-
-pub fn Span.has(self, number: i128) -> Bool { @low <= number <= @high }
-
-pub fn Span.contains(self, other: Span) -> Bool { @low <= other.low and other.high <= @high }
-
-fn Span.overlaps(self, other: Span) -> Bool { @low <= other.high and other.low <= @high }
-
-fn Span.shared_with(self, other: Span) -> Span {
-  require @overlaps(other)
-
-  Span { low: max(@low, other.low), high: min(@high, other.high) }
-}
-
-fn Span.widened_to(self, other: Span) -> Span {
-  Span { low: min(@low, other.low), high: max(@high, other.high) }
-}
-
-// The second number is preferred to the first, which is often a network's own address or port 0.
-fn Span.pick(self, preferred: i128) -> i128 {
-  if @has(preferred) { preferred } else if @low < @high { @low + 1 } else { @low }
-}
 
 // The fields that a box has a range for.
 pub type Field = protocol | source | source_port | destination | destination_port

@@ -1,7 +1,8 @@
 // The syntax in README.md, for the claims on the reader. Nothing here is built into the program.
 import ./addresses
-import ./boxes { Packet, Span }
+import ./boxes { Packet }
 import ./firewall { Action, Rule }
+import ./spans { Span }
 import ./statements { End, Hosts, Statement, stands_for }
 
 spec fn action_in(word: [u8]) -> Action? {

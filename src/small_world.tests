@@ -1,5 +1,6 @@
 // Boxes for the tests, including a world that is small enough to try every kind of packet in.
-import ./boxes { Family, Packet, PacketBox, Span }
+import ./boxes { Family, Packet, PacketBox }
+import ./spans { Span }
 
 pub fn everything(family: Family) -> PacketBox {
   PacketBox {

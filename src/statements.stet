@@ -1,7 +1,8 @@
 // What a line of the file says, and the boxes that stand for it.
 import ./addresses { Network }
-import ./boxes { Family, Packet, PacketBox, Span }
+import ./boxes { Family, Packet, PacketBox }
 import ./firewall { Action, Rule }
+import ./spans { Span }
 
 pub data Statement { action: Action, protocol: Span, source: End, destination: End }
   where boxes.all_protocols.contains(protocol)

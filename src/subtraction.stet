@@ -1,8 +1,9 @@
 // Subtracts boxes from boxes. What's left is never listed, since it may be vast and one packet of
 // it is enough. A box is cut in two again and again, until each piece either lies inside a box
 // that's being subtracted or yields a packet that's in none.
-import ./boxes { Field, Packet, PacketBox, Span }
+import ./boxes { Field, Packet, PacketBox }
 import ./grid { cells, is_edge, most_cuts }
+import ./spans { Span }
 
 pub data TooManyBoxes {}
 

@@ -2,9 +2,10 @@
 //
 //     ACTION PROTOCOL from ADDRESS [port PORTS] to ADDRESS [port PORTS]
 import ./addresses
-import ./boxes { Packet, Span }
+import ./boxes { Packet }
 import ./firewall { Action, Rule }
 import ./grammar { clause_at, content_of, holds_rule, is_reading_of, sentence_of }
+import ./spans { Span }
 import ./statements { End, Hosts, Statement }
 
 // A mistake in anything but an address. An unreadable address is kept with its rule.

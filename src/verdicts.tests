@@ -1,6 +1,7 @@
-import ./boxes { Family, Span }
+import ./boxes { Family }
 import ./firewall { Action }
 import ./small_world { Shape, to_ports }
+import ./spans { Span }
 
 fn rule_of(take boxes: List<PacketBox>, action: Action = :allow, is_readable: Bool = true) -> Rule {
   Rule { line: 1, text: "", action, boxes, unreadable: if is_readable { [] } else { ["smudged"] } }

@@ -1,0 +1,97 @@
+// The numbers that one field of a packet may have. Most sets are a single range, and need no list.
+import ./spans { Span, are_apart, hold }
+
+// A set is never empty. Its bounds are its lowest number and its highest.
+pub type NumberSet { whole: [Span; 1], parts: Frozen<List<Span>>? }
+  claim if @parts is some(parts) {
+    parts.size > 1
+      and are_apart(parts.value)
+      and parts.value[0].low == @whole[0].low
+      and parts.value[parts.size - 1].high == @whole[0].high
+  }
+
+pub fn NumberSet.new(span: Span) -> NumberSet { NumberSet { whole: [span], parts: none } }
+
+// Returns the numbers that are in any of the spans, or none if there are no spans.
+pub fn NumberSet.union_of(list: [Span]) -> NumberSet? {
+  claim every number: i128 { is_in(number, result) == hold(list, number) }
+
+  from_spans(spans.merged(list))
+}
+
+fn from_spans(take list: List<Span>) -> NumberSet? {
+  proved require are_apart(list)
+  claim every number: i128 { is_in(number, result) == hold(old list, number) }
+
+  bounds = (try list.first()).widened_to(try list.last())
+  NumberSet { whole: [bounds], parts: if list.size > 1 { Frozen.of(list) } else { none } }
+}
+
+pub spec fn is_in(number: i128, set: NumberSet?) -> Bool {
+  set is some(numbers) and numbers.has(number)
+}
+
+pub fn NumberSet.bounds(self) -> Span { @whole[0] }
+
+pub fn NumberSet.has_gaps(self) -> Bool { @parts is not none }
+
+pub fn NumberSet.spans(self) -> [Span] {
+  if @parts is some(parts) { parts.value } else { @whole }
+}
+
+// Returns those of its spans that overlap the other's bounds.
+pub fn NumberSet.spans_near(self, other: NumberSet) -> [Span] {
+  from self
+
+  spans.near(@spans(), other.bounds())
+}
+
+pub fn NumberSet.has(self, number: i128) -> Bool {
+  @bounds().has(number) and (not @has_gaps() or spans.near(@spans(), Span.only(number)).size > 0)
+}
+
+pub fn NumberSet.contains(self, other: NumberSet) -> Bool {
+  claim result == every number: i128 {
+    if other.has(number) { @has(number) }
+  }
+
+  @bounds().contains(other.bounds())
+    and (not @has_gaps() or spans.find_missing(@spans_near(other), other.spans()) is none)
+}
+
+pub fn NumberSet.overlaps(self, other: NumberSet) -> Bool {
+  claim result == any number: i128 { @has(number) and other.has(number) }
+
+  if not @bounds().overlaps(other.bounds()) { return false }
+  if not @has_gaps() and not other.has_gaps() { return true }
+  spans.find_shared(@spans_near(other), other.spans_near(self)) is not none
+}
+
+pub fn NumberSet.shared_with(self, other: NumberSet) -> NumberSet {
+  proved require @overlaps(other)
+  claim every number: i128 { result.has(number) == (@has(number) and other.has(number)) }
+
+  if not @has_gaps() and not other.has_gaps() {
+    return NumberSet(@bounds().shared_with(other.bounds()))
+  }
+
+  // These two save copying a long list.
+  if @contains(other) { return other }
+  if other.contains(self) { return self }
+  from_spans(spans.shared(@spans_near(other), other.spans_near(self))) else panic("they overlap")
+}
+
+// Returns none if nothing is left.
+pub fn NumberSet.without(self, other: NumberSet) -> NumberSet? {
+  claim every number: i128 {
+    is_in(number, result) == (@has(number) and not other.has(number))
+  }
+
+  from_spans(spans.shared(@spans(), spans.outside(other.spans_near(self))))
+}
+
+pub fn NumberSet.pick(self, preferred: i128) -> i128 {
+  claim @has(result)
+
+  if @has(preferred) { preferred } else { @spans()[0].pick(preferred) }
+}

@@ -54,10 +54,10 @@ pub fn BoxIndex.new(take entries: List<Entry>) -> BoxIndex {
 fn position(box: PacketBox) -> (Int, i128, i128, i128, i128) {
   (
     Int(box.family),
-    box.source.low,
-    box.destination.low,
-    box.destination_port.low,
-    box.source_port.low,
+    box.source.bounds().low,
+    box.destination.bounds().low,
+    box.destination_port.bounds().low,
+    box.source_port.bounds().low,
   )
 }
 

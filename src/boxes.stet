@@ -1,4 +1,5 @@
-// Packets, and boxes of them. A box has one range of numbers for each field of a packet.
+// Packets, and boxes of them. A box has one set of numbers for each field of a packet.
+import ./number_sets { NumberSet }
 import ./spans { Span }
 
 // An IPv4 address is its 32-bit number. An IPv6 address is its 128-bit number less 2^127, so that
@@ -26,25 +27,25 @@ pub const all_ports = Span { low: 0, high: 65_535 }
 
 pub fn Family.addresses(self) -> Span { Span { low: @lowest, high: @highest } }
 
-// The fields that a box has a range for.
+// The fields that a box has a set for.
 pub type Field = protocol | source | source_port | destination | destination_port
 
 // A box is never empty, and holds only packets that could exist.
 pub data PacketBox {
   family: Family,
-  protocol: Span,
-  source: Span,
-  source_port: Span,
-  destination: Span,
-  destination_port: Span,
+  protocol: NumberSet,
+  source: NumberSet,
+  source_port: NumberSet,
+  destination: NumberSet,
+  destination_port: NumberSet,
 }
-  where all_protocols.contains(protocol)
-    and family.addresses().contains(source)
-    and family.addresses().contains(destination)
-    and all_ports.contains(source_port)
-    and all_ports.contains(destination_port)
+  where all_protocols.contains(protocol.bounds())
+    and family.addresses().contains(source.bounds())
+    and family.addresses().contains(destination.bounds())
+    and all_ports.contains(source_port.bounds())
+    and all_ports.contains(destination_port.bounds())
 
-pub fn PacketBox.has(self, packet: Packet) -> Bool {
+pub inline fn PacketBox.has(self, packet: Packet) -> Bool {
   @family == packet.family
     and @protocol.has(packet.protocol)
     and @source.has(packet.source)
@@ -53,7 +54,7 @@ pub fn PacketBox.has(self, packet: Packet) -> Bool {
     and @destination_port.has(packet.destination_port)
 }
 
-pub fn PacketBox.contains(self, other: PacketBox) -> Bool {
+pub inline fn PacketBox.contains(self, other: PacketBox) -> Bool {
   claim if result {
     every packet: Packet {
       if other.has(packet) { @has(packet) }
@@ -68,16 +69,33 @@ pub fn PacketBox.contains(self, other: PacketBox) -> Bool {
     and @destination_port.contains(other.destination_port)
 }
 
-pub fn PacketBox.overlaps(self, other: PacketBox) -> Bool {
+pub inline fn PacketBox.overlaps(self, other: PacketBox) -> Bool {
   claim if not result {
     every packet: Packet { not (@has(packet) and other.has(packet)) }
   }
 
-  @source.overlaps(other.source)
-    and @destination.overlaps(other.destination)
-    and @destination_port.overlaps(other.destination_port)
-    and @source_port.overlaps(other.source_port)
-    and @protocol.overlaps(other.protocol)
+  @is_near(other) and (not (@has_gaps() or other.has_gaps()) or @overlaps_in_each_field(other))
+}
+
+fn PacketBox.overlaps_in_each_field(self, other: PacketBox) -> Bool {
+  Field.all.all(field => @numbers(field).overlaps(other.numbers(field)))
+}
+
+inline fn PacketBox.has_gaps(self) -> Bool {
+  @protocol.has_gaps()
+    or @source.has_gaps()
+    or @source_port.has_gaps()
+    or @destination.has_gaps()
+    or @destination_port.has_gaps()
+}
+
+// Whether their bounds overlap. This tells most boxes apart without a look at their lists.
+inline fn PacketBox.is_near(self, other: PacketBox) -> Bool {
+  @source.bounds().overlaps(other.source.bounds())
+    and @destination.bounds().overlaps(other.destination.bounds())
+    and @destination_port.bounds().overlaps(other.destination_port.bounds())
+    and @source_port.bounds().overlaps(other.source_port.bounds())
+    and @protocol.bounds().overlaps(other.protocol.bounds())
     and @family == other.family
 }
 
@@ -95,7 +113,7 @@ pub fn PacketBox.shared_with(self, other: PacketBox) -> PacketBox {
   }
 }
 
-// Returns the smallest box that contains both.
+// Returns the smallest box without gaps that contains both.
 pub fn PacketBox.widened_to(self, other: PacketBox) -> PacketBox {
   require @family == other.family
   claim result.contains(self) and result.contains(other)
@@ -110,7 +128,7 @@ pub fn PacketBox.widened_to(self, other: PacketBox) -> PacketBox {
   }
 }
 
-pub fn PacketBox.span(self, field: Field) -> Span {
+pub fn PacketBox.numbers(self, field: Field) -> read NumberSet {
   match field {
     :protocol => @protocol
     :source => @source
@@ -120,43 +138,68 @@ pub fn PacketBox.span(self, field: Field) -> Span {
   }
 }
 
-fn PacketBox.narrowed(self, field: Field, span: Span) -> PacketBox {
-  require @span(field).contains(span)
+// Returns the packets whose field is one of these numbers, or none if there are none.
+pub fn PacketBox.narrowed(self, field: Field, numbers: NumberSet) -> PacketBox? {
+  if not @numbers(field).overlaps(numbers) { return none }
+  @replaced(field, @numbers(field).shared_with(numbers))
+}
+
+fn PacketBox.replaced(self, field: Field, take numbers: NumberSet) -> PacketBox {
+  proved require @numbers(field).contains(numbers)
 
   match field {
-    :protocol => PacketBox { ..self, protocol: span }
-    :source => PacketBox { ..self, source: span }
-    :source_port => PacketBox { ..self, source_port: span }
-    :destination => PacketBox { ..self, destination: span }
-    :destination_port => PacketBox { ..self, destination_port: span }
+    :protocol => PacketBox { ..self, protocol: numbers }
+    :source => PacketBox { ..self, source: numbers }
+    :source_port => PacketBox { ..self, source_port: numbers }
+    :destination => PacketBox { ..self, destination: numbers }
+    :destination_port => PacketBox { ..self, destination_port: numbers }
   }
 }
 
-// Cuts the box in two: the packets whose field is below `at`, and the rest.
-pub fn PacketBox.cut(self, field: Field, at: i128) -> (PacketBox, PacketBox) {
-  require @span(field).low < at <= @span(field).high
+// Cuts the box in two: the packets whose field is one of these numbers, and the rest.
+pub fn PacketBox.cut(self, field: Field, numbers: NumberSet) -> (PacketBox, PacketBox) {
+  proved require @numbers(field).overlaps(numbers) and not numbers.contains(@numbers(field))
   claim every packet: Packet {
     @has(packet) == (result.0.has(packet) or result.1.has(packet))
   }
 
-  span = @span(field)
-  below = @narrowed(field, Span { low: span.low, high: at - 1 })
-  (below, @narrowed(field, Span { low: at, high: span.high }))
+  claim are_halves(result.0, result.1, self, field, numbers)
+
+  own = @numbers(field)
+  rest = own.without(numbers) else panic("the numbers leave some out")
+  (@replaced(field, own.shared_with(numbers)), @replaced(field, rest))
+}
+
+pub spec fn are_halves(
+  inside: PacketBox,
+  outside: PacketBox,
+  whole: PacketBox,
+  across: Field,
+  numbers: NumberSet,
+) -> Bool {
+  inside.family == whole.family and outside.family == whole.family and every field: Field {
+    every number: i128 {
+      is_own = whole.numbers(field).holds(number)
+      inside.numbers(field).holds(number) == (is_own and (field != across or numbers.holds(number)))
+        and outside.numbers(field).holds(number)
+          == (is_own and (field != across or not numbers.holds(number)))
+    }
+  }
 }
 
 // Returns one part of the box that's outside the other, or none if the other contains it. It tries
 // the protocol last, which keeps that part's example an ordinary packet.
 pub fn PacketBox.part_beside(self, other: PacketBox) -> PacketBox? {
-  require @overlaps(other)
+  proved require @overlaps(other)
   claim if result is some(part) { @contains(part) and not part.overlaps(other) }
 
-  field = try Field.all.last_where(each => not other.span(each).contains(@span(each)))
-  (own, others) = (@span(field), other.span(field))
+  field = try Field.all.last_where(each => not other.numbers(each).contains(@numbers(each)))
+  (own, others) = (@numbers(field).bounds(), other.numbers(field).bounds())
   if others.high < own.high {
-    return @narrowed(field, Span { ..own, low: others.high + 1 })
+    return @narrowed(field, NumberSet(Span { ..own, low: others.high + 1 }))
   }
 
-  @narrowed(field, Span { ..own, high: others.low - 1 })
+  @replaced(field, try @numbers(field).without(other.numbers(field)))
 }
 
 // Returns the parts of the boxes whose packets aren't odd.
@@ -168,15 +211,11 @@ pub fn without_odd(wholes: [PacketBox]) -> List<PacketBox> {
 
   var parts = List<PacketBox>()
   for box in wholes {
-    (span, odd) = (box.protocol, i128(box.family.odd_protocol))
+    odd = i128(box.family.odd_protocol)
 
     // The higher protocols come first, since the only one below icmp is 0.
-    if span.high > odd {
-      parts.push(box.narrowed(:protocol, Span { ..span, low: max(span.low, odd + 1) }))
-    }
-
-    if span.low < odd {
-      parts.push(box.narrowed(:protocol, Span { ..span, high: min(span.high, odd - 1) }))
+    for span in [Span { ..all_protocols, low: odd + 1 }, Span { ..all_protocols, high: odd - 1 }] {
+      if box.narrowed(:protocol, NumberSet(span)) is some(part) { parts.push(part) }
     }
   }
 

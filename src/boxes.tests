@@ -13,9 +13,10 @@ test "the two families share no packet" {
 }
 
 test "a cut can take off the first or the last IPv6 address" {
-  (first, _) = everything(:ipv6).cut(:source, i128.min_value() + 1)
-  (_, last) = everything(:ipv6).cut(:source, i128.max_value())
-  expect first.source == Span.only(i128.min_value())
+  (first, _) = everything(:ipv6).cut(:source, NumberSet(Span.only(i128.min_value())))
+  all_but_last = Span { low: i128.min_value(), high: i128.max_value() - 1 }
+  (_, last) = everything(:ipv6).cut(:source, NumberSet(all_but_last))
+  expect first.source == NumberSet(Span.only(i128.min_value()))
   expect last.example().source == i128.max_value()
 }
 

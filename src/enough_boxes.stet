@@ -41,9 +41,7 @@ pub proof fn uncut_rule_needs_none(rule: Rule, earlier: [Rule]) {
 
   claim enough_boxes(rule, earlier) == 0
 
-  prove every box in rule.boxes { grid.cells(box, all_boxes(rule, earlier)) == 1 } by {
-    grid.uncut_is_one_cell(box, all_boxes(rule, earlier))
-  }
+  prove every box in rule.boxes { grid.cells(box, all_boxes(rule, earlier)) == 1 }
 }
 
 spec fn is_overlap(piece: PacketBox, rule: Rule, other: Rule) -> Bool {
@@ -65,8 +63,4 @@ proof fn overlaps_are_pieces(rule: Rule, earlier: [Rule], other: Rule) {
 spec fn is_piece(piece: PacketBox, rule: Rule, lines: [PacketBox]) -> Bool {
   opaque
   lies_on(piece, lines) and any box in rule.boxes { box.contains(piece) }
-}
-
-spec fn are_pieces(pieces: [PacketBox], rule: Rule, lines: [PacketBox]) -> Bool {
-  every piece in pieces { is_piece(piece, rule, lines) }
 }

@@ -1,28 +1,45 @@
-// How many boxes a subtraction can need, worked out from the boxes alone. The edges of the boxes
-// that overlap a piece divide it into a grid, and no cell of that grid ever has to be cut. Nothing
-// here is built into the program.
+// How many boxes a subtraction can need, worked out from the boxes alone. A piece's own gaps, and
+// the edges of the boxes that overlap it, divide it into a grid, and no cell of that grid ever has
+// to be cut. Nothing here is built into the program.
 import ./boxes { Field, PacketBox }
+import ./number_sets { NumberSet }
 
-// One of the boxes that overlap the piece begins at `at` in this field, or ends just below it.
-pub spec fn is_edge(at: Int, field: Field, piece: PacketBox, others: [PacketBox]) -> Bool {
-  any box in others {
-    box.overlaps(piece) and (box.span(field).low == at or box.span(field).high + 1 == at)
-  }
+// One of the set's spans begins at `at`, or ends just below it.
+pub spec fn changes_at(at: Int, numbers: NumberSet) -> Bool {
+  numbers.holds(at) != numbers.holds(at - 1)
 }
 
-// The edges above `low`, as far as `high`. Boxes that share an edge count as one.
-spec fn edge_count(
-  low: Int,
-  high: Int,
+// One of the boxes that overlap the piece changes there, in this field.
+pub spec fn is_edge(at: Int, field: Field, piece: PacketBox, others: [PacketBox]) -> Bool {
+  any box in others { box.overlaps(piece) and changes_at(at, box.numbers(field)) }
+}
+
+// The numbers only divide the piece along the grid.
+pub spec fn follows_edges(
+  numbers: NumberSet,
   field: Field,
   piece: PacketBox,
   others: [PacketBox],
-) -> Int {
-  decreases high - low
-  claim result >= 0
+) -> Bool {
+  every at: i128 {
+    if piece.numbers(field).holds(at) and changes_at(at, numbers) {
+      starts_slice(at, field, piece, others)
+    }
+  }
+}
 
-  if high <= low { return 0 }
-  edge_count(low, high - 1, field, piece, others) + Int(is_edge(high, field, piece, others))
+spec fn starts_slice(at: Int, field: Field, piece: PacketBox, others: [PacketBox]) -> Bool {
+  piece.numbers(field).holds(at)
+    and (not piece.numbers(field).holds(at - 1) or is_edge(at, field, piece, others))
+}
+
+// The slices that start at `high` or below.
+spec fn slices_up_to(high: Int, field: Field, piece: PacketBox, others: [PacketBox]) -> Int {
+  decreases high - i128.min_value() + 1
+  claim result >= Int(high >= piece.numbers(field).bounds().low)
+
+  if high < i128.min_value() { return 0 }
+  slices_up_to(high - 1, field, piece, others) + Int(starts_slice(high, field, piece, others))
 }
 
 spec fn slices(field: Field, piece: PacketBox, others: [PacketBox]) -> Int {
@@ -30,10 +47,10 @@ spec fn slices(field: Field, piece: PacketBox, others: [PacketBox]) -> Int {
 
   claim result >= 1
 
-  1 + edge_count(piece.span(field).low, piece.span(field).high, field, piece, others)
+  slices_up_to(i128.max_value(), field, piece, others)
 }
 
-pub spec fn cells(piece: PacketBox, others: [PacketBox]) -> Int {
+spec fn grid_size(piece: PacketBox, others: [PacketBox]) -> Int {
   opaque
 
   claim result >= 1
@@ -43,6 +60,19 @@ pub spec fn cells(piece: PacketBox, others: [PacketBox]) -> Int {
     * slices(:destination_port, piece, others)
 }
 
+pub spec fn is_uncut(piece: PacketBox, others: [PacketBox]) -> Bool {
+  every box in others { box.contains(piece) or not box.overlaps(piece) }
+}
+
+// A piece that no box cuts across is one cell, however many gaps it has.
+pub spec fn cells(piece: PacketBox, others: [PacketBox]) -> Int {
+  opaque
+
+  claim result >= 1
+
+  if is_uncut(piece, others) { 1 } else { grid_size(piece, others) }
+}
+
 // The cuts that it takes to divide each piece into its cells.
 pub spec fn most_cuts(pieces: [PacketBox], others: [PacketBox]) -> Int {
   claim result >= 0
@@ -50,77 +80,43 @@ pub spec fn most_cuts(pieces: [PacketBox], others: [PacketBox]) -> Int {
   pieces.sum(piece => cells(piece, others) - 1)
 }
 
-// Each side of the box is a side of one of the `lines` that holds it.
+// The box is just what some of the `lines` have in common.
 pub spec fn lies_on(box: PacketBox, lines: [PacketBox]) -> Bool {
   every field: Field {
-    (any line in lines {
-      line.contains(box) and line.span(field).low == box.span(field).low
-    })
-      and any line in lines {
-        line.contains(box) and line.span(field).high == box.span(field).high
-      }
+    every number: i128 {
+      box.numbers(field).holds(number)
+        or any line in lines { line.contains(box) and not line.numbers(field).holds(number) }
+    }
   }
 }
 
-// `inner` is part of `outer`, and `few` gives it no edge that `many` doesn't give to `outer`.
+// Each slice of `inner` starts where one of `outer` does.
 spec fn is_simpler(
   inner: PacketBox,
   few: [PacketBox],
   outer: PacketBox,
   many: [PacketBox],
 ) -> Bool {
-  outer.contains(inner) and every box in few { lies_on(box, many) }
-}
-
-proof fn fewer_edges(
-  low: Int,
-  high: Int,
-  field: Field,
-  inner: PacketBox,
-  few: [PacketBox],
-  outer: PacketBox,
-  many: [PacketBox],
-) {
-  require is_simpler(inner, few, outer, many)
-  decreases high - low
-  claim edge_count(low, high, field, inner, few) <= edge_count(low, high, field, outer, many)
-
-  if low < high {
-    fewer_edges(low, high - 1, field, inner, few, outer, many)
-    prove if is_edge(high, field, inner, few) { is_edge(high, field, outer, many) }
+  every field: Field {
+    every at: i128 {
+      if starts_slice(at, field, inner, few) { starts_slice(at, field, outer, many) }
+    }
   }
 }
 
-proof fn edges_add_up(
-  low: Int,
-  middle: Int,
-  high: Int,
-  field: Field,
-  piece: PacketBox,
-  others: [PacketBox],
-) {
-  require low <= middle <= high
-  decreases high - middle
-  claim edge_count(low, high, field, piece, others)
-    == edge_count(low, middle, field, piece, others)
-      + edge_count(middle, high, field, piece, others)
-
-  if middle < high { edges_add_up(low, middle, high - 1, field, piece, others) }
-}
-
 proof fn fewer_slices(
+  high: Int,
   field: Field,
   inner: PacketBox,
   few: [PacketBox],
   outer: PacketBox,
   many: [PacketBox],
 ) {
-  require is_simpler(inner, few, outer, many)
-  claim slices(field, inner, few) <= slices(field, outer, many)
+  require is_simpler(inner, few, outer, many), high <= i128.max_value()
+  decreases high - i128.min_value() + 1
+  claim slices_up_to(high, field, inner, few) <= slices_up_to(high, field, outer, many)
 
-  (part, whole) = (inner.span(field), outer.span(field))
-  fewer_edges(part.low, part.high, field, inner, few, outer, many)
-  edges_add_up(whole.low, part.low, part.high, field, outer, many)
+  if high >= i128.min_value() { fewer_slices(high - 1, field, inner, few, outer, many) }
 }
 
 // The product of the slices in these fields, leaving out `across`.
@@ -138,7 +134,7 @@ spec fn cross_section(
 }
 
 proof fn cells_by_field(field: Field, piece: PacketBox, others: [PacketBox]) {
-  claim cells(piece, others)
+  claim grid_size(piece, others)
     == slices(field, piece, others) * cross_section(field, Field.all, piece, others)
 }
 
@@ -155,45 +151,39 @@ proof fn smaller_cross_section(
 
   if fields.last() is some(last) {
     smaller_cross_section(across, fields[..fields.size - 1], inner, few, outer, many)
-    fewer_slices(last, inner, few, outer, many)
+    fewer_slices(i128.max_value(), last, inner, few, outer, many)
   }
 }
 
-pub proof fn fewer_cells(inner: PacketBox, few: [PacketBox], outer: PacketBox, many: [PacketBox]) {
-  require is_simpler(inner, few, outer, many)
+proof fn fewer_cells(inner: PacketBox, few: [PacketBox], outer: PacketBox, many: [PacketBox]) {
+  require outer.contains(inner), inner == outer or lies_on(inner, many)
+  require every box in few { lies_on(box, many) }
   claim cells(inner, few) <= cells(outer, many)
 
   cells_by_field(:protocol, inner, few)
   cells_by_field(:protocol, outer, many)
-  fewer_slices(:protocol, inner, few, outer, many)
+  fewer_slices(i128.max_value(), :protocol, inner, few, outer, many)
   smaller_cross_section(:protocol, Field.all, inner, few, outer, many)
 }
 
-// A cut along an edge shares the cells out between the halves.
+// A cut along the grid shares the cells out between the halves.
 pub proof fn cut_shares_cells(
   piece: PacketBox,
+  inside: PacketBox,
+  outside: PacketBox,
   taken: [PacketBox],
   near: [PacketBox],
   field: Field,
-  at: i128,
+  numbers: NumberSet,
 ) {
-  require piece.span(field).low < at <= piece.span(field).high
-  require is_edge(at, field, piece, near), every box in near { taken.has(box) }
-  claim cells(piece.cut(field, at).0, near) + cells(piece.cut(field, at).1, near)
-    <= cells(piece, taken)
+  require boxes.are_halves(inside, outside, piece, field, numbers), not is_uncut(piece, taken)
+  require follows_edges(numbers, field, piece, near), every box in near { taken.has(box) }
+  claim cells(inside, near) + cells(outside, near) <= cells(piece, taken)
 
-  (below, above) = piece.cut(field, at)
-  whole = piece.span(field)
-  fewer_edges(whole.low, at - 1, field, below, near, piece, taken)
-  fewer_edges(at, whole.high, field, above, near, piece, taken)
-  edges_add_up(whole.low, at, whole.high, field, piece, taken)
-  prove is_edge(at, field, piece, taken)
-  prove slices(field, below, near) + slices(field, above, near) <= slices(field, piece, taken)
-
-  smaller_cross_section(field, Field.all, below, near, piece, taken)
-  smaller_cross_section(field, Field.all, above, near, piece, taken)
-  cells_by_field(field, below, near)
-  cells_by_field(field, above, near)
+  smaller_cross_section(field, Field.all, inside, near, piece, taken)
+  smaller_cross_section(field, Field.all, outside, near, piece, taken)
+  cells_by_field(field, inside, near)
+  cells_by_field(field, outside, near)
   cells_by_field(field, piece, taken)
 }
 
@@ -215,7 +205,7 @@ pub proof fn cuts_for_each_piece(
 ) {
   require every box in few { lies_on(box, many) }
   require every piece in pieces {
-    any whole in wholes { whole.contains(piece) }
+    lies_on(piece, many) and any whole in wholes { whole.contains(piece) }
   }
 
   claim most_cuts(pieces, few) <= pieces.size * most_cuts(wholes, many)
@@ -226,22 +216,4 @@ pub proof fn cuts_for_each_piece(
       fewer_cells(last, few, whole, many)
     }
   }
-}
-
-pub proof fn uncut_is_one_cell(piece: PacketBox, others: [PacketBox]) {
-  require every box in others { box.contains(piece) or not box.overlaps(piece) }
-  claim cells(piece, others) == 1
-
-  prove every field: Field { slices(field, piece, others) == 1 } by {
-    no_edges(piece.span(field).high, field, piece, others)
-  }
-}
-
-proof fn no_edges(high: Int, field: Field, piece: PacketBox, others: [PacketBox]) {
-  require every box in others { box.contains(piece) or not box.overlaps(piece) }
-  require high <= piece.span(field).high
-  decreases high - piece.span(field).low
-  claim edge_count(piece.span(field).low, high, field, piece, others) == 0
-
-  if high > piece.span(field).low { no_edges(high - 1, field, piece, others) }
 }

@@ -1,4 +1,6 @@
 // The numbers that one field of a packet may have. Most sets are a single range, and need no list.
+// That case is inlined, and the others aren't, so that a firewall without lists loses no speed.
+import hint
 import ./spans { Span, are_apart, hold }
 
 // A set is never empty. Its bounds are its lowest number and its highest.
@@ -27,6 +29,8 @@ fn from_spans(take list: List<Span>) -> NumberSet? {
   NumberSet { whole: [bounds], parts: if list.size > 1 { Frozen.of(list) } else { none } }
 }
 
+pub spec fn NumberSet.holds(self, number: Int) -> Bool { hold(@spans(), number) }
+
 pub spec fn is_in(number: i128, set: NumberSet?) -> Bool {
   set is some(numbers) and numbers.has(number)
 }
@@ -40,23 +44,37 @@ pub fn NumberSet.spans(self) -> [Span] {
 }
 
 // Returns those of its spans that overlap the other's bounds.
-pub fn NumberSet.spans_near(self, other: NumberSet) -> [Span] {
+pub inline fn NumberSet.spans_near(self, other: NumberSet) -> [Span] {
   from self
 
+  if not @has_gaps() and @bounds().overlaps(other.bounds()) { return @whole }
   spans.near(@spans(), other.bounds())
 }
 
-pub fn NumberSet.has(self, number: i128) -> Bool {
-  @bounds().has(number) and (not @has_gaps() or spans.near(@spans(), Span.only(number)).size > 0)
+pub inline fn NumberSet.has(self, number: i128) -> Bool {
+  claim result == @holds(number)
+
+  @bounds().has(number) and (not @has_gaps() or @lists(number))
 }
 
-pub fn NumberSet.contains(self, other: NumberSet) -> Bool {
+fn NumberSet.lists(self, number: i128) -> Bool {
+  claim result == @holds(number)
+
+  hint.no_inline()
+  spans.near(@spans(), Span.only(number)).size > 0
+}
+
+pub inline fn NumberSet.contains(self, other: NumberSet) -> Bool {
   claim result == every number: i128 {
     if other.has(number) { @has(number) }
   }
 
-  @bounds().contains(other.bounds())
-    and (not @has_gaps() or spans.find_missing(@spans_near(other), other.spans()) is none)
+  @bounds().contains(other.bounds()) and (not @has_gaps() or @lists_all(other))
+}
+
+fn NumberSet.lists_all(self, other: NumberSet) -> Bool {
+  hint.no_inline()
+  spans.find_missing(@spans_near(other), other.spans()) is none
 }
 
 pub fn NumberSet.overlaps(self, other: NumberSet) -> Bool {
@@ -67,7 +85,7 @@ pub fn NumberSet.overlaps(self, other: NumberSet) -> Bool {
   spans.find_shared(@spans_near(other), other.spans_near(self)) is not none
 }
 
-pub fn NumberSet.shared_with(self, other: NumberSet) -> NumberSet {
+pub inline fn NumberSet.shared_with(self, other: NumberSet) -> NumberSet {
   proved require @overlaps(other)
   claim every number: i128 { result.has(number) == (@has(number) and other.has(number)) }
 
@@ -75,10 +93,34 @@ pub fn NumberSet.shared_with(self, other: NumberSet) -> NumberSet {
     return NumberSet(@bounds().shared_with(other.bounds()))
   }
 
+  @shared_by_lists(other)
+}
+
+fn NumberSet.shared_by_lists(self, other: NumberSet) -> NumberSet {
+  proved require @overlaps(other)
+  claim every number: i128 { result.has(number) == (@has(number) and other.has(number)) }
+
+  hint.no_inline()
+
   // These two save copying a long list.
   if @contains(other) { return other }
   if other.contains(self) { return self }
   from_spans(spans.shared(@spans_near(other), other.spans_near(self))) else panic("they overlap")
+}
+
+// Roughly how many numbers are in both sets.
+pub inline fn NumberSet.shared_width(self, other: NumberSet) -> F64 {
+  proved require @overlaps(other)
+
+  if @has_gaps() or other.has_gaps() { return @shared_width_by_lists(other) }
+  @bounds().shared_with(other.bounds()).width()
+}
+
+fn NumberSet.shared_width_by_lists(self, other: NumberSet) -> F64 {
+  hint.no_inline()
+  var width = 0.0
+  for span in spans.shared(@spans_near(other), other.spans_near(self)) { width += span.width() }
+  width
 }
 
 // Returns none if nothing is left.
@@ -88,6 +130,11 @@ pub fn NumberSet.without(self, other: NumberSet) -> NumberSet? {
   }
 
   from_spans(spans.shared(@spans(), spans.outside(other.spans_near(self))))
+}
+
+// Returns the smallest set without gaps that contains both.
+pub fn NumberSet.widened_to(self, other: NumberSet) -> NumberSet {
+  NumberSet(@bounds().widened_to(other.bounds()))
 }
 
 pub fn NumberSet.pick(self, preferred: i128) -> i128 {

@@ -1,34 +1,38 @@
 // Boxes for the tests, including a world that is small enough to try every kind of packet in.
 import ./boxes { Family, Packet, PacketBox }
+import ./number_sets { NumberSet }
 import ./spans { Span }
 
 pub fn everything(family: Family) -> PacketBox {
   PacketBox {
     family,
-    protocol: boxes.all_protocols,
-    source: family.addresses(),
-    source_port: boxes.all_ports,
-    destination: family.addresses(),
-    destination_port: boxes.all_ports,
+    protocol: NumberSet(boxes.all_protocols),
+    source: NumberSet(family.addresses()),
+    source_port: NumberSet(boxes.all_ports),
+    destination: NumberSet(family.addresses()),
+    destination_port: NumberSet(boxes.all_ports),
   }
 }
 
 pub fn to_ports(low: u16, high: u16) -> PacketBox {
-  PacketBox { ..everything(:ipv4), destination_port: Span { low, high } }
+  PacketBox { ..everything(:ipv4), destination_port: NumberSet(Span { low, high }) }
 }
 
 // A field has three zones: its lowest number, its highest, and all those between.
-pub type Zones = all | lowest | middle | highest | not_lowest | not_highest
+pub type Zones = all | lowest | middle | highest | not_lowest | not_middle | not_highest
 
-fn Zones.of(self, whole: Span) -> Span {
-  match self {
-    :all => whole
-    :lowest => Span.only(whole.low)
-    :middle => Span { low: whole.low + 1, high: whole.high - 1 }
-    :highest => Span.only(whole.high)
-    :not_lowest => Span { ..whole, low: whole.low + 1 }
-    :not_highest => Span { ..whole, high: whole.high - 1 }
+fn Zones.of(self, whole: Span) -> NumberSet {
+  parts: List<Span> = match self {
+    :all => [whole]
+    :lowest => [Span.only(whole.low)]
+    :middle => [Span { low: whole.low + 1, high: whole.high - 1 }]
+    :highest => [Span.only(whole.high)]
+    :not_lowest => [Span { ..whole, low: whole.low + 1 }]
+    :not_middle => [Span.only(whole.low), Span.only(whole.high)]
+    :not_highest => [Span { ..whole, high: whole.high - 1 }]
   }
+
+  NumberSet.union_of(parts) else panic("each has a span")
 }
 
 // A field that's none is left whole, which makes it likely that generated boxes overlap.

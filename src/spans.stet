@@ -26,6 +26,14 @@ pub fn Span.pick(self, preferred: i128) -> i128 {
   if @has(preferred) { preferred } else if @low < @high { @low + 1 } else { @low }
 }
 
+// Roughly how many numbers it has.
+pub inline fn Span.width(self) -> F64 {
+  // Only a span across the middle of IPv6 can be too wide for an i128.
+  gap = @high.checked_sub(@low) else return F64(@high) - F64(@low)
+  if Int.of(gap) is some(small) { return F64(small) + 1.0 }  // This converts faster.
+  F64(gap) + 1.0
+}
+
 pub spec fn hold(list: [Span], number: Int) -> Bool {
   any span in list { span.low <= number <= span.high }
 }

@@ -2,6 +2,7 @@
 import ./addresses { Network }
 import ./boxes { Family, Packet, PacketBox }
 import ./firewall { Action, Rule }
+import ./number_sets { NumberSet }
 import ./spans { Span }
 
 pub data Statement { action: Action, protocol: Span, source: End, destination: End }
@@ -51,11 +52,11 @@ pub fn Statement.rule(self, line: Int, take text: Text) -> Rule {
 fn Statement.box_for(self, family: Family) -> PacketBox? {
   PacketBox {
     family,
-    protocol: @protocol,
-    source: try @source.addresses(family),
-    source_port: @source.ports,
-    destination: try @destination.addresses(family),
-    destination_port: @destination.ports,
+    protocol: NumberSet(@protocol),
+    source: NumberSet(try @source.addresses(family)),
+    source_port: NumberSet(@source.ports),
+    destination: NumberSet(try @destination.addresses(family)),
+    destination_port: NumberSet(@destination.ports),
   }
 }
 

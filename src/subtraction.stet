@@ -1,8 +1,10 @@
 // Subtracts boxes from boxes. What's left is never listed, since it may be vast and one packet of
 // it is enough. A box is cut in two again and again, until each piece either lies inside a box
 // that's being subtracted or yields a packet that's in none.
+import sorted
 import ./boxes { Field, Packet, PacketBox }
-import ./grid { cells, is_edge, most_cuts }
+import ./grid { cells, follows_edges, most_cuts }
+import ./number_sets { NumberSet }
 import ./spans { Span }
 
 pub data TooManyBoxes {}
@@ -60,73 +62,88 @@ fn search(piece: PacketBox, taken: [PacketBox], edit budget: Budget) -> Packet? 
   claim PacketBox.cut.calls.size == old budget.boxes_left - budget.boxes_left
   claim old budget.boxes_left - budget.boxes_left + Int(fails) < cells(piece, taken)
 
-  if taken.any(box => box.contains(piece)) { return none }
   example = piece.example()
   if not taken.any(box => box.has(example)) { return example }
+  if taken.any(box => box.contains(piece)) { return none }
 
   near = taken.filter(box => box.overlaps(piece))
-  (field, at) = choose_cut(piece, near)
-  proof grid.cut_shares_cells(piece, taken, near, field, at)
+  (field, numbers) = choose_cut(piece, near)
   budget.spend_one()
-  (below, above) = piece.cut(field, at)
+  (inside, outside) = piece.cut(field, numbers)
+  proof grid.cut_shares_cells(piece, inside, outside, taken, near, field, numbers)
 
   // One packet ends the search, so start with the half that's likelier to have one.
-  is_below_emptier = crowding(below, near) <= crowding(above, near)
-  (first, second) = if is_below_emptier { (below, above) } else { (above, below) }
-  if search(first, near, edit budget) is some(packet) { return packet }
-  search(second, near, edit budget)
+  if crowding(inside, near) <= crowding(outside, near) {
+    search(inside, near, edit budget) else search(outside, near, edit budget)
+  } else {
+    search(outside, near, edit budget) else search(inside, near, edit budget)
+  }
 }
 
 // Any cut gives the right answer, so this only decides how many pieces there will be. It takes a
 // field in which the piece sticks out of the box that takes most of it, so that a few large boxes
 // settle the matter before many small ones can shred the piece. It cuts at the middle one of all
-// the edges in that field, which keeps the recursion to some 5 * log2(near.size) levels.
-fn choose_cut(piece: PacketBox, near: [PacketBox]) -> (Field, i128) {
+// the edges in that field, which keeps the recursion to some 5 * log2(edges.size) levels.
+//
+// If that box has a long list there, one cut takes the whole list out. Such a cut has to remove at
+// least the square root of the edges, or thousands of short lists would each add a level.
+fn choose_cut(piece: PacketBox, near: [PacketBox]) -> (Field, NumberSet) {
   proved require near.size > 0
   proved require every box in near { box.overlaps(piece) and not box.contains(piece) }
   claim never panics
-  claim piece.span(result.0).low < result.1 <= piece.span(result.0).high
-  claim is_edge(result.1, result.0, piece, near)
+  claim piece.numbers(result.0).overlaps(result.1)
+    and not result.1.contains(piece.numbers(result.0))
+  claim follows_edges(result.1, result.0, piece, near)
 
-  largest = near.max_by(box => volume(box.shared_with(piece)))
+  largest = near.max_by(box => shared_volume(box, piece))
     else panic("the piece's example is in one of the boxes")
-  field = Field.all.first_where(each => not largest.span(each).contains(piece.span(each)))
+  field = Field.all.first_where(each => not largest.numbers(each).contains(piece.numbers(each)))
     else panic("none of the boxes contains the piece")
 
-  whole = piece.span(field)
-  var edges = List<i128>()
-  for box in near {
-    invariant every edge in edges {
-      whole.low < edge <= whole.high and is_edge(edge, field, piece, near)
-    }
-
-    span = box.span(field)
-    if span.low > whole.low { edges.push(span.low) }
-    if span.high < whole.high { edges.push(span.high + 1) }
+  whole = piece.numbers(field)
+  var edges = edges_across(piece, field, near)
+  span_count = largest.numbers(field).spans_near(whole).size
+  if span_count > 1 and 2 * span_count >= edges.size.isqrt() {
+    return (field, largest.numbers(field))
   }
 
-  edges.sort()
-  (field, edges[edges.size / 2])
+  middle = edges.size / 2
+  sorted.select_nth(edit edges, middle, (one, other) => one < other)
+  (field, NumberSet(Span { ..whole.bounds(), high: edges[middle] - 1 }))
+}
+
+// Returns each number in the piece's bounds at which a box begins, or just below which it ends.
+fn edges_across(piece: PacketBox, field: Field, near: [PacketBox]) -> List<i128> {
+  whole = piece.numbers(field)
+  var edges = List<i128>()
+  for box in near {
+    numbers = box.numbers(field)
+    if numbers.contains(whole) { continue }
+    for span in numbers.spans_near(whole) {
+      if span.low > whole.bounds().low { edges.push(span.low) }
+      if span.high < whole.bounds().high { edges.push(span.high + 1) }
+    }
+  }
+
+  edges
 }
 
 // How many of the boxes an average packet of the piece is in.
 fn crowding(piece: PacketBox, near: [PacketBox]) -> F64 {
   var total = 0.0
   for box in near {
-    if box.overlaps(piece) { total += volume(box.shared_with(piece)) }
+    if box.overlaps(piece) { total += shared_volume(box, piece) }
   }
 
-  total / volume(piece)
+  total / shared_volume(piece, piece)
 }
 
-// Roughly how many packets the box holds.
-fn volume(box: PacketBox) -> F64 {
-  width(box.protocol) * width(box.source) * width(box.source_port) * width(box.destination)
-    * width(box.destination_port)
-}
+// Roughly how many packets are in both boxes.
+fn shared_volume(one: PacketBox, other: PacketBox) -> F64 {
+  proved require one.overlaps(other)
 
-fn width(span: Span) -> F64 {
-  // Only a span across the middle of IPv6 can be too wide for an i128.
-  if span.high.checked_sub(span.low) is some(gap) { return F64(gap) + 1.0 }
-  F64(span.high) - F64(span.low)
+  one.protocol.shared_width(other.protocol) * one.source.shared_width(other.source)
+    * one.source_port.shared_width(other.source_port)
+    * one.destination.shared_width(other.destination)
+    * one.destination_port.shared_width(other.destination_port)
 }

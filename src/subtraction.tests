@@ -35,8 +35,8 @@ test "a lattice of thin boxes doesn't use up the budget when two large ones cove
   all = everything(:ipv4)
   var taken = List<PacketBox>()
   for number in 0..200 {
-    taken.push(PacketBox { ..all, source: Span.only(2 * number) })
-    taken.push(PacketBox { ..all, destination: Span.only(2 * number) })
+    taken.push(PacketBox { ..all, source: NumberSet(Span.only(2 * number)) })
+    taken.push(PacketBox { ..all, destination: NumberSet(Span.only(2 * number)) })
   }
 
   taken.extend([to_ports(0, 1023), to_ports(1024, 65_535)])
@@ -55,11 +55,36 @@ test "a grid of single cells takes one cut fewer than it has cells" {
   var squares = List<PacketBox>()
   for row in 0..4 {
     for column in 0..3 {
-      squares.push(PacketBox { ..to_ports(u16(column), u16(column)), source: Span.only(row) })
+      squares.push(PacketBox {
+        ..to_ports(u16(column), u16(column)),
+        source: NumberSet(Span.only(row)),
+      })
     }
   }
 
-  whole = PacketBox { ..to_ports(0, 2), source: Span { low: 0, high: 3 } }
+  whole = PacketBox { ..to_ports(0, 2), source: NumberSet(Span { low: 0, high: 3 }) }
   expect leftover(whole, squares, 11) is none
   expect leftover(whole, squares, 10) fails TooManyBoxes {}
+}
+
+test "a long list is taken out with one cut" {
+  all = everything(:ipv4)
+  evens = try NumberSet.union_of(List.filled_by(5000, at => Span.only(2 * at)))
+  others = try all.source.without(evens)
+  taken = [
+    PacketBox { ..all, source: evens },
+    PacketBox { ..all, destination: evens },
+    PacketBox { ..all, source: others, destination: others },
+  ]
+  expect leftover(all, taken, 2) is none
+}
+
+test "thousands of short lists don't make the recursion deep" {
+  var pairs = List<PacketBox>()
+  for port in 0..32_768 {
+    ports = try NumberSet.union_of([Span.only(port), Span.only(port + 32_768)])
+    pairs.push(PacketBox { ..everything(:ipv4), destination_port: ports })
+  }
+
+  expect leftover(everything(:ipv4), pairs) is none
 }

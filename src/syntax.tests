@@ -1,5 +1,6 @@
 import codec
 import ./boxes { Family, PacketBox }
+import ./number_sets { NumberSet }
 import ./small_world { everything }
 
 fn one_rule(text: Str) -> Rule { read_rules(text)[0] }
@@ -15,11 +16,11 @@ test "each part of a rule goes to its own field" {
   expect rule.boxes == [
     PacketBox {
       family: :ipv4,
-      protocol: Span.only(17),
-      source: Span { low: 0x0a00_0000, high: 0x0aff_ffff },
-      source_port: Span.only(53),
-      destination: Span.only(0x0102),
-      destination_port: Span { low: 1024, high: 2047 },
+      protocol: NumberSet(Span.only(17)),
+      source: NumberSet(Span { low: 0x0a00_0000, high: 0x0aff_ffff }),
+      source_port: NumberSet(Span.only(53)),
+      destination: NumberSet(Span.only(0x0102)),
+      destination_port: NumberSet(Span { low: 1024, high: 2047 }),
     },
   ]
 }
@@ -75,7 +76,7 @@ test "however its lines end, a file has all its rules read or is refused" (lines
 test "an unreadable address could be any address, and the rest of its rule still counts" {
   rule = one_rule("allow tcp from 10.0.0.256 to ::/0")
   expect rule.unreadable == ["\"10.0.0.256\" isn't an IPv4 or IPv6 address"]
-  expect rule.boxes == [PacketBox { ..everything(:ipv6), protocol: Span.only(6) }]
+  expect rule.boxes == [PacketBox { ..everything(:ipv6), protocol: NumberSet(Span.only(6)) }]
   expect one_rule("allow any from here to there").unreadable.size == 2
 }
 
@@ -174,8 +175,8 @@ test "a written packet reads back as a rule for just that packet" (
   packet = Packet { ..shape.box(family).example(), protocol }
   rule = one_rule("allow {write_packet(packet) else ""}")
   expect rule.matches(packet) and rule.boxes.size == 1
-  expect rule.boxes[0].source == Span.only(packet.source)
-  expect rule.boxes[0].destination == Span.only(packet.destination)
+  expect rule.boxes[0].source == NumberSet(Span.only(packet.source))
+  expect rule.boxes[0].destination == NumberSet(Span.only(packet.destination))
 }
 
 test "a damaged rule is read or refused, and never panics" (position: u8, new_byte: u8?) {

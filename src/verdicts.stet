@@ -130,6 +130,13 @@ fn judge(rule: Rule, earlier: [Rule], edit budget: Budget) -> Verdict {
 
   if not rule.is_readable() { return :undecided(:unreadable_address) }
 
+  // Most rules are reached by the first packet that the search would try, and need no list of
+  // boxes.
+  if rule.boxes.first()?.example() is some(first)
+      and not earlier.any(other => other.matches(first)) {
+    return :reachable(first)
+  }
+
   surely_taken = taken_from(rule, earlier, with_unreadable: false)
   proof grid.fewer_cuts(rule.boxes, surely_taken, all_boxes(rule, earlier))
   packet = find_leftover(rule.boxes, surely_taken, edit budget)
@@ -233,22 +240,27 @@ spec fn are_overlaps(entries: [Entry], rule: Rule, earlier: [Rule]) -> Bool {
     }
 }
 
-// Returns the packets of the rule that earlier rules match too.
+// Returns boxes of the earlier rules, enough to cover all that those take from the rule. They
+// aren't trimmed to it, since each would then have the rule's lists, and be slow to compare.
 fn taken_from(rule: Rule, earlier: [Rule], with_unreadable: Bool = false) -> List<PacketBox> {
   claim every packet: Packet {
-    covers(result, packet)
-      == (rule.matches(packet) and any other in earlier {
+    if rule.matches(packet) {
+      covers(result, packet) == any other in earlier {
         (with_unreadable or other.is_readable()) and other.matches(packet)
-      })
+      }
+    }
   }
 
-  claim are_pieces(result, rule, all_boxes(rule, earlier))
+  claim every box in result { all_boxes(rule, earlier).has(box) }
 
   var taken = List<PacketBox>()
   for other in earlier {
-    invariant are_pieces(taken, rule, all_boxes(rule, earlier))
-
-    if with_unreadable or other.is_readable() { add_shared(edit taken, rule, other) }
+    if not with_unreadable and not other.is_readable() { continue }
+    for box in other.boxes {
+      if not rule.boxes.any(own => own.overlaps(box)) { continue }
+      if other.contains(rule) { return other.boxes }
+      taken.push(box)
+    }
   }
 
   taken

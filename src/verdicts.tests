@@ -1,5 +1,6 @@
 import ./boxes { Family }
 import ./firewall { Action }
+import ./number_sets { NumberSet }
 import ./small_world { Shape, to_ports }
 import ./spans { Span }
 
@@ -86,20 +87,24 @@ test "a rule that no earlier one cuts across is decided with no boxes at all" {
 }
 
 fn icmpv6(family: Family) -> PacketBox {
-  PacketBox { ..small_world.everything(family), protocol: Span.only(58) }
+  PacketBox { ..small_world.everything(family), protocol: NumberSet(Span.only(58)) }
 }
 
 test "if the boxes run out in looking for a better example, the odd one and the verdict stay" {
   // The first rule takes the IPv6 packet that's tried first, so it takes a cut to find another.
   both = rule_of([icmpv6(:ipv4), icmpv6(:ipv6)])
-  low_half = PacketBox { ..icmpv6(:ipv6), source: Span { low: i128.min_value(), high: 0 } }
+  low_half = PacketBox {
+    ..icmpv6(:ipv6),
+    source: NumberSet(Span { low: i128.min_value(), high: 0 }),
+  }
+
   expect last_verdict([rule_of([low_half]), both], 0) is :reachable(Packet { family: :ipv4, .. })
   expect last_verdict([rule_of([low_half]), both], 1) is :reachable(Packet { family: :ipv6, .. })
 
   // There are more of these than a hider's example can step past without a cut.
   first_tried = icmpv6(:ipv6).example().source
   senders = List.filled_by(40, at => rule_of([
-    PacketBox { ..icmpv6(:ipv6), source: Span.only(first_tried + at) },
+    PacketBox { ..icmpv6(:ipv6), source: NumberSet(Span.only(first_tried + at)) },
   ]))
   (limit, family) = each((0, Family.ipv4), (100, Family.ipv6))
   expect last_verdict(senders + [both, both], limit) is :unreachable(hiders)

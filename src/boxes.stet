@@ -30,6 +30,15 @@ pub fn Family.addresses(self) -> Span { Span { low: @lowest, high: @highest } }
 // The fields that a box has a set for.
 pub type Field = protocol | source | source_port | destination | destination_port
 
+// All that the field can be in a packet of this family.
+pub fn Family.span_of(self, field: Field) -> Span {
+  match field {
+    :protocol => all_protocols
+    :source | :destination => @addresses()
+    :source_port | :destination_port => all_ports
+  }
+}
+
 // A box is never empty, and holds only packets that could exist.
 pub data PacketBox {
   family: Family,

@@ -2,8 +2,9 @@
 import ./addresses
 import ./boxes { Packet }
 import ./firewall { Action, Rule }
+import ./lists { Item, Kind, Meaning, Selection }
 import ./spans { Span }
-import ./statements { End, Hosts, Statement, stands_for }
+import ./statements { End, Statement, stands_for }
 
 spec fn action_in(word: [u8]) -> Action? {
   if word == "allow" { :allow } else if word == "deny" { :deny } else { none }
@@ -39,48 +40,112 @@ pub spec fn ports_in(word: [u8]) -> Span? {
   if 0 <= low <= high <= 65_535 { Span { low, high } } else { none }
 }
 
-// One half of a rule: KEYWORD ADDRESS [port PORTS]
-pub spec data Clause { address: [u8], ports: Span, next: Int }
-
-pub spec fn clause_at(words: [List<u8>], at: Int, keyword: [u8], protocol: Span) -> Clause? {
-  address = try words.get(at + 1)
-  if words.get(at) != keyword or address == "to" or address == "port" { return none }
-  if words.get(at + 2) != "port" {
-    return Clause { address, ports: Span { low: 0, high: 65_535 }, next: at + 2 }
+// Any word will do for an address, since an unreadable one is kept.
+pub spec fn is_item(word: [u8], kind: Kind) -> Bool {
+  match kind {
+    :protocols => protocols_in(word) is not none
+    :addresses => true
+    :ports => ports_in(word) is not none
   }
-
-  if protocol.low != protocol.high or not carries_ports(protocol.low) { return none }
-  Clause { address, ports: try ports_in(try words.get(at + 3)), next: at + 4 }
 }
 
-pub spec data Sentence { action: Action, protocol: Span, from: Clause, to: Clause }
+pub spec fn is_list(list: [u8], kind: Kind) -> Bool {
+  every word in list.parts(',') { word.size > 0 and is_item(word, kind) }
+}
+
+pub spec fn words_in(list: [u8]) -> [List<u8>] { list.parts(',') }
+
+// Each word once, in the order in which they first appear.
+pub spec fn different(words: [List<u8>]) -> [List<u8>] {
+  last = words.last() else return []
+  rest = words[..words.size - 1]
+  if rest.has(last) { different(rest) } else { different(rest) + [last] }
+}
+
+// What a rule says of one field, and the position of the word after that.
+pub spec data Phrase { words: [List<u8>], next: Int }
+
+spec fn list_at(words: [List<u8>], at: Int, kind: Kind) -> [List<u8>]? {
+  list = try words.get(at)
+  if list != "to" and list != "port" and is_list(list, kind) { words_in(list) } else { none }
+}
+
+pub spec fn phrase_at(words: [List<u8>], at: Int, kind: Kind) -> Phrase? {
+  Phrase { words: try list_at(words, at, kind), next: at + 1 }
+}
+
+// One half of a rule: KEYWORD ADDRESS [port PORTS]
+pub spec data Clause { hosts: Phrase, ports: Phrase }
+
+pub spec fn clause_at(words: [List<u8>], at: Int, keyword: [u8], may_have_ports: Bool) -> Clause? {
+  if words.get(at) != keyword { return none }
+  hosts = try phrase_at(words, at + 1, :addresses)
+  if words.get(hosts.next) != "port" {
+    return Clause { hosts, ports: Phrase { words: ["any"], next: hosts.next } }
+  }
+
+  if not may_have_ports { return none }
+  Clause { hosts, ports: try phrase_at(words, hosts.next + 1, :ports) }
+}
+
+pub spec fn all_carry_ports(protocols: [List<u8>]) -> Bool {
+  every word in protocols {
+    protocols_in(word) is some(span) and span.low == span.high and carries_ports(span.low)
+  }
+}
+
+pub spec data Sentence { action: Action, protocol: Phrase, from: Clause, to: Clause }
 
 // Returns none if the words aren't a rule.
 pub spec fn sentence_of(words: [List<u8>]) -> Sentence? {
   action = try action_in(try words.get(0))
-  protocol = try protocols_in(try words.get(1))
-  from = try clause_at(words, 2, "from", protocol)
-  to = try clause_at(words, from.next, "to", protocol)
-  if to.next == words.size { Sentence { action, protocol, from, to } } else { none }
+  protocol = try phrase_at(words, 1, :protocols)
+  may_have_ports = all_carry_ports(protocol.words)
+  from = try clause_at(words, protocol.next, "from", may_have_ports)
+  to = try clause_at(words, from.ports.next, "to", may_have_ports)
+  if to.ports.next == words.size { Sentence { action, protocol, from, to } } else { none }
 }
 
 // What an address stands for depends on the answers that the C library has given.
-pub spec fn names_hosts(word: [u8], hosts: Hosts) -> Bool {
-  (word == "any") == (hosts is :all)
-    and (if hosts is :network(network) { addresses.was_read(word, network) })
-    and if hosts is :unreadable(_) {
+pub spec fn names_hosts(word: [u8], meaning: Meaning) -> Bool {
+  (word == "any") == (meaning is :all)
+    and meaning is not :numbers(_)
+    and (if meaning is :network(network) { addresses.was_read(word, network) })
+    and if meaning is :unreadable(_) {
       any addresses.read_network(text) failed _ { text.bytes == word }
     }
 }
 
+// The item means what its word says. Ports are only "any" where they're left out.
+pub spec fn is_read(item: Item, kind: Kind) -> Bool {
+  match kind {
+    :protocols => item.meaning is :numbers(span) and protocols_in(item.word) == span
+    :addresses => names_hosts(item.word, item.meaning)
+    :ports => (item.meaning is :numbers(span) and ports_in(item.word) == span)
+      or (item.meaning is :all and item.word == "any")
+  }
+}
+
+pub spec fn words_of(items: [Frozen<Item>]) -> [List<u8>] { items.map(item => item.word.bytes) }
+
+// There's one item for each different word.
+pub spec fn are_items(items: [Frozen<Item>], words: [List<u8>]) -> Bool {
+  words_of(items) == different(words)
+}
+
+pub spec fn names(phrase: Phrase, selection: Selection, kind: Kind) -> Bool {
+  are_items(selection.items, phrase.words)
+    and every item in selection.items { is_read(item.value, kind) }
+}
+
 pub spec fn names_end(clause: Clause, end: End) -> Bool {
-  names_hosts(clause.address, end.hosts) and end.ports == clause.ports
+  names(clause.hosts, end.hosts, :addresses) and names(clause.ports, end.ports, :ports)
 }
 
 pub spec fn spells(words: [List<u8>], statement: Statement) -> Bool {
   sentence_of(words) is some(sentence)
     and statement.action == sentence.action
-    and statement.protocol == sentence.protocol
+    and names(sentence.protocol, statement.protocol, :protocols)
     and names_end(sentence.from, statement.source)
     and names_end(sentence.to, statement.destination)
 }

@@ -1,38 +1,36 @@
 // What a line of the file says, and the boxes that stand for it.
-import ./addresses { Network }
-import ./boxes { Family, Packet, PacketBox }
+import ./boxes { Family, Field, Packet, PacketBox }
 import ./firewall { Action, Rule }
-import ./number_sets { NumberSet }
-import ./spans { Span }
+import ./lists { Item, Selection, selects }
 
-pub data Statement { action: Action, protocol: Span, source: End, destination: End }
-  where boxes.all_protocols.contains(protocol)
+pub data Statement { action: Action, protocol: Selection, source: End, destination: End }
 
 // Where a rule's packets come from, or where they go.
-pub data End { hosts: Hosts, ports: Span } where boxes.all_ports.contains(ports)
-pub type Hosts = all | network(Network) | unreadable(problem: Text)
+pub data End { hosts: Selection, ports: Selection }
 
-// These two compare the numbers themselves, so that they share no slip with PacketBox.has.
-spec fn admits(end: End, family: Family, address: i128, port: u16) -> Bool {
-  end.ports.low <= port <= end.ports.high and match end.hosts {
-    :all | :unreadable(_) => true
-    :network(network) =>
-      network.family == family and network.addresses.low <= address <= network.addresses.high
+pub fn Statement.selection(self, field: Field) -> read Selection {
+  match field {
+    :protocol => @protocol
+    :source => @source.hosts
+    :source_port => @source.ports
+    :destination => @destination.hosts
+    :destination_port => @destination.ports
   }
 }
 
+// This names each field itself, so that it shares no slip with Statement.selection.
 pub spec fn describes(statement: Statement, packet: Packet) -> Bool {
-  statement.protocol.low <= packet.protocol <= statement.protocol.high
-    and admits(statement.source, packet.family, packet.source, packet.source_port)
-    and admits(statement.destination, packet.family, packet.destination, packet.destination_port)
+  selects(statement.protocol, packet.family, packet.protocol)
+    and selects(statement.source.hosts, packet.family, packet.source)
+    and selects(statement.source.ports, packet.family, packet.source_port)
+    and selects(statement.destination.hosts, packet.family, packet.destination)
+    and selects(statement.destination.ports, packet.family, packet.destination_port)
 }
 
 // The rule matches just the packets that the statement describes, and admits to any doubt.
 pub spec fn stands_for(rule: Rule, statement: Statement) -> Bool {
   rule.action == statement.action
-    and rule.is_readable()
-      == (statement.source.hosts is not :unreadable(_)
-        and statement.destination.hosts is not :unreadable(_))
+    and rule.is_readable() == (every field: Field { statement.selection(field).is_readable() })
     and every packet: Packet { rule.matches(packet) == describes(statement, packet) }
 }
 
@@ -44,43 +42,40 @@ pub fn Statement.rule(self, line: Int, take text: Text) -> Rule {
     text,
     action: @action,
     boxes: Family.all.filter_map(family => @box_for(family)),
-    unreadable: [@source, @destination].filter_map(end => end.problem()),
+    unreadable: Field.all.flat_map(field => @selection(field).problems()),
   }
 }
 
-// A packet's two addresses are of one family, so this is none if either end is of the other.
+// A packet's two addresses are of one family, so this is none if either end has only the other.
 fn Statement.box_for(self, family: Family) -> PacketBox? {
+  claim every packet: Packet {
+    (result is some(box) and box.has(packet))
+      == (packet.family == family and describes(self, packet))
+  }
+
   PacketBox {
     family,
-    protocol: NumberSet(@protocol),
-    source: NumberSet(try @source.addresses(family)),
-    source_port: NumberSet(@source.ports),
-    destination: NumberSet(try @destination.addresses(family)),
-    destination_port: NumberSet(@destination.ports),
+    protocol: try @protocol.numbers(:protocol, family),
+    source: try @source.hosts.numbers(:source, family),
+    source_port: try @source.ports.numbers(:source_port, family),
+    destination: try @destination.hosts.numbers(:destination, family),
+    destination_port: try @destination.ports.numbers(:destination_port, family),
   }
-}
-
-fn End.addresses(self, family: Family) -> Span? {
-  match @hosts {
-    :all | :unreadable(_) => family.addresses()
-    :network(network) => if network.family == family { network.addresses } else { none }
-  }
-}
-
-fn End.problem(self) -> Text? {
-  if @hosts is :unreadable(problem) { problem } else { none }
 }
 
 // `meant` only differs in what an unreadable address stands for.
-spec fn could_mean(written: End, meant: End) -> Bool {
-  written.ports == meant.ports and (written.hosts is :unreadable(_) or written.hosts == meant.hosts)
+spec fn could_mean(written: [Frozen<Item>], meant: [Frozen<Item>]) -> Bool {
+  written.size == meant.size and every at, item in written {
+    item.meaning is :unreadable(_) or item.meaning == meant[at].meaning
+  }
 }
 
 // Whatever is put in place of an unreadable address, the rule gains no packet. So one that gets
 // past it as it's written gets past it as it was meant.
 pub proof fn correcting_adds_no_packet(written: Statement, meant: Statement, packet: Packet) {
-  require written.protocol == meant.protocol
-  require could_mean(written.source, meant.source)
-  require could_mean(written.destination, meant.destination)
+  require every field: Field {
+    could_mean(written.selection(field).items, meant.selection(field).items)
+  }
+
   claim if meant.rule(1, "").matches(packet) { written.rule(1, "").matches(packet) }
 }

@@ -1,12 +1,15 @@
 // The text of rules and packets. A rule is one line, and # starts a comment:
 //
 //     ACTION PROTOCOL from ADDRESS [port PORTS] to ADDRESS [port PORTS]
+part list_syntax
+
 import ./addresses
 import ./boxes { Packet }
 import ./firewall { Action, Rule }
 import ./grammar { clause_at, content_of, holds_rule, is_reading_of, sentence_of }
+import ./lists { Item, Kind, Meaning, Selection }
 import ./spans { Span }
-import ./statements { End, Hosts, Statement }
+import ./statements { End, Statement }
 
 // A mistake in anything but an address. An unreadable address is kept with its rule.
 pub data Mistake { line: Int, message: Text }
@@ -107,60 +110,54 @@ fn read_statement(edit words: Words) -> Statement {
   claim succeeds == (sentence_of(words.all) is not none)
   claim if succeeds { grammar.spells(words.all, result) }
 
-  action = words.read("allow or deny", word => Action.from_name(word))
-  protocol = words.read("any, a protocol's name or a number from 0 to 255", read_protocol)
-  source = read_end(edit words, "from", protocol)
-  destination = read_end(edit words, "to", protocol)
+  first = words.next("allow or deny")
+  action = Action.from_name(first) else fail unexpected(first, "allow or deny")
+  protocol = read_selection(edit words, :protocols)
+
+  // A packet of any other protocol has no ports, so no rule may tell two of them apart by one.
+  may_have_ports = protocol.items.all(item => {
+    item.meaning is :numbers(span) and span.low == span.high and has_ports(span.low)
+  })
+
+  source = read_end(edit words, "from", may_have_ports)
+  destination = read_end(edit words, "to", may_have_ports)
   if not words.is_done() { fail words.complaint("the end of the rule") }
   Statement { action, protocol, source, destination }
 }
 
-fn read_end(edit words: Words, keyword: Str, protocol: Span) -> End {
-  spec expected = clause_at(old words.all, old words.at, keyword, protocol)
+fn read_end(edit words: Words, keyword: Str, may_have_ports: Bool) -> End {
+  spec expected = clause_at(old words.all, old words.at, keyword, may_have_ports)
   claim words.all == old words.all
   claim succeeds == (expected is not none)
   claim if succeeds and expected is some(clause) {
-    grammar.names_end(clause, result) and words.at == clause.next
+    grammar.names_end(clause, result) and words.at == clause.ports.next
   }
 
   if not words.skip(keyword) { fail words.complaint("\"{keyword}\"") }
-  hosts = words.read("an address", read_hosts)
-  if not words.skip("port") { return End { hosts, ports: boxes.all_ports } }
+  hosts = read_selection(edit words, :addresses)
+  if not words.skip("port") {
+    return End {
+      hosts,
+      ports: Selection { items: [Frozen.of(Item { word: "any", meaning: :all })] },
+    }
+  }
 
-  // A packet of any other protocol has no ports, so no rule may tell two of them apart by one.
-  if protocol.low != protocol.high or not has_ports(protocol.low) {
+  if not may_have_ports {
     fail Complaint { message: "only tcp, udp and sctp have ports" }
   }
 
-  End { hosts, ports: words.read("a port or a range LOW-HIGH, from 0 to 65535", read_ports) }
+  End { hosts, ports: read_selection(edit words, :ports) }
 }
 
-fn read_hosts(word: Str) -> Hosts? {
-  claim (result is none) == (word == "to" or word == "port")
-  claim if result is some(hosts) { grammar.names_hosts(word, hosts) }
+fn read_selection(edit words: Words, kind: Kind) -> Selection {
+  spec expected = grammar.phrase_at(old words.all, old words.at, kind)
+  claim words.all == old words.all
+  claim succeeds == (expected is not none)
+  claim if succeeds and expected is some(phrase) {
+    grammar.names(phrase, result, kind) and words.at == phrase.next
+  }
 
-  if word == "any" { return :all }
-  if word == "to" or word == "port" { return none }  // The address was left out.
-  :network(addresses.read_network(word) catch e {
-    return :unreadable("{quoted(word)} {e.message}")
-  })
-}
-
-fn read_protocol(word: Str) -> Span? {
-  claim result == grammar.protocols_in(word)
-
-  if word == "any" { return boxes.all_protocols }
-  if Protocol.from_name(word) is some(named) { return Span.only(named.number) }
-  Span.only(try u8.of(try word.parse_digits(10)))
-}
-
-fn read_ports(word: Str) -> Span? {
-  claim result == grammar.ports_in(word)
-
-  (first, last) = word.cut('-')
-  low = try u16.of(try first.parse_digits(10))
-  high = try u16.of(try (last else first).parse_digits(10))
-  if low <= high { Span { low, high } } else { none }
+  Selection { items: read_list(words.next_list(kind), kind) }
 }
 
 type Words { all: List<Str>, at: Size = 0 }
@@ -174,16 +171,25 @@ fn Words.skip(edit self, keyword: Str) -> Bool {
   true
 }
 
-fn Words.read<T: Owned>(edit self, expected: Str, convert: fn(Str) -> T?) -> T {
+fn Words.next(edit self, expected: Str) -> Text {
   word = @all.get(@at) else fail @complaint(expected)
-  value = convert(word) else fail @complaint(expected)
   @at += 1
-  value
+  word
+}
+
+fn Words.next_list(edit self, kind: Kind) -> Text {
+  list = @next(kind.expected)
+  if list == "to" or list == "port" { fail unexpected(list, kind.expected) }  // It was left out.
+  list
 }
 
 fn Words.complaint(self, expected: Str) -> Complaint {
-  found = if @all.get(@at) is some(word) { "found {quoted(word)}" } else { "the rule ends" }
-  Complaint { message: "expected {expected}, but {found}" }
+  if @all.get(@at) is some(word) { return unexpected(word, expected) }
+  Complaint { message: "expected {expected}, but the rule ends" }
+}
+
+fn unexpected(word: Str, expected: Str) -> Complaint {
+  Complaint { message: "expected {expected}, but found {quoted(word)}" }
 }
 
 // A byte outside printable ASCII is written as \xNN, since it may be invisible or look like

@@ -120,8 +120,8 @@ fn check_quoting(char: Char) {
   for pattern in misspellings {
     line = pattern.replace("?", "{char}")
 
-    // These characters end a word, so they're never in one.
-    if char is '#' | ' ' | '\t' | '\n' or has_stray_break(line) { continue }
+    // These characters end a word or an item, so they're never in one.
+    if char is '#' | ',' | ' ' | '\t' | '\n' or has_stray_break(line) { continue }
     message = (copy one_rule(line).unreadable[0]) catch e { e.message }
     word = pattern.words().first_where(each => each.has('?')) else panic("each has a ?")
     expect message.contains("\"{word.replace("?", spelled)}\"")
@@ -142,7 +142,7 @@ test "a mistake after an unreadable address is still refused" {
 }
 
 test "ports have to be a range from 0 to 65535" {
-  ports = each("65536", "1-65536", "9-8", "-1", "1-", "1-2-3", "80,443", "http")
+  ports = each("65536", "1-65536", "9-8", "-1", "1-", "1-2-3", "http")
   expect mistake_in("deny tcp from any to any port {ports}").ends_with("but found \"{ports}\"")
 }
 
@@ -185,3 +185,40 @@ test "a damaged rule is read or refused, and never panics" (position: u8, new_by
   if new_byte is some(byte) { input[index] = byte } else { input.truncate(index) }
   _ = mistake_in(input.utf8_lossy())
 }
+
+test "a list matches what any item matches, though they overlap or repeat" {
+  expect one_rule("deny tcp,6 from 10.0.0.0/9,10.128.0.0/9,10.1.2.3 to any port 5-9,1-6,5-9").boxes
+    == one_rule("deny tcp from 10.0.0.0/8 to any port 1-9").boxes
+  expect one_rule("deny tcp from any to any port 8000-8999,80").boxes[0].destination_port.spans()
+    == [Span.only(80), Span { low: 8000, high: 8999 }]
+}
+
+test "a list may mix families, and have any as an item" {
+  both = [everything(:ipv4), everything(:ipv6)]
+  expect one_rule("allow gre,any from ::/0,0.0.0.0/0 to ::1,any").boxes == both
+  expect one_rule("allow any from ::/0,10.0.0.1 to ::/0").boxes == [everything(:ipv6)]
+}
+
+test "an empty item is refused, even among addresses" {
+  list = each(",", "6,", ",6", "6,,17")
+  pattern = each("? from any to any", "6 from ? to any", "6 from any to any port ?")
+  expect mistake_in("deny {pattern.replace("?", list)}") == "1: \"{list}\" has an empty item"
+}
+
+test "the item that's wrong is the one that's quoted" {
+  expect mistake_in("deny tcp from any to any port 80,any").ends_with("but found \"any\"")
+  expect mistake_in("deny tcp,upd from any to any").ends_with("but found \"upd\"")
+}
+
+test "with ports, every protocol of a list has to have them" {
+  expect mistake_in("allow tcp,udp from any to any port 53\nallow tcp,icmp from any to any port 53")
+    == "2: only tcp, udp and sctp have ports"
+}
+
+test "an unreadable item could be any address, and is given once for each list that has it" {
+  rule = one_rule("allow any from b,10.0.0.1,a,b to a")
+  expect rule.boxes == [everything(:ipv4), everything(:ipv6)]
+  expect unreadable_words(rule) == `"b" "a" "a"`
+}
+
+fn unreadable_words(rule: Rule) -> Text { rule.unreadable.map(why => why.cut(' ').0).join(" ") }

@@ -1,0 +1,68 @@
+// What a rule says of one field of a packet, and the numbers that this stands for.
+import ./addresses { Network }
+import ./boxes { Family, Field }
+import ./number_sets { NumberSet, is_in }
+import ./spans { Span }
+
+// What a list is a list of.
+pub table Kind | expected: Str {
+  protocols    | "any, a protocol's name or a number from 0 to 255"
+  addresses    | "an address"
+  ports        | "a port or a range LOW-HIGH, from 0 to 65535"
+}
+
+// One word of a list, as it's written.
+pub data Item { word: Text, meaning: Meaning }
+pub type Meaning = all | numbers(Span) | network(Network) | unreadable(problem: Text)
+
+pub data Selection { items: List<Frozen<Item>> }
+
+// This compares the numbers themselves, so that it shares no slip with the boxes.
+pub spec fn admits(item: Item, family: Family, number: Int) -> Bool {
+  match item.meaning {
+    :all | :unreadable(_) => true
+    :numbers(span) => span.low <= number <= span.high
+    :network(network) =>
+      network.family == family and network.addresses.low <= number <= network.addresses.high
+  }
+}
+
+pub spec fn selects(selection: Selection, family: Family, number: Int) -> Bool {
+  any item in selection.items { admits(item.value, family, number) }
+}
+
+// Returns none for an address of the other family.
+pub fn Item.span(self, field: Field, family: Family) -> Span? {
+  match @meaning {
+    :all | :unreadable(_) => family.span_of(field)
+    :numbers(span) => span
+    :network(network) => if network.family == family { network.addresses } else { none }
+  }
+}
+
+fn Item.problem(self) -> Text? {
+  if @meaning is :unreadable(problem) { problem } else { none }
+}
+
+// Returns none if it has nothing of this family.
+pub fn Selection.numbers(self, field: Field, family: Family) -> NumberSet? {
+  claim every number: i128 {
+    is_in(number, result) == (family.span_of(field).has(number) and selects(self, family, number))
+  }
+
+  listed = try NumberSet.union_of(@items.filter_map(item => item.value.span(field, family)))
+  whole = NumberSet(family.span_of(field))
+  if not whole.overlaps(listed) { return none }
+  whole.shared_with(listed)
+}
+
+pub spec fn Selection.is_readable(self) -> Bool {
+  every item in @items { item.meaning is not :unreadable(_) }
+}
+
+// Returns what's wrong with each address that couldn't be read.
+pub fn Selection.problems(self) -> List<Text> {
+  claim result.is_empty() == @is_readable()
+
+  @items.filter_map(item => item.value.problem())
+}

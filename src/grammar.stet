@@ -49,11 +49,31 @@ pub spec fn is_item(word: [u8], kind: Kind) -> Bool {
   }
 }
 
-pub spec fn is_list(list: [u8], kind: Kind) -> Bool {
-  every word in list.parts(',') { word.size > 0 and is_item(word, kind) }
+// A group, with the different words that it stands for.
+pub spec data Definition { name: List<u8>, kind: Kind, words: List<List<u8>> }
+
+pub spec fn group_named(name: [u8], groups: [Definition]) -> Definition? {
+  last = groups.last() else return none
+  if last.name == name { last } else { group_named(name, groups[..groups.size - 1]) }
 }
 
-pub spec fn words_in(list: [u8]) -> [List<u8>] { list.parts(',') }
+// The words that one part of a list stands for, or none if it's a mistake.
+pub spec fn opened(part: [u8], kind: Kind, groups: [Definition]) -> [List<u8>]? {
+  if (try part.first()) != '@' {
+    return if is_item(part, kind) { [part] } else { none }
+  }
+
+  group = try group_named(part[1..], groups)
+  if group.kind == kind { group.words } else { none }
+}
+
+pub spec fn is_list(list: [u8], kind: Kind, groups: [Definition]) -> Bool {
+  every part in list.parts(',') { opened(part, kind, groups) is not none }
+}
+
+pub spec fn words_in(list: [u8], kind: Kind, groups: [Definition]) -> [List<u8>] {
+  list.parts(',').flat_map(part => opened(part, kind, groups) else [])
+}
 
 // Each word once, in the order in which they first appear.
 pub spec fn different(words: [List<u8>]) -> [List<u8>] {
@@ -62,30 +82,59 @@ pub spec fn different(words: [List<u8>]) -> [List<u8>] {
   if rest.has(last) { different(rest) } else { different(rest) + [last] }
 }
 
+pub spec fn is_name(word: [u8]) -> Bool {
+  every byte in word { byte is 'a'..='z' | 'A'..='Z' | '0'..='9' | '-' | '_' }
+}
+
+spec fn kind_in(word: [u8]) -> Kind? {
+  if word == "protocols" { return :protocols }
+  if word == "addresses" { return :addresses }
+  if word == "ports" { :ports } else { none }
+}
+
+// Returns none unless the words after "group" are KIND NAME LIST, with a new name.
+pub spec fn definition_of(words: [List<u8>], groups: [Definition]) -> Definition? {
+  if words.size != 4 { return none }
+  (kind, name, list) = (try kind_in(words[1]), words[2], words[3])
+  if not is_name(name) or group_named(name, groups) is not none { return none }
+  if not is_list(list, kind, groups) { return none }
+  Definition { name, kind, words: different(words_in(list, kind, groups)) }
+}
+
 // What a rule says of one field, and the position of the word after that.
 pub spec data Phrase { words: [List<u8>], next: Int }
 
-spec fn list_at(words: [List<u8>], at: Int, kind: Kind) -> [List<u8>]? {
+spec fn list_at(words: [List<u8>], at: Int, kind: Kind, groups: [Definition]) -> [List<u8>]? {
   list = try words.get(at)
-  if list != "to" and list != "port" and is_list(list, kind) { words_in(list) } else { none }
+  if list != "to" and list != "port" and is_list(list, kind, groups) {
+    words_in(list, kind, groups)
+  } else {
+    none
+  }
 }
 
-pub spec fn phrase_at(words: [List<u8>], at: Int, kind: Kind) -> Phrase? {
-  Phrase { words: try list_at(words, at, kind), next: at + 1 }
+pub spec fn phrase_at(words: [List<u8>], at: Int, kind: Kind, groups: [Definition]) -> Phrase? {
+  Phrase { words: try list_at(words, at, kind, groups), next: at + 1 }
 }
 
 // One half of a rule: KEYWORD ADDRESS [port PORTS]
 pub spec data Clause { hosts: Phrase, ports: Phrase }
 
-pub spec fn clause_at(words: [List<u8>], at: Int, keyword: [u8], may_have_ports: Bool) -> Clause? {
+pub spec fn clause_at(
+  words: [List<u8>],
+  at: Int,
+  keyword: [u8],
+  may_have_ports: Bool,
+  groups: [Definition],
+) -> Clause? {
   if words.get(at) != keyword { return none }
-  hosts = try phrase_at(words, at + 1, :addresses)
+  hosts = try phrase_at(words, at + 1, :addresses, groups)
   if words.get(hosts.next) != "port" {
     return Clause { hosts, ports: Phrase { words: ["any"], next: hosts.next } }
   }
 
   if not may_have_ports { return none }
-  Clause { hosts, ports: try phrase_at(words, hosts.next + 1, :ports) }
+  Clause { hosts, ports: try phrase_at(words, hosts.next + 1, :ports, groups) }
 }
 
 pub spec fn all_carry_ports(protocols: [List<u8>]) -> Bool {
@@ -97,12 +146,12 @@ pub spec fn all_carry_ports(protocols: [List<u8>]) -> Bool {
 pub spec data Sentence { action: Action, protocol: Phrase, from: Clause, to: Clause }
 
 // Returns none if the words aren't a rule.
-pub spec fn sentence_of(words: [List<u8>]) -> Sentence? {
+pub spec fn sentence_of(words: [List<u8>], groups: [Definition]) -> Sentence? {
   action = try action_in(try words.get(0))
-  protocol = try phrase_at(words, 1, :protocols)
+  protocol = try phrase_at(words, 1, :protocols, groups)
   may_have_ports = all_carry_ports(protocol.words)
-  from = try clause_at(words, protocol.next, "from", may_have_ports)
-  to = try clause_at(words, from.ports.next, "to", may_have_ports)
+  from = try clause_at(words, protocol.next, "from", may_have_ports, groups)
+  to = try clause_at(words, from.ports.next, "to", may_have_ports, groups)
   if to.ports.next == words.size { Sentence { action, protocol, from, to } } else { none }
 }
 
@@ -142,8 +191,8 @@ pub spec fn names_end(clause: Clause, end: End) -> Bool {
   names(clause.hosts, end.hosts, :addresses) and names(clause.ports, end.ports, :ports)
 }
 
-pub spec fn spells(words: [List<u8>], statement: Statement) -> Bool {
-  sentence_of(words) is some(sentence)
+pub spec fn spells(words: [List<u8>], groups: [Definition], statement: Statement) -> Bool {
+  sentence_of(words, groups) is some(sentence)
     and statement.action == sentence.action
     and names(sentence.protocol, statement.protocol, :protocols)
     and names_end(sentence.from, statement.source)
@@ -156,15 +205,36 @@ pub spec fn looks_like_several(line: Str) -> Bool {
   line.trim().chars.any(char => Int(char) is 0x0b..=0x0d | 0x85 | 0x2028 | 0x2029)
 }
 
-// The line without its comment.
-pub spec fn content_of(line: [u8]) -> [u8] { line.cut('#').0 }
+// The words of the line, without its comment.
+pub spec fn words_on(line: [u8]) -> [List<u8>] { line.cut('#').0.word_list() }
 
-pub spec fn holds_rule(line: Str) -> Bool { not line.cut('#').0.is_blank() }
+spec fn holds_group(line: [u8]) -> Bool { words_on(line).first() == "group" }
+
+pub spec fn holds_rule(line: Str) -> Bool {
+  not line.cut('#').0.is_blank() and not holds_group(line)
+}
+
+// The groups that these lines define.
+pub spec fn groups_in(lines: [Str]) -> [Definition] {
+  last = lines.last() else return []
+  groups = groups_in(lines[..lines.size - 1])
+  if holds_group(last) and definition_of(words_on(last), groups) is some(group) {
+    return groups + [group]
+  }
+
+  groups
+}
+
+pub spec fn is_well_formed(line: Str, groups: [Definition]) -> Bool {
+  (if holds_group(line) { definition_of(words_on(line), groups) is not none })
+    and if holds_rule(line) { sentence_of(words_on(line), groups) is not none }
+}
 
 // The rule matches just the packets that the words describe, and quotes them.
-pub spec fn is_reading_of(rule: Rule, words: [List<u8>]) -> Bool {
-  rule.text == words.join(" ")
-    and any statement: Statement { spells(words, statement) and stands_for(rule, statement) }
+pub spec fn is_reading_of(rule: Rule, words: [List<u8>], groups: [Definition]) -> Bool {
+  rule.text == words.join(" ") and any statement: Statement {
+    spells(words, groups, statement) and stands_for(rule, statement)
+  }
 }
 
 // The two packets differ only in ports that their protocol doesn't have, so they're written alike.

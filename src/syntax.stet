@@ -6,7 +6,9 @@ part list_syntax
 import ./addresses
 import ./boxes { Packet }
 import ./firewall { Action, Rule }
-import ./grammar { clause_at, content_of, holds_rule, is_reading_of, sentence_of }
+import ./grammar {
+  Definition, clause_at, groups_in, holds_rule, is_reading_of, sentence_of, words_on,
+}
 import ./lists { Item, Kind, Meaning, Selection }
 import ./spans { Span }
 import ./statements { End, Statement }
@@ -40,7 +42,8 @@ fn has_ports(number: i128) -> Bool {
 pub fn read_rules(text: Str) -> List<Rule> {
   spec lines = text.lines()
 
-  // There's one rule for each line that's more than a comment, in order, and it's what that says.
+  // There's one rule for each line that's not a comment or a group, in order, and it's what that
+  // says.
   claim if succeeds {
     result.map(rule => rule.line - 1)
       == range_list(0, lines.size).filter(at => holds_rule(lines[at]))
@@ -49,7 +52,7 @@ pub fn read_rules(text: Str) -> List<Rule> {
   claim if succeeds {
     every rule in result {
       1 <= rule.line <= lines.size
-        and is_reading_of(rule, content_of(lines[rule.line - 1]).word_list())
+        and is_reading_of(rule, words_on(lines[rule.line - 1]), groups_in(lines[..rule.line - 1]))
     }
   }
 
@@ -63,15 +66,19 @@ pub fn read_rules(text: Str) -> List<Rule> {
     every rule in result { grammar.goes_by_looks(rule) }
   }
 
-  // A line is only refused if it looks like several, or isn't a rule.
+  // A group's mistake refuses the file, even if nothing uses that group.
+  claim if succeeds {
+    every at, line in lines { grammar.is_well_formed(line, groups_in(lines[..at])) }
+  }
+
+  // A line is only refused if it looks like several, or is neither a rule nor a group.
   claim if fails Mistake { line, .. } {
     1 <= line <= lines.size
       and (grammar.looks_like_several(lines[line - 1])
-        or (holds_rule(lines[line - 1])
-          and sentence_of(content_of(lines[line - 1]).word_list()) is none))
+        or not grammar.is_well_formed(lines[line - 1], groups_in(lines[..line - 1])))
   }
 
-  var rules = List<Rule>()
+  var rules = List<Rule>(), groups = Groups {}
   for index, whole_line in text.lines() {
     line = index + 1
     if has_stray_break(whole_line) {
@@ -80,7 +87,16 @@ pub fn read_rules(text: Str) -> List<Rule> {
 
     (content, _) = whole_line.cut('#')
     if content.is_blank() { continue }
-    rules.push(read_rule(line, content) catch e { fail Mistake { line, message: e.message } })
+    var words = Words { all: content.words().list() }
+    {
+      if words.skip("group") {
+        groups.define(edit words)
+      } else {
+        rules.push(read_rule(line, edit words, groups))
+      }
+    } catch e {
+      fail Mistake { line, message: e.message }
+    }
   }
 
   rules
@@ -94,39 +110,39 @@ fn has_stray_break(line: Str) -> Bool {
     .any(char => char is '\r' | '\u{b}' | '\u{c}' | '\u{85}' | '\u{2028}' | '\u{2029}')
 }
 
-fn read_rule(line: Int, content: Str) -> Rule {
-  claim succeeds == (sentence_of(content.word_list()) is not none)
+fn read_rule(line: Int, edit words: Words, groups: Groups) -> Rule {
+  proved require words.at == 0
+  claim succeeds == (sentence_of(old words.all, groups.defined) is not none)
   claim if succeeds {
-    result.line == line and is_reading_of(result, content.word_list())
+    result.line == line and is_reading_of(result, old words.all, groups.defined)
   }
 
-  var words = Words { all: content.words().list() }
-  read_statement(edit words).rule(line, words.all.join(" "))
+  read_statement(edit words, groups).rule(line, words.all.join(" "))
 }
 
-fn read_statement(edit words: Words) -> Statement {
+fn read_statement(edit words: Words, groups: Groups) -> Statement {
   proved require words.at == 0
   claim words.all == old words.all
-  claim succeeds == (sentence_of(words.all) is not none)
-  claim if succeeds { grammar.spells(words.all, result) }
+  claim succeeds == (sentence_of(words.all, groups.defined) is not none)
+  claim if succeeds { grammar.spells(words.all, groups.defined, result) }
 
   first = words.next("allow or deny")
   action = Action.from_name(first) else fail unexpected(first, "allow or deny")
-  protocol = read_selection(edit words, :protocols)
+  protocol = read_selection(edit words, :protocols, groups)
 
   // A packet of any other protocol has no ports, so no rule may tell two of them apart by one.
   may_have_ports = protocol.items.all(item => {
     item.meaning is :numbers(span) and span.low == span.high and has_ports(span.low)
   })
 
-  source = read_end(edit words, "from", may_have_ports)
-  destination = read_end(edit words, "to", may_have_ports)
-  if not words.is_done() { fail words.complaint("the end of the rule") }
+  source = read_end(edit words, "from", may_have_ports, groups)
+  destination = read_end(edit words, "to", may_have_ports, groups)
+  words.finish()
   Statement { action, protocol, source, destination }
 }
 
-fn read_end(edit words: Words, keyword: Str, may_have_ports: Bool) -> End {
-  spec expected = clause_at(old words.all, old words.at, keyword, may_have_ports)
+fn read_end(edit words: Words, keyword: Str, may_have_ports: Bool, groups: Groups) -> End {
+  spec expected = clause_at(old words.all, old words.at, keyword, may_have_ports, groups.defined)
   claim words.all == old words.all
   claim succeeds == (expected is not none)
   claim if succeeds and expected is some(clause) {
@@ -134,7 +150,7 @@ fn read_end(edit words: Words, keyword: Str, may_have_ports: Bool) -> End {
   }
 
   if not words.skip(keyword) { fail words.complaint("\"{keyword}\"") }
-  hosts = read_selection(edit words, :addresses)
+  hosts = read_selection(edit words, :addresses, groups)
   if not words.skip("port") {
     return End {
       hosts,
@@ -146,23 +162,29 @@ fn read_end(edit words: Words, keyword: Str, may_have_ports: Bool) -> End {
     fail Complaint { message: "only tcp, udp and sctp have ports" }
   }
 
-  End { hosts, ports: read_selection(edit words, :ports) }
+  End { hosts, ports: read_selection(edit words, :ports, groups) }
 }
 
-fn read_selection(edit words: Words, kind: Kind) -> Selection {
-  spec expected = grammar.phrase_at(old words.all, old words.at, kind)
+fn read_selection(edit words: Words, kind: Kind, groups: Groups) -> Selection {
+  spec expected = grammar.phrase_at(old words.all, old words.at, kind, groups.defined)
   claim words.all == old words.all
   claim succeeds == (expected is not none)
   claim if succeeds and expected is some(phrase) {
     grammar.names(phrase, result, kind) and words.at == phrase.next
   }
 
-  Selection { items: read_list(words.next_list(kind), kind) }
+  Selection { items: read_list(words.next_list(kind), kind, groups) }
 }
 
 type Words { all: List<Str>, at: Size = 0 }
 
-fn Words.is_done(self) -> Bool { @at == @all.size }
+fn Words.subject(self) -> Str {
+  if @all.first() == "group" { "group" } else { "rule" }
+}
+
+fn Words.finish(self) {
+  if @at != @all.size { fail @complaint("the end of the {@subject()}") }
+}
 
 // Moves past the next word if it's this one.
 fn Words.skip(edit self, keyword: Str) -> Bool {
@@ -185,7 +207,7 @@ fn Words.next_list(edit self, kind: Kind) -> Text {
 
 fn Words.complaint(self, expected: Str) -> Complaint {
   if @all.get(@at) is some(word) { return unexpected(word, expected) }
-  Complaint { message: "expected {expected}, but the rule ends" }
+  Complaint { message: "expected {expected}, but the {@subject()} ends" }
 }
 
 fn unexpected(word: Str, expected: Str) -> Complaint {

@@ -222,3 +222,55 @@ test "an unreadable item could be any address, and is given once for each list t
 }
 
 fn unreadable_words(rule: Rule) -> Text { rule.unreadable.map(why => why.cut(' ').0).join(" ") }
+
+test "a group isn't a rule, and stands for its items in later rules and groups" {
+  rules = read_rules("""
+    group protocols both tcp,udp
+    group ports remote 22,23  # a comment
+    group ports Risky-2_ 23,@remote,445
+    group addresses any 10.0.0.1,::1
+    deny @both from @any to any port @Risky-2_,80
+    """)
+  expect rules.map(rule => rule.line) == [5]
+  expect rules[0].boxes == one_rule("deny 6,17 from 10.0.0.1,::1 to any port 22-23,80,445").boxes
+}
+
+test "a group has to be defined once, before it's used, and be of the right kind" {
+  expect mistake_in("""
+    group addresses Staff 10.1.0.0/16
+    allow tcp from @staff to any port 443
+    group addresses staff 10.1.0.0/16
+    """)
+    == `2: no earlier line defines the group "staff"`
+  expect mistake_in("group ports a 1,@a") == `1: no earlier line defines the group "a"`
+  expect mistake_in("deny any from @ to any") == `1: no earlier line defines the group ""`
+  expect mistake_in("group ports a 1\ngroup protocols a 1") == `2: the group "a" is already defined`
+  expect mistake_in("""
+    group ports web 80,443
+    allow tcp from any to any port @web
+    allow tcp from any to @web
+    """)
+    == `3: expected addresses, but "web" is a group of ports`
+}
+
+test "a mistake in a group is refused, even if it's unused" {
+  expect mistake_in("group hosts a 1").ends_with(`addresses or ports, but found "hosts"`)
+  expect mistake_in("group ports a.b 1").ends_with(`- and _, but found "a.b"`)
+  expect mistake_in("group ports é 1").ends_with(`- and _, but found "\xc3\xa9"`)
+  expect mistake_in("group ports a 1,65536").ends_with(`but found "65536"`)
+  expect mistake_in("group protocols a tpc").ends_with(`but found "tpc"`)
+  expect mistake_in("group addresses a") == "1: expected an address, but the group ends"
+  expect mistake_in("group ports a 1-9 except 5")
+    == `1: expected the end of the group, but found "except"`
+}
+
+test "a group's unreadable address only affects the rules that use it" {
+  rules = read_rules("group addresses a x\ndeny 1 from any to any\ndeny 1 from y,@a,x to @a")
+  expect rules.map(unreadable_words) == ["", `"y" "x" "x"`]
+}
+
+test "groups that each use the last one twice don't grow" {
+  groups = List.filled_by(100, at => "group ports g{at + 1} @g{at},@g{at}\n").join("")
+  rule = one_rule("group ports g0 1,3\n{groups}deny tcp from any to any port @g100")
+  expect rule.boxes == one_rule("deny tcp from any to any port 1,3").boxes
+}

@@ -102,7 +102,7 @@ pub spec fn definition_of(words: [List<u8>], groups: [Definition]) -> Definition
 }
 
 // What a rule says of one field, and the position of the word after that.
-pub spec data Phrase { words: [List<u8>], next: Int }
+pub spec data Phrase { words: [List<u8>], exceptions: [List<u8>], next: Int }
 
 spec fn list_at(words: [List<u8>], at: Int, kind: Kind, groups: [Definition]) -> [List<u8>]? {
   list = try words.get(at)
@@ -114,7 +114,12 @@ spec fn list_at(words: [List<u8>], at: Int, kind: Kind, groups: [Definition]) ->
 }
 
 pub spec fn phrase_at(words: [List<u8>], at: Int, kind: Kind, groups: [Definition]) -> Phrase? {
-  Phrase { words: try list_at(words, at, kind, groups), next: at + 1 }
+  listed = try list_at(words, at, kind, groups)
+  if words.get(at + 1) != "except" {
+    return Phrase { words: listed, exceptions: [], next: at + 1 }
+  }
+
+  Phrase { words: listed, exceptions: try list_at(words, at + 2, kind, groups), next: at + 3 }
 }
 
 // One half of a rule: KEYWORD ADDRESS [port PORTS]
@@ -130,7 +135,7 @@ pub spec fn clause_at(
   if words.get(at) != keyword { return none }
   hosts = try phrase_at(words, at + 1, :addresses, groups)
   if words.get(hosts.next) != "port" {
-    return Clause { hosts, ports: Phrase { words: ["any"], next: hosts.next } }
+    return Clause { hosts, ports: Phrase { words: ["any"], exceptions: [], next: hosts.next } }
   }
 
   if not may_have_ports { return none }
@@ -184,7 +189,8 @@ pub spec fn are_items(items: [Frozen<Item>], words: [List<u8>]) -> Bool {
 
 pub spec fn names(phrase: Phrase, selection: Selection, kind: Kind) -> Bool {
   are_items(selection.items, phrase.words)
-    and every item in selection.items { is_read(item.value, kind) }
+    and are_items(selection.exceptions, phrase.exceptions)
+    and every item in selection.items + selection.exceptions { is_read(item.value, kind) }
 }
 
 pub spec fn names_end(clause: Clause, end: End) -> Bool {

@@ -15,7 +15,7 @@ pub table Kind | expected: Str {
 pub data Item { word: Text, meaning: Meaning }
 pub type Meaning = all | numbers(Span) | network(Network) | unreadable(problem: Text)
 
-pub data Selection { items: List<Frozen<Item>> }
+pub data Selection { items: List<Frozen<Item>>, exceptions: List<Frozen<Item>> = [] }
 
 // This compares the numbers themselves, so that it shares no slip with the boxes.
 pub spec fn admits(item: Item, family: Family, number: Int) -> Bool {
@@ -27,8 +27,12 @@ pub spec fn admits(item: Item, family: Family, number: Int) -> Bool {
   }
 }
 
+// An unreadable item could be any address, so an unreadable exception takes nothing away.
 pub spec fn selects(selection: Selection, family: Family, number: Int) -> Bool {
-  any item in selection.items { admits(item.value, family, number) }
+  (any item in selection.items { admits(item.value, family, number) })
+    and not any item in selection.exceptions {
+      item.meaning is not :unreadable(_) and admits(item.value, family, number)
+    }
 }
 
 // Returns none for an address of the other family.
@@ -50,19 +54,48 @@ pub fn Selection.numbers(self, field: Field, family: Family) -> NumberSet? {
     is_in(number, result) == (family.span_of(field).has(number) and selects(self, family, number))
   }
 
-  listed = try NumberSet.union_of(@items.filter_map(item => item.value.span(field, family)))
+  listed = try union_of(@items, field, family)
   whole = NumberSet(family.span_of(field))
   if not whole.overlaps(listed) { return none }
-  whole.shared_with(listed)
+  included = whole.shared_with(listed)
+
+  readable = @exceptions.filter(item => item.meaning is not :unreadable(_))
+  excepted = union_of(readable, field, family) else return included
+  included.without(excepted)
+}
+
+fn union_of(items: [Frozen<Item>], field: Field, family: Family) -> NumberSet? {
+  claim every number: i128 {
+    if family.span_of(field).has(number) {
+      is_in(number, result) == any item in items { admits(item.value, family, number) }
+    }
+  }
+
+  NumberSet.union_of(items.filter_map(item => item.value.span(field, family)))
+}
+
+pub spec fn Selection.selects_nothing(self, field: Field) -> Bool {
+  every family: Family {
+    every number: i128 {
+      not (family.span_of(field).has(number) and selects(self, family, number))
+    }
+  }
+}
+
+// Each item has a number of one family or the other, so only an exception can make this true.
+pub fn Selection.is_empty(self, field: Field) -> Bool {
+  claim result == @selects_nothing(field)
+
+  Family.all.all(family => @numbers(field, family) is none)
 }
 
 pub spec fn Selection.is_readable(self) -> Bool {
-  every item in @items { item.meaning is not :unreadable(_) }
+  every item in @items + @exceptions { item.meaning is not :unreadable(_) }
 }
 
 // Returns what's wrong with each address that couldn't be read.
 pub fn Selection.problems(self) -> List<Text> {
   claim result.is_empty() == @is_readable()
 
-  @items.filter_map(item => item.value.problem())
+  (@items + @exceptions).filter_map(item => item.value.problem())
 }

@@ -141,3 +141,54 @@ test "it exits with 2 and prints no report if an example fails its second parse"
       == failure("the C library didn't read back an address that it had written")
   })
 }
+
+test "what an exception takes from a rule is left for the later ones" with scenarios {
+  with_tool(() => {
+    input = """
+      group addresses admins 10.1.8.10,10.1.8.11   # the help desk
+      group addresses old 10.0.0.256
+      deny tcp from 10.1.8.8/30 except @admins,10.1.8.8 to 10.2.0.20,2001:db8:2::20 port 21-23 except 21,23
+      allow tcp from 10.1.8.10 to 10.2.0.20 port 22
+      deny gre,esp except esp from any except 0.0.0.0/0 to 2001:db8:2::20
+      """
+    report = """
+      Reachable rules (3)
+        line 3: deny tcp from 10.1.8.8/30 except @admins,10.1.8.8 to 10.2.0.20,2001:db8:2::20 port 21-23 except 21,23
+          reached by tcp from 10.1.8.9 port 49152 to 10.2.0.20 port 22
+        line 4: allow tcp from 10.1.8.10 to 10.2.0.20 port 22
+          reached by tcp from 10.1.8.10 port 49152 to 10.2.0.20 port 22
+        line 5: deny gre,esp except esp from any except 0.0.0.0/0 to 2001:db8:2::20
+          reached by gre from 2001:db8::1 to 2001:db8:2::20
+
+      3 rules: 0 unreachable, 0 undecided, 3 reachable
+
+      """
+    expect run_command("", input: input) == CommandResult { stdout: report }
+  })
+}
+
+test "a rule that matches no packet says whether an exception is why" with scenarios {
+  with_tool(() => {
+    input = """
+      deny any from 10.0.0.0/24 except 10.0.0.0/25,10.0.0.128/25 to any
+      allow tcp from 10.0.0.1,10.0.0.2 to 2001:db8::1 port 80,443
+      allow udp from any except ::/0 to 2001:db8::1
+      allow tcp from 10.0.0.1 to 2001:db8::1 port 22 except 0-1023
+      """
+    report = """
+      Other unreachable rules (4)
+        line 1: deny any from 10.0.0.0/24 except 10.0.0.0/25,10.0.0.128/25 to any
+          matches no packet, since an exception leaves nothing
+        line 2: allow tcp from 10.0.0.1,10.0.0.2 to 2001:db8::1 port 80,443
+          matches no packet, since one address is IPv4 and the other is IPv6
+        line 3: allow udp from any except ::/0 to 2001:db8::1
+          matches no packet, since one address is IPv4 and the other is IPv6
+        line 4: allow tcp from 10.0.0.1 to 2001:db8::1 port 22 except 0-1023
+          matches no packet, since an exception leaves nothing
+
+      4 rules: 4 unreachable, 0 undecided, 0 reachable
+
+      """
+    expect run_command("", input: input) == CommandResult { exit_code: 1, stdout: report }
+  })
+}

@@ -128,9 +128,7 @@ fn reasons(verdict: Verdict, rule: Rule, rules: [Rule]) -> List<Text> {
 
   match verdict {
     :reachable(packet) => ["reached by {example(packet)}"]
-    :unreachable(hiders) if hiders.is_empty() => [
-      "matches no packet, since one address is IPv4 and the other is IPv6",
-    ]
+    :unreachable(hiders) if hiders.is_empty() => ["matches no packet, since {why_empty(rule)}"]
     :unreachable(hiders) => hider_lines(hiders, rules)
     :undecided(:unreadable_address) => rule.unreadable.map(why => printf.replace_control_chars(why))
     :undecided(:behind_unreadable(index)) => [
@@ -140,6 +138,11 @@ fn reasons(verdict: Verdict, rule: Rule, rules: [Rule]) -> List<Text> {
       "the boxes grew too numerous; a higher --max-boxes may decide it",
     ]
   }
+}
+
+fn why_empty(rule: Rule) -> Str {
+  if rule.is_emptied { return "an exception leaves nothing" }
+  "one address is IPv4 and the other is IPv6"
 }
 
 fn hider_lines(hiders: [Hider], rules: [Rule]) -> List<Text> {

@@ -31,6 +31,7 @@ pub spec fn describes(statement: Statement, packet: Packet) -> Bool {
 pub spec fn stands_for(rule: Rule, statement: Statement) -> Bool {
   rule.action == statement.action
     and rule.is_readable() == (every field: Field { statement.selection(field).is_readable() })
+    and rule.is_emptied == (any field: Field { statement.selection(field).selects_nothing(field) })
     and every packet: Packet { rule.matches(packet) == describes(statement, packet) }
 }
 
@@ -43,6 +44,7 @@ pub fn Statement.rule(self, line: Int, take text: Text) -> Rule {
     action: @action,
     boxes: Family.all.filter_map(family => @box_for(family)),
     unreadable: Field.all.flat_map(field => @selection(field).problems()),
+    is_emptied: Field.all.any(field => @selection(field).is_empty(field)),
   }
 }
 
@@ -75,6 +77,7 @@ spec fn could_mean(written: [Frozen<Item>], meant: [Frozen<Item>]) -> Bool {
 pub proof fn correcting_adds_no_packet(written: Statement, meant: Statement, packet: Packet) {
   require every field: Field {
     could_mean(written.selection(field).items, meant.selection(field).items)
+      and could_mean(written.selection(field).exceptions, meant.selection(field).exceptions)
   }
 
   claim if meant.rule(1, "").matches(packet) { written.rule(1, "").matches(packet) }

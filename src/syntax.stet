@@ -1,6 +1,8 @@
 // The text of rules and packets. A rule is one line, and # starts a comment:
 //
 //     ACTION PROTOCOL from ADDRESS [port PORTS] to ADDRESS [port PORTS]
+//
+// PROTOCOL, ADDRESS and PORTS are each LIST [except LIST].
 part list_syntax
 
 import ./addresses
@@ -173,7 +175,9 @@ fn read_selection(edit words: Words, kind: Kind, groups: Groups) -> Selection {
     grammar.names(phrase, result, kind) and words.at == phrase.next
   }
 
-  Selection { items: read_list(words.next_list(kind), kind, groups) }
+  items = read_list(words.next_list(kind), kind, groups)
+  if not words.skip("except") { return Selection { items } }
+  Selection { items, exceptions: read_list(words.next_list(kind), kind, groups) }
 }
 
 type Words { all: List<Str>, at: Size = 0 }

@@ -274,3 +274,31 @@ test "groups that each use the last one twice don't grow" {
   rule = one_rule("group ports g0 1,3\n{groups}deny tcp from any to any port @g100")
   expect rule.boxes == one_rule("deny tcp from any to any port 1,3").boxes
 }
+
+test "each of the five lists may have an exception" {
+  rule = one_rule(
+    "deny tcp,udp except udp,icmp from ::/0 except ::/1 port 1-9 except 1-4 to any except 8000::/1 port 0-99 except 0,50-200"
+  )
+  expect rule.boxes == one_rule("deny tcp from 8000::/1 port 5-9 to ::/1 port 1-49").boxes
+}
+
+test "an exception of one family leaves all of the other" {
+  expect one_rule("deny any from any except 10.0.0.0/8 to any").boxes[1] == everything(:ipv6)
+}
+
+test "a list has at most one exception, which can't be left out" {
+  expect mistake_in("deny tcp from any except ::1 except ::2 to any")
+    == `1: expected "to", but found "except"`
+  expect mistake_in("deny tcp from any except to any") == `1: expected an address, but found "to"`
+  expect mistake_in("deny tcp from any to any port 1 except").ends_with("but the rule ends")
+}
+
+test "an exception doesn't let a protocol that has no ports be listed with them" {
+  expect mistake_in("deny tcp,icmp except icmp from any to any port 1")
+    == "1: only tcp, udp and sctp have ports"
+}
+
+test "an unreadable exception takes nothing away, and is a list of its own" {
+  rule = one_rule("deny any from x except y,x,::/0,y to any")
+  expect rule.boxes == [everything(:ipv4)] and unreadable_words(rule) == `"x" "y" "x"`
+}

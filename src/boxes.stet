@@ -30,6 +30,16 @@ pub fn Family.addresses(self) -> Span { Span { low: @lowest, high: @highest } }
 // The fields that a box has a set for.
 pub type Field = protocol | source | source_port | destination | destination_port
 
+pub spec fn Packet.number(self, field: Field) -> i128 {
+  match field {
+    :protocol => @protocol
+    :source => @source
+    :source_port => @source_port
+    :destination => @destination
+    :destination_port => @destination_port
+  }
+}
+
 // All that the field can be in a packet of this family.
 pub fn Family.span_of(self, field: Field) -> Span {
   match field {

@@ -1,5 +1,7 @@
 // A firewall is a list of rules, and the first one that matches a packet decides its fate.
-import ./boxes { Packet, PacketBox }
+import ./boxes { Field, Packet, PacketBox }
+import ./lists { Item }
+import ./number_sets { NumberSet }
 
 pub type Action = allow | deny
 
@@ -12,6 +14,14 @@ pub data Rule {
   boxes: List<PacketBox>,
   unreadable: List<Text>,    // what's wrong with each address that couldn't be read
   is_emptied: Bool = false,  // An exception leaves nothing of one of its lists.
+  items: List<Listed> = [],  // those of each list that has several, in the order of the report
+}
+
+// An item, and the list of its rule that it's in.
+pub data Listed { field: Field, item: Frozen<Item> }
+
+pub spec fn Listed.admits(self, packet: Packet) -> Bool {
+  lists.admits(@item.value, packet.family, packet.number(@field))
 }
 
 pub fn Rule.is_readable(self) -> Bool { @unreadable.is_empty() }
@@ -21,4 +31,26 @@ pub fn Rule.matches(self, packet: Packet) -> Bool { @boxes.any(box => box.has(pa
 // Whether each of the other rule's boxes lies inside one of this rule's.
 pub fn Rule.contains(self, other: Rule) -> Bool {
   other.boxes.all(inner => @boxes.any(box => box.contains(inner)))
+}
+
+pub spec fn is_cut_down(part: Rule, rule: Rule, listed: Listed) -> Bool {
+  part.action == rule.action and part.is_readable() == rule.is_readable() and every packet: Packet {
+    part.matches(packet) == (rule.matches(packet) and listed.admits(packet))
+  }
+}
+
+// Returns the rule with one list cut down to one item. It has no text, which may be long.
+pub fn Rule.cut_down_to(self, listed: Listed) -> Rule {
+  claim is_cut_down(result, self, listed)
+
+  parts = @boxes.filter_map(box => listed.part_of(box))
+  Rule { line: @line, text: "", action: @action, boxes: parts, unreadable: @unreadable }
+}
+
+fn Listed.part_of(self, box: PacketBox) -> PacketBox? {
+  claim every packet: Packet {
+    (result is some(part) and part.has(packet)) == (box.has(packet) and @admits(packet))
+  }
+
+  box.narrowed(@field, NumberSet(try @item.value.span(@field, box.family)))
 }

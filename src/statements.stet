@@ -1,6 +1,6 @@
 // What a line of the file says, and the boxes that stand for it.
 import ./boxes { Family, Field, Packet, PacketBox }
-import ./firewall { Action, Rule }
+import ./firewall { Action, Listed, Rule }
 import ./lists { Item, Selection, selects }
 
 pub data Statement { action: Action, protocol: Selection, source: End, destination: End }
@@ -27,10 +27,17 @@ pub spec fn describes(statement: Statement, packet: Packet) -> Bool {
     and selects(statement.destination.ports, packet.family, packet.destination_port)
 }
 
+// The items of a list that has two or more, without its exceptions.
+spec fn listed_in(statement: Statement, field: Field) -> [Listed] {
+  items = statement.selection(field).items
+  if items.size >= 2 { items.map(item => Listed { field, item }) } else { [] }
+}
+
 // The rule matches just the packets that the statement describes, and admits to any doubt.
 pub spec fn stands_for(rule: Rule, statement: Statement) -> Bool {
   rule.action == statement.action
     and rule.is_readable() == (every field: Field { statement.selection(field).is_readable() })
+    and rule.items == Field.all.flat_map(field => listed_in(statement, field))
     and rule.is_emptied == (any field: Field { statement.selection(field).selects_nothing(field) })
     and every packet: Packet { rule.matches(packet) == describes(statement, packet) }
 }
@@ -45,7 +52,16 @@ pub fn Statement.rule(self, line: Int, take text: Text) -> Rule {
     boxes: Family.all.filter_map(family => @box_for(family)),
     unreadable: Field.all.flat_map(field => @selection(field).problems()),
     is_emptied: Field.all.any(field => @selection(field).is_empty(field)),
+    items: Field.all.flat_map(field => @items_to_judge(field)),
   }
+}
+
+fn Statement.items_to_judge(self, field: Field) -> List<Listed> {
+  claim result == listed_in(self, field)
+
+  items = @selection(field).items
+  if items.size < 2 { return [] }
+  items.map(item => Listed { field, item })
 }
 
 // A packet's two addresses are of one family, so this is none if either end has only the other.

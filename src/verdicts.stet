@@ -98,7 +98,7 @@ pub fn judge_all(rules: [Rule], max_boxes: Size) -> List<Verdict> {
   verdicts
 }
 
-fn judge_within(rule: Rule, earlier: [Rule], max_boxes: Size) -> Verdict {
+pub fn judge_within(rule: Rule, earlier: [Rule], max_boxes: Size) -> Verdict {
   claim is_right(result, rule, earlier)
   claim if result is :undecided(:too_many_boxes) { max_boxes < enough_boxes(rule, earlier) }
 

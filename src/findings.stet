@@ -1,0 +1,69 @@
+// Judges the items of each reachable rule, since earlier rules may hide one and leave the rest.
+import ./boxes { Packet }
+import ./firewall { Listed, Rule, is_cut_down }
+import ./verdicts { Verdict, is_right, judge_within, reaches }
+
+// An item that's unreachable or undecided. The verdict is on its rule, cut down to that item.
+pub data Finding { listed: Listed, cut_down: Rule, verdict: Verdict }
+
+pub spec fn is_true(finding: Finding, rule: Rule, earlier: [Rule]) -> Bool {
+  is_cut_down(finding.cut_down, rule, finding.listed)
+    and finding.cut_down.boxes.size > 0
+    and finding.verdict is not :reachable(_)
+    and is_right(finding.verdict, finding.cut_down, earlier)
+}
+
+// A packet reaches the rule by this item, or else the item gives it no packet at all.
+spec fn needs_no_mention(listed: Listed, rule: Rule, earlier: [Rule]) -> Bool {
+  (any packet: Packet { listed.admits(packet) and reaches(packet, rule, earlier) })
+    or every packet: Packet { not (listed.admits(packet) and rule.matches(packet)) }
+}
+
+// Only a reachable rule has findings. Each is true, and none is missing.
+pub spec fn are_findings(found: [Finding], verdict: Verdict, rule: Rule, earlier: [Rule]) -> Bool {
+  if verdict is not :reachable(_) { return found.size == 0 }
+  (every finding in found {
+    rule.items.has(finding.listed) and is_true(finding, rule, earlier)
+  })
+    and every listed in rule.items {
+      needs_no_mention(listed, rule, earlier) or any finding in found { finding.listed == listed }
+    }
+}
+
+// Returns each rule's findings. `max_boxes` limits the boxes that are made for any one item.
+pub fn find_all(rules: [Rule], judged: [Verdict], max_boxes: Size) -> List<List<Finding>> {
+  require judged.size == rules.size
+  claim terminates
+  claim never panics except ["deep recursion"]
+  claim result.size == rules.size
+  claim every at, found in result { are_findings(found, judged[at], rules[at], rules[..at]) }
+
+  var all = List<List<Finding>>()
+  for at, rule in rules {
+    all.push(
+      if judged[at] is :reachable(_) { judge_items(rule, rules[..at], max_boxes) } else { [] }
+    )
+  }
+
+  all
+}
+
+fn judge_items(rule: Rule, earlier: [Rule], max_boxes: Size) -> List<Finding> {
+  rule.items.filter_map(listed => judge_item(listed, rule, earlier, max_boxes))
+}
+
+fn judge_item(listed: Listed, rule: Rule, earlier: [Rule], max_boxes: Size) -> Finding? {
+  claim if result is none { needs_no_mention(listed, rule, earlier) }
+  claim if result is some(finding) { finding.listed == listed and is_true(finding, rule, earlier) }
+
+  // Each item has the whole limit to itself.
+  claim if result is some(finding) {
+    finding.verdict == judge_within(finding.cut_down, earlier, max_boxes)
+  }
+
+  cut_down = rule.cut_down_to(listed)
+  if cut_down.boxes.is_empty() { return none }
+  verdict = judge_within(cut_down, earlier, max_boxes)
+  if verdict is :reachable(_) { return none }
+  Finding { listed, cut_down, verdict }
+}

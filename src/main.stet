@@ -5,6 +5,7 @@ import cli
 import io
 import system
 import ./examples
+import ./findings
 import ./report
 import ./syntax
 import ./verdicts
@@ -13,7 +14,12 @@ import ./verdicts
 //
 //     allow|deny PROTOCOL from ADDRESS [port PORTS] to ADDRESS [port PORTS]
 //
-// Exits with 0 if every rule is reachable, 1 if any is unreachable or undecided, and 2 on an error.
+// PROTOCOL, ADDRESS and PORTS are each LIST [except LIST], as in 0-1023 except 80,443. An item of a
+// list may be @NAME, after a line that defines that group:
+//
+//     group protocols|addresses|ports NAME LIST
+//
+// Exits with 1 if any rule or item is unreachable or undecided, 0 if none is, and 2 on an error.
 data Options {
   file: cli.FileOrDash?,      // the rules, or else standard input
   max_boxes: Size = 100_000,  // leave a rule undecided if it takes more than N new boxes
@@ -30,22 +36,25 @@ fn read_input(file: cli.FileOrDash?) -> Text {
   io.reader_or_stdin(file?.path()).read_all().utf8_lossy()
 }
 
-// Returns whether every rule is reachable.
+// Returns whether every rule is reachable, and no item is named.
 fn run(options: Options) -> Bool {
   // The stages are joined up: each is given just what the one before it returned.
   claim before syntax.read_rules(text) {
     any read_input(_) returned input { input == text }
   }
 
-  claim before report.write(rules, judged) {
+  claim before report.write(rules, judged, found) {
     (any syntax.read_rules(_) returned read { read == rules })
       and judged == verdicts.judge_all(rules, options.max_boxes)
+      and found == findings.find_all(rules, judged, options.max_boxes)
   }
 
   claim if succeeds {
-    any report.write(_, judged) returned output {
+    any report.write(_, judged, found) returned output {
       io.printed() == output.bytes
-        and result == every verdict in judged { verdict is :reachable(_) }
+        and result
+          == ((every verdict in judged { verdict is :reachable(_) })
+            and every own in found { own.size == 0 })
     }
   }
 
@@ -58,9 +67,17 @@ fn run(options: Options) -> Bool {
   }
 
   // Each example in the report holds as it's written, even if that's without its ports.
-  claim before report.write(rules, judged) {
+  claim before report.write(rules, judged, _) {
     every at, verdict in judged {
       examples.are_true_as_written(verdict, rules[at], rules[..at])
+    }
+  }
+
+  claim before report.write(rules, _, found) {
+    every at, own in found {
+      every finding in own {
+        examples.are_true_as_written(finding.verdict, finding.cut_down, rules[..at])
+      }
     }
   }
 
@@ -73,12 +90,13 @@ fn run(options: Options) -> Bool {
     examples.examples_are_true_as_written(verdict, rules[at], rules[..at])
   }
 
-  output = report.write(rules, judged) catch _ {
+  found = findings.find_all(rules, judged, options.max_boxes)
+  output = report.write(rules, judged, found) catch _ {
     fail Failure { message: "the C library didn't read back an address that it had written" }
   }
 
   io.write_stdout(output) catch e { fail Failure { message: "the report is incomplete: {e}" } }
-  judged.all(verdict => verdict is :reachable(_))
+  judged.all(verdict => verdict is :reachable(_)) and found.all(own => own.is_empty())
 }
 
 fn main() -> u8 {

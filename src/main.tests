@@ -192,3 +192,123 @@ test "a rule that matches no packet says whether an exception is why" with scena
     expect run_command("", input: input) == CommandResult { exit_code: 1, stdout: report }
   })
 }
+
+test "a deny whose item is let through has a section of its own" with scenarios {
+  with_tool(() => {
+    input = """
+      group ports remote 22,23
+      group ports risky 23,@remote
+      allow tcp from any to any port 23
+      deny tcp from any to any port @risky
+      allow tcp from 10.1.8.10 to 10.2.0.20 port 22
+      """
+    report = """
+      Blocking rules with items hidden by permissive ones (1)
+        line 4: deny tcp from any to any port @risky
+          reached by tcp from 192.0.2.1 port 49152 to 198.51.100.1 port 22
+          destination port 23 is unreachable
+            hidden by line 3: allow tcp from any to any port 23
+              which lets through tcp from 192.0.2.1 port 49152 to 198.51.100.1 port 23
+
+      Permissive rules hidden by blocking ones (1)
+        line 5: allow tcp from 10.1.8.10 to 10.2.0.20 port 22
+          hidden by line 4: deny tcp from any to any port @risky
+            which blocks tcp from 10.1.8.10 port 49152 to 10.2.0.20 port 22
+
+      Reachable rules (1)
+        line 3: allow tcp from any to any port 23
+          reached by tcp from 192.0.2.1 port 49152 to 198.51.100.1 port 23
+
+      3 rules: 1 unreachable, 0 undecided, 2 reachable
+
+      """
+    expect run_command("", input: input) == CommandResult { exit_code: 1, stdout: report }
+  })
+}
+
+test "an item is named with all its hiders" with scenarios {
+  with_tool(() => {
+    input = """
+      group protocols both tcp,udp
+      allow udp from 10.1.0.5 to 10.2.0.53 port 53
+      allow tcp from 10.1.0.5 to 10.2.0.53 port 53
+      deny @both from 10.1.0.5 to 10.2.0.53 port 53
+      deny tcp from 10.1.0.6 to 10.2.0.53 port 53
+      allow @both from 10.1.0.5,10.1.0.6,2001:db8::6 to 10.2.0.53 port 53
+      """
+    report = """
+      Blocking rules hidden by permissive ones (1)
+        line 4: deny @both from 10.1.0.5 to 10.2.0.53 port 53
+          hidden by line 2: allow udp from 10.1.0.5 to 10.2.0.53 port 53
+            which lets through udp from 10.1.0.5 port 49152 to 10.2.0.53 port 53
+          hidden by line 3: allow tcp from 10.1.0.5 to 10.2.0.53 port 53
+            which lets through tcp from 10.1.0.5 port 49152 to 10.2.0.53 port 53
+
+      Reachable rules (4)
+        line 2: allow udp from 10.1.0.5 to 10.2.0.53 port 53
+          reached by udp from 10.1.0.5 port 49152 to 10.2.0.53 port 53
+        line 3: allow tcp from 10.1.0.5 to 10.2.0.53 port 53
+          reached by tcp from 10.1.0.5 port 49152 to 10.2.0.53 port 53
+        line 5: deny tcp from 10.1.0.6 to 10.2.0.53 port 53
+          reached by tcp from 10.1.0.6 port 49152 to 10.2.0.53 port 53
+        line 6: allow @both from 10.1.0.5,10.1.0.6,2001:db8::6 to 10.2.0.53 port 53
+          reached by udp from 10.1.0.6 port 49152 to 10.2.0.53 port 53
+          protocol tcp is unreachable
+            hidden by line 3: allow tcp from 10.1.0.5 to 10.2.0.53 port 53
+              which lets through tcp from 10.1.0.5 port 49152 to 10.2.0.53 port 53
+            hidden by line 5: deny tcp from 10.1.0.6 to 10.2.0.53 port 53
+              which blocks tcp from 10.1.0.6 port 49152 to 10.2.0.53 port 53
+          source 10.1.0.5 is unreachable
+            hidden by line 2: allow udp from 10.1.0.5 to 10.2.0.53 port 53
+              which lets through udp from 10.1.0.5 port 49152 to 10.2.0.53 port 53
+            hidden by line 3: allow tcp from 10.1.0.5 to 10.2.0.53 port 53
+              which lets through tcp from 10.1.0.5 port 49152 to 10.2.0.53 port 53
+
+      5 rules: 1 unreachable, 0 undecided, 4 reachable
+
+      """
+    expect run_command("", input: input) == CommandResult { exit_code: 1, stdout: report }
+  })
+}
+
+test "a group's unreadable address casts doubt on later rules and items" with scenarios {
+  with_tool(() => {
+    input = """
+      group addresses doors 10.3.0.5,10.3.0.256
+      allow udp from @doors,10.3.0.256 to 10.2.0.40 port 514
+      deny tcp from any except @doors to 10.2.0.40 port 22
+      deny udp from 10.3.0.5 to 10.2.0.40 port 514,515
+      allow tcp from 10.3.0.5 to 10.2.0.40 port 22
+      allow tcp from 10.3.0.6 to 10.2.0.40 port 22
+      """
+    report = """
+      Undecided rules (3)
+        line 2: allow udp from @doors,10.3.0.256 to 10.2.0.40 port 514
+          "10.3.0.256" isn't an IPv4 or IPv6 address
+        line 3: deny tcp from any except @doors to 10.2.0.40 port 22
+          "10.3.0.256" isn't an IPv4 or IPv6 address
+        line 6: allow tcp from 10.3.0.6 to 10.2.0.40 port 22
+          may be hidden by an unreadable rule, such as line 3: deny tcp from any except @doors to 10.2.0.40 port 22
+
+      Reachable rules (2)
+        line 4: deny udp from 10.3.0.5 to 10.2.0.40 port 514,515
+          reached by udp from 10.3.0.5 port 49152 to 10.2.0.40 port 515
+          destination port 514 is undecided
+            may be hidden by an unreadable rule, such as line 2: allow udp from @doors,10.3.0.256 to 10.2.0.40 port 514
+        line 5: allow tcp from 10.3.0.5 to 10.2.0.40 port 22
+          reached by tcp from 10.3.0.5 port 49152 to 10.2.0.40 port 22
+
+      5 rules: 0 unreachable, 3 undecided, 2 reachable
+
+      """
+    expect run_command("", input: input) == CommandResult { exit_code: 1, stdout: report }
+  })
+}
+
+test "it exits with 1 if an item is named, though every rule is reachable" with scenarios {
+  with_tool(() => {
+    result = run_command("", input: "{tidy}deny tcp,udp from any to any")
+    expect result.exit_code == 1
+    expect result.stdout.ends_with("0 unreachable, 0 undecided, 2 reachable\n")
+  })
+}

@@ -4,7 +4,8 @@ must only panic explicitly
 part report_terms
 
 import printf
-import ./boxes { Packet }
+import ./boxes { Field, Packet }
+import ./findings { Finding, are_findings }
 import ./firewall { Action, Rule }
 import ./grammar { shows }
 import ./line_ranges
@@ -16,17 +17,18 @@ import ./verdicts { Hider, Verdict, is_right, takes }
 pub data UnconfirmedExample {}
 
 // The sections are printed in this order.
-table Section     | title: Str {
-  hidden_by_allow | "Blocking rules hidden by permissive ones"
-  hidden_by_deny  | "Permissive rules hidden by blocking ones"
-  redundant       | "Other unreachable rules"
-  undecided       | "Undecided rules"
-  reachable       | "Reachable rules"
+table Section           | title: Str {
+  hidden_by_allow       | "Blocking rules hidden by permissive ones"
+  items_hidden_by_allow | "Blocking rules with items hidden by permissive ones"
+  hidden_by_deny        | "Permissive rules hidden by blocking ones"
+  redundant             | "Other unreachable rules"
+  undecided             | "Undecided rules"
+  reachable             | "Reachable rules"
 }
 
-fn section_of(verdict: Verdict, rule: Rule, earlier: [Rule]) -> Section {
-  proved require names_only(verdict, earlier)
-  claim if is_right(verdict, rule, earlier) { belongs_in(result, verdict, rule, earlier) }
+fn section_of(verdict: Verdict, found: [Finding], rule: Rule, earlier: [Rule]) -> Section {
+  proved require names_only(verdict, earlier) and are_findings(found, verdict, rule, earlier)
+  claim if is_right(verdict, rule, earlier) { belongs_in(result, verdict, found, rule, earlier) }
 
   // An unreachable rule is reported first exactly when it would block a packet that gets through.
   claim if verdict is :unreachable(_) and is_right(verdict, rule, earlier) {
@@ -38,6 +40,10 @@ fn section_of(verdict: Verdict, rule: Rule, earlier: [Rule]) -> Section {
   }
 
   match verdict {
+    :reachable(_)
+      if rule.action == :deny
+        and found.any(finding => has_permissive_hider(finding.verdict, earlier)) =>
+          :items_hidden_by_allow
     :reachable(_) => :reachable
     :undecided(_) => :undecided
     :unreachable(hiders) => {
@@ -50,13 +56,20 @@ fn section_of(verdict: Verdict, rule: Rule, earlier: [Rule]) -> Section {
   }
 }
 
+fn has_permissive_hider(verdict: Verdict, earlier: [Rule]) -> Bool {
+  proved require names_only(verdict, earlier)
+
+  verdict is :unreachable(hiders) and hiders.any(hider => earlier[hider.index].action == :allow)
+}
+
 // All that the report says of one rule.
 type Entry { section: Section, text: Text }
 
-pub fn write(rules: [Rule], judged: [Verdict]) -> Text {
-  require judged.size == rules.size
+pub fn write(rules: [Rule], judged: [Verdict], found: [List<Finding>]) -> Text {
+  require judged.size == rules.size and found.size == rules.size
   proved require every at, verdict in judged { is_right(verdict, rules[at], rules[..at]) }
-  claim if succeeds { is_report(result, rules, judged) }
+  proved require every at, own in found { are_findings(own, judged[at], rules[at], rules[..at]) }
+  claim if succeeds { is_report(result, rules, judged, found) }
 
   // There's always a report, unless an example's address fails its second parse.
   claim if fails { syntax.write_packet returned none }
@@ -70,12 +83,12 @@ pub fn write(rules: [Rule], judged: [Verdict]) -> Text {
 
   var entries = List<Entry>()
   for at, rule in rules {
-    invariant entries.size == at and are_entries(entries, rules, judged)
+    invariant entries.size == at and are_entries(entries, rules, judged, found)
 
-    section = section_of(judged[at], rule, rules[..at])
-    text = entry_text(judged[at], rule, rules)
-    prove is_entry(text, judged[at], rules[at], rules)
-    prove are_entries(entries, rules, judged)
+    section = section_of(judged[at], found[at], rule, rules[..at])
+    text = entry_text(judged[at], found[at], rule, rules)
+    prove is_entry(text, judged[at], found[at], rules[at], rules)
+    prove are_entries(entries, rules, judged, found)
     entries.push(Entry { section, text })
   }
 
@@ -106,19 +119,39 @@ fn write_section(section: Section, entries: [Entry]) -> Text {
   text + "\n"
 }
 
-fn entry_text(verdict: Verdict, rule: Rule, rules: [Rule]) -> Text {
+fn entry_text(verdict: Verdict, found: [Finding], rule: Rule, rules: [Rule]) -> Text {
   proved require names_only(verdict, rules)
-  claim if succeeds { is_entry(result, verdict, rule, rules) }
+  proved require every finding in found { names_only(finding.verdict, rules) }
+  claim if succeeds { is_entry(result, verdict, found, rule, rules) }
 
   lines = reasons(verdict, rule, rules)
-  "  {quote(rule)}\n{indent(lines)}"
+  var notes = List<Text>()
+  for finding in found { notes.push(finding_text(finding, rules)) }
+  "  {quote(rule)}\n{indent(lines, "    ")}{notes.join("")}"
 }
 
-fn indent(lines: [Text]) -> Text {
-  claim result == indented(lines)
+fn finding_text(finding: Finding, rules: [Rule]) -> Text {
+  proved require names_only(finding.verdict, rules)
+  claim if succeeds { tells_finding(result, finding, rules) }
+
+  state: Str = if finding.verdict is :unreachable(_) { "unreachable" } else { "undecided" }
+  heading = "    {label(finding.listed.field)} {finding.listed.item.word} is {state}\n"
+  heading + indent(reasons(finding.verdict, finding.cut_down, rules), "      ")
+}
+
+table label(field: Field) -> Str {
+  :protocol         => "protocol"
+  :source           => "source"
+  :source_port      => "source port"
+  :destination      => "destination"
+  :destination_port => "destination port"
+}
+
+fn indent(lines: [Text], margin: Str) -> Text {
+  claim result == indented(lines, margin)
 
   var text = ""
-  for line in lines { text.add("    {line}\n") }
+  for line in lines { text.add("{margin}{line}\n") }
   text
 }
 

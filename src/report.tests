@@ -3,7 +3,8 @@ import ./inet { Inet }
 
 fn report_on(lines: [Str], max_boxes: Size = 1000) -> Text {
   rules = syntax.read_rules(lines.join("\n"))
-  write(rules, verdicts.judge_all(rules, max_boxes))
+  judged = verdicts.judge_all(rules, max_boxes)
+  write(rules, judged, findings.find_all(rules, judged, max_boxes))
 }
 
 test "the sections come in order of danger, and not in the order of the file" {
@@ -318,4 +319,46 @@ test "a hider's example isn't odd just to get past an unreadable rule" {
     "allow icmpv6 from any to any",
     "deny icmpv6 from any to any",
   ]).contains("line 1 takes it first, lets through icmpv6 from 2001:db8::1 to 2001:db8::2\n")
+}
+
+fn headings_in(report: Str) -> List<Str> { report.lines().filter(line => line.ends_with(")")) }
+
+test "a blocking rule with an item that's let through comes second" {
+  expect headings_in(report_on([
+    "allow tcp from any to any port 23",
+    "deny tcp from any to any port 22,23",
+    "allow tcp from any to any port 22",
+    "deny tcp from any to any port 23",
+  ]))
+    == [
+      "Blocking rules hidden by permissive ones (1)",
+      "Blocking rules with items hidden by permissive ones (1)",
+      "Permissive rules hidden by blocking ones (1)",
+      "Reachable rules (1)",
+    ]
+}
+
+test "any other hidden item leaves its rule among the reachable ones" {
+  (first, second) = each(("deny", "deny"), ("deny", "allow"), ("allow", "allow"))
+  report = report_on(["{first} udp from any to any", "{second} tcp,udp from any to any"])
+  expect headings_in(report) == ["Reachable rules (2)"]
+  expect report.contains("\n    protocol udp is unreachable\n      hidden by line 1:")
+}
+
+test "items are named in the order of their fields" {
+  report = report_on([
+    "deny tcp from any to any port 2",
+    "deny tcp from any to ::2",
+    "deny tcp from any port 2 to any",
+    "deny tcp from ::2 to any",
+    "deny udp from any to any",
+    "deny tcp,udp from ::1,0::2 port 1,02 to ::1,::2/128 port 1,2-2",
+  ])
+  expect report.lines().filter_map(line => line.trim().strip_suffix(" is unreachable")) == [
+    "protocol udp",
+    "source 0::2",
+    "source port 02",
+    "destination ::2/128",
+    "destination port 2-2",
+  ]
 }

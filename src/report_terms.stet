@@ -9,14 +9,28 @@ spec fn is_overridden(rule: Rule, earlier: [Rule]) -> Bool {
   }
 }
 
-spec fn belongs_in(section: Section, verdict: Verdict, rule: Rule, earlier: [Rule]) -> Bool {
+// The rule would block the packets of an unreachable item, but some of them are let through.
+spec fn has_leaking_item(found: [Finding], rule: Rule, earlier: [Rule]) -> Bool {
+  rule.action == :deny and any finding in found {
+    finding.verdict is :unreachable(_) and is_overridden(finding.cut_down, earlier)
+  }
+}
+
+spec fn belongs_in(
+  section: Section,
+  verdict: Verdict,
+  found: [Finding],
+  rule: Rule,
+  earlier: [Rule],
+) -> Bool {
   is_unreachable = verdict is :unreachable(_)
   match section {
     :hidden_by_allow => is_unreachable and rule.action == :deny and is_overridden(rule, earlier)
+    :items_hidden_by_allow => verdict is :reachable(_) and has_leaking_item(found, rule, earlier)
     :hidden_by_deny => is_unreachable and rule.action == :allow and is_overridden(rule, earlier)
     :redundant => is_unreachable and not is_overridden(rule, earlier)
     :undecided => verdict is :undecided(_)
-    :reachable => verdict is :reachable(_)
+    :reachable => verdict is :reachable(_) and not has_leaking_item(found, rule, earlier)
   }
 }
 
@@ -103,22 +117,53 @@ spec fn explain(lines: [Text], verdict: Verdict, rules: [Rule]) -> Bool {
   }
 }
 
-spec fn indented(lines: [Text]) -> [u8] { lines.flat_map(line => "    {line}\n".bytes) }
+spec fn indented(lines: [Text], margin: [u8]) -> [u8] {
+  lines.flat_map(line => margin + "{line}\n")
+}
 
-spec fn is_entry(text: [u8], verdict: Verdict, rule: Rule, rules: [Rule]) -> Bool {
+// The text names the item and its verdict, and then has the lines that such a rule would get.
+spec fn tells_finding(text: [u8], finding: Finding, rules: [Rule]) -> Bool {
+  state: [u8] = if finding.verdict is :unreachable(_) { "unreachable\n" } else { "undecided\n" }
+  heading = "    {label(finding.listed.field)} {finding.listed.item.word} is " + state
   any lines: List<Text> {
-    explain(lines, verdict, rules)
-      and text
-        == "  line {rule.line}: {printf.replace_control_chars(rule.text)}\n" + indented(lines)
+    explain(lines, finding.verdict, rules) and text == heading + indented(lines, "      ")
+  }
+}
+
+spec fn tell_findings(notes: [Text], found: [Finding], rules: [Rule]) -> Bool {
+  notes.size == found.size and every at, note in notes { tells_finding(note, found[at], rules) }
+}
+
+spec fn is_entry(
+  text: [u8],
+  verdict: Verdict,
+  found: [Finding],
+  rule: Rule,
+  rules: [Rule],
+) -> Bool {
+  heading = "  line {rule.line}: {printf.replace_control_chars(rule.text)}\n"
+  any lines: List<Text> {
+    explain(lines, verdict, rules) and any notes: List<Text> {
+      tell_findings(notes, found, rules)
+        and text == heading + indented(lines, "    ") + notes.join("")
+    }
   }
 }
 
 // Each rule has one entry, which is in the section of its verdict.
-spec fn are_entries(entries: [Entry], rules: [Rule], judged: [Verdict]) -> Bool {
-  entries.size <= rules.size and judged.size == rules.size and every at, entry in entries {
-    belongs_in(entry.section, judged[at], rules[at], rules[..at])
-      and is_entry(entry.text, judged[at], rules[at], rules)
-  }
+spec fn are_entries(
+  entries: [Entry],
+  rules: [Rule],
+  judged: [Verdict],
+  found: [List<Finding>],
+) -> Bool {
+  entries.size <= rules.size
+    and judged.size == rules.size
+    and found.size == rules.size
+    and every at, entry in entries {
+      belongs_in(entry.section, judged[at], found[at], rules[at], rules[..at])
+        and is_entry(entry.text, judged[at], found[at], rules[at], rules)
+    }
 }
 
 // A section has each of its own entries once, in the order of the file. An empty one is left out.
@@ -130,6 +175,7 @@ spec fn section_text(section: Section, entries: [Entry]) -> [u8] {
 
 spec fn all_sections(entries: [Entry]) -> [u8] {
   section_text(:hidden_by_allow, entries)
+    + section_text(:items_hidden_by_allow, entries)
     + section_text(:hidden_by_deny, entries)
     + section_text(:redundant, entries)
     + section_text(:undecided, entries)
@@ -146,10 +192,15 @@ spec fn summary_text(judged: [Verdict]) -> [u8] {
     + ": {unreachable} unreachable, {undecided} undecided, {reachable} reachable\n"
 }
 
-pub spec fn is_report(text: [u8], rules: [Rule], judged: [Verdict]) -> Bool {
+pub spec fn is_report(
+  text: [u8],
+  rules: [Rule],
+  judged: [Verdict],
+  found: [List<Finding>],
+) -> Bool {
   any entries: List<Entry> {
     entries.size == rules.size
-      and are_entries(entries, rules, judged)
+      and are_entries(entries, rules, judged, found)
       and text == all_sections(entries) + summary_text(judged)
   }
 }

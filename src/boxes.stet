@@ -64,9 +64,19 @@ pub data PacketBox {
     and all_ports.contains(source_port.bounds())
     and all_ports.contains(destination_port.bounds())
 
+// All the bounds are tested first, since they usually save a look at the lists.
 pub inline fn PacketBox.has(self, packet: Packet) -> Bool {
   @family == packet.family
-    and @protocol.has(packet.protocol)
+    and @protocol.bounds().has(packet.protocol)
+    and @source.bounds().has(packet.source)
+    and @source_port.bounds().has(packet.source_port)
+    and @destination.bounds().has(packet.destination)
+    and @destination_port.bounds().has(packet.destination_port)
+    and (not @has_gaps() or @has_in_each_field(packet))
+}
+
+fn PacketBox.has_in_each_field(self, packet: Packet) -> Bool {
+  @protocol.has(packet.protocol)
     and @source.has(packet.source)
     and @source_port.has(packet.source_port)
     and @destination.has(packet.destination)

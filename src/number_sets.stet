@@ -4,13 +4,14 @@ import hint
 import ./spans { Span, are_apart, hold }
 
 // A set is never empty. Its bounds are its lowest number and its highest.
-pub type NumberSet { whole: [Span; 1], parts: Frozen<List<Span>>? }
+pub type NumberSet { whole: [Span; 1], parts: Frozen<Parts>? }
   claim if @parts is some(parts) {
-    parts.size > 1
-      and are_apart(parts.value)
-      and parts.value[0].low == @whole[0].low
-      and parts.value[parts.size - 1].high == @whole[0].high
+    parts.list[0].low == @whole[0].low and parts.list[parts.list.size - 1].high == @whole[0].high
   }
+
+// The spans' total width is kept as a float's bits, so that a set always equals itself.
+type Parts { list: List<Span>, width_bits: u64 }
+  claim @list.size > 1 and are_apart(@list)
 
 pub fn NumberSet.new(span: Span) -> NumberSet { NumberSet { whole: [span], parts: none } }
 
@@ -26,7 +27,9 @@ fn from_spans(take list: List<Span>) -> NumberSet? {
   claim every number: i128 { is_in(number, result) == hold(old list, number) }
 
   bounds = (try list.first()).widened_to(try list.last())
-  NumberSet { whole: [bounds], parts: if list.size > 1 { Frozen.of(list) } else { none } }
+  if list.size == 1 { return NumberSet(bounds) }
+  width_bits = spans.width_within(list, bounds).bits()
+  NumberSet { whole: [bounds], parts: Frozen.of(Parts { list, width_bits }) }
 }
 
 pub spec fn NumberSet.holds(self, number: Int) -> Bool { hold(@spans(), number) }
@@ -40,7 +43,7 @@ pub fn NumberSet.bounds(self) -> Span { @whole[0] }
 pub fn NumberSet.has_gaps(self) -> Bool { @parts is not none }
 
 pub fn NumberSet.spans(self) -> [Span] {
-  if @parts is some(parts) { parts.value } else { @whole }
+  if @parts is some(parts) { parts.list } else { @whole }
 }
 
 // Returns those of its spans that overlap the other's bounds.
@@ -81,7 +84,8 @@ pub fn NumberSet.overlaps(self, other: NumberSet) -> Bool {
   claim result == any number: i128 { @has(number) and other.has(number) }
 
   if not @bounds().overlaps(other.bounds()) { return false }
-  if not @has_gaps() and not other.has_gaps() { return true }
+  if not @has_gaps() and (not other.has_gaps() or @contains(other)) { return true }
+  if not other.has_gaps() and other.contains(self) { return true }
   spans.find_shared(@spans_near(other), other.spans_near(self)) is not none
 }
 
@@ -116,11 +120,29 @@ pub inline fn NumberSet.shared_width(self, other: NumberSet) -> F64 {
   @bounds().shared_with(other.bounds()).width()
 }
 
+// Enough to tell whether two lists have much in common or little.
+const max_samples = 16
+
 fn NumberSet.shared_width_by_lists(self, other: NumberSet) -> F64 {
   hint.no_inline()
-  var width = 0.0
-  for span in spans.shared(@spans_near(other), other.spans_near(self)) { width += span.width() }
-  width
+  if @spans().size < other.spans().size { other.sampled_width(self) } else { @sampled_width(other) }
+}
+
+// Estimates how much it has of the other set, from a few of that one's spans.
+fn NumberSet.sampled_width(self, other: NumberSet) -> F64 {
+  list = other.spans()
+  var sampled = 0.0, shared = 0.0
+  for chunk in list.chunks(list.size / max_samples + 1) {
+    sampled += chunk[0].width()
+    shared += @width_within(chunk[0])
+  }
+
+  shared / sampled * other.width_within(other.bounds())
+}
+
+fn NumberSet.width_within(self, window: Span) -> F64 {
+  if @parts is some(parts) and window.contains(@bounds()) { return F64.from_bits(parts.width_bits) }
+  spans.width_within(@spans(), window)
 }
 
 // Returns none if nothing is left.

@@ -74,7 +74,22 @@ pub fn near(list: [Span], window: Span) -> [Span] {
   }
 
   rest = list[list.partition_point(span => span.high < window.low)..]
+
+  // A narrow window, such as one host, seldom needs a second search.
+  for at, span in rest.first_items(2) {
+    if span.low > window.high { return rest[..at] }
+  }
+
   rest[..rest.partition_point(span => span.low <= window.high)]
+}
+
+// Roughly how many of the list's numbers are in the window.
+pub fn width_within(list: [Span], window: Span) -> F64 {
+  proved require are_apart(list)
+
+  var width = 0.0
+  for span in near(list, window) { width += span.shared_with(window).width() }
+  width
 }
 
 // Returns a number that's in both lists, or none if there's none.

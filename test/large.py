@@ -1,7 +1,8 @@
 #!/usr/bin/env python3
-"""Runs the built program on a large firewall, and on one that's made to exhaust its boxes."""
+"""Runs the built program on a large firewall, on one that's made to exhaust its boxes, and on long lists."""
 import os
 import random
+import resource
 import subprocess
 
 
@@ -43,3 +44,32 @@ assert report.startswith(
     "Undecided rules (1)\n  line 1537: deny tcp from 0.0.0.0/0 to any\n    the boxes grew too numerous"
 ), report[:500]
 assert report.endswith("1538 rules: 0 unreachable, 1 undecided, 1537 reachable\n")
+
+
+def timed_report_on(rules):
+    """Returns the report, and the processor time that it took."""
+    before = resource.getrusage(resource.RUSAGE_CHILDREN).ru_utime
+    report = report_on(rules)
+    assert " 0 undecided" in report.splitlines()[-1] and " is undecided" not in report
+    return report, resource.getrusage(resource.RUSAGE_CHILDREN).ru_utime - before
+
+
+def hosts(count):
+    return [network(10 << 24 | number, 32) for number in rng.sample(range(1 << 24), count)]
+
+
+# A group of 5,000 hosts, among those of the ordinary rules, is no slower than it is multiplied out.
+blocked, ordinary = hosts(5000), [office_rule(rng) for _ in range(298)] + ["deny any from any to any"] * 2
+both_ways = ["deny any from {} to any", "deny any from any to {}"]
+_, multiplied = timed_report_on([rule.format(host) for rule in both_ways for host in blocked] + ordinary)
+_, grouped = timed_report_on(
+    ["group addresses blocked " + ",".join(blocked)] + [rule.format("@blocked") for rule in both_ways] + ordinary
+)
+assert grouped <= multiplied, (grouped, multiplied)
+
+# Three lists of 1,000 would multiply out to a billion rules.
+sources, ports = hosts(1000), [str(port) for port in rng.sample(range(65536), 1000)]
+huge = f"tcp from {','.join(sources)} to {','.join(hosts(1000))} port {','.join(ports)}"
+report, seconds = timed_report_on([f"allow tcp from {sources[0]} to any", f"deny {huge}", f"allow {huge}"] + ordinary)
+assert f"    source {sources[0]} is unreachable\n" in report and report.count(" is unreachable") == 1
+assert seconds < 10, seconds

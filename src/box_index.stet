@@ -1,6 +1,6 @@
 // Finds which of many rules' boxes lie near a packet or a box, without looking at them all. The
 // boxes are sorted and put in groups, and a group is skipped if the box around it is elsewhere.
-import ./boxes { Packet, PacketBox }
+import ./boxes { Packet, PacketBox, is_within }
 import ./grid { most_cuts }
 import ./subtraction { Budget, covers, find_leftover }
 
@@ -8,7 +8,7 @@ import ./subtraction { Budget, covers, find_leftover }
 pub data Entry { rule: Size, box: PacketBox }
 
 type Group { bounds: PacketBox, entries: List<Entry> }
-  claim every entry in @entries { @bounds.contains(entry.box) }
+  claim every entry in @entries { is_within(entry.box, @bounds) }
 
 pub type BoxIndex { groups: List<Group> }
 
@@ -121,7 +121,7 @@ fn BoxIndex.guess_untaken(self, piece: PacketBox, before: Size) -> Packet? {
 
   var rest = piece
   for _ in 0..max_guesses {
-    invariant piece.contains(rest)
+    invariant is_within(rest, piece)
 
     example = rest.example()
     holder = @find_holder(example, before) else return example
@@ -157,6 +157,7 @@ fn BoxIndex.add_near(self, edit near: List<PacketBox>, piece: PacketBox, before:
     if not group.bounds.overlaps(piece) { continue }
     for at, entry in group.entries {
       invariant every box in old near { near.has(box) }
+      invariant every box in near { (old near).has(box) or @lists(box, before) }
       invariant are_listed(group.entries[..at], near, piece, before)
 
       if entry.rule >= before or not entry.box.overlaps(piece) { continue }

@@ -65,7 +65,11 @@ pub data PacketBox {
     and all_ports.contains(destination_port.bounds())
 
 // All the bounds are tested first, since they usually save a look at the lists.
-pub inline fn PacketBox.has(self, packet: Packet) -> Bool {
+pub fn PacketBox.has(self, packet: Packet) -> Bool {
+  claim terminates
+  claim never panics
+  claim result == (@family == packet.family and @holds_fields_of(packet))
+
   @family == packet.family
     and @protocol.bounds().has(packet.protocol)
     and @source.bounds().has(packet.source)
@@ -75,7 +79,19 @@ pub inline fn PacketBox.has(self, packet: Packet) -> Bool {
     and (not @has_gaps() or @has_in_each_field(packet))
 }
 
+spec fn PacketBox.holds_fields_of(self, packet: Packet) -> Bool {
+  opaque
+
+  @protocol.holds(packet.protocol)
+    and @source.holds(packet.source)
+    and @source_port.holds(packet.source_port)
+    and @destination.holds(packet.destination)
+    and @destination_port.holds(packet.destination_port)
+}
+
 fn PacketBox.has_in_each_field(self, packet: Packet) -> Bool {
+  claim result == @holds_fields_of(packet)
+
   @protocol.has(packet.protocol)
     and @source.has(packet.source)
     and @source_port.has(packet.source_port)
@@ -83,12 +99,38 @@ fn PacketBox.has_in_each_field(self, packet: Packet) -> Bool {
     and @destination_port.has(packet.destination_port)
 }
 
-pub inline fn PacketBox.contains(self, other: PacketBox) -> Bool {
+pub spec fn is_within(inner: PacketBox, outer: PacketBox) -> Bool {
+  opaque
+
   claim if result {
     every packet: Packet {
-      if other.has(packet) { @has(packet) }
+      if inner.has(packet) { outer.has(packet) }
     }
   }
+
+  inner.family == outer.family
+    and inner.protocol.is_within(outer.protocol)
+    and inner.source.is_within(outer.source)
+    and inner.source_port.is_within(outer.source_port)
+    and inner.destination.is_within(outer.destination)
+    and inner.destination_port.is_within(outer.destination_port)
+}
+
+pub proof fn is_within_by_field(inner: PacketBox, outer: PacketBox) {
+  claim is_within(inner, outer)
+    == (inner.family == outer.family
+      and every field: Field { inner.numbers(field).is_within(outer.numbers(field)) })
+}
+
+pub proof fn is_within_both(inner: PacketBox, middle: PacketBox, outer: PacketBox) {
+  about is_within(inner, middle), is_within(middle, outer)
+  claim if is_within(inner, middle) and is_within(middle, outer) { is_within(inner, outer) }
+}
+
+pub fn PacketBox.contains(self, other: PacketBox) -> Bool {
+  claim terminates
+  claim never panics
+  claim result == is_within(other, self)
 
   @family == other.family
     and @protocol.contains(other.protocol)
@@ -98,16 +140,49 @@ pub inline fn PacketBox.contains(self, other: PacketBox) -> Bool {
     and @destination_port.contains(other.destination_port)
 }
 
-pub inline fn PacketBox.overlaps(self, other: PacketBox) -> Bool {
-  claim if not result {
-    every packet: Packet { not (@has(packet) and other.has(packet)) }
-  }
+pub spec fn meet(one: PacketBox, other: PacketBox) -> Bool {
+  opaque
+
+  claim result or every packet: Packet { not (one.has(packet) and other.has(packet)) }
+
+  one.family == other.family
+    and one.protocol.meets(other.protocol)
+    and one.source.meets(other.source)
+    and one.source_port.meets(other.source_port)
+    and one.destination.meets(other.destination)
+    and one.destination_port.meets(other.destination_port)
+}
+
+pub proof fn larger_boxes_meet(
+  one: PacketBox,
+  around_one: PacketBox,
+  other: PacketBox,
+  around_other: PacketBox,
+) {
+  require is_within(one, around_one), is_within(other, around_other), meet(one, other)
+  claim meet(around_one, around_other)
+}
+
+pub proof fn box_meets_itself(box: PacketBox) {
+  claim meet(box, box) and is_within(box, box)
+
+  prove box.holds_fields_of(box.example())
+}
+
+pub fn PacketBox.overlaps(self, other: PacketBox) -> Bool {
+  claim terminates
+  claim never panics
+  claim result == meet(self, other)
 
   @is_near(other) and (not (@has_gaps() or other.has_gaps()) or @overlaps_in_each_field(other))
 }
 
 fn PacketBox.overlaps_in_each_field(self, other: PacketBox) -> Bool {
-  Field.all.all(field => @numbers(field).overlaps(other.numbers(field)))
+  @protocol.overlaps(other.protocol)
+    and @source.overlaps(other.source)
+    and @source_port.overlaps(other.source_port)
+    and @destination.overlaps(other.destination)
+    and @destination_port.overlaps(other.destination_port)
 }
 
 inline fn PacketBox.has_gaps(self) -> Bool {
@@ -120,16 +195,34 @@ inline fn PacketBox.has_gaps(self) -> Bool {
 
 // Whether their bounds overlap. This tells most boxes apart without a look at their lists.
 inline fn PacketBox.is_near(self, other: PacketBox) -> Bool {
-  @source.bounds().overlaps(other.source.bounds())
-    and @destination.bounds().overlaps(other.destination.bounds())
-    and @destination_port.bounds().overlaps(other.destination_port.bounds())
-    and @source_port.bounds().overlaps(other.source_port.bounds())
-    and @protocol.bounds().overlaps(other.protocol.bounds())
+  @source.is_near(other.source)
+    and @destination.is_near(other.destination)
+    and @destination_port.is_near(other.destination_port)
+    and @source_port.is_near(other.source_port)
+    and @protocol.is_near(other.protocol)
     and @family == other.family
 }
 
+pub spec fn is_shared(shared: PacketBox, one: PacketBox, other: PacketBox) -> Bool {
+  opaque
+
+  claim if result {
+    every packet: Packet {
+      shared.has(packet) == (one.has(packet) and other.has(packet))
+    }
+  }
+
+  shared.family == one.family and shared.family == other.family and every field: Field {
+    every number: i128 {
+      shared.numbers(field).holds(number)
+        == (one.numbers(field).holds(number) and other.numbers(field).holds(number))
+    }
+  }
+}
+
 pub fn PacketBox.shared_with(self, other: PacketBox) -> PacketBox {
-  require @overlaps(other)
+  proved require @overlaps(other)
+  claim is_shared(result, self, other)
   claim every packet: Packet { result.has(packet) == (@has(packet) and other.has(packet)) }
 
   PacketBox {
@@ -145,7 +238,7 @@ pub fn PacketBox.shared_with(self, other: PacketBox) -> PacketBox {
 // Returns the smallest box without gaps that contains both.
 pub fn PacketBox.widened_to(self, other: PacketBox) -> PacketBox {
   require @family == other.family
-  claim result.contains(self) and result.contains(other)
+  claim is_within(self, result) and is_within(other, result)
 
   PacketBox {
     family: @family,
@@ -169,12 +262,23 @@ pub fn PacketBox.numbers(self, field: Field) -> read NumberSet {
 
 // Returns the packets whose field is one of these numbers, or none if there are none.
 pub fn PacketBox.narrowed(self, field: Field, numbers: NumberSet) -> PacketBox? {
+  claim every packet: Packet {
+    (result is some(part) and part.has(packet))
+      == (@has(packet) and numbers.holds(packet.number(field)))
+  }
+
   if not @numbers(field).overlaps(numbers) { return none }
   @replaced(field, @numbers(field).shared_with(numbers))
 }
 
 fn PacketBox.replaced(self, field: Field, take numbers: NumberSet) -> PacketBox {
   proved require @numbers(field).contains(numbers)
+  claim result.family == @family and result.numbers(field) == old numbers
+  claim every each: Field { each == field or result.numbers(each) == @numbers(each) }
+  claim is_within(result, self)
+  claim every packet: Packet {
+    result.has(packet) == (@has(packet) and (old numbers).holds(packet.number(field)))
+  }
 
   match field {
     :protocol => PacketBox { ..self, protocol: numbers }
@@ -220,12 +324,13 @@ pub spec fn are_halves(
 // the protocol last, which keeps that part's example an ordinary packet.
 pub fn PacketBox.part_beside(self, other: PacketBox) -> PacketBox? {
   proved require @overlaps(other)
-  claim if result is some(part) { @contains(part) and not part.overlaps(other) }
+  claim if result is some(part) { is_within(part, self) and not meet(part, other) }
 
   field = try Field.all.last_where(each => not other.numbers(each).contains(@numbers(each)))
   (own, others) = (@numbers(field).bounds(), other.numbers(field).bounds())
   if others.high < own.high {
-    return @narrowed(field, NumberSet(Span { ..own, low: others.high + 1 }))
+    above = NumberSet(Span { ..own, low: others.high + 1 })
+    return @replaced(field, @numbers(field).shared_with(above))
   }
 
   @replaced(field, try @numbers(field).without(other.numbers(field)))
@@ -238,16 +343,21 @@ pub fn without_odd(wholes: [PacketBox]) -> List<PacketBox> {
       == (not packet.is_odd() and wholes.any(box => box.has(packet)))
   }
 
-  var parts = List<PacketBox>()
-  for box in wholes {
-    odd = i128(box.family.odd_protocol)
+  wholes.flat_map(box => box.parts_without_odd())
+}
 
-    // The higher protocols come first, since the only one below icmp is 0.
-    for span in [Span { ..all_protocols, low: odd + 1 }, Span { ..all_protocols, high: odd - 1 }] {
-      if box.narrowed(:protocol, NumberSet(span)) is some(part) { parts.push(part) }
-    }
+fn PacketBox.parts_without_odd(self) -> List<PacketBox> {
+  claim every packet: Packet {
+    result.any(part => part.has(packet)) == (not packet.is_odd() and @has(packet))
   }
 
+  // The higher protocols come first, since the only one below icmp is 0.
+  odd = i128(@family.odd_protocol)
+  above = NumberSet(Span { ..all_protocols, low: odd + 1 })
+  below = NumberSet(Span { ..all_protocols, high: odd - 1 })
+  var parts = List<PacketBox>()
+  if @narrowed(:protocol, above) is some(part) { parts.push(part) }
+  if @narrowed(:protocol, below) is some(part) { parts.push(part) }
   parts
 }
 

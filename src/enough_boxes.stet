@@ -46,9 +46,7 @@ pub proof fn uncut_rule_needs_none(rule: Rule, earlier: [Rule]) {
 
 spec fn is_overlap(piece: PacketBox, rule: Rule, other: Rule) -> Bool {
   any box in rule.boxes {
-    any other_box in other.boxes {
-      box.overlaps(other_box) and piece == box.shared_with(other_box)
-    }
+    any other_box in other.boxes { boxes.is_shared(piece, box, other_box) }
   }
 }
 
@@ -56,11 +54,19 @@ proof fn overlaps_are_pieces(rule: Rule, earlier: [Rule], other: Rule) {
   require earlier.has(other)
   claim every piece: PacketBox {
     if is_overlap(piece, rule, other) { is_piece(piece, rule, all_boxes(rule, earlier)) }
+  } by {
+    if rule.boxes.first_where(
+      each => other.boxes.any(other_box => boxes.is_shared(piece, each, other_box))
+    ) is some(box) {
+      if other.boxes.first_where(each => boxes.is_shared(piece, box, each)) is some(other_box) {
+        grid.shared_lies_on(box, other_box, piece, all_boxes(rule, earlier))
+      }
+    }
   }
 }
 
 // The piece lies within the rule, and is made of whole cells.
 spec fn is_piece(piece: PacketBox, rule: Rule, lines: [PacketBox]) -> Bool {
   opaque
-  lies_on(piece, lines) and any box in rule.boxes { box.contains(piece) }
+  lies_on(piece, lines) and any box in rule.boxes { boxes.is_within(piece, box) }
 }

@@ -2,7 +2,8 @@
 // protocol that has none, so what's sent only looks like the packet that was found. Nothing here
 // is built into the program.
 import ./boxes { Packet }
-import ./firewall { Rule }
+import ./findings { Finding, are_findings }
+import ./firewall { Listed, Rule, is_cut_down }
 import ./grammar { goes_by_looks, look_alike }
 import ./verdicts { Verdict, is_right, reaches, takes }
 
@@ -27,4 +28,28 @@ pub proof fn examples_are_true_as_written(verdict: Verdict, rule: Rule, earlier:
   require is_right(verdict, rule, earlier)
   require goes_by_looks(rule), every other in earlier { goes_by_looks(other) }
   claim are_true_as_written(verdict, rule, earlier)
+}
+
+pub proof fn items_examples_are_true_as_written(
+  found: [Finding],
+  verdict: Verdict,
+  rule: Rule,
+  earlier: [Rule],
+) {
+  require are_findings(found, verdict, rule, earlier)
+  require goes_by_looks(rule),
+    grammar.items_go_by_looks(rule),
+    every other in earlier { goes_by_looks(other) }
+  claim every finding in found {
+    are_true_as_written(finding.verdict, finding.cut_down, earlier)
+  } by {
+    cutting_down_goes_by_looks(finding.cut_down, rule, finding.listed)
+    examples_are_true_as_written(finding.verdict, finding.cut_down, earlier)
+  }
+}
+
+proof fn cutting_down_goes_by_looks(part: Rule, rule: Rule, listed: Listed) {
+  require is_cut_down(part, rule, listed), rule.items.has(listed)
+  require goes_by_looks(rule), grammar.items_go_by_looks(rule)
+  claim goes_by_looks(part)
 }

@@ -28,8 +28,20 @@ pub fn Rule.is_readable(self) -> Bool { @unreadable.is_empty() }
 
 pub fn Rule.matches(self, packet: Packet) -> Bool { @boxes.any(box => box.has(packet)) }
 
+pub inline fn Rule.overlaps(self, other: Rule) -> Bool {
+  claim result or every packet: Packet { not (@matches(packet) and other.matches(packet)) }
+
+  @boxes.any(box => other.boxes.any(other_box => box.overlaps(other_box)))
+}
+
 // Whether each of the other rule's boxes lies inside one of this rule's.
 pub fn Rule.contains(self, other: Rule) -> Bool {
+  claim if result {
+    every packet: Packet {
+      if other.matches(packet) { @matches(packet) }
+    }
+  }
+
   other.boxes.all(inner => @boxes.any(box => box.contains(inner)))
 }
 

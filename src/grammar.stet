@@ -59,6 +59,8 @@ pub spec fn group_named(name: [u8], groups: [Definition]) -> Definition? {
 
 // The words that one part of a list stands for, or none if it's a mistake.
 pub spec fn opened(part: [u8], kind: Kind, groups: [Definition]) -> [List<u8>]? {
+  opaque
+
   if (try part.first()) != '@' {
     return if is_item(part, kind) { [part] } else { none }
   }
@@ -68,15 +70,25 @@ pub spec fn opened(part: [u8], kind: Kind, groups: [Definition]) -> [List<u8>]? 
 }
 
 pub spec fn is_list(list: [u8], kind: Kind, groups: [Definition]) -> Bool {
+  opaque
+
   every part in list.parts(',') { opened(part, kind, groups) is not none }
 }
 
 pub spec fn words_in(list: [u8], kind: Kind, groups: [Definition]) -> [List<u8>] {
-  list.parts(',').flat_map(part => opened(part, kind, groups) else [])
+  opaque
+
+  all_opened(list.parts(','), kind, groups)
+}
+
+pub spec fn all_opened(parts: [List<u8>], kind: Kind, groups: [Definition]) -> [List<u8>] {
+  parts.flat_map(part => opened(part, kind, groups) else [])
 }
 
 // Each word once, in the order in which they first appear.
 pub spec fn different(words: [List<u8>]) -> [List<u8>] {
+  claim (every word in result { words.has(word) }) and every word in words { result.has(word) }
+
   last = words.last() else return []
   rest = words[..words.size - 1]
   if rest.has(last) { different(rest) } else { different(rest) + [last] }
@@ -94,6 +106,8 @@ spec fn kind_in(word: [u8]) -> Kind? {
 
 // Returns none unless the words after "group" are KIND NAME LIST, with a new name.
 pub spec fn definition_of(words: [List<u8>], groups: [Definition]) -> Definition? {
+  opaque
+
   if words.size != 4 { return none }
   (kind, name, list) = (try kind_in(words[1]), words[2], words[3])
   if not is_name(name) or group_named(name, groups) is not none { return none }
@@ -104,7 +118,9 @@ pub spec fn definition_of(words: [List<u8>], groups: [Definition]) -> Definition
 // What a rule says of one field, and the position of the word after that.
 pub spec data Phrase { words: [List<u8>], exceptions: [List<u8>], next: Int }
 
-spec fn list_at(words: [List<u8>], at: Int, kind: Kind, groups: [Definition]) -> [List<u8>]? {
+pub spec fn list_at(words: [List<u8>], at: Int, kind: Kind, groups: [Definition]) -> [List<u8>]? {
+  opaque
+
   list = try words.get(at)
   if list != "to" and list != "port" and is_list(list, kind, groups) {
     words_in(list, kind, groups)
@@ -114,6 +130,8 @@ spec fn list_at(words: [List<u8>], at: Int, kind: Kind, groups: [Definition]) ->
 }
 
 pub spec fn phrase_at(words: [List<u8>], at: Int, kind: Kind, groups: [Definition]) -> Phrase? {
+  opaque
+
   listed = try list_at(words, at, kind, groups)
   if words.get(at + 1) != "except" {
     return Phrase { words: listed, exceptions: [], next: at + 1 }
@@ -132,6 +150,8 @@ pub spec fn clause_at(
   may_have_ports: Bool,
   groups: [Definition],
 ) -> Clause? {
+  opaque
+
   if words.get(at) != keyword { return none }
   hosts = try phrase_at(words, at + 1, :addresses, groups)
   if words.get(hosts.next) != "port" {
@@ -143,6 +163,8 @@ pub spec fn clause_at(
 }
 
 pub spec fn all_carry_ports(protocols: [List<u8>]) -> Bool {
+  opaque
+
   every word in protocols {
     protocols_in(word) is some(span) and span.low == span.high and carries_ports(span.low)
   }
@@ -152,6 +174,8 @@ pub spec data Sentence { action: Action, protocol: Phrase, from: Clause, to: Cla
 
 // Returns none if the words aren't a rule.
 pub spec fn sentence_of(words: [List<u8>], groups: [Definition]) -> Sentence? {
+  opaque
+
   action = try action_in(try words.get(0))
   protocol = try phrase_at(words, 1, :protocols, groups)
   may_have_ports = all_carry_ports(protocol.words)
@@ -170,11 +194,13 @@ pub spec fn names_hosts(word: [u8], meaning: Meaning) -> Bool {
     }
 }
 
-// The item means what its word says. Ports are only "any" where they're left out.
-pub spec fn is_read(item: Item, kind: Kind) -> Bool {
+// A protocol or a port means what its word says. Ports are only "any" where they're left out.
+pub spec fn has_its_numbers(item: Item, kind: Kind) -> Bool {
+  opaque
+
   match kind {
     :protocols => item.meaning is :numbers(span) and protocols_in(item.word) == span
-    :addresses => names_hosts(item.word, item.meaning)
+    :addresses => true
     :ports => (item.meaning is :numbers(span) and ports_in(item.word) == span)
       or (item.meaning is :all and item.word == "any")
   }
@@ -190,7 +216,7 @@ pub spec fn are_items(items: [Frozen<Item>], words: [List<u8>]) -> Bool {
 pub spec fn names(phrase: Phrase, selection: Selection, kind: Kind) -> Bool {
   are_items(selection.items, phrase.words)
     and are_items(selection.exceptions, phrase.exceptions)
-    and every item in selection.items + selection.exceptions { is_read(item.value, kind) }
+    and every item in selection.all() { has_its_numbers(item.value, kind) }
 }
 
 pub spec fn names_end(clause: Clause, end: End) -> Bool {
@@ -214,17 +240,22 @@ pub spec fn looks_like_several(line: Str) -> Bool {
 // The words of the line, without its comment.
 pub spec fn words_on(line: [u8]) -> [List<u8>] { line.cut('#').0.word_list() }
 
-spec fn holds_group(line: [u8]) -> Bool { words_on(line).first() == "group" }
+spec fn has_content(line: Str) -> Bool { not line.cut('#').0.is_blank() }
 
-pub spec fn holds_rule(line: Str) -> Bool {
-  not line.cut('#').0.is_blank() and not holds_group(line)
-}
+spec fn holds_group(line: Str) -> Bool { has_content(line) and words_on(line).first() == "group" }
+
+pub spec fn holds_rule(line: Str) -> Bool { has_content(line) and not holds_group(line) }
 
 // The groups that these lines define.
 pub spec fn groups_in(lines: [Str]) -> [Definition] {
   last = lines.last() else return []
-  groups = groups_in(lines[..lines.size - 1])
-  if holds_group(last) and definition_of(words_on(last), groups) is some(group) {
+  groups_after(last, groups_in(lines[..lines.size - 1]))
+}
+
+pub spec fn groups_after(line: Str, groups: [Definition]) -> [Definition] {
+  opaque
+
+  if holds_group(line) and definition_of(words_on(line), groups) is some(group) {
     return groups + [group]
   }
 
@@ -239,7 +270,9 @@ pub spec fn is_well_formed(line: Str, groups: [Definition]) -> Bool {
 // The rule matches just the packets that the words describe, and quotes them.
 pub spec fn is_reading_of(rule: Rule, words: [List<u8>], groups: [Definition]) -> Bool {
   rule.text == words.join(" ") and any statement: Statement {
-    spells(words, groups, statement) and stands_for(rule, statement)
+    spells(words, groups, statement)
+      and stands_for(rule, statement)
+      and every item in statement.addresses() { names_hosts(item.word, item.meaning) }
   }
 }
 
@@ -259,6 +292,37 @@ pub spec fn goes_by_looks(rule: Rule) -> Bool {
   every one: Packet {
     every other: Packet {
       if look_alike(one, other) { rule.matches(one) == rule.matches(other) }
+    }
+  }
+}
+
+pub spec fn is_any_port(ports: Selection) -> Bool {
+  ports.items.size == 1 and ports.items[0].meaning is :all and ports.exceptions.size == 0
+}
+
+pub spec fn only_has_ports_if_carried(statement: Statement) -> Bool {
+  (is_any_port(statement.source.ports) and is_any_port(statement.destination.ports))
+    or every item in statement.protocol.items { is_one_with_ports(item.meaning) }
+}
+
+pub spec fn is_one_with_ports(protocol: Meaning) -> Bool {
+  protocol is :numbers(span) and span.low == span.high and carries_ports(span.low)
+}
+
+pub proof fn ports_need_not_be_shown(rule: Rule, statement: Statement) {
+  require stands_for(rule, statement), only_has_ports_if_carried(statement)
+  claim goes_by_looks(rule) and items_go_by_looks(rule)
+}
+
+// The same is true of the rule when it's cut down to any of its items.
+pub spec fn items_go_by_looks(rule: Rule) -> Bool {
+  every listed in rule.items {
+    every one: Packet {
+      every other: Packet {
+        if look_alike(one, other) and rule.matches(one) {
+          listed.admits(one) == listed.admits(other)
+        }
+      }
     }
   }
 }

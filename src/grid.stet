@@ -1,17 +1,12 @@
 // How many boxes a subtraction can need, worked out from the boxes alone. A piece's own gaps, and
 // the edges of the boxes that overlap it, divide it into a grid, and no cell of that grid ever has
 // to be cut. Nothing here is built into the program.
-import ./boxes { Field, PacketBox }
+import ./boxes { Field, PacketBox, is_within, meet }
 import ./number_sets { NumberSet }
-
-// One of the set's spans begins at `at`, or ends just below it.
-pub spec fn changes_at(at: Int, numbers: NumberSet) -> Bool {
-  numbers.holds(at) != numbers.holds(at - 1)
-}
 
 // One of the boxes that overlap the piece changes there, in this field.
 pub spec fn is_edge(at: Int, field: Field, piece: PacketBox, others: [PacketBox]) -> Bool {
-  any box in others { box.overlaps(piece) and changes_at(at, box.numbers(field)) }
+  any box in others { meet(box, piece) and box.numbers(field).changes_at(at) }
 }
 
 // The numbers only divide the piece along the grid.
@@ -22,7 +17,7 @@ pub spec fn follows_edges(
   others: [PacketBox],
 ) -> Bool {
   every at: i128 {
-    if piece.numbers(field).holds(at) and changes_at(at, numbers) {
+    if piece.numbers(field).holds(at) and numbers.changes_at(at) {
       starts_slice(at, field, piece, others)
     }
   }
@@ -61,14 +56,14 @@ spec fn grid_size(piece: PacketBox, others: [PacketBox]) -> Int {
 }
 
 pub spec fn is_uncut(piece: PacketBox, others: [PacketBox]) -> Bool {
-  every box in others { box.contains(piece) or not box.overlaps(piece) }
+  every box in others { is_within(piece, box) or not meet(box, piece) }
 }
 
 // A piece that no box cuts across is one cell, however many gaps it has.
 pub spec fn cells(piece: PacketBox, others: [PacketBox]) -> Int {
   opaque
 
-  claim result >= 1
+  claim 1 <= result <= grid_size(piece, others)
 
   if is_uncut(piece, others) { 1 } else { grid_size(piece, others) }
 }
@@ -82,10 +77,13 @@ pub spec fn most_cuts(pieces: [PacketBox], others: [PacketBox]) -> Int {
 
 // The box is just what some of the `lines` have in common.
 pub spec fn lies_on(box: PacketBox, lines: [PacketBox]) -> Bool {
+  opaque
+
   every field: Field {
     every number: i128 {
-      box.numbers(field).holds(number)
-        or any line in lines { line.contains(box) and not line.numbers(field).holds(number) }
+      box.numbers(field).holds(number) or any line in lines {
+        is_within(box, line) and not line.numbers(field).holds(number)
+      }
     }
   }
 }
@@ -97,6 +95,8 @@ spec fn is_simpler(
   outer: PacketBox,
   many: [PacketBox],
 ) -> Bool {
+  opaque
+
   every field: Field {
     every at: i128 {
       if starts_slice(at, field, inner, few) { starts_slice(at, field, outer, many) }
@@ -155,15 +155,209 @@ proof fn smaller_cross_section(
   }
 }
 
-proof fn fewer_cells(inner: PacketBox, few: [PacketBox], outer: PacketBox, many: [PacketBox]) {
-  require outer.contains(inner), inner == outer or lies_on(inner, many)
-  require every box in few { lies_on(box, many) }
-  claim cells(inner, few) <= cells(outer, many)
+// Where the box changes, so does a line that holds it.
+proof fn edge_is_on_a_line(
+  at: i128,
+  field: Field,
+  box: PacketBox,
+  inner: PacketBox,
+  outer: PacketBox,
+  lines: [PacketBox],
+) {
+  require lies_on(box, lines), is_within(inner, outer), meet(box, inner)
+  require at > i128.min_value(), box.numbers(field).changes_at(at)
+  claim is_edge(at, field, outer, lines)
+
+  lacked = if box.numbers(field).holds(at) { at - 1 } else { at }
+  prove any line in lines {
+    is_within(box, line) and not line.numbers(field).holds(lacked)
+  }
+
+  if lines.first_where(each => is_within(box, each) and not each.numbers(field).holds(lacked))
+      is some(line) {
+    boxes.larger_boxes_meet(box, line, inner, outer)
+    boxes.is_within_by_field(box, line)
+    prove line.numbers(field).changes_at(at)
+  }
+}
+
+proof fn starts_no_new_slice(
+  at: i128,
+  field: Field,
+  inner: PacketBox,
+  few: [PacketBox],
+  outer: PacketBox,
+  many: [PacketBox],
+) {
+  require is_part_of_grid(inner, few, outer, many), starts_slice(at, field, inner, few)
+  claim starts_slice(at, field, outer, many)
+
+  boxes.is_within_by_field(inner, outer)
+  prove outer.numbers(field).holds(at)
+  if outer.numbers(field).holds(at - 1) {
+    if not inner.numbers(field).holds(at - 1) {
+      boxes.box_meets_itself(inner)
+      edge_is_on_a_line(at, field, inner, inner, outer, many)
+    } else if few.first_where(each => meet(each, inner) and each.numbers(field).changes_at(at))
+        is some(box) {
+      edge_is_on_a_line(at, field, box, inner, outer, many)
+    }
+  }
+}
+
+// If each line that meets `outer` holds it whole, so does what those lines have in common.
+proof fn stays_uncut(box: PacketBox, inner: PacketBox, outer: PacketBox, lines: [PacketBox]) {
+  require lies_on(box, lines), is_within(inner, outer), meet(box, inner), is_uncut(outer, lines)
+  claim is_within(inner, box)
+
+  prove every line in lines {
+    if is_within(box, line) {
+      every field: Field { inner.numbers(field).is_within(line.numbers(field)) }
+    }
+  } by {
+    boxes.larger_boxes_meet(box, line, inner, outer)
+    boxes.is_within_both(inner, outer, line)
+    boxes.is_within_by_field(inner, line)
+  }
+
+  prove every field: Field { inner.numbers(field).is_within(box.numbers(field)) }
+
+  boxes.is_within_by_field(inner, box)
+}
+
+spec fn is_part_of_grid(
+  inner: PacketBox,
+  few: [PacketBox],
+  outer: PacketBox,
+  many: [PacketBox],
+) -> Bool {
+  is_within(inner, outer)
+    and (inner == outer or lies_on(inner, many))
+    and every box in few { lies_on(box, many) }
+}
+
+proof fn smaller_grid(inner: PacketBox, few: [PacketBox], outer: PacketBox, many: [PacketBox]) {
+  require is_simpler(inner, few, outer, many)
+  claim grid_size(inner, few) <= grid_size(outer, many)
 
   cells_by_field(:protocol, inner, few)
   cells_by_field(:protocol, outer, many)
   fewer_slices(i128.max_value(), :protocol, inner, few, outer, many)
   smaller_cross_section(:protocol, Field.all, inner, few, outer, many)
+}
+
+proof fn fewer_cells(inner: PacketBox, few: [PacketBox], outer: PacketBox, many: [PacketBox]) {
+  require is_part_of_grid(inner, few, outer, many)
+  claim cells(inner, few) <= cells(outer, many)
+
+  if is_uncut(outer, many) {
+    prove every box in few {
+      if meet(box, inner) { is_within(inner, box) }
+    } by {
+      stays_uncut(box, inner, outer, many)
+    }
+  } else {
+    prove every field: Field {
+      every at: i128 {
+        if starts_slice(at, field, inner, few) { starts_slice(at, field, outer, many) }
+      }
+    } by {
+      starts_no_new_slice(at, field, inner, few, outer, many)
+    }
+
+    smaller_grid(inner, few, outer, many)
+  }
+}
+
+proof fn half_is_simpler(
+  half: PacketBox,
+  piece: PacketBox,
+  taken: [PacketBox],
+  near: [PacketBox],
+  across: Field,
+  numbers: NumberSet,
+) {
+  require is_within(half, piece), follows_edges(numbers, across, piece, near)
+  require every box in near { taken.has(box) }
+  require every field: Field {
+    every at: i128 {
+      if half.numbers(field).holds(at) and half.numbers(field).changes_at(at) {
+        piece.numbers(field).changes_at(at) or (field == across and numbers.changes_at(at))
+      }
+    }
+  }
+
+  claim is_simpler(half, near, piece, taken)
+
+  prove every box in near {
+    if meet(box, half) { meet(box, piece) }
+  } by {
+    boxes.box_meets_itself(box)
+    boxes.larger_boxes_meet(box, box, half, piece)
+  }
+}
+
+proof fn slices_add_up(
+  high: Int,
+  field: Field,
+  inside: PacketBox,
+  outside: PacketBox,
+  near: [PacketBox],
+  piece: PacketBox,
+  taken: [PacketBox],
+) {
+  require is_simpler(inside, near, piece, taken), is_simpler(outside, near, piece, taken)
+  require every at: i128 {
+    not (inside.numbers(field).holds(at) and outside.numbers(field).holds(at))
+  }
+
+  require high <= i128.max_value()
+  decreases high - i128.min_value() + 1
+  claim slices_up_to(high, field, inside, near) + slices_up_to(high, field, outside, near)
+    <= slices_up_to(high, field, piece, taken)
+
+  if high >= i128.min_value() {
+    slices_add_up(high - 1, field, inside, outside, near, piece, taken)
+  }
+}
+
+// This is for the cut that there's no budget for.
+pub proof fn cut_needs_two_cells(
+  piece: PacketBox,
+  taken: [PacketBox],
+  near: [PacketBox],
+  field: Field,
+  numbers: NumberSet,
+) {
+  require piece.numbers(field).overlaps(numbers), not numbers.contains(piece.numbers(field))
+  require follows_edges(numbers, field, piece, near), every box in near { taken.has(box) }
+  require not is_uncut(piece, taken)
+  claim cells(piece, taken) >= 2
+
+  one_slice_is_undivided(i128.max_value(), field, piece, taken, numbers)
+  prove slices(field, piece, taken) >= 2
+  cells_by_field(field, piece, taken)
+}
+
+proof fn one_slice_is_undivided(
+  high: Int,
+  field: Field,
+  piece: PacketBox,
+  others: [PacketBox],
+  numbers: NumberSet,
+) {
+  spec own = piece.numbers(field)
+
+  require follows_edges(numbers, field, piece, others), high <= i128.max_value()
+  decreases high - i128.min_value() + 1
+
+  claim slices_up_to(high, field, piece, others) >= 2 or every at: i128 {
+    if at <= high and own.holds(at) { numbers.holds(at) == numbers.holds(own.bounds().low) }
+  }
+
+  if high >= i128.min_value() {
+    one_slice_is_undivided(high - 1, field, piece, others, numbers)
+  }
 }
 
 // A cut along the grid shares the cells out between the halves.
@@ -180,6 +374,25 @@ pub proof fn cut_shares_cells(
   require follows_edges(numbers, field, piece, near), every box in near { taken.has(box) }
   claim cells(inside, near) + cells(outside, near) <= cells(piece, taken)
 
+  half_is_simpler(inside, piece, taken, near, field, numbers)
+  half_is_simpler(outside, piece, taken, near, field, numbers)
+  slices_add_up(i128.max_value(), field, inside, outside, near, piece, taken)
+  prove slices(field, inside, near) + slices(field, outside, near) <= slices(field, piece, taken)
+  grids_add_up(field, inside, outside, near, piece, taken)
+}
+
+proof fn grids_add_up(
+  field: Field,
+  inside: PacketBox,
+  outside: PacketBox,
+  near: [PacketBox],
+  piece: PacketBox,
+  taken: [PacketBox],
+) {
+  require is_simpler(inside, near, piece, taken), is_simpler(outside, near, piece, taken)
+  require slices(field, inside, near) + slices(field, outside, near) <= slices(field, piece, taken)
+  claim grid_size(inside, near) + grid_size(outside, near) <= grid_size(piece, taken)
+
   smaller_cross_section(field, Field.all, inside, near, piece, taken)
   smaller_cross_section(field, Field.all, outside, near, piece, taken)
   cells_by_field(field, inside, near)
@@ -187,11 +400,27 @@ pub proof fn cut_shares_cells(
   cells_by_field(field, piece, taken)
 }
 
+pub proof fn shared_lies_on(
+  one: PacketBox,
+  other: PacketBox,
+  shared: PacketBox,
+  lines: [PacketBox],
+) {
+  require lines.has(one), lines.has(other), boxes.is_shared(shared, one, other)
+  claim lies_on(shared, lines) and is_within(shared, one)
+
+  boxes.is_within_by_field(shared, one)
+  boxes.is_within_by_field(shared, other)
+  prove is_within(shared, one) and is_within(shared, other)
+}
+
 pub proof fn fewer_cuts(pieces: [PacketBox], few: [PacketBox], many: [PacketBox]) {
-  require every box in few { lies_on(box, many) }
+  require every box in few { many.has(box) }
   claim most_cuts(pieces, few) <= most_cuts(pieces, many)
 
+  prove every box in few { lies_on(box, many) } by { boxes.box_meets_itself(box) }
   prove every piece in pieces { cells(piece, few) <= cells(piece, many) } by {
+    boxes.box_meets_itself(piece)
     fewer_cells(piece, few, piece, many)
   }
 }
@@ -205,14 +434,14 @@ pub proof fn cuts_for_each_piece(
 ) {
   require every box in few { lies_on(box, many) }
   require every piece in pieces {
-    lies_on(piece, many) and any whole in wholes { whole.contains(piece) }
+    lies_on(piece, many) and any whole in wholes { is_within(piece, whole) }
   }
 
   claim most_cuts(pieces, few) <= pieces.size * most_cuts(wholes, many)
 
   if pieces.last() is some(last) {
     cuts_for_each_piece(pieces[..pieces.size - 1], few, wholes, many)
-    if wholes.first_where(each => each.contains(last)) is some(whole) {
+    if wholes.first_where(each => is_within(last, each)) is some(whole) {
       fewer_cells(last, few, whole, many)
     }
   }

@@ -6,6 +6,7 @@ part of syntax
 
 // Its own groups are already opened, and it has no word twice, so nesting can't multiply it.
 type Group { kind: Kind, items: List<Frozen<Item>> }
+  claim every item in @items { grammar.has_its_numbers(item.value, @kind) }
 
 type Groups {
   by_name: Map<Text, Group> = Map(),
@@ -22,6 +23,29 @@ spec fn is_as_defined(group: Group?, definition: Definition?) -> Bool {
     and grammar.words_of(kept.items) == given.words
 }
 
+spec fn Groups.has_address(self, item: Item) -> Bool {
+  opaque
+
+  any _, group in @by_name {
+    group.kind == :addresses and any each in group.items { each.value == item }
+  }
+}
+
+// Each address was read in this call, or else comes from a group.
+spec fn are_vouched_for(items: [Frozen<Item>], groups: Groups) -> Bool {
+  every item in items {
+    groups.has_address(item.value) or grammar.names_hosts(item.word, item.meaning)
+  }
+}
+
+spec fn adds_only_what_it_reads(before: Groups, after: Groups) -> Bool {
+  every item: Item {
+    if after.has_address(item) {
+      before.has_address(item) or grammar.names_hosts(item.word, item.meaning)
+    }
+  }
+}
+
 fn is_name(word: Str) -> Bool {
   claim result == grammar.is_name(word)
 
@@ -34,6 +58,7 @@ fn Groups.define(edit self, edit words: Words) {
   spec expected = grammar.definition_of(old words.all, old @defined)
   claim succeeds == (expected is not none)
   claim if succeeds and expected is some(definition) { @defined == old @defined + [definition] }
+  claim adds_only_what_it_reads(old self, self)
 
   kinds = "protocols, addresses or ports"
   kind_name = words.next(kinds)
@@ -54,10 +79,48 @@ fn Groups.define(edit self, edit words: Words) {
   @by_name[name] = Group { kind, items }
 }
 
-fn Groups.items_of(self, name: Str, kind: Kind) -> [Frozen<Item>] {
-  from self
+spec fn are_read(items: [Frozen<Item>], kind: Kind, groups: Groups) -> Bool {
+  (every item in items { grammar.has_its_numbers(item.value, kind) })
+    and if kind == :addresses { are_vouched_for(items, groups) }
+}
 
-  group = @by_name.get(name)
+fn read_list(list: Str, kind: Kind, groups: Groups) -> List<Frozen<Item>> {
+  claim succeeds == grammar.is_list(list, kind, groups.defined)
+  claim if succeeds {
+    grammar.are_items(result, grammar.words_in(list, kind, groups.defined))
+  }
+
+  claim if succeeds { are_read(result, kind, groups) }
+
+  parts = list.split(',').list()
+  var items = List<Frozen<Item>>()
+  for at, part in parts {
+    spec done = list.parts(',')[..at]
+
+    invariant every each in done { grammar.opened(each, kind, groups.defined) is not none }
+    invariant grammar.words_of(items) == grammar.all_opened(done, kind, groups.defined)
+    invariant are_read(items, kind, groups)
+
+    if part.is_empty() {
+      fail Complaint { message: "{quoted(list)} has an empty item" }
+    }
+
+    items.append(open(part, kind, groups))
+  }
+
+  without_repeats(items)
+}
+
+// Returns the items that one part of a list stands for.
+fn open(part: Str, kind: Kind, groups: Groups) -> List<Frozen<Item>> {
+  proved require part.size > 0
+  spec expected = grammar.opened(part, kind, groups.defined)
+  claim succeeds == (expected is not none)
+  claim if succeeds and expected is some(words) { grammar.words_of(result) == words }
+  claim if succeeds { are_read(result, kind, groups) }
+
+  name = part.strip_prefix("@") else return [Frozen.of(read_item(part, kind))]
+  group = groups.by_name.get(name)
     else fail Complaint { message: "no earlier line defines the group {quoted(name)}" }
   if group.kind != kind {
     fail Complaint {
@@ -68,34 +131,17 @@ fn Groups.items_of(self, name: Str, kind: Kind) -> [Frozen<Item>] {
   group.items
 }
 
-fn read_list(list: Str, kind: Kind, groups: Groups) -> List<Frozen<Item>> {
-  claim succeeds == grammar.is_list(list, kind, groups.defined)
-  claim if succeeds {
-    grammar.are_items(result, grammar.words_in(list, kind, groups.defined))
-  }
-
-  var items = List<Frozen<Item>>()
-  for word in list.split(',').list() {
-    if word.is_empty() {
-      fail Complaint { message: "{quoted(list)} has an empty item" }
-    }
-
-    if word.strip_prefix("@") is some(name) {
-      items.extend(groups.items_of(name, kind))
-    } else {
-      items.push(Frozen.of(read_item(word, kind)))
-    }
-  }
-
-  without_repeats(items)
-}
-
 fn without_repeats(items: [Frozen<Item>]) -> List<Frozen<Item>> {
   claim grammar.are_items(result, grammar.words_of(items))
   claim every item in result { items.has(item) }
 
+  spec words = grammar.words_of(items)
   var seen = Set<Text>(), firsts = List<Frozen<Item>>()
-  for item in items {
+  for at, item in items {
+    invariant grammar.are_items(firsts, words[..at])
+    invariant every word: Text { seen.has(word) == words[..at].has(word.bytes) }
+    invariant every each in firsts { items.has(each) }
+
     if seen.add(item.word) { firsts.push(item) }
   }
 
@@ -104,7 +150,11 @@ fn without_repeats(items: [Frozen<Item>]) -> List<Frozen<Item>> {
 
 fn read_item(word: Str, kind: Kind) -> Item {
   claim succeeds == grammar.is_item(word, kind)
-  claim if succeeds { result.word == word and grammar.is_read(result, kind) }
+  claim if succeeds {
+    result.word == word and grammar.has_its_numbers(result, kind)
+  }
+
+  claim if succeeds and kind == :addresses { grammar.names_hosts(result.word, result.meaning) }
 
   meaning: Meaning = match kind {
     :protocols => :numbers(read_protocol(word) else fail unexpected(word, kind.expected))

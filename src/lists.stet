@@ -17,6 +17,8 @@ pub type Meaning = all | numbers(Span) | network(Network) | unreadable(problem: 
 
 pub data Selection { items: List<Frozen<Item>>, exceptions: List<Frozen<Item>> = [] }
 
+pub spec fn Selection.all(self) -> [Frozen<Item>] { @items + @exceptions }
+
 // This compares the numbers themselves, so that it shares no slip with the boxes.
 pub spec fn admits(item: Item, family: Family, number: Int) -> Bool {
   match item.meaning {
@@ -54,6 +56,8 @@ pub fn Selection.numbers(self, field: Field, family: Family) -> NumberSet? {
     is_in(number, result) == (family.span_of(field).has(number) and selects(self, family, number))
   }
 
+  claim if result is some(set) { set.holds(set.bounds().low) }
+
   listed = try union_of(@items, field, family)
   whole = NumberSet(family.span_of(field))
   if not whole.overlaps(listed) { return none }
@@ -90,7 +94,7 @@ pub fn Selection.is_empty(self, field: Field) -> Bool {
 }
 
 pub spec fn Selection.is_readable(self) -> Bool {
-  every item in @items + @exceptions { item.meaning is not :unreadable(_) }
+  every item in @all() { item.meaning is not :unreadable(_) }
 }
 
 // Returns what's wrong with each address that couldn't be read.

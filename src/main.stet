@@ -91,6 +91,14 @@ fn run(options: Options) -> Bool {
   }
 
   found = findings.find_all(rules, judged, options.max_boxes)
+  prove every at, own in found {
+    every finding in own {
+      examples.are_true_as_written(finding.verdict, finding.cut_down, rules[..at])
+    }
+  } by {
+    examples.items_examples_are_true_as_written(own, judged[at], rules[at], rules[..at])
+  }
+
   output = report.write(rules, judged, found) catch _ {
     fail Failure { message: "the C library didn't read back an address that it had written" }
   }

@@ -13,7 +13,11 @@ pub type NumberSet { whole: [Span; 1], parts: Frozen<Parts>? }
 type Parts { list: List<Span>, width_bits: u64 }
   claim @list.size > 1 and are_apart(@list)
 
-pub fn NumberSet.new(span: Span) -> NumberSet { NumberSet { whole: [span], parts: none } }
+pub fn NumberSet.new(span: Span) -> NumberSet {
+  claim result.bounds() == span and every number: i128 { result.holds(number) == span.has(number) }
+
+  NumberSet { whole: [span], parts: none }
+}
 
 // Returns the numbers that are in any of the spans, or none if there are no spans.
 pub fn NumberSet.union_of(list: [Span]) -> NumberSet? {
@@ -32,23 +36,55 @@ fn from_spans(take list: List<Span>) -> NumberSet? {
   NumberSet { whole: [bounds], parts: Frozen.of(Parts { list, width_bits }) }
 }
 
-pub spec fn NumberSet.holds(self, number: Int) -> Bool { hold(@spans(), number) }
+pub spec fn NumberSet.holds(self, number: Int) -> Bool {
+  opaque
 
-pub spec fn is_in(number: i128, set: NumberSet?) -> Bool {
-  set is some(numbers) and numbers.has(number)
+  claim if result { @whole[0].low <= number <= @whole[0].high }
+  claim if @parts is none and @whole[0].low <= number <= @whole[0].high { result }
+
+  hold(@spans(), number)
 }
 
-pub fn NumberSet.bounds(self) -> Span { @whole[0] }
+pub spec fn NumberSet.is_within(self, other: NumberSet) -> Bool {
+  opaque
+
+  every number: i128 {
+    if @holds(number) { other.holds(number) }
+  }
+}
+
+pub spec fn NumberSet.meets(self, other: NumberSet) -> Bool {
+  opaque
+
+  any number: i128 { @holds(number) and other.holds(number) }
+}
+
+pub spec fn is_in(number: i128, set: NumberSet?) -> Bool {
+  set is some(numbers) and numbers.holds(number)
+}
+
+pub fn NumberSet.bounds(self) -> Span {
+  claim result == @whole[0] and @holds(result.low) and @holds(result.high)
+
+  @whole[0]
+}
 
 pub fn NumberSet.has_gaps(self) -> Bool { @parts is not none }
 
 pub fn NumberSet.spans(self) -> [Span] {
+  claim result.size > 0 and are_apart(result)
+
   if @parts is some(parts) { parts.list } else { @whole }
 }
 
 // Returns those of its spans that overlap the other's bounds.
 pub inline fn NumberSet.spans_near(self, other: NumberSet) -> [Span] {
   from self
+  claim are_apart(result)
+  claim every span in result { span.overlaps(other.bounds()) }
+  claim every number: i128 {
+    if other.bounds().has(number) or hold(result, number) { hold(result, number) == @holds(number) }
+  }
 
   if not @has_gaps() and @bounds().overlaps(other.bounds()) { return @whole }
   spans.near(@spans(), other.bounds())
@@ -68,22 +104,31 @@ fn NumberSet.lists(self, number: i128) -> Bool {
 }
 
 pub inline fn NumberSet.contains(self, other: NumberSet) -> Bool {
-  claim result == every number: i128 {
-    if other.has(number) { @has(number) }
-  }
+  claim result == other.is_within(self)
 
   @bounds().contains(other.bounds()) and (not @has_gaps() or @lists_all(other))
 }
 
 fn NumberSet.lists_all(self, other: NumberSet) -> Bool {
+  claim result == other.is_within(self)
+
   hint.no_inline()
   spans.find_missing(@spans_near(other), other.spans()) is none
 }
 
-pub fn NumberSet.overlaps(self, other: NumberSet) -> Bool {
-  claim result == any number: i128 { @has(number) and other.has(number) }
+// Whether their bounds overlap.
+pub fn NumberSet.is_near(self, other: NumberSet) -> Bool {
+  claim if not result or not (@has_gaps() or other.has_gaps()) { result == @meets(other) }
 
-  if not @bounds().overlaps(other.bounds()) { return false }
+  spec first = max(@bounds().low, other.bounds().low)
+  prove if @holds(first) and other.holds(first) { @meets(other) }
+  @bounds().overlaps(other.bounds())
+}
+
+pub fn NumberSet.overlaps(self, other: NumberSet) -> Bool {
+  claim result == @meets(other)
+
+  if not @is_near(other) { return false }
   if not @has_gaps() and (not other.has_gaps() or @contains(other)) { return true }
   if not other.has_gaps() and other.contains(self) { return true }
   spans.find_shared(@spans_near(other), other.spans_near(self)) is not none
@@ -91,7 +136,9 @@ pub fn NumberSet.overlaps(self, other: NumberSet) -> Bool {
 
 pub inline fn NumberSet.shared_with(self, other: NumberSet) -> NumberSet {
   proved require @overlaps(other)
-  claim every number: i128 { result.has(number) == (@has(number) and other.has(number)) }
+  claim every number: i128 {
+    result.holds(number) == (@holds(number) and other.holds(number))
+  }
 
   if not @has_gaps() and not other.has_gaps() {
     return NumberSet(@bounds().shared_with(other.bounds()))
@@ -102,7 +149,9 @@ pub inline fn NumberSet.shared_with(self, other: NumberSet) -> NumberSet {
 
 fn NumberSet.shared_by_lists(self, other: NumberSet) -> NumberSet {
   proved require @overlaps(other)
-  claim every number: i128 { result.has(number) == (@has(number) and other.has(number)) }
+  claim every number: i128 {
+    result.holds(number) == (@holds(number) and other.holds(number))
+  }
 
   hint.no_inline()
 
@@ -148,19 +197,36 @@ fn NumberSet.width_within(self, window: Span) -> F64 {
 // Returns none if nothing is left.
 pub fn NumberSet.without(self, other: NumberSet) -> NumberSet? {
   claim every number: i128 {
-    is_in(number, result) == (@has(number) and not other.has(number))
+    is_in(number, result) == (@holds(number) and not other.holds(number))
   }
 
   from_spans(spans.shared(@spans(), spans.outside(other.spans_near(self))))
 }
 
+// One of its spans begins at `at`, or ends just below it.
+pub spec fn NumberSet.changes_at(self, at: Int) -> Bool { @holds(at) != @holds(at - 1) }
+
+// Adds each number at which it changes, between the other set's bounds.
+pub fn NumberSet.add_edges(self, edit edges: List<i128>, other: NumberSet) {
+  spec window = other.bounds()
+  claim every edge in edges {
+    (old edges).has(edge) or (window.low < edge <= window.high and @changes_at(edge))
+  }
+
+  claim if @overlaps(other) and not @contains(other) { edges.size > 0 }
+
+  spans.add_edges(edit edges, @spans_near(other), other.bounds())
+}
+
 // Returns the smallest set without gaps that contains both.
 pub fn NumberSet.widened_to(self, other: NumberSet) -> NumberSet {
+  claim @is_within(result) and other.is_within(result)
+
   NumberSet(@bounds().widened_to(other.bounds()))
 }
 
 pub fn NumberSet.pick(self, preferred: i128) -> i128 {
-  claim @has(result)
+  claim @holds(result)
 
   if @has(preferred) { preferred } else { @spans()[0].pick(preferred) }
 }

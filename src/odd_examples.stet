@@ -90,6 +90,10 @@ fn better_hider(
   add_shared(edit shared, rule, earlier[hider.index])
   pieces = boxes.without_odd(shared)
   better = taken.find_untaken(pieces, hider.index, edit budget) catch _ { return hider }
+  prove if better is some(packet) {
+    covers(shared, packet) and earlier[hider.index].matches(packet)
+  }
+
   Hider { ..hider, packet: better else hider.packet }
 }
 

@@ -63,7 +63,12 @@ fn has_permissive_hider(verdict: Verdict, earlier: [Rule]) -> Bool {
 }
 
 // All that the report says of one rule.
-type Entry { section: Section, text: Text }
+type Entry {
+  section: Section,
+  text: Text,
+  lines: ProofOnly<List<Text>>,  // the part of the text that gives its own verdict
+  notes: ProofOnly<Text>,        // the part that names its items
+}
 
 pub fn write(rules: [Rule], judged: [Verdict], found: [List<Finding>]) -> Text {
   require judged.size == rules.size and found.size == rules.size
@@ -82,17 +87,31 @@ pub fn write(rules: [Rule], judged: [Verdict], found: [List<Finding>]) -> Text {
   }
 
   var entries = List<Entry>()
-  for at, rule in rules {
+  for at in 0..rules.size {
     invariant entries.size == at and are_entries(entries, rules, judged, found)
 
-    section = section_of(judged[at], found[at], rule, rules[..at])
-    text = entry_text(judged[at], found[at], rule, rules)
-    prove is_entry(text, judged[at], found[at], rules[at], rules)
-    prove are_entries(entries, rules, judged, found)
-    entries.push(Entry { section, text })
+    entries.push(entry_for(at, rules, judged, found))
   }
 
   lay_out(entries) + summary(judged)
+}
+
+fn entry_for(at: Size, rules: [Rule], judged: [Verdict], found: [List<Finding>]) -> Entry {
+  require at < rules.size and at < judged.size and at < found.size
+  proved require is_right(judged[at], rules[at], rules[..at])
+  proved require are_findings(found[at], judged[at], rules[at], rules[..at])
+  claim if succeeds {
+    belongs_in(result.section, judged[at], found[at], rules[at], rules[..at])
+  }
+
+  claim if succeeds { is_entry(result, judged[at], found[at], rules[at], rules) }
+
+  rule = rules[at]
+  section = section_of(judged[at], found[at], rule, rules[..at])
+  lines = reasons(judged[at], rule, rules)
+  notes = findings_text(found[at], rules)
+  text = "  {quote(rule)}\n{indent(lines, "    ")}{notes}"
+  Entry { section, text, lines: proof_only(lines), notes: proof_only(notes) }
 }
 
 fn lay_out(entries: [Entry]) -> Text {
@@ -119,15 +138,19 @@ fn write_section(section: Section, entries: [Entry]) -> Text {
   text + "\n"
 }
 
-fn entry_text(verdict: Verdict, found: [Finding], rule: Rule, rules: [Rule]) -> Text {
-  proved require names_only(verdict, rules)
+fn findings_text(found: [Finding], rules: [Rule]) -> Text {
   proved require every finding in found { names_only(finding.verdict, rules) }
-  claim if succeeds { is_entry(result, verdict, found, rule, rules) }
+  claim if succeeds { tells_findings(result, found, rules) }
 
-  lines = reasons(verdict, rule, rules)
   var notes = List<Text>()
-  for finding in found { notes.push(finding_text(finding, rules)) }
-  "  {quote(rule)}\n{indent(lines, "    ")}{notes.join("")}"
+  for at, finding in found {
+    invariant tell_each(notes, found[..at], rules)
+
+    notes.push(finding_text(finding, rules))
+  }
+
+  prove tell_each(notes, found, rules)
+  notes.join("")
 }
 
 fn finding_text(finding: Finding, rules: [Rule]) -> Text {

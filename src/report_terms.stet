@@ -130,24 +130,33 @@ spec fn tells_finding(text: [u8], finding: Finding, rules: [Rule]) -> Bool {
   }
 }
 
-spec fn tell_findings(notes: [Text], found: [Finding], rules: [Rule]) -> Bool {
+spec fn tell_each(notes: [Text], found: [Finding], rules: [Rule]) -> Bool {
   notes.size == found.size and every at, note in notes { tells_finding(note, found[at], rules) }
 }
 
+spec fn tells_findings(text: [u8], found: [Finding], rules: [Rule]) -> Bool {
+  any notes: List<Text> { tell_each(notes, found, rules) and text == notes.join("") }
+}
+
 spec fn is_entry(
-  text: [u8],
+  entry: Entry,
   verdict: Verdict,
   found: [Finding],
   rule: Rule,
   rules: [Rule],
 ) -> Bool {
-  heading = "  line {rule.line}: {printf.replace_control_chars(rule.text)}\n"
-  any lines: List<Text> {
-    explain(lines, verdict, rules) and any notes: List<Text> {
-      tell_findings(notes, found, rules)
-        and text == heading + indented(lines, "    ") + notes.join("")
-    }
-  }
+  explain(entry.lines, verdict, rules)
+    and tells_findings(entry.notes, found, rules)
+    and is_laid_out(entry, rule)
+}
+
+spec fn is_laid_out(entry: Entry, rule: Rule) -> Bool {
+  opaque
+
+  entry.text
+    == "  line {rule.line}: {printf.replace_control_chars(rule.text)}\n"
+      + indented(entry.lines, "    ")
+      + entry.notes
 }
 
 // Each rule has one entry, which is in the section of its verdict.
@@ -162,7 +171,7 @@ spec fn are_entries(
     and found.size == rules.size
     and every at, entry in entries {
       belongs_in(entry.section, judged[at], found[at], rules[at], rules[..at])
-        and is_entry(entry.text, judged[at], found[at], rules[at], rules)
+        and is_entry(entry, judged[at], found[at], rules[at], rules)
     }
 }
 

@@ -52,7 +52,11 @@ pub fn merged(list: [Span]) -> List<Span> {
 
   sorted = list.sorted_by(span => span.low)
   var joined = List<Span>()
-  for span in sorted {
+  for at, span in sorted {
+    invariant are_apart(joined)
+    invariant joined.size == 0 or (at > 0 and joined[joined.size - 1].low <= sorted[at - 1].low)
+    invariant every number: i128 { hold(joined, number) == hold(sorted[..at], number) }
+
     if edit joined.last() is some(last) and (span.low <= last.high or span.low - 1 == last.high) {
       last = last.widened_to(span)
     } else {
@@ -138,6 +142,16 @@ pub fn shared(left: [Span], right: [Span]) -> List<Span> {
 
   var both = List<Span>(), i = 0, j = 0
   while i < left.size and j < right.size {
+    invariant 0 <= i <= left.size and 0 <= j <= right.size and are_apart(both)
+    invariant every span in both {
+      i == left.size or j == right.size or span.high + 1 < max(left[i].low, right[j].low)
+    }
+
+    invariant every number: i128 {
+      (hold(left, number) and hold(right, number))
+        == (hold(both, number) or (hold(left[i..], number) and hold(right[j..], number)))
+    }
+
     if left[i].overlaps(right[j]) { both.push(left[i].shared_with(right[j])) }
     if left[i].high < right[j].high { i += 1 } else { j += 1 }
   }
@@ -159,4 +173,23 @@ pub fn outside(list: [Span]) -> List<Span> {
 
   gaps.push(Span { low, high: i128.max_value() })
   gaps
+}
+
+// Adds each number at which a span begins, or just below which it ends, if it cuts the window.
+pub inline fn add_edges(edit edges: List<i128>, list: [Span], window: Span) {
+  proved require are_apart(list) and every span in list { span.overlaps(window) }
+  claim every edge in edges { (old edges).has(edge) or cuts_at(edge, list, window) }
+  claim edges.size > 0 or every span in list { span.contains(window) }
+
+  for at, span in list {
+    invariant every edge in edges { (old edges).has(edge) or cuts_at(edge, list, window) }
+    invariant edges.size > 0 or every each in list[..at] { each.contains(window) }
+
+    if span.low > window.low { edges.push(span.low) }
+    if span.high < window.high { edges.push(span.high + 1) }
+  }
+}
+
+pub spec fn cuts_at(edge: Int, list: [Span], window: Span) -> Bool {
+  window.low < edge <= window.high and hold(list, edge) != hold(list, edge - 1)
 }

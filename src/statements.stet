@@ -18,6 +18,10 @@ pub fn Statement.selection(self, field: Field) -> read Selection {
   }
 }
 
+pub spec fn Statement.addresses(self) -> [Frozen<Item>] {
+  @source.hosts.all() + @destination.hosts.all()
+}
+
 // This names each field itself, so that it shares no slip with Statement.selection.
 pub spec fn describes(statement: Statement, packet: Packet) -> Bool {
   selects(statement.protocol, packet.family, packet.protocol)
@@ -35,6 +39,8 @@ spec fn listed_in(statement: Statement, field: Field) -> [Listed] {
 
 // The rule matches just the packets that the statement describes, and admits to any doubt.
 pub spec fn stands_for(rule: Rule, statement: Statement) -> Bool {
+  opaque
+
   rule.action == statement.action
     and rule.is_readable() == (every field: Field { statement.selection(field).is_readable() })
     and rule.items == Field.all.flat_map(field => listed_in(statement, field))
@@ -88,6 +94,15 @@ spec fn could_mean(written: [Frozen<Item>], meant: [Frozen<Item>]) -> Bool {
   }
 }
 
+proof fn correcting_adds_no_number(written: Selection, meant: Selection) {
+  require could_mean(written.items, meant.items), could_mean(written.exceptions, meant.exceptions)
+  claim every family: Family {
+    every number: i128 {
+      if selects(meant, family, number) { selects(written, family, number) }
+    }
+  }
+}
+
 // Whatever is put in place of an unreadable address, the rule gains no packet. So one that gets
 // past it as it's written gets past it as it was meant.
 pub proof fn correcting_adds_no_packet(written: Statement, meant: Statement, packet: Packet) {
@@ -97,4 +112,13 @@ pub proof fn correcting_adds_no_packet(written: Statement, meant: Statement, pac
   }
 
   claim if meant.rule(1, "").matches(packet) { written.rule(1, "").matches(packet) }
+
+  correcting_adds_no_number(written.selection(:protocol), meant.selection(:protocol))
+  correcting_adds_no_number(written.selection(:source), meant.selection(:source))
+  correcting_adds_no_number(written.selection(:source_port), meant.selection(:source_port))
+  correcting_adds_no_number(written.selection(:destination), meant.selection(:destination))
+  correcting_adds_no_number(
+    written.selection(:destination_port),
+    meant.selection(:destination_port),
+  )
 }

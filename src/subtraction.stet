@@ -2,8 +2,8 @@
 // it is enough. A box is cut in two again and again, until each piece either lies inside a box
 // that's being subtracted or yields a packet that's in none.
 import sorted
-import ./boxes { Field, Packet, PacketBox }
-import ./grid { cells, follows_edges, most_cuts }
+import ./boxes { Field, Packet, PacketBox, is_within, meet }
+import ./grid { cells, follows_edges, is_edge, most_cuts }
 import ./number_sets { NumberSet }
 import ./spans { Span }
 
@@ -68,16 +68,16 @@ fn search(piece: PacketBox, taken: [PacketBox], edit budget: Budget) -> Packet? 
 
   near = taken.filter(box => box.overlaps(piece))
   (field, numbers) = choose_cut(piece, near)
+  proof grid.cut_needs_two_cells(piece, taken, near, field, numbers)
   budget.spend_one()
   (inside, outside) = piece.cut(field, numbers)
   proof grid.cut_shares_cells(piece, inside, outside, taken, near, field, numbers)
 
   // One packet ends the search, so start with the half that's likelier to have one.
-  if crowding(inside, near) <= crowding(outside, near) {
-    search(inside, near, edit budget) else search(outside, near, edit budget)
-  } else {
-    search(outside, near, edit budget) else search(inside, near, edit budget)
-  }
+  is_inside_emptier = crowding(inside, near) <= crowding(outside, near)
+  (first, second) = if is_inside_emptier { (inside, outside) } else { (outside, inside) }
+  if search(first, near, edit budget) is some(packet) { return packet }
+  search(second, near, edit budget)
 }
 
 // Any cut gives the right answer, so this only decides how many pieces there will be. It takes a
@@ -89,7 +89,7 @@ fn search(piece: PacketBox, taken: [PacketBox], edit budget: Budget) -> Packet? 
 // least the square root of the edges, or thousands of short lists would each add a level.
 fn choose_cut(piece: PacketBox, near: [PacketBox]) -> (Field, NumberSet) {
   proved require near.size > 0
-  proved require every box in near { box.overlaps(piece) and not box.contains(piece) }
+  proved require every box in near { meet(box, piece) and not is_within(piece, box) }
   claim never panics
   claim piece.numbers(result.0).overlaps(result.1)
     and not result.1.contains(piece.numbers(result.0))
@@ -97,6 +97,8 @@ fn choose_cut(piece: PacketBox, near: [PacketBox]) -> (Field, NumberSet) {
 
   largest = near.max_by(box => shared_volume(box, piece))
     else panic("the piece's example is in one of the boxes")
+  prove meet(largest, piece) and not is_within(piece, largest)
+  proof boxes.is_within_by_field(piece, largest)
   field = Field.all.first_where(each => not largest.numbers(each).contains(piece.numbers(each)))
     else panic("none of the boxes contains the piece")
 
@@ -107,25 +109,38 @@ fn choose_cut(piece: PacketBox, near: [PacketBox]) -> (Field, NumberSet) {
     return (field, largest.numbers(field))
   }
 
+  prove edges.size > 0
   middle = edges.size / 2
   sorted.select_nth(edit edges, middle, (one, other) => one < other)
+  prove whole.bounds().low < edges[middle] <= whole.bounds().high
+    and is_edge(edges[middle], field, piece, near)
   (field, NumberSet(Span { ..whole.bounds(), high: edges[middle] - 1 }))
 }
 
 // Returns each number in the piece's bounds at which a box begins, or just below which it ends.
 fn edges_across(piece: PacketBox, field: Field, near: [PacketBox]) -> List<i128> {
+  proved require every box in near { meet(box, piece) }
+  claim are_edges(result, field, piece, near)
+  claim result.size > 0 or every box in near { piece.numbers(field).is_within(box.numbers(field)) }
+
   whole = piece.numbers(field)
   var edges = List<i128>()
-  for box in near {
+  for at, box in near {
+    invariant are_edges(edges, field, piece, near)
+    invariant edges.size > 0 or every each in near[..at] { whole.is_within(each.numbers(field)) }
+
     numbers = box.numbers(field)
-    if numbers.contains(whole) { continue }
-    for span in numbers.spans_near(whole) {
-      if span.low > whole.bounds().low { edges.push(span.low) }
-      if span.high < whole.bounds().high { edges.push(span.high + 1) }
-    }
+    if not numbers.contains(whole) { numbers.add_edges(edit edges, whole) }
   }
 
   edges
+}
+
+spec fn are_edges(edges: [i128], field: Field, piece: PacketBox, near: [PacketBox]) -> Bool {
+  bounds = piece.numbers(field).bounds()
+  every edge in edges {
+    bounds.low < edge <= bounds.high and is_edge(edge, field, piece, near)
+  }
 }
 
 // How many of the boxes an average packet of the piece is in.

@@ -65,7 +65,9 @@ pub fn read_rules(text: Str) -> List<Rule> {
 
   // An example can leave out the ports of a protocol that has none, since no rule looks at them.
   claim if succeeds {
-    every rule in result { grammar.goes_by_looks(rule) }
+    every rule in result {
+      grammar.goes_by_looks(rule) and grammar.items_go_by_looks(rule)
+    }
   }
 
   // A group's mistake refuses the file, even if nothing uses that group.
@@ -82,26 +84,60 @@ pub fn read_rules(text: Str) -> List<Rule> {
 
   var rules = List<Rule>(), groups = Groups {}
   for index, whole_line in text.lines() {
-    line = index + 1
-    if has_stray_break(whole_line) {
-      fail Mistake { line, message: "has a line break that isn't LF or CR LF" }
+    invariant groups.defined == groups_in(lines[..index])
+    invariant every item: Item {
+      if groups.has_address(item) { grammar.names_hosts(item.word, item.meaning) }
     }
 
-    (content, _) = whole_line.cut('#')
-    if content.is_blank() { continue }
-    var words = Words { all: content.words().list() }
-    {
-      if words.skip("group") {
-        groups.define(edit words)
-      } else {
-        rules.push(read_rule(line, edit words, groups))
-      }
-    } catch e {
+    invariant rules.map(rule => rule.line - 1)
+      == range_list(0, index).filter(at => holds_rule(lines[at]))
+    invariant every rule in rules {
+      1 <= rule.line <= lines.size
+        and is_reading_of(rule, words_on(lines[rule.line - 1]), groups_in(lines[..rule.line - 1]))
+    }
+
+    line = index + 1
+    read = read_line(line, whole_line, edit groups) catch e {
       fail Mistake { line, message: e.message }
     }
+
+    if take read is some(rule) { rules.push(rule) }
   }
 
   rules
+}
+
+// Returns none if the line is blank, or defines a group.
+fn read_line(line: Int, text: Str, edit groups: Groups) -> Rule? {
+  spec defined = old groups.defined
+  claim succeeds == (not grammar.looks_like_several(text) and grammar.is_well_formed(text, defined))
+  claim if succeeds { groups.defined == grammar.groups_after(text, defined) }
+  claim if succeeds { (result is not none) == holds_rule(text) }
+  claim if succeeds and result is some(rule) { is_rule_for(rule, line, words_on(text), old groups) }
+  claim adds_only_what_it_reads(old groups, groups)
+
+  if has_stray_break(text) {
+    fail Complaint { message: "has a line break that isn't LF or CR LF" }
+  }
+
+  (content, _) = text.cut('#')
+  if content.is_blank() { return none }
+  var words = Words { all: content.words().list() }
+  if not words.skip("group") { return read_rule(line, edit words, groups) }
+  groups.define(edit words)
+  none
+}
+
+spec fn is_rule_for(rule: Rule, line: Int, words: [List<u8>], groups: Groups) -> Bool {
+  rule.line == line
+    and rule.text == words.join(" ")
+    and grammar.goes_by_looks(rule)
+    and grammar.items_go_by_looks(rule)
+    and any statement: Statement {
+      grammar.spells(words, groups.defined, statement)
+        and statements.stands_for(rule, statement)
+        and are_vouched_for(statement.addresses(), groups)
+    }
 }
 
 // A spare CR at either end of the line, as in CR CR LF, does no harm.
@@ -115,11 +151,12 @@ fn has_stray_break(line: Str) -> Bool {
 fn read_rule(line: Int, edit words: Words, groups: Groups) -> Rule {
   proved require words.at == 0
   claim succeeds == (sentence_of(old words.all, groups.defined) is not none)
-  claim if succeeds {
-    result.line == line and is_reading_of(result, old words.all, groups.defined)
-  }
+  claim if succeeds { is_rule_for(result, line, old words.all, groups) }
 
-  read_statement(edit words, groups).rule(line, words.all.join(" "))
+  statement = read_statement(edit words, groups)
+  rule = statement.rule(line, words.all.join(" "))
+  proof grammar.ports_need_not_be_shown(rule, statement)
+  rule
 }
 
 fn read_statement(edit words: Words, groups: Groups) -> Statement {
@@ -127,20 +164,31 @@ fn read_statement(edit words: Words, groups: Groups) -> Statement {
   claim words.all == old words.all
   claim succeeds == (sentence_of(words.all, groups.defined) is not none)
   claim if succeeds { grammar.spells(words.all, groups.defined, result) }
+  claim if succeeds { are_vouched_for(result.addresses(), groups) }
+  claim if succeeds { grammar.only_has_ports_if_carried(result) }
 
   first = words.next("allow or deny")
   action = Action.from_name(first) else fail unexpected(first, "allow or deny")
   protocol = read_selection(edit words, :protocols, groups)
 
   // A packet of any other protocol has no ports, so no rule may tell two of them apart by one.
-  may_have_ports = protocol.items.all(item => {
-    item.meaning is :numbers(span) and span.low == span.high and has_ports(span.low)
-  })
-
+  may_have_ports = all_have_ports(protocol.items)
+  prove grammar.phrase_at(words.all, 1, :protocols, groups.defined) is some(phrase)
+    and may_have_ports == grammar.all_carry_ports(phrase.words)
   source = read_end(edit words, "from", may_have_ports, groups)
   destination = read_end(edit words, "to", may_have_ports, groups)
   words.finish()
   Statement { action, protocol, source, destination }
+}
+
+fn all_have_ports(protocols: [Frozen<Item>]) -> Bool {
+  proved require every item in protocols { grammar.has_its_numbers(item.value, :protocols) }
+  claim result == grammar.all_carry_ports(grammar.words_of(protocols))
+  claim result == every item in protocols { grammar.is_one_with_ports(item.meaning) }
+
+  protocols.all(item => {
+    item.meaning is :numbers(span) and span.low == span.high and has_ports(span.low)
+  })
 }
 
 fn read_end(edit words: Words, keyword: Str, may_have_ports: Bool, groups: Groups) -> End {
@@ -150,6 +198,9 @@ fn read_end(edit words: Words, keyword: Str, may_have_ports: Bool, groups: Group
   claim if succeeds and expected is some(clause) {
     grammar.names_end(clause, result) and words.at == clause.ports.next
   }
+
+  claim if succeeds { are_vouched_for(result.hosts.all(), groups) }
+  claim if succeeds { may_have_ports or grammar.is_any_port(result.ports) }
 
   if not words.skip(keyword) { fail words.complaint("\"{keyword}\"") }
   hosts = read_selection(edit words, :addresses, groups)
@@ -175,9 +226,25 @@ fn read_selection(edit words: Words, kind: Kind, groups: Groups) -> Selection {
     grammar.names(phrase, result, kind) and words.at == phrase.next
   }
 
-  items = read_list(words.next_list(kind), kind, groups)
+  claim if succeeds { are_read(result.all(), kind, groups) }
+
+  items = read_next_list(edit words, kind, groups)
   if not words.skip("except") { return Selection { items } }
-  Selection { items, exceptions: read_list(words.next_list(kind), kind, groups) }
+  Selection { items, exceptions: read_next_list(edit words, kind, groups) }
+}
+
+fn read_next_list(edit words: Words, kind: Kind, groups: Groups) -> List<Frozen<Item>> {
+  spec expected = grammar.list_at(old words.all, old words.at, kind, groups.defined)
+  claim words.all == old words.all
+  claim succeeds == (expected is not none)
+  claim if succeeds and expected is some(listed) { grammar.are_items(result, listed) }
+  claim if succeeds {
+    are_read(result, kind, groups) and words.at == old words.at + 1
+  }
+
+  list = words.next(kind.expected)
+  if list == "to" or list == "port" { fail unexpected(list, kind.expected) }  // It was left out.
+  read_list(list, kind, groups)
 }
 
 type Words { all: List<Str>, at: Size = 0 }
@@ -201,12 +268,6 @@ fn Words.next(edit self, expected: Str) -> Text {
   word = @all.get(@at) else fail @complaint(expected)
   @at += 1
   word
-}
-
-fn Words.next_list(edit self, kind: Kind) -> Text {
-  list = @next(kind.expected)
-  if list == "to" or list == "port" { fail unexpected(list, kind.expected) }  // It was left out.
-  list
 }
 
 fn Words.complaint(self, expected: Str) -> Complaint {

@@ -243,27 +243,35 @@ spec fn are_overlaps(entries: [Entry], rule: Rule, earlier: [Rule]) -> Bool {
 // Returns boxes of the earlier rules, enough to cover all that those take from the rule. They
 // aren't trimmed to it, since each would then have the rule's lists, and be slow to compare.
 fn taken_from(rule: Rule, earlier: [Rule], with_unreadable: Bool = false) -> List<PacketBox> {
-  claim every packet: Packet {
+  claim covers_taken(result, rule, earlier, with_unreadable)
+  claim every box in result { all_boxes(rule, earlier).has(box) }
+
+  var taken = List<PacketBox>()
+  for at, other in earlier {
+    invariant covers_taken(taken, rule, earlier[..at], with_unreadable)
+    invariant every box in taken { all_boxes(rule, earlier).has(box) }
+
+    if not (with_unreadable or other.is_readable()) or not rule.overlaps(other) { continue }
+    if other.contains(rule) { return other.boxes }
+    taken.extend(other.boxes)
+  }
+
+  taken
+}
+
+spec fn covers_taken(
+  taken: [PacketBox],
+  rule: Rule,
+  earlier: [Rule],
+  with_unreadable: Bool,
+) -> Bool {
+  every packet: Packet {
     if rule.matches(packet) {
-      covers(result, packet) == any other in earlier {
+      covers(taken, packet) == any other in earlier {
         (with_unreadable or other.is_readable()) and other.matches(packet)
       }
     }
   }
-
-  claim every box in result { all_boxes(rule, earlier).has(box) }
-
-  var taken = List<PacketBox>()
-  for other in earlier {
-    if not with_unreadable and not other.is_readable() { continue }
-    for box in other.boxes {
-      if not rule.boxes.any(own => own.overlaps(box)) { continue }
-      if other.contains(rule) { return other.boxes }
-      taken.push(box)
-    }
-  }
-
-  taken
 }
 
 // Adds the packets that both rules match.
@@ -276,9 +284,34 @@ fn add_shared(edit shared: List<PacketBox>, rule: Rule, other: Rule) {
   claim shared.size == old shared.size + overlap_count(rule, other)
   claim every piece in shared { (old shared).has(piece) or is_overlap(piece, rule, other) }
 
-  for box in rule.boxes {
-    for other_box in other.boxes {
-      if box.overlaps(other_box) { shared.push(box.shared_with(other_box)) }
+  for at, box in rule.boxes {
+    invariant every packet: Packet {
+      covers(shared, packet)
+        == (covers(old shared, packet)
+          or (covers(rule.boxes[..at], packet) and other.matches(packet)))
     }
+
+    add_overlaps(edit shared, box, other.boxes)
+  }
+}
+
+fn add_overlaps(edit shared: List<PacketBox>, box: PacketBox, others: [PacketBox]) {
+  claim every packet: Packet {
+    covers(shared, packet)
+      == (covers(old shared, packet) or (box.has(packet) and covers(others, packet)))
+  }
+
+  claim shared.size == old shared.size + others.count(other => box.overlaps(other))
+  claim every piece in shared {
+    (old shared).has(piece) or any other in others { boxes.is_shared(piece, box, other) }
+  }
+
+  for at, other in others {
+    invariant every packet: Packet {
+      covers(shared, packet)
+        == (covers(old shared, packet) or (box.has(packet) and covers(others[..at], packet)))
+    }
+
+    if box.overlaps(other) { shared.push(box.shared_with(other)) }
   }
 }

@@ -1,6 +1,6 @@
 // Finds which of many rules' boxes lie near a packet or a box, without looking at them all. The
 // boxes are sorted and put in groups, and a group is skipped if the box around it is elsewhere.
-import ./boxes { Packet, PacketBox, is_within }
+import ./boxes { Packet, PacketBox, is_within, meet }
 import ./grid { most_cuts }
 import ./subtraction { Budget, covers, find_leftover }
 
@@ -92,6 +92,7 @@ pub fn BoxIndex.find_untaken(
   }
 
   claim if fails { budget.boxes_left == 0 }
+  claim budget.boxes_left <= old budget.boxes_left
   claim PacketBox.cut.calls.size == old budget.boxes_left - budget.boxes_left
   claim old budget.boxes_left - budget.boxes_left + Int(fails) <= most_cuts(pieces, @boxes())
 
@@ -136,8 +137,16 @@ fn BoxIndex.find_holder(self, packet: Packet, before: Size) -> PacketBox? {
   claim if result is none { not @takes(packet, before) }
   claim if result is some(box) { box.has(packet) }
 
-  for group in @groups {
-    if not group.bounds.has(packet) { continue }
+  for at, group in @groups {
+    invariant every each in @groups[..at] {
+      every entry in each.entries { entry.rule >= before or not entry.box.has(packet) }
+    }
+
+    if not group.bounds.has(packet) {
+      prove every entry in group.entries { not entry.box.has(packet) }
+      continue
+    }
+
     holder = group.entries.first_where(entry => entry.rule < before and entry.box.has(packet))
     if holder is some(entry) { return entry.box }
   }
@@ -153,11 +162,24 @@ fn BoxIndex.add_near(self, edit near: List<PacketBox>, piece: PacketBox, before:
     if piece.has(packet) and @takes(packet, before) { covers(near, packet) }
   }
 
-  for group in @groups {
-    if not group.bounds.overlaps(piece) { continue }
+  for done, group in @groups {
+    invariant every box in old near { near.has(box) }
+    invariant every box in near { (old near).has(box) or @lists(box, before) }
+    invariant every each in @groups[..done] { are_listed(each.entries, near, piece, before) }
+
+    if not group.bounds.overlaps(piece) {
+      prove every entry in group.entries { not meet(entry.box, piece) } by {
+        boxes.box_meets_itself(piece)
+        boxes.larger_boxes_meet(entry.box, group.bounds, piece, piece)
+      }
+
+      continue
+    }
+
     for at, entry in group.entries {
       invariant every box in old near { near.has(box) }
       invariant every box in near { (old near).has(box) or @lists(box, before) }
+      invariant every each in @groups[..done] { are_listed(each.entries, near, piece, before) }
       invariant are_listed(group.entries[..at], near, piece, before)
 
       if entry.rule >= before or not entry.box.overlaps(piece) { continue }
@@ -169,6 +191,6 @@ fn BoxIndex.add_near(self, edit near: List<PacketBox>, piece: PacketBox, before:
 
 spec fn are_listed(entries: [Entry], near: [PacketBox], piece: PacketBox, before: Int) -> Bool {
   every entry in entries {
-    if entry.rule < before and entry.box.overlaps(piece) { near.has(entry.box) }
+    if entry.rule < before and meet(entry.box, piece) { near.has(entry.box) }
   }
 }

@@ -153,6 +153,10 @@ pub spec fn meet(one: PacketBox, other: PacketBox) -> Bool {
     and one.destination_port.meets(other.destination_port)
 }
 
+proof fn meet_in_field(one: PacketBox, other: PacketBox, field: Field) {
+  claim if meet(one, other) { one.numbers(field).meets(other.numbers(field)) }
+}
+
 pub proof fn larger_boxes_meet(
   one: PacketBox,
   around_one: PacketBox,
@@ -327,13 +331,9 @@ pub fn PacketBox.part_beside(self, other: PacketBox) -> PacketBox? {
   claim if result is some(part) { is_within(part, self) and not meet(part, other) }
 
   field = try Field.all.last_where(each => not other.numbers(each).contains(@numbers(each)))
-  (own, others) = (@numbers(field).bounds(), other.numbers(field).bounds())
-  if others.high < own.high {
-    above = NumberSet(Span { ..own, low: others.high + 1 })
-    return @replaced(field, @numbers(field).shared_with(above))
-  }
-
-  @replaced(field, try @numbers(field).without(other.numbers(field)))
+  part = @replaced(field, try @numbers(field).part_beside(other.numbers(field)))
+  proof meet_in_field(part, other, field)
+  part
 }
 
 // Returns the parts of the boxes whose packets aren't odd.

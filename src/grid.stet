@@ -220,9 +220,28 @@ proof fn stays_uncut(box: PacketBox, inner: PacketBox, outer: PacketBox, lines: 
     boxes.is_within_by_field(inner, line)
   }
 
-  prove every field: Field { inner.numbers(field).is_within(box.numbers(field)) }
+  prove every field: Field { inner.numbers(field).is_within(box.numbers(field)) } by {
+    is_within_its_lines(inner.numbers(field), field, box, lines)
+  }
 
   boxes.is_within_by_field(inner, box)
+}
+
+proof fn is_within_its_lines(numbers: NumberSet, field: Field, box: PacketBox, lines: [PacketBox]) {
+  require lies_on(box, lines)
+  require every line in lines {
+    if is_within(box, line) { numbers.is_within(line.numbers(field)) }
+  }
+
+  claim numbers.is_within(box.numbers(field))
+
+  prove every number: i128 {
+    if numbers.holds(number) { box.numbers(field).holds(number) }
+  } by {
+    prove any line in lines {
+      is_within(box, line) and not line.numbers(field).holds(number)
+    }
+  }
 }
 
 spec fn is_part_of_grid(
@@ -294,6 +313,18 @@ proof fn half_is_simpler(
   } by {
     boxes.box_meets_itself(box)
     boxes.larger_boxes_meet(box, box, half, piece)
+  }
+
+  boxes.is_within_by_field(half, piece)
+  prove every field: Field {
+    every at: i128 {
+      if starts_slice(at, field, half, near) { starts_slice(at, field, piece, taken) }
+    }
+  } by {
+    prove half.numbers(field).is_within(piece.numbers(field))
+    prove piece.numbers(field).holds(at)
+    prove if is_edge(at, field, half, near) { is_edge(at, field, piece, near) }
+    prove if is_edge(at, field, piece, near) { is_edge(at, field, piece, taken) }
   }
 }
 

@@ -163,8 +163,7 @@ fn NumberSet.shared_by_lists(self, other: NumberSet) -> NumberSet {
 
 // Roughly how many numbers are in both sets.
 pub inline fn NumberSet.shared_width(self, other: NumberSet) -> F64 {
-  proved require @overlaps(other)
-
+  if not @bounds().overlaps(other.bounds()) { return 0.0 }
   if @has_gaps() or other.has_gaps() { return @shared_width_by_lists(other) }
   @bounds().shared_with(other.bounds()).width()
 }
@@ -201,6 +200,14 @@ pub fn NumberSet.without(self, other: NumberSet) -> NumberSet? {
   }
 
   from_spans(spans.shared(@spans(), spans.outside(other.spans_near(self))))
+}
+
+// Returns some of the numbers that the other lacks: those above it, if there are any.
+pub fn NumberSet.part_beside(self, other: NumberSet) -> NumberSet? {
+  claim if result is some(part) { part.is_within(self) and not part.meets(other) }
+
+  if @bounds().high <= other.bounds().high { return @without(other) }
+  @shared_with(NumberSet(Span { ..@bounds(), low: other.bounds().high + 1 }))
 }
 
 // One of its spans begins at `at`, or ends just below it.

@@ -86,15 +86,19 @@ fn better_hider(
   claim PacketBox.cut.calls.size == old budget.boxes_left - budget.boxes_left
 
   if not hider.packet.is_odd() { return hider }
-  var shared = List<PacketBox>()
-  add_shared(edit shared, rule, earlier[hider.index])
-  pieces = boxes.without_odd(shared)
+  pieces = shared_without_odd(rule, earlier[hider.index])
   better = taken.find_untaken(pieces, hider.index, edit budget) catch _ { return hider }
-  prove if better is some(packet) {
-    covers(shared, packet) and earlier[hider.index].matches(packet)
+  Hider { ..hider, packet: better else hider.packet }
+}
+
+fn shared_without_odd(rule: Rule, other: Rule) -> List<PacketBox> {
+  claim every packet: Packet {
+    covers(result, packet) == (not packet.is_odd() and rule.matches(packet) and other.matches(packet))
   }
 
-  Hider { ..hider, packet: better else hider.packet }
+  var shared = List<PacketBox>()
+  add_shared(edit shared, rule, other)
+  boxes.without_odd(shared)
 }
 
 // Each example is only odd if no other packet would be true in its place.

@@ -67,7 +67,13 @@ type Entry {
   section: Section,
   text: Text,
   lines: ProofOnly<List<Text>>,  // the part of the text that gives its own verdict
-  notes: ProofOnly<Text>,        // the part that names its items
+  notes: ProofOnly<List<Note>>,  // the part that names its items
+}
+
+// All that it says of one item.
+type Note {
+  text: Text,
+  lines: ProofOnly<List<Text>>,  // the part of the text below its heading
 }
 
 pub fn write(rules: [Rule], judged: [Verdict], found: [List<Finding>]) -> Text {
@@ -109,8 +115,8 @@ fn entry_for(at: Size, rules: [Rule], judged: [Verdict], found: [List<Finding>])
   rule = rules[at]
   section = section_of(judged[at], found[at], rule, rules[..at])
   lines = reasons(judged[at], rule, rules)
-  notes = findings_text(found[at], rules)
-  text = "  {quote(rule)}\n{indent(lines, "    ")}{notes}"
+  notes = notes_for(found[at], rules)
+  text = "  {quote(rule)}\n{indent(lines, "    ")}{join_notes(notes)}"
   Entry { section, text, lines: proof_only(lines), notes: proof_only(notes) }
 }
 
@@ -138,28 +144,36 @@ fn write_section(section: Section, entries: [Entry]) -> Text {
   text + "\n"
 }
 
-fn findings_text(found: [Finding], rules: [Rule]) -> Text {
+fn notes_for(found: [Finding], rules: [Rule]) -> List<Note> {
   proved require every finding in found { names_only(finding.verdict, rules) }
-  claim if succeeds { tells_findings(result, found, rules) }
+  claim if succeeds { tell_each(result, found, rules) }
 
-  var notes = List<Text>()
+  var notes = List<Note>()
   for at, finding in found {
     invariant tell_each(notes, found[..at], rules)
 
-    notes.push(finding_text(finding, rules))
+    notes.push(note_for(finding, rules))
   }
 
-  prove tell_each(notes, found, rules)
-  notes.join("")
+  notes
 }
 
-fn finding_text(finding: Finding, rules: [Rule]) -> Text {
+fn join_notes(notes: [Note]) -> Text {
+  claim result == notes.flat_map(note => note.text.bytes)
+
+  var text = ""
+  for note in notes { text.add(note.text) }
+  text
+}
+
+fn note_for(finding: Finding, rules: [Rule]) -> Note {
   proved require names_only(finding.verdict, rules)
   claim if succeeds { tells_finding(result, finding, rules) }
 
   state: Str = if finding.verdict is :unreachable(_) { "unreachable" } else { "undecided" }
   heading = "    {label(finding.listed.field)} {finding.listed.item.word} is {state}\n"
-  heading + indent(reasons(finding.verdict, finding.cut_down, rules), "      ")
+  lines = reasons(finding.verdict, finding.cut_down, rules)
+  Note { text: heading + indent(lines, "      "), lines: proof_only(lines) }
 }
 
 table label(field: Field) -> Str {

@@ -122,20 +122,20 @@ spec fn indented(lines: [Text], margin: [u8]) -> [u8] {
 }
 
 // The text names the item and its verdict, and then has the lines that such a rule would get.
-spec fn tells_finding(text: [u8], finding: Finding, rules: [Rule]) -> Bool {
+spec fn tells_finding(note: Note, finding: Finding, rules: [Rule]) -> Bool {
+  explain(note.lines, finding.verdict, rules) and is_headed(note, finding)
+}
+
+spec fn is_headed(note: Note, finding: Finding) -> Bool {
+  opaque
+
   state: [u8] = if finding.verdict is :unreachable(_) { "unreachable\n" } else { "undecided\n" }
   heading = "    {label(finding.listed.field)} {finding.listed.item.word} is " + state
-  any lines: List<Text> {
-    explain(lines, finding.verdict, rules) and text == heading + indented(lines, "      ")
-  }
+  note.text == heading + indented(note.lines, "      ")
 }
 
-spec fn tell_each(notes: [Text], found: [Finding], rules: [Rule]) -> Bool {
+spec fn tell_each(notes: [Note], found: [Finding], rules: [Rule]) -> Bool {
   notes.size == found.size and every at, note in notes { tells_finding(note, found[at], rules) }
-}
-
-spec fn tells_findings(text: [u8], found: [Finding], rules: [Rule]) -> Bool {
-  any notes: List<Text> { tell_each(notes, found, rules) and text == notes.join("") }
 }
 
 spec fn is_entry(
@@ -146,7 +146,7 @@ spec fn is_entry(
   rules: [Rule],
 ) -> Bool {
   explain(entry.lines, verdict, rules)
-    and tells_findings(entry.notes, found, rules)
+    and tell_each(entry.notes, found, rules)
     and is_laid_out(entry, rule)
 }
 
@@ -156,7 +156,7 @@ spec fn is_laid_out(entry: Entry, rule: Rule) -> Bool {
   entry.text
     == "  line {rule.line}: {printf.replace_control_chars(rule.text)}\n"
       + indented(entry.lines, "    ")
-      + entry.notes
+      + entry.notes.flat_map(note => note.text.bytes)
 }
 
 // Each rule has one entry, which is in the section of its verdict.

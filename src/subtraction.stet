@@ -34,6 +34,7 @@ pub fn find_leftover(whole: [PacketBox], taken: [PacketBox], edit budget: Budget
   }
 
   claim if fails { budget.boxes_left == 0 }
+  claim budget.boxes_left <= old budget.boxes_left
   claim PacketBox.cut.calls.size == old budget.boxes_left - budget.boxes_left
 
   // It makes no more cuts than the grid has, counting the one that it had no budget for.
@@ -66,7 +67,7 @@ fn search(piece: PacketBox, taken: [PacketBox], edit budget: Budget) -> Packet? 
   if not taken.any(box => box.has(example)) { return example }
   if taken.any(box => box.contains(piece)) { return none }
 
-  near = taken.filter(box => box.overlaps(piece))
+  near = boxes_across(piece, taken, proof_only(example))
   (field, numbers) = choose_cut(piece, near)
   proof grid.cut_needs_two_cells(piece, taken, near, field, numbers)
   budget.spend_one()
@@ -78,6 +79,24 @@ fn search(piece: PacketBox, taken: [PacketBox], edit budget: Budget) -> Packet? 
   (first, second) = if is_inside_emptier { (inside, outside) } else { (outside, inside) }
   if search(first, near, edit budget) is some(packet) { return packet }
   search(second, near, edit budget)
+}
+
+// Returns the boxes that overlap the piece, where one has its example and none holds it whole.
+fn boxes_across(
+  piece: PacketBox,
+  taken: [PacketBox],
+  example: ProofOnly<Packet>,
+) -> List<PacketBox> {
+  proved require piece.has(example) and covers(taken, example)
+  proved require every box in taken { not is_within(piece, box) }
+  claim result.size > 0 and not grid.is_uncut(piece, taken)
+  claim every box in result { taken.has(box) }
+  claim every box in result { meet(box, piece) and not is_within(piece, box) }
+  claim every packet: Packet {
+    if piece.has(packet) { covers(result, packet) == covers(taken, packet) }
+  }
+
+  taken.filter(box => box.overlaps(piece))
 }
 
 // Any cut gives the right answer, so this only decides how many pieces there will be. It takes a
@@ -103,18 +122,38 @@ fn choose_cut(piece: PacketBox, near: [PacketBox]) -> (Field, NumberSet) {
     else panic("none of the boxes contains the piece")
 
   whole = piece.numbers(field)
-  var edges = edges_across(piece, field, near)
+  edges = edges_across(piece, field, near)
   span_count = largest.numbers(field).spans_near(whole).size
   if span_count > 1 and 2 * span_count >= edges.size.isqrt() {
     return (field, largest.numbers(field))
   }
 
-  prove edges.size > 0
+  edge = median(edges)
+  prove whole.bounds().low < edge <= whole.bounds().high and is_edge(edge, field, piece, near)
+  (field, range_below(edge, whole))
+}
+
+fn median(take edges: List<i128>) -> i128 {
+  proved require edges.size > 0
+  claim (old edges).has(result)
+
   middle = edges.size / 2
+  spec before = edges
   sorted.select_nth(edit edges, middle, (one, other) => one < other)
-  prove whole.bounds().low < edges[middle] <= whole.bounds().high
-    and is_edge(edges[middle], field, piece, near)
-  (field, NumberSet(Span { ..whole.bounds(), high: edges[middle] - 1 }))
+  edge = edges[middle]
+  prove is_permutation(edges, before)
+  proof permutation_has_same_items(edges, before)
+  edge
+}
+
+fn range_below(edge: i128, whole: NumberSet) -> NumberSet {
+  proved require whole.bounds().low < edge <= whole.bounds().high
+  claim whole.meets(result) and not whole.is_within(result)
+  claim every at: i128 {
+    if result.changes_at(at) { at == edge or not whole.holds(at - 1) }
+  }
+
+  NumberSet(Span { ..whole.bounds(), high: edge - 1 })
 }
 
 // Returns each number in the piece's bounds at which a box begins, or just below which it ends.
@@ -155,8 +194,6 @@ fn crowding(piece: PacketBox, near: [PacketBox]) -> F64 {
 
 // Roughly how many packets are in both boxes.
 fn shared_volume(one: PacketBox, other: PacketBox) -> F64 {
-  proved require one.overlaps(other)
-
   one.protocol.shared_width(other.protocol) * one.source.shared_width(other.source)
     * one.source_port.shared_width(other.source_port)
     * one.destination.shared_width(other.destination)

@@ -137,18 +137,44 @@ fn judge(rule: Rule, earlier: [Rule], edit budget: Budget) -> Verdict {
     return :reachable(first)
   }
 
-  surely_taken = taken_from(rule, earlier, with_unreadable: false)
-  proof grid.fewer_cuts(rule.boxes, surely_taken, all_boxes(rule, earlier))
-  packet = find_leftover(rule.boxes, surely_taken, edit budget)
+  packet = find_unmatched(rule, earlier, edit budget, with_unreadable: false)
     else return :unreachable(find_hiders(rule, earlier, edit budget))
+  prove rule.matches(packet) and not is_surely_taken(packet, earlier)
+  prove not is_hidden(rule, earlier)
 
   // Only an unreadable rule can match this packet. If one does, look for a packet that avoids
   // those.
   suspect = earlier.find_where(other => other.matches(packet)) else return :reachable(packet)
-  perhaps_taken = taken_from(rule, earlier, with_unreadable: true)
-  proof grid.fewer_cuts(rule.boxes, perhaps_taken, all_boxes(rule, earlier))
-  if find_leftover(rule.boxes, perhaps_taken, edit budget) is some(safe) { return :reachable(safe) }
-  :undecided(:behind_unreadable(suspect))
+  safe = find_unmatched(rule, earlier, edit budget, with_unreadable: true)
+    else return :undecided(:behind_unreadable(suspect))
+  :reachable(safe)
+}
+
+// Returns a packet of the rule that the earlier ones leave, or none if there's none.
+fn find_unmatched(
+  rule: Rule,
+  earlier: [Rule],
+  edit budget: Budget,
+  with_unreadable: Bool = false,
+) -> Packet? {
+  claim if succeeds and result is some(packet) {
+    rule.matches(packet) and not is_taken(packet, earlier, with_unreadable)
+  }
+
+  claim if succeeds and result is none {
+    every packet: Packet {
+      if rule.matches(packet) { is_taken(packet, earlier, with_unreadable) }
+    }
+  }
+
+  claim if fails { budget.boxes_left == 0 }
+  claim PacketBox.cut.calls.size == old budget.boxes_left - budget.boxes_left
+  claim old budget.boxes_left - budget.boxes_left + Int(fails)
+    <= most_cuts(rule.boxes, all_boxes(rule, earlier))
+
+  taken = taken_from(rule, earlier, with_unreadable: with_unreadable)
+  proof grid.fewer_cuts(rule.boxes, taken, all_boxes(rule, earlier))
+  find_leftover(rule.boxes, taken, edit budget)
 }
 
 // A rule that overlaps this one only hides it if those packets weren't all taken sooner.
@@ -215,13 +241,71 @@ fn index_overlaps(rule: Rule, earlier: [Rule]) -> BoxIndex {
   for index, other in earlier {
     invariant are_overlaps(entries, rule, earlier[..index])
 
-    if not other.is_readable() { continue }
-    var shared = List<PacketBox>()
-    add_shared(edit shared, rule, other)
-    for box in shared { entries.push(Entry { rule: index, box }) }
+    if other.is_readable() { add_entries(edit entries, rule, other, index) }
   }
 
-  BoxIndex(entries)
+  spec listed = entries
+  index = BoxIndex(entries)
+  proof index_has_overlaps(index, listed, rule, earlier)
+  index
+}
+
+proof fn index_has_overlaps(index: BoxIndex, entries: [Entry], rule: Rule, earlier: [Rule]) {
+  require are_overlaps(entries, rule, earlier)
+  require every entry: Entry { index.has(entry) == entries.has(entry) }
+  claim every count in 0..=earlier.size {
+    every packet: Packet {
+      index.takes(packet, count)
+        == (rule.matches(packet) and is_surely_taken(packet, earlier[..count]))
+    }
+  } by {
+    entries_take(entries, rule, earlier, count, packet)
+  }
+
+  claim every box in index.boxes() {
+    any other in earlier { is_overlap(box, rule, other) }
+  } by {
+    prove any entry in entries { entry.box == box }
+  }
+}
+
+proof fn entries_take(entries: [Entry], rule: Rule, earlier: [Rule], count: Int, packet: Packet) {
+  require are_overlaps(entries, rule, earlier), 0 <= count <= earlier.size
+  claim (any entry in entries { entry.rule < count and entry.box.has(packet) })
+    == (rule.matches(packet) and is_surely_taken(packet, earlier[..count]))
+
+  if entries.first_where(each => each.rule < count and each.box.has(packet)) is some(entry) {
+    prove is_overlap(entry.box, rule, earlier[entry.rule])
+    prove rule.matches(packet) and earlier[entry.rule].matches(packet)
+  }
+}
+
+fn add_entries(edit entries: List<Entry>, rule: Rule, other: Rule, index: Size) {
+  claim every entry in old entries { entries.has(entry) }
+  claim every entry in entries {
+    (old entries).has(entry) or (entry.rule == index and is_overlap(entry.box, rule, other))
+  }
+
+  claim every packet: Packet {
+    if other.matches(packet) and rule.matches(packet) {
+      any entry in entries { entry.rule == index and entry.box.has(packet) }
+    }
+  }
+
+  var shared = List<PacketBox>()
+  add_shared(edit shared, rule, other)
+  for at, box in shared {
+    invariant every entry in old entries { entries.has(entry) }
+    invariant every entry in entries {
+      (old entries).has(entry) or (entry.rule == index and shared.has(entry.box))
+    }
+
+    invariant every each in shared[..at] {
+      any entry in entries { entry.rule == index and entry.box == each }
+    }
+
+    entries.push(Entry { rule: index, box })
+  }
 }
 
 // Each entry is part of what the rule shares with a readable one, and no such packet is left out.
@@ -267,10 +351,14 @@ spec fn covers_taken(
 ) -> Bool {
   every packet: Packet {
     if rule.matches(packet) {
-      covers(taken, packet) == any other in earlier {
-        (with_unreadable or other.is_readable()) and other.matches(packet)
-      }
+      covers(taken, packet) == is_taken(packet, earlier, with_unreadable)
     }
+  }
+}
+
+spec fn is_taken(packet: Packet, earlier: [Rule], with_unreadable: Bool) -> Bool {
+  any other in earlier {
+    (with_unreadable or other.is_readable()) and other.matches(packet)
   }
 }
 

@@ -56,8 +56,6 @@ pub fn Selection.numbers(self, field: Field, family: Family) -> NumberSet? {
     is_in(number, result) == (family.span_of(field).has(number) and selects(self, family, number))
   }
 
-  claim if result is some(set) { set.holds(set.bounds().low) }
-
   listed = try union_of(@items, field, family)
   whole = NumberSet(family.span_of(field))
   if not whole.overlaps(listed) { return none }

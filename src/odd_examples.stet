@@ -93,7 +93,8 @@ fn better_hider(
 
 fn shared_without_odd(rule: Rule, other: Rule) -> List<PacketBox> {
   claim every packet: Packet {
-    covers(result, packet) == (not packet.is_odd() and rule.matches(packet) and other.matches(packet))
+    covers(result, packet)
+      == (not packet.is_odd() and rule.matches(packet) and other.matches(packet))
   }
 
   var shared = List<PacketBox>()

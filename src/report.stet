@@ -94,9 +94,31 @@ pub fn write(rules: [Rule], judged: [Verdict], found: [List<Finding>]) -> Text {
 
   var entries = List<Entry>()
   for at in 0..rules.size {
-    invariant entries.size == at and are_entries(entries, rules, judged, found)
+    invariant entries.size == at
+    invariant every done, entry in entries {
+      belongs_in(entry.section, judged[done], found[done], rules[done], rules[..done])
+    }
 
-    entries.push(entry_for(at, rules, judged, found))
+    invariant every done, entry in entries {
+      is_entry(entry, judged[done], found[done], rules[done], rules)
+    }
+
+    next = entry_for(at, rules, judged, found)
+    spec before = entries
+    spec added = next
+    entries.push(next)
+    prove every done, entry in entries {
+      is_entry(entry, judged[done], found[done], rules[done], rules)
+    } by {
+      if done < at {
+        prove identical(entry, before[done])
+        prove is_entry(before[done], judged[done], found[done], rules[done], rules)
+        prove is_entry(entry, judged[done], found[done], rules[done], rules)
+      } else {
+        prove identical(entry, added) and done == at
+        prove is_entry(entry, judged[done], found[done], rules[done], rules)
+      }
+    }
   }
 
   lay_out(entries) + summary(judged)

@@ -23,6 +23,8 @@ spec fn belongs_in(
   rule: Rule,
   earlier: [Rule],
 ) -> Bool {
+  opaque
+
   is_unreachable = verdict is :unreachable(_)
   match section {
     :hidden_by_allow => is_unreachable and rule.action == :deny and is_overridden(rule, earlier)

@@ -1,7 +1,6 @@
 // Subtracts boxes from boxes. What's left is never listed, since it may be vast and one packet of
 // it is enough. A box is cut in two again and again, until each piece either lies inside a box
 // that's being subtracted or yields a packet that's in none.
-import sorted
 import ./boxes { Field, Packet, PacketBox, is_within, meet }
 import ./grid { cells, follows_edges, is_edge, most_cuts }
 import ./number_sets { NumberSet }
@@ -122,28 +121,23 @@ fn choose_cut(piece: PacketBox, near: [PacketBox]) -> (Field, NumberSet) {
     else panic("none of the boxes contains the piece")
 
   whole = piece.numbers(field)
-  edges = edges_across(piece, field, near)
+  var edges = edges_across(piece, field, near)
   span_count = largest.numbers(field).spans_near(whole).size
   if span_count > 1 and 2 * span_count >= edges.size.isqrt() {
     return (field, largest.numbers(field))
   }
 
-  edge = median(edges)
+  edge = median(edit edges)
   prove whole.bounds().low < edge <= whole.bounds().high and is_edge(edge, field, piece, near)
   (field, range_below(edge, whole))
 }
 
-fn median(take edges: List<i128>) -> i128 {
+fn median(edit edges: [i128]) -> i128 {
   proved require edges.size > 0
   claim (old edges).has(result)
 
-  middle = edges.size / 2
-  spec before = edges
-  sorted.select_nth(edit edges, middle, (one, other) => one < other)
-  edge = edges[middle]
-  prove is_permutation(edges, before)
-  proof permutation_has_same_items(edges, before)
-  edge
+  edges.sort()
+  edges[edges.size / 2]
 }
 
 fn range_below(edge: i128, whole: NumberSet) -> NumberSet {

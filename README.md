@@ -1,7 +1,8 @@
 # deadrules
 
-Finds the firewall rules that no packet can reach, names the earlier rules that hide them, and gives
-an example packet for every rule that still matters. The first match wins.
+Finds the firewall rules, and the items of their lists, that no packet can reach. It names the
+earlier rules that hide them, and gives an example packet for every rule that still matters. The
+first match wins.
 
     stet release -o out/deadrules       # needs a C compiler; ship the whole of out/
     out/deadrules samples/office.rules
@@ -15,9 +16,10 @@ The report begins like this, and samples/office.report has all of it:
         hidden by line 11: allow tcp from 10.1.128.0/17 to 10.2.0.0/24
           which lets through tcp from 10.1.128.1 port 49152 to 10.2.0.20 port 5432
 
-Then come the permissive rules hidden by blocking ones, the other unreachable rules, the undecided
-ones and the reachable ones. With no file, or `-`, it reads standard input. It exits with 0 if every
-rule is reachable, 1 if any is unreachable or undecided, and 2 on an error.
+Then come the blocking rules with items hidden by permissive ones, the permissive rules hidden by
+blocking ones, the other unreachable rules, the undecided ones and the reachable ones. With no file,
+or `-`, it reads standard input. It exits with 1 if any rule or item is unreachable or undecided, 0
+if none is, and 2 on an error.
 
 A run is a longest stretch of one rule's hiders that have the same action. In a run of more than
 ten, the first and the last are printed as above, and one line between them names the rest:
@@ -46,6 +48,44 @@ Where a syntax error or an unreadable address's reason quotes a word, each byte 
 ASCII is written as `\xNN`. So a stray byte order mark shows as `"\xef\xbb\xbfdeny"`. Bytes that
 aren't UTF-8 show as `\xef\xbf\xbd`.
 
+## Lists, groups and exceptions
+
+    group addresses admins 10.1.8.10,10.1.8.11
+    group addresses servers 10.2.0.0/24,2001:db8:2::/64
+    deny tcp,udp from any except @admins to @servers port 0-1023 except 80,443
+
+- **A list** may stand for PROTOCOL, ADDRESS or PORTS. Its items are joined by commas without
+  spaces, and it matches what any of them does. They may overlap, repeat or mix families, but an
+  empty one refuses the file.
+- **`group KIND NAME LIST`** defines a group, and isn't a rule. KIND is `protocols`, `addresses` or
+  `ports`. NAME is ASCII letters, digits, `-` and `_`, and case matters. In later rules and groups,
+  `@NAME` stands for its items. A name that's defined again, not yet defined or of the wrong kind
+  refuses the file. So does a bad port or protocol, even in an unused group.
+- **`except LIST`** may follow any list of a rule, once, and takes away what it matches.
+  `any except 10.0.0.0/8` still covers all of IPv6. With `port`, each protocol before `except` has
+  to be tcp, udp or sctp. If an exception leaves nothing of a list, the rule is unreachable.
+
+## Hidden items
+
+A rule can be reachable while one of its items isn't. So each item of a reachable rule is judged as
+if its list had that item alone, with all the exceptions kept. That's done for every list with two
+or more different words once its groups are opened, but not for an exception's own items. An item
+is named if it's unreachable or undecided, unless it matches no packet:
+
+    Blocking rules with items hidden by permissive ones (1)
+      line 3: deny tcp from any to any port @remote
+        reached by tcp from 192.0.2.1 port 49152 to 198.51.100.1 port 22
+        destination port 23 is unreachable
+          hidden by line 2: allow tcp from any to any port 23
+            which lets through tcp from 192.0.2.1 port 49152 to 198.51.100.1 port 23
+
+That section has each reachable `deny` with an unreachable item that an `allow` helps to hide. The
+summary still counts those rules as reachable.
+
+**Warning:** an item is only unreachable in the rule that it's named below. If it comes from a
+group, other rules may still need it. So strike it from that rule alone, by writing out the rest or
+giving the rule its own group. Deleting it from the group could change a packet's fate.
+
 ## Odd examples
 
 A packet is odd if it's icmpv6 over IPv4, or icmp over IPv6. No ordinary host sends one, but it can
@@ -63,12 +103,16 @@ a higher `--max-boxes` may find.
 ## Undecided rules
 
 - **Its address is unreadable.** That includes a prefix with bits set beyond it, like `10.0.0.1/8`.
-- **It depends on such a rule.** An unreadable address could have meant any address. A later rule is
-  still decided if its verdict is the same whatever was meant. If the packet beside one of its
-  hiders could stop sooner, the report says `unless unreadable line N takes it first`.
-- **The boxes grew too numerous.** A rule is a box of ranges, which is cut up until each piece lies
-  inside an earlier rule, or one has a packet that's in none. `--max-boxes N` limits the new boxes
-  for each rule, and is 100,000 by default.
+  One anywhere in its lists, groups or exceptions is enough. Such a rule hides nothing, even by its
+  readable items.
+- **It depends on such a rule.** An unreadable item could have meant any address, and an unreadable
+  exception may take nothing away. A later rule is still decided if its verdict is the same whatever
+  was meant. If the packet beside one of its hiders could stop sooner, the report says
+  `unless unreadable line N takes it first`.
+- **The boxes grew too numerous.** A rule is a box with a set of ranges in each field, so its lists
+  aren't multiplied out. It's cut up until each piece lies inside an earlier rule, or one has a
+  packet that's in none. `--max-boxes N` limits the new boxes for each rule and for each item, and
+  is 100,000 by default.
 
 Time grows with the square of the number of rules, or faster if many of them cross. On one core,
 1,000 ordinary rules took 0.1 seconds, 10,000 took 3 seconds and 50,000 took about a minute. A bogon
@@ -83,28 +127,29 @@ shortened, and the same took 27 seconds and 900 MB, for a report of 280 MB.
 The proofs run from the text of the file to the text of the report, for every file and every packet.
 They take an address to be the bytes that inet_pton made of it.
 
-**Reading** (src/grammar.stet, src/statements.stet, src/addresses.stet)
-- Each line that's more than a comment becomes one rule, in order. The reader refuses a file exactly
-  when such a line breaks the syntax above in something other than an address, or when any line has
-  another kind of line break inside it.
-- A rule matches just the packets that its words describe: the protocol, the ports, the families
-  that both ends allow, and the addresses that share a prefix's leading bits.
+**Reading** (src/grammar.stet, src/statements.stet, src/lists.stet, src/addresses.stet)
+- Each line that's more than a comment, and isn't a group, becomes one rule, in order. The reader
+  refuses a file exactly when a rule or a group breaks the syntax above in something other than an
+  address, or when any line has another kind of line break inside it.
+- A rule matches just the packets that its lists, groups and exceptions describe: the protocols, the
+  ports, the families that both ends allow, and the addresses that share a prefix's leading bits.
 - An address is unreadable only if inet_pton refuses it, the second parse doesn't confirm it, it has
   the wrong number of bytes, its prefix length is wrong, or it has bits set beyond that. It then
-  stands for every address of both families, and its rule is undecided.
+  stands for every address of both families, or for none in an exception, and its rule is undecided.
 
-**Judging** (src/verdicts.stet)
-- Deleting all the rules called unreachable changes no packet's fate, whatever the unreadable rules
-  were meant to be (src/deletion.stet).
+**Judging** (src/verdicts.stet, src/findings.stet)
+- Deleting all the rules called unreachable, and striking any or all of the items called unreachable
+  from their own rules, changes no packet's fate, whatever the unreadable rules were meant to be
+  (src/deletion.stet).
 - A reachable rule's packet matches it and no earlier rule, whatever the unreadable addresses were
   meant to be.
 - A readable rule that earlier readable ones cover, alone or together, is called unreachable, unless
   the boxes run out.
 - A rule is only undecided for want of boxes when exactly `--max-boxes` have been made for it alone.
   That can't happen at or above a limit that follows from the rules (src/enough_boxes.stet): the
-  cuts that would divide it along every edge of the earlier rules, times the number of searches.
-  It's 0 for a rule that each earlier one either misses or holds whole, but far above the default
-  where many cross in several fields.
+  cuts that would divide it along every edge of its own lists and of the earlier rules, times the
+  number of searches. It's 0 for a rule that each earlier one either misses or holds whole, but far
+  above the default where many cross in several fields, or the lists are long.
 - A rule is only undecided because of another if no packet of its own avoids the earlier rules. The
   one that's named is unreadable, and could take a packet that the readable ones leave.
 - The rules named as hiding another are exactly those that are the first readable match for some
@@ -112,21 +157,26 @@ They take an address to be the bytes that inet_pton made of it.
 - An example is only odd if no other packet would be true there, or if all of `--max-boxes` have
   been made for that rule. Looking for another changes no verdict, no hider and no example that
   isn't odd (src/odd_examples.stet).
+- An item that's named has the verdict that its rule would get if it were cut down to that item,
+  with the whole of `--max-boxes`. Each other item that's due to be judged has a packet that reaches
+  the rule, or matches none.
 - Judging ends, and can't panic unless it runs out of stack or memory.
 
 **Reporting** (src/report_terms.stet, src/outline.stet, src/main.stet)
 - Each rule is printed once, in the section of its verdict, and the counts are right. The first
-  section has just the unreachable blocking rules from which a permissive one takes a packet.
-- The packets and hiders that are printed below a rule are those of its verdict. A hider is only
-  said outright to block a packet or let it through if no unreadable rule could take it sooner.
+  section has just the unreachable blocking rules from which a permissive one takes a packet. The
+  second has just the reachable blocking rules with an unreachable item of which that's true.
+- The packets and hiders that are printed below a rule or an item are those of its verdict. A hider
+  is only said outright to block a packet or let it through if no unreadable rule could take it
+  sooner.
 - Each hider is named once, in order, in full or in a shortened run. Just the runs of more than ten
   are shortened, and the line for the rest has their count, their action and exactly their lines.
 - A packet of a protocol without ports is printed without them. Whatever ports it's taken to have,
   it still does what the report says (src/examples.stet).
 - Once a file is accepted, the run only ends in an error if an example's address fails its second
   parse, or the output is lost. Panics and hangs outside the judging are left to the tests.
-- If a report is printed, it's that one. After it the exit code is 0 if every rule is reachable, and
-  else 1.
+- If a report is printed, it's that one. After it the exit code is 0 if every rule is reachable and
+  no item is named, and else 1.
 
 ## What isn't
 
@@ -141,12 +191,15 @@ library that was wrong in the same way in both directions would pass it.
 - That a quoted word's bytes are spelled out, and that the odd protocols are the right ones.
 - The titles of the later sections, the reasons given for an unreadable address, for too many boxes
   and for a rule that matches no packet, and that no control character reaches the terminal.
+- That a rule's items are named once each, in order, and with the right field. The same goes for
+  the reasons for its unreadable addresses.
 - That reading and reporting don't panic or hang, and that the search stays shallow enough for the
   stack. If the C library crashes, the program panics.
 - The speed, and that the default limit is enough for ordinary firewalls.
 
 test/reference.py compares the built program with a separate simulation on 1,000 random firewalls,
-test/large.py runs it on 10,000 rules, and test/growth.py times it on dead rules behind long lists.
+and test/list_reference.py on 1,000 more with lists, groups and exceptions. test/large.py runs it on
+10,000 rules and on lists of thousands, and test/growth.py times it on dead rules behind blocklists.
 test/every_port.py has it report on every port, protocol and prefix length.
 Other tests give it a C library that's wrong about one address, and follow that through to the
 report and the exit code.

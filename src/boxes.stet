@@ -65,7 +65,7 @@ pub data PacketBox {
     and all_ports.contains(destination_port.bounds())
 
 // All the bounds are tested first, since they usually save a look at the lists.
-pub fn PacketBox.has(self, packet: Packet) -> Bool {
+pub inline fn PacketBox.has(self, packet: Packet) -> Bool {
   claim terminates
   claim never panics
   claim result == (@family == packet.family and @holds_fields_of(packet))
@@ -127,7 +127,7 @@ pub proof fn is_within_both(inner: PacketBox, middle: PacketBox, outer: PacketBo
   claim if is_within(inner, middle) and is_within(middle, outer) { is_within(inner, outer) }
 }
 
-pub fn PacketBox.contains(self, other: PacketBox) -> Bool {
+pub inline fn PacketBox.contains(self, other: PacketBox) -> Bool {
   claim terminates
   claim never panics
   claim result == is_within(other, self)
@@ -153,7 +153,7 @@ pub spec fn meet(one: PacketBox, other: PacketBox) -> Bool {
     and one.destination_port.meets(other.destination_port)
 }
 
-proof fn meet_in_field(one: PacketBox, other: PacketBox, field: Field) {
+pub proof fn meet_in_field(one: PacketBox, other: PacketBox, field: Field) {
   claim if meet(one, other) { one.numbers(field).meets(other.numbers(field)) }
 }
 
@@ -173,7 +173,7 @@ pub proof fn box_meets_itself(box: PacketBox) {
   prove box.holds_fields_of(box.example())
 }
 
-pub fn PacketBox.overlaps(self, other: PacketBox) -> Bool {
+pub inline fn PacketBox.overlaps(self, other: PacketBox) -> Bool {
   claim terminates
   claim never panics
   claim result == meet(self, other)

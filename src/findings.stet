@@ -38,6 +38,14 @@ pub fn find_all(rules: [Rule], judged: [Verdict], max_boxes: Size) -> List<List<
   claim result.size == rules.size
   claim every at, found in result { are_findings(found, judged[at], rules[at], rules[..at]) }
 
+  // So all that's claimed of a rule's verdict holds for an item's, such as when it may be
+  // undecided.
+  claim every at, found in result {
+    every finding in found {
+      finding.verdict == judge_within(finding.cut_down, rules[..at], max_boxes)
+    }
+  }
+
   var all = List<List<Finding>>()
   for at, rule in rules {
     all.push(

@@ -88,7 +88,18 @@ pub spec fn Selection.selects_nothing(self, field: Field) -> Bool {
 pub fn Selection.is_empty(self, field: Field) -> Bool {
   claim result == @selects_nothing(field)
 
-  Family.all.all(family => @numbers(field, family) is none)
+  @has_none_of(:ipv4, field) and @has_none_of(:ipv6, field)
+}
+
+fn Selection.has_none_of(self, family: Family, field: Field) -> Bool {
+  claim result == every number: i128 {
+    not (family.span_of(field).has(number) and selects(self, family, number))
+  }
+
+  set = @numbers(field, family) else return true
+  spec lowest = set.bounds().low
+  prove family.span_of(field).has(lowest) and selects(self, family, lowest)
+  false
 }
 
 pub spec fn Selection.is_readable(self) -> Bool {

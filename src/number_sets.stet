@@ -1,6 +1,5 @@
 // The numbers that one field of a packet may have. Most sets are a single range, and need no list.
 // That case is inlined, and the others aren't, so that a firewall without lists loses no speed.
-import hint
 import ./spans { Span, are_apart, hold }
 
 // A set is never empty. Its bounds are its lowest number and its highest.
@@ -99,7 +98,6 @@ pub inline fn NumberSet.has(self, number: i128) -> Bool {
 fn NumberSet.lists(self, number: i128) -> Bool {
   claim result == @holds(number)
 
-  hint.no_inline()
   spans.near(@spans(), Span.only(number)).size > 0
 }
 
@@ -112,7 +110,6 @@ pub inline fn NumberSet.contains(self, other: NumberSet) -> Bool {
 fn NumberSet.lists_all(self, other: NumberSet) -> Bool {
   claim result == other.is_within(self)
 
-  hint.no_inline()
   spans.find_missing(@spans_near(other), other.spans()) is none
 }
 
@@ -136,6 +133,7 @@ pub fn NumberSet.overlaps(self, other: NumberSet) -> Bool {
 
 pub inline fn NumberSet.shared_with(self, other: NumberSet) -> NumberSet {
   proved require @overlaps(other)
+  claim result.is_within(self)
   claim every number: i128 {
     result.holds(number) == (@holds(number) and other.holds(number))
   }
@@ -152,8 +150,6 @@ fn NumberSet.shared_by_lists(self, other: NumberSet) -> NumberSet {
   claim every number: i128 {
     result.holds(number) == (@holds(number) and other.holds(number))
   }
-
-  hint.no_inline()
 
   // These two save copying a long list.
   if @contains(other) { return other }
@@ -172,7 +168,6 @@ pub inline fn NumberSet.shared_width(self, other: NumberSet) -> F64 {
 const max_samples = 16
 
 fn NumberSet.shared_width_by_lists(self, other: NumberSet) -> F64 {
-  hint.no_inline()
   if @spans().size < other.spans().size { other.sampled_width(self) } else { @sampled_width(other) }
 }
 

@@ -40,10 +40,7 @@ fn section_of(verdict: Verdict, found: [Finding], rule: Rule, earlier: [Rule]) -
   }
 
   match verdict {
-    :reachable(_)
-      if rule.action == :deny
-        and found.any(finding => has_permissive_hider(finding.verdict, earlier)) =>
-          :items_hidden_by_allow
+    :reachable(_) if lets_an_item_through(found, rule, earlier) => :items_hidden_by_allow
     :reachable(_) => :reachable
     :undecided(_) => :undecided
     :unreachable(hiders) => {
@@ -56,10 +53,27 @@ fn section_of(verdict: Verdict, found: [Finding], rule: Rule, earlier: [Rule]) -
   }
 }
 
-fn has_permissive_hider(verdict: Verdict, earlier: [Rule]) -> Bool {
-  proved require names_only(verdict, earlier)
+fn lets_an_item_through(found: [Finding], rule: Rule, earlier: [Rule]) -> Bool {
+  proved require every finding in found { findings.is_true(finding, rule, earlier) }
+  claim result == has_leaking_item(found, rule, earlier)
 
-  verdict is :unreachable(hiders) and hiders.any(hider => earlier[hider.index].action == :allow)
+  if rule.action != :deny { return false }
+  for at, finding in found {
+    invariant not has_leaking_item(found[..at], rule, earlier)
+
+    if has_permissive_hider(finding, earlier) { return true }
+  }
+
+  false
+}
+
+fn has_permissive_hider(finding: Finding, earlier: [Rule]) -> Bool {
+  proved require finding.cut_down.action == :deny
+    and is_right(finding.verdict, finding.cut_down, earlier)
+  claim result == (finding.verdict is :unreachable(_) and is_overridden(finding.cut_down, earlier))
+
+  finding.verdict is :unreachable(hiders)
+    and hiders.any(hider => earlier[hider.index].action == :allow)
 }
 
 // All that the report says of one rule.
@@ -219,7 +233,7 @@ fn reasons(verdict: Verdict, rule: Rule, rules: [Rule]) -> List<Text> {
   claim if succeeds { explain(result, verdict, rules) }
 
   match verdict {
-    :reachable(packet) => ["reached by {example(packet)}"]
+    :reachable(packet) => [with_example("reached by ", packet)]
     :unreachable(hiders) if hiders.is_empty() => ["matches no packet, since {why_empty(rule)}"]
     :unreachable(hiders) => hider_lines(hiders, rules)
     :undecided(:unreadable_address) => rule.unreadable.map(why => printf.replace_control_chars(why))
@@ -289,10 +303,38 @@ fn fate_line(hider: Hider, rules: [Rule], unreadable: [Size]) -> Text {
     tells_fate(result, hider.packet, rules[hider.index], rules[..hider.index])
   }
 
-  fate = "{verb(rules[hider.index].action)} {example(hider.packet)}"
-  sooner = unreadable.first_where(at => at < hider.index and rules[at].matches(hider.packet))
-    else return "  which {fate}"
-  "  which, unless unreadable line {rules[sooner].line} takes it first, {fate}"
+  action = rules[hider.index].action
+  sooner = find_unreadable_match(hider, rules, unreadable)
+    else return with_fate("  which ", action, hider.packet)
+  other = rules[..hider.index][sooner]
+  with_fate(unless_taken_by(other), action, hider.packet)
+}
+
+fn find_unreadable_match(hider: Hider, rules: [Rule], unreadable: [Size]) -> Size? {
+  proved require hider.index < rules.size and are_unreadable(unreadable, rules)
+  claim if result is some(at) {
+    at < hider.index and not rules[at].is_readable() and rules[at].matches(hider.packet)
+  }
+
+  claim if result is none {
+    every other in rules[..hider.index] { other.is_readable() or not other.matches(hider.packet) }
+  }
+
+  unreadable.first_where(at => at < hider.index and rules[at].matches(hider.packet))
+}
+
+fn unless_taken_by(rule: Rule) -> Text {
+  claim result == which_unless(rule)
+
+  "  which, unless unreadable line {rule.line} takes it first, "
+}
+
+fn with_fate(lead: Str, action: Action, packet: Packet) -> Text {
+  claim if succeeds { gives_packet(result, lead.bytes + does(action), packet) }
+
+  opening = "{lead}{verb(action)} "
+  prove opening.bytes == lead.bytes + does(action)
+  with_example(opening, packet)
 }
 
 table verb(action: Action) -> Str {
@@ -304,10 +346,13 @@ fn quote(rule: Rule) -> Text {
   "line {rule.line}: {printf.replace_control_chars(rule.text)}"
 }
 
-fn example(packet: Packet) -> Text {
-  claim if succeeds { shows(result, packet) }
+fn with_example(lead: Str, packet: Packet) -> Text {
+  claim if succeeds { gives_packet(result, lead, packet) }
 
-  syntax.write_packet(packet) else fail UnconfirmedExample {}
+  example = syntax.write_packet(packet) else fail UnconfirmedExample {}
+  text = "{lead}{example}"
+  prove text.bytes[lead.size..] == example.bytes
+  text
 }
 
 fn summary(judged: [Verdict]) -> Text {

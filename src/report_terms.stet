@@ -84,16 +84,19 @@ spec fn names_briefly(text: [u8], hiders: [Hider], rules: [Rule]) -> Bool {
 // What a rule does to a packet is only stated outright if no unreadable rule could take it sooner.
 // Otherwise the text names one that could.
 spec fn tells_fate(text: [u8], packet: Packet, rule: Rule, earlier: [Rule]) -> Bool {
-  does: [u8] = if rule.action == :allow { "lets through " } else { "blocks " }
   if every other in earlier { other.is_readable() or not other.matches(packet) } {
-    gives_packet(text, "  which " + does, packet)
+    gives_packet(text, "  which " + does(rule.action), packet)
   } else {
     any other in earlier {
       not other.is_readable()
         and other.matches(packet)
-        and gives_packet(text, which_unless(other) + does, packet)
+        and gives_packet(text, which_unless(other) + does(rule.action), packet)
     }
   }
+}
+
+spec fn does(action: Action) -> [u8] {
+  if action == :allow { "lets through " } else { "blocks " }
 }
 
 spec fn which_unless(rule: Rule) -> [u8] {

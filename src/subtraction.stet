@@ -124,6 +124,8 @@ fn choose_cut(piece: PacketBox, near: [PacketBox]) -> (Field, NumberSet) {
   var edges = edges_across(piece, field, near)
   span_count = largest.numbers(field).spans_near(whole).size
   if span_count > 1 and 2 * span_count >= edges.size.isqrt() {
+    proof boxes.meet_in_field(largest, piece, field)
+    prove whole.meets(largest.numbers(field))
     return (field, largest.numbers(field))
   }
 

@@ -276,7 +276,7 @@ pub fn PacketBox.narrowed(self, field: Field, numbers: NumberSet) -> PacketBox? 
 }
 
 fn PacketBox.replaced(self, field: Field, take numbers: NumberSet) -> PacketBox {
-  proved require @numbers(field).contains(numbers)
+  proved require numbers.is_within(@numbers(field))
   claim result.family == @family and result.numbers(field) == old numbers
   claim every each: Field { each == field or result.numbers(each) == @numbers(each) }
   claim is_within(result, self)

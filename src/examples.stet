@@ -28,6 +28,24 @@ pub proof fn examples_are_true_as_written(verdict: Verdict, rule: Rule, earlier:
   require is_right(verdict, rule, earlier)
   require goes_by_looks(rule), every other in earlier { goes_by_looks(other) }
   claim are_true_as_written(verdict, rule, earlier)
+
+  if verdict is :unreachable(hiders) {
+    prove every hider in hiders {
+      every sent: Packet {
+        if look_alike(hider.packet, sent) { takes(earlier, hider.index, sent) }
+      }
+    } by {
+      takes_by_looks(earlier, hider.index, hider.packet, sent)
+    }
+  }
+}
+
+proof fn takes_by_looks(earlier: [Rule], index: Int, packet: Packet, sent: Packet) {
+  require every other in earlier { goes_by_looks(other) }
+  require takes(earlier, index, packet), look_alike(packet, sent)
+  claim takes(earlier, index, sent)
+
+  prove every other in earlier { other.matches(sent) == other.matches(packet) }
 }
 
 pub proof fn items_examples_are_true_as_written(

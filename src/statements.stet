@@ -41,6 +41,10 @@ spec fn listed_in(statement: Statement, field: Field) -> [Listed] {
 pub spec fn stands_for(rule: Rule, statement: Statement) -> Bool {
   opaque
 
+  claim if result {
+    every packet: Packet { rule.matches(packet) == describes(statement, packet) }
+  }
+
   rule.action == statement.action
     and rule.is_readable() == (every field: Field { statement.selection(field).is_readable() })
     and rule.items == Field.all.flat_map(field => listed_in(statement, field))
@@ -121,4 +125,5 @@ pub proof fn correcting_adds_no_packet(written: Statement, meant: Statement, pac
     written.selection(:destination_port),
     meant.selection(:destination_port),
   )
+  prove if describes(meant, packet) { describes(written, packet) }
 }

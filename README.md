@@ -122,6 +122,11 @@ Every hider is named, so dead rules behind a long blocklist add to that. 200 of 
 blocked senders took 4 seconds and 120 MB of memory. Where `allow` and `deny` alternate, no run is
 shortened, and the same took 27 seconds and 900 MB, for a report of 280 MB.
 
+A long list costs little by itself. A group of 5,000 hosts, blocked in each direction ahead of 300
+ordinary rules, took under 0.1 seconds, and so did a rule with three lists of 1,000. But each item
+has its own search through the earlier rules that overlap it. That rule took 5 seconds behind ten
+like it, 6 behind 1,200 rules that each take one of its items, and over a minute behind 3,000.
+
 ## What's proved
 
 The proofs run from the text of the file to the text of the report, for every file and every packet.

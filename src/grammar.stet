@@ -312,6 +312,9 @@ pub spec fn is_one_with_ports(protocol: Meaning) -> Bool {
 pub proof fn ports_need_not_be_shown(rule: Rule, statement: Statement) {
   require stands_for(rule, statement), only_has_ports_if_carried(statement)
   claim goes_by_looks(rule) and items_go_by_looks(rule)
+
+  // Ports that are left out are a list of one, so they're never judged as items.
+  prove every listed in rule.items { statement.selection(listed.field).items.size >= 2 }
 }
 
 // The same is true of the rule when it's cut down to any of its items.

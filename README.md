@@ -170,7 +170,8 @@ They take an address to be the bytes that inet_pton made of it.
 **Reporting** (src/report_terms.stet, src/outline.stet, src/main.stet)
 - Each rule is printed once, in the section of its verdict, and the counts are right. The first
   section has just the unreachable blocking rules from which a permissive one takes a packet. The
-  second has just the reachable blocking rules with an unreachable item of which that's true.
+  second has just the reachable blocking rules with an unreachable item that loses a packet to a
+  permissive one.
 - The packets and hiders that are printed below a rule or an item are those of its verdict. A hider
   is only said outright to block a packet or let it through if no unreadable rule could take it
   sooner.

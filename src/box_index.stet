@@ -164,7 +164,6 @@ fn BoxIndex.add_near(self, edit near: List<PacketBox>, piece: PacketBox, before:
 
   for done, group in @groups {
     invariant every box in old near { near.has(box) }
-    invariant every box in near { (old near).has(box) or @lists(box, before) }
     invariant every each in @groups[..done] { are_listed(each.entries, near, piece, before) }
 
     if not group.bounds.overlaps(piece) {
@@ -177,9 +176,7 @@ fn BoxIndex.add_near(self, edit near: List<PacketBox>, piece: PacketBox, before:
     }
 
     for at, entry in group.entries {
-      invariant every box in old near { near.has(box) }
       invariant every box in near { (old near).has(box) or @lists(box, before) }
-      invariant every each in @groups[..done] { are_listed(each.entries, near, piece, before) }
       invariant are_listed(group.entries[..at], near, piece, before)
 
       if entry.rule >= before or not entry.box.overlaps(piece) { continue }

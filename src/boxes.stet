@@ -167,11 +167,7 @@ pub proof fn larger_boxes_meet(
   claim meet(around_one, around_other)
 }
 
-pub proof fn box_meets_itself(box: PacketBox) {
-  claim meet(box, box) and is_within(box, box)
-
-  prove box.holds_fields_of(box.example())
-}
+pub proof fn box_meets_itself(box: PacketBox) { claim meet(box, box) and is_within(box, box) }
 
 pub inline fn PacketBox.overlaps(self, other: PacketBox) -> Bool {
   claim terminates

@@ -192,11 +192,10 @@ proof fn starts_no_new_slice(
   require is_part_of_grid(inner, few, outer, many), starts_slice(at, field, inner, few)
   claim starts_slice(at, field, outer, many)
 
-  boxes.is_within_by_field(inner, outer)
   prove outer.numbers(field).holds(at)
+
   if outer.numbers(field).holds(at - 1) {
     if not inner.numbers(field).holds(at - 1) {
-      boxes.box_meets_itself(inner)
       edge_is_on_a_line(at, field, inner, inner, outer, many)
     } else if few.first_where(each => meet(each, inner) and each.numbers(field).changes_at(at))
         is some(box) {
@@ -311,19 +310,15 @@ proof fn half_is_simpler(
   prove every box in near {
     if meet(box, half) { meet(box, piece) }
   } by {
-    boxes.box_meets_itself(box)
     boxes.larger_boxes_meet(box, box, half, piece)
   }
 
-  boxes.is_within_by_field(half, piece)
   prove every field: Field {
     every at: i128 {
       if starts_slice(at, field, half, near) { starts_slice(at, field, piece, taken) }
     }
   } by {
-    prove half.numbers(field).is_within(piece.numbers(field))
     prove piece.numbers(field).holds(at)
-    prove if is_edge(at, field, half, near) { is_edge(at, field, piece, near) }
     prove if is_edge(at, field, piece, near) { is_edge(at, field, piece, taken) }
   }
 }
@@ -408,7 +403,6 @@ pub proof fn cut_shares_cells(
   half_is_simpler(inside, piece, taken, near, field, numbers)
   half_is_simpler(outside, piece, taken, near, field, numbers)
   slices_add_up(i128.max_value(), field, inside, outside, near, piece, taken)
-  prove slices(field, inside, near) + slices(field, outside, near) <= slices(field, piece, taken)
   grids_add_up(field, inside, outside, near, piece, taken)
 }
 
@@ -449,9 +443,8 @@ pub proof fn fewer_cuts(pieces: [PacketBox], few: [PacketBox], many: [PacketBox]
   require every box in few { many.has(box) }
   claim most_cuts(pieces, few) <= most_cuts(pieces, many)
 
-  prove every box in few { lies_on(box, many) } by { boxes.box_meets_itself(box) }
+  prove every box in few { lies_on(box, many) }
   prove every piece in pieces { cells(piece, few) <= cells(piece, many) } by {
-    boxes.box_meets_itself(piece)
     fewer_cells(piece, few, piece, many)
   }
 }

@@ -140,7 +140,6 @@ fn without_repeats(items: [Frozen<Item>]) -> List<Frozen<Item>> {
   for at, item in items {
     invariant grammar.are_items(firsts, words[..at])
     invariant every word: Text { seen.has(word) == words[..at].has(word.bytes) }
-    invariant every each in firsts { items.has(each) }
 
     if seen.add(item.word) { firsts.push(item) }
   }

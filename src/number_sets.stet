@@ -117,8 +117,6 @@ fn NumberSet.lists_all(self, other: NumberSet) -> Bool {
 pub fn NumberSet.is_near(self, other: NumberSet) -> Bool {
   claim if not result or not (@has_gaps() or other.has_gaps()) { result == @meets(other) }
 
-  spec first = max(@bounds().low, other.bounds().low)
-  prove if @holds(first) and other.holds(first) { @meets(other) }
   @bounds().overlaps(other.bounds())
 }
 

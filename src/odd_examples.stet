@@ -53,9 +53,6 @@ fn better_hiders(
   var better = List<Hider>()
   for at, hider in hiders {
     invariant are_same_hiders(hiders[..at], better)
-    invariant every each in better {
-      rule.matches(each.packet) and takes(earlier, each.index, each.packet)
-    }
 
     // Boxes never come back, so while any are left, no search so far was cut short.
     invariant budget.boxes_left == 0 or every each in better { is_best(each, rule, earlier) }

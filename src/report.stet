@@ -332,9 +332,7 @@ fn unless_taken_by(rule: Rule) -> Text {
 fn with_fate(lead: Str, action: Action, packet: Packet) -> Text {
   claim if succeeds { gives_packet(result, lead.bytes + does(action), packet) }
 
-  opening = "{lead}{verb(action)} "
-  prove opening.bytes == lead.bytes + does(action)
-  with_example(opening, packet)
+  with_example("{lead}{verb(action)} ", packet)
 }
 
 table verb(action: Action) -> Str {
@@ -350,9 +348,7 @@ fn with_example(lead: Str, packet: Packet) -> Text {
   claim if succeeds { gives_packet(result, lead, packet) }
 
   example = syntax.write_packet(packet) else fail UnconfirmedExample {}
-  text = "{lead}{example}"
-  prove text.bytes[lead.size..] == example.bytes
-  text
+  "{lead}{example}"
 }
 
 fn summary(judged: [Verdict]) -> Text {

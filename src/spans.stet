@@ -53,7 +53,6 @@ pub fn merged(list: [Span]) -> List<Span> {
   sorted = list.sorted_by(span => span.low)
   var joined = List<Span>()
   for at, span in sorted {
-    invariant are_apart(joined)
     invariant joined.size == 0 or (at > 0 and joined[joined.size - 1].low <= sorted[at - 1].low)
     invariant every number: i128 { hold(joined, number) == hold(sorted[..at], number) }
 
@@ -142,7 +141,6 @@ pub fn shared(left: [Span], right: [Span]) -> List<Span> {
 
   var both = List<Span>(), i = 0, j = 0
   while i < left.size and j < right.size {
-    invariant 0 <= i <= left.size and 0 <= j <= right.size and are_apart(both)
     invariant every span in both {
       i == left.size or j == right.size or span.high + 1 < max(left[i].low, right[j].low)
     }
@@ -181,10 +179,7 @@ pub inline fn add_edges(edit edges: List<i128>, list: [Span], window: Span) {
   claim every edge in edges { (old edges).has(edge) or cuts_at(edge, list, window) }
   claim edges.size > 0 or every span in list { span.contains(window) }
 
-  for at, span in list {
-    invariant every edge in edges { (old edges).has(edge) or cuts_at(edge, list, window) }
-    invariant edges.size > 0 or every each in list[..at] { each.contains(window) }
-
+  for span in list {
     if span.low > window.low { edges.push(span.low) }
     if span.high < window.high { edges.push(span.high + 1) }
   }

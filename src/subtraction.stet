@@ -116,7 +116,6 @@ fn choose_cut(piece: PacketBox, near: [PacketBox]) -> (Field, NumberSet) {
   largest = near.max_by(box => shared_volume(box, piece))
     else panic("the piece's example is in one of the boxes")
   prove meet(largest, piece) and not is_within(piece, largest)
-  proof boxes.is_within_by_field(piece, largest)
   field = Field.all.first_where(each => not largest.numbers(each).contains(piece.numbers(each)))
     else panic("none of the boxes contains the piece")
 
@@ -130,7 +129,6 @@ fn choose_cut(piece: PacketBox, near: [PacketBox]) -> (Field, NumberSet) {
   }
 
   edge = median(edit edges)
-  prove whole.bounds().low < edge <= whole.bounds().high and is_edge(edge, field, piece, near)
   (field, range_below(edge, whole))
 }
 

@@ -89,6 +89,7 @@ pub fn read_rules(text: Str) -> List<Rule> {
       if groups.has_address(item) { grammar.names_hosts(item.word, item.meaning) }
     }
 
+    // So far there's one rule for each line that holds one, read with the groups above that line.
     invariant rules.map(rule => rule.line - 1)
       == range_list(0, index).filter(at => holds_rule(lines[at]))
     invariant every rule in rules {

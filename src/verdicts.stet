@@ -295,7 +295,6 @@ fn add_entries(edit entries: List<Entry>, rule: Rule, other: Rule, index: Size) 
   var shared = List<PacketBox>()
   add_shared(edit shared, rule, other)
   for at, box in shared {
-    invariant every entry in old entries { entries.has(entry) }
     invariant every entry in entries {
       (old entries).has(entry) or (entry.rule == index and shared.has(entry.box))
     }
@@ -333,7 +332,6 @@ fn taken_from(rule: Rule, earlier: [Rule], with_unreadable: Bool = false) -> Lis
   var taken = List<PacketBox>()
   for at, other in earlier {
     invariant covers_taken(taken, rule, earlier[..at], with_unreadable)
-    invariant every box in taken { all_boxes(rule, earlier).has(box) }
 
     if not (with_unreadable or other.is_readable()) or not rule.overlaps(other) { continue }
     if other.contains(rule) { return other.boxes }

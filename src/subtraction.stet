@@ -95,7 +95,16 @@ fn boxes_across(
     if piece.has(packet) { covers(result, packet) == covers(taken, packet) }
   }
 
-  taken.filter(box => box.overlaps(piece))
+  // Boxes are large, so this saves moving them each time that the list grows.
+  var near = List<PacketBox>()
+  near.reserve(taken.size)
+  for at, box in taken {
+    invariant every each in taken[..at] { near.has(each) or not meet(each, piece) }
+
+    if box.overlaps(piece) { near.push(box) }
+  }
+
+  near
 }
 
 // Any cut gives the right answer, so this only decides how many pieces there will be. It takes a
@@ -187,7 +196,7 @@ fn crowding(piece: PacketBox, near: [PacketBox]) -> F64 {
 }
 
 // Roughly how many packets are in both boxes.
-fn shared_volume(one: PacketBox, other: PacketBox) -> F64 {
+inline fn shared_volume(one: PacketBox, other: PacketBox) -> F64 {
   one.protocol.shared_width(other.protocol) * one.source.shared_width(other.source)
     * one.source_port.shared_width(other.source_port)
     * one.destination.shared_width(other.destination)

@@ -1,14 +1,16 @@
 # Notes
 
 ## Open questions
-- Is an exception a list of its own, for "once per list that has it"? It's taken to be, since it's
-  written `except LIST`. So `from printer except printer` gives the reason twice.
-- Should the word `except`, where an address belongs, refuse the file, as `to` and `port` do? It
-  doesn't, so that `from except to any` keeps its report: that's an unreadable address.
+- Should a group that an exception names ever have its items listed? No packet reaches a rule *by*
+  an exception's item, so the ticket's words would list them. But striking one widens the rule, even
+  an unreachable rule, and can change a packet's fate. So rule 1 wins, and none is listed.
+- Should a group's item be listed if a rule with an unreadable address uses it, and earlier rules
+  cover all that it could mean there? It isn't, since that rule cut down to it is undecided.
 
 ## Rules that must always hold
 1. Deleting every rule that's called unreachable, and striking every item that's called unreachable
-   from its own rule, never changes the fate of any packet.
+   from its own rule, never changes the fate of any packet. Nor does striking from a group's line
+   the items that are listed under that group, whether or not any rule is deleted.
 2. Every rule that's called reachable comes with a packet that really gets there, as it's printed.
    Every other packet that's printed really does what the report says, too.
 3. A rule that's covered only by several others together is still caught.
@@ -25,6 +27,10 @@
 10. An item's verdict is that of its rule with the list cut down to that item, so rules 2 to 5 hold
     for items too.
 11. A file with no lists, groups or exceptions pays nothing for them, in its report or in time.
+12. An item by which a packet reaches a rule through its group is never listed under that group.
+    Nor is an unreadable address.
+13. The section on groups changes nothing else in the report, nor the exit code, and the report
+    takes about as long as it would without it.
 
 ## Other rules
 - `10.0.0.1/8` is an unreadable address, since it may mean a host or a network.
@@ -49,6 +55,11 @@
   rules, and never by another item of its own rule.
 - An exception's readable items still take their addresses away when another of its items is
   unreadable.
+- An exception is a list of its own, so `from printer except printer` gives the reason twice.
+- The word `except`, where an address belongs, is an unreadable address.
+- A group's items are listed in the order of its own line, even if an `@NAME` there has one sooner.
+- A group's item that matches no packet of an undecided rule, whatever the unreadable addresses
+  were meant to be, is unreachable in that rule.
 - A list isn't multiplied out, so its length alone uses none of `--max-boxes`.
 - Within a section, the rules are in the order of the file.
 - The default policy isn't part of the file, and no verdict depends on it.

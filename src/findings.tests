@@ -2,7 +2,7 @@ import ./syntax
 
 // Returns the last rule's findings.
 fn findings_in(lines: [Str], max_boxes: Size = 1000) -> List<Text> {
-  rules = syntax.read_rules(lines.join("\n"))
+  rules = syntax.read_firewall(lines.join("\n")).rules
   all = find_all(rules, verdicts.judge_all(rules, max_boxes), max_boxes)
   all[rules.size - 1].map(finding => {
     doubt = if finding.verdict is :undecided(_) { "?" } else { "" }

@@ -1,7 +1,20 @@
 // A firewall is a list of rules, and the first one that matches a packet decides its fate.
 import ./boxes { Field, Packet, PacketBox }
-import ./lists { Item }
+import ./lists { Item, Kind }
 import ./number_sets { NumberSet }
+
+// Both are in the order of the file.
+pub data Firewall { rules: List<Rule>, groups: List<Group> }
+
+pub data Group {
+  line: Int,
+  kind: Kind,
+  name: Text,
+  own_words: List<Text>,     // the different words on its line, other than @NAMEs
+  inner_groups: List<Text>,  // the NAMEs on its line
+  // Its inner groups are already opened, and it has no word twice, so nesting can't multiply it.
+  items: List<Frozen<Item>>,
+}
 
 pub type Action = allow | deny
 
@@ -15,7 +28,11 @@ pub data Rule {
   unreadable: List<Text>,    // what's wrong with each address that couldn't be read
   is_emptied: Bool = false,  // An exception leaves nothing of one of its lists.
   items: List<Listed> = [],  // those of each list that has several, in the order of the report
+  mentions: List<Mention> = [],
 }
+
+// An @NAME on a rule's line, and the list that it's in.
+pub data Mention { group: Text, field: Field, is_exception: Bool }
 
 // An item, and the list of its rule that it's in.
 pub data Listed { field: Field, item: Frozen<Item> }

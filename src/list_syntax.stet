@@ -4,16 +4,16 @@
 //     group KIND NAME LIST
 part of syntax
 
-// Its own groups are already opened, and it has no word twice, so nesting can't multiply it.
-type Group { kind: Kind, items: List<Frozen<Item>> }
-  claim every item in @items { grammar.has_its_numbers(item.value, @kind) }
-
 type Groups {
   by_name: Map<Text, Group> = Map(),
   defined: ProofOnly<List<Definition>> = proof_only([]),
 }
   claim every name: Text {
     is_as_defined(@by_name.get(name), grammar.group_named(name, @defined))
+  }
+
+  claim every _, group in @by_name {
+    every item in group.items { grammar.has_its_numbers(item.value, group.kind) }
   }
 
 spec fn is_as_defined(group: Group?, definition: Definition?) -> Bool {
@@ -53,7 +53,7 @@ fn is_name(word: Str) -> Bool {
 }
 
 // Reads the words that come after "group".
-fn Groups.define(edit self, edit words: Words) {
+fn Groups.define(edit self, line: Int, edit words: Words) {
   proved require words.at == 1
   spec expected = grammar.definition_of(old words.all, old @defined)
   claim succeeds == (expected is not none)
@@ -73,10 +73,36 @@ fn Groups.define(edit self, edit words: Words) {
     fail Complaint { message: "the group {quoted(name)} is already defined" }
   }
 
-  items = read_list(words.next(kind.expected), kind, self)
+  list = words.next(kind.expected)
+  items = read_list(list, kind, self)
   words.finish()
   @defined = proof_only(@defined + [Definition { name, kind, words: grammar.words_of(items) }])
-  @by_name[name] = Group { kind, items }
+  @by_name[name] = Group {
+    line,
+    kind,
+    name,
+    own_words: own_words(list),
+    inner_groups: group_names(list),
+    items,
+  }
+}
+
+fn own_words(list: Str) -> List<Text> {
+  var words = Set<Text>()
+  for part in list.split(',') {
+    if not part.starts_with("@") { words.add(part) }
+  }
+
+  words.into_list()
+}
+
+fn group_names(list: Str) -> List<Text> {
+  var names = List<Text>()
+  for part in list.split(',') {
+    if part.strip_prefix("@") is some(name) { names.push(name) }
+  }
+
+  names
 }
 
 spec fn are_read(items: [Frozen<Item>], kind: Kind, groups: Groups) -> Bool {

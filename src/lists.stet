@@ -15,7 +15,12 @@ pub table Kind | expected: Str {
 pub data Item { word: Text, meaning: Meaning }
 pub type Meaning = all | numbers(Span) | network(Network) | unreadable(problem: Text)
 
-pub data Selection { items: List<Frozen<Item>>, exceptions: List<Frozen<Item>> = [] }
+pub data Selection {
+  items: List<Frozen<Item>>,
+  groups: List<Text> = [],  // the names that were opened to get those items
+  exceptions: List<Frozen<Item>> = [],
+  excepted_groups: List<Text> = [],
+}
 
 pub spec fn Selection.all(self) -> [Frozen<Item>] { @items + @exceptions }
 

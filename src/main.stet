@@ -39,12 +39,12 @@ fn read_input(file: cli.FileOrDash?) -> Text {
 // Returns whether every rule is reachable, and no item is named.
 fn run(options: Options) -> Bool {
   // The stages are joined up: each is given just what the one before it returned.
-  claim before syntax.read_rules(text) {
+  claim before syntax.read_firewall(text) {
     any read_input(_) returned input { input == text }
   }
 
   claim before report.write(rules, judged, found) {
-    (any syntax.read_rules(_) returned read { read == rules })
+    (any syntax.read_firewall(_) returned read { read.rules == rules })
       and judged == verdicts.judge_all(rules, options.max_boxes)
       and found == findings.find_all(rules, judged, options.max_boxes)
   }
@@ -61,7 +61,7 @@ fn run(options: Options) -> Bool {
   // A file that's accepted gets its report, unless the second parse fails or the output is lost.
   claim if fails {
     read_input failed _
-      or syntax.read_rules failed _
+      or syntax.read_firewall failed _
       or report.write failed _
       or io.write_stdout failed _
   }
@@ -82,7 +82,11 @@ fn run(options: Options) -> Bool {
   }
 
   text = read_input(options.file) catch e { fail Failure { message: "{e}" } }
-  rules = syntax.read_rules(text) catch e { fail Failure { message: "line {e.line}: {e.message}" } }
+  firewall = syntax.read_firewall(text) catch e {
+    fail Failure { message: "line {e.line}: {e.message}" }
+  }
+
+  rules = firewall.rules
   judged = verdicts.judge_all(rules, options.max_boxes)
   prove every at, verdict in judged {
     examples.are_true_as_written(verdict, rules[at], rules[..at])

@@ -2,7 +2,7 @@ import ./faulty_inet { Fault, FaultyInet }
 import ./inet { Inet }
 
 fn report_on(lines: [Str], max_boxes: Size = 1000) -> Text {
-  rules = syntax.read_rules(lines.join("\n"))
+  rules = syntax.read_firewall(lines.join("\n")).rules
   judged = verdicts.judge_all(rules, max_boxes)
   write(rules, judged, findings.find_all(rules, judged, max_boxes))
 }
@@ -102,7 +102,7 @@ test "a second catch-all is decided, though it has more hiders than it may have 
   }
 
   lines.extend(["deny any from any to any", "deny any from any to any"])
-  rules = syntax.read_rules(lines.join("\n"))
+  rules = syntax.read_firewall(lines.join("\n")).rules
   expect verdicts.judge_all(rules, 50).last() is some(:unreachable(hiders))
     and hiders.size == lines.size - 1
 }

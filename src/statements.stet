@@ -1,6 +1,6 @@
 // What a line of the file says, and the boxes that stand for it.
 import ./boxes { Family, Field, Packet, PacketBox }
-import ./firewall { Action, Listed, Rule }
+import ./firewall { Action, Listed, Mention, Rule }
 import ./lists { Item, Selection, selects }
 
 pub data Statement { action: Action, protocol: Selection, source: End, destination: End }
@@ -63,7 +63,14 @@ pub fn Statement.rule(self, line: Int, take text: Text) -> Rule {
     unreadable: Field.all.flat_map(field => @selection(field).problems()),
     is_emptied: Field.all.any(field => @selection(field).is_empty(field)),
     items: Field.all.flat_map(field => @items_to_judge(field)),
+    mentions: Field.all.flat_map(field => @mentions(field)),
   }
+}
+
+fn Statement.mentions(self, field: Field) -> List<Mention> {
+  selection = @selection(field)
+  selection.groups.map(group => Mention { group, field, is_exception: false })
+    + selection.excepted_groups.map(group => Mention { group, field, is_exception: true })
 }
 
 fn Statement.items_to_judge(self, field: Field) -> List<Listed> {

@@ -7,7 +7,7 @@ part list_syntax
 
 import ./addresses
 import ./boxes { Packet }
-import ./firewall { Action, Rule }
+import ./firewall { Action, Firewall, Group, Rule }
 import ./grammar {
   Definition, clause_at, groups_in, holds_rule, is_reading_of, sentence_of, words_on,
 }
@@ -41,18 +41,18 @@ fn has_ports(number: i128) -> Bool {
   protocol_with(number)?.has_ports else false
 }
 
-pub fn read_rules(text: Str) -> List<Rule> {
+pub fn read_firewall(text: Str) -> Firewall {
   spec lines = text.lines()
 
   // There's one rule for each line that's not a comment or a group, in order, and it's what that
   // says.
   claim if succeeds {
-    result.map(rule => rule.line - 1)
+    result.rules.map(rule => rule.line - 1)
       == range_list(0, lines.size).filter(at => holds_rule(lines[at]))
   }
 
   claim if succeeds {
-    every rule in result {
+    every rule in result.rules {
       1 <= rule.line <= lines.size
         and is_reading_of(rule, words_on(lines[rule.line - 1]), groups_in(lines[..rule.line - 1]))
     }
@@ -65,7 +65,7 @@ pub fn read_rules(text: Str) -> List<Rule> {
 
   // An example can leave out the ports of a protocol that has none, since no rule looks at them.
   claim if succeeds {
-    every rule in result {
+    every rule in result.rules {
       grammar.goes_by_looks(rule) and grammar.items_go_by_looks(rule)
     }
   }
@@ -105,7 +105,7 @@ pub fn read_rules(text: Str) -> List<Rule> {
     if take read is some(rule) { rules.push(rule) }
   }
 
-  rules
+  Firewall { rules, groups: groups.by_name.values() }
 }
 
 // Returns none if the line is blank, or defines a group.
@@ -125,7 +125,7 @@ fn read_line(line: Int, text: Str, edit groups: Groups) -> Rule? {
   if content.is_blank() { return none }
   var words = Words { all: content.words().list() }
   if not words.skip("group") { return read_rule(line, edit words, groups) }
-  groups.define(edit words)
+  groups.define(line, edit words)
   none
 }
 
@@ -229,23 +229,29 @@ fn read_selection(edit words: Words, kind: Kind, groups: Groups) -> Selection {
 
   claim if succeeds { are_read(result.all(), kind, groups) }
 
-  items = read_next_list(edit words, kind, groups)
-  if not words.skip("except") { return Selection { items } }
-  Selection { items, exceptions: read_next_list(edit words, kind, groups) }
+  (items, names) = read_next_list(edit words, kind, groups)
+  if not words.skip("except") { return Selection { items, groups: names } }
+  (exceptions, excepted_groups) = read_next_list(edit words, kind, groups)
+  Selection { items, groups: names, exceptions, excepted_groups }
 }
 
-fn read_next_list(edit words: Words, kind: Kind, groups: Groups) -> List<Frozen<Item>> {
+// Returns the list's items, and the groups that it names.
+fn read_next_list(
+  edit words: Words,
+  kind: Kind,
+  groups: Groups,
+) -> (List<Frozen<Item>>, List<Text>) {
   spec expected = grammar.list_at(old words.all, old words.at, kind, groups.defined)
   claim words.all == old words.all
   claim succeeds == (expected is not none)
-  claim if succeeds and expected is some(listed) { grammar.are_items(result, listed) }
+  claim if succeeds and expected is some(listed) { grammar.are_items(result.0, listed) }
   claim if succeeds {
-    are_read(result, kind, groups) and words.at == old words.at + 1
+    are_read(result.0, kind, groups) and words.at == old words.at + 1
   }
 
   list = words.next(kind.expected)
   if list == "to" or list == "port" { fail unexpected(list, kind.expected) }  // It was left out.
-  read_list(list, kind, groups)
+  (read_list(list, kind, groups), group_names(list))
 }
 
 type Words { all: List<Str>, at: Size = 0 }

@@ -3,6 +3,8 @@ import ./boxes { Family, PacketBox }
 import ./number_sets { NumberSet }
 import ./small_world { everything }
 
+fn read_rules(text: Str) -> List<Rule> { read_firewall(text).rules }
+
 fn one_rule(text: Str) -> Rule { read_rules(text)[0] }
 
 fn mistake_in(text: Str) -> Text {
@@ -301,4 +303,23 @@ test "an exception doesn't let a protocol that has no ports be listed with them"
 test "an unreadable exception takes nothing away, and is a list of its own" {
   rule = one_rule("deny any from x except y,x,::/0,y to any")
   expect rule.boxes == [everything(:ipv4)] and unreadable_words(rule) == `"x" "y" "x"`
+}
+
+test "a group keeps its line, its own words and the names of its inner groups" {
+  groups = read_firewall("group ports z 21,23\n\ngroup ports a @z,22,21,22").groups
+  expect groups.map(group => "{group.line} {group.name}") == ["1 z", "3 a"]
+  expect groups[1].own_words == ["22", "21"] and groups[1].inner_groups == ["z"]
+}
+
+test "a rule keeps the groups that each of its lists names" {
+  rule = one_rule("""
+    group ports a 1
+    group ports b @a
+    deny tcp from any port 2,@b to any port @a except @b
+    """)
+  expect rule.mentions == [
+    firewall.Mention { group: "b", field: :source_port, is_exception: false },
+    firewall.Mention { group: "a", field: :destination_port, is_exception: false },
+    firewall.Mention { group: "b", field: :destination_port, is_exception: true },
+  ]
 }

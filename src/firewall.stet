@@ -76,6 +76,10 @@ pub fn Rule.cut_down_to(self, listed: Listed) -> Rule {
   Rule { line: @line, text: "", action: @action, boxes: parts, unreadable: @unreadable }
 }
 
+pub fn Rule.has_packet_with(self, listed: Listed) -> Bool {
+  @boxes.any(box => listed.part_of(box) is not none)
+}
+
 fn Listed.part_of(self, box: PacketBox) -> PacketBox? {
   claim every packet: Packet {
     (result is some(part) and part.has(packet)) == (box.has(packet) and @admits(packet))

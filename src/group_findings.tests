@@ -1,0 +1,78 @@
+import ./syntax
+
+fn listed_in(lines: [Str], max_boxes: Size = 1000) -> List<Text> {
+  file = syntax.read_firewall(lines.join("\n"))
+  judged = verdicts.judge_all(file.rules, max_boxes)
+  found = findings.find_all(file.rules, judged, max_boxes)
+  find_all(file, judged, found).map(group => "{group.name} {group.words.join(",")}")
+}
+
+test "an unused group has each of its readable words listed once, in the order of its line" {
+  expect listed_in([
+    "group addresses z ::1,printer,10.0.0.1/8,any",
+    "group addresses a @z,::2,::1,::2,0::2",
+    "group addresses nothing_of_its_own @a,printer",
+  ]) == ["z ::1,any", "a ::2,::1,0::2"]
+}
+
+test "an item is kept if any list needs it, even another of the same rule" {
+  expect listed_in([
+    "group ports a 1,2,3",
+    "allow tcp from any port 1 to any",
+    "allow tcp from any to any port 1,2",
+    "deny tcp from any port @a to any port @a",
+  ]) == ["a 1"]
+}
+
+test "a word is only needed of the groups that its list names" {
+  expect listed_in([
+    "group ports inner 1",
+    "group ports outer @inner,1",
+    "group ports other 1",
+    "deny tcp from any to any port 1,@inner",
+  ]) == ["outer 1", "other 1"]
+}
+
+test "a word that a list gets from several places counts for each, however deep" {
+  expect listed_in([
+    "group ports a 1",
+    "group ports b @a",
+    "group ports c 1,@b",
+    "group ports d 1",
+    "deny tcp from any to any port 1,@d,@c",
+  ]).is_empty()
+}
+
+test "an item that an exception takes away is listed" {
+  expect listed_in(["group ports a 1,2", "deny tcp from any to any port @a except 2"]) == ["a 2"]
+}
+
+test "an exception keeps its groups' items, even in an unreachable rule" {
+  first = each("", "allow tcp from any to any port 3")
+  list = each("1-3 except @a", "1-3 except @b", "@a except @a")
+  last = "deny tcp from any to any port {list}"
+  expect listed_in(["group ports a 1,2", "group ports b @a", first, last]).is_empty()
+}
+
+test "an item that may only be hidden by an unreadable rule is kept" {
+  unreadable = "allow tcp from printer to any port {each("1", "1,2")}"
+  expect listed_in(["group ports a 1,2", unreadable, "deny tcp from any to any port @a"]).is_empty()
+}
+
+test "an item is kept if the boxes ran out" {
+  lines: [Str; 3] = [
+    "group ports a 1-2,443",
+    "allow tcp from any to any port 1\nallow tcp from any to any port 2",
+    each("deny tcp from any to any port @a", "deny tcp from any to any port @a except 443"),
+  ]
+  expect listed_in(lines)[0].contains("1-2")
+  expect not listed_in(lines, 0).any(text => text.contains("1-2"))
+}
+
+test "an unreadable rule keeps each item that could give it a packet" {
+  expect listed_in([
+    "group addresses a 10.0.0.1,printer,::1",
+    each("", "allow any from any to any"),
+    "deny tcp from @a to 10.0.0.2",
+  ]) == ["a ::1"]
+}

@@ -6,6 +6,7 @@ import io
 import system
 import ./examples
 import ./findings
+import ./group_findings
 import ./report
 import ./syntax
 import ./verdicts
@@ -43,14 +44,16 @@ fn run(options: Options) -> Bool {
     any read_input(_) returned input { input == text }
   }
 
-  claim before report.write(rules, judged, found) {
-    (any syntax.read_firewall(_) returned read { read.rules == rules })
+  claim before report.write(rules, judged, found, groups) {
+    (any syntax.read_firewall(_) returned read {
+      read.rules == rules and groups == group_findings.find_all(read, judged, found)
+    })
       and judged == verdicts.judge_all(rules, options.max_boxes)
       and found == findings.find_all(rules, judged, options.max_boxes)
   }
 
   claim if succeeds {
-    any report.write(_, judged, found) returned output {
+    any report.write(_, judged, found, _) returned output {
       io.printed() == output.bytes
         and result
           == ((every verdict in judged { verdict is :reachable(_) })
@@ -67,13 +70,13 @@ fn run(options: Options) -> Bool {
   }
 
   // Each example in the report holds as it's written, even if that's without its ports.
-  claim before report.write(rules, judged, _) {
+  claim before report.write(rules, judged, _, _) {
     every at, verdict in judged {
       examples.are_true_as_written(verdict, rules[at], rules[..at])
     }
   }
 
-  claim before report.write(rules, _, found) {
+  claim before report.write(rules, _, found, _) {
     every at, own in found {
       every finding in own {
         examples.are_true_as_written(finding.verdict, finding.cut_down, rules[..at])
@@ -103,7 +106,8 @@ fn run(options: Options) -> Bool {
     examples.items_examples_are_true_as_written(own, judged[at], rules[at], rules[..at])
   }
 
-  output = report.write(rules, judged, found) catch _ {
+  groups = group_findings.find_all(firewall, judged, found)
+  output = report.write(rules, judged, found, groups) catch _ {
     fail Failure { message: "the C library didn't read back an address that it had written" }
   }
 

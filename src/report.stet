@@ -8,6 +8,7 @@ import ./boxes { Field, Packet }
 import ./findings { Finding, are_findings }
 import ./firewall { Action, Rule }
 import ./grammar { shows }
+import ./group_findings { GroupFinding }
 import ./line_ranges
 import ./outline { Topic }
 import ./syntax
@@ -16,7 +17,7 @@ import ./verdicts { Hider, Verdict, is_right, takes }
 // The C library didn't read an example's address back as it had written it.
 pub data UnconfirmedExample {}
 
-// The sections are printed in this order.
+// The sections of rules are printed in this order. The one on groups comes before the last.
 table Section           | title: Str {
   hidden_by_allow       | "Blocking rules hidden by permissive ones"
   items_hidden_by_allow | "Blocking rules with items hidden by permissive ones"
@@ -90,11 +91,16 @@ type Note {
   lines: ProofOnly<List<Text>>,  // the part of the text below its heading
 }
 
-pub fn write(rules: [Rule], judged: [Verdict], found: [List<Finding>]) -> Text {
+pub fn write(
+  rules: [Rule],
+  judged: [Verdict],
+  found: [List<Finding>],
+  groups: [GroupFinding],
+) -> Text {
   require judged.size == rules.size and found.size == rules.size
   proved require every at, verdict in judged { is_right(verdict, rules[at], rules[..at]) }
   proved require every at, own in found { are_findings(own, judged[at], rules[at], rules[..at]) }
-  claim if succeeds { is_report(result, rules, judged, found) }
+  claim if succeeds { is_report(result, rules, judged, found, groups) }
 
   // There's always a report, unless an example's address fails its second parse.
   claim if fails { syntax.write_packet returned none }
@@ -135,7 +141,7 @@ pub fn write(rules: [Rule], judged: [Verdict], found: [List<Finding>]) -> Text {
     }
   }
 
-  lay_out(entries) + summary(judged)
+  lay_out(entries, groups) + summary(judged)
 }
 
 fn entry_for(at: Size, rules: [Rule], judged: [Verdict], found: [List<Finding>]) -> Entry {
@@ -156,15 +162,35 @@ fn entry_for(at: Size, rules: [Rule], judged: [Verdict], found: [List<Finding>])
   Entry { section, text, lines: proof_only(lines), notes: proof_only(notes) }
 }
 
-fn lay_out(entries: [Entry]) -> Text {
-  claim result == all_sections(entries)
+fn lay_out(entries: [Entry], groups: [GroupFinding]) -> Text {
+  claim result == all_sections(entries, groups)
   claim if any entry in entries { entry.section == :hidden_by_allow } {
     result.starts_with("Blocking rules hidden by permissive ones (")
   }
 
   var report = ""
-  for section in Section.all { report.add(write_section(section, entries)) }
+  for section in Section.all {
+    if section == :reachable { report.add(write_groups(groups)) }
+    report.add(write_section(section, entries))
+  }
+
   report
+}
+
+fn write_groups(groups: [GroupFinding]) -> Text {
+  claim result == groups_text(groups)
+
+  if groups.is_empty() { return "" }
+  var text = "Groups with unreachable items ({groups.size})\n"
+  for group in groups { text.add(write_group(group)) }
+  text + "\n"
+}
+
+fn write_group(group: GroupFinding) -> Text {
+  claim result == group_text(group)
+
+  heading = "  line {group.line}: group {group.kind.name} {group.name}\n"
+  heading + "    unreachable: {group.words.join(",")}\n"
 }
 
 fn write_section(section: Section, entries: [Entry]) -> Text {

@@ -2,9 +2,10 @@ import ./faulty_inet { Fault, FaultyInet }
 import ./inet { Inet }
 
 fn report_on(lines: [Str], max_boxes: Size = 1000) -> Text {
-  rules = syntax.read_firewall(lines.join("\n")).rules
-  judged = verdicts.judge_all(rules, max_boxes)
-  write(rules, judged, findings.find_all(rules, judged, max_boxes))
+  file = syntax.read_firewall(lines.join("\n"))
+  judged = verdicts.judge_all(file.rules, max_boxes)
+  found = findings.find_all(file.rules, judged, max_boxes)
+  write(file.rules, judged, found, group_findings.find_all(file, judged, found))
 }
 
 test "the sections come in order of danger, and not in the order of the file" {

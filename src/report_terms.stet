@@ -187,12 +187,27 @@ spec fn section_text(section: Section, entries: [Entry]) -> [u8] {
   "{section.title} ({own.size})\n" + own.flat_map(entry => entry.text.bytes) + "\n"
 }
 
-spec fn all_sections(entries: [Entry]) -> [u8] {
+spec fn groups_text(groups: [GroupFinding]) -> [u8] {
+  opaque
+
+  if groups.size == 0 { return [] }
+  "Groups with unreachable items ({groups.size})\n" + groups.flat_map(group_text) + "\n"
+}
+
+spec fn group_text(group: GroupFinding) -> [u8] {
+  opaque
+
+  "  line {group.line}: group {group.kind.name} {group.name}\n"
+    + "    unreachable: {group.words.join(",")}\n"
+}
+
+spec fn all_sections(entries: [Entry], groups: [GroupFinding]) -> [u8] {
   section_text(:hidden_by_allow, entries)
     + section_text(:items_hidden_by_allow, entries)
     + section_text(:hidden_by_deny, entries)
     + section_text(:redundant, entries)
     + section_text(:undecided, entries)
+    + groups_text(groups)
     + section_text(:reachable, entries)
 }
 
@@ -211,10 +226,11 @@ pub spec fn is_report(
   rules: [Rule],
   judged: [Verdict],
   found: [List<Finding>],
+  groups: [GroupFinding],
 ) -> Bool {
   any entries: List<Entry> {
     entries.size == rules.size
       and are_entries(entries, rules, judged, found)
-      and text == all_sections(entries) + summary_text(judged)
+      and text == all_sections(entries, groups) + summary_text(judged)
   }
 }

@@ -4,6 +4,7 @@
 The simulation tries a packet of every kind that the words below can tell apart. A set of packets is
 an integer, with a bit for each. It then acts on the report, and checks that no fate has changed.
 """
+import collections
 import functools
 import ipaddress
 import itertools
@@ -60,11 +61,24 @@ def union(sets):
     return functools.reduce(int.__or__, sets, 0)
 
 
-class Rule:
-    """`lists` has the words and the exceptions of each field, with their groups opened."""
+Group = collections.namedtuple("Group", "line kind parts")
 
-    def __init__(self, line, text, lists):
-        self.line, self.text, self.lists, self.action = line, text, lists, text.split()[0]
+
+def expand(parts, groups):
+    """Returns the parts, with each @NAME followed by all that it stands for."""
+    return [each for part in parts for each in [part] + (expand(groups[part].parts, groups) if part in groups else [])]
+
+
+def read_rule(line, text, parts, groups):
+    lists = [[[word for word in dict.fromkeys(expand(each, groups)) if word not in groups] for each in pair] for pair in parts]
+    return Rule(line, text, lists, parts)
+
+
+class Rule:
+    """`lists` has the words and the exceptions of each field, and `parts` has them before groups are opened."""
+
+    def __init__(self, line, text, lists, parts=None):
+        self.line, self.text, self.lists, self.parts, self.action = line, text, lists, parts, text.split()[0]
         self.unreadable = [word for pair in lists for words in pair for word in words if word in UNREADABLE]
         self.known = [(words, [word for word in but if word not in UNREADABLE]) for words, but in lists]
         self.by_field = [
@@ -159,11 +173,39 @@ def fates(rules):
     return decided
 
 
-def check(lines, rules):
+def can_strike(word, name, rules, groups):
+    for at, rule in enumerate(rules):
+        taken = 0 if rule.unreadable else union(other.packets for other in rules[:at] if not other.unreadable)
+        if rule.packets & ~taken and not rule.packets & ~union(other.packets for other in rules[:at]):
+            taken = 0  # An undecided rule's items aren't judged.
+        for field, (parts, but) in enumerate(rule.parts):
+            if name in expand(but, groups):
+                return False
+            if name in expand(parts, groups) and rule.packets & packets_with(field, word) & ~taken:
+                return False
+    return word not in UNREADABLE
+
+
+def check_groups(sections, rules, groups):
+    """Checks the section on groups, and takes it out of the list."""
+    entries, struck = [], {}
+    for name, group in groups.items():
+        words = [word for word in dict.fromkeys(group.parts) if word not in groups and can_strike(word, name, rules, groups)]
+        struck[name] = group._replace(parts=[part for part in group.parts if part not in words])
+        if words:
+            entries.append(f"\n  line {group.line}: group {group.kind} {name[1:]}\n    unreachable: {','.join(words)}")
+    if entries:
+        section = sections.pop(-2 if sections[-1].startswith(TITLES[-1]) else -1)
+        assert section == f"Groups with unreachable items ({len(entries)})" + "".join(entries)
+    assert fates(read_rule(rule.line, rule.text, rule.parts, struck) for rule in rules) == fates(rules)
+
+
+def check(lines, rules, groups):
     """Returns the sections that the rules were put in."""
     run = subprocess.run([os.environ["PROGRAM"]], input="\n".join(lines), capture_output=True, text=True)
-    entries = []
-    for section in run.stdout.split("\n\n")[:-1]:
+    printed, entries = run.stdout.split("\n\n")[:-1], []
+    check_groups(printed, rules, groups)
+    for section in printed:
         heading, *texts = section.split("\n  line ")
         entries += [(TITLES.index(heading.split(" (")[0]), int(text.split(":")[0]), text) for text in texts]
     assert entries == sorted(entries) and len(entries) == len(rules), run.stderr
@@ -176,14 +218,14 @@ def check(lines, rules):
 
 
 def random_firewall(rng):
-    lines, rules, groups = [], [], {kind: {} for kind in WORDS}
+    lines, rules, groups = [], [], {}
 
     def random_list(kind, more_words=()):
-        choices = WORDS[kind] + list(more_words) + list(groups[kind]) * 2
+        choices = WORDS[kind] + list(more_words) + [name for name in groups if groups[name].kind == kind] * 2
         parts = rng.choices(choices, k=rng.choice([1, 1, 2, 3]))
         if kind == "addresses" and rng.random() < 0.03:
             parts.insert(rng.randint(0, len(parts)), rng.choice(UNREADABLE))
-        return ",".join(parts), list(dict.fromkeys(word for part in parts for word in groups[kind].get(part, [part])))
+        return ",".join(parts), parts
 
     def random_field(lead, kind, more_words=()):
         text, words = random_list(kind, more_words)
@@ -199,8 +241,9 @@ def random_firewall(rng):
     for _ in range(rng.randint(1, 11)):
         if rng.random() < 0.3:
             kind, name = rng.choice(list(WORDS)), f"g{len(lines)}"
-            text, groups[kind][f"@{name}"] = random_list(kind)
+            text, parts = random_list(kind)
             lines.append(f"group {kind} {name} {text}")
+            groups[f"@{name}"] = Group(len(lines), kind, parts)
         has_ports = rng.random() < 0.7
         texts, lists = zip(
             random_field(rng.choice(["allow", "deny"]), "protocols", [] if has_ports else ["any", "icmp", "icmpv6"]),
@@ -210,8 +253,8 @@ def random_firewall(rng):
             random_ports(has_ports),
         )
         lines.append("".join(texts))
-        rules.append(Rule(len(lines), lines[-1], lists))
-    return lines, rules
+        rules.append(read_rule(len(lines), lines[-1], lists, groups))
+    return lines, rules, groups
 
 
 sections_seen = set()

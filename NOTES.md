@@ -60,6 +60,8 @@
 - A group's items are listed in the order of its own line, even if an `@NAME` there has one sooner.
 - A group's item that matches no packet of an undecided rule, whatever the unreadable addresses
   were meant to be, is unreachable in that rule.
+- So is one that readable rules cover, if the undecided rule is itself readable. Its groups' items
+  share one more `--max-boxes`, or get no boxes if the rule ran out. One that needs more isn't listed.
 - A list isn't multiplied out, so its length alone uses none of `--max-boxes`.
 - Within a section, the rules are in the order of the file.
 - The default policy isn't part of the file, and no verdict depends on it.

@@ -30,7 +30,7 @@ pub fn Family.addresses(self) -> Span { Span { low: @lowest, high: @highest } }
 // The fields that a box has a set for.
 pub type Field = protocol | source | source_port | destination | destination_port
 
-pub spec fn Packet.number(self, field: Field) -> i128 {
+pub fn Packet.number(self, field: Field) -> i128 {
   match field {
     :protocol => @protocol
     :source => @source
@@ -287,6 +287,25 @@ fn PacketBox.replaced(self, field: Field, take numbers: NumberSet) -> PacketBox 
     :destination => PacketBox { ..self, destination: numbers }
     :destination_port => PacketBox { ..self, destination_port: numbers }
   }
+}
+
+pub fn PacketBox.contains_but_for(self, field: Field, other: PacketBox) -> Bool {
+  @family == other.family
+    and Field.all.all(each => each == field or @numbers(each).contains(other.numbers(each)))
+}
+
+// Returns those of its packets that differ from this one in no other field.
+pub fn PacketBox.line_through(self, packet: Packet, field: Field) -> PacketBox {
+  require @has(packet)
+
+  var line = self
+  for each in Field.all {
+    if each != field {
+      line = line.replaced(each, NumberSet(Span.only(packet.number(each))))
+    }
+  }
+
+  line
 }
 
 // Cuts the box in two: the packets whose field is one of these numbers, and the rest.

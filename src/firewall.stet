@@ -68,11 +68,15 @@ pub spec fn is_cut_down(part: Rule, rule: Rule, listed: Listed) -> Bool {
   }
 }
 
-// Returns the rule with one list cut down to one item. It has no text, which may be long.
+// Returns the rule with one list cut down to one item.
 pub fn Rule.cut_down_to(self, listed: Listed) -> Rule {
   claim is_cut_down(result, self, listed)
 
-  parts = @boxes.filter_map(box => listed.part_of(box))
+  @with_boxes(@boxes.filter_map(box => listed.part_of(box)))
+}
+
+// The result has no text, which may be long.
+pub fn Rule.with_boxes(self, take parts: List<PacketBox>) -> Rule {
   Rule { line: @line, text: "", action: @action, boxes: parts, unreadable: @unreadable }
 }
 

@@ -4,7 +4,7 @@ fn listed_in(lines: [Str], max_boxes: Size = 1000) -> List<Text> {
   file = syntax.read_firewall(lines.join("\n"))
   judged = verdicts.judge_all(file.rules, max_boxes)
   found = findings.find_all(file.rules, judged, max_boxes)
-  find_all(file, judged, found).map(group => "{group.name} {group.words.join(",")}")
+  find_all(file, judged, found, max_boxes).map(group => "{group.name} {group.words.join(",")}")
 }
 
 test "an unused group has each of its readable words listed once, in the order of its line" {
@@ -62,7 +62,7 @@ test "an item that may only be hidden by an unreadable rule is kept" {
 test "an item is kept if the boxes ran out" {
   lines: [Str; 3] = [
     "group ports a 1-2,443",
-    "allow tcp from any to any port 1\nallow tcp from any to any port 2",
+    "allow tcp from any port 0-9 to any port 1-2\nallow tcp from any port 10-65535 to any port 1-2",
     each("deny tcp from any to any port @a", "deny tcp from any to any port @a except 443"),
   ]
   expect listed_in(lines)[0].contains("1-2")
@@ -75,4 +75,28 @@ test "an unreadable rule keeps each item that could give it a packet" {
     each("", "allow any from any to any"),
     "deny tcp from @a to 10.0.0.2",
   ]) == ["a ::1"]
+}
+
+test "an undecided rule doesn't keep an item that readable rules hide, even together" {
+  expect listed_in([
+    "group ports a 1-2,3",
+    "allow tcp from printer to any",
+    "allow tcp from any to any port 1",
+    "allow tcp from any port 0-9 to any port 2-3",
+    "allow tcp from any port 10-65535 to any port 2",
+    "deny tcp from any to any port @a",
+  ]) == ["a 1-2"]
+}
+
+test "if the boxes run out, an undecided rule's item is still listed if one rule hides it" {
+  lines: [Str; 6] = [
+    "group ports a 1,2",
+    "allow tcp from printer to any",
+    "allow tcp from any to any port 1",
+    "allow tcp from any port 0-9 to any port 2",
+    "allow tcp from any port 10-65535 to any port 2",
+    "deny tcp from any to 10.0.0.1 port {each("@a", "@a,443")}",
+  ]
+  expect listed_in(lines) == ["a 1,2"]
+  expect listed_in(lines, 0) == ["a 1"]
 }

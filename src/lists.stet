@@ -71,7 +71,7 @@ pub fn Selection.numbers(self, field: Field, family: Family) -> NumberSet? {
   included.without(excepted)
 }
 
-fn union_of(items: [Frozen<Item>], field: Field, family: Family) -> NumberSet? {
+pub fn union_of(items: [Frozen<Item>], field: Field, family: Family) -> NumberSet? {
   claim every number: i128 {
     if family.span_of(field).has(number) {
       is_in(number, result) == any item in items { admits(item.value, family, number) }

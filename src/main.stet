@@ -46,7 +46,8 @@ fn run(options: Options) -> Bool {
 
   claim before report.write(rules, judged, found, groups) {
     (any syntax.read_firewall(_) returned read {
-      read.rules == rules and groups == group_findings.find_all(read, judged, found)
+      read.rules == rules
+        and groups == group_findings.find_all(read, judged, found, options.max_boxes)
     })
       and judged == verdicts.judge_all(rules, options.max_boxes)
       and found == findings.find_all(rules, judged, options.max_boxes)
@@ -106,7 +107,7 @@ fn run(options: Options) -> Bool {
     examples.items_examples_are_true_as_written(own, judged[at], rules[at], rules[..at])
   }
 
-  groups = group_findings.find_all(firewall, judged, found)
+  groups = group_findings.find_all(firewall, judged, found, options.max_boxes)
   output = report.write(rules, judged, found, groups) catch _ {
     fail Failure { message: "the C library didn't read back an address that it had written" }
   }

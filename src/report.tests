@@ -5,7 +5,7 @@ fn report_on(lines: [Str], max_boxes: Size = 1000) -> Text {
   file = syntax.read_firewall(lines.join("\n"))
   judged = verdicts.judge_all(file.rules, max_boxes)
   found = findings.find_all(file.rules, judged, max_boxes)
-  write(file.rules, judged, found, group_findings.find_all(file, judged, found))
+  write(file.rules, judged, found, group_findings.find_all(file, judged, found, max_boxes))
 }
 
 test "the sections come in order of danger, and not in the order of the file" {

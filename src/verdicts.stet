@@ -151,7 +151,7 @@ fn judge(rule: Rule, earlier: [Rule], edit budget: Budget) -> Verdict {
 }
 
 // Returns a packet of the rule that the earlier ones leave, or none if there's none.
-fn find_unmatched(
+pub fn find_unmatched(
   rule: Rule,
   earlier: [Rule],
   edit budget: Budget,

@@ -176,8 +176,6 @@ def fates(rules):
 def can_strike(word, name, rules, groups):
     for at, rule in enumerate(rules):
         taken = 0 if rule.unreadable else union(other.packets for other in rules[:at] if not other.unreadable)
-        if rule.packets & ~taken and not rule.packets & ~union(other.packets for other in rules[:at]):
-            taken = 0  # An undecided rule's items aren't judged.
         for field, (parts, but) in enumerate(rule.parts):
             if name in expand(but, groups):
                 return False

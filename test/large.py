@@ -73,3 +73,34 @@ huge = f"tcp from {','.join(sources)} to {','.join(hosts(1000))} port {','.join(
 report, seconds = timed_report_on([f"allow tcp from {sources[0]} to any", f"deny {huge}", f"allow {huge}"] + ordinary)
 assert f"    source {sources[0]} is unreachable\n" in report and report.count(" is unreachable") == 1
 assert seconds < 10, seconds
+
+
+def listed_in(groups, rules):
+    """Returns the listed items, which have to cost little more than the same rules without groups."""
+    reports, seconds = [], []
+    for lines in (
+        [rule.format(*(",".join(words) for _, words in groups)) for rule in rules],
+        [f"group {kind} g{at} {','.join(words)}" for at, (kind, words) in enumerate(groups)]
+        + [rule.format(*(f"@g{at}" for at in range(len(groups)))) for rule in rules],
+    ):
+        before = resource.getrusage(resource.RUSAGE_CHILDREN).ru_utime
+        reports.append(report_on(lines))
+        seconds.append(resource.getrusage(resource.RUSAGE_CHILDREN).ru_utime - before)
+    assert seconds[1] < 3 * seconds[0] + 0.5, seconds
+    return [line.split()[1].split(",") for line in reports[1].splitlines() if line.startswith("    unreachable: ")]
+
+
+# The items of unreachable and undecided rules don't get a search each.
+crossing = [rule.format(stripe) for rule in both_ways for stripe in stripes]
+by_port = [f"allow tcp from any to any port {low}-{low + 63}" for low in range(0, 65536, 64)]
+assert listed_in([("addresses", blocked)], ordinary + ["deny any from {} to any"]) == [blocked]
+assert listed_in([("ports", ports)], crossing + by_port + ["deny tcp from 0.0.0.0/0 port {} to any"]) == []
+assert listed_in(
+    [("ports", ports)],
+    ["deny any from printer to any"] + crossing + by_port[:1000] + ["deny tcp from 0.0.0.0/0 to any port {}"],
+) == [[port for port in ports if int(port) < 64_000]]
+
+# Groups may nest deeply, with more paths from the last to the first than could ever be followed.
+nested = ["group ports g0 22,23", "group ports g1 @g0"] + [f"group ports g{n} @g{n - 1},@g{n - 2}" for n in range(2, 50_000)]
+report = report_on(nested + ["deny tcp from any to any port 23", "deny tcp from any to any port @g49999"])
+assert report.startswith("Groups with unreachable items (1)\n  line 1: group ports g0\n    unreachable: 23\n\n")

@@ -290,16 +290,23 @@ fn PacketBox.replaced(self, field: Field, take numbers: NumberSet) -> PacketBox 
 }
 
 pub fn PacketBox.contains_but_for(self, field: Field, other: PacketBox) -> Bool {
+  claim every packet: Packet {
+    if result and other.has(packet) { @has(packet) == @numbers(field).holds(packet.number(field)) }
+  }
+
   @family == other.family
     and Field.all.all(each => each == field or @numbers(each).contains(other.numbers(each)))
 }
 
 // Returns those of its packets that differ from this one in no other field.
 pub fn PacketBox.line_through(self, packet: Packet, field: Field) -> PacketBox {
-  require @has(packet)
+  proved require @has(packet)
+  claim result.has(packet)
 
   var line = self
   for each in Field.all {
+    invariant line.has(packet)
+
     if each != field {
       line = line.replaced(each, NumberSet(Span.only(packet.number(each))))
     }

@@ -6,7 +6,14 @@ import ./lists { Item }
 import ./number_sets { NumberSet }
 import ./spans { Span }
 import ./subtraction { Budget }
-import ./verdicts
+import ./verdicts { is_surely_taken }
+
+// No packet reaches the rule by this item, whatever the unreadable addresses were meant to be.
+pub spec fn is_covered(listed: Listed, rule: Rule, earlier: [Rule]) -> Bool {
+  every packet: Packet {
+    if rule.matches(packet) and listed.admits(packet) { is_surely_taken(packet, earlier) }
+  }
+}
 
 // If the boxes run out, it returns just the items that needed no search.
 pub fn find(
@@ -16,7 +23,9 @@ pub fn find(
   earlier: [Rule],
   edit budget: Budget,
 ) -> List<Frozen<Item>> {
-  rest = rule.with_boxes(rule.boxes.filter_map(box => trimmed(box, field, earlier)))
+  claim every item in result { is_covered(Listed { field, item }, rule, earlier) }
+
+  rest = trimmed(rule, field, earlier)
   covered = items.filter(item => not rest.has_packet_with(Listed { field, item }))
   doubtful = items.filter(item => rest.has_packet_with(Listed { field, item }))
   more = search(doubtful, field, rest, earlier, edit budget) catch _ { return covered }
@@ -31,39 +40,100 @@ fn search(
   earlier: [Rule],
   edit budget: Budget,
 ) -> List<Frozen<Item>> {
+  claim terminates
+  claim if succeeds {
+    every item in result { is_covered(Listed { field, item }, rule, earlier) }
+  }
+
   loop {
+    decreases items.size
+
     part = cut_down(rule, field, items)
     packet = verdicts.find_unmatched(part, earlier, edit budget) else return items
-
-    // Packets that differ from this one only in the field usually settle most of the other items.
-    lines = part.boxes.filter(box => box.has(packet)).map(box => box.line_through(packet, field))
-    left = rule.with_boxes(lines.filter_map(line => trimmed(line, field, earlier)))
-    items.retain(item => not left.has_packet_with(Listed { field, item }))
+    drop_uncovered(edit items, field, packet, part, earlier)
   }
 }
 
+// Packets that differ from this one only in the field usually settle most of the other items too.
+fn drop_uncovered(
+  edit items: List<Frozen<Item>>,
+  field: Field,
+  packet: Packet,
+  rule: Rule,
+  earlier: [Rule],
+) {
+  proved require rule.matches(packet) and not is_surely_taken(packet, earlier)
+  proved require admit(items, field, packet)
+  claim items.size < old items.size
+
+  box = rule.boxes.first_where(each => each.has(packet)) else panic("the rule matches the packet")
+  left = trimmed(rule.with_boxes([box.line_through(packet, field)]), field, earlier)
+  prove left.matches(packet)
+  items.retain(item => not left.has_packet_with(Listed { field, item }))
+}
+
+spec fn admit(items: [Frozen<Item>], field: Field, packet: Packet) -> Bool {
+  any item in items { Listed { field, item }.admits(packet) }
+}
+
 fn cut_down(rule: Rule, field: Field, items: [Frozen<Item>]) -> Rule {
+  claim every packet: Packet {
+    result.matches(packet) == (rule.matches(packet) and admit(items, field, packet))
+  }
+
   rule.with_boxes(rule.boxes.filter_map(box => part_of(box, field, items)))
 }
 
 fn part_of(box: PacketBox, field: Field, items: [Frozen<Item>]) -> PacketBox? {
+  claim every packet: Packet {
+    (result is some(part) and part.has(packet)) == (box.has(packet) and admit(items, field, packet))
+  }
+
   box.narrowed(field, try lists.union_of(items, field, box.family))
 }
 
-// Takes away the readable earlier rules that hold the box whole in all its other fields.
-fn trimmed(box: PacketBox, field: Field, earlier: [Rule]) -> PacketBox? {
+// Takes away the readable earlier rules that hold a box whole in all its other fields.
+fn trimmed(rule: Rule, field: Field, earlier: [Rule]) -> Rule {
+  claim every packet: Packet {
+    if rule.matches(packet) { result.matches(packet) or is_surely_taken(packet, earlier) }
+  }
+
+  rule.with_boxes(rule.boxes.filter_map(box => trimmed_box(box, field, earlier)))
+}
+
+fn trimmed_box(box: PacketBox, field: Field, earlier: [Rule]) -> PacketBox? {
+  claim every packet: Packet {
+    if box.has(packet) {
+      (result is some(rest) and rest.has(packet)) or is_surely_taken(packet, earlier)
+    }
+  }
+
   taken = NumberSet.union_of(taken_spans(box, field, earlier)) else return box
   box.narrowed(field, try box.numbers(field).without(taken))
 }
 
 fn taken_spans(box: PacketBox, field: Field, earlier: [Rule]) -> List<Span> {
+  claim are_taken(result, box, field, earlier)
+
   var taken = List<Span>()
   for other in earlier {
+    invariant are_taken(taken, box, field, earlier)
+
     if not other.is_readable() { continue }
     for each in other.boxes {
+      invariant are_taken(taken, box, field, earlier)
+
       if each.contains_but_for(field, box) { taken.extend(each.numbers(field).spans()) }
     }
   }
 
   taken
+}
+
+spec fn are_taken(numbers: [Span], box: PacketBox, field: Field, earlier: [Rule]) -> Bool {
+  every packet: Packet {
+    if box.has(packet) and spans.hold(numbers, packet.number(field)) {
+      is_surely_taken(packet, earlier)
+    }
+  }
 }

@@ -81,6 +81,8 @@ pub fn Rule.with_boxes(self, take parts: List<PacketBox>) -> Rule {
 }
 
 pub fn Rule.has_packet_with(self, listed: Listed) -> Bool {
+  claim result or every packet: Packet { not (@matches(packet) and listed.admits(packet)) }
+
   @boxes.any(box => listed.part_of(box) is not none)
 }
 

@@ -1,7 +1,7 @@
 // The syntax in README.md, for the claims on the reader. Nothing here is built into the program.
 import ./addresses
 import ./boxes { Packet }
-import ./firewall { Action, Rule }
+import ./firewall { Action, Group, Rule }
 import ./lists { Item, Kind, Meaning, Selection }
 import ./spans { Span }
 import ./statements { End, Statement, stands_for }
@@ -50,7 +50,38 @@ pub spec fn is_item(word: [u8], kind: Kind) -> Bool {
 }
 
 // A group, with the different words that it stands for.
-pub spec data Definition { name: List<u8>, kind: Kind, words: List<List<u8>> }
+pub spec data Definition { name: List<u8>, kind: Kind, words: List<List<u8>>, list: List<u8> }
+
+pub spec fn defines(definition: Definition, group: Group) -> Bool {
+  opaque
+
+  group.name == definition.name
+    and group.kind == definition.kind
+    and words_of(group.items) == definition.words
+    and are_own_words(group.own_words, definition.list)
+    and are_group_names(group.inner_groups, definition.list)
+}
+
+// Each of the words is written in the list, and isn't an @NAME.
+pub spec fn are_own_words(words: [Text], list: [u8]) -> Bool {
+  opaque
+
+  every word in words {
+    list.parts(',').has(word.bytes) and not word.starts_with("@")
+  }
+}
+
+// These are just the NAMEs that the list has as @NAME.
+pub spec fn are_group_names(listed: [Text], list: [u8]) -> Bool {
+  opaque
+
+  listed.map(name => name.bytes) == names_in(list.parts(','))
+}
+
+pub spec fn names_in(parts: [List<u8>]) -> [List<u8>] {
+  last = parts.last() else return []
+  names_in(parts[..parts.size - 1]) + if last.first() == '@' { [last[1..]] } else { [] }
+}
 
 pub spec fn group_named(name: [u8], groups: [Definition]) -> Definition? {
   last = groups.last() else return none
@@ -112,11 +143,17 @@ pub spec fn definition_of(words: [List<u8>], groups: [Definition]) -> Definition
   (kind, name, list) = (try kind_in(words[1]), words[2], words[3])
   if not is_name(name) or group_named(name, groups) is not none { return none }
   if not is_list(list, kind, groups) { return none }
-  Definition { name, kind, words: different(words_in(list, kind, groups)) }
+  Definition { name, kind, words: different(words_in(list, kind, groups)), list }
 }
 
 // What a rule says of one field, and the position of the word after that.
-pub spec data Phrase { words: [List<u8>], exceptions: [List<u8>], next: Int }
+pub spec data Phrase {
+  words: [List<u8>],
+  exceptions: [List<u8>],
+  next: Int,
+  list: [u8]? = none,  // as it's written
+  excepted_list: [u8]? = none,
+}
 
 pub spec fn list_at(words: [List<u8>], at: Int, kind: Kind, groups: [Definition]) -> [List<u8>]? {
   opaque
@@ -134,10 +171,16 @@ pub spec fn phrase_at(words: [List<u8>], at: Int, kind: Kind, groups: [Definitio
 
   listed = try list_at(words, at, kind, groups)
   if words.get(at + 1) != "except" {
-    return Phrase { words: listed, exceptions: [], next: at + 1 }
+    return Phrase { words: listed, exceptions: [], next: at + 1, list: words.get(at) }
   }
 
-  Phrase { words: listed, exceptions: try list_at(words, at + 2, kind, groups), next: at + 3 }
+  Phrase {
+    words: listed,
+    exceptions: try list_at(words, at + 2, kind, groups),
+    next: at + 3,
+    list: words.get(at),
+    excepted_list: words.get(at + 2),
+  }
 }
 
 // One half of a rule: KEYWORD ADDRESS [port PORTS]
@@ -217,6 +260,12 @@ pub spec fn names(phrase: Phrase, selection: Selection, kind: Kind) -> Bool {
   are_items(selection.items, phrase.words)
     and are_items(selection.exceptions, phrase.exceptions)
     and every item in selection.all() { has_its_numbers(item.value, kind) }
+    and are_named_in(selection.groups, phrase.list)
+    and are_named_in(selection.excepted_groups, phrase.excepted_list)
+}
+
+pub spec fn are_named_in(groups: [Text], list: [u8]?) -> Bool {
+  if list is some(written) { are_group_names(groups, written) } else { groups.size == 0 }
 }
 
 pub spec fn names_end(clause: Clause, end: End) -> Bool {

@@ -1,12 +1,14 @@
 // Finds the items that can be struck from each group's line. Each group starts with all its items
 // as spare, including those of its inner groups, and loses those that something may need.
+part group_terms
+
 import ./boxes { Field }
-import ./covered_items
-import ./findings { Finding }
-import ./firewall { Firewall, Group, Listed, Rule }
+import ./covered_items { is_covered }
+import ./findings { Finding, are_findings }
+import ./firewall { Firewall, Group, Listed, Mention, Rule }
 import ./lists { Item, Kind }
 import ./subtraction { Budget }
-import ./verdicts { Verdict }
+import ./verdicts { Verdict, is_right }
 
 // A group, and those of its own words that are unreachable.
 pub data GroupFinding { line: Int, kind: Kind, name: Text, words: List<Text> }
@@ -22,25 +24,40 @@ pub fn find_all(
   max_boxes: Size,
 ) -> List<GroupFinding> {
   require judged.size == file.rules.size and found.size == file.rules.size
+  proved require every at, rule in file.rules {
+    is_right(judged[at], rule, file.rules[..at])
+      and are_findings(found[at], judged[at], rule, file.rules[..at])
+  }
+
+  claim terminates
+
+  // No packet reaches a rule by an item that's listed, and no exception has it from that group.
+  claim every finding in result { is_true(finding, file) }
 
   var spare = Spare(file.groups)
   for at, rule in file.rules {
-    hidden = match judged[at] {
-      :reachable(_) => hidden_items(found[at])
-      :undecided(:behind_unreadable(_)) => spare.find_hidden(rule, file.rules[..at], max_boxes)
-      :undecided(:too_many_boxes) => spare.find_hidden(rule, file.rules[..at], 0)
-      :undecided(:unreadable_address) | :unreachable(_) => Set<Listed>()
-    }
+    invariant spare.is_right(file, file.rules[..at], [])
 
-    spare.remove_needed_by_rule(rule, judged[at], hidden)
+    spare.remove_needed_by_rule(rule, file.rules[..at], judged[at], found[at], max_boxes)
   }
 
   // Only later groups can name a group, so it's settled by the time that its turn comes.
-  for group in reverse file.groups { spare.remove_needed_by_group(group) }
+  for at, group in reverse file.groups {
+    invariant spare.is_right(file, file.rules, file.groups[at..])
+
+    spare.remove_needed_by_group(group)
+  }
+
   file.groups.filter_map(group => spare.finding_for(group))
 }
 
 fn Spare.new(groups: [Group]) -> Spare {
+  claim every name: Text {
+    every item: Frozen<Item> {
+      if result.has(name, item) { is_readable_item(item, name, groups) }
+    }
+  }
+
   var by_group = Map<Text, List<Frozen<Item>>>()
   for group in groups {
     by_group[group.name] = group.items.filter(item => item.meaning is not :unreadable(_))
@@ -55,23 +72,60 @@ fn Spare.of(self, name: Text) -> [Frozen<Item>] {
   @by_group.get(name) else panic("every group has an entry")
 }
 
-fn Spare.remove_needed_by_rule(edit self, rule: Rule, verdict: Verdict, hidden: Set<Listed>) {
-  for mention in rule.mentions {
-    edit items = @by_group[mention.group]
+fn Spare.remove_needed_by_rule(
+  edit self,
+  rule: Rule,
+  earlier: [Rule],
+  verdict: Verdict,
+  found: [Finding],
+  max_boxes: Size,
+) {
+  proved require is_right(verdict, rule, earlier) and are_findings(found, verdict, rule, earlier)
+  claim @is_left_by(rule.mentions, rule, earlier, old self)
 
-    // Striking an exception's item widens the rule, and could even make it reachable.
-    if mention.is_exception {
-      items.clear()
-    } else if verdict is not :unreachable(_) {
-      items.retain(item => {
-        listed = Listed { field: mention.field, item }
-        hidden.has(listed) or not rule.has_packet_with(listed)
-      })
+  hidden = match verdict {
+    :reachable(_) => hidden_items(found)
+    :undecided(:behind_unreadable(_)) => @find_hidden(rule, earlier, max_boxes)
+    :undecided(:too_many_boxes) => @find_hidden(rule, earlier, 0)  // It has had its boxes.
+    :undecided(:unreadable_address) | :unreachable(_) => Set<Listed>()
+  }
+
+  prove every listed in hidden { is_covered(listed, rule, earlier) }
+  prove every mention: Mention {
+    every item: Frozen<Item> {
+      if is_spare(item, mention, rule, verdict, hidden) {
+        does_without(item, mention, rule, earlier)
+      }
     }
+  }
+
+  for at, mention in rule.mentions {
+    invariant @is_left_by(rule.mentions[..at], rule, earlier, old self)
+
+    @by_group[mention.group].retain(item => is_spare(item, mention, rule, verdict, hidden))
   }
 }
 
+fn is_spare(
+  item: Frozen<Item>,
+  mention: Mention,
+  rule: Rule,
+  verdict: Verdict,
+  hidden: Set<Listed>,
+) -> Bool {
+  // Striking an exception's item widens the rule, and could even make it reachable.
+  if mention.is_exception { return false }
+  listed = Listed { field: mention.field, item }
+  verdict is :unreachable(_) or hidden.has(listed) or not rule.has_packet_with(listed)
+}
+
 fn hidden_items(found: [Finding]) -> Set<Listed> {
+  claim every listed in result {
+    any finding in found {
+      finding.verdict is :unreachable(_) and finding.listed == listed
+    }
+  }
+
   var hidden = Set<Listed>()
   for finding in found {
     if finding.verdict is :unreachable(_) { hidden.add(finding.listed) }
@@ -82,6 +136,8 @@ fn hidden_items(found: [Finding]) -> Set<Listed> {
 
 // An undecided rule has no findings, so this searches for those of its items that are still spare.
 fn Spare.find_hidden(self, rule: Rule, earlier: [Rule], max_boxes: Size) -> Set<Listed> {
+  claim every listed in result { is_covered(listed, rule, earlier) }
+
   var hidden = Set<Listed>(), budget = Budget { boxes_left: max_boxes }
   for field in Field.all {
     items = @in_list(rule, field)
@@ -105,15 +161,31 @@ fn Spare.in_list(self, rule: Rule, field: Field) -> List<Frozen<Item>> {
 
 // What's needed of the outer group is needed of each inner one that has it.
 fn Spare.remove_needed_by_group(edit self, outer: Group) {
+  claim @is_left_within(outer.inner_groups, outer.name, old self)
+
   if outer.inner_groups.is_empty() { return }
   unneeded = Set.of(@of(outer.name))
-  for name in outer.inner_groups { @by_group[name].retain(item => unneeded.has(item)) }
+  for at, name in outer.inner_groups {
+    invariant @is_left_within(outer.inner_groups[..at], outer.name, old self)
+
+    @by_group[name].retain(item => unneeded.has(item))
+  }
 }
 
 fn Spare.finding_for(self, group: Group) -> GroupFinding? {
+  claim if result is some(finding) {
+    is_about(finding, group) and every word in finding.words {
+      any item: Frozen<Item> { item.word == word and @has(group.name, item) }
+    }
+  }
+
   own = Set.of(group.own_words)
   var spare_words = Set<Text>()
   for item in @of(group.name) {
+    invariant every word in spare_words {
+      any each in @of(group.name) { each.word == word }
+    }
+
     if own.has(item.word) { spare_words.add(item.word) }
   }
 

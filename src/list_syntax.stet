@@ -16,6 +16,15 @@ type Groups {
     every item in group.items { grammar.has_its_numbers(item.value, group.kind) }
   }
 
+  claim are_defined(@by_name.values(), @defined)
+
+spec fn are_defined(groups: [Group], definitions: [Definition]) -> Bool {
+  opaque
+
+  groups.size == definitions.size
+    and every at, group in groups { grammar.defines(definitions[at], group) }
+}
+
 spec fn is_as_defined(group: Group?, definition: Definition?) -> Bool {
   some(kept) = group else return definition is none
   definition is some(given)
@@ -76,7 +85,8 @@ fn Groups.define(edit self, line: Int, edit words: Words) {
   list = words.next(kind.expected)
   items = read_list(list, kind, self)
   words.finish()
-  @defined = proof_only(@defined + [Definition { name, kind, words: grammar.words_of(items) }])
+  @defined =
+    proof_only(@defined + [Definition { name, kind, words: grammar.words_of(items), list }])
   @by_name[name] = Group {
     line,
     kind,
@@ -88,8 +98,14 @@ fn Groups.define(edit self, line: Int, edit words: Words) {
 }
 
 fn own_words(list: Str) -> List<Text> {
+  claim grammar.are_own_words(result, list)
+
   var words = Set<Text>()
-  for part in list.split(',') {
+  for part in list.split(',').list() {
+    invariant every word in words {
+      list.parts(',').has(word.bytes) and not word.starts_with("@")
+    }
+
     if not part.starts_with("@") { words.add(part) }
   }
 
@@ -97,8 +113,12 @@ fn own_words(list: Str) -> List<Text> {
 }
 
 fn group_names(list: Str) -> List<Text> {
+  claim grammar.are_group_names(result, list)
+
   var names = List<Text>()
-  for part in list.split(',') {
+  for at, part in list.split(',').list() {
+    invariant names.map(name => name.bytes) == grammar.names_in(list.parts(',')[..at])
+
     if part.strip_prefix("@") is some(name) { names.push(name) }
   }
 

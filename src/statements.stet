@@ -37,6 +37,15 @@ spec fn listed_in(statement: Statement, field: Field) -> [Listed] {
   if items.size >= 2 { items.map(item => Listed { field, item }) } else { [] }
 }
 
+spec fn has_mention(statement: Statement, mention: Mention) -> Bool {
+  selection = statement.selection(mention.field)
+  if mention.is_exception {
+    selection.excepted_groups.has(mention.group)
+  } else {
+    selection.groups.has(mention.group)
+  }
+}
+
 // The rule matches just the packets that the statement describes, and admits to any doubt.
 pub spec fn stands_for(rule: Rule, statement: Statement) -> Bool {
   opaque
@@ -48,6 +57,9 @@ pub spec fn stands_for(rule: Rule, statement: Statement) -> Bool {
   rule.action == statement.action
     and rule.is_readable() == (every field: Field { statement.selection(field).is_readable() })
     and rule.items == Field.all.flat_map(field => listed_in(statement, field))
+    and (every mention: Mention {
+      rule.mentions.has(mention) == has_mention(statement, mention)
+    })
     and rule.is_emptied == (any field: Field { statement.selection(field).selects_nothing(field) })
     and every packet: Packet { rule.matches(packet) == describes(statement, packet) }
 }
@@ -68,6 +80,10 @@ pub fn Statement.rule(self, line: Int, take text: Text) -> Rule {
 }
 
 fn Statement.mentions(self, field: Field) -> List<Mention> {
+  claim every mention: Mention {
+    result.has(mention) == (mention.field == field and has_mention(self, mention))
+  }
+
   selection = @selection(field)
   selection.groups.map(group => Mention { group, field, is_exception: false })
     + selection.excepted_groups.map(group => Mention { group, field, is_exception: true })

@@ -58,6 +58,17 @@ pub fn read_firewall(text: Str) -> Firewall {
     }
   }
 
+  // The groups are those that the lines define, in order.
+  claim if succeeds { are_defined(result.groups, groups_in(lines)) }
+  claim if succeeds {
+    every group in result.groups {
+      every item in group.items {
+        grammar.has_its_numbers(item.value, group.kind)
+          and if group.kind == :addresses { grammar.names_hosts(item.word, item.meaning) }
+      }
+    }
+  }
+
   // No comment runs on over what the operator sees as the next line.
   claim if succeeds {
     every line in lines { not grammar.looks_like_several(line) }
@@ -245,6 +256,10 @@ fn read_next_list(
   claim words.all == old words.all
   claim succeeds == (expected is not none)
   claim if succeeds and expected is some(listed) { grammar.are_items(result.0, listed) }
+  claim if succeeds {
+    grammar.are_named_in(result.1, words.all.get(old words.at)?.bytes)
+  }
+
   claim if succeeds {
     are_read(result.0, kind, groups) and words.at == old words.at + 1
   }

@@ -4,8 +4,8 @@
 - Should a group that an exception names ever have its items listed? No packet reaches a rule *by*
   an exception's item, so the ticket's words would list them. But striking one widens the rule, even
   an unreachable rule, and can change a packet's fate. So rule 1 wins, and none is listed.
-- Should a group's item be listed if a rule with an unreadable address uses it, and earlier rules
-  cover all that it could mean there? It isn't, since that rule cut down to it is undecided.
+- Should a group's item be listed if earlier rules cover it in a rule that has an unreadable address
+  in another list? It isn't, since that rule cut down to it is undecided (rule 10).
 
 ## Rules that must always hold
 1. Deleting every rule that's called unreachable, and striking every item that's called unreachable
@@ -60,8 +60,9 @@
 - A group's items are listed in the order of its own line, even if an `@NAME` there has one sooner.
 - A group's item that matches no packet of an undecided rule, whatever the unreadable addresses
   were meant to be, is unreachable in that rule.
-- So is one that readable rules cover, if the undecided rule is itself readable. Its groups' items
-  share one more `--max-boxes`, or get no boxes if the rule ran out. One that needs more isn't listed.
+- So is one that readable rules cover, if the rule is readable once it's cut down to that item.
+- The searches for one rule's group items share one more `--max-boxes`, or get no boxes if the rule
+  ran out. If they need more, only the items that needed no search are listed.
 - A list isn't multiplied out, so its length alone uses none of `--max-boxes`.
 - Within a section, the rules are in the order of the file.
 - The default policy isn't part of the file, and no verdict depends on it.

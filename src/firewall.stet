@@ -43,6 +43,12 @@ pub spec fn Listed.admits(self, packet: Packet) -> Bool {
 
 pub fn Rule.is_readable(self) -> Bool { @unreadable.is_empty() }
 
+// Whether it would be readable with this list cut down to a readable item.
+pub fn Rule.is_readable_but_for(self, field: Field) -> Bool {
+  @unreadable.size
+    == @items.count(listed => listed.field == field and listed.item.meaning is :unreadable(_))
+}
+
 pub fn Rule.matches(self, packet: Packet) -> Bool { @boxes.any(box => box.has(packet)) }
 
 pub inline fn Rule.overlaps(self, other: Rule) -> Bool {

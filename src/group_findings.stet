@@ -85,9 +85,9 @@ fn Spare.remove_needed_by_rule(
 
   hidden = match verdict {
     :reachable(_) => hidden_items(found)
-    :undecided(:behind_unreadable(_)) => @find_hidden(rule, earlier, max_boxes)
     :undecided(:too_many_boxes) => @find_hidden(rule, earlier, 0)  // It has had its boxes.
-    :undecided(:unreadable_address) | :unreachable(_) => Set<Listed>()
+    :undecided(_) => @find_hidden(rule, earlier, max_boxes)
+    :unreachable(_) => Set<Listed>()
   }
 
   prove every listed in hidden { is_covered(listed, rule, earlier) }
@@ -141,7 +141,7 @@ fn Spare.find_hidden(self, rule: Rule, earlier: [Rule], max_boxes: Size) -> Set<
   var hidden = Set<Listed>(), budget = Budget { boxes_left: max_boxes }
   for field in Field.all {
     items = @in_list(rule, field)
-    if items.is_empty() { continue }
+    if items.is_empty() or not rule.is_readable_but_for(field) { continue }
     for item in covered_items.find(items, field, rule, earlier, edit budget) {
       hidden.add(Listed { field, item })
     }

@@ -69,12 +69,19 @@ test "an item is kept if the boxes ran out" {
   expect not listed_in(lines, 0).any(text => text.contains("1-2"))
 }
 
-test "an unreadable rule keeps each item that could give it a packet" {
+test "an unreadable address in another list keeps each item that could give the rule a packet" {
   expect listed_in([
     "group addresses a 10.0.0.1,printer,::1",
     each("", "allow any from any to any"),
-    "deny tcp from @a to 10.0.0.2",
+    "deny tcp from @a to 10.0.0.2 except scanner",
   ]) == ["a ::1"]
+}
+
+test "an unreadable address in the same list only keeps the items that a packet reaches" {
+  group: Str = "group addresses a 10.0.0.1,printer,::1"
+  rule: Str = "deny tcp from @a to 10.0.0.2"
+  expect listed_in([group, rule]) == ["a ::1"]
+  expect listed_in([group, "allow any from any to any", rule]) == ["a 10.0.0.1,::1"]
 }
 
 test "an undecided rule doesn't keep an item that readable rules hide, even together" {

@@ -175,12 +175,14 @@ def fates(rules):
 
 def can_strike(word, name, rules, groups):
     for at, rule in enumerate(rules):
-        taken = 0 if rule.unreadable else union(other.packets for other in rules[:at] if not other.unreadable)
+        taken = union(other.packets for other in rules[:at] if not other.unreadable)
         for field, (parts, but) in enumerate(rule.parts):
             if name in expand(but, groups):
                 return False
-            if name in expand(parts, groups) and rule.packets & packets_with(field, word) & ~taken:
-                return False
+            if name in expand(parts, groups):
+                cut_down = rule.with_words(field, [word])
+                if cut_down.packets & ~(0 if cut_down.unreadable else taken):
+                    return False
     return word not in UNREADABLE
 
 

@@ -1,9 +1,10 @@
 # Notes
 
 ## Open questions
-- Should a group that an exception names ever have its items listed? No packet reaches a rule *by*
-  an exception's item, so the ticket's words would list them. But striking one widens the rule, even
-  an unreachable rule, and can change a packet's fate. So rule 1 wins, and none is listed.
+- When should the items of a group that an exception names be listed? No packet reaches a rule *by*
+  an exception's item, so the ticket's words would list them all. But striking one widens the rule,
+  even an unreachable rule, and can change a packet's fate. There rule 1 wins: an item is kept if
+  one of its packets could reach the rule once all that rule's exceptions were gone.
 - Should a group's item be listed if earlier rules cover it in a rule that has an unreadable address
   in another list? It isn't, since that rule cut down to it is undecided (rule 10).
 

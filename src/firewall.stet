@@ -29,6 +29,8 @@ pub data Rule {
   is_emptied: Bool = false,  // An exception leaves nothing of one of its lists.
   items: List<Listed> = [],  // those of each list that has several, in the order of the report
   mentions: List<Mention> = [],
+  // The boxes that it would have with no exceptions. They're only made if one names a group.
+  wide_boxes: List<PacketBox> = [],
 }
 
 // An @NAME on a rule's line, and the list that it's in.
@@ -85,6 +87,8 @@ pub fn Rule.cut_down_to(self, listed: Listed) -> Rule {
 pub fn Rule.with_boxes(self, take parts: List<PacketBox>) -> Rule {
   Rule { line: @line, text: "", action: @action, boxes: parts, unreadable: @unreadable }
 }
+
+pub fn Rule.without_exceptions(self) -> Rule { @with_boxes(@wide_boxes) }
 
 pub fn Rule.has_packet_with(self, listed: Listed) -> Bool {
   claim result or every packet: Packet { not (@matches(packet) and listed.admits(packet)) }

@@ -2,7 +2,7 @@
 // as spare, including those of its inner groups, and loses those that something may need.
 part group_terms
 
-import ./boxes { Field }
+import ./boxes { Field, Packet }
 import ./covered_items { is_covered }
 import ./findings { Finding, are_findings }
 import ./firewall { Firewall, Group, Listed, Mention, Rule }
@@ -16,7 +16,7 @@ pub data GroupFinding { line: Int, kind: Kind, name: Text, words: List<Text> }
 type Spare { by_group: Map<Text, List<Frozen<Item>>> }
 
 // Returns the groups that have unreachable items, in the order of the file. `max_boxes` limits the
-// boxes that are made for all the items of any one undecided rule.
+// boxes that are made for all the items of any one rule.
 pub fn find_all(
   file: Firewall,
   judged: [Verdict],
@@ -31,7 +31,8 @@ pub fn find_all(
 
   claim terminates
 
-  // No packet reaches a rule by an item that's listed, and no exception has it from that group.
+  // No packet reaches a rule by an item that's listed, and none would but for that item in an
+  // exception.
   claim every finding in result { is_true(finding, file) }
 
   var spare = Spare(file.groups)
@@ -83,39 +84,37 @@ fn Spare.remove_needed_by_rule(
   proved require is_right(verdict, rule, earlier) and are_findings(found, verdict, rule, earlier)
   claim @is_left_by(rule.mentions, rule, earlier, old self)
 
+  // A rule that ran out has had its boxes.
+  var budget = Budget {
+    boxes_left: if verdict is :undecided(:too_many_boxes) { 0 } else { max_boxes },
+  }
+
   hidden = match verdict {
     :reachable(_) => hidden_items(found)
-    :undecided(:too_many_boxes) => @find_hidden(rule, earlier, 0)  // It has had its boxes.
-    :undecided(_) => @find_hidden(rule, earlier, max_boxes)
+    :undecided(_) => {
+      judgeable =
+        rule.mentions.filter(each => not each.is_exception and rule.is_readable_but_for(each.field))
+      @find_covered(judgeable, rule, earlier, edit budget)
+    }
     :unreachable(_) => Set<Listed>()
   }
 
-  prove every listed in hidden { is_covered(listed, rule, earlier) }
-  prove every mention: Mention {
-    every item: Frozen<Item> {
-      if is_spare(item, mention, rule, verdict, hidden) {
-        does_without(item, mention, rule, earlier)
-      }
-    }
-  }
+  // Striking an exception's item widens the rule, and could even make it reachable. Other
+  // exceptions may be struck too, so none is relied on.
+  exceptions = rule.mentions.filter(each => each.is_exception)
+  idle = @find_covered(exceptions, rule.without_exceptions(), earlier, edit budget)
 
   for at, mention in rule.mentions {
     invariant @is_left_by(rule.mentions[..at], rule, earlier, old self)
 
-    @by_group[mention.group].retain(item => is_spare(item, mention, rule, verdict, hidden))
+    @by_group[mention.group].retain(item => {
+      listed = Listed { field: mention.field, item }
+      if mention.is_exception { idle.has(listed) } else { is_dead(listed, rule, verdict, hidden) }
+    })
   }
 }
 
-fn is_spare(
-  item: Frozen<Item>,
-  mention: Mention,
-  rule: Rule,
-  verdict: Verdict,
-  hidden: Set<Listed>,
-) -> Bool {
-  // Striking an exception's item widens the rule, and could even make it reachable.
-  if mention.is_exception { return false }
-  listed = Listed { field: mention.field, item }
+fn is_dead(listed: Listed, rule: Rule, verdict: Verdict, hidden: Set<Listed>) -> Bool {
   verdict is :unreachable(_) or hidden.has(listed) or not rule.has_packet_with(listed)
 }
 
@@ -134,26 +133,33 @@ fn hidden_items(found: [Finding]) -> Set<Listed> {
   hidden
 }
 
-// An undecided rule has no findings, so this searches for those of its items that are still spare.
-fn Spare.find_hidden(self, rule: Rule, earlier: [Rule], max_boxes: Size) -> Set<Listed> {
+// An undecided rule or an exception has no findings, so this searches among the items that are
+// still spare.
+fn Spare.find_covered(
+  self,
+  mentions: [Mention],
+  rule: Rule,
+  earlier: [Rule],
+  edit budget: Budget,
+) -> Set<Listed> {
   claim every listed in result { is_covered(listed, rule, earlier) }
 
-  var hidden = Set<Listed>(), budget = Budget { boxes_left: max_boxes }
+  var covered = Set<Listed>()
   for field in Field.all {
-    items = @in_list(rule, field)
-    if items.is_empty() or not rule.is_readable_but_for(field) { continue }
+    items = @in_list(mentions, field)
+    if items.is_empty() { continue }
     for item in covered_items.find(items, field, rule, earlier, edit budget) {
-      hidden.add(Listed { field, item })
+      covered.add(Listed { field, item })
     }
   }
 
-  hidden
+  covered
 }
 
-fn Spare.in_list(self, rule: Rule, field: Field) -> List<Frozen<Item>> {
+fn Spare.in_list(self, mentions: [Mention], field: Field) -> List<Frozen<Item>> {
   var items = List<Frozen<Item>>()
-  for mention in rule.mentions {
-    if mention.field == field and not mention.is_exception { items.extend(@of(mention.group)) }
+  for mention in mentions {
+    if mention.field == field { items.extend(@of(mention.group)) }
   }
 
   items

@@ -54,6 +54,21 @@ test "an exception keeps its groups' items, even in an unreachable rule" {
   expect listed_in(["group ports a 1,2", "group ports b @a", first, last]).is_empty()
 }
 
+test "an exception doesn't keep an item that holds no packet back from its rule" {
+  expect listed_in([
+    "group ports a 1,2,3,4",
+    "allow tcp from printer to any port 1",
+    "allow tcp from any port 0-9 to any port 2-3",
+    "allow tcp from any port 10-65535 to any port 3",
+    "deny tcp from {each("any", "printer")} to any port 0-3 except @a",
+  ]) == ["a 3,4"]
+}
+
+test "exceptions that hold back the same packet each keep their item" {
+  lists = each("port 1 except @a to any port 1 except @b", "port 1 except @a,@b to any")
+  expect listed_in(["group ports a 1", "group ports b 1", "deny tcp from any {lists}"]).is_empty()
+}
+
 test "an item that may only be hidden by an unreadable rule is kept" {
   unreadable = "allow tcp from printer to any port {each("1", "1,2")}"
   expect listed_in(["group ports a 1,2", unreadable, "deny tcp from any to any port @a"]).is_empty()

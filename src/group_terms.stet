@@ -9,11 +9,17 @@ spec fn opens(outer: Text, inner: Text, groups: [Group]) -> Bool {
     or (first.inner_groups.has(inner) and opens(outer, first.name, groups[1..]))
 }
 
-// Without the item here, the rule would gain no packet, and lose none that reaches it.
+// Without the item here, the rule would gain or lose no packet that gets as far as it.
 spec fn does_without(item: Frozen<Item>, mention: Mention, rule: Rule, earlier: [Rule]) -> Bool {
   opaque
 
-  not mention.is_exception and is_covered(Listed { field: mention.field, item }, rule, earlier)
+  listed = Listed { field: mention.field, item }
+  if not mention.is_exception { return is_covered(listed, rule, earlier) }
+  every packet: Packet {
+    if rule.wide_boxes.any(box => box.has(packet)) and listed.admits(packet) {
+      verdicts.is_surely_taken(packet, earlier)
+    }
+  }
 }
 
 // That's so of every list that names the group, directly or through any of `groups`.

@@ -37,12 +37,29 @@ spec fn listed_in(statement: Statement, field: Field) -> [Listed] {
   if items.size >= 2 { items.map(item => Listed { field, item }) } else { [] }
 }
 
-spec fn has_mention(statement: Statement, mention: Mention) -> Bool {
+// Each list has an item for the packet, whatever the exceptions say.
+pub spec fn lists_describe(statement: Statement, packet: Packet) -> Bool {
+  every field: Field {
+    any item in statement.selection(field).items { Listed { field, item }.admits(packet) }
+  }
+}
+
+pub spec fn has_mention(statement: Statement, mention: Mention) -> Bool {
   selection = statement.selection(mention.field)
   if mention.is_exception {
     selection.excepted_groups.has(mention.group)
   } else {
     selection.groups.has(mention.group)
+  }
+}
+
+spec fn has_wide_boxes(rule: Rule, statement: Statement) -> Bool {
+  opaque
+
+  if any mention in rule.mentions { mention.is_exception } {
+    every packet: Packet {
+      rule.wide_boxes.any(box => box.has(packet)) == lists_describe(statement, packet)
+    }
   }
 }
 
@@ -60,6 +77,7 @@ pub spec fn stands_for(rule: Rule, statement: Statement) -> Bool {
     and (every mention: Mention {
       rule.mentions.has(mention) == has_mention(statement, mention)
     })
+    and has_wide_boxes(rule, statement)
     and rule.is_emptied == (any field: Field { statement.selection(field).selects_nothing(field) })
     and every packet: Packet { rule.matches(packet) == describes(statement, packet) }
 }
@@ -67,16 +85,32 @@ pub spec fn stands_for(rule: Rule, statement: Statement) -> Bool {
 pub fn Statement.rule(self, line: Int, take text: Text) -> Rule {
   claim stands_for(result, self) and result.line == line and result.text == old text
 
+  mentions = Field.all.flat_map(field => @mentions(field))
+  excepts_a_group = mentions.any(mention => mention.is_exception)
   Rule {
     line,
     text,
     action: @action,
-    boxes: Family.all.filter_map(family => @box_for(family)),
+    boxes: @boxes(),
     unreadable: Field.all.flat_map(field => @selection(field).problems()),
     is_emptied: Field.all.any(field => @selection(field).is_empty(field)),
     items: Field.all.flat_map(field => @items_to_judge(field)),
-    mentions: Field.all.flat_map(field => @mentions(field)),
+    mentions,
+    wide_boxes: if excepts_a_group { @without_exceptions().boxes() } else { [] },
   }
+}
+
+fn Statement.without_exceptions(self) -> Statement {
+  Statement {
+    action: @action,
+    protocol: Selection { items: @protocol.items },
+    source: @source.without_exceptions(),
+    destination: @destination.without_exceptions(),
+  }
+}
+
+fn End.without_exceptions(self) -> End {
+  End { hosts: Selection { items: @hosts.items }, ports: Selection { items: @ports.items } }
 }
 
 fn Statement.mentions(self, field: Field) -> List<Mention> {
@@ -95,6 +129,14 @@ fn Statement.items_to_judge(self, field: Field) -> List<Listed> {
   items = @selection(field).items
   if items.size < 2 { return [] }
   items.map(item => Listed { field, item })
+}
+
+fn Statement.boxes(self) -> List<PacketBox> {
+  claim every packet: Packet {
+    result.any(box => box.has(packet)) == describes(self, packet)
+  }
+
+  Family.all.filter_map(family => @box_for(family))
 }
 
 // A packet's two addresses are of one family, so this is none if either end has only the other.

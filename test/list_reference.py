@@ -173,12 +173,18 @@ def fates(rules):
     return decided
 
 
+def is_unreachable(rule, earlier):
+    return not rule.unreadable and not rule.packets & ~union(other.packets for other in earlier if not other.unreadable)
+
+
 def can_strike(word, name, rules, groups):
     for at, rule in enumerate(rules):
         taken = union(other.packets for other in rules[:at] if not other.unreadable)
         for field, (parts, but) in enumerate(rule.parts):
             if name in expand(but, groups):
-                return False
+                wide = Rule(rule.line, rule.text, [(words, []) for words, _ in rule.lists])
+                if wide.packets & packets_with(field, word) & ~taken:
+                    return False
             if name in expand(parts, groups):
                 cut_down = rule.with_words(field, [word])
                 if cut_down.packets & ~(0 if cut_down.unreadable else taken):
@@ -197,7 +203,9 @@ def check_groups(sections, rules, groups):
     if entries:
         section = sections.pop(-2 if sections[-1].startswith(TITLES[-1]) else -1)
         assert section == f"Groups with unreachable items ({len(entries)})" + "".join(entries)
-    assert fates(read_rule(rule.line, rule.text, rule.parts, struck) for rule in rules) == fates(rules)
+    after = [read_rule(rule.line, rule.text, rule.parts, struck) for rule in rules]
+    assert fates(after) == fates(rules)
+    assert fates(new for at, new in enumerate(after) if not is_unreachable(rules[at], rules[:at])) == fates(rules)
 
 
 def check(lines, rules, groups):

@@ -63,8 +63,9 @@
   were meant to be, is unreachable in that rule.
 - So is one that readable rules cover, if the rule is readable once it's cut down to that item.
 - The searches for one rule's group items share one more `--max-boxes`, or get no boxes if the rule
-  ran out. If they need more, only the items that needed no search are listed.
-- A list isn't multiplied out, so its length alone uses none of `--max-boxes`.
+  ran out. An item counts as a box each time that a packet is found and doesn't settle it. If they
+  need more, only the items that needed no search are listed.
+- A list isn't multiplied out, so its length alone uses none of a verdict's `--max-boxes`.
 - Within a section, the rules are in the order of the file.
 - The default policy isn't part of the file, and no verdict depends on it.
 - An example packet whose address the second parse doesn't confirm stops the run, with no report.

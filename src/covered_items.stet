@@ -5,7 +5,7 @@ import ./firewall { Listed, Rule }
 import ./lists { Item }
 import ./number_sets { NumberSet }
 import ./spans { Span }
-import ./subtraction { Budget }
+import ./subtraction { Budget, TooManyBoxes }
 import ./verdicts { is_surely_taken }
 
 // No packet reaches the rule by this item, whatever the unreadable addresses were meant to be.
@@ -25,6 +25,7 @@ pub fn find(
 ) -> List<Frozen<Item>> {
   claim every item in result { is_covered(Listed { field, item }, rule, earlier) }
 
+  if not items.any(item => rule.has_packet_with(Listed { field, item })) { return copy items }
   rest = trimmed(rule, field, earlier)
   covered = items.filter(item => not rest.has_packet_with(Listed { field, item }))
   doubtful = items.filter(item => rest.has_packet_with(Listed { field, item }))
@@ -51,6 +52,9 @@ fn search(
     part = cut_down(rule, field, items)
     packet = verdicts.find_unmatched(part, earlier, edit budget) else return items
     drop_uncovered(edit items, field, packet, part, earlier)
+
+    // Each item that needs another round counts as a box, or a long list could take minutes.
+    budget.boxes_left = Size.of(budget.boxes_left - items.size) else fail TooManyBoxes {}
   }
 }
 

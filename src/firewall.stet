@@ -93,7 +93,10 @@ pub fn Rule.without_exceptions(self) -> Rule { @with_boxes(@wide_boxes) }
 pub fn Rule.has_packet_with(self, listed: Listed) -> Bool {
   claim result or every packet: Packet { not (@matches(packet) and listed.admits(packet)) }
 
-  @boxes.any(box => listed.part_of(box) is not none)
+  @boxes.any(box => {
+    listed.item.value.span(listed.field, box.family) is some(span)
+      and box.numbers(listed.field).overlaps(NumberSet(span))
+  })
 }
 
 fn Listed.part_of(self, box: PacketBox) -> PacketBox? {

@@ -100,6 +100,12 @@ assert listed_in(
     ["deny any from printer to any"] + crossing + by_port[:1000] + ["deny tcp from 0.0.0.0/0 to any port {}"],
 ) == [[port for port in ports if int(port) < 64_000]]
 
+# Nor do those of an exception, even if a packet that gets to the rule can only be found for one at a time.
+but_one_port = [f"deny tcp from {host} to any port 0-65535 except {at}" for at, host in enumerate(blocked)]
+excepting = ["allow tcp from any except {} to any"] * 2
+assert listed_in([("addresses", blocked)], ["deny any from 10.0.0.0/8 to any"] + ordinary + excepting) == [blocked]
+assert listed_in([("addresses", blocked)], but_one_port + excepting) == []
+
 # Groups may nest deeply, with more paths from the last to the first than could ever be followed.
 nested = ["group ports g0 22,23", "group ports g1 @g0"] + [f"group ports g{n} @g{n - 1},@g{n - 2}" for n in range(2, 50_000)]
 report = report_on(nested + ["deny tcp from any to any port 23", "deny tcp from any to any port @g49999"])

@@ -104,17 +104,32 @@ fn Spare.remove_needed_by_rule(
   exceptions = rule.mentions.filter(each => each.is_exception)
   idle = @find_covered(exceptions, rule.without_exceptions(), earlier, edit budget)
 
+  prove every listed in hidden { is_covered(listed, rule, earlier) }
+  prove every mention: Mention {
+    every item: Frozen<Item> {
+      if is_spare(item, mention, rule, verdict, hidden, idle) {
+        does_without(item, mention, rule, earlier)
+      }
+    }
+  }
+
   for at, mention in rule.mentions {
     invariant @is_left_by(rule.mentions[..at], rule, earlier, old self)
 
-    @by_group[mention.group].retain(item => {
-      listed = Listed { field: mention.field, item }
-      if mention.is_exception { idle.has(listed) } else { is_dead(listed, rule, verdict, hidden) }
-    })
+    @by_group[mention.group].retain(item => is_spare(item, mention, rule, verdict, hidden, idle))
   }
 }
 
-fn is_dead(listed: Listed, rule: Rule, verdict: Verdict, hidden: Set<Listed>) -> Bool {
+fn is_spare(
+  item: Frozen<Item>,
+  mention: Mention,
+  rule: Rule,
+  verdict: Verdict,
+  hidden: Set<Listed>,
+  idle: Set<Listed>,
+) -> Bool {
+  listed = Listed { field: mention.field, item }
+  if mention.is_exception { return idle.has(listed) }
   verdict is :unreachable(_) or hidden.has(listed) or not rule.has_packet_with(listed)
 }
 

@@ -1,9 +1,12 @@
 // What the verdicts mean for an operator who acts on them. Nothing here is built into the program.
+part group_deletion
+
 import ./boxes { Field, Packet }
 import ./findings { Finding, are_findings }
-import ./firewall { Action, Listed, Rule }
-import ./lists { Selection, admits, selects }
-import ./statements { Statement, describes, stands_for }
+import ./firewall { Action, Firewall, Listed, Rule }
+import ./group_findings { is_unneeded, opens }
+import ./lists { Item, Selection, admits, selects }
+import ./statements { Statement, could_mean, describes, lists_describe, stands_for }
 import ./verdicts { Verdict, is_right, is_surely_taken }
 
 // What the firewall does with the packet, or none if that's left to its default policy.

@@ -3,7 +3,7 @@
 part of group_findings
 
 // A list that names `outer` gets the items of `inner`. A group only names earlier ones.
-spec fn opens(outer: Text, inner: Text, groups: [Group]) -> Bool {
+pub spec fn opens(outer: Text, inner: Text, groups: [Group]) -> Bool {
   first = groups.first() else return outer == inner
   opens(outer, inner, groups[1..])
     or (first.inner_groups.has(inner) and opens(outer, first.name, groups[1..]))
@@ -23,7 +23,7 @@ spec fn does_without(item: Frozen<Item>, mention: Mention, rule: Rule, earlier: 
 }
 
 // That's so of every list that names the group, directly or through any of `groups`.
-spec fn is_unneeded(item: Frozen<Item>, name: Text, rules: [Rule], groups: [Group]) -> Bool {
+pub spec fn is_unneeded(item: Frozen<Item>, name: Text, rules: [Rule], groups: [Group]) -> Bool {
   opaque
 
   every at, rule in rules {

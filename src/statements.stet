@@ -44,7 +44,7 @@ pub spec fn lists_describe(statement: Statement, packet: Packet) -> Bool {
   }
 }
 
-pub spec fn has_mention(statement: Statement, mention: Mention) -> Bool {
+spec fn has_mention(statement: Statement, mention: Mention) -> Bool {
   selection = statement.selection(mention.field)
   if mention.is_exception {
     selection.excepted_groups.has(mention.group)
@@ -157,7 +157,7 @@ fn Statement.box_for(self, family: Family) -> PacketBox? {
 }
 
 // `meant` only differs in what an unreadable address stands for.
-spec fn could_mean(written: [Frozen<Item>], meant: [Frozen<Item>]) -> Bool {
+pub spec fn could_mean(written: [Frozen<Item>], meant: [Frozen<Item>]) -> Bool {
   written.size == meant.size and every at, item in written {
     item.meaning is :unreadable(_) or item.meaning == meant[at].meaning
   }

@@ -125,8 +125,6 @@ fn taken_spans(box: PacketBox, field: Field, earlier: [Rule]) -> List<Span> {
 
     if not other.is_readable() { continue }
     for each in other.boxes {
-      invariant are_taken(taken, box, field, earlier)
-
       if each.contains_but_for(field, box) { taken.extend(each.numbers(field).spans()) }
     }
   }

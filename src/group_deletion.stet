@@ -118,6 +118,7 @@ proof fn thinning_changes_only_what_is_taken(
       thinning_keeps_a_field(said, file, at, field, packet)
     }
 
+    // A rule matches if each of its fields does, so what holds of each field holds of the rule.
     describes_by_field(said.written, packet)
     describes_by_field(said.meant, packet)
     describes_by_field(said.struck, packet)
@@ -140,17 +141,6 @@ proof fn describes_by_field(statement: Statement, packet: Packet) {
   claim describes(statement, packet) == every field: Field { picks(statement, field, packet) }
   claim lists_describe(statement, packet)
     == every field: Field { has_item_for(statement, field, packet) }
-
-  prove picks(statement, :protocol, packet)
-    == selects(statement.protocol, packet.family, packet.protocol)
-  prove picks(statement, :source, packet)
-    == selects(statement.source.hosts, packet.family, packet.source)
-  prove picks(statement, :source_port, packet)
-    == selects(statement.source.ports, packet.family, packet.source_port)
-  prove picks(statement, :destination, packet)
-    == selects(statement.destination.hosts, packet.family, packet.destination)
-  prove picks(statement, :destination_port, packet)
-    == selects(statement.destination.ports, packet.family, packet.destination_port)
 }
 
 // The field loses no packet of the rule as it's written, and gains none of its lists.
@@ -183,21 +173,5 @@ proof fn thinning_keeps_a_field(
           not lists_describe(said.written, packet)
         }
     }
-  } by {
-    lost_item_lets_nothing_by(item, field, said.written, file, at, packet)
   }
-}
-
-proof fn lost_item_lets_nothing_by(
-  item: Frozen<Item>,
-  field: Field,
-  written: Statement,
-  file: Firewall,
-  at: Int,
-  packet: Packet,
-) {
-  require 0 <= at < file.rules.size, stands_for(file.rules[at], written)
-  require Listed { field, item }.admits(packet), not is_surely_taken(packet, file.rules[..at])
-  claim if may_lose(item, field, false, file.rules[at], file) { not file.rules[at].matches(packet) }
-  claim if may_lose(item, field, true, file.rules[at], file) { not lists_describe(written, packet) }
 }

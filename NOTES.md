@@ -11,7 +11,7 @@
 ## Rules that must always hold
 1. Deleting every rule that's called unreachable, and striking every item that's called unreachable
    from its own rule, never changes the fate of any packet. Nor does striking from a group's line
-   the items that are listed under that group, whether or not any rule is deleted.
+   the items that are listed under that group, whether the unreachable rules are kept or deleted.
 2. Every rule that's called reachable comes with a packet that really gets there, as it's printed.
    Every other packet that's printed really does what the report says, too.
 3. A rule that's covered only by several others together is still caught.

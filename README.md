@@ -17,9 +17,9 @@ The report begins like this, and samples/office.report has all of it:
           which lets through tcp from 10.1.128.1 port 49152 to 10.2.0.20 port 5432
 
 Then come the blocking rules with items hidden by permissive ones, the permissive rules hidden by
-blocking ones, the other unreachable rules, the undecided ones and the reachable ones. With no file,
-or `-`, it reads standard input. It exits with 1 if any rule or item is unreachable or undecided, 0
-if none is, and 2 on an error.
+blocking ones, the other unreachable rules, the undecided ones, the groups with unreachable items
+and the reachable rules. With no file, or `-`, it reads standard input. It exits with 1 if any rule,
+or any item named below a rule, is unreachable or undecided, 0 if none is, and 2 on an error.
 
 A run is a longest stretch of one rule's hiders that have the same action. In a run of more than
 ten, the first and the last are printed as above, and one line between them names the rest:
@@ -83,8 +83,34 @@ That section has each reachable `deny` with an unreachable item that an `allow` 
 summary still counts those rules as reachable.
 
 **Warning:** an item is only unreachable in the rule that it's named below. If it comes from a
-group, other rules may still need it. So strike it from that rule alone, by writing out the rest or
-giving the rule its own group. Deleting it from the group could change a packet's fate.
+group, other rules may still need it, and deleting it there could change a packet's fate. So before
+you edit a group, read the report's section "Groups with unreachable items". If the item isn't
+listed there, strike it from that rule alone, by writing out the rest or giving the rule its own
+group.
+
+## Groups with unreachable items
+
+This section lists what you can strike from each group's line. It doesn't change the summary or the
+exit code.
+
+    Groups with unreachable items (1)
+      line 1: group ports remote
+        unreachable: 23,513
+
+A group's own items are the words on its line, other than `@NAME`s. One is listed if no packet
+reaches any rule by it, in any list that names the group, directly or through other groups. So an
+unused group's items are listed, and so is an item that matches no packet wherever it's used. A word
+that a list gets from several places counts for each of them. These are left out:
+
+- **An unreadable address.**
+- **An item that an exception needs,** because one of its packets could reach that rule if the rule
+  had no exceptions. Striking it could change that packet's fate, even if the rule is unreachable.
+- **An item that's in doubt.** It may give a packet to a rule that has an unreadable address in
+  another list, only an unreadable rule may hide it, or the boxes ran out.
+
+You can strike all that's listed at once. A list can't be empty, so if nothing is left of a group,
+delete its line and each `@NAME` for it. If that empties an exception, drop its `except`. If it
+empties another of a rule's lists, delete the rule.
 
 ## Odd examples
 
@@ -127,6 +153,11 @@ ordinary rules, took under 0.1 seconds, and so did a rule with three lists of 1,
 has its own search through the earlier rules that overlap it. That rule took 5 seconds behind ten
 like it, 6 behind 1,200 rules that each take one of its items, and over a minute behind 3,000.
 
+The section on groups mostly reuses those verdicts. Only an exception or an undecided rule calls for
+another search, with one more `--max-boxes` for that rule, and only for items that no earlier rule
+needs. Where up to 2,000 such rules each named 5,000 unneeded hosts, a report took 1.5 to 3.5 times
+as long as without the section.
+
 ## What's proved
 
 The proofs run from the text of the file to the text of the report, for every file and every packet.
@@ -141,6 +172,8 @@ They take an address to be the bytes that inet_pton made of it.
 - An address is unreadable only if inet_pton refuses it, the second parse doesn't confirm it, it has
   the wrong number of bytes, its prefix length is wrong, or it has bits set beyond that. It then
   stands for every address of both families, or for none in an exception, and its rule is undecided.
+- Each group is kept, in order, with the groups that its line names. So are the groups that each of
+  a rule's lists and exceptions names.
 
 **Judging** (src/verdicts.stet, src/findings.stet)
 - Deleting all the rules called unreachable, and striking any or all of the items called unreachable
@@ -167,6 +200,15 @@ They take an address to be the bytes that inet_pton made of it.
   the rule, or matches none.
 - Judging ends, and can't panic unless it runs out of stack or memory.
 
+**Groups** (src/group_findings.stet, src/group_terms.stet, src/group_deletion.stet)
+- An item that's listed under a group is written on that group's own line, and isn't an unreadable
+  address. No packet reaches a rule by it, in any list that names the group, directly or through
+  other groups, whatever the unreadable addresses were meant to be. In an exception, it holds back
+  no packet that would reach the rule.
+- Taking any or all of those items out of those lists and exceptions changes no packet's fate,
+  whether the unreachable rules are kept or all deleted. That striking them from the group's line
+  does just that is only tested.
+
 **Reporting** (src/report_terms.stet, src/outline.stet, src/main.stet)
 - Each rule is printed once, in the section of its verdict, and the counts are right. The first
   section has just the unreachable blocking rules from which a permissive one takes a packet. The
@@ -177,12 +219,14 @@ They take an address to be the bytes that inet_pton made of it.
   sooner.
 - Each hider is named once, in order, in full or in a shortened run. Just the runs of more than ten
   are shortened, and the line for the rest has their count, their action and exactly their lines.
+- The groups that were found are printed with their count and their items, after the undecided rules
+  and before the reachable ones. The section is left out if there are none.
 - A packet of a protocol without ports is printed without them. Whatever ports it's taken to have,
   it still does what the report says (src/examples.stet).
 - Once a file is accepted, the run only ends in an error if an example's address fails its second
   parse, or the output is lost. Panics and hangs outside the judging are left to the tests.
 - If a report is printed, it's that one. After it the exit code is 0 if every rule is reachable and
-  no item is named, and else 1.
+  no item is named below one, and else 1.
 
 ## What isn't
 
@@ -199,8 +243,10 @@ library that was wrong in the same way in both directions would pass it.
   and for a rule that matches no packet, and that no control character reaches the terminal.
 - That a rule's items are named once each, in order, and with the right field. The same goes for
   the reasons for its unreadable addresses.
-- That reading and reporting don't panic or hang, and that the search stays shallow enough for the
-  stack. If the C library crashes, the program panics.
+- That no unreachable item of a group is missed, that groups and their items are listed once each
+  and in order, and that a group has the right line number.
+- That reading and reporting don't panic or hang, that finding a group's items doesn't panic, and
+  that the search stays shallow enough for the stack. If the C library crashes, the program panics.
 - The speed, and that the default limit is enough for ordinary firewalls.
 
 test/reference.py compares the built program with a separate simulation on 1,000 random firewalls,

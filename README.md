@@ -161,7 +161,9 @@ as long as without the section.
 ## What's proved
 
 The proofs run from the text of the file to the text of the report, for every file and every packet.
-They take an address to be the bytes that inet_pton made of it.
+They take an address to be the bytes that inet_pton made of it. They take an unreadable one to be a
+mistyped address, and never a group's name that lacks its `@`. A group that's only named in that way
+counts as unused, so mend such a word before you strike the group's items.
 
 **Reading** (src/grammar.stet, src/statements.stet, src/lists.stet, src/addresses.stet)
 - Each line that's more than a comment, and isn't a group, becomes one rule, in order. The reader
@@ -183,21 +185,20 @@ They take an address to be the bytes that inet_pton made of it.
   meant to be.
 - A readable rule that earlier readable ones cover, alone or together, is called unreachable, unless
   the boxes run out.
-- A rule is only undecided for want of boxes when exactly `--max-boxes` have been made for it alone.
-  That can't happen at or above a limit that follows from the rules (src/enough_boxes.stet): the
-  cuts that would divide it along every edge of its own lists and of the earlier rules, times the
-  number of searches. It's 0 for a rule that each earlier one either misses or holds whole, but far
-  above the default where many cross in several fields, or the lists are long.
-- A rule is only undecided because of another if no packet of its own avoids the earlier rules. The
-  one that's named is unreadable, and could take a packet that the readable ones leave.
+- A rule is only undecided for want of boxes once it has used all of `--max-boxes` by itself. A high
+  enough limit always prevents that, and src/enough_boxes.stet works one out from the rules. It's 0
+  if each earlier rule either misses the rule or holds it whole. It's far above the default if many
+  rules cross, or the lists are long.
+- A rule is only undecided because of another if earlier rules could take every one of its packets.
+  The rule that's named is unreadable, and could take a packet that the readable ones leave.
 - The rules named as hiding another are exactly those that are the first readable match for some
   packet of it. Each is named once, in the order of the file, and comes with such a packet.
 - An example is only odd if no other packet would be true there, or if all of `--max-boxes` have
   been made for that rule. Looking for another changes no verdict, no hider and no example that
   isn't odd (src/odd_examples.stet).
 - An item that's named has the verdict that its rule would get if it were cut down to that item,
-  with the whole of `--max-boxes`. Each other item that's due to be judged has a packet that reaches
-  the rule, or matches none.
+  with the whole of `--max-boxes`. No hidden item is missed: in a reachable rule's list of two or
+  more, an item that isn't named either has a packet that reaches the rule, or matches no packet.
 - Judging ends, and can't panic unless it runs out of stack or memory.
 
 **Groups** (src/group_findings.stet, src/group_terms.stet, src/group_deletion.stet)
@@ -205,18 +206,18 @@ They take an address to be the bytes that inet_pton made of it.
   address. No packet reaches a rule by it, in any list that names the group, directly or through
   other groups, whatever the unreadable addresses were meant to be. In an exception, it holds back
   no packet that would reach the rule.
-- Taking any or all of those items out of those lists and exceptions changes no packet's fate,
-  whether the unreachable rules are kept or all deleted. That striking them from the group's line
-  does just that is only tested.
+- Taking any or all of the listed items out of the lists and exceptions that name their group
+  changes no packet's fate, whether the unreachable rules are kept or all deleted. It's only tested
+  that editing the group's line has just that effect on those lists.
 
 **Reporting** (src/report_terms.stet, src/outline.stet, src/main.stet)
 - Each rule is printed once, in the section of its verdict, and the counts are right. The first
   section has just the unreachable blocking rules from which a permissive one takes a packet. The
   second has just the reachable blocking rules with an unreachable item that loses a packet to a
   permissive one.
-- The packets and hiders that are printed below a rule or an item are those of its verdict. A hider
-  is only said outright to block a packet or let it through if no unreadable rule could take it
-  sooner.
+- The packets and the hiders' line numbers that are printed below a rule or an item are those of its
+  verdict. A hider is only said outright to block a packet or let it through if no unreadable rule
+  could take it sooner.
 - Each hider is named once, in order, in full or in a shortened run. Just the runs of more than ten
   are shortened, and the line for the rest has their count, their action and exactly their lines.
 - The groups that were found are printed with their count and their items, after the undecided rules
@@ -225,8 +226,8 @@ They take an address to be the bytes that inet_pton made of it.
   it still does what the report says (src/examples.stet).
 - Once a file is accepted, the run only ends in an error if an example's address fails its second
   parse, or the output is lost. Panics and hangs outside the judging are left to the tests.
-- If a report is printed, it's that one. After it the exit code is 0 if every rule is reachable and
-  no item is named below one, and else 1.
+- A run without an error prints that report and nothing else. It exits with 0 if every rule is
+  reachable and no item is named below one, and else with 1.
 
 ## What isn't
 
@@ -241,6 +242,8 @@ library that was wrong in the same way in both directions would pass it.
 - That a quoted word's bytes are spelled out, and that the odd protocols are the right ones.
 - The titles of the later sections, the reasons given for an unreadable address, for too many boxes
   and for a rule that matches no packet, and that no control character reaches the terminal.
+- That the text quoted after the line number of a hider, or of an unreadable rule that may hide
+  another, is that line's own.
 - That a rule's items are named once each, in order, and with the right field. The same goes for
   the reasons for its unreadable addresses.
 - That no unreachable item of a group is missed, that groups and their items are listed once each

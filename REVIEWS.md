@@ -63,3 +63,89 @@ With one `deny any` for each of 5,000 hosts, in place of the two rules, it's 3.5
    `m` is `::ffff:10.0.0.2`, is called unreachable, and the item is listed under its group. On a
    firewall that matches IPv4 packets against such addresses, striking it lifts a block. This was
    settled for rules, and README.md warns of it, but it now applies to a group's items too.
+
+## 2027-01-07, a second review, at f7e8ba6
+
+Three bugs, all in speed, and none in the section on groups. No wrong verdict, hider, example or
+listed item was found. There's nothing new for the owner to decide.
+
+Tried, where the first review didn't look:
+- 2,076 random firewalls of 30 to 90 rules against test/list_reference.py's simulation, with lists
+  of up to 25 addresses, both ends and the middle of each family, and 1,846 shortened runs.
+- Some 80 large firewalls: bogon filters, country lists, blocklists as rules and as groups, nested
+  groups, one group shared by many rules, and a typo in a blocklist. None that finished ran out of
+  boxes or stack.
+- Rule 11 of NOTES.md. Three files without lists, of up to 10,000 rules, got the same reports as at
+  7f6dc00, the last commit before lists, and no more slowly.
+- The C sandbox and the process: an address of 100 MB, a file of 300 MB, a named pipe, /dev/stdin,
+  odd file names, no environment, SIGCHLD ignored, and the program run through a link or without
+  its folder.
+
+The times in the tables are of a release build, three runs at a time on four cores.
+
+### Bug 1: a bogon rule turns a blocklist's report of under a second into 3.5 minutes
+
+The file has four lines:
+
+    hosts = [f"11.{i // 25000}.{i // 100 % 250}.{i % 100 * 2 + 1}" for i in range(50000)]
+    print("deny any from 192.0.2.0/24 to any")
+    print("group addresses bad " + ",".join(hosts))
+    print("deny any from @bad to any")
+    print("deny any from any to @bad")
+
+It should take a second or so, as it does with `192.0.3.0/24` in the first line. README.md says "A
+long list costs little by itself", and gives under 0.1 seconds for 5,000 hosts blocked in each
+direction. It warns of a bogon filter only ahead of 10,000 rules, and here there are three. The
+report is right, with all three reachable, but its time grows with the square of the list:
+
+| Hosts | With `192.0.3.0/24` | With `192.0.2.0/24` |
+|-|-|-|
+| 5,000 | 0.1 s | 2.2 s |
+| 20,000 | 0.2 s | 33 s |
+| 50,000 | 0.6 s | 214 s |
+
+This is an ordinary firewall, since 192.0.2.0/24 is on the usual bogon lists. With a group of seven
+usual bogons in its place, and 50,000 random hosts, `stet build`'s program took 114 seconds.
+Blocking 199 of 200 countries in each direction, where they share out IPv4 in 50,000 prefixes, was
+stopped after 200 seconds. That may be the same bug.
+
+### Bug 2: rules that share a group take minutes, though no two of them overlap
+
+The staff may reach each of 2,000 servers:
+
+    staff = [f"10.1.{i // 100}.{i % 100 * 2 + 1}" for i in range(5000)]
+    print("group addresses staff " + ",".join(staff))
+    for i in range(2000):
+        print(f"allow tcp from @staff to 10.2.{i // 250}.{i % 250 + 1} port 443")
+
+It should take seconds. README.md says that an item's cost is a search "through the earlier rules
+that overlap it", and here none does. With `10.1.0.0/16` for `@staff`, it takes 0.1 seconds. The
+report is right, with every rule reachable, but twice the rules take about four times as long:
+
+| Hosts | Rules | Time |
+|-|-|-|
+| 5,000 | 300 | 4 s |
+| 5,000 | 1,000 | 34 s |
+| 5,000 | 2,000 | 127 s, and 630 MB of memory |
+| 500 | 2,000 | 12 s |
+
+### Bug 3: 1,000 rules that each except one host take four minutes
+
+Each was meant to let one more host in, which is a mistake that this program is there to find:
+
+    for i in range(1000):
+        print(f"deny tcp from any except 10.1.{i // 100}.{i % 100 * 2 + 1} to any port 22")
+
+It should take seconds. Lines 1 and 2 are the only hiders of each of the other 998. With
+`deny tcp from any to any port 22` put in as line 3, they get the same hiders in 0.1 seconds.
+README.md allows more than the square "if many of them cross", but its slow cases have 10,000 rules
+and take 20 to 27 seconds. The report is right, but twice the rules take eight times as long:
+
+| Rules | Time |
+|-|-|
+| 200 | 2 s |
+| 400 | 18 s |
+| 1,000 | 251 s |
+
+It comes sooner if each exception also names a group. With `except @admins,HOST` and 300 admins,
+`stet build`'s program took 53 seconds for 300 rules.

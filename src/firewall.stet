@@ -25,7 +25,7 @@ pub data Rule {
   // One box for each family that the rule can match. If an address is unreadable, the boxes hold
   // every packet that the rule could match, whatever that address was meant to be.
   boxes: List<PacketBox>,
-  unreadable: List<Text>,    // what's wrong with each address that couldn't be read
+  unreadable: List<Frozen<Item>>,  // the addresses that couldn't be read
   is_emptied: Bool = false,  // An exception leaves nothing of one of its lists.
   items: List<Listed> = [],  // those of each list that has several, in the order of the report
   mentions: List<Mention> = [],

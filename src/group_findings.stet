@@ -35,6 +35,9 @@ pub fn find_all(
   // exception.
   claim every finding in result { is_true(finding, file) }
 
+  // Nobody is told to strike from a group that they may have meant to use.
+  claim every finding in result { not may_be_meant(finding.name, file, file.groups) }
+
   var spare = Spare(file.groups)
   for at, rule in file.rules {
     invariant spare.is_right(file, file.rules[..at], [])

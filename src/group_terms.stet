@@ -38,6 +38,28 @@ spec fn is_readable_item(item: Frozen<Item>, name: Text, groups: [Group]) -> Boo
     and any group in groups { group.name == name and group.items.has(item) }
 }
 
+// An unreadable address is spelled like the name, in a rule or on any group's line.
+spec fn is_written_bare(name: Text, file: Firewall) -> Bool {
+  opaque
+
+  (any rule in file.rules {
+    any item in rule.unreadable { item.word == name }
+  })
+    or any group in file.groups {
+      any item in group.items { item.meaning is :unreadable(_) and item.word == name }
+    }
+}
+
+// If a forgotten @ were put back, a list would get this group's items, directly or through
+// `groups`.
+spec fn may_be_meant(name: Text, file: Firewall, groups: [Group]) -> Bool {
+  any meant in file.groups {
+    meant.kind == :addresses
+      and is_written_bare(meant.name, file)
+      and opens(meant.name, name, groups)
+  }
+}
+
 spec fn is_about(finding: GroupFinding, group: Group) -> Bool {
   finding.line == group.line
     and finding.kind == group.kind

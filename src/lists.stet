@@ -51,7 +51,7 @@ pub fn Item.span(self, field: Field, family: Family) -> Span? {
   }
 }
 
-fn Item.problem(self) -> Text? {
+pub fn Item.problem(self) -> Text? {
   if @meaning is :unreadable(problem) { problem } else { none }
 }
 
@@ -107,13 +107,17 @@ fn Selection.has_none_of(self, family: Family, field: Field) -> Bool {
   false
 }
 
+pub spec fn Selection.has_unreadable(self, item: Frozen<Item>) -> Bool {
+  item.meaning is :unreadable(_) and @all().has(item)
+}
+
 pub spec fn Selection.is_readable(self) -> Bool {
   every item in @all() { item.meaning is not :unreadable(_) }
 }
 
-// Returns what's wrong with each address that couldn't be read.
-pub fn Selection.problems(self) -> List<Text> {
+pub fn Selection.unreadable(self) -> List<Frozen<Item>> {
   claim result.is_empty() == @is_readable()
+  claim every item: Frozen<Item> { result.has(item) == @has_unreadable(item) }
 
-  (@items + @exceptions).filter_map(item => item.value.problem())
+  (@items + @exceptions).filter(item => item.meaning is :unreadable(_))
 }

@@ -262,7 +262,8 @@ fn reasons(verdict: Verdict, rule: Rule, rules: [Rule]) -> List<Text> {
     :reachable(packet) => [with_example("reached by ", packet)]
     :unreachable(hiders) if hiders.is_empty() => ["matches no packet, since {why_empty(rule)}"]
     :unreachable(hiders) => hider_lines(hiders, rules)
-    :undecided(:unreadable_address) => rule.unreadable.map(why => printf.replace_control_chars(why))
+    :undecided(:unreadable_address) =>
+      rule.unreadable.filter_map(item => printf.replace_control_chars(try item.value.problem()))
     :undecided(:behind_unreadable(index)) => [
       "may be hidden by an unreadable rule, such as {quote(rules[index])}",
     ]

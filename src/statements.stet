@@ -53,6 +53,15 @@ spec fn has_mention(statement: Statement, mention: Mention) -> Bool {
   }
 }
 
+spec fn keeps_unreadable(rule: Rule, statement: Statement) -> Bool {
+  opaque
+
+  every item: Frozen<Item> {
+    rule.unreadable.has(item)
+      == any field: Field { statement.selection(field).has_unreadable(item) }
+  }
+}
+
 spec fn has_wide_boxes(rule: Rule, statement: Statement) -> Bool {
   opaque
 
@@ -73,6 +82,7 @@ pub spec fn stands_for(rule: Rule, statement: Statement) -> Bool {
 
   rule.action == statement.action
     and rule.is_readable() == (every field: Field { statement.selection(field).is_readable() })
+    and keeps_unreadable(rule, statement)
     and rule.items == Field.all.flat_map(field => listed_in(statement, field))
     and (every mention: Mention {
       rule.mentions.has(mention) == has_mention(statement, mention)
@@ -92,7 +102,7 @@ pub fn Statement.rule(self, line: Int, take text: Text) -> Rule {
     text,
     action: @action,
     boxes: @boxes(),
-    unreadable: Field.all.flat_map(field => @selection(field).problems()),
+    unreadable: Field.all.flat_map(field => @selection(field).unreadable()),
     is_emptied: Field.all.any(field => @selection(field).is_empty(field)),
     items: Field.all.flat_map(field => @items_to_judge(field)),
     mentions,

@@ -7,6 +7,10 @@ fn read_rules(text: Str) -> List<Rule> { read_firewall(text).rules }
 
 fn one_rule(text: Str) -> Rule { read_rules(text)[0] }
 
+fn problems_of(rule: Rule) -> List<Text> {
+  rule.unreadable.filter_map(item => item.value.problem())
+}
+
 fn mistake_in(text: Str) -> Text {
   _ = read_rules(text) catch e { return "{e.line}: {e.message}" }
   "none"
@@ -77,7 +81,7 @@ test "however its lines end, a file has all its rules read or is refused" (lines
 
 test "an unreadable address could be any address, and the rest of its rule still counts" {
   rule = one_rule("allow tcp from 10.0.0.256 to ::/0")
-  expect rule.unreadable == ["\"10.0.0.256\" isn't an IPv4 or IPv6 address"]
+  expect problems_of(rule) == ["\"10.0.0.256\" isn't an IPv4 or IPv6 address"]
   expect rule.boxes == [PacketBox { ..everything(:ipv6), protocol: NumberSet(Span.only(6)) }]
   expect one_rule("allow any from here to there").unreadable.size == 2
 }
@@ -124,7 +128,7 @@ fn check_quoting(char: Char) {
 
     // These characters end a word or an item, so they're never in one.
     if char is '#' | ',' | ' ' | '\t' | '\n' or has_stray_break(line) { continue }
-    message = (copy one_rule(line).unreadable[0]) catch e { e.message }
+    message = (copy problems_of(one_rule(line))[0]) catch e { e.message }
     word = pattern.words().first_where(each => each.has('?')) else panic("each has a ?")
     expect message.contains("\"{word.replace("?", spelled)}\"")
   }
@@ -223,7 +227,7 @@ test "an unreadable item could be any address, and is given once for each list t
   expect unreadable_words(rule) == `"b" "a" "a"`
 }
 
-fn unreadable_words(rule: Rule) -> Text { rule.unreadable.map(why => why.cut(' ').0).join(" ") }
+fn unreadable_words(rule: Rule) -> Text { problems_of(rule).map(why => why.cut(' ').0).join(" ") }
 
 test "a group isn't a rule, and stands for its items in later rules and groups" {
   rules = read_rules("""

@@ -1,11 +1,13 @@
 import ./boxes { Family }
 import ./firewall { Action }
+import ./lists { Item }
 import ./number_sets { NumberSet }
 import ./small_world { Shape, to_ports }
 import ./spans { Span }
 
 fn rule_of(take boxes: List<PacketBox>, action: Action = :allow, is_readable: Bool = true) -> Rule {
-  Rule { line: 1, text: "", action, boxes, unreadable: if is_readable { [] } else { ["smudged"] } }
+  smudge = Frozen.of(Item { word: "x", meaning: :unreadable("smudged") })
+  Rule { line: 1, text: "", action, boxes, unreadable: if is_readable { [] } else { [smudge] } }
 }
 
 fn ports(low: u16, high: u16) -> Rule { rule_of([to_ports(low, high)]) }

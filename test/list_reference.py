@@ -14,7 +14,8 @@ import re
 import subprocess
 
 NUMBERS = {"icmp": 1, "tcp": 6, "6": 6, "udp": 17, "icmpv6": 58}
-UNREADABLE = ["10.0.0.256", "printer"]
+NAMES = [f"g{number}" for number in range(11)]  # Without its @, a group's name is an unreadable address.
+UNREADABLE = ["10.0.0.256", "printer"] + NAMES
 WORDS = {
     "protocols": ["tcp", "6", "udp"],
     "addresses": ["any", "0.0.0.0/0", "10.0.0.0/30", "10.0.0.0/31", "10.0.0.1", "10.0.0.3", "::/0", "::/127", "::1"],
@@ -192,11 +193,19 @@ def can_strike(word, name, rules, groups):
     return word not in UNREADABLE
 
 
+def perhaps_meant(rules, groups):
+    """Returns all that the lists could gain if each forgotten @ were put back."""
+    lists = [parts for rule in rules for pair in rule.parts for parts in pair] + [group.parts for group in groups.values()]
+    names = [f"@{word}" for parts in lists for word in parts if word in UNREADABLE]
+    return expand([name for name in names if name in groups and groups[name].kind == "addresses"], groups)
+
+
 def check_groups(sections, rules, groups):
     """Checks the section on groups, and takes it out of the list."""
-    entries, struck = [], {}
+    entries, struck, meant = [], {}, perhaps_meant(rules, groups)
     for name, group in groups.items():
-        words = [word for word in dict.fromkeys(group.parts) if word not in groups and can_strike(word, name, rules, groups)]
+        own = [] if name in meant else [word for word in dict.fromkeys(group.parts) if word not in groups]
+        words = [word for word in own if can_strike(word, name, rules, groups)]
         struck[name] = group._replace(parts=[part for part in group.parts if part not in words])
         if words:
             entries.append(f"\n  line {group.line}: group {group.kind} {name[1:]}\n    unreachable: {','.join(words)}")
@@ -232,7 +241,7 @@ def random_firewall(rng):
         choices = WORDS[kind] + list(more_words) + [name for name in groups if groups[name].kind == kind] * 2
         parts = rng.choices(choices, k=rng.choice([1, 1, 2, 3]))
         if kind == "addresses" and rng.random() < 0.03:
-            parts.insert(rng.randint(0, len(parts)), rng.choice(UNREADABLE))
+            parts.insert(rng.randint(0, len(parts)), rng.choice(UNREADABLE[: len(groups) + 4]))
         return ",".join(parts), parts
 
     def random_field(lead, kind, more_words=()):
@@ -248,7 +257,7 @@ def random_firewall(rng):
     # With so few rules, no run of hiders is shortened.
     for _ in range(rng.randint(1, 11)):
         if rng.random() < 0.3:
-            kind, name = rng.choice(list(WORDS)), f"g{len(lines)}"
+            kind, name = rng.choice(list(WORDS)), NAMES[len(groups)]
             text, parts = random_list(kind)
             lines.append(f"group {kind} {name} {text}")
             groups[f"@{name}"] = Group(len(lines), kind, parts)

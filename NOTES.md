@@ -29,7 +29,8 @@
     for items too.
 11. A file with no lists, groups or exceptions pays nothing for them, in its report or in time.
 12. An item by which a packet reaches a rule through its group is never listed under that group.
-    Nor is an unreadable address.
+    Nor is an unreadable address, nor any item of a group of addresses whose name is written
+    without its `@` where an address belongs, or of a group that such a group names.
 13. The section on groups changes nothing else in the report, nor the exit code, and the report
     takes about as long as it would without it.
 

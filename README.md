@@ -107,6 +107,11 @@ that a list gets from several places counts for each of them. These are left out
   had no exceptions. Striking it could change that packet's fate, even if the rule is unreachable.
 - **An item that's in doubt.** It may give a packet to a rule that has an unreadable address in
   another list, only an unreadable rule may hide it, or the boxes ran out.
+- **All of a group whose `@` may be forgotten.** If an unreadable address is spelled exactly like
+  the name of a group of addresses, nothing is listed under that group, nor under any that it names,
+  directly or through others. The word may be in any rule, exception or group, above or below the
+  definition, and it's still an unreadable address. A misspelled name, such as `Admins` or `admin`
+  for `@admins`, isn't recognized, so mend the unreadable addresses before you strike anything.
 
 You can strike all that's listed at once. A list can't be empty, so if nothing is left of a group,
 delete its line and each `@NAME` for it. If that empties an exception, drop its `except`. If it
@@ -162,8 +167,7 @@ as long as without the section.
 
 The proofs run from the text of the file to the text of the report, for every file and every packet.
 They take an address to be the bytes that inet_pton made of it. They take an unreadable one to be a
-mistyped address, and never a group's name that lacks its `@`. A group that's only named in that way
-counts as unused, so mend such a word before you strike the group's items.
+mistyped address, so "whatever it was meant to be" doesn't include a misspelled group's name.
 
 **Reading** (src/grammar.stet, src/statements.stet, src/lists.stet, src/addresses.stet)
 - Each line that's more than a comment, and isn't a group, becomes one rule, in order. The reader
@@ -206,6 +210,8 @@ counts as unused, so mend such a word before you strike the group's items.
   address. No packet reaches a rule by it, in any list that names the group, directly or through
   other groups, whatever the unreadable addresses were meant to be. In an exception, it holds back
   no packet that would reach the rule.
+- No item is listed under a group of addresses whose name is also an unreadable address, in any rule
+  or group, nor under a group that it names, directly or through others.
 - Taking any or all of the listed items out of the lists and exceptions that name their group
   changes no packet's fate, whether the unreachable rules are kept or all deleted. It's only tested
   that editing the group's line has just that effect on those lists.

@@ -45,9 +45,12 @@ pub fn find_all(
     spare.remove_needed_by_rule(rule, file.rules[..at], judged[at], found[at], max_boxes)
   }
 
+  spare.remove_perhaps_meant(file)
+
   // Only later groups can name a group, so it's settled by the time that its turn comes.
   for at, group in reverse file.groups {
     invariant spare.is_right(file, file.rules, file.groups[at..])
+    invariant spare.has_none_meant(file, file.groups[at..])
 
     spare.remove_needed_by_group(group)
   }
@@ -183,6 +186,40 @@ fn Spare.in_list(self, mentions: [Mention], field: Field) -> List<Frozen<Item>> 
   items
 }
 
+// An unreadable address that's spelled like a group of addresses may only lack its @.
+fn Spare.remove_perhaps_meant(edit self, file: Firewall) {
+  claim @is_part_of(old self) and @has_none_meant(file, [])
+
+  words = unreadable_words(file)
+  for at, group in file.groups {
+    invariant @is_part_of(old self)
+    invariant every each in file.groups[..at] {
+      if each.kind == :addresses and words.has(each.name) { not @has_any(each.name) }
+    }
+
+    if group.kind == :addresses and words.has(group.name) { @by_group[group.name].clear() }
+  }
+}
+
+fn unreadable_words(file: Firewall) -> Set<Text> {
+  claim every word: Text { result.has(word) == is_written_bare(word, file) }
+
+  var words = Set<Text>()
+  for rule in file.rules { add_unreadable(edit words, rule.unreadable) }
+  for group in file.groups { add_unreadable(edit words, group.items) }
+  words
+}
+
+fn add_unreadable(edit words: Set<Text>, items: [Frozen<Item>]) {
+  claim every word: Text {
+    words.has(word) == ((old words).has(word) or has_unreadable(items, word))
+  }
+
+  for item in items {
+    if item.meaning is :unreadable(_) { words.add(item.word) }
+  }
+}
+
 // What's needed of the outer group is needed of each inner one that has it.
 fn Spare.remove_needed_by_group(edit self, outer: Group) {
   claim @is_left_within(outer.inner_groups, outer.name, old self)
@@ -202,6 +239,8 @@ fn Spare.finding_for(self, group: Group) -> GroupFinding? {
       any item: Frozen<Item> { item.word == word and @has(group.name, item) }
     }
   }
+
+  claim if result is not none { @has_any(group.name) }
 
   own = Set.of(group.own_words)
   var spare_words = Set<Text>()

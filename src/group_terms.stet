@@ -42,17 +42,21 @@ spec fn is_readable_item(item: Frozen<Item>, name: Text, groups: [Group]) -> Boo
 spec fn is_written_bare(name: Text, file: Firewall) -> Bool {
   opaque
 
-  (any rule in file.rules {
-    any item in rule.unreadable { item.word == name }
-  })
-    or any group in file.groups {
-      any item in group.items { item.meaning is :unreadable(_) and item.word == name }
-    }
+  (any rule in file.rules { has_unreadable(rule.unreadable, name) })
+    or any group in file.groups { has_unreadable(group.items, name) }
+}
+
+spec fn has_unreadable(items: [Frozen<Item>], word: Text) -> Bool {
+  opaque
+
+  any item in items { item.meaning is :unreadable(_) and item.word == word }
 }
 
 // If a forgotten @ were put back, a list would get this group's items, directly or through
 // `groups`.
 spec fn may_be_meant(name: Text, file: Firewall, groups: [Group]) -> Bool {
+  opaque
+
   any meant in file.groups {
     meant.kind == :addresses
       and is_written_bare(meant.name, file)
@@ -82,6 +86,10 @@ spec fn Spare.has(self, name: Text, item: Frozen<Item>) -> Bool {
   @by_group.get(name) is some(items) and items.has(item)
 }
 
+spec fn Spare.has_any(self, name: Text) -> Bool {
+  any item: Frozen<Item> { @has(name, item) }
+}
+
 // Each spare item is its group's, and none of these rules needs it through any of these groups.
 spec fn Spare.is_right(self, file: Firewall, rules: [Rule], groups: [Group]) -> Bool {
   every name: Text {
@@ -89,6 +97,20 @@ spec fn Spare.is_right(self, file: Firewall, rules: [Rule], groups: [Group]) -> 
       if @has(name, item) {
         is_readable_item(item, name, file.groups) and is_unneeded(item, name, rules, groups)
       }
+    }
+  }
+}
+
+spec fn Spare.has_none_meant(self, file: Firewall, groups: [Group]) -> Bool {
+  every name: Text {
+    if @has_any(name) { not may_be_meant(name, file, groups) }
+  }
+}
+
+spec fn Spare.is_part_of(self, before: Spare) -> Bool {
+  every name: Text {
+    every item: Frozen<Item> {
+      if @has(name, item) { before.has(name, item) }
     }
   }
 }

@@ -6,9 +6,9 @@ import resource
 import subprocess
 
 
-def report_on(rules):
+def report_on(rules, exit_code=1):
     run = subprocess.run([os.environ["PROGRAM"]], input="\n".join(rules), capture_output=True, text=True)
-    assert run.returncode == 1, run.stderr
+    assert run.returncode == exit_code, run.stderr
     return run.stdout
 
 
@@ -46,10 +46,10 @@ assert report.startswith(
 assert report.endswith("1538 rules: 0 unreachable, 1 undecided, 1537 reachable\n")
 
 
-def timed_report_on(rules):
+def timed_report_on(rules, exit_code=1):
     """Returns the report, and the processor time that it took."""
     before = resource.getrusage(resource.RUSAGE_CHILDREN).ru_utime
-    report = report_on(rules)
+    report = report_on(rules, exit_code)
     assert " 0 undecided" in report.splitlines()[-1] and " is undecided" not in report
     return report, resource.getrusage(resource.RUSAGE_CHILDREN).ru_utime - before
 
@@ -110,3 +110,30 @@ assert listed_in([("addresses", blocked)], but_one_port + excepting) == []
 nested = ["group ports g0 22,23", "group ports g1 @g0"] + [f"group ports g{n} @g{n - 1},@g{n - 2}" for n in range(2, 50_000)]
 report = report_on(nested + ["deny tcp from any to any port 23", "deny tcp from any to any port @g49999"])
 assert report.startswith("Groups with unreachable items (1)\n  line 1: group ports g0\n    unreachable: 23\n\n")
+
+# A bogon rule takes the packet that's tried first for each item of a blocklist.
+BOGONS = (
+    "0.0.0.0/8,10.0.0.0/8,100.64.0.0/10,127.0.0.0/8,169.254.0.0/16,172.16.0.0/12,192.0.0.0/24,192.0.2.0/24,"
+    "192.168.0.0/16,198.18.0.0/15,198.51.100.0/24,203.0.113.0/24,224.0.0.0/4,240.0.0.0/4"
+)
+
+
+def quick_report_on(rules, exit_code):
+    report, seconds = timed_report_on(rules, exit_code)
+    assert seconds < 10, seconds
+    return report
+
+
+bad = [network(number, 32) for number in rng.sample(range(11 << 24, 100 << 24), 50_000)]
+blocklist = ["group addresses bad " + ",".join(bad)] + [rule.format("@bad") for rule in both_ways]
+for bogons in ("192.0.2.0/24", BOGONS):
+    report = quick_report_on([f"deny any from {bogons} to any"] + blocklist, 0)
+    assert report.startswith("Reachable rules (3)\n")
+
+# Thousands of rules share a group, and none overlaps another.
+staff = hosts(5000)
+servers = [f"10.2.{at // 250}.{at % 250 + 1}" for at in range(2000)]
+sharing = ["group addresses staff " + ",".join(staff)] + [f"allow tcp from @staff to {server} port 443" for server in servers]
+assert quick_report_on(sharing, 0).startswith("Reachable rules (2000)\n")
+report = quick_report_on([f"deny any from {staff[0]} to any"] + sharing, 1)
+assert report.count(f"    source {staff[0]} is unreachable\n") == report.count(" is unreachable") == 2000

@@ -67,6 +67,8 @@
   ran out. An item counts as a box each time that a packet is found and doesn't settle it. If they
   need more, only the items that needed no search are listed.
 - A list isn't multiplied out, so its length alone uses none of a verdict's `--max-boxes`.
+- An item isn't searched, and so can't run out of boxes, if a packet that was found for an earlier
+  item of its list shows that it's reachable too.
 - Within a section, the rules are in the order of the file.
 - The default policy isn't part of the file, and no verdict depends on it.
 - An example packet whose address the second parse doesn't confirm stops the run, with no report.

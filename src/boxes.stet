@@ -185,6 +185,13 @@ fn PacketBox.overlaps_in_each_field(self, other: PacketBox) -> Bool {
     and @destination_port.overlaps(other.destination_port)
 }
 
+// Like `overlaps`, but never walks along a list, so it may be wrongly true where both have gaps.
+pub inline fn PacketBox.may_overlap(self, other: PacketBox) -> Bool {
+  claim result or not meet(self, other)
+
+  @is_near(other) and Field.all.all(field => @numbers(field).may_overlap(other.numbers(field)))
+}
+
 inline fn PacketBox.has_gaps(self) -> Bool {
   @protocol.has_gaps()
     or @source.has_gaps()
@@ -301,11 +308,11 @@ pub fn PacketBox.contains_but_for(self, field: Field, other: PacketBox) -> Bool 
 // Returns those of its packets that differ from this one in no other field.
 pub fn PacketBox.line_through(self, packet: Packet, field: Field) -> PacketBox {
   proved require @has(packet)
-  claim result.has(packet)
+  claim result.has(packet) and is_within(result, self)
 
   var line = self
   for each in Field.all {
-    invariant line.has(packet)
+    invariant line.has(packet) and is_within(line, self)
 
     if each != field {
       line = line.replaced(each, NumberSet(Span.only(packet.number(each))))
@@ -313,6 +320,14 @@ pub fn PacketBox.line_through(self, packet: Packet, field: Field) -> PacketBox {
   }
 
   line
+}
+
+pub proof fn has_packet_for(box: PacketBox, field: Field, number: i128) {
+  require box.numbers(field).holds(number)
+  claim any packet: Packet { box.has(packet) and packet.number(field) == number }
+
+  spec packet = box.replaced(field, NumberSet(Span.only(number))).example()
+  prove box.has(packet) and packet.number(field) == number
 }
 
 // Cuts the box in two: the packets whose field is one of these numbers, and the rest.

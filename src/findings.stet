@@ -1,6 +1,7 @@
 // Judges the items of each reachable rule, since earlier rules may hide one and leave the rest.
 import ./boxes { Packet }
 import ./firewall { Listed, Rule, is_cut_down }
+import ./probes { Probes }
 import ./verdicts { Verdict, is_right, judge_within, reaches }
 
 // An item that's unreachable or undecided. The verdict is on its rule, cut down to that item.
@@ -57,10 +58,38 @@ pub fn find_all(rules: [Rule], judged: [Verdict], max_boxes: Size) -> List<List<
 }
 
 fn judge_items(rule: Rule, earlier: [Rule], max_boxes: Size) -> List<Finding> {
-  rule.items.filter_map(listed => judge_item(listed, rule, earlier, max_boxes))
+  var found = List<Finding>(), probes = Probes()
+  for at, listed in rule.items {
+    invariant probes.are_for(rule, earlier)
+    invariant every finding in found {
+      rule.items.has(finding.listed) and is_true(finding, rule, earlier)
+    }
+
+    invariant every finding in found {
+      finding.verdict == judge_within(finding.cut_down, earlier, max_boxes)
+    }
+
+    invariant every done in rule.items[..at] {
+      needs_no_mention(done, rule, earlier) or any finding in found { finding.listed == done }
+    }
+
+    if judge_item(listed, rule, earlier, max_boxes, edit probes) is some(finding) {
+      found.push(finding)
+    }
+  }
+
+  found
 }
 
-fn judge_item(listed: Listed, rule: Rule, earlier: [Rule], max_boxes: Size) -> Finding? {
+fn judge_item(
+  listed: Listed,
+  rule: Rule,
+  earlier: [Rule],
+  max_boxes: Size,
+  edit probes: Probes,
+) -> Finding? {
+  proved require probes.are_for(rule, earlier)
+  claim probes.are_for(rule, earlier)
   claim if result is none { needs_no_mention(listed, rule, earlier) }
   claim if result is some(finding) { finding.listed == listed and is_true(finding, rule, earlier) }
 
@@ -69,9 +98,11 @@ fn judge_item(listed: Listed, rule: Rule, earlier: [Rule], max_boxes: Size) -> F
     finding.verdict == judge_within(finding.cut_down, earlier, max_boxes)
   }
 
+  if probes.reach_by(listed) { return none }
   cut_down = rule.cut_down_to(listed)
   if cut_down.boxes.is_empty() { return none }
   verdict = judge_within(cut_down, earlier, max_boxes)
-  if verdict is :reachable(_) { return none }
-  Finding { listed, cut_down, verdict }
+  :reachable(packet) = verdict else return Finding { listed, cut_down, verdict }
+  probes.learn_from(packet, listed.field, rule, earlier)
+  none
 }

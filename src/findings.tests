@@ -52,3 +52,13 @@ test "each item has a limit of its own" {
   expect findings_in(lines, 1) == ["destination_port 0-1", "destination_port 2-3"]
   expect findings_in(lines, 0) == ["destination_port 0-1?", "destination_port 2-3?"]
 }
+
+test "a packet that reaches the rule by one item says nothing of those that others take" {
+  expect findings_in([
+    "allow tcp from 10.0.0.2,10.0.0.4 to any",
+    "allow tcp from ::a00:1 to any",
+    "allow tcp from 10.0.0.5 to printer",
+    "allow tcp from 10.0.0.6 to any",
+    "deny tcp from 10.0.0.1,10.0.0.2,10.0.0.3,::a00:1,10.0.0.5,10.0.0.6/31 except 10.0.0.7 to any",
+  ]) == ["source 10.0.0.2", "source ::a00:1", "source 10.0.0.5?", "source 10.0.0.6/31"]
+}

@@ -120,6 +120,13 @@ pub fn NumberSet.is_near(self, other: NumberSet) -> Bool {
   @bounds().overlaps(other.bounds())
 }
 
+// Whether each has a number within the other's bounds.
+pub fn NumberSet.may_overlap(self, other: NumberSet) -> Bool {
+  claim result or not @meets(other)
+
+  @spans_near(other).size > 0 and other.spans_near(self).size > 0
+}
+
 pub fn NumberSet.overlaps(self, other: NumberSet) -> Bool {
   claim result == @meets(other)
 

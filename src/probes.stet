@@ -1,0 +1,100 @@
+// Shows that an item is reachable without a search. A packet that reaches a rule by one item of a
+// list usually does so by most of the others too, once that field is changed.
+import ./boxes { Field, Packet, PacketBox, meet }
+import ./firewall { Listed, Rule }
+import ./number_sets { NumberSet }
+import ./verdicts { reaches }
+
+// The probes for the list that's being judged, and how many searches have found a packet in it.
+pub type Probes { tried: List<Probe>, searches: Size }
+
+type Probe {
+  field: Field,
+  line: PacketBox,  // the rule's packets that differ from one example in no other field
+  // What each earlier box that may cross the line has in that field. These aren't joined, since
+  // that would be slow for a short list behind a long one.
+  taken: List<NumberSet>,
+}
+
+pub spec fn Probes.are_for(self, rule: Rule, earlier: [Rule]) -> Bool {
+  every probe in @tried { probe.is_for(rule, earlier) }
+}
+
+spec fn Probe.passes(self, packet: Packet) -> Bool {
+  @line.has(packet) and not is_taken(packet, @field, @taken)
+}
+
+spec fn Probe.is_for(self, rule: Rule, earlier: [Rule]) -> Bool {
+  every packet: Packet {
+    if @passes(packet) { reaches(packet, rule, earlier) }
+  }
+}
+
+spec fn is_taken(packet: Packet, field: Field, taken: [NumberSet]) -> Bool {
+  any numbers in taken { numbers.holds(packet.number(field)) }
+}
+
+pub fn Probes.new() -> Probes { Probes { tried: [], searches: 0 } }
+
+// Whether a probe gets to the rule by this item. If none does, it still has to be searched.
+pub fn Probes.reach_by(self, listed: Listed) -> Bool {
+  @tried.any(probe => probe.passes_by(listed))
+}
+
+// Takes note of a packet that a search has found for an item in this field.
+pub fn Probes.learn_from(edit self, example: Packet, field: Field, rule: Rule, earlier: [Rule]) {
+  proved require rule.matches(example) and @are_for(rule, earlier)
+  claim @are_for(rule, earlier)
+
+  if @tried.last()?.field != field { self = Probes() }
+
+  // Probes are made ever more seldom, so that they cost little where they don't help.
+  @searches += 1
+  if @searches.is_power_of_two() { @tried.push(Probe(example, field, rule, earlier)) }
+}
+
+fn Probe.new(example: Packet, field: Field, rule: Rule, earlier: [Rule]) -> Probe {
+  proved require rule.matches(example)
+  claim result.is_for(rule, earlier)
+
+  box = rule.boxes.first_where(each => each.has(example)) else panic("the rule matches the example")
+  line = box.line_through(example, field)
+  var taken = List<NumberSet>()
+  for at, other in earlier {
+    invariant every packet: Packet {
+      if line.has(packet) and not is_taken(packet, field, taken) {
+        every each in earlier[..at] { not each.matches(packet) }
+      }
+    }
+
+    add_crossing(edit taken, field, line, other.boxes)
+  }
+
+  Probe { field, line, taken }
+}
+
+fn add_crossing(edit taken: List<NumberSet>, field: Field, line: PacketBox, others: [PacketBox]) {
+  claim every numbers in old taken { taken.has(numbers) }
+  claim every packet: Packet {
+    if line.has(packet) and others.any(box => box.has(packet)) { is_taken(packet, field, taken) }
+  }
+
+  for at, box in others {
+    invariant every each in others[..at] { taken.has(each.numbers(field)) or not meet(line, each) }
+
+    if line.may_overlap(box) { taken.push(box.numbers(field)) }
+  }
+}
+
+// It only tries the item's lowest number.
+fn Probe.passes_by(self, listed: Listed) -> Bool {
+  claim if result {
+    any packet: Packet { listed.admits(packet) and @passes(packet) }
+  }
+
+  if listed.field != @field { return false }
+  span = listed.item.value.span(@field, @line.family) else return false
+  if not @line.numbers(@field).has(span.low) { return false }
+  proof boxes.has_packet_for(@line, @field, span.low)
+  not @taken.any(numbers => numbers.has(span.low))
+}

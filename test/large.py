@@ -137,3 +137,10 @@ sharing = ["group addresses staff " + ",".join(staff)] + [f"allow tcp from @staf
 assert quick_report_on(sharing, 0).startswith("Reachable rules (2000)\n")
 report = quick_report_on([f"deny any from {staff[0]} to any"] + sharing, 1)
 assert report.count(f"    source {staff[0]} is unreachable\n") == report.count(" is unreachable") == 2000
+
+# A long list is written out twice, and each of its items is hidden by the whole of the first rule.
+for count in (5000, 49_999):
+    twice = [f"deny any from {','.join(bad[:size])} to any" for size in (count, count + 1)]
+    report = quick_report_on(twice, 1)
+    assert report.count(f"hidden by line 1: deny any from {','.join(bad[:10])},... to any\n") == count
+    assert len(report) < 20 * len("".join(twice))

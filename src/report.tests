@@ -363,3 +363,52 @@ test "items are named in the order of their fields" {
     "destination port 2-2",
   ]
 }
+
+type ListSize = Int where 1 <= it <= 13
+
+// How many items a list and its exception have, as they're written.
+data Sizes { list: ListSize, exception: ListSize? }
+
+// Returns a list that repeats `word`, in full and as it should be quoted.
+fn repeated(word: Str, size: ListSize) -> (Text, Text) {
+  quoted = List.filled(min(size, 10), word).join(",") + if size > 10 { ",..." } else { "" }
+  (List.filled(size, word).join(","), quoted)
+}
+
+test "a rule that's quoted below another has just its long lists cut" (
+  sizes: [Sizes; 5],
+  is_readable: Bool,
+  hides_an_item: Bool,
+) {
+  sender: Str = if is_readable { "any" } else { "printer" }
+  fields: [(Str, Str, Str); 5] = [
+    ("allow", "tcp", "udp"),
+    (" from", sender, "10.0.0.1"),
+    (" port", "0-65535", "1"),
+    (" to", "@many", "::1"),
+    (" port", "22", "@low"),
+  ]
+  var full = "", quoted = ""
+  for at, (lead, item, exception) in fields {
+    var lists: List<(Str, (Text, Text))> = [(lead, repeated(item, sizes[at].list))]
+    if sizes[at].exception is some(size) { lists.push((" except", repeated(exception, size))) }
+    for (keyword, (whole, cut)) in lists {
+      full.add("{keyword} {whole}")
+      quoted.add("{keyword} {cut}")
+    }
+  }
+
+  report = report_on([
+    "group addresses many {List.filled_by(12, at => "10.2.0.{at}").join(",")}",
+    "group ports low 1,2,3,4,5,6,7,8,9,10,11",
+    full,
+    "deny tcp from 10.0.0.2 port 2 to 10.2.0.1 port {if hides_an_item { "22,23" } else { "22" }}",
+  ])
+  cause: Str = if is_readable {
+    "hidden by"
+  } else {
+    "may be hidden by an unreadable rule, such as"
+  }
+
+  expect report.contains("\n  line 3: {full}\n") and report.contains("  {cause} line 3: {quoted}\n")
+}

@@ -33,6 +33,7 @@
     without its `@` where an address belongs, or of a group that such a group names.
 13. The section on groups changes nothing else in the report, nor the exit code, and the report
     takes about as long as it would without it.
+14. A rule that's quoted below another is that line's own, with only its long lists cut.
 
 ## Other rules
 - `10.0.0.1/8` is an unreadable address, since it may mean a host or a network.

@@ -26,6 +26,10 @@ ten, the first and the last are printed as above, and one line between them name
 
         hidden by 9 more deny rules: lines 2-6, 8, 10-12
 
+Where a rule is quoted below another, each of its lists and exceptions that has more than ten items
+is cut to the first ten, followed by `,...`. They're counted as they're written, so an `@NAME` is
+one and a repeat counts again. The rule's own entry gives it in full.
+
 ## Rules
 
 A rule is one line, and `#` starts a comment. Lines end with LF or CR LF. A file with another kind
@@ -224,6 +228,8 @@ mistyped address, so "whatever it was meant to be" doesn't include a misspelled 
 - The packets and the hiders' line numbers that are printed below a rule or an item are those of its
   verdict. A hider is only said outright to block a packet or let it through if no unreadable rule
   could take it sooner.
+- A rule that's quoted as a hider, or as an unreadable rule that may hide another, has that line's
+  own words, with just its lists of more than ten items cut to ten (src/quotes.stet).
 - Each hider is named once, in order, in full or in a shortened run. Just the runs of more than ten
   are shortened, and the line for the rest has their count, their action and exactly their lines.
 - The groups that were found are printed with their count and their items, after the undecided rules
@@ -248,8 +254,6 @@ library that was wrong in the same way in both directions would pass it.
 - That a quoted word's bytes are spelled out, and that the odd protocols are the right ones.
 - The titles of the later sections, the reasons given for an unreadable address, for too many boxes
   and for a rule that matches no packet, and that no control character reaches the terminal.
-- That the text quoted after the line number of a hider, or of an unreadable rule that may hide
-  another, is that line's own.
 - That a rule's items are named once each, in order, and with the right field. The same goes for
   the reasons for its unreadable addresses.
 - That no unreachable item of a group is missed, that groups and their items are listed once each

@@ -21,6 +21,7 @@ pub type Action = allow | deny
 pub data Rule {
   line: Int,
   text: Text,
+  short_text: Text = "",  // as it's quoted below another rule
   action: Action,
   // One box for each family that the rule can match. If an address is unreadable, the boxes hold
   // every packet that the rule could match, whatever that address was meant to be.

@@ -3,6 +3,7 @@ import ./addresses
 import ./boxes { Packet }
 import ./firewall { Action, Group, Rule }
 import ./lists { Item, Kind, Meaning, Selection }
+import ./quotes
 import ./spans { Span }
 import ./statements { End, Statement, stands_for }
 
@@ -318,11 +319,13 @@ pub spec fn is_well_formed(line: Str, groups: [Definition]) -> Bool {
 
 // The rule matches just the packets that the words describe, and quotes them.
 pub spec fn is_reading_of(rule: Rule, words: [List<u8>], groups: [Definition]) -> Bool {
-  rule.text == words.join(" ") and any statement: Statement {
-    spells(words, groups, statement)
-      and stands_for(rule, statement)
-      and every item in statement.addresses() { names_hosts(item.word, item.meaning) }
-  }
+  rule.text == words.join(" ")
+    and quotes.is_shortened(rule.short_text, rule.text)
+    and any statement: Statement {
+      spells(words, groups, statement)
+        and stands_for(rule, statement)
+        and every item in statement.addresses() { names_hosts(item.word, item.meaning) }
+    }
 }
 
 // The two packets differ only in ports that their protocol doesn't have, so they're written alike.

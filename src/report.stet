@@ -158,7 +158,7 @@ fn entry_for(at: Size, rules: [Rule], judged: [Verdict], found: [List<Finding>])
   section = section_of(judged[at], found[at], rule, rules[..at])
   lines = reasons(judged[at], rule, rules)
   notes = notes_for(found[at], rules)
-  text = "  {quote(rule)}\n{indent(lines, "    ")}{join_notes(notes)}"
+  text = "  {numbered(rule.line, rule.text)}\n{indent(lines, "    ")}{join_notes(notes)}"
   Entry { section, text, lines: proof_only(lines), notes: proof_only(notes) }
 }
 
@@ -367,9 +367,9 @@ table verb(action: Action) -> Str {
   :deny  => "blocks"
 }
 
-fn quote(rule: Rule) -> Text {
-  "line {rule.line}: {printf.replace_control_chars(rule.text)}"
-}
+fn quote(rule: Rule) -> Text { numbered(rule.line, rule.short_text) }
+
+fn numbered(line: Int, text: Str) -> Text { "line {line}: {printf.replace_control_chars(text)}" }
 
 fn with_example(lead: Str, packet: Packet) -> Text {
   claim if succeeds { gives_packet(result, lead, packet) }

@@ -46,7 +46,9 @@ spec fn names_only(verdict: Verdict, rules: [Rule]) -> Bool {
 }
 
 spec fn cites(text: [u8], lead: [u8], rule: Rule) -> Bool {
-  text.starts_with(lead + "line {rule.line}: ")
+  opaque
+
+  text == lead + "line {rule.line}: {printf.replace_control_chars(rule.short_text)}"
 }
 
 spec fn gives_packet(text: [u8], lead: [u8], packet: Packet) -> Bool {

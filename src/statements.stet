@@ -2,6 +2,7 @@
 import ./boxes { Family, Field, Packet, PacketBox }
 import ./firewall { Action, Listed, Mention, Rule }
 import ./lists { Item, Selection, selects }
+import ./quotes
 
 pub data Statement { action: Action, protocol: Selection, source: End, destination: End }
 
@@ -94,11 +95,13 @@ pub spec fn stands_for(rule: Rule, statement: Statement) -> Bool {
 
 pub fn Statement.rule(self, line: Int, take text: Text) -> Rule {
   claim stands_for(result, self) and result.line == line and result.text == old text
+  claim quotes.is_shortened(result.short_text, result.text)
 
   mentions = Field.all.flat_map(field => @mentions(field))
   excepts_a_group = mentions.any(mention => mention.is_exception)
   Rule {
     line,
+    short_text: quotes.shorten(text),
     text,
     action: @action,
     boxes: @boxes(),

@@ -12,6 +12,7 @@ import ./grammar {
   Definition, clause_at, groups_in, holds_rule, is_reading_of, sentence_of, words_on,
 }
 import ./lists { Item, Kind, Meaning, Selection }
+import ./quotes
 import ./spans { Span }
 import ./statements { End, Statement }
 
@@ -143,6 +144,7 @@ fn read_line(line: Int, text: Str, edit groups: Groups) -> Rule? {
 spec fn is_rule_for(rule: Rule, line: Int, words: [List<u8>], groups: Groups) -> Bool {
   rule.line == line
     and rule.text == words.join(" ")
+    and quotes.is_shortened(rule.short_text, rule.text)
     and grammar.goes_by_looks(rule)
     and grammar.items_go_by_looks(rule)
     and any statement: Statement {

@@ -144,3 +144,9 @@ for count in (5000, 49_999):
     report = quick_report_on(twice, 1)
     assert report.count(f"hidden by line 1: deny any from {','.join(bad[:10])},... to any\n") == count
     assert len(report) < 20 * len("".join(twice))
+
+# No one rule hides an excepted host, since each is blocked by a tcp rule and a udp rule.
+by_protocol = [f"deny {protocol} from {host} to any" for host in bad[:5000] for protocol in ("tcp", "udp")]
+excepting = [f"allow tcp,udp from any except @bad to {server}" for server in servers]
+report = quick_report_on([f"group addresses bad {','.join(bad[:5000])}"] + by_protocol + excepting, 0)
+assert report.startswith(f"Groups with unreachable items (1)\n  line 1: group addresses bad\n    unreachable: {','.join(bad[:5000])}\n\n")

@@ -67,6 +67,8 @@
 - The searches for one rule's group items share one more `--max-boxes`, or get no boxes if the rule
   ran out. An item counts as a box each time that a packet is found and doesn't settle it. If they
   need more, only the items that needed no search are listed.
+- A group needs no such search in a rule that lies where all its items are known to be covered.
+  To find that out, each rule has 200 more boxes, or `--max-boxes` if that's fewer.
 - A list isn't multiplied out, so its length alone uses none of a verdict's `--max-boxes`.
 - An item isn't searched, and so can't run out of boxes, if a packet that was found for an earlier
   item of its list shows that it's reachable too.

@@ -64,6 +64,17 @@ pub data PacketBox {
     and all_ports.contains(source_port.bounds())
     and all_ports.contains(destination_port.bounds())
 
+pub fn Family.all_packets(self) -> PacketBox {
+  PacketBox {
+    family: self,
+    protocol: NumberSet(all_protocols),
+    source: NumberSet(@addresses()),
+    source_port: NumberSet(all_ports),
+    destination: NumberSet(@addresses()),
+    destination_port: NumberSet(all_ports),
+  }
+}
+
 // All the bounds are tested first, since they usually save a look at the lists.
 pub inline fn PacketBox.has(self, packet: Packet) -> Bool {
   claim terminates

@@ -1,11 +1,13 @@
 // Finds the items of an undecided rule that the readable earlier rules cover. A search for each
 // would take far longer than the rule's verdict did, so a list's items are searched together.
+part regions
+
 import ./boxes { Field, Packet, PacketBox }
 import ./firewall { Listed, Rule }
 import ./lists { Item }
 import ./number_sets { NumberSet }
 import ./spans { Span }
-import ./subtraction { Budget, TooManyBoxes }
+import ./subtraction { Budget, TooManyBoxes, covers }
 import ./verdicts { is_surely_taken }
 
 // No packet reaches the rule by this item, whatever the unreadable addresses were meant to be.
@@ -70,8 +72,7 @@ fn drop_uncovered(
   proved require admit(items, field, packet)
   claim items.size < old items.size
 
-  box = rule.boxes.first_where(each => each.has(packet)) else panic("the rule matches the packet")
-  left = trimmed(rule.with_boxes([box.line_through(packet, field)]), field, earlier)
+  left = trimmed(rule.with_boxes([rule.line_through(packet, field)]), field, earlier)
   prove left.matches(packet)
   items.retain(item => not left.has_packet_with(Listed { field, item }))
 }

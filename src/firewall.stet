@@ -91,6 +91,17 @@ pub fn Rule.with_boxes(self, take parts: List<PacketBox>) -> Rule {
 
 pub fn Rule.without_exceptions(self) -> Rule { @with_boxes(@wide_boxes) }
 
+// Returns those of its packets that differ from this one in no other field.
+pub fn Rule.line_through(self, packet: Packet, field: Field) -> PacketBox {
+  proved require @matches(packet)
+  claim result.has(packet) and every other: Packet {
+    if result.has(other) { @matches(other) }
+  }
+
+  box = @boxes.first_where(each => each.has(packet)) else panic("the rule matches the packet")
+  box.line_through(packet, field)
+}
+
 pub fn Rule.has_packet_with(self, listed: Listed) -> Bool {
   claim result or every packet: Packet { not (@matches(packet) and listed.admits(packet)) }
 

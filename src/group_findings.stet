@@ -2,7 +2,7 @@
 // as spare, including those of its inner groups, and loses those that something may need.
 part group_terms
 
-import ./boxes { Field, Packet }
+import ./boxes { Field, Packet, PacketBox }
 import ./covered_items { is_covered }
 import ./findings { Finding, are_findings }
 import ./firewall { Firewall, Group, Listed, Mention, Rule }
@@ -14,6 +14,9 @@ import ./verdicts { Verdict, is_right }
 pub data GroupFinding { line: Int, kind: Kind, name: Text, words: List<Text> }
 
 type Spare { by_group: Map<Text, List<Frozen<Item>>> }
+
+// Where the rules so far are known to cover all of a group's spare items, in each kind of list.
+type Regions { by_mention: Map<Mention, List<PacketBox>> = Map() }
 
 // Returns the groups that have unreachable items, in the order of the file. `max_boxes` limits the
 // boxes that are made for all the items of any one rule.
@@ -38,11 +41,19 @@ pub fn find_all(
   // Nobody is told to strike from a group that they may have meant to use.
   claim every finding in result { not may_be_meant(finding.name, file, file.groups) }
 
-  var spare = Spare(file.groups)
+  var spare = Spare(file.groups), regions = Regions {}
   for at, rule in file.rules {
     invariant spare.is_right(file, file.rules[..at], [])
+    invariant regions.are_right(spare, file.rules[..at])
 
-    spare.remove_needed_by_rule(rule, file.rules[..at], judged[at], found[at], max_boxes)
+    spare.remove_needed_by_rule(
+      rule,
+      file.rules[..at],
+      judged[at],
+      found[at],
+      max_boxes,
+      edit regions,
+    )
   }
 
   spare.remove_perhaps_meant(file)
@@ -86,20 +97,24 @@ fn Spare.remove_needed_by_rule(
   verdict: Verdict,
   found: [Finding],
   max_boxes: Size,
+  edit regions: Regions,
 ) {
   proved require is_right(verdict, rule, earlier) and are_findings(found, verdict, rule, earlier)
+  proved require regions.are_right(self, earlier)
   claim @is_left_by(rule.mentions, rule, earlier, old self)
+  claim regions.are_right(old self, earlier)
 
   // A rule that ran out has had its boxes.
   var budget = Budget {
     boxes_left: if verdict is :undecided(:too_many_boxes) { 0 } else { max_boxes },
   }
 
+  mentions = regions.unsettled(self, rule, earlier, verdict, budget.boxes_left)
   hidden = match verdict {
     :reachable(_) => hidden_items(found)
     :undecided(_) => {
       judgeable =
-        rule.mentions.filter(each => not each.is_exception and rule.is_readable_but_for(each.field))
+        mentions.filter(each => not each.is_exception and is_searched(each, rule, verdict))
       @find_covered(judgeable, rule, earlier, edit budget)
     }
     :unreachable(_) => Set<Listed>()
@@ -107,7 +122,7 @@ fn Spare.remove_needed_by_rule(
 
   // Striking an exception's item widens the rule, and could even make it reachable. Other
   // exceptions may be struck too, so none is relied on.
-  exceptions = rule.mentions.filter(each => each.is_exception)
+  exceptions = mentions.filter(each => each.is_exception)
   idle = @find_covered(exceptions, rule.without_exceptions(), earlier, edit budget)
 
   prove every listed in hidden { is_covered(listed, rule, earlier) }
@@ -119,11 +134,68 @@ fn Spare.remove_needed_by_rule(
     }
   }
 
-  for at, mention in rule.mentions {
-    invariant @is_left_by(rule.mentions[..at], rule, earlier, old self)
+  for at, mention in mentions {
+    invariant @is_left_by(mentions[..at], rule, earlier, old self)
 
     @by_group[mention.group].retain(item => is_spare(item, mention, rule, verdict, hidden, idle))
   }
+}
+
+// An undecided rule or an exception has no findings, so its spare items are searched for.
+fn is_searched(mention: Mention, rule: Rule, verdict: Verdict) -> Bool {
+  mention.is_exception or (verdict is :undecided(_) and rule.is_readable_but_for(mention.field))
+}
+
+// Returns the rule's mentions that may still need a spare item.
+fn Regions.unsettled(
+  edit self,
+  spare: Spare,
+  rule: Rule,
+  earlier: [Rule],
+  verdict: Verdict,
+  max_boxes: Size,
+) -> List<Mention> {
+  proved require @are_right(spare, earlier)
+  claim @are_right(spare, earlier)
+  claim every mention in rule.mentions {
+    result.has(mention) or spare.is_all_unneeded(mention, rule, earlier)
+  }
+
+  // These boxes are extra, so that no search runs out because of them.
+  var budget = Budget { boxes_left: min(max_boxes, covered_items.max_region_boxes) }
+  var mentions = List<Mention>()
+  for at, mention in rule.mentions {
+    invariant @are_right(spare, earlier)
+    invariant every each in rule.mentions[..at] {
+      mentions.has(each) or spare.is_all_unneeded(each, rule, earlier)
+    }
+
+    is_settled =
+      is_searched(mention, rule, verdict) and @settle(mention, spare, rule, earlier, edit budget)
+    if not is_settled { mentions.push(mention) }
+  }
+
+  mentions
+}
+
+// Returns true if the regions show that this mention needs none of its group's spare items.
+fn Regions.settle(
+  edit self,
+  mention: Mention,
+  spare: Spare,
+  rule: Rule,
+  earlier: [Rule],
+  edit budget: Budget,
+) -> Bool {
+  proved require @are_right(spare, earlier)
+  claim @are_right(spare, earlier)
+  claim if result { spare.is_all_unneeded(mention, rule, earlier) }
+
+  items = spare.of(mention.group)
+  if items.is_empty() { return true }
+  whole = if mention.is_exception { rule.without_exceptions() } else { rule.with_boxes(rule.boxes) }
+  edit known = @by_mention.get_or_insert(mention, [])
+  covered_items.fill_with_regions(edit known, items, mention.field, whole, earlier, edit budget)
 }
 
 fn is_spare(
@@ -154,8 +226,6 @@ fn hidden_items(found: [Finding]) -> Set<Listed> {
   hidden
 }
 
-// An undecided rule or an exception has no findings, so this searches among the items that are
-// still spare.
 fn Spare.find_covered(
   self,
   mentions: [Mention],

@@ -122,3 +122,19 @@ test "if the boxes run out, an undecided rule's item is still listed if one rule
   expect listed_in(lines) == ["a 1,2"]
   expect listed_in(lines, 0) == ["a 1"]
 }
+
+test "items that are covered for one rule are still kept by a later one that reaches further" {
+  lines: List<Str> = [
+    "group addresses a 10.0.0.1,10.0.0.3,10.1.0.1",
+    "deny tcp from 10.0.0.1 to 10.2.0.0/16\ndeny udp from 10.0.0.1 to 10.2.0.0/16",
+    "deny any from 10.0.0.3 to any",
+    "allow tcp,udp from 10.0.0.0/16 except @a to 10.2.0.1",
+  ]
+  (last, listed) = each(
+    ("tcp,udp from 10.0.0.0/16 except @a to 10.2.0.2", "a 10.0.0.1,10.0.0.3,10.1.0.1"),
+    ("tcp,udp from 10.0.0.0/16 except @a to 10.3.0.2", "a 10.0.0.3,10.1.0.1"),
+    ("tcp,gre from 10.0.0.0/16 except @a to 10.2.0.2", "a 10.0.0.3,10.1.0.1"),
+    ("tcp,udp from 10.0.0.0/15 except @a to 10.2.0.2", "a 10.0.0.1,10.0.0.3"),
+  )
+  expect listed_in(lines + ["allow {last}"]) == [listed]
+}

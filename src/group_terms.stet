@@ -107,6 +107,24 @@ spec fn Spare.has_none_meant(self, file: Firewall, groups: [Group]) -> Bool {
   }
 }
 
+spec fn Spare.is_all_unneeded(self, mention: Mention, rule: Rule, earlier: [Rule]) -> Bool {
+  every item: Frozen<Item> {
+    if @has(mention.group, item) { does_without(item, mention, rule, earlier) }
+  }
+}
+
+spec fn Regions.are_right(self, spare: Spare, earlier: [Rule]) -> Bool {
+  opaque
+
+  every mention: Mention {
+    every item: Frozen<Item> {
+      if @by_mention.get(mention) is some(boxes) and spare.has(mention.group, item) {
+        covered_items.is_covered_in(boxes, Listed { field: mention.field, item }, earlier)
+      }
+    }
+  }
+}
+
 spec fn Spare.is_part_of(self, before: Spare) -> Bool {
   every name: Text {
     every item: Frozen<Item> {

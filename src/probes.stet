@@ -57,8 +57,7 @@ fn Probe.new(example: Packet, field: Field, rule: Rule, earlier: [Rule]) -> Prob
   proved require rule.matches(example)
   claim result.is_for(rule, earlier)
 
-  box = rule.boxes.first_where(each => each.has(example)) else panic("the rule matches the example")
-  line = box.line_through(example, field)
+  line = rule.line_through(example, field)
   var taken = List<NumberSet>()
   for at, other in earlier {
     invariant every packet: Packet {

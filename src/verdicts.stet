@@ -325,7 +325,7 @@ spec fn are_overlaps(entries: [Entry], rule: Rule, earlier: [Rule]) -> Bool {
 
 // Returns boxes of the earlier rules, enough to cover all that those take from the rule. They
 // aren't trimmed to it, since each would then have the rule's lists, and be slow to compare.
-fn taken_from(rule: Rule, earlier: [Rule], with_unreadable: Bool = false) -> List<PacketBox> {
+pub fn taken_from(rule: Rule, earlier: [Rule], with_unreadable: Bool = false) -> List<PacketBox> {
   claim covers_taken(result, rule, earlier, with_unreadable)
   claim every box in result { all_boxes(rule, earlier).has(box) }
 

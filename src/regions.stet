@@ -1,0 +1,84 @@
+// Many rules may name one list, and differ only where the rules that block its items don't look.
+// So this keeps the regions in which all of a list's items are covered, as wide as they can be
+// made, and a rule that lies within them needs no search.
+part of covered_items
+
+// The earlier rules take each packet in the regions that has this item.
+pub spec fn is_covered_in(regions: [PacketBox], listed: Listed, earlier: [Rule]) -> Bool {
+  every packet: Packet {
+    if covers(regions, packet) and listed.admits(packet) { is_surely_taken(packet, earlier) }
+  }
+}
+
+// All that one rule may spend on regions, since they may not settle it. Later rules add more.
+pub const max_region_boxes = 200
+
+// A new region takes a pass over the earlier rules, so it counts as this many boxes.
+const region_cost = 25
+
+// Adds regions until they hold the whole rule, and returns whether they do.
+pub fn fill_with_regions(
+  edit regions: List<PacketBox>,
+  items: [Frozen<Item>],
+  field: Field,
+  rule: Rule,
+  earlier: [Rule],
+  edit budget: Budget,
+) -> Bool {
+  proved require every item in items { is_covered_in(regions, Listed { field, item }, earlier) }
+  claim every item in items { is_covered_in(regions, Listed { field, item }, earlier) }
+  claim if result {
+    every item in items { is_covered(Listed { field, item }, rule, earlier) }
+  }
+
+  loop {
+    decreases budget.boxes_left
+    invariant every item in items { is_covered_in(regions, Listed { field, item }, earlier) }
+
+    outside = subtraction.find_leftover(rule.boxes, regions, edit budget) catch _ { return false }
+    packet = outside else return true
+    budget.boxes_left = Size.of(budget.boxes_left - region_cost) else return false
+    line = rule.line_through(packet, field)
+    shape = shape_around(line, items, field, rule, earlier) else return false
+    region = covered_part(shape, items, field, earlier) else return false
+    if not region.contains(line) { return false }
+    regions.push(region)
+  }
+}
+
+// Returns what the rules that take the line's items all have in common, in the other fields.
+fn shape_around(
+  line: PacketBox,
+  items: [Frozen<Item>],
+  field: Field,
+  rule: Rule,
+  earlier: [Rule],
+) -> PacketBox? {
+  var shape = line.family.all_packets()
+  for taker in verdicts.taken_from(cut_down(rule.with_boxes([line]), field, items), earlier) {
+    if taker.family != line.family { continue }
+    for each in Field.all {
+      if each != field { shape = try shape.narrowed(each, taker.numbers(each)) }
+    }
+  }
+
+  shape
+}
+
+// Leaves out the numbers of the items that aren't plainly covered in the box.
+fn covered_part(
+  box: PacketBox,
+  items: [Frozen<Item>],
+  field: Field,
+  earlier: [Rule],
+) -> PacketBox? {
+  claim if result is some(region) {
+    every packet: Packet {
+      if region.has(packet) and admit(items, field, packet) { is_surely_taken(packet, earlier) }
+    }
+  }
+
+  part = part_of(box, field, items) else return box
+  rest = trimmed_box(part, field, earlier) else return box
+  box.narrowed(field, try box.numbers(field).without(rest.numbers(field)))
+}

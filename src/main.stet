@@ -21,6 +21,7 @@ import ./verdicts
 //     group protocols|addresses|ports NAME LIST
 //
 // Exits with 1 if any rule or item is unreachable or undecided, 0 if none is, and 2 on an error.
+// The items that are listed under groups don't count.
 data Options {
   file: cli.FileOrDash?,      // the rules, or else standard input
   max_boxes: Size = 100_000,  // leave a rule undecided if it takes more than N new boxes

@@ -70,6 +70,12 @@ test "--max-boxes sets when a rule is left undecided" with scenarios {
   })
 }
 
+test "--help says that the items under groups don't affect the exit code" with scenarios {
+  with_tool(() => {
+    expect run_command("--help").stdout.contains("items that are listed under groups don't count")
+  })
+}
+
 test "a comment may be in another encoding" with scenarios {
   with_tool(() => {
     input = concat(["deny udp from any to any # caf", [0xe9], "\n"])

@@ -1,12 +1,7 @@
 # Notes
 
 ## Open questions
-- When should the items of a group that an exception names be listed? No packet reaches a rule *by*
-  an exception's item, so the ticket's words would list them all. But striking one widens the rule,
-  even an unreachable rule, and can change a packet's fate. There rule 1 wins: an item is kept if
-  one of its packets could reach the rule once all that rule's exceptions were gone.
-- Should a group's item be listed if earlier rules cover it in a rule that has an unreadable address
-  in another list? It isn't, since that rule cut down to it is undecided (rule 10).
+None.
 
 ## Rules that must always hold
 1. Deleting every rule that's called unreachable, and striking every item that's called unreachable
@@ -63,7 +58,10 @@
 - A group's items are listed in the order of its own line, even if an `@NAME` there has one sooner.
 - A group's item that matches no packet of an undecided rule, whatever the unreadable addresses
   were meant to be, is unreachable in that rule.
-- So is one that readable rules cover, if the rule is readable once it's cut down to that item.
+- So is one that readable rules cover, if the rule is readable once it's cut down to that item. If
+  another of the rule's lists has an unreadable address, the item isn't listed.
+- An exception's item is kept if one of its packets could reach the rule once all that rule's
+  exceptions were gone, since striking it widens the rule.
 - The searches for one rule's group items share one more `--max-boxes`, or get no boxes if the rule
   ran out. An item counts as a box each time that a packet is found and doesn't settle it. If they
   need more, only the items that needed no search are listed.

@@ -157,15 +157,31 @@ Every hider is named, so dead rules behind a long blocklist add to that. 200 of 
 blocked senders took 4 seconds and 120 MB of memory. Where `allow` and `deny` alternate, no run is
 shortened, and the same took 27 seconds and 900 MB, for a report of 280 MB.
 
-A long list costs little by itself. A group of 5,000 hosts, blocked in each direction ahead of 300
-ordinary rules, took under 0.1 seconds, and so did a rule with three lists of 1,000. But each item
-has its own search through the earlier rules that overlap it. That rule took 5 seconds behind ten
-like it, 6 behind 1,200 rules that each take one of its items, and over a minute behind 3,000.
+A long list costs little by itself. A group of 50,000 hosts, blocked in each direction behind a bogon
+filter, took under a second. 2,000 rules that each name a group of 5,000 took 2 to 4 seconds and
+over 600 MB, mostly to read. A packet that's found for one item usually shows that the rest of its
+list is reachable too, but each item that's hidden has its own search through all the earlier rules.
 
 The section on groups mostly reuses those verdicts. Only an exception or an undecided rule calls for
 another search, with one more `--max-boxes` for that rule, and only for items that no earlier rule
-needs. Where up to 2,000 such rules each named 5,000 unneeded hosts, a report took 1.5 to 3.5 times
+needs. What's learned there usually settles the later rules that name the group. 2,000 rules that
+each except 5,000 hosts, behind a tcp rule and a udp rule for each host, took 4 to 5 seconds, about
 as long as without the section.
+
+These kinds of firewall are still slow:
+- **Many rules that each except a different host.** 1,000 like
+  `deny tcp from any except HOST to any port 22` took four minutes, and twice the rules take eight
+  times as long.
+- **A huge group at both ends of two rules,** if the first hides the second's items. With 50,000
+  hosts in `a`, `allow tcp from @a to @a port 22` and then the same rule with one more sender took
+  80 seconds. Twice the hosts take four times as long.
+- **Many hidden items in a rule with several long lists.** One with three lists of 1,000 took 5
+  seconds behind 1,200 rules that each take one of its items, and over a minute behind 3,000.
+- **Hundreds of long lists that leave few packets.** Blocking 199 of 200 countries in each
+  direction, where they share out IPv4 in 50,000 prefixes, took about a minute.
+- **An excepted group whose hosts are each blocked in a different way.** With 5,000 hosts, each
+  blocked by two rules that meet at a port of its own, the section on groups took 0.2 seconds for
+  each rule that excepts them.
 
 ## What's proved
 
@@ -265,6 +281,7 @@ library that was wrong in the same way in both directions would pass it.
 test/reference.py compares the built program with a separate simulation on 1,000 random firewalls,
 and test/list_reference.py on 1,000 more with lists, groups and exceptions. test/large.py runs it on
 10,000 rules and on lists of thousands, and test/growth.py times it on dead rules behind blocklists.
-test/every_port.py has it report on every port, protocol and prefix length.
-Other tests give it a C library that's wrong about one address, and follow that through to the
-report and the exit code.
+test/item_cost.py and test/group_cost.py time the items and the section on groups on random
+firewalls with large groups. test/every_port.py has it report on every port, protocol and prefix
+length. Other tests give it a C library that's wrong about one address, and follow that through to
+the report and the exit code.

@@ -73,7 +73,7 @@ fn drop_uncovered(
   claim items.size < old items.size
 
   left = trimmed(rule.with_boxes([rule.line_through(packet, field)]), field, earlier)
-  prove left.matches(packet)
+  prove left.matches(packet)  // So at least one item is dropped.
   items.retain(item => not left.has_packet_with(Listed { field, item }))
 }
 

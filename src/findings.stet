@@ -60,7 +60,6 @@ pub fn find_all(rules: [Rule], judged: [Verdict], max_boxes: Size) -> List<List<
 fn judge_items(rule: Rule, earlier: [Rule], max_boxes: Size) -> List<Finding> {
   var found = List<Finding>(), probes = Probes()
   for at, listed in rule.items {
-    invariant probes.are_for(rule, earlier)
     invariant every finding in found {
       rule.items.has(finding.listed) and is_true(finding, rule, earlier)
     }

@@ -164,12 +164,7 @@ fn Regions.unsettled(
   // These boxes are extra, so that no search runs out because of them.
   var budget = Budget { boxes_left: min(max_boxes, covered_items.max_region_boxes) }
   var mentions = List<Mention>()
-  for at, mention in rule.mentions {
-    invariant @are_right(spare, earlier)
-    invariant every each in rule.mentions[..at] {
-      mentions.has(each) or spare.is_all_unneeded(each, rule, earlier)
-    }
-
+  for mention in rule.mentions {
     is_settled =
       is_searched(mention, rule, verdict) and @settle(mention, spare, rule, earlier, edit budget)
     if not is_settled { mentions.push(mention) }

@@ -82,6 +82,31 @@ test "a group's item that matches no packet is listed" {
   expect run_on(input) == CommandResult { stdout: report }
 }
 
+test "an item that's hidden in one direction isn't listed if the other needs it" {
+  input = """
+    deny any from 192.0.2.0/24 to any
+    group addresses bad 11.0.0.1,192.0.2.9,11.0.0.3
+    deny any from @bad to any
+    deny any from 172.16.0.1 to @bad
+    """
+  report = """
+    Reachable rules (3)
+      line 1: deny any from 192.0.2.0/24 to any
+        reached by tcp from 192.0.2.1 port 49152 to 198.51.100.1 port 443
+      line 3: deny any from @bad to any
+        reached by tcp from 11.0.0.1 port 49152 to 198.51.100.1 port 443
+        source 192.0.2.9 is unreachable
+          hidden by line 1: deny any from 192.0.2.0/24 to any
+            which blocks tcp from 192.0.2.9 port 49152 to 198.51.100.1 port 443
+      line 4: deny any from 172.16.0.1 to @bad
+        reached by tcp from 172.16.0.1 port 49152 to 11.0.0.1 port 443
+
+    3 rules: 0 unreachable, 0 undecided, 3 reachable
+
+    """
+  expect run_on(input) == CommandResult { exit_code: 1, stdout: report }
+}
+
 test "an unused group's readable items are listed, and the exit code is still 0" {
   input = """
     group protocols tunnels gre,esp
@@ -167,4 +192,84 @@ test "the groups come after the undecided rules, with an unreachable rule's item
 
     """
   expect run_on(input) == CommandResult { exit_code: 1, stdout: report }
+}
+
+test "an undecided rule's item is listed if a readable rule covers it" {
+  input = """
+    group addresses doors 10.3.0.5,10.3.0.6,10.3.0.256
+    deny udp from 10.3.0.5 to any
+    allow udp from @doors to 10.2.0.40 port 514
+    """
+  report = """
+    Undecided rules (1)
+      line 3: allow udp from @doors to 10.2.0.40 port 514
+        "10.3.0.256" isn't an IPv4 or IPv6 address
+
+    Groups with unreachable items (1)
+      line 1: group addresses doors
+        unreachable: 10.3.0.5
+
+    Reachable rules (1)
+      line 2: deny udp from 10.3.0.5 to any
+        reached by udp from 10.3.0.5 port 49152 to 198.51.100.1 port 443
+
+    2 rules: 0 unreachable, 1 undecided, 1 reachable
+
+    """
+  expect run_on(input) == CommandResult { exit_code: 1, stdout: report }
+}
+
+test "an exception's item is listed if it's blocked sooner, or lies outside the rule" {
+  input = """
+    group addresses admins 10.1.8.10,10.1.8.11,172.16.0.1
+    deny any from 10.1.8.11 to any
+    deny tcp from 10.1.0.0/16 except @admins to any port 22
+    """
+  report = """
+    Groups with unreachable items (1)
+      line 1: group addresses admins
+        unreachable: 10.1.8.11,172.16.0.1
+
+    Reachable rules (2)
+      line 2: deny any from 10.1.8.11 to any
+        reached by tcp from 10.1.8.11 port 49152 to 198.51.100.1 port 443
+      line 3: deny tcp from 10.1.0.0/16 except @admins to any port 22
+        reached by tcp from 10.1.0.1 port 49152 to 198.51.100.1 port 22
+
+    2 rules: 0 unreachable, 0 undecided, 2 reachable
+
+    """
+  expect run_on(input) == CommandResult { stdout: report }
+}
+
+test "an exception's item is kept if it's only blocked for some of the rules that name it" {
+  input = """
+    group addresses bad 11.0.0.1,11.0.0.3
+    deny tcp from 11.0.0.1,11.0.0.3 to any
+    deny udp from 11.0.0.1 to any
+    deny udp from 11.0.0.3 to 10.2.0.1
+    allow tcp,udp from any except @bad to 10.2.0.1
+    allow tcp,udp from any except @bad to 10.2.0.2
+    """
+  report = """
+    Groups with unreachable items (1)
+      line 1: group addresses bad
+        unreachable: 11.0.0.1
+
+    Reachable rules (5)
+      line 2: deny tcp from 11.0.0.1,11.0.0.3 to any
+        reached by tcp from 11.0.0.1 port 49152 to 198.51.100.1 port 443
+      line 3: deny udp from 11.0.0.1 to any
+        reached by udp from 11.0.0.1 port 49152 to 198.51.100.1 port 443
+      line 4: deny udp from 11.0.0.3 to 10.2.0.1
+        reached by udp from 11.0.0.3 port 49152 to 10.2.0.1 port 443
+      line 5: allow tcp,udp from any except @bad to 10.2.0.1
+        reached by tcp from 192.0.2.1 port 49152 to 10.2.0.1 port 443
+      line 6: allow tcp,udp from any except @bad to 10.2.0.2
+        reached by tcp from 192.0.2.1 port 49152 to 10.2.0.2 port 443
+
+    5 rules: 0 unreachable, 0 undecided, 5 reachable
+
+    """
+  expect run_on(input) == CommandResult { stdout: report }
 }

@@ -24,13 +24,18 @@ const halves = """
   """
 
 fn with_tool(scene: fn()) {
-  scenarios.run(main, autostart: false, files: [("tidy", tidy), ("halves", halves)], scene)
+  scenarios.run(
+    main,
+    autostart: false,
+    files: [("tidy", tidy), ("halves", halves), ("new.rules", "# nothing yet\r\n\r\n")],
+    scene,
+  )
 }
 
 // Runs the command with this as its standard input.
-pub fn run_on(input: [u8]) -> CommandResult {
+pub fn run_on(input: [u8], arguments: Str = "") -> CommandResult {
   var result = CommandResult {}
-  with_tool(() => { result = run_command("", input: input) })
+  with_tool(() => { result = run_command(arguments, input: input) })
   result
 }
 
@@ -44,6 +49,13 @@ test "it reads a file or standard input, and exits with 0 if every rule is reach
     expect run_command("", input: tidy) == CommandResult { stdout: tidy_report }
     expect run_command("-", input: tidy) == CommandResult { stdout: tidy_report }
     expect run_command("").stdout == "0 rules: 0 unreachable, 0 undecided, 0 reachable\n"
+  })
+}
+
+test "a file with no rules gets just the summary, and exits with 0" {
+  with_tool(() => {
+    expect run_command("new.rules")
+      == CommandResult { stdout: "0 rules: 0 unreachable, 0 undecided, 0 reachable\n" }
   })
 }
 
@@ -71,6 +83,34 @@ test "--max-boxes sets when a rule is left undecided" {
     expect result.stdout.ends_with("0 unreachable, 1 undecided, 2 reachable\n")
     expect run_command("halves --max-boxes -1").exit_code == 2
   })
+}
+
+test "--max-boxes can leave an item undecided too" {
+  input = """
+    allow tcp from 10.0.0.0/9 to any
+    allow tcp from 10.128.0.0/9 to any
+    deny tcp from 10.0.0.0/8 to any port 22
+    deny tcp from 10.0.0.0/8,192.0.2.1 to any port 23
+    """
+  report = """
+    Undecided rules (1)
+      line 3: deny tcp from 10.0.0.0/8 to any port 22
+        the boxes grew too numerous; a higher --max-boxes may decide it
+
+    Reachable rules (3)
+      line 1: allow tcp from 10.0.0.0/9 to any
+        reached by tcp from 10.0.0.1 port 49152 to 198.51.100.1 port 443
+      line 2: allow tcp from 10.128.0.0/9 to any
+        reached by tcp from 10.128.0.1 port 49152 to 198.51.100.1 port 443
+      line 4: deny tcp from 10.0.0.0/8,192.0.2.1 to any port 23
+        reached by tcp from 192.0.2.1 port 49152 to 198.51.100.1 port 23
+        source 10.0.0.0/8 is undecided
+          the boxes grew too numerous; a higher --max-boxes may decide it
+
+    4 rules: 0 unreachable, 1 undecided, 3 reachable
+
+    """
+  expect run_on(input, "--max-boxes 0") == CommandResult { exit_code: 1, stdout: report }
 }
 
 test "--help says that the items under groups don't affect the exit code" {

@@ -1,10 +1,9 @@
-import ./syntax
+import ./stages
 
 // Returns the last rule's findings.
 fn findings_in(lines: [Str], max_boxes: Size = 1000) -> List<Text> {
-  rules = syntax.read_firewall(lines.join("\n")).rules
-  all = find_all(rules, verdicts.judge_all(rules, max_boxes), max_boxes)
-  all[rules.size - 1].map(finding => {
+  found = stages.run(lines, max_boxes).found
+  found[found.size - 1].map(finding => {
     doubt = if finding.verdict is :undecided(_) { "?" } else { "" }
     "{finding.listed.field.name} {finding.listed.item.word}{doubt}"
   })

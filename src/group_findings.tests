@@ -1,10 +1,7 @@
-import ./syntax
+import ./stages
 
 fn listed_in(lines: [Str], max_boxes: Size = 1000) -> List<Text> {
-  file = syntax.read_firewall(lines.join("\n"))
-  judged = verdicts.judge_all(file.rules, max_boxes)
-  found = findings.find_all(file.rules, judged, max_boxes)
-  find_all(file, judged, found, max_boxes).map(group => "{group.name} {group.words.join(",")}")
+  stages.run(lines, max_boxes).groups.map(group => "{group.name} {group.words.join(",")}")
 }
 
 test "an unused group has each of its readable words listed once, in the order of its line" {

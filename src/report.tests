@@ -1,11 +1,10 @@
 import ./faulty_inet { Fault, FaultyInet }
 import ./inet { Inet }
+import ./stages
 
 fn report_on(lines: [Str], max_boxes: Size = 1000) -> Text {
-  file = syntax.read_firewall(lines.join("\n"))
-  judged = verdicts.judge_all(file.rules, max_boxes)
-  found = findings.find_all(file.rules, judged, max_boxes)
-  write(file.rules, judged, found, group_findings.find_all(file, judged, found, max_boxes))
+  results = stages.run(lines, max_boxes)
+  write(results.rules, results.judged, results.found, results.groups)
 }
 
 test "the sections come in order of danger, and not in the order of the file" {
@@ -81,31 +80,6 @@ test "a hider isn't said to block a packet that an unreadable rule may let throu
           which blocks tcp from 10.0.0.1 port 49152 to 198.51.100.1 port 23
 
     """)
-}
-
-// Real firewalls begin with such rules. Each takes the packet that's tried first for a hider.
-const openings: List<Text> = [
-  "deny any from 192.0.2.0/24 to any",
-  "deny any from any to 198.51.100.0/24",
-  "deny udp from any port 49152-65535 to any",
-  "allow tcp from any to any port 443",
-  "allow tcp from any to any",
-]
-
-test "a second catch-all is decided, though it has more hiders than it may have boxes" {
-  var lines = List<Text>()
-  for opening in openings {
-    if each(true, false) { lines.push(opening) }
-  }
-
-  for host in 0..60 {
-    lines.extend(["deny any from 10.0.{host}.1 to any", "deny any from any to 10.0.{host}.1"])
-  }
-
-  lines.extend(["deny any from any to any", "deny any from any to any"])
-  rules = syntax.read_firewall(lines.join("\n")).rules
-  expect verdicts.judge_all(rules, 50).last() is some(:unreachable(hiders))
-    and hiders.size == lines.size - 1
 }
 
 test "rules with the same words are each reported, in the order of the file" {

@@ -4,6 +4,7 @@ import ./lists { Item }
 import ./number_sets { NumberSet }
 import ./small_world { Shape, to_ports }
 import ./spans { Span }
+import ./syntax
 
 fn rule_of(take boxes: List<PacketBox>, action: Action = :allow, is_readable: Bool = true) -> Rule {
   smudge = Frozen.of(Item { word: "x", meaning: :unreadable("smudged") })
@@ -86,6 +87,30 @@ test "a rule that no earlier one cuts across is decided with no boxes at all" {
   rules = [ports(50, 60), ports(0, 19), ports(0, 29), ports(5, 15)]
   expect hider_indexes(last_verdict(rules, 0)) == [1]
   expect last_verdict([ports(0, 4), ports(5, 15)], 0) is :reachable(_)
+}
+
+// Real firewalls begin with such rules. Each takes the packet that's tried first for a hider.
+const openings: List<Text> = [
+  "deny any from 192.0.2.0/24 to any",
+  "deny any from any to 198.51.100.0/24",
+  "deny udp from any port 49152-65535 to any",
+  "allow tcp from any to any port 443",
+  "allow tcp from any to any",
+]
+
+test "a second catch-all is decided, though it has more hiders than it may have boxes" {
+  var lines = List<Text>()
+  for opening in openings {
+    if each(true, false) { lines.push(opening) }
+  }
+
+  for host in 0..60 {
+    lines.extend(["deny any from 10.0.{host}.1 to any", "deny any from any to 10.0.{host}.1"])
+  }
+
+  lines.extend(["deny any from any to any", "deny any from any to any"])
+  rules = syntax.read_firewall(lines.join("\n")).rules
+  expect last_verdict(rules, 50) is :unreachable(hiders) and hiders.size == lines.size - 1
 }
 
 fn icmpv6(family: Family) -> PacketBox {

@@ -5,9 +5,9 @@ The proofs say when the program may fail. This is for what they leave out: the C
 panic and a hang.
 """
 import ipaddress
-import os
 import random
-import subprocess
+
+from harness import run_on
 
 rng = random.Random(1)
 
@@ -15,9 +15,9 @@ rng = random.Random(1)
 def check(matches):
     """Puts a dead copy behind each rule. The rules all have to be reachable."""
     rules = [f"{action} {match}" for action in ("allow", "deny") for match in matches]
-    run = subprocess.run([os.environ["PROGRAM"]], input="\n".join(rules), capture_output=True, text=True, timeout=60)
+    run = run_on(rules, timeout=60)
     summary = f"{len(rules)} rules: {len(matches)} unreachable, 0 undecided, {len(matches)} reachable\n"
-    assert run.returncode == 1 and run.stdout.endswith(summary), (matches[0], run.stderr)
+    assert run.exit_code == 1 and run.report.endswith(summary), matches[0]
 
 
 for first in range(0, 65536, 256):

@@ -4,11 +4,9 @@
 Each firewall is timed again behind a rule that needs the whole group, which leaves that section
 nothing to search.
 """
-import ipaddress
-import os
 import random
-import resource
-import subprocess
+
+from harness import draw_hosts, run_on
 
 # Each set of rules blocks all the tcp and udp that a host could send to the servers.
 BLOCKS = [
@@ -22,14 +20,6 @@ BLOCKS = [
 USES = ["allow tcp,udp from any except @bad to {}", "allow tcp,udp from @bad,printer to {}"]
 
 
-def run_on(lines):
-    """Returns the report, and the processor time that it took."""
-    before = resource.getrusage(resource.RUSAGE_CHILDREN).ru_utime
-    run = subprocess.run([os.environ["PROGRAM"]], input="\n".join(lines), capture_output=True, text=True)
-    assert run.returncode < 2, run.stderr
-    return run.stdout, resource.getrusage(resource.RUSAGE_CHILDREN).ru_utime - before
-
-
 def mirrored(rule):
     lead, ends = rule.split(" from ")
     return "{0} from {2} to {1}".format(lead, *ends.split(" to "))
@@ -37,7 +27,7 @@ def mirrored(rule):
 
 for seed in range(16):
     rng = random.Random(seed)
-    hosts = [str(ipaddress.ip_address(number)) for number in rng.sample(range(11 << 24, 100 << 24), 1000)]
+    hosts = draw_hosts(rng, 1000)
 
     # Hosts that lack one of their rules are needed, and the others aren't.
     needed = rng.sample(hosts, rng.choice([0, 1, 20]))
@@ -50,8 +40,8 @@ for seed in range(16):
         rules = [mirrored(rule) for rule in rules]
 
     group = f"group addresses bad {','.join(hosts)}"
-    report, searched = run_on([group] + rules)
-    _, unsearched = run_on([group, "allow gre from @bad to any"] + rules)
+    report, _, searched = run_on([group] + rules)
+    unsearched = run_on([group, "allow gre from @bad to any"] + rules).seconds
     print(f"seed {seed}: {searched:.1f} s with the search, and {unsearched:.1f} s without")
     assert f"\n    unreachable: {','.join(host for host in hosts if host not in needed)}\n" in report
     assert searched < 3 * unsearched + 0.5

@@ -7,27 +7,24 @@ The actions alternate, so that each hider is printed in full. Each list is also 
 action, which makes it a run that's shortened.
 """
 import ipaddress
-import os
 import random
 import re
-import resource
-import subprocess
+
+from harness import ALL_IPV4, draw_hosts, run_on
 
 HIDERS = 120_000
 SHORT, LONG = 500, 8_000
 rng = random.Random(1)
 
 
-def run_on(rules):
-    """Returns the report, and the processor time that it took."""
-    before = resource.getrusage(resource.RUSAGE_CHILDREN).ru_utime
-    run = subprocess.run([os.environ["PROGRAM"]], input="\n".join(rules), capture_output=True, text=True)
-    assert " 0 undecided" in run.stdout[-100:], run.stderr
-    return run.stdout, resource.getrusage(resource.RUSAGE_CHILDREN).ru_utime - before
+def decided_run_on(rules):
+    run = run_on(rules)
+    assert " 0 undecided" in run.report[-100:]
+    return run
 
 
 def time_with_dead_rules(live, dead_rule, size):
-    report, seconds = run_on(live + [dead_rule.format(number + 1) for number in range(HIDERS // size)])
+    report, _, seconds = decided_run_on(live + [dead_rule.format(number + 1) for number in range(HIDERS // size)])
     shortened = sum(int(count) for count in re.findall(r"hidden by (\d+) more", report))
     assert report.count("hidden by line") + shortened >= HIDERS
     return seconds
@@ -37,19 +34,16 @@ def time_to_name_hiders(make_list, dead_rule, size):
     live = make_list(size) + ["deny any from any to any"]
     alternating = [rule.replace("deny", "allow") if at % 2 else rule for at, rule in enumerate(live)]
     slowest = max(time_with_dead_rules(rules, dead_rule, size) for rules in (alternating, live))
-    return slowest - run_on(live)[1]
-
-
-def hosts(count):
-    return [ipaddress.IPv4Address(number) for number in rng.sample(range(2**32), count)]
+    return slowest - decided_run_on(live).seconds
 
 
 def senders(count):
-    return [f"deny any from {host} to any" for host in hosts(count)]
+    return [f"deny any from {host} to any" for host in draw_hosts(rng, count, ALL_IPV4)]
 
 
 def ipv6_receivers(count):
-    return [f"deny any from any to 2002::{host}" for host in sorted(hosts(count))]
+    hosts = sorted(draw_hosts(rng, count, ALL_IPV4), key=ipaddress.ip_address)
+    return [f"deny any from any to 2002::{host}" for host in hosts]
 
 
 def ports(count):
@@ -57,7 +51,8 @@ def ports(count):
 
 
 def both_ways(count):
-    return [rule for host in hosts(count // 2) for rule in (f"deny any from {host} to any", f"deny any from any to {host}")]
+    hosts = draw_hosts(rng, count // 2, ALL_IPV4)
+    return [rule for host in hosts for rule in (f"deny any from {host} to any", f"deny any from any to {host}")]
 
 
 # The first packet that's tried for each hider is one for port 443.

@@ -4,11 +4,9 @@
 Each firewall is timed again behind a rule that takes every packet. It's then read just the same, but
 no rule is reachable, so no item is judged.
 """
-import ipaddress
-import os
 import random
-import resource
-import subprocess
+
+from harness import draw_hosts, run_on
 
 # Real firewalls begin with such rules. Most take the packet that's tried first for an item.
 OPENINGS = [
@@ -26,18 +24,9 @@ OPENINGS = [
 
 
 def seconds_for(lines):
-    before = resource.getrusage(resource.RUSAGE_CHILDREN).ru_utime
-    run = subprocess.run([os.environ["PROGRAM"]], input="\n".join(lines), capture_output=True, text=True)
-    assert run.returncode < 2 and "too numerous" not in run.stdout, run.stderr
-    return resource.getrusage(resource.RUSAGE_CHILDREN).ru_utime - before
-
-
-def hosts(rng, count, has_ipv6):
-    """Returns scattered hosts, in no order."""
-    return [
-        str(ipaddress.ip_address(number + (0x2002 << 112 if has_ipv6 and rng.random() < 0.5 else 0)))
-        for number in rng.sample(range(11 << 24, 100 << 24), count)
-    ]
+    run = run_on(lines)
+    assert "too numerous" not in run.report
+    return run.seconds
 
 
 def blocked_both_ways(rng):
@@ -55,7 +44,7 @@ def shared_by_many(rng):
 for seed in range(24):
     rng = random.Random(seed)
     size, rules = [blocked_both_ways, shared_by_many][seed % 2](rng)
-    every_host = hosts(rng, 2 * size, rng.random() < 0.5)
+    every_host = draw_hosts(rng, 2 * size, with_ipv6=rng.random() < 0.5)
     groups = [f"group addresses {name} {','.join(every_host[at::2])}" for at, name in enumerate("ab")]
     openings = [rule.format(host=rng.choice(every_host[::2])) for rule in rng.sample(OPENINGS, rng.randint(1, 4))]
     to_judge = seconds_for(groups + openings + rules)

@@ -1,5 +1,5 @@
 // Finds which of many rules' boxes lie near a packet or a box, without looking at them all. The
-// boxes are sorted and put in groups, and a group is skipped if the box around it is elsewhere.
+// boxes are sorted and put in buckets, and a bucket is skipped if the box around it is elsewhere.
 import ./boxes { Packet, PacketBox, is_within, meet }
 import ./grid { most_cuts }
 import ./subtraction { Budget, covers, find_leftover }
@@ -7,13 +7,13 @@ import ./subtraction { Budget, covers, find_leftover }
 // A box, and the index of the rule that it comes from.
 pub data Entry { rule: Size, box: PacketBox }
 
-type Group { bounds: PacketBox, entries: List<Entry> }
+type Bucket { bounds: PacketBox, entries: List<Entry> }
   claim every entry in @entries { is_within(entry.box, @bounds) }
 
-pub type BoxIndex { groups: List<Group> }
+pub type BoxIndex { buckets: List<Bucket> }
 
 pub spec fn BoxIndex.has(self, entry: Entry) -> Bool {
-  any group in @groups { group.entries.has(entry) }
+  any bucket in @buckets { bucket.entries.has(entry) }
 }
 
 pub spec fn BoxIndex.boxes(self) -> [PacketBox] {
@@ -21,11 +21,11 @@ pub spec fn BoxIndex.boxes(self) -> [PacketBox] {
     result.has(box) == any entry: Entry { @has(entry) and entry.box == box }
   }
 
-  @groups.flat_map(group => group.entries).map(entry => entry.box)
+  @buckets.flat_map(bucket => bucket.entries).map(entry => entry.box)
 }
 
 // The box comes from one of the rules before that index.
-spec fn BoxIndex.lists(self, box: PacketBox, before: Int) -> Bool {
+spec fn BoxIndex.has_box(self, box: PacketBox, before: Int) -> Bool {
   any entry: Entry { @has(entry) and entry.rule < before and entry.box == box }
 }
 
@@ -38,14 +38,14 @@ pub spec fn BoxIndex.takes(self, packet: Packet, before: Int) -> Bool {
 pub fn BoxIndex.new(take entries: List<Entry>) -> BoxIndex {
   claim every entry: Entry { result.has(entry) == (old entries).has(entry) }
 
-  // Any order gives the right answers. This one keeps a group's boxes close together.
+  // Any order gives the right answers. This one keeps a bucket's boxes close together.
   entries.sort_by(entry => position(entry.box))
-  group_size = entries.size.isqrt()
-  var index = BoxIndex { groups: [] }
+  bucket_size = entries.size.isqrt()
+  var index = BoxIndex { buckets: [] }
   for at, entry in entries {
     invariant every each: Entry { index.has(each) == entries[..at].has(each) }
 
-    index.add(entry, group_size)
+    index.add(entry, bucket_size)
   }
 
   index
@@ -61,16 +61,16 @@ fn position(box: PacketBox) -> (Int, i128, i128, i128, i128) {
   )
 }
 
-fn BoxIndex.add(edit self, entry: Entry, group_size: Int) {
+fn BoxIndex.add(edit self, entry: Entry, bucket_size: Int) {
   claim every each: Entry { @has(each) == ((old self).has(each) or each == entry) }
 
-  if edit @groups.last() is some(group)
-      and group.entries.size < group_size
-      and group.bounds.family == entry.box.family {
-    group.bounds = group.bounds.widened_to(entry.box)
-    group.entries.push(entry)
+  if edit @buckets.last() is some(bucket)
+      and bucket.entries.size < bucket_size
+      and bucket.bounds.family == entry.box.family {
+    bucket.bounds = bucket.bounds.widened_to(entry.box)
+    bucket.entries.push(entry)
   } else {
-    @groups.push(Group { bounds: entry.box, entries: [entry] })
+    @buckets.push(Bucket { bounds: entry.box, entries: [entry] })
   }
 }
 
@@ -101,7 +101,7 @@ pub fn BoxIndex.find_untaken(
 
   var near = List<PacketBox>()
   for at, piece in pieces {
-    invariant every box in near { @lists(box, before) }
+    invariant every box in near { @has_box(box, before) }
     invariant every packet: Packet {
       if covers(pieces[..at], packet) and @takes(packet, before) { covers(near, packet) }
     }
@@ -137,17 +137,17 @@ fn BoxIndex.find_holder(self, packet: Packet, before: Size) -> PacketBox? {
   claim if result is none { not @takes(packet, before) }
   claim if result is some(box) { box.has(packet) }
 
-  for at, group in @groups {
-    invariant every each in @groups[..at] {
+  for at, bucket in @buckets {
+    invariant every each in @buckets[..at] {
       every entry in each.entries { entry.rule >= before or not entry.box.has(packet) }
     }
 
-    if not group.bounds.has(packet) {
-      prove every entry in group.entries { not entry.box.has(packet) }
+    if not bucket.bounds.has(packet) {
+      prove every entry in bucket.entries { not entry.box.has(packet) }
       continue
     }
 
-    holder = group.entries.first_where(entry => entry.rule < before and entry.box.has(packet))
+    holder = bucket.entries.first_where(entry => entry.rule < before and entry.box.has(packet))
     if holder is some(entry) { return entry.box }
   }
 
@@ -157,27 +157,27 @@ fn BoxIndex.find_holder(self, packet: Packet, before: Size) -> PacketBox? {
 // Adds boxes of the rules before that index, enough to cover all that those take from the piece.
 fn BoxIndex.add_near(self, edit near: List<PacketBox>, piece: PacketBox, before: Size) {
   claim every box in old near { near.has(box) }
-  claim every box in near { (old near).has(box) or @lists(box, before) }
+  claim every box in near { (old near).has(box) or @has_box(box, before) }
   claim every packet: Packet {
     if piece.has(packet) and @takes(packet, before) { covers(near, packet) }
   }
 
-  for done, group in @groups {
+  for done, bucket in @buckets {
     invariant every box in old near { near.has(box) }
-    invariant every each in @groups[..done] { are_listed(each.entries, near, piece, before) }
+    invariant every each in @buckets[..done] { are_in_near(each.entries, near, piece, before) }
 
-    if not group.bounds.overlaps(piece) {
-      prove every entry in group.entries { not meet(entry.box, piece) } by {
+    if not bucket.bounds.overlaps(piece) {
+      prove every entry in bucket.entries { not meet(entry.box, piece) } by {
         boxes.box_meets_itself(piece)
-        boxes.larger_boxes_meet(entry.box, group.bounds, piece, piece)
+        boxes.larger_boxes_meet(entry.box, bucket.bounds, piece, piece)
       }
 
       continue
     }
 
-    for at, entry in group.entries {
-      invariant every box in near { (old near).has(box) or @lists(box, before) }
-      invariant are_listed(group.entries[..at], near, piece, before)
+    for at, entry in bucket.entries {
+      invariant every box in near { (old near).has(box) or @has_box(box, before) }
+      invariant are_in_near(bucket.entries[..at], near, piece, before)
 
       if entry.rule >= before or not entry.box.overlaps(piece) { continue }
       near.push(entry.box)
@@ -186,7 +186,7 @@ fn BoxIndex.add_near(self, edit near: List<PacketBox>, piece: PacketBox, before:
   }
 }
 
-spec fn are_listed(entries: [Entry], near: [PacketBox], piece: PacketBox, before: Int) -> Bool {
+spec fn are_in_near(entries: [Entry], near: [PacketBox], piece: PacketBox, before: Int) -> Bool {
   every entry in entries {
     if entry.rule < before and meet(entry.box, piece) { near.has(entry.box) }
   }

@@ -316,21 +316,21 @@ pub fn PacketBox.contains_but_for(self, field: Field, other: PacketBox) -> Bool 
     and Field.all.all(each => each == field or @numbers(each).contains(other.numbers(each)))
 }
 
-// Returns those of its packets that differ from this one in no other field.
-pub fn PacketBox.line_through(self, packet: Packet, field: Field) -> PacketBox {
+// Returns a row: those of its packets that differ from this one in no other field.
+pub fn PacketBox.row_through(self, packet: Packet, field: Field) -> PacketBox {
   proved require @has(packet)
   claim result.has(packet) and is_within(result, self)
 
-  var line = self
+  var row = self
   for each in Field.all {
-    invariant line.has(packet) and is_within(line, self)
+    invariant row.has(packet) and is_within(row, self)
 
     if each != field {
-      line = line.replaced(each, NumberSet(Span.only(packet.number(each))))
+      row = row.replaced(each, NumberSet(Span.only(packet.number(each))))
     }
   }
 
-  line
+  row
 }
 
 pub proof fn has_packet_for(box: PacketBox, field: Field, number: i128) {

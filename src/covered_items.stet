@@ -3,7 +3,7 @@
 part regions
 
 import ./boxes { Field, Packet, PacketBox }
-import ./firewall { Listed, Rule }
+import ./firewall { Rule, RuleItem }
 import ./lists { Item }
 import ./number_sets { NumberSet }
 import ./spans { Span }
@@ -11,9 +11,9 @@ import ./subtraction { Budget, TooManyBoxes, covers }
 import ./verdicts { is_surely_taken }
 
 // No packet reaches the rule by this item, whatever the unreadable addresses were meant to be.
-pub spec fn is_covered(listed: Listed, rule: Rule, earlier: [Rule]) -> Bool {
+pub spec fn is_covered(rule_item: RuleItem, rule: Rule, earlier: [Rule]) -> Bool {
   every packet: Packet {
-    if rule.matches(packet) and listed.admits(packet) { is_surely_taken(packet, earlier) }
+    if rule.matches(packet) and rule_item.admits(packet) { is_surely_taken(packet, earlier) }
   }
 }
 
@@ -25,12 +25,12 @@ pub fn find(
   earlier: [Rule],
   edit budget: Budget,
 ) -> List<Frozen<Item>> {
-  claim every item in result { is_covered(Listed { field, item }, rule, earlier) }
+  claim every item in result { is_covered(RuleItem { field, item }, rule, earlier) }
 
-  if not items.any(item => rule.has_packet_with(Listed { field, item })) { return copy items }
-  rest = trimmed(rule, field, earlier)
-  covered = items.filter(item => not rest.has_packet_with(Listed { field, item }))
-  doubtful = items.filter(item => rest.has_packet_with(Listed { field, item }))
+  if not items.any(item => rule.has_packet_with(RuleItem { field, item })) { return copy items }
+  rest = untaken(rule, field, earlier)
+  covered = items.filter(item => not rest.has_packet_with(RuleItem { field, item }))
+  doubtful = items.filter(item => rest.has_packet_with(RuleItem { field, item }))
   more = search(doubtful, field, rest, earlier, edit budget) catch _ { return covered }
   covered + more
 }
@@ -45,7 +45,7 @@ fn search(
 ) -> List<Frozen<Item>> {
   claim terminates
   claim if succeeds {
-    every item in result { is_covered(Listed { field, item }, rule, earlier) }
+    every item in result { is_covered(RuleItem { field, item }, rule, earlier) }
   }
 
   loop {
@@ -72,13 +72,13 @@ fn drop_uncovered(
   proved require admit(items, field, packet)
   claim items.size < old items.size
 
-  left = trimmed(rule.with_boxes([rule.line_through(packet, field)]), field, earlier)
+  left = untaken(rule.with_boxes([rule.row_through(packet, field)]), field, earlier)
   prove left.matches(packet)  // So at least one item is dropped.
-  items.retain(item => not left.has_packet_with(Listed { field, item }))
+  items.retain(item => not left.has_packet_with(RuleItem { field, item }))
 }
 
 spec fn admit(items: [Frozen<Item>], field: Field, packet: Packet) -> Bool {
-  any item in items { Listed { field, item }.admits(packet) }
+  any item in items { RuleItem { field, item }.admits(packet) }
 }
 
 fn cut_down(rule: Rule, field: Field, items: [Frozen<Item>]) -> Rule {
@@ -98,15 +98,15 @@ fn part_of(box: PacketBox, field: Field, items: [Frozen<Item>]) -> PacketBox? {
 }
 
 // Takes away the readable earlier rules that hold a box whole in all its other fields.
-fn trimmed(rule: Rule, field: Field, earlier: [Rule]) -> Rule {
+fn untaken(rule: Rule, field: Field, earlier: [Rule]) -> Rule {
   claim every packet: Packet {
     if rule.matches(packet) { result.matches(packet) or is_surely_taken(packet, earlier) }
   }
 
-  rule.with_boxes(rule.boxes.filter_map(box => trimmed_box(box, field, earlier)))
+  rule.with_boxes(rule.boxes.filter_map(box => untaken_box(box, field, earlier)))
 }
 
-fn trimmed_box(box: PacketBox, field: Field, earlier: [Rule]) -> PacketBox? {
+fn untaken_box(box: PacketBox, field: Field, earlier: [Rule]) -> PacketBox? {
   claim every packet: Packet {
     if box.has(packet) {
       (result is some(rest) and rest.has(packet)) or is_surely_taken(packet, earlier)

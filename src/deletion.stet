@@ -3,7 +3,7 @@ part group_deletion
 
 import ./boxes { Field, Packet }
 import ./findings { Finding, are_findings }
-import ./firewall { Action, Firewall, Listed, Rule }
+import ./firewall { Action, Firewall, Rule, RuleItem }
 import ./group_findings { is_unneeded, opens }
 import ./lists { Item, Selection, admits, selects }
 import ./statements { Statement, could_mean, describes, lists_describe, stands_for }
@@ -48,7 +48,7 @@ pub proof fn deleting_changes_no_fate(
 // One of the items that are called unreachable describes the packet.
 spec fn is_of_dead_item(packet: Packet, found: [Finding]) -> Bool {
   any finding in found {
-    finding.verdict is :unreachable(_) and finding.listed.admits(packet)
+    finding.verdict is :unreachable(_) and finding.rule_item.admits(packet)
   }
 }
 
@@ -135,7 +135,7 @@ pub spec fn is_struck(after: Selection, before: Selection, field: Field, found: 
     and (every item in after.items { before.items.has(item) })
     and every item in before.items {
       after.items.has(item) or any finding in found {
-        finding.verdict is :unreachable(_) and finding.listed == Listed { field, item }
+        finding.verdict is :unreachable(_) and finding.rule_item == RuleItem { field, item }
       }
     }
 }

@@ -66,7 +66,7 @@ proof fn overlaps_are_pieces(rule: Rule, earlier: [Rule], other: Rule) {
 }
 
 // The piece lies within the rule, and is made of whole cells.
-spec fn is_piece(piece: PacketBox, rule: Rule, lines: [PacketBox]) -> Bool {
+spec fn is_piece(piece: PacketBox, rule: Rule, dividers: [PacketBox]) -> Bool {
   opaque
-  lies_on(piece, lines) and any box in rule.boxes { boxes.is_within(piece, box) }
+  lies_on(piece, dividers) and any box in rule.boxes { boxes.is_within(piece, box) }
 }

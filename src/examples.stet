@@ -3,7 +3,7 @@
 // is built into the program.
 import ./boxes { Packet }
 import ./findings { Finding, are_findings }
-import ./firewall { Listed, Rule, is_cut_down }
+import ./firewall { Rule, RuleItem, is_cut_down }
 import ./grammar { goes_by_looks, look_alike }
 import ./verdicts { Verdict, is_right, reaches, takes }
 
@@ -61,13 +61,13 @@ pub proof fn items_examples_are_true_as_written(
   claim every finding in found {
     are_true_as_written(finding.verdict, finding.cut_down, earlier)
   } by {
-    cutting_down_goes_by_looks(finding.cut_down, rule, finding.listed)
+    cutting_down_goes_by_looks(finding.cut_down, rule, finding.rule_item)
     examples_are_true_as_written(finding.verdict, finding.cut_down, earlier)
   }
 }
 
-proof fn cutting_down_goes_by_looks(part: Rule, rule: Rule, listed: Listed) {
-  require is_cut_down(part, rule, listed), rule.items.has(listed)
+proof fn cutting_down_goes_by_looks(part: Rule, rule: Rule, rule_item: RuleItem) {
+  require is_cut_down(part, rule, rule_item), rule.items.has(rule_item)
   require goes_by_looks(rule), grammar.items_go_by_looks(rule)
   claim goes_by_looks(part)
 }

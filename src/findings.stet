@@ -1,33 +1,34 @@
 // Judges the items of each reachable rule, since earlier rules may hide one and leave the rest.
 import ./boxes { Packet }
-import ./firewall { Listed, Rule, is_cut_down }
+import ./firewall { Rule, RuleItem, is_cut_down }
 import ./probes { Probes }
 import ./verdicts { Verdict, is_right, judge_within, reaches }
 
 // An item that's unreachable or undecided. The verdict is on its rule, cut down to that item.
-pub data Finding { listed: Listed, cut_down: Rule, verdict: Verdict }
+pub data Finding { rule_item: RuleItem, cut_down: Rule, verdict: Verdict }
 
 pub spec fn is_true(finding: Finding, rule: Rule, earlier: [Rule]) -> Bool {
-  is_cut_down(finding.cut_down, rule, finding.listed)
+  is_cut_down(finding.cut_down, rule, finding.rule_item)
     and finding.cut_down.boxes.size > 0
     and finding.verdict is not :reachable(_)
     and is_right(finding.verdict, finding.cut_down, earlier)
 }
 
 // A packet reaches the rule by this item, or else the item gives it no packet at all.
-spec fn needs_no_mention(listed: Listed, rule: Rule, earlier: [Rule]) -> Bool {
-  (any packet: Packet { listed.admits(packet) and reaches(packet, rule, earlier) })
-    or every packet: Packet { not (listed.admits(packet) and rule.matches(packet)) }
+spec fn needs_no_finding(rule_item: RuleItem, rule: Rule, earlier: [Rule]) -> Bool {
+  (any packet: Packet { rule_item.admits(packet) and reaches(packet, rule, earlier) })
+    or every packet: Packet { not (rule_item.admits(packet) and rule.matches(packet)) }
 }
 
 // Only a reachable rule has findings. Each is true, and none is missing.
 pub spec fn are_findings(found: [Finding], verdict: Verdict, rule: Rule, earlier: [Rule]) -> Bool {
   if verdict is not :reachable(_) { return found.size == 0 }
   (every finding in found {
-    rule.items.has(finding.listed) and is_true(finding, rule, earlier)
+    rule.items.has(finding.rule_item) and is_true(finding, rule, earlier)
   })
-    and every listed in rule.items {
-      needs_no_mention(listed, rule, earlier) or any finding in found { finding.listed == listed }
+    and every rule_item in rule.items {
+      needs_no_finding(rule_item, rule, earlier)
+        or any finding in found { finding.rule_item == rule_item }
     }
 }
 
@@ -59,9 +60,9 @@ pub fn find_all(rules: [Rule], judged: [Verdict], max_boxes: Size) -> List<List<
 
 fn judge_items(rule: Rule, earlier: [Rule], max_boxes: Size) -> List<Finding> {
   var found = List<Finding>(), probes = Probes()
-  for at, listed in rule.items {
+  for at, rule_item in rule.items {
     invariant every finding in found {
-      rule.items.has(finding.listed) and is_true(finding, rule, earlier)
+      rule.items.has(finding.rule_item) and is_true(finding, rule, earlier)
     }
 
     invariant every finding in found {
@@ -69,10 +70,10 @@ fn judge_items(rule: Rule, earlier: [Rule], max_boxes: Size) -> List<Finding> {
     }
 
     invariant every done in rule.items[..at] {
-      needs_no_mention(done, rule, earlier) or any finding in found { finding.listed == done }
+      needs_no_finding(done, rule, earlier) or any finding in found { finding.rule_item == done }
     }
 
-    if judge_item(listed, rule, earlier, max_boxes, edit probes) is some(finding) {
+    if judge_item(rule_item, rule, earlier, max_boxes, edit probes) is some(finding) {
       found.push(finding)
     }
   }
@@ -81,7 +82,7 @@ fn judge_items(rule: Rule, earlier: [Rule], max_boxes: Size) -> List<Finding> {
 }
 
 fn judge_item(
-  listed: Listed,
+  rule_item: RuleItem,
   rule: Rule,
   earlier: [Rule],
   max_boxes: Size,
@@ -89,19 +90,21 @@ fn judge_item(
 ) -> Finding? {
   proved require probes.are_for(rule, earlier)
   claim probes.are_for(rule, earlier)
-  claim if result is none { needs_no_mention(listed, rule, earlier) }
-  claim if result is some(finding) { finding.listed == listed and is_true(finding, rule, earlier) }
+  claim if result is none { needs_no_finding(rule_item, rule, earlier) }
+  claim if result is some(finding) {
+    finding.rule_item == rule_item and is_true(finding, rule, earlier)
+  }
 
   // Each item has the whole limit to itself.
   claim if result is some(finding) {
     finding.verdict == judge_within(finding.cut_down, earlier, max_boxes)
   }
 
-  if probes.reach_by(listed) { return none }
-  cut_down = rule.cut_down_to(listed)
+  if probes.reach_by(rule_item) { return none }
+  cut_down = rule.cut_down_to(rule_item)
   if cut_down.boxes.is_empty() { return none }
   verdict = judge_within(cut_down, earlier, max_boxes)
-  :reachable(packet) = verdict else return Finding { listed, cut_down, verdict }
-  probes.learn_from(packet, listed.field, rule, earlier)
+  :reachable(packet) = verdict else return Finding { rule_item, cut_down, verdict }
+  probes.learn_from(packet, rule_item.field, rule, earlier)
   none
 }

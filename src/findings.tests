@@ -5,7 +5,7 @@ fn findings_in(lines: [Str], max_boxes: Size = 1000) -> List<Text> {
   found = stages.run(lines, max_boxes).found
   found[found.size - 1].map(finding => {
     doubt = if finding.verdict is :undecided(_) { "?" } else { "" }
-    "{finding.listed.field.name} {finding.listed.item.word}{doubt}"
+    "{finding.rule_item.field.name} {finding.rule_item.item.word}{doubt}"
   })
 }
 

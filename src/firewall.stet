@@ -28,7 +28,7 @@ pub data Rule {
   boxes: List<PacketBox>,
   unreadable: List<Frozen<Item>>,  // the addresses that couldn't be read
   is_emptied: Bool = false,  // An exception leaves nothing of one of its lists.
-  items: List<Listed> = [],  // those of each list that has several, in the order of the report
+  items: List<RuleItem> = [],  // those of each list that has several, in the order of the report
   mentions: List<Mention> = [],
   // The boxes that it would have with no exceptions. They're only made if one names a group.
   wide_boxes: List<PacketBox> = [],
@@ -38,9 +38,9 @@ pub data Rule {
 pub data Mention { group: Text, field: Field, is_exception: Bool }
 
 // An item, and the list of its rule that it's in.
-pub data Listed { field: Field, item: Frozen<Item> }
+pub data RuleItem { field: Field, item: Frozen<Item> }
 
-pub spec fn Listed.admits(self, packet: Packet) -> Bool {
+pub spec fn RuleItem.admits(self, packet: Packet) -> Bool {
   lists.admits(@item.value, packet.family, packet.number(@field))
 }
 
@@ -48,8 +48,9 @@ pub fn Rule.is_readable(self) -> Bool { @unreadable.is_empty() }
 
 // Whether it would be readable with this list cut down to a readable item.
 pub fn Rule.is_readable_but_for(self, field: Field) -> Bool {
-  @unreadable.size
-    == @items.count(listed => listed.field == field and listed.item.meaning is :unreadable(_))
+  @unreadable.size == @items.count(
+    rule_item => rule_item.field == field and rule_item.item.meaning is :unreadable(_)
+  )
 }
 
 pub fn Rule.matches(self, packet: Packet) -> Bool { @boxes.any(box => box.has(packet)) }
@@ -71,17 +72,17 @@ pub fn Rule.contains(self, other: Rule) -> Bool {
   other.boxes.all(inner => @boxes.any(box => box.contains(inner)))
 }
 
-pub spec fn is_cut_down(part: Rule, rule: Rule, listed: Listed) -> Bool {
+pub spec fn is_cut_down(part: Rule, rule: Rule, rule_item: RuleItem) -> Bool {
   part.action == rule.action and part.is_readable() == rule.is_readable() and every packet: Packet {
-    part.matches(packet) == (rule.matches(packet) and listed.admits(packet))
+    part.matches(packet) == (rule.matches(packet) and rule_item.admits(packet))
   }
 }
 
 // Returns the rule with one list cut down to one item.
-pub fn Rule.cut_down_to(self, listed: Listed) -> Rule {
-  claim is_cut_down(result, self, listed)
+pub fn Rule.cut_down_to(self, rule_item: RuleItem) -> Rule {
+  claim is_cut_down(result, self, rule_item)
 
-  @with_boxes(@boxes.filter_map(box => listed.part_of(box)))
+  @with_boxes(@boxes.filter_map(box => rule_item.part_of(box)))
 }
 
 // The result has no text, which may be long.
@@ -91,27 +92,27 @@ pub fn Rule.with_boxes(self, take parts: List<PacketBox>) -> Rule {
 
 pub fn Rule.without_exceptions(self) -> Rule { @with_boxes(@wide_boxes) }
 
-// Returns those of its packets that differ from this one in no other field.
-pub fn Rule.line_through(self, packet: Packet, field: Field) -> PacketBox {
+// Returns a row: those of its packets that differ from this one in no other field.
+pub fn Rule.row_through(self, packet: Packet, field: Field) -> PacketBox {
   proved require @matches(packet)
   claim result.has(packet) and every other: Packet {
     if result.has(other) { @matches(other) }
   }
 
   box = @boxes.first_where(each => each.has(packet)) else panic("the rule matches the packet")
-  box.line_through(packet, field)
+  box.row_through(packet, field)
 }
 
-pub fn Rule.has_packet_with(self, listed: Listed) -> Bool {
-  claim result or every packet: Packet { not (@matches(packet) and listed.admits(packet)) }
+pub fn Rule.has_packet_with(self, rule_item: RuleItem) -> Bool {
+  claim result or every packet: Packet { not (@matches(packet) and rule_item.admits(packet)) }
 
   @boxes.any(box => {
-    listed.item.value.span(listed.field, box.family) is some(span)
-      and box.numbers(listed.field).overlaps(NumberSet(span))
+    rule_item.item.value.span(rule_item.field, box.family) is some(span)
+      and box.numbers(rule_item.field).overlaps(NumberSet(span))
   })
 }
 
-fn Listed.part_of(self, box: PacketBox) -> PacketBox? {
+fn RuleItem.part_of(self, box: PacketBox) -> PacketBox? {
   claim every packet: Packet {
     (result is some(part) and part.has(packet)) == (box.has(packet) and @admits(packet))
   }

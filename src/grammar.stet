@@ -73,10 +73,10 @@ pub spec fn are_own_words(words: [Text], list: [u8]) -> Bool {
 }
 
 // These are just the NAMEs that the list has as @NAME.
-pub spec fn are_group_names(listed: [Text], list: [u8]) -> Bool {
+pub spec fn are_group_names(groups: [Text], list: [u8]) -> Bool {
   opaque
 
-  listed.map(name => name.bytes) == names_in(list.parts(','))
+  groups.map(name => name.bytes) == names_in(list.parts(','))
 }
 
 pub spec fn names_in(parts: [List<u8>]) -> [List<u8>] {
@@ -170,13 +170,13 @@ pub spec fn list_at(words: [List<u8>], at: Int, kind: Kind, groups: [Definition]
 pub spec fn phrase_at(words: [List<u8>], at: Int, kind: Kind, groups: [Definition]) -> Phrase? {
   opaque
 
-  listed = try list_at(words, at, kind, groups)
+  included = try list_at(words, at, kind, groups)
   if words.get(at + 1) != "except" {
-    return Phrase { words: listed, exceptions: [], next: at + 1, list: words.get(at) }
+    return Phrase { words: included, exceptions: [], next: at + 1, list: words.get(at) }
   }
 
   Phrase {
-    words: listed,
+    words: included,
     exceptions: try list_at(words, at + 2, kind, groups),
     next: at + 3,
     list: words.get(at),
@@ -366,16 +366,16 @@ pub proof fn ports_need_not_be_shown(rule: Rule, statement: Statement) {
   claim goes_by_looks(rule) and items_go_by_looks(rule)
 
   // Ports that are left out are a list of one, so they're never judged as items.
-  prove every listed in rule.items { statement.selection(listed.field).items.size >= 2 }
+  prove every rule_item in rule.items { statement.selection(rule_item.field).items.size >= 2 }
 }
 
 // The same is true of the rule when it's cut down to any of its items.
 pub spec fn items_go_by_looks(rule: Rule) -> Bool {
-  every listed in rule.items {
+  every rule_item in rule.items {
     every one: Packet {
       every other: Packet {
         if look_alike(one, other) and rule.matches(one) {
-          listed.admits(one) == listed.admits(other)
+          rule_item.admits(one) == rule_item.admits(other)
         }
       }
     }

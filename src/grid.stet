@@ -75,14 +75,14 @@ pub spec fn most_cuts(pieces: [PacketBox], others: [PacketBox]) -> Int {
   pieces.sum(piece => cells(piece, others) - 1)
 }
 
-// The box is just what some of the `lines` have in common.
-pub spec fn lies_on(box: PacketBox, lines: [PacketBox]) -> Bool {
+// A divider is a box whose edges make the grid. This box is just what some of them have in common.
+pub spec fn lies_on(box: PacketBox, dividers: [PacketBox]) -> Bool {
   opaque
 
   every field: Field {
     every number: i128 {
-      box.numbers(field).holds(number) or any line in lines {
-        is_within(box, line) and not line.numbers(field).holds(number)
+      box.numbers(field).holds(number) or any divider in dividers {
+        is_within(box, divider) and not divider.numbers(field).holds(number)
       }
     }
   }
@@ -155,29 +155,29 @@ proof fn smaller_cross_section(
   }
 }
 
-// Where the box changes, so does a line that holds it.
-proof fn edge_is_on_a_line(
+// Where the box changes, so does a divider that holds it.
+proof fn edge_is_on_a_divider(
   at: i128,
   field: Field,
   box: PacketBox,
   inner: PacketBox,
   outer: PacketBox,
-  lines: [PacketBox],
+  dividers: [PacketBox],
 ) {
-  require lies_on(box, lines), is_within(inner, outer), meet(box, inner)
+  require lies_on(box, dividers), is_within(inner, outer), meet(box, inner)
   require at > i128.min_value(), box.numbers(field).changes_at(at)
-  claim is_edge(at, field, outer, lines)
+  claim is_edge(at, field, outer, dividers)
 
   lacked = if box.numbers(field).holds(at) { at - 1 } else { at }
-  prove any line in lines {
-    is_within(box, line) and not line.numbers(field).holds(lacked)
+  prove any divider in dividers {
+    is_within(box, divider) and not divider.numbers(field).holds(lacked)
   }
 
-  if lines.first_where(each => is_within(box, each) and not each.numbers(field).holds(lacked))
-      is some(line) {
-    boxes.larger_boxes_meet(box, line, inner, outer)
-    boxes.is_within_by_field(box, line)
-    prove line.numbers(field).changes_at(at)
+  if dividers.first_where(each => is_within(box, each) and not each.numbers(field).holds(lacked))
+      is some(divider) {
+    boxes.larger_boxes_meet(box, divider, inner, outer)
+    boxes.is_within_by_field(box, divider)
+    prove divider.numbers(field).changes_at(at)
   }
 }
 
@@ -196,40 +196,48 @@ proof fn starts_no_new_slice(
 
   if outer.numbers(field).holds(at - 1) {
     if not inner.numbers(field).holds(at - 1) {
-      edge_is_on_a_line(at, field, inner, inner, outer, many)
+      edge_is_on_a_divider(at, field, inner, inner, outer, many)
     } else if few.first_where(each => meet(each, inner) and each.numbers(field).changes_at(at))
         is some(box) {
-      edge_is_on_a_line(at, field, box, inner, outer, many)
+      edge_is_on_a_divider(at, field, box, inner, outer, many)
     }
   }
 }
 
-// If each line that meets `outer` holds it whole, so does what those lines have in common.
-proof fn stays_uncut(box: PacketBox, inner: PacketBox, outer: PacketBox, lines: [PacketBox]) {
-  require lies_on(box, lines), is_within(inner, outer), meet(box, inner), is_uncut(outer, lines)
+// If each divider that meets `outer` holds it whole, so does what those dividers have in common.
+proof fn stays_uncut(box: PacketBox, inner: PacketBox, outer: PacketBox, dividers: [PacketBox]) {
+  require lies_on(box, dividers),
+    is_within(inner, outer),
+    meet(box, inner),
+    is_uncut(outer, dividers)
   claim is_within(inner, box)
 
-  prove every line in lines {
-    if is_within(box, line) {
-      every field: Field { inner.numbers(field).is_within(line.numbers(field)) }
+  prove every divider in dividers {
+    if is_within(box, divider) {
+      every field: Field { inner.numbers(field).is_within(divider.numbers(field)) }
     }
   } by {
-    boxes.larger_boxes_meet(box, line, inner, outer)
-    boxes.is_within_both(inner, outer, line)
-    boxes.is_within_by_field(inner, line)
+    boxes.larger_boxes_meet(box, divider, inner, outer)
+    boxes.is_within_both(inner, outer, divider)
+    boxes.is_within_by_field(inner, divider)
   }
 
   prove every field: Field { inner.numbers(field).is_within(box.numbers(field)) } by {
-    is_within_its_lines(inner.numbers(field), field, box, lines)
+    is_within_its_dividers(inner.numbers(field), field, box, dividers)
   }
 
   boxes.is_within_by_field(inner, box)
 }
 
-proof fn is_within_its_lines(numbers: NumberSet, field: Field, box: PacketBox, lines: [PacketBox]) {
-  require lies_on(box, lines)
-  require every line in lines {
-    if is_within(box, line) { numbers.is_within(line.numbers(field)) }
+proof fn is_within_its_dividers(
+  numbers: NumberSet,
+  field: Field,
+  box: PacketBox,
+  dividers: [PacketBox],
+) {
+  require lies_on(box, dividers)
+  require every divider in dividers {
+    if is_within(box, divider) { numbers.is_within(divider.numbers(field)) }
   }
 
   claim numbers.is_within(box.numbers(field))
@@ -237,8 +245,8 @@ proof fn is_within_its_lines(numbers: NumberSet, field: Field, box: PacketBox, l
   prove every number: i128 {
     if numbers.holds(number) { box.numbers(field).holds(number) }
   } by {
-    prove any line in lines {
-      is_within(box, line) and not line.numbers(field).holds(number)
+    prove any divider in dividers {
+      is_within(box, divider) and not divider.numbers(field).holds(number)
     }
   }
 }
@@ -429,10 +437,10 @@ pub proof fn shared_lies_on(
   one: PacketBox,
   other: PacketBox,
   shared: PacketBox,
-  lines: [PacketBox],
+  dividers: [PacketBox],
 ) {
-  require lines.has(one), lines.has(other), boxes.is_shared(shared, one, other)
-  claim lies_on(shared, lines) and is_within(shared, one)
+  require dividers.has(one), dividers.has(other), boxes.is_shared(shared, one, other)
+  claim lies_on(shared, dividers) and is_within(shared, one)
 
   boxes.is_within_by_field(shared, one)
   boxes.is_within_by_field(shared, other)

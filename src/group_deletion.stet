@@ -134,7 +134,7 @@ spec fn picks(statement: Statement, field: Field, packet: Packet) -> Bool {
 spec fn has_item_for(statement: Statement, field: Field, packet: Packet) -> Bool {
   opaque
 
-  any item in statement.selection(field).items { Listed { field, item }.admits(packet) }
+  any item in statement.selection(field).items { RuleItem { field, item }.admits(packet) }
 }
 
 proof fn describes_by_field(statement: Statement, packet: Packet) {
@@ -167,7 +167,7 @@ proof fn thinning_keeps_a_field(
   claim is_judged_alike(said, file.rules[at], field, packet)
 
   prove every item in said.meant.selection(field).all() {
-    if Listed { field, item }.admits(packet) {
+    if RuleItem { field, item }.admits(packet) {
       (if may_lose(item, field, false, file.rules[at], file) { not file.rules[at].matches(packet) })
         and if may_lose(item, field, true, file.rules[at], file) {
           not lists_describe(said.written, packet)

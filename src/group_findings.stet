@@ -5,7 +5,7 @@ part group_terms
 import ./boxes { Field, Packet, PacketBox }
 import ./covered_items { is_covered }
 import ./findings { Finding, are_findings }
-import ./firewall { Firewall, Group, Listed, Mention, Rule }
+import ./firewall { Firewall, Group, Mention, Rule, RuleItem }
 import ./lists { Item, Kind }
 import ./subtraction { Budget }
 import ./verdicts { Verdict, is_right }
@@ -117,7 +117,7 @@ fn Spare.remove_needed_by_rule(
         mentions.filter(each => not each.is_exception and is_searched(each, rule, verdict))
       @find_covered(judgeable, rule, earlier, edit budget)
     }
-    :unreachable(_) => Set<Listed>()
+    :unreachable(_) => Set<RuleItem>()
   }
 
   // Striking an exception's item widens the rule, and could even make it reachable. Other
@@ -125,7 +125,7 @@ fn Spare.remove_needed_by_rule(
   exceptions = mentions.filter(each => each.is_exception)
   idle = @find_covered(exceptions, rule.without_exceptions(), earlier, edit budget)
 
-  prove every listed in hidden { is_covered(listed, rule, earlier) }
+  prove every rule_item in hidden { is_covered(rule_item, rule, earlier) }
   prove every mention: Mention {
     every item: Frozen<Item> {
       if is_spare(item, mention, rule, verdict, hidden, idle) {
@@ -198,24 +198,24 @@ fn is_spare(
   mention: Mention,
   rule: Rule,
   verdict: Verdict,
-  hidden: Set<Listed>,
-  idle: Set<Listed>,
+  hidden: Set<RuleItem>,
+  idle: Set<RuleItem>,
 ) -> Bool {
-  listed = Listed { field: mention.field, item }
-  if mention.is_exception { return idle.has(listed) }
-  verdict is :unreachable(_) or hidden.has(listed) or not rule.has_packet_with(listed)
+  rule_item = RuleItem { field: mention.field, item }
+  if mention.is_exception { return idle.has(rule_item) }
+  verdict is :unreachable(_) or hidden.has(rule_item) or not rule.has_packet_with(rule_item)
 }
 
-fn hidden_items(found: [Finding]) -> Set<Listed> {
-  claim every listed in result {
+fn hidden_items(found: [Finding]) -> Set<RuleItem> {
+  claim every rule_item in result {
     any finding in found {
-      finding.verdict is :unreachable(_) and finding.listed == listed
+      finding.verdict is :unreachable(_) and finding.rule_item == rule_item
     }
   }
 
-  var hidden = Set<Listed>()
+  var hidden = Set<RuleItem>()
   for finding in found {
-    if finding.verdict is :unreachable(_) { hidden.add(finding.listed) }
+    if finding.verdict is :unreachable(_) { hidden.add(finding.rule_item) }
   }
 
   hidden
@@ -227,15 +227,15 @@ fn Spare.find_covered(
   rule: Rule,
   earlier: [Rule],
   edit budget: Budget,
-) -> Set<Listed> {
-  claim every listed in result { is_covered(listed, rule, earlier) }
+) -> Set<RuleItem> {
+  claim every rule_item in result { is_covered(rule_item, rule, earlier) }
 
-  var covered = Set<Listed>()
+  var covered = Set<RuleItem>()
   for field in Field.all {
     items = @in_list(mentions, field)
     if items.is_empty() { continue }
     for item in covered_items.find(items, field, rule, earlier, edit budget) {
-      covered.add(Listed { field, item })
+      covered.add(RuleItem { field, item })
     }
   }
 

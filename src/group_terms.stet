@@ -13,10 +13,10 @@ pub spec fn opens(outer: Text, inner: Text, groups: [Group]) -> Bool {
 spec fn does_without(item: Frozen<Item>, mention: Mention, rule: Rule, earlier: [Rule]) -> Bool {
   opaque
 
-  listed = Listed { field: mention.field, item }
-  if not mention.is_exception { return is_covered(listed, rule, earlier) }
+  rule_item = RuleItem { field: mention.field, item }
+  if not mention.is_exception { return is_covered(rule_item, rule, earlier) }
   every packet: Packet {
-    if rule.wide_boxes.any(box => box.has(packet)) and listed.admits(packet) {
+    if rule.wide_boxes.any(box => box.has(packet)) and rule_item.admits(packet) {
       verdicts.is_surely_taken(packet, earlier)
     }
   }
@@ -119,7 +119,7 @@ spec fn Regions.are_right(self, spare: Spare, earlier: [Rule]) -> Bool {
   every mention: Mention {
     every item: Frozen<Item> {
       if @by_mention.get(mention) is some(boxes) and spare.has(mention.group, item) {
-        covered_items.is_covered_in(boxes, Listed { field: mention.field, item }, earlier)
+        covered_items.is_covered_in(boxes, RuleItem { field: mention.field, item }, earlier)
       }
     }
   }

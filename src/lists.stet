@@ -61,10 +61,10 @@ pub fn Selection.numbers(self, field: Field, family: Family) -> NumberSet? {
     is_in(number, result) == (family.span_of(field).has(number) and selects(self, family, number))
   }
 
-  listed = try union_of(@items, field, family)
+  written = try union_of(@items, field, family)
   whole = NumberSet(family.span_of(field))
-  if not whole.overlaps(listed) { return none }
-  included = whole.shared_with(listed)
+  if not whole.overlaps(written) { return none }
+  included = whole.shared_with(written)
 
   readable = @exceptions.filter(item => item.meaning is not :unreadable(_))
   excepted = union_of(readable, field, family) else return included

@@ -1,7 +1,7 @@
 // Shows that an item is reachable without a search. A packet that reaches a rule by one item of a
 // list usually does so by most of the others too, once that field is changed.
 import ./boxes { Field, Packet, PacketBox, meet }
-import ./firewall { Listed, Rule }
+import ./firewall { Rule, RuleItem }
 import ./number_sets { NumberSet }
 import ./verdicts { reaches }
 
@@ -10,8 +10,8 @@ pub type Probes { tried: List<Probe>, searches: Size }
 
 type Probe {
   field: Field,
-  line: PacketBox,  // the rule's packets that differ from one example in no other field
-  // What each earlier box that may cross the line has in that field. These aren't joined, since
+  row: PacketBox,  // the rule's packets that differ from one example in no other field
+  // What each earlier box that may cross the row has in that field. These aren't joined, since
   // that would be slow for a short list behind a long one.
   taken: List<NumberSet>,
 }
@@ -21,7 +21,7 @@ pub spec fn Probes.are_for(self, rule: Rule, earlier: [Rule]) -> Bool {
 }
 
 spec fn Probe.passes(self, packet: Packet) -> Bool {
-  @line.has(packet) and not is_taken(packet, @field, @taken)
+  @row.has(packet) and not is_taken(packet, @field, @taken)
 }
 
 spec fn Probe.is_for(self, rule: Rule, earlier: [Rule]) -> Bool {
@@ -37,8 +37,8 @@ spec fn is_taken(packet: Packet, field: Field, taken: [NumberSet]) -> Bool {
 pub fn Probes.new() -> Probes { Probes { tried: [], searches: 0 } }
 
 // Whether a probe gets to the rule by this item. If none does, it still has to be searched.
-pub fn Probes.reach_by(self, listed: Listed) -> Bool {
-  @tried.any(probe => probe.passes_by(listed))
+pub fn Probes.reach_by(self, rule_item: RuleItem) -> Bool {
+  @tried.any(probe => probe.passes_by(rule_item))
 }
 
 // Takes note of a packet that a search has found for an item in this field.
@@ -57,43 +57,43 @@ fn Probe.new(example: Packet, field: Field, rule: Rule, earlier: [Rule]) -> Prob
   proved require rule.matches(example)
   claim result.is_for(rule, earlier)
 
-  line = rule.line_through(example, field)
+  row = rule.row_through(example, field)
   var taken = List<NumberSet>()
   for at, other in earlier {
     invariant every packet: Packet {
-      if line.has(packet) and not is_taken(packet, field, taken) {
+      if row.has(packet) and not is_taken(packet, field, taken) {
         every each in earlier[..at] { not each.matches(packet) }
       }
     }
 
-    add_crossing(edit taken, field, line, other.boxes)
+    add_crossing(edit taken, field, row, other.boxes)
   }
 
-  Probe { field, line, taken }
+  Probe { field, row, taken }
 }
 
-fn add_crossing(edit taken: List<NumberSet>, field: Field, line: PacketBox, others: [PacketBox]) {
+fn add_crossing(edit taken: List<NumberSet>, field: Field, row: PacketBox, others: [PacketBox]) {
   claim every numbers in old taken { taken.has(numbers) }
   claim every packet: Packet {
-    if line.has(packet) and others.any(box => box.has(packet)) { is_taken(packet, field, taken) }
+    if row.has(packet) and others.any(box => box.has(packet)) { is_taken(packet, field, taken) }
   }
 
   for at, box in others {
-    invariant every each in others[..at] { taken.has(each.numbers(field)) or not meet(line, each) }
+    invariant every each in others[..at] { taken.has(each.numbers(field)) or not meet(row, each) }
 
-    if line.may_overlap(box) { taken.push(box.numbers(field)) }
+    if row.may_overlap(box) { taken.push(box.numbers(field)) }
   }
 }
 
 // It only tries the item's lowest number.
-fn Probe.passes_by(self, listed: Listed) -> Bool {
+fn Probe.passes_by(self, rule_item: RuleItem) -> Bool {
   claim if result {
-    any packet: Packet { listed.admits(packet) and @passes(packet) }
+    any packet: Packet { rule_item.admits(packet) and @passes(packet) }
   }
 
-  if listed.field != @field { return false }
-  span = listed.item.value.span(@field, @line.family) else return false
-  if not @line.numbers(@field).has(span.low) { return false }
-  proof boxes.has_packet_for(@line, @field, span.low)
+  if rule_item.field != @field { return false }
+  span = rule_item.item.value.span(@field, @row.family) else return false
+  if not @row.numbers(@field).has(span.low) { return false }
+  proof boxes.has_packet_for(@row, @field, span.low)
   not @taken.any(numbers => numbers.has(span.low))
 }

@@ -4,9 +4,9 @@
 part of covered_items
 
 // The earlier rules take each packet in the regions that has this item.
-pub spec fn is_covered_in(regions: [PacketBox], listed: Listed, earlier: [Rule]) -> Bool {
+pub spec fn is_covered_in(regions: [PacketBox], rule_item: RuleItem, earlier: [Rule]) -> Bool {
   every packet: Packet {
-    if covers(regions, packet) and listed.admits(packet) { is_surely_taken(packet, earlier) }
+    if covers(regions, packet) and rule_item.admits(packet) { is_surely_taken(packet, earlier) }
   }
 }
 
@@ -25,38 +25,38 @@ pub fn fill_with_regions(
   earlier: [Rule],
   edit budget: Budget,
 ) -> Bool {
-  proved require every item in items { is_covered_in(regions, Listed { field, item }, earlier) }
-  claim every item in items { is_covered_in(regions, Listed { field, item }, earlier) }
+  proved require every item in items { is_covered_in(regions, RuleItem { field, item }, earlier) }
+  claim every item in items { is_covered_in(regions, RuleItem { field, item }, earlier) }
   claim if result {
-    every item in items { is_covered(Listed { field, item }, rule, earlier) }
+    every item in items { is_covered(RuleItem { field, item }, rule, earlier) }
   }
 
   loop {
     decreases budget.boxes_left
-    invariant every item in items { is_covered_in(regions, Listed { field, item }, earlier) }
+    invariant every item in items { is_covered_in(regions, RuleItem { field, item }, earlier) }
 
     outside = subtraction.find_leftover(rule.boxes, regions, edit budget) catch _ { return false }
     packet = outside else return true
     budget.boxes_left = Size.of(budget.boxes_left - region_cost) else return false
-    line = rule.line_through(packet, field)
-    shape = shape_around(line, items, field, rule, earlier) else return false
+    row = rule.row_through(packet, field)
+    shape = shape_around(row, items, field, rule, earlier) else return false
     region = covered_part(shape, items, field, earlier) else return false
-    if not region.contains(line) { return false }
+    if not region.contains(row) { return false }
     regions.push(region)
   }
 }
 
-// Returns what the rules that take the line's items all have in common, in the other fields.
+// Returns what the rules that take the row's items all have in common, in the other fields.
 fn shape_around(
-  line: PacketBox,
+  row: PacketBox,
   items: [Frozen<Item>],
   field: Field,
   rule: Rule,
   earlier: [Rule],
 ) -> PacketBox? {
-  var shape = line.family.all_packets()
-  for taker in verdicts.taken_from(cut_down(rule.with_boxes([line]), field, items), earlier) {
-    if taker.family != line.family { continue }
+  var shape = row.family.all_packets()
+  for taker in verdicts.taken_from(cut_down(rule.with_boxes([row]), field, items), earlier) {
+    if taker.family != row.family { continue }
     for each in Field.all {
       if each != field { shape = try shape.narrowed(each, taker.numbers(each)) }
     }
@@ -79,6 +79,6 @@ fn covered_part(
   }
 
   part = part_of(box, field, items) else return box
-  rest = trimmed_box(part, field, earlier) else return box
+  rest = untaken_box(part, field, earlier) else return box
   box.narrowed(field, try box.numbers(field).without(rest.numbers(field)))
 }

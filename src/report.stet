@@ -233,7 +233,7 @@ fn note_for(finding: Finding, rules: [Rule]) -> Note {
   claim if succeeds { tells_finding(result, finding, rules) }
 
   state: Str = if finding.verdict is :unreachable(_) { "unreachable" } else { "undecided" }
-  heading = "    {label(finding.listed.field)} {finding.listed.item.word} is {state}\n"
+  heading = "    {label(finding.rule_item.field)} {finding.rule_item.item.word} is {state}\n"
   lines = reasons(finding.verdict, finding.cut_down, rules)
   Note { text: heading + indent(lines, "      "), lines: proof_only(lines) }
 }

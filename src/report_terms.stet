@@ -137,7 +137,7 @@ spec fn is_headed(note: Note, finding: Finding) -> Bool {
   opaque
 
   state: [u8] = if finding.verdict is :unreachable(_) { "unreachable\n" } else { "undecided\n" }
-  heading = "    {label(finding.listed.field)} {finding.listed.item.word} is " + state
+  heading = "    {label(finding.rule_item.field)} {finding.rule_item.item.word} is " + state
   note.text == heading + indented(note.lines, "      ")
 }
 

@@ -1,6 +1,6 @@
 // What a line of the file says, and the boxes that stand for it.
 import ./boxes { Family, Field, Packet, PacketBox }
-import ./firewall { Action, Listed, Mention, Rule }
+import ./firewall { Action, Mention, Rule, RuleItem }
 import ./lists { Item, Selection, selects }
 import ./quotes
 
@@ -33,15 +33,15 @@ pub spec fn describes(statement: Statement, packet: Packet) -> Bool {
 }
 
 // The items of a list that has two or more, without its exceptions.
-spec fn listed_in(statement: Statement, field: Field) -> [Listed] {
+spec fn judged_items(statement: Statement, field: Field) -> [RuleItem] {
   items = statement.selection(field).items
-  if items.size >= 2 { items.map(item => Listed { field, item }) } else { [] }
+  if items.size >= 2 { items.map(item => RuleItem { field, item }) } else { [] }
 }
 
 // Each list has an item for the packet, whatever the exceptions say.
 pub spec fn lists_describe(statement: Statement, packet: Packet) -> Bool {
   every field: Field {
-    any item in statement.selection(field).items { Listed { field, item }.admits(packet) }
+    any item in statement.selection(field).items { RuleItem { field, item }.admits(packet) }
   }
 }
 
@@ -84,7 +84,7 @@ pub spec fn stands_for(rule: Rule, statement: Statement) -> Bool {
   rule.action == statement.action
     and rule.is_readable() == (every field: Field { statement.selection(field).is_readable() })
     and keeps_unreadable(rule, statement)
-    and rule.items == Field.all.flat_map(field => listed_in(statement, field))
+    and rule.items == Field.all.flat_map(field => judged_items(statement, field))
     and (every mention: Mention {
       rule.mentions.has(mention) == has_mention(statement, mention)
     })
@@ -136,12 +136,12 @@ fn Statement.mentions(self, field: Field) -> List<Mention> {
     + selection.excepted_groups.map(group => Mention { group, field, is_exception: true })
 }
 
-fn Statement.items_to_judge(self, field: Field) -> List<Listed> {
-  claim result == listed_in(self, field)
+fn Statement.items_to_judge(self, field: Field) -> List<RuleItem> {
+  claim result == judged_items(self, field)
 
   items = @selection(field).items
   if items.size < 2 { return [] }
-  items.map(item => Listed { field, item })
+  items.map(item => RuleItem { field, item })
 }
 
 fn Statement.boxes(self) -> List<PacketBox> {

@@ -1,4 +1,4 @@
-// Subtracts boxes from boxes. What's left is never listed, since it may be vast and one packet of
+// Subtracts boxes from boxes. What's left is never built, since it may be vast and one packet of
 // it is enough. A box is cut in two again and again, until each piece either lies inside a box
 // that's being subtracted or yields a packet that's in none.
 import ./boxes { Field, Packet, PacketBox, is_within, meet }

@@ -257,7 +257,7 @@ fn read_next_list(
   spec expected = grammar.list_at(old words.all, old words.at, kind, groups.defined)
   claim words.all == old words.all
   claim succeeds == (expected is not none)
-  claim if succeeds and expected is some(listed) { grammar.are_items(result.0, listed) }
+  claim if succeeds and expected is some(opened) { grammar.are_items(result.0, opened) }
   claim if succeeds {
     grammar.are_named_in(result.1, words.all.get(old words.at)?.bytes)
   }

@@ -182,8 +182,8 @@ fn find_hiders(rule: Rule, earlier: [Rule], edit budget: Budget) -> List<Hider> 
   claim if succeeds { are_hiders(result, rule, earlier) }
   claim if fails { budget.boxes_left == 0 }
   claim PacketBox.cut.calls.size == old budget.boxes_left - budget.boxes_left
-  spec lines = all_boxes(rule, earlier)
-  spec cuts = most_cuts(rule.boxes, lines)
+  spec dividers = all_boxes(rule, earlier)
+  spec cuts = most_cuts(rule.boxes, dividers)
   claim old budget.boxes_left - budget.boxes_left + Int(fails)
     <= earlier.sum(other => overlap_count(rule, other)) * cuts
 
@@ -191,7 +191,7 @@ fn find_hiders(rule: Rule, earlier: [Rule], edit budget: Budget) -> List<Hider> 
   taken = index_overlaps(rule, rivals)
   prove every other in rivals {
     every piece: PacketBox {
-      if is_overlap(piece, rule, other) { is_piece(piece, rule, lines) }
+      if is_overlap(piece, rule, other) { is_piece(piece, rule, dividers) }
     }
   } by {
     overlaps_are_pieces(rule, earlier, other)
@@ -206,7 +206,7 @@ fn find_hiders(rule: Rule, earlier: [Rule], edit budget: Budget) -> List<Hider> 
     if not other.is_readable() { continue }
     var shared = List<PacketBox>()
     add_shared(edit shared, rule, other)
-    proof grid.cuts_for_each_piece(shared, taken.boxes(), rule.boxes, lines)
+    proof grid.cuts_for_each_piece(shared, taken.boxes(), rule.boxes, dividers)
     if taken.find_untaken(shared, index, edit budget) is some(packet) {
       hiders.push(Hider { index, packet })
     }
@@ -244,9 +244,9 @@ fn index_overlaps(rule: Rule, earlier: [Rule]) -> BoxIndex {
     if other.is_readable() { add_entries(edit entries, rule, other, index) }
   }
 
-  spec listed = entries
+  spec unsorted = entries
   index = BoxIndex(entries)
-  proof index_has_overlaps(index, listed, rule, earlier)
+  proof index_has_overlaps(index, unsorted, rule, earlier)
   index
 }
 
@@ -324,7 +324,7 @@ spec fn are_overlaps(entries: [Entry], rule: Rule, earlier: [Rule]) -> Bool {
 }
 
 // Returns boxes of the earlier rules, enough to cover all that those take from the rule. They
-// aren't trimmed to it, since each would then have the rule's lists, and be slow to compare.
+// aren't cut down to it, since each would then have the rule's lists, and be slow to compare.
 pub fn taken_from(rule: Rule, earlier: [Rule], with_unreadable: Bool = false) -> List<PacketBox> {
   claim covers_taken(result, rule, earlier, with_unreadable)
   claim every box in result { all_boxes(rule, earlier).has(box) }

@@ -94,9 +94,7 @@ fn shared_without_odd(rule: Rule, other: Rule) -> List<PacketBox> {
       == (not packet.is_odd() and rule.matches(packet) and other.matches(packet))
   }
 
-  var shared = List<PacketBox>()
-  add_shared(edit shared, rule, other)
-  boxes.without_odd(shared)
+  boxes.without_odd(shared_boxes(rule, other))
 }
 
 // Each example is only odd if no other packet would be true in its place.

@@ -21,7 +21,7 @@ pub spec fn Probes.are_for(self, rule: Rule, earlier: [Rule]) -> Bool {
 }
 
 spec fn Probe.passes(self, packet: Packet) -> Bool {
-  @row.has(packet) and not is_taken(packet, @field, @taken)
+  @row.has(packet) and not is_crossed(packet, @field, @taken)
 }
 
 spec fn Probe.is_for(self, rule: Rule, earlier: [Rule]) -> Bool {
@@ -30,7 +30,7 @@ spec fn Probe.is_for(self, rule: Rule, earlier: [Rule]) -> Bool {
   }
 }
 
-spec fn is_taken(packet: Packet, field: Field, taken: [NumberSet]) -> Bool {
+spec fn is_crossed(packet: Packet, field: Field, taken: [NumberSet]) -> Bool {
   any numbers in taken { numbers.holds(packet.number(field)) }
 }
 
@@ -61,7 +61,7 @@ fn Probe.new(example: Packet, field: Field, rule: Rule, earlier: [Rule]) -> Prob
   var taken = List<NumberSet>()
   for at, other in earlier {
     invariant every packet: Packet {
-      if row.has(packet) and not is_taken(packet, field, taken) {
+      if row.has(packet) and not is_crossed(packet, field, taken) {
         every each in earlier[..at] { not each.matches(packet) }
       }
     }
@@ -75,7 +75,7 @@ fn Probe.new(example: Packet, field: Field, rule: Rule, earlier: [Rule]) -> Prob
 fn add_crossing(edit taken: List<NumberSet>, field: Field, row: PacketBox, others: [PacketBox]) {
   claim every numbers in old taken { taken.has(numbers) }
   claim every packet: Packet {
-    if row.has(packet) and others.any(box => box.has(packet)) { is_taken(packet, field, taken) }
+    if row.has(packet) and others.any(box => box.has(packet)) { is_crossed(packet, field, taken) }
   }
 
   for at, box in others {

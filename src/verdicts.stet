@@ -22,8 +22,15 @@ pub spec fn reaches(packet: Packet, rule: Rule, earlier: [Rule]) -> Bool {
   rule.matches(packet) and every other in earlier { not other.matches(packet) }
 }
 
+spec fn is_taken(packet: Packet, earlier: [Rule], with_unreadable: Bool) -> Bool {
+  any other in earlier {
+    (with_unreadable or other.is_readable()) and other.matches(packet)
+  }
+}
+
+// It's taken whatever the unreadable addresses were meant to be.
 pub spec fn is_surely_taken(packet: Packet, earlier: [Rule]) -> Bool {
-  any other in earlier { other.is_readable() and other.matches(packet) }
+  is_taken(packet, earlier, with_unreadable: false)
 }
 
 pub spec fn is_hidden(rule: Rule, earlier: [Rule]) -> Bool {
@@ -205,11 +212,5 @@ spec fn covers_taken(
     if rule.matches(packet) {
       covers(taken, packet) == is_taken(packet, earlier, with_unreadable)
     }
-  }
-}
-
-spec fn is_taken(packet: Packet, earlier: [Rule], with_unreadable: Bool) -> Bool {
-  any other in earlier {
-    (with_unreadable or other.is_readable()) and other.matches(packet)
   }
 }

@@ -3,7 +3,7 @@
 part regions
 
 import ./boxes { Field, Packet, PacketBox }
-import ./firewall { Rule, RuleItem }
+import ./firewall { Rule, RuleItem, admit }
 import ./lists { Item }
 import ./number_sets { NumberSet }
 import ./spans { Span }
@@ -51,7 +51,7 @@ fn search(
   loop {
     decreases items.size
 
-    part = cut_down(rule, field, items)
+    part = rule.cut_down_to(items, field)
     packet = verdicts.find_unmatched(part, earlier, edit budget) else return items
     drop_uncovered(edit items, field, packet, part, earlier)
 
@@ -75,26 +75,6 @@ fn drop_uncovered(
   left = untaken(rule.with_boxes([rule.row_through(packet, field)]), field, earlier)
   prove left.matches(packet)  // So at least one item is dropped.
   items.retain(item => not left.has_packet_with(RuleItem { field, item }))
-}
-
-spec fn admit(items: [Frozen<Item>], field: Field, packet: Packet) -> Bool {
-  any item in items { RuleItem { field, item }.admits(packet) }
-}
-
-fn cut_down(rule: Rule, field: Field, items: [Frozen<Item>]) -> Rule {
-  claim every packet: Packet {
-    result.matches(packet) == (rule.matches(packet) and admit(items, field, packet))
-  }
-
-  rule.with_boxes(rule.boxes.filter_map(box => part_of(box, field, items)))
-}
-
-fn part_of(box: PacketBox, field: Field, items: [Frozen<Item>]) -> PacketBox? {
-  claim every packet: Packet {
-    (result is some(part) and part.has(packet)) == (box.has(packet) and admit(items, field, packet))
-  }
-
-  box.narrowed(field, try lists.union_of(items, field, box.family))
 }
 
 // Takes away the readable earlier rules that hold a box whole in all its other fields.

@@ -101,7 +101,7 @@ fn judge_item(
   }
 
   if probes.reach_by(rule_item) { return none }
-  cut_down = rule.cut_down_to(rule_item)
+  cut_down = rule.cut_down_to([rule_item.item], rule_item.field)
   if cut_down.boxes.is_empty() { return none }
   verdict = judge_within(cut_down, earlier, max_boxes)
   :reachable(packet) = verdict else return Finding { rule_item, cut_down, verdict }

@@ -44,9 +44,16 @@ pub spec fn RuleItem.admits(self, packet: Packet) -> Bool {
   lists.admits(@item.value, packet.family, packet.number(@field))
 }
 
+pub spec fn admit(items: [Frozen<Item>], field: Field, packet: Packet) -> Bool {
+  any item in items { RuleItem { field, item }.admits(packet) }
+}
+
 pub fn Rule.is_readable(self) -> Bool { @unreadable.is_empty() }
 
-// Whether it would be readable with this list cut down to a readable item.
+// Whether it would be readable with this list cut down to a readable item. `unreadable` has an
+// address once for each list or exception that it's in, so the counts only agree if they're all in
+// this list. `items` leaves out a list of one, but if that one is unreadable there's no other item
+// to cut it down to.
 pub fn Rule.is_readable_but_for(self, field: Field) -> Bool {
   @unreadable.size == @items.count(
     rule_item => rule_item.field == field and rule_item.item.meaning is :unreadable(_)
@@ -78,11 +85,21 @@ pub spec fn is_cut_down(part: Rule, rule: Rule, rule_item: RuleItem) -> Bool {
   }
 }
 
-// Returns the rule with one list cut down to one item.
-pub fn Rule.cut_down_to(self, rule_item: RuleItem) -> Rule {
-  claim is_cut_down(result, self, rule_item)
+// Returns the rule with one list cut down to these items.
+pub fn Rule.cut_down_to(self, items: [Frozen<Item>], field: Field) -> Rule {
+  claim every packet: Packet {
+    result.matches(packet) == (@matches(packet) and admit(items, field, packet))
+  }
 
-  @with_boxes(@boxes.filter_map(box => rule_item.part_of(box)))
+  @with_boxes(@boxes.filter_map(box => part_of(box, items, field)))
+}
+
+pub fn part_of(box: PacketBox, items: [Frozen<Item>], field: Field) -> PacketBox? {
+  claim every packet: Packet {
+    (result is some(part) and part.has(packet)) == (box.has(packet) and admit(items, field, packet))
+  }
+
+  box.narrowed(field, try lists.union_of(items, field, box.family))
 }
 
 // The result has no text, which may be long.
@@ -110,12 +127,4 @@ pub fn Rule.has_packet_with(self, rule_item: RuleItem) -> Bool {
     rule_item.item.value.span(rule_item.field, box.family) is some(span)
       and box.numbers(rule_item.field).overlaps(NumberSet(span))
   })
-}
-
-fn RuleItem.part_of(self, box: PacketBox) -> PacketBox? {
-  claim every packet: Packet {
-    (result is some(part) and part.has(packet)) == (box.has(packet) and @admits(packet))
-  }
-
-  box.narrowed(@field, NumberSet(try @item.value.span(@field, box.family)))
 }

@@ -55,7 +55,7 @@ fn shape_around(
   earlier: [Rule],
 ) -> PacketBox? {
   var shape = row.family.all_packets()
-  for taker in verdicts.taken_from(cut_down(rule.with_boxes([row]), field, items), earlier) {
+  for taker in verdicts.taken_from(rule.with_boxes([row]).cut_down_to(items, field), earlier) {
     if taker.family != row.family { continue }
     for each in Field.all {
       if each != field { shape = try shape.narrowed(each, taker.numbers(each)) }
@@ -78,7 +78,7 @@ fn covered_part(
     }
   }
 
-  part = part_of(box, field, items) else return box
+  part = firewall.part_of(box, items, field) else return box
   rest = untaken_box(part, field, earlier) else return box
   box.narrowed(field, try box.numbers(field).without(rest.numbers(field)))
 }

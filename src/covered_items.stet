@@ -3,17 +3,18 @@
 part regions
 
 import ./boxes { Field, Packet, PacketBox }
-import ./firewall { Rule, RuleItem, admit }
-import ./lists { Item }
+import ./firewall { Rule }
+import ./lists { Item, RuleItem, admit }
 import ./number_sets { NumberSet }
+import ./packet_sets { PacketSet }
 import ./spans { Span }
 import ./subtraction { Budget, TooManyBoxes, covers }
 import ./verdicts { is_surely_taken }
 
 // No packet reaches the rule by this item, whatever the unreadable addresses were meant to be.
-pub spec fn is_covered(rule_item: RuleItem, rule: Rule, earlier: [Rule]) -> Bool {
+pub spec fn is_covered(rule_item: RuleItem, packets: PacketSet, earlier: [Rule]) -> Bool {
   every packet: Packet {
-    if rule.matches(packet) and rule_item.admits(packet) { is_surely_taken(packet, earlier) }
+    if packets.has(packet) and rule_item.admits(packet) { is_surely_taken(packet, earlier) }
   }
 }
 
@@ -21,14 +22,14 @@ pub spec fn is_covered(rule_item: RuleItem, rule: Rule, earlier: [Rule]) -> Bool
 pub fn find(
   items: [Frozen<Item>],
   field: Field,
-  rule: Rule,
+  packets: PacketSet,
   earlier: [Rule],
   edit budget: Budget,
 ) -> List<Frozen<Item>> {
-  claim every item in result { is_covered(RuleItem { field, item }, rule, earlier) }
+  claim every item in result { is_covered(RuleItem { field, item }, packets, earlier) }
 
-  if not items.any(item => rule.has_packet_with(RuleItem { field, item })) { return copy items }
-  rest = untaken(rule, field, earlier)
+  if not items.any(item => packets.has_packet_with(RuleItem { field, item })) { return copy items }
+  rest = untaken(packets, field, earlier)
   covered = items.filter(item => not rest.has_packet_with(RuleItem { field, item }))
   doubtful = items.filter(item => rest.has_packet_with(RuleItem { field, item }))
   more = search(doubtful, field, rest, earlier, edit budget) catch _ { return covered }
@@ -39,19 +40,19 @@ pub fn find(
 fn search(
   take items: List<Frozen<Item>>,
   field: Field,
-  rule: Rule,
+  packets: PacketSet,
   earlier: [Rule],
   edit budget: Budget,
 ) -> List<Frozen<Item>> {
   claim terminates
   claim if succeeds {
-    every item in result { is_covered(RuleItem { field, item }, rule, earlier) }
+    every item in result { is_covered(RuleItem { field, item }, packets, earlier) }
   }
 
   loop {
     decreases items.size
 
-    part = rule.cut_down_to(items, field)
+    part = packets.cut_down_to(items, field)
     packet = verdicts.find_unmatched(part, earlier, edit budget) else return items
     drop_uncovered(edit items, field, packet, part, earlier)
 
@@ -65,25 +66,25 @@ fn drop_uncovered(
   edit items: List<Frozen<Item>>,
   field: Field,
   packet: Packet,
-  rule: Rule,
+  packets: PacketSet,
   earlier: [Rule],
 ) {
-  proved require rule.matches(packet) and not is_surely_taken(packet, earlier)
+  proved require packets.has(packet) and not is_surely_taken(packet, earlier)
   proved require admit(items, field, packet)
   claim items.size < old items.size
 
-  left = untaken(rule.with_boxes([rule.row_through(packet, field)]), field, earlier)
-  prove left.matches(packet)  // So at least one item is dropped.
+  left = untaken(PacketSet { boxes: [packets.row_through(packet, field)] }, field, earlier)
+  prove left.has(packet)  // So at least one item is dropped.
   items.retain(item => not left.has_packet_with(RuleItem { field, item }))
 }
 
 // Takes away the readable earlier rules that hold a box whole in all its other fields.
-fn untaken(rule: Rule, field: Field, earlier: [Rule]) -> Rule {
+fn untaken(packets: PacketSet, field: Field, earlier: [Rule]) -> PacketSet {
   claim every packet: Packet {
-    if rule.matches(packet) { result.matches(packet) or is_surely_taken(packet, earlier) }
+    if packets.has(packet) { result.has(packet) or is_surely_taken(packet, earlier) }
   }
 
-  rule.with_boxes(rule.boxes.filter_map(box => untaken_box(box, field, earlier)))
+  PacketSet { boxes: packets.boxes.filter_map(box => untaken_box(box, field, earlier)) }
 }
 
 fn untaken_box(box: PacketBox, field: Field, earlier: [Rule]) -> PacketBox? {
@@ -105,7 +106,7 @@ fn taken_spans(box: PacketBox, field: Field, earlier: [Rule]) -> List<Span> {
     invariant are_taken(taken, box, field, earlier)
 
     if not other.is_readable() { continue }
-    for each in other.boxes {
+    for each in other.packets.boxes {
       if each.contains_but_for(field, box) { taken.extend(each.numbers(field).spans()) }
     }
   }

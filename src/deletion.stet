@@ -3,9 +3,9 @@ part group_deletion
 
 import ./boxes { Field, Packet }
 import ./findings { Finding, are_findings }
-import ./firewall { Action, Firewall, Rule, RuleItem }
+import ./firewall { Action, Firewall, Rule }
 import ./group_findings { is_unneeded, opens }
-import ./lists { Item, Selection, admits, selects }
+import ./lists { Item, RuleItem, Selection, admits, selects }
 import ./statements { Statement, could_mean, describes, lists_describe, stands_for }
 import ./verdicts { Verdict, is_right, is_surely_taken }
 
@@ -93,7 +93,7 @@ proof fn dead_items_are_taken(
   earlier: [Rule],
   packet: Packet,
 ) {
-  require are_findings(found, verdict, rule, earlier)
+  require is_right(verdict, rule, earlier), are_findings(found, verdict, rule, earlier)
   claim if is_of_dead_item(packet, found) {
     rule.is_readable() and (not rule.matches(packet) or is_surely_taken(packet, earlier))
   }

@@ -1,23 +1,32 @@
 // Judges the items of each reachable rule, since earlier rules may hide one and leave the rest.
 import ./boxes { Packet }
-import ./firewall { Rule, RuleItem, is_cut_down }
+import ./firewall { Rule }
+import ./lists { RuleItem }
+import ./packet_sets { PacketSet }
 import ./probes { Probes }
-import ./verdicts { Verdict, is_right, judge_within, reaches }
+import ./verdicts { Verdict, is_right_for, judge_within, reaches }
 
-// An item that's unreachable or undecided. The verdict is on its rule, cut down to that item.
-pub data Finding { rule_item: RuleItem, cut_down: Rule, verdict: Verdict }
+// An item that's unreachable or undecided. The verdict is on the packets that it gives its rule.
+pub data Finding { rule_item: RuleItem, packets: PacketSet, verdict: Verdict }
+
+pub spec fn is_cut_down(part: PacketSet, rule: Rule, rule_item: RuleItem) -> Bool {
+  every packet: Packet {
+    part.has(packet) == (rule.matches(packet) and rule_item.admits(packet))
+  }
+}
 
 pub spec fn is_true(finding: Finding, rule: Rule, earlier: [Rule]) -> Bool {
-  is_cut_down(finding.cut_down, rule, finding.rule_item)
-    and finding.cut_down.boxes.size > 0
+  is_cut_down(finding.packets, rule, finding.rule_item)
+    and finding.packets.boxes.size > 0
     and finding.verdict is not :reachable(_)
-    and is_right(finding.verdict, finding.cut_down, earlier)
+    and is_right_for(finding.verdict, finding.packets, earlier)
 }
 
 // A packet reaches the rule by this item, or else the item gives it no packet at all.
 spec fn needs_no_finding(rule_item: RuleItem, rule: Rule, earlier: [Rule]) -> Bool {
-  (any packet: Packet { rule_item.admits(packet) and reaches(packet, rule, earlier) })
-    or every packet: Packet { not (rule_item.admits(packet) and rule.matches(packet)) }
+  (any packet: Packet {
+    rule_item.admits(packet) and reaches(packet, rule.packets, earlier)
+  }) or every packet: Packet { not (rule_item.admits(packet) and rule.matches(packet)) }
 }
 
 // Only a reachable rule has findings. Each is true, and none is missing.
@@ -44,7 +53,7 @@ pub fn find_all(rules: [Rule], judged: [Verdict], max_boxes: Size) -> List<List<
   // undecided.
   claim every at, found in result {
     every finding in found {
-      finding.verdict == judge_within(finding.cut_down, rules[..at], max_boxes)
+      finding.verdict == judge_within(finding.packets, rules[..at], max_boxes)
     }
   }
 
@@ -66,7 +75,7 @@ fn judge_items(rule: Rule, earlier: [Rule], max_boxes: Size) -> List<Finding> {
     }
 
     invariant every finding in found {
-      finding.verdict == judge_within(finding.cut_down, earlier, max_boxes)
+      finding.verdict == judge_within(finding.packets, earlier, max_boxes)
     }
 
     invariant every done in rule.items[..at] {
@@ -88,8 +97,8 @@ fn judge_item(
   max_boxes: Size,
   edit probes: Probes,
 ) -> Finding? {
-  proved require probes.are_for(rule, earlier)
-  claim probes.are_for(rule, earlier)
+  proved require probes.are_for(rule.packets, earlier)
+  claim probes.are_for(rule.packets, earlier)
   claim if result is none { needs_no_finding(rule_item, rule, earlier) }
   claim if result is some(finding) {
     finding.rule_item == rule_item and is_true(finding, rule, earlier)
@@ -97,14 +106,14 @@ fn judge_item(
 
   // Each item has the whole limit to itself.
   claim if result is some(finding) {
-    finding.verdict == judge_within(finding.cut_down, earlier, max_boxes)
+    finding.verdict == judge_within(finding.packets, earlier, max_boxes)
   }
 
   if probes.reach_by(rule_item) { return none }
-  cut_down = rule.cut_down_to([rule_item.item], rule_item.field)
-  if cut_down.boxes.is_empty() { return none }
-  verdict = judge_within(cut_down, earlier, max_boxes)
-  :reachable(packet) = verdict else return Finding { rule_item, cut_down, verdict }
-  probes.learn_from(packet, rule_item.field, rule, earlier)
+  packets = rule.packets.cut_down_to([rule_item.item], rule_item.field)
+  if packets.boxes.is_empty() { return none }
+  verdict = judge_within(packets, earlier, max_boxes)
+  :reachable(packet) = verdict else return Finding { rule_item, packets, verdict }
+  probes.learn_from(packet, rule_item.field, rule.packets, earlier)
   none
 }

@@ -1,7 +1,7 @@
 // A firewall is a list of rules, and the first one that matches a packet decides its fate.
-import ./boxes { Field, Packet, PacketBox }
-import ./lists { Item, Kind }
-import ./number_sets { NumberSet }
+import ./boxes { Field, Packet }
+import ./lists { Item, Kind, RuleItem }
+import ./packet_sets { PacketSet }
 
 // Both are in the order of the file.
 pub data Firewall { rules: List<Rule>, groups: List<Group> }
@@ -18,35 +18,25 @@ pub data Group {
 
 pub type Action = allow | deny
 
+// A whole line of the file. What's cut from a rule is just a PacketSet.
 pub data Rule {
   line: Int,
   text: Text,
   short_text: Text = "",  // as it's quoted below another rule
   action: Action,
-  // One box for each family that the rule can match. If an address is unreadable, the boxes hold
+  // There's one box for each family that the rule can match. If an address is unreadable, they hold
   // every packet that the rule could match, whatever that address was meant to be.
-  boxes: List<PacketBox>,
+  packets: PacketSet,
   unreadable: List<Frozen<Item>>,  // the addresses that couldn't be read
   is_emptied: Bool = false,  // An exception leaves nothing of one of its lists.
   items: List<RuleItem> = [],  // those of each list that has several, in the order of the report
   mentions: List<Mention> = [],
-  // The boxes that it would have with no exceptions. They're only made if one names a group.
-  wide_boxes: List<PacketBox> = [],
+  // What it would match with no exceptions. This is left empty unless one of them names a group.
+  wide_packets: PacketSet = PacketSet { boxes: [] },
 }
 
 // An @NAME on a rule's line, and the list that it's in.
 pub data Mention { group: Text, field: Field, is_exception: Bool }
-
-// An item, and the list of its rule that it's in.
-pub data RuleItem { field: Field, item: Frozen<Item> }
-
-pub spec fn RuleItem.admits(self, packet: Packet) -> Bool {
-  lists.admits(@item.value, packet.family, packet.number(@field))
-}
-
-pub spec fn admit(items: [Frozen<Item>], field: Field, packet: Packet) -> Bool {
-  any item in items { RuleItem { field, item }.admits(packet) }
-}
 
 pub fn Rule.is_readable(self) -> Bool { @unreadable.is_empty() }
 
@@ -60,71 +50,4 @@ pub fn Rule.is_readable_but_for(self, field: Field) -> Bool {
   )
 }
 
-pub fn Rule.matches(self, packet: Packet) -> Bool { @boxes.any(box => box.has(packet)) }
-
-pub inline fn Rule.overlaps(self, other: Rule) -> Bool {
-  claim result or every packet: Packet { not (@matches(packet) and other.matches(packet)) }
-
-  @boxes.any(box => other.boxes.any(other_box => box.overlaps(other_box)))
-}
-
-// Whether each of the other rule's boxes lies inside one of this rule's.
-pub fn Rule.contains(self, other: Rule) -> Bool {
-  claim if result {
-    every packet: Packet {
-      if other.matches(packet) { @matches(packet) }
-    }
-  }
-
-  other.boxes.all(inner => @boxes.any(box => box.contains(inner)))
-}
-
-pub spec fn is_cut_down(part: Rule, rule: Rule, rule_item: RuleItem) -> Bool {
-  part.action == rule.action and part.is_readable() == rule.is_readable() and every packet: Packet {
-    part.matches(packet) == (rule.matches(packet) and rule_item.admits(packet))
-  }
-}
-
-// Returns the rule with one list cut down to these items.
-pub fn Rule.cut_down_to(self, items: [Frozen<Item>], field: Field) -> Rule {
-  claim every packet: Packet {
-    result.matches(packet) == (@matches(packet) and admit(items, field, packet))
-  }
-
-  @with_boxes(@boxes.filter_map(box => part_of(box, items, field)))
-}
-
-pub fn part_of(box: PacketBox, items: [Frozen<Item>], field: Field) -> PacketBox? {
-  claim every packet: Packet {
-    (result is some(part) and part.has(packet)) == (box.has(packet) and admit(items, field, packet))
-  }
-
-  box.narrowed(field, try lists.union_of(items, field, box.family))
-}
-
-// The result has no text, which may be long.
-pub fn Rule.with_boxes(self, take parts: List<PacketBox>) -> Rule {
-  Rule { line: @line, text: "", action: @action, boxes: parts, unreadable: @unreadable }
-}
-
-pub fn Rule.without_exceptions(self) -> Rule { @with_boxes(@wide_boxes) }
-
-// Returns a row: those of its packets that differ from this one in no other field.
-pub fn Rule.row_through(self, packet: Packet, field: Field) -> PacketBox {
-  proved require @matches(packet)
-  claim result.has(packet) and every other: Packet {
-    if result.has(other) { @matches(other) }
-  }
-
-  box = @boxes.first_where(each => each.has(packet)) else panic("the rule matches the packet")
-  box.row_through(packet, field)
-}
-
-pub fn Rule.has_packet_with(self, rule_item: RuleItem) -> Bool {
-  claim result or every packet: Packet { not (@matches(packet) and rule_item.admits(packet)) }
-
-  @boxes.any(box => {
-    rule_item.item.value.span(rule_item.field, box.family) is some(span)
-      and box.numbers(rule_item.field).overlaps(NumberSet(span))
-  })
-}
+pub fn Rule.matches(self, packet: Packet) -> Bool { @packets.has(packet) }

@@ -3,6 +3,7 @@ import ./addresses
 import ./boxes { Packet }
 import ./firewall { Action, Group, Rule }
 import ./lists { Item, Kind, Meaning, Selection }
+import ./packet_sets { PacketSet }
 import ./quotes
 import ./spans { Span }
 import ./statements { End, Statement, stands_for }
@@ -339,11 +340,11 @@ pub spec fn look_alike(one: Packet, other: Packet) -> Bool {
     }
 }
 
-// Whether the rule matches a packet depends only on what's written of that packet.
-pub spec fn goes_by_looks(rule: Rule) -> Bool {
+// Whether the set has a packet depends only on what's written of that packet.
+pub spec fn goes_by_looks(packets: PacketSet) -> Bool {
   every one: Packet {
     every other: Packet {
-      if look_alike(one, other) { rule.matches(one) == rule.matches(other) }
+      if look_alike(one, other) { packets.has(one) == packets.has(other) }
     }
   }
 }
@@ -363,7 +364,7 @@ pub spec fn is_one_with_ports(protocol: Meaning) -> Bool {
 
 pub proof fn ports_need_not_be_shown(rule: Rule, statement: Statement) {
   require stands_for(rule, statement), only_has_ports_if_carried(statement)
-  claim goes_by_looks(rule) and items_go_by_looks(rule)
+  claim goes_by_looks(rule.packets) and items_go_by_looks(rule)
 
   // Ports that are left out are a list of one, so they're never judged as items.
   prove every rule_item in rule.items { statement.selection(rule_item.field).items.size >= 2 }

@@ -5,8 +5,9 @@ part group_terms
 import ./boxes { Field, Packet, PacketBox }
 import ./covered_items { is_covered }
 import ./findings { Finding, are_findings }
-import ./firewall { Firewall, Group, Mention, Rule, RuleItem }
-import ./lists { Item, Kind }
+import ./firewall { Firewall, Group, Mention, Rule }
+import ./lists { Item, Kind, RuleItem }
+import ./packet_sets { PacketSet }
 import ./subtraction { Budget }
 import ./verdicts { Verdict, is_right }
 
@@ -115,7 +116,7 @@ fn Spare.remove_needed_by_rule(
     :undecided(_) => {
       judgeable =
         mentions.filter(each => not each.is_exception and is_searched(each, rule, verdict))
-      @find_covered(judgeable, rule, earlier, edit budget)
+      @find_covered(judgeable, rule.packets, earlier, edit budget)
     }
     :unreachable(_) => Set<RuleItem>()
   }
@@ -123,9 +124,9 @@ fn Spare.remove_needed_by_rule(
   // Striking an exception's item widens the rule, and could even make it reachable. Other
   // exceptions may be struck too, so none is relied on.
   exceptions = mentions.filter(each => each.is_exception)
-  idle = @find_covered(exceptions, rule.without_exceptions(), earlier, edit budget)
+  idle = @find_covered(exceptions, rule.wide_packets, earlier, edit budget)
 
-  prove every rule_item in hidden { is_covered(rule_item, rule, earlier) }
+  prove every rule_item in hidden { is_covered(rule_item, rule.packets, earlier) }
   prove every mention: Mention {
     every item: Frozen<Item> {
       if is_spare(item, mention, rule, verdict, hidden, idle) {
@@ -188,7 +189,7 @@ fn Regions.settle(
 
   items = spare.of(mention.group)
   if items.is_empty() { return true }
-  whole = if mention.is_exception { rule.without_exceptions() } else { rule.with_boxes(rule.boxes) }
+  whole = if mention.is_exception { rule.wide_packets } else { rule.packets }
   edit known = @by_mention.get_or_insert(mention, [])
   covered_items.fill_with_regions(edit known, items, mention.field, whole, earlier, edit budget)
 }
@@ -203,7 +204,7 @@ fn is_spare(
 ) -> Bool {
   rule_item = RuleItem { field: mention.field, item }
   if mention.is_exception { return idle.has(rule_item) }
-  verdict is :unreachable(_) or hidden.has(rule_item) or not rule.has_packet_with(rule_item)
+  verdict is :unreachable(_) or hidden.has(rule_item) or not rule.packets.has_packet_with(rule_item)
 }
 
 fn hidden_items(found: [Finding]) -> Set<RuleItem> {
@@ -224,17 +225,17 @@ fn hidden_items(found: [Finding]) -> Set<RuleItem> {
 fn Spare.find_covered(
   self,
   mentions: [Mention],
-  rule: Rule,
+  packets: PacketSet,
   earlier: [Rule],
   edit budget: Budget,
 ) -> Set<RuleItem> {
-  claim every rule_item in result { is_covered(rule_item, rule, earlier) }
+  claim every rule_item in result { is_covered(rule_item, packets, earlier) }
 
   var covered = Set<RuleItem>()
   for field in Field.all {
     items = @in_list(mentions, field)
     if items.is_empty() { continue }
-    for item in covered_items.find(items, field, rule, earlier, edit budget) {
+    for item in covered_items.find(items, field, packets, earlier, edit budget) {
       covered.add(RuleItem { field, item })
     }
   }

@@ -14,9 +14,9 @@ spec fn does_without(item: Frozen<Item>, mention: Mention, rule: Rule, earlier: 
   opaque
 
   rule_item = RuleItem { field: mention.field, item }
-  if not mention.is_exception { return is_covered(rule_item, rule, earlier) }
+  if not mention.is_exception { return is_covered(rule_item, rule.packets, earlier) }
   every packet: Packet {
-    if rule.wide_boxes.any(box => box.has(packet)) and rule_item.admits(packet) {
+    if rule.wide_packets.has(packet) and rule_item.admits(packet) {
       verdicts.is_surely_taken(packet, earlier)
     }
   }

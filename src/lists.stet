@@ -1,6 +1,6 @@
 // What a rule says of one field of a packet, and the numbers that this stands for.
 import ./addresses { Network }
-import ./boxes { Family, Field }
+import ./boxes { Family, Field, Packet }
 import ./number_sets { NumberSet, is_in }
 import ./spans { Span }
 
@@ -32,6 +32,17 @@ pub spec fn admits(item: Item, family: Family, number: Int) -> Bool {
     :network(network) =>
       network.family == family and network.addresses.low <= number <= network.addresses.high
   }
+}
+
+// An item, and the list of its rule that it's in.
+pub data RuleItem { field: Field, item: Frozen<Item> }
+
+pub spec fn RuleItem.admits(self, packet: Packet) -> Bool {
+  admits(@item.value, packet.family, packet.number(@field))
+}
+
+pub spec fn admit(items: [Frozen<Item>], field: Field, packet: Packet) -> Bool {
+  any item in items { RuleItem { field, item }.admits(packet) }
 }
 
 // An unreadable item could be any address, so an unreadable exception takes nothing away.

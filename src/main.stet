@@ -74,14 +74,14 @@ fn run(options: Options) -> Bool {
   // Each example in the report holds as it's written, even if that's without its ports.
   claim before report.write(rules, judged, _, _) {
     every at, verdict in judged {
-      examples.are_true_as_written(verdict, rules[at], rules[..at])
+      examples.are_true_as_written(verdict, rules[at].packets, rules[..at])
     }
   }
 
   claim before report.write(rules, _, found, _) {
     every at, own in found {
       every finding in own {
-        examples.are_true_as_written(finding.verdict, finding.cut_down, rules[..at])
+        examples.are_true_as_written(finding.verdict, finding.packets, rules[..at])
       }
     }
   }
@@ -94,15 +94,15 @@ fn run(options: Options) -> Bool {
   rules = firewall.rules
   judged = verdicts.judge_all(rules, options.max_boxes)
   prove every at, verdict in judged {
-    examples.are_true_as_written(verdict, rules[at], rules[..at])
+    examples.are_true_as_written(verdict, rules[at].packets, rules[..at])
   } by {
-    examples.examples_are_true_as_written(verdict, rules[at], rules[..at])
+    examples.examples_are_true_as_written(verdict, rules[at].packets, rules[..at])
   }
 
   found = findings.find_all(rules, judged, options.max_boxes)
   prove every at, own in found {
     every finding in own {
-      examples.are_true_as_written(finding.verdict, finding.cut_down, rules[..at])
+      examples.are_true_as_written(finding.verdict, finding.packets, rules[..at])
     }
   } by {
     examples.items_examples_are_true_as_written(own, judged[at], rules[at], rules[..at])

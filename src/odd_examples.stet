@@ -4,60 +4,65 @@ part of verdicts
 
 fn avoid_odd_examples(
   take verdict: Verdict,
-  rule: Rule,
+  packets: PacketSet,
   earlier: [Rule],
   edit budget: Budget,
 ) -> Verdict {
-  proved require is_right(verdict, rule, earlier)
-  claim is_right(result, rule, earlier)
+  proved require is_right_for(verdict, packets, earlier)
+  claim is_right_for(result, packets, earlier)
   claim differ_only_where_odd(old verdict, result)
-  claim budget.boxes_left == 0 or has_no_needless_odd_example(result, rule, earlier)
+  claim budget.boxes_left == 0 or has_no_needless_odd_example(result, packets, earlier)
   claim PacketBox.cut.calls.size == old budget.boxes_left - budget.boxes_left
 
   match take verdict {
-    :reachable(packet) => :reachable(better_example(packet, rule, earlier, edit budget))
-    :unreachable(hiders) => :unreachable(better_hiders(hiders, rule, earlier, edit budget))
+    :reachable(packet) => :reachable(better_example(packet, packets, earlier, edit budget))
+    :unreachable(hiders) => :unreachable(better_hiders(hiders, packets, earlier, edit budget))
     :undecided(doubt) => :undecided(doubt)
   }
 }
 
-fn better_example(packet: Packet, rule: Rule, earlier: [Rule], edit budget: Budget) -> Packet {
-  claim result == packet or (packet.is_odd() and reaches(result, rule, earlier))
+fn better_example(
+  packet: Packet,
+  packets: PacketSet,
+  earlier: [Rule],
+  edit budget: Budget,
+) -> Packet {
+  claim result == packet or (packet.is_odd() and reaches(result, packets, earlier))
   claim if result.is_odd() {
-    budget.boxes_left == 0 or only_odd_packets_reach(rule, earlier)
+    budget.boxes_left == 0 or only_odd_packets_reach(packets, earlier)
   }
 
   claim PacketBox.cut.calls.size == old budget.boxes_left - budget.boxes_left
 
   if not packet.is_odd() { return packet }
-  pieces = boxes.without_odd(rule.boxes)
+  pieces = boxes.without_odd(packets.boxes)
   if pieces.is_empty() { return packet }
-  perhaps_taken = taken_from(rule, earlier, with_unreadable: true)
+  perhaps_taken = taken_from(packets, earlier, with_unreadable: true)
   better = find_leftover(pieces, perhaps_taken, edit budget) catch _ { return packet }
   better else packet
 }
 
 fn better_hiders(
   take hiders: List<Hider>,
-  rule: Rule,
+  packets: PacketSet,
   earlier: [Rule],
   edit budget: Budget,
 ) -> List<Hider> {
-  proved require are_hiders(hiders, rule, earlier)
-  claim are_hiders(result, rule, earlier) and are_same_hiders(old hiders, result)
-  claim budget.boxes_left == 0 or every hider in result { is_best(hider, rule, earlier) }
+  proved require are_hiders(hiders, packets, earlier)
+  claim are_hiders(result, packets, earlier) and are_same_hiders(old hiders, result)
+  claim budget.boxes_left == 0 or every hider in result { is_best(hider, packets, earlier) }
   claim PacketBox.cut.calls.size == old budget.boxes_left - budget.boxes_left
 
   if not hiders.any(hider => hider.packet.is_odd()) { return hiders }
-  taken = index_overlaps(rule, earlier[..rival_count(rule, earlier)])
+  taken = index_overlaps(packets, earlier[..rival_count(packets, earlier)])
   var better = List<Hider>()
   for at, hider in hiders {
     invariant are_same_hiders(hiders[..at], better)
 
     // Boxes never come back, so while any are left, no search so far was cut short.
-    invariant budget.boxes_left == 0 or every each in better { is_best(each, rule, earlier) }
+    invariant budget.boxes_left == 0 or every each in better { is_best(each, packets, earlier) }
 
-    better.push(better_hider(hider, rule, earlier, taken, edit budget))
+    better.push(better_hider(hider, packets, earlier, taken, edit budget))
   }
 
   better
@@ -65,57 +70,57 @@ fn better_hiders(
 
 fn better_hider(
   hider: Hider,
-  rule: Rule,
+  packets: PacketSet,
   earlier: [Rule],
   taken: BoxIndex,
   edit budget: Budget,
 ) -> Hider {
-  proved require rule.matches(hider.packet) and takes(earlier, hider.index, hider.packet)
+  proved require packets.has(hider.packet) and takes(earlier, hider.index, hider.packet)
   proved require every packet: Packet {
     taken.takes(packet, hider.index)
-      == (rule.matches(packet) and is_surely_taken(packet, earlier[..hider.index]))
+      == (packets.has(packet) and is_surely_taken(packet, earlier[..hider.index]))
   }
 
   claim result == hider or (hider.packet.is_odd() and result.index == hider.index)
-  claim rule.matches(result.packet) and takes(earlier, result.index, result.packet)
-  claim budget.boxes_left == 0 or is_best(result, rule, earlier)
+  claim packets.has(result.packet) and takes(earlier, result.index, result.packet)
+  claim budget.boxes_left == 0 or is_best(result, packets, earlier)
   claim budget.boxes_left <= old budget.boxes_left
   claim PacketBox.cut.calls.size == old budget.boxes_left - budget.boxes_left
 
   if not hider.packet.is_odd() { return hider }
-  pieces = shared_without_odd(rule, earlier[hider.index])
+  pieces = shared_without_odd(packets, earlier[hider.index])
   better = taken.find_untaken(pieces, hider.index, edit budget) catch _ { return hider }
   Hider { ..hider, packet: better else hider.packet }
 }
 
-fn shared_without_odd(rule: Rule, other: Rule) -> List<PacketBox> {
+fn shared_without_odd(packets: PacketSet, other: Rule) -> List<PacketBox> {
   claim every packet: Packet {
     covers(result, packet)
-      == (not packet.is_odd() and rule.matches(packet) and other.matches(packet))
+      == (not packet.is_odd() and packets.has(packet) and other.matches(packet))
   }
 
-  boxes.without_odd(shared_boxes(rule, other))
+  boxes.without_odd(shared_boxes(packets, other))
 }
 
 // Each example is only odd if no other packet would be true in its place.
-spec fn has_no_needless_odd_example(verdict: Verdict, rule: Rule, earlier: [Rule]) -> Bool {
+spec fn has_no_needless_odd_example(verdict: Verdict, packets: PacketSet, earlier: [Rule]) -> Bool {
   match verdict {
-    :reachable(packet) => not packet.is_odd() or only_odd_packets_reach(rule, earlier)
-    :unreachable(hiders) => every hider in hiders { is_best(hider, rule, earlier) }
+    :reachable(packet) => not packet.is_odd() or only_odd_packets_reach(packets, earlier)
+    :unreachable(hiders) => every hider in hiders { is_best(hider, packets, earlier) }
     :undecided(_) => true
   }
 }
 
-spec fn only_odd_packets_reach(rule: Rule, earlier: [Rule]) -> Bool {
+spec fn only_odd_packets_reach(packets: PacketSet, earlier: [Rule]) -> Bool {
   every packet: Packet {
-    if reaches(packet, rule, earlier) { packet.is_odd() }
+    if reaches(packet, packets, earlier) { packet.is_odd() }
   }
 }
 
 // The hider's packet is only odd if all those that it takes from the rule are.
-spec fn is_best(hider: Hider, rule: Rule, earlier: [Rule]) -> Bool {
+spec fn is_best(hider: Hider, packets: PacketSet, earlier: [Rule]) -> Bool {
   not hider.packet.is_odd() or every packet: Packet {
-    if rule.matches(packet) and takes(earlier, hider.index, packet) { packet.is_odd() }
+    if packets.has(packet) and takes(earlier, hider.index, packet) { packet.is_odd() }
   }
 }
 

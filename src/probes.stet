@@ -1,8 +1,10 @@
 // Shows that an item is reachable without a search. A packet that reaches a rule by one item of a
 // list usually does so by most of the others too, once that field is changed.
 import ./boxes { Field, Packet, PacketBox, meet }
-import ./firewall { Rule, RuleItem }
+import ./firewall { Rule }
+import ./lists { RuleItem }
 import ./number_sets { NumberSet }
+import ./packet_sets { PacketSet }
 import ./verdicts { reaches }
 
 // The probes for the list that's being judged, and how many searches have found a packet in it.
@@ -16,17 +18,17 @@ type Probe {
   taken: List<NumberSet>,
 }
 
-pub spec fn Probes.are_for(self, rule: Rule, earlier: [Rule]) -> Bool {
-  every probe in @tried { probe.is_for(rule, earlier) }
+pub spec fn Probes.are_for(self, packets: PacketSet, earlier: [Rule]) -> Bool {
+  every probe in @tried { probe.is_for(packets, earlier) }
 }
 
 spec fn Probe.passes(self, packet: Packet) -> Bool {
   @row.has(packet) and not is_crossed(packet, @field, @taken)
 }
 
-spec fn Probe.is_for(self, rule: Rule, earlier: [Rule]) -> Bool {
+spec fn Probe.is_for(self, packets: PacketSet, earlier: [Rule]) -> Bool {
   every packet: Packet {
-    if @passes(packet) { reaches(packet, rule, earlier) }
+    if @passes(packet) { reaches(packet, packets, earlier) }
   }
 }
 
@@ -42,22 +44,28 @@ pub fn Probes.reach_by(self, rule_item: RuleItem) -> Bool {
 }
 
 // Takes note of a packet that a search has found for an item in this field.
-pub fn Probes.learn_from(edit self, example: Packet, field: Field, rule: Rule, earlier: [Rule]) {
-  proved require rule.matches(example) and @are_for(rule, earlier)
-  claim @are_for(rule, earlier)
+pub fn Probes.learn_from(
+  edit self,
+  example: Packet,
+  field: Field,
+  packets: PacketSet,
+  earlier: [Rule],
+) {
+  proved require packets.has(example) and @are_for(packets, earlier)
+  claim @are_for(packets, earlier)
 
   if @tried.last()?.field != field { self = Probes() }
 
   // Probes are made ever more seldom, so that they cost little where they don't help.
   @searches += 1
-  if @searches.is_power_of_two() { @tried.push(Probe(example, field, rule, earlier)) }
+  if @searches.is_power_of_two() { @tried.push(Probe(example, field, packets, earlier)) }
 }
 
-fn Probe.new(example: Packet, field: Field, rule: Rule, earlier: [Rule]) -> Probe {
-  proved require rule.matches(example)
-  claim result.is_for(rule, earlier)
+fn Probe.new(example: Packet, field: Field, packets: PacketSet, earlier: [Rule]) -> Probe {
+  proved require packets.has(example)
+  claim result.is_for(packets, earlier)
 
-  row = rule.row_through(example, field)
+  row = packets.row_through(example, field)
   var taken = List<NumberSet>()
   for at, other in earlier {
     invariant every packet: Packet {
@@ -66,7 +74,7 @@ fn Probe.new(example: Packet, field: Field, rule: Rule, earlier: [Rule]) -> Prob
       }
     }
 
-    add_crossing(edit taken, field, row, other.boxes)
+    add_crossing(edit taken, field, row, other.packets.boxes)
   }
 
   Probe { field, row, taken }

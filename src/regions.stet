@@ -21,25 +21,28 @@ pub fn fill_with_regions(
   edit regions: List<PacketBox>,
   items: [Frozen<Item>],
   field: Field,
-  rule: Rule,
+  packets: PacketSet,
   earlier: [Rule],
   edit budget: Budget,
 ) -> Bool {
   proved require every item in items { is_covered_in(regions, RuleItem { field, item }, earlier) }
   claim every item in items { is_covered_in(regions, RuleItem { field, item }, earlier) }
   claim if result {
-    every item in items { is_covered(RuleItem { field, item }, rule, earlier) }
+    every item in items { is_covered(RuleItem { field, item }, packets, earlier) }
   }
 
   loop {
     decreases budget.boxes_left
     invariant every item in items { is_covered_in(regions, RuleItem { field, item }, earlier) }
 
-    outside = subtraction.find_leftover(rule.boxes, regions, edit budget) catch _ { return false }
+    outside = subtraction.find_leftover(packets.boxes, regions, edit budget) catch _ {
+      return false
+    }
+
     packet = outside else return true
     budget.boxes_left = Size.of(budget.boxes_left - region_cost) else return false
-    row = rule.row_through(packet, field)
-    shape = shape_around(row, items, field, rule, earlier) else return false
+    row = packets.row_through(packet, field)
+    shape = shape_around(row, items, field, earlier) else return false
     region = covered_part(shape, items, field, earlier) else return false
     if not region.contains(row) { return false }
     regions.push(region)
@@ -51,11 +54,11 @@ fn shape_around(
   row: PacketBox,
   items: [Frozen<Item>],
   field: Field,
-  rule: Rule,
   earlier: [Rule],
 ) -> PacketBox? {
   var shape = row.family.all_packets()
-  for taker in verdicts.taken_from(rule.with_boxes([row]).cut_down_to(items, field), earlier) {
+  with_items = PacketSet { boxes: [row] }.cut_down_to(items, field)
+  for taker in verdicts.taken_from(with_items, earlier) {
     if taker.family != row.family { continue }
     for each in Field.all {
       if each != field { shape = try shape.narrowed(each, taker.numbers(each)) }
@@ -78,7 +81,7 @@ fn covered_part(
     }
   }
 
-  part = firewall.part_of(box, items, field) else return box
+  part = packet_sets.part_of(box, items, field) else return box
   rest = untaken_box(part, field, earlier) else return box
   box.narrowed(field, try box.numbers(field).without(rest.numbers(field)))
 }

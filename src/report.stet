@@ -11,6 +11,7 @@ import ./grammar { shows }
 import ./group_findings { GroupFinding }
 import ./line_ranges
 import ./outline { Topic }
+import ./packet_sets { PacketSet }
 import ./syntax
 import ./verdicts { Hider, Verdict, is_right, takes }
 
@@ -69,9 +70,9 @@ fn lets_an_item_through(found: [Finding], rule: Rule, earlier: [Rule]) -> Bool {
 }
 
 fn has_permissive_hider(finding: Finding, earlier: [Rule]) -> Bool {
-  proved require finding.cut_down.action == :deny
-    and is_right(finding.verdict, finding.cut_down, earlier)
-  claim result == (finding.verdict is :unreachable(_) and is_overridden(finding.cut_down, earlier))
+  proved require verdicts.is_right_for(finding.verdict, finding.packets, earlier)
+  claim result
+    == (finding.verdict is :unreachable(_) and is_overridden(finding.packets, :deny, earlier))
 
   finding.verdict is :unreachable(hiders)
     and hiders.any(hider => earlier[hider.index].action == :allow)
@@ -107,7 +108,9 @@ pub fn write(
 
   // If a dead blocking rule has packets that are let through, the report opens with the alarm.
   claim if succeeds and any at, rule in rules {
-    rule.action == :deny and judged[at] is :unreachable(_) and is_overridden(rule, rules[..at])
+    rule.action == :deny
+      and judged[at] is :unreachable(_)
+      and is_overridden(rule.packets, :deny, rules[..at])
   } {
     result.starts_with("Blocking rules hidden by permissive ones (")
   }
@@ -157,7 +160,7 @@ fn entry_for(at: Size, rules: [Rule], judged: [Verdict], found: [List<Finding>])
   rule = rules[at]
   section = section_of(judged[at], found[at], rule, rules[..at])
   lines = reasons(judged[at], rule, rules)
-  notes = notes_for(found[at], rules)
+  notes = notes_for(found[at], rule, rules)
   text = "  {numbered(rule.line, rule.text)}\n{indent(lines, "    ")}{join_notes(notes)}"
   Entry { section, text, lines: proof_only(lines), notes: proof_only(notes) }
 }
@@ -206,7 +209,7 @@ fn write_section(section: Section, entries: [Entry]) -> Text {
   text + "\n"
 }
 
-fn notes_for(found: [Finding], rules: [Rule]) -> List<Note> {
+fn notes_for(found: [Finding], rule: Rule, rules: [Rule]) -> List<Note> {
   proved require every finding in found { names_only(finding.verdict, rules) }
   claim if succeeds { tell_each(result, found, rules) }
 
@@ -214,7 +217,7 @@ fn notes_for(found: [Finding], rules: [Rule]) -> List<Note> {
   for at, finding in found {
     invariant tell_each(notes, found[..at], rules)
 
-    notes.push(note_for(finding, rules))
+    notes.push(note_for(finding, rule, rules))
   }
 
   notes
@@ -228,13 +231,13 @@ fn join_notes(notes: [Note]) -> Text {
   text
 }
 
-fn note_for(finding: Finding, rules: [Rule]) -> Note {
+fn note_for(finding: Finding, rule: Rule, rules: [Rule]) -> Note {
   proved require names_only(finding.verdict, rules)
   claim if succeeds { tells_finding(result, finding, rules) }
 
   state: Str = if finding.verdict is :unreachable(_) { "unreachable" } else { "undecided" }
   heading = "    {label(finding.rule_item.field)} {finding.rule_item.item.word} is {state}\n"
-  lines = reasons(finding.verdict, finding.cut_down, rules)
+  lines = reasons(finding.verdict, rule, rules)
   Note { text: heading + indent(lines, "      "), lines: proof_only(lines) }
 }
 

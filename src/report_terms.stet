@@ -1,18 +1,18 @@
 // What a right report is, for the claims in report.stet. Nothing here is built into the program.
 part of report
 
-// An earlier rule takes one of this rule's packets, and does the opposite with it.
-spec fn is_overridden(rule: Rule, earlier: [Rule]) -> Bool {
+// An earlier rule takes one of these packets, and does the opposite of `action` with it.
+spec fn is_overridden(packets: PacketSet, action: Action, earlier: [Rule]) -> Bool {
   any index in 0..earlier.size {
-    earlier[index].action != rule.action
-      and any packet: Packet { rule.matches(packet) and takes(earlier, index, packet) }
+    earlier[index].action != action
+      and any packet: Packet { packets.has(packet) and takes(earlier, index, packet) }
   }
 }
 
 // The rule would block the packets of an unreachable item, but some of them are let through.
 spec fn has_leaking_item(found: [Finding], rule: Rule, earlier: [Rule]) -> Bool {
   rule.action == :deny and any finding in found {
-    finding.verdict is :unreachable(_) and is_overridden(finding.cut_down, earlier)
+    finding.verdict is :unreachable(_) and is_overridden(finding.packets, :deny, earlier)
   }
 }
 
@@ -26,11 +26,12 @@ spec fn belongs_in(
   opaque
 
   is_unreachable = verdict is :unreachable(_)
+  is_opposed = is_overridden(rule.packets, rule.action, earlier)
   match section {
-    :hidden_by_allow => is_unreachable and rule.action == :deny and is_overridden(rule, earlier)
+    :hidden_by_allow => is_unreachable and rule.action == :deny and is_opposed
     :items_hidden_by_allow => verdict is :reachable(_) and has_leaking_item(found, rule, earlier)
-    :hidden_by_deny => is_unreachable and rule.action == :allow and is_overridden(rule, earlier)
-    :redundant => is_unreachable and not is_overridden(rule, earlier)
+    :hidden_by_deny => is_unreachable and rule.action == :allow and is_opposed
+    :redundant => is_unreachable and not is_opposed
     :undecided => verdict is :undecided(_)
     :reachable => verdict is :reachable(_) and not has_leaking_item(found, rule, earlier)
   }

@@ -1,7 +1,8 @@
 // What a line of the file says, and the boxes that stand for it.
 import ./boxes { Family, Field, Packet, PacketBox }
-import ./firewall { Action, Mention, Rule, RuleItem }
-import ./lists { Item, Selection, selects }
+import ./firewall { Action, Mention, Rule }
+import ./lists { Item, RuleItem, Selection, selects }
+import ./packet_sets { PacketSet }
 import ./quotes
 
 pub data Statement { action: Action, protocol: Selection, source: End, destination: End }
@@ -63,12 +64,12 @@ spec fn keeps_unreadable(rule: Rule, statement: Statement) -> Bool {
   }
 }
 
-spec fn has_wide_boxes(rule: Rule, statement: Statement) -> Bool {
+spec fn has_wide_packets(rule: Rule, statement: Statement) -> Bool {
   opaque
 
   if any mention in rule.mentions { mention.is_exception } {
     every packet: Packet {
-      rule.wide_boxes.any(box => box.has(packet)) == lists_describe(statement, packet)
+      rule.wide_packets.has(packet) == lists_describe(statement, packet)
     }
   }
 }
@@ -88,7 +89,7 @@ pub spec fn stands_for(rule: Rule, statement: Statement) -> Bool {
     and (every mention: Mention {
       rule.mentions.has(mention) == has_mention(statement, mention)
     })
-    and has_wide_boxes(rule, statement)
+    and has_wide_packets(rule, statement)
     and rule.is_emptied == (any field: Field { statement.selection(field).selects_nothing(field) })
     and every packet: Packet { rule.matches(packet) == describes(statement, packet) }
 }
@@ -104,12 +105,14 @@ pub fn Statement.rule(self, line: Int, take text: Text) -> Rule {
     short_text: quotes.shorten(text),
     text,
     action: @action,
-    boxes: @boxes(),
+    packets: PacketSet { boxes: @boxes() },
     unreadable: Field.all.flat_map(field => @selection(field).unreadable()),
     is_emptied: Field.all.any(field => @selection(field).is_empty(field)),
     items: Field.all.flat_map(field => @items_to_judge(field)),
     mentions,
-    wide_boxes: if excepts_a_group { @without_exceptions().boxes() } else { [] },
+    wide_packets: PacketSet {
+      boxes: if excepts_a_group { @without_exceptions().boxes() } else { [] },
+    },
   }
 }
 

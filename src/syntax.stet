@@ -78,7 +78,7 @@ pub fn read_firewall(text: Str) -> Firewall {
   // An example can leave out the ports of a protocol that has none, since no rule looks at them.
   claim if succeeds {
     every rule in result.rules {
-      grammar.goes_by_looks(rule) and grammar.items_go_by_looks(rule)
+      grammar.goes_by_looks(rule.packets) and grammar.items_go_by_looks(rule)
     }
   }
 
@@ -145,7 +145,7 @@ spec fn is_rule_for(rule: Rule, line: Int, words: [List<u8>], groups: Groups) ->
   rule.line == line
     and rule.text == words.join(" ")
     and quotes.is_shortened(rule.short_text, rule.text)
-    and grammar.goes_by_looks(rule)
+    and grammar.goes_by_looks(rule.packets)
     and grammar.items_go_by_looks(rule)
     and any statement: Statement {
       grammar.spells(words, groups.defined, statement)

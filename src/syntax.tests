@@ -7,6 +7,8 @@ fn read_rules(text: Str) -> List<Rule> { read_firewall(text).rules }
 
 fn one_rule(text: Str) -> Rule { read_rules(text)[0] }
 
+fn boxes_of(text: Str) -> List<PacketBox> { one_rule(text).packets.boxes }
+
 fn problems_of(rule: Rule) -> List<Text> {
   rule.unreadable.filter_map(item => item.value.problem())
 }
@@ -19,7 +21,7 @@ fn mistake_in(text: Str) -> Text {
 test "each part of a rule goes to its own field" {
   rule = one_rule("deny udp from 10.0.0.0/8 port 53 to 0.0.1.2 port 1024-2047")
   expect rule.action == :deny and rule.is_readable()
-  expect rule.boxes == [
+  expect rule.packets.boxes == [
     PacketBox {
       family: :ipv4,
       protocol: NumberSet(Span.only(17)),
@@ -32,9 +34,9 @@ test "each part of a rule goes to its own field" {
 }
 
 test "a rule has a box for each family that both of its ends allow" {
-  expect one_rule("allow any from any to any").boxes == [everything(:ipv4), everything(:ipv6)]
-  expect one_rule("allow any from any to ::/0").boxes == [everything(:ipv6)]
-  expect one_rule("allow any from 0.0.0.0/0 to ::/0").boxes.is_empty()
+  expect boxes_of("allow any from any to any") == [everything(:ipv4), everything(:ipv6)]
+  expect boxes_of("allow any from any to ::/0") == [everything(:ipv6)]
+  expect boxes_of("allow any from 0.0.0.0/0 to ::/0").is_empty()
 }
 
 test "comments and blank lines are skipped, but counted" {
@@ -82,15 +84,16 @@ test "however its lines end, a file has all its rules read or is refused" (lines
 test "an unreadable address could be any address, and the rest of its rule still counts" {
   rule = one_rule("allow tcp from 10.0.0.256 to ::/0")
   expect problems_of(rule) == ["\"10.0.0.256\" isn't an IPv4 or IPv6 address"]
-  expect rule.boxes == [PacketBox { ..everything(:ipv6), protocol: NumberSet(Span.only(6)) }]
+  expect rule.packets.boxes
+    == [PacketBox { ..everything(:ipv6), protocol: NumberSet(Span.only(6)) }]
   expect one_rule("allow any from here to there").unreadable.size == 2
 }
 
 test "an unreadable address could be of either family, however it's spelled" {
   word = each("10.0.0.1/8", "10.0.0.0/33", "::1/127", "::/129")
   both = [everything(:ipv4), everything(:ipv6)]
-  expect one_rule("allow any from {word} to any").boxes == both
-  expect one_rule("allow any from any to {word}").boxes == both
+  expect boxes_of("allow any from {word} to any") == both
+  expect boxes_of("allow any from any to {word}") == both
 }
 
 test "any other mistake is refused with its line" {
@@ -180,9 +183,9 @@ test "a written packet reads back as a rule for just that packet" (
 ) {
   packet = Packet { ..shape.box(family).example(), protocol }
   rule = one_rule("allow {write_packet(packet) else ""}")
-  expect rule.matches(packet) and rule.boxes.size == 1
-  expect rule.boxes[0].source == NumberSet(Span.only(packet.source))
-  expect rule.boxes[0].destination == NumberSet(Span.only(packet.destination))
+  expect rule.matches(packet) and rule.packets.boxes.size == 1
+  expect rule.packets.boxes[0].source == NumberSet(Span.only(packet.source))
+  expect rule.packets.boxes[0].destination == NumberSet(Span.only(packet.destination))
 }
 
 test "a damaged rule is read or refused, and never panics" (position: u8, new_byte: u8?) {
@@ -193,16 +196,16 @@ test "a damaged rule is read or refused, and never panics" (position: u8, new_by
 }
 
 test "a list matches what any item matches, though they overlap or repeat" {
-  expect one_rule("deny tcp,6 from 10.0.0.0/9,10.128.0.0/9,10.1.2.3 to any port 5-9,1-6,5-9").boxes
-    == one_rule("deny tcp from 10.0.0.0/8 to any port 1-9").boxes
-  expect one_rule("deny tcp from any to any port 8000-8999,80").boxes[0].destination_port.spans()
+  expect boxes_of("deny tcp,6 from 10.0.0.0/9,10.128.0.0/9,10.1.2.3 to any port 5-9,1-6,5-9")
+    == boxes_of("deny tcp from 10.0.0.0/8 to any port 1-9")
+  expect boxes_of("deny tcp from any to any port 8000-8999,80")[0].destination_port.spans()
     == [Span.only(80), Span { low: 8000, high: 8999 }]
 }
 
 test "a list may mix families, and have any as an item" {
   both = [everything(:ipv4), everything(:ipv6)]
-  expect one_rule("allow gre,any from ::/0,0.0.0.0/0 to ::1,any").boxes == both
-  expect one_rule("allow any from ::/0,10.0.0.1 to ::/0").boxes == [everything(:ipv6)]
+  expect boxes_of("allow gre,any from ::/0,0.0.0.0/0 to ::1,any") == both
+  expect boxes_of("allow any from ::/0,10.0.0.1 to ::/0") == [everything(:ipv6)]
 }
 
 test "an empty item is refused, even among addresses" {
@@ -223,7 +226,7 @@ test "with ports, every protocol of a list has to have them" {
 
 test "an unreadable item could be any address, and is given once for each list that has it" {
   rule = one_rule("allow any from b,10.0.0.1,a,b to a")
-  expect rule.boxes == [everything(:ipv4), everything(:ipv6)]
+  expect rule.packets.boxes == [everything(:ipv4), everything(:ipv6)]
   expect unreadable_words(rule) == `"b" "a" "a"`
 }
 
@@ -238,7 +241,7 @@ test "a group isn't a rule, and stands for its items in later rules and groups" 
     deny @both from @any to any port @Risky-2_,80
     """)
   expect rules.map(rule => rule.line) == [5]
-  expect rules[0].boxes == one_rule("deny 6,17 from 10.0.0.1,::1 to any port 22-23,80,445").boxes
+  expect rules[0].packets.boxes == boxes_of("deny 6,17 from 10.0.0.1,::1 to any port 22-23,80,445")
 }
 
 test "a group has to be defined once, before it's used, and be of the right kind" {
@@ -278,18 +281,18 @@ test "a group's unreadable address only affects the rules that use it" {
 test "groups that each use the last one twice don't grow" {
   groups = List.filled_by(100, at => "group ports g{at + 1} @g{at},@g{at}\n").join("")
   rule = one_rule("group ports g0 1,3\n{groups}deny tcp from any to any port @g100")
-  expect rule.boxes == one_rule("deny tcp from any to any port 1,3").boxes
+  expect rule.packets.boxes == boxes_of("deny tcp from any to any port 1,3")
 }
 
 test "each of the five lists may have an exception" {
   rule = one_rule(
     "deny tcp,udp except udp,icmp from ::/0 except ::/1 port 1-9 except 1-4 to any except 8000::/1 port 0-99 except 0,50-200"
   )
-  expect rule.boxes == one_rule("deny tcp from 8000::/1 port 5-9 to ::/1 port 1-49").boxes
+  expect rule.packets.boxes == boxes_of("deny tcp from 8000::/1 port 5-9 to ::/1 port 1-49")
 }
 
 test "an exception of one family leaves all of the other" {
-  expect one_rule("deny any from any except 10.0.0.0/8 to any").boxes[1] == everything(:ipv6)
+  expect boxes_of("deny any from any except 10.0.0.0/8 to any")[1] == everything(:ipv6)
 }
 
 test "a list has at most one exception, which can't be left out" {
@@ -306,7 +309,7 @@ test "an exception doesn't let a protocol that has no ports be listed with them"
 
 test "an unreadable exception takes nothing away, and is a list of its own" {
   rule = one_rule("deny any from x except y,x,::/0,y to any")
-  expect rule.boxes == [everything(:ipv4)] and unreadable_words(rule) == `"x" "y" "x"`
+  expect rule.packets.boxes == [everything(:ipv4)] and unreadable_words(rule) == `"x" "y" "x"`
 }
 
 test "a group keeps its line, its own words and the names of its inner groups" {

@@ -8,7 +8,13 @@ import ./syntax
 
 fn rule_of(take boxes: List<PacketBox>, action: Action = :allow, is_readable: Bool = true) -> Rule {
   smudge = Frozen.of(Item { word: "x", meaning: :unreadable("smudged") })
-  Rule { line: 1, text: "", action, boxes, unreadable: if is_readable { [] } else { [smudge] } }
+  Rule {
+    line: 1,
+    text: "",
+    action,
+    packets: PacketSet { boxes },
+    unreadable: if is_readable { [] } else { [smudge] },
+  }
 }
 
 fn ports(low: u16, high: u16) -> Rule { rule_of([to_ports(low, high)]) }

@@ -2,6 +2,7 @@
 // as spare, including those of its inner groups, and loses those that something may need.
 part group_terms
 
+import ./bare_names
 import ./boxes { Field, Packet, PacketBox }
 import ./covered_items { is_covered }
 import ./findings { Finding, are_findings }
@@ -39,8 +40,8 @@ pub fn find_all(
   // exception.
   claim every finding in result { is_true(finding, file) }
 
-  // Nobody is told to strike from a group that they may have meant to use.
-  claim every finding in result { not may_be_meant(finding.name, file, file.groups) }
+  // Nobody is told to strike from a group that only looks unused because an @ was forgotten.
+  claim every finding in result { not is_under_bare_name(finding.name, file, file.groups) }
 
   var spare = Spare(file.groups), regions = Regions {}
   for at, rule in file.rules {
@@ -57,12 +58,12 @@ pub fn find_all(
     )
   }
 
-  spare.remove_perhaps_meant(file)
+  spare.remove_bare(file)
 
   // Only later groups can name a group, so it's settled by the time that its turn comes.
   for at, group in reverse file.groups {
     invariant spare.is_right(file, file.rules, file.groups[at..])
-    invariant spare.has_none_meant(file, file.groups[at..])
+    invariant spare.has_none_under_bare_name(file, file.groups[at..])
 
     spare.remove_needed_by_group(group)
   }
@@ -252,37 +253,15 @@ fn Spare.in_list(self, mentions: [Mention], field: Field) -> List<Frozen<Item>> 
   items
 }
 
-// An unreadable address that's spelled like a group of addresses may only lack its @.
-fn Spare.remove_perhaps_meant(edit self, file: Firewall) {
-  claim @is_part_of(old self) and @has_none_meant(file, [])
+fn Spare.remove_bare(edit self, file: Firewall) {
+  claim @is_part_of(old self) and @has_none_under_bare_name(file, [])
 
-  words = unreadable_words(file)
-  for at, group in file.groups {
+  names = bare_names.find(file)
+  for at, name in names {
     invariant @is_part_of(old self)
-    invariant every each in file.groups[..at] {
-      if each.kind == :addresses and words.has(each.name) { not @has_any(each.name) }
-    }
+    invariant every each in names[..at] { not @has_any(each) }
 
-    if group.kind == :addresses and words.has(group.name) { @by_group[group.name].clear() }
-  }
-}
-
-fn unreadable_words(file: Firewall) -> Set<Text> {
-  claim every word: Text { result.has(word) == is_written_bare(word, file) }
-
-  var words = Set<Text>()
-  for rule in file.rules { add_unreadable(edit words, rule.unreadable) }
-  for group in file.groups { add_unreadable(edit words, group.items) }
-  words
-}
-
-fn add_unreadable(edit words: Set<Text>, items: [Frozen<Item>]) {
-  claim every word: Text {
-    words.has(word) == ((old words).has(word) or has_unreadable(items, word))
-  }
-
-  for item in items {
-    if item.meaning is :unreadable(_) { words.add(item.word) }
+    @by_group[name].clear()
   }
 }
 

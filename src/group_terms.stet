@@ -38,29 +38,12 @@ spec fn is_readable_item(item: Frozen<Item>, name: Text, groups: [Group]) -> Boo
     and any group in groups { group.name == name and group.items.has(item) }
 }
 
-// An unreadable address is spelled like the name, in a rule or on any group's line.
-spec fn is_written_bare(name: Text, file: Firewall) -> Bool {
+// If a bare name had its @, a list would get this group's items, directly or through `groups`.
+spec fn is_under_bare_name(name: Text, file: Firewall, groups: [Group]) -> Bool {
   opaque
 
-  (any rule in file.rules { has_unreadable(rule.unreadable, name) })
-    or any group in file.groups { has_unreadable(group.items, name) }
-}
-
-spec fn has_unreadable(items: [Frozen<Item>], word: Text) -> Bool {
-  opaque
-
-  any item in items { item.meaning is :unreadable(_) and item.word == word }
-}
-
-// If a forgotten @ were put back, a list would get this group's items, directly or through
-// `groups`.
-spec fn may_be_meant(name: Text, file: Firewall, groups: [Group]) -> Bool {
-  opaque
-
-  any meant in file.groups {
-    meant.kind == :addresses
-      and is_written_bare(meant.name, file)
-      and opens(meant.name, name, groups)
+  any outer in file.groups {
+    bare_names.is_bare(outer, file) and opens(outer.name, name, groups)
   }
 }
 
@@ -101,9 +84,9 @@ spec fn Spare.is_right(self, file: Firewall, rules: [Rule], groups: [Group]) -> 
   }
 }
 
-spec fn Spare.has_none_meant(self, file: Firewall, groups: [Group]) -> Bool {
+spec fn Spare.has_none_under_bare_name(self, file: Firewall, groups: [Group]) -> Bool {
   every name: Text {
-    if @has_any(name) { not may_be_meant(name, file, groups) }
+    if @has_any(name) { not is_under_bare_name(name, file, groups) }
   }
 }
 

@@ -193,7 +193,7 @@ def can_strike(word, name, rules, groups):
     return word not in UNREADABLE
 
 
-def perhaps_meant(rules, groups):
+def under_bare_names(rules, groups):
     """Returns all that the lists could gain if each forgotten @ were put back."""
     lists = [parts for rule in rules for pair in rule.parts for parts in pair] + [group.parts for group in groups.values()]
     names = [f"@{word}" for parts in lists for word in parts if word in UNREADABLE]
@@ -202,9 +202,9 @@ def perhaps_meant(rules, groups):
 
 def check_groups(sections, rules, groups):
     """Checks the section on groups, and takes it out of the list."""
-    entries, struck, meant = [], {}, perhaps_meant(rules, groups)
+    entries, struck, spared = [], {}, under_bare_names(rules, groups)
     for name, group in groups.items():
-        own = [] if name in meant else [word for word in dict.fromkeys(group.parts) if word not in groups]
+        own = [] if name in spared else [word for word in dict.fromkeys(group.parts) if word not in groups]
         words = [word for word in own if can_strike(word, name, rules, groups)]
         struck[name] = group._replace(parts=[part for part in group.parts if part not in words])
         if words:

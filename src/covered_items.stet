@@ -1,14 +1,12 @@
 // Finds the items of an undecided rule that the readable earlier rules cover. A search for each
 // would take far longer than the rule's verdict did, so a list's items are searched together.
-part regions
-
 import ./boxes { Field, Packet, PacketBox }
 import ./firewall { Rule }
 import ./lists { Item, RuleItem, admit }
 import ./number_sets { NumberSet }
 import ./packet_sets { PacketSet }
 import ./spans { Span }
-import ./subtraction { Budget, TooManyBoxes, covers }
+import ./subtraction { Budget, TooManyBoxes }
 import ./verdicts { is_surely_taken }
 
 // No packet reaches the rule by this item, whatever the unreadable addresses were meant to be.
@@ -87,7 +85,7 @@ fn untaken(packets: PacketSet, field: Field, earlier: [Rule]) -> PacketSet {
   PacketSet { boxes: packets.boxes.filter_map(box => untaken_box(box, field, earlier)) }
 }
 
-fn untaken_box(box: PacketBox, field: Field, earlier: [Rule]) -> PacketBox? {
+pub fn untaken_box(box: PacketBox, field: Field, earlier: [Rule]) -> PacketBox? {
   claim every packet: Packet {
     if box.has(packet) {
       (result is some(rest) and rest.has(packet)) or is_surely_taken(packet, earlier)

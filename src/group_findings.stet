@@ -1,24 +1,21 @@
 // Finds the items that can be struck from each group's line. Each group starts with all its items
 // as spare, including those of its inner groups, and loses those that something may need.
-part group_terms
+part group_terms, regions
 
 import ./bare_names
 import ./boxes { Field, Packet, PacketBox }
-import ./covered_items { is_covered }
+import ./covered_items { is_covered, untaken_box }
 import ./findings { Finding, are_findings }
 import ./firewall { Firewall, Group, Mention, Rule }
-import ./lists { Item, Kind, RuleItem }
+import ./lists { Item, Kind, RuleItem, admit }
 import ./packet_sets { PacketSet }
-import ./subtraction { Budget }
-import ./verdicts { Verdict, is_right }
+import ./subtraction { Budget, covers }
+import ./verdicts { Verdict, is_right, is_surely_taken }
 
 // A group, and those of its own words that are unreachable.
 pub data GroupFinding { line: Int, kind: Kind, name: Text, words: List<Text> }
 
 type Spare { by_group: Map<Text, List<Frozen<Item>>> }
-
-// Where the rules so far are known to cover all of a group's spare items, in each kind of list.
-type Regions { by_mention: Map<Mention, List<PacketBox>> = Map() }
 
 // Returns the groups that have unreachable items, in the order of the file. `max_boxes` limits the
 // boxes that are made for all the items of any one rule.
@@ -146,53 +143,6 @@ fn Spare.remove_needed_by_rule(
 // An undecided rule or an exception has no findings, so its spare items are searched for.
 fn is_searched(mention: Mention, rule: Rule, verdict: Verdict) -> Bool {
   mention.is_exception or (verdict is :undecided(_) and rule.is_readable_but_for(mention.field))
-}
-
-// Returns the rule's mentions that may still need a spare item.
-fn Regions.unsettled(
-  edit self,
-  spare: Spare,
-  rule: Rule,
-  earlier: [Rule],
-  verdict: Verdict,
-  max_boxes: Size,
-) -> List<Mention> {
-  proved require @are_right(spare, earlier)
-  claim @are_right(spare, earlier)
-  claim every mention in rule.mentions {
-    result.has(mention) or spare.is_all_unneeded(mention, rule, earlier)
-  }
-
-  // These boxes are extra, so that no search runs out because of them.
-  var budget = Budget { boxes_left: min(max_boxes, covered_items.max_region_boxes) }
-  var mentions = List<Mention>()
-  for mention in rule.mentions {
-    is_settled =
-      is_searched(mention, rule, verdict) and @settle(mention, spare, rule, earlier, edit budget)
-    if not is_settled { mentions.push(mention) }
-  }
-
-  mentions
-}
-
-// Returns true if the regions show that this mention needs none of its group's spare items.
-fn Regions.settle(
-  edit self,
-  mention: Mention,
-  spare: Spare,
-  rule: Rule,
-  earlier: [Rule],
-  edit budget: Budget,
-) -> Bool {
-  proved require @are_right(spare, earlier)
-  claim @are_right(spare, earlier)
-  claim if result { spare.is_all_unneeded(mention, rule, earlier) }
-
-  items = spare.of(mention.group)
-  if items.is_empty() { return true }
-  whole = if mention.is_exception { rule.wide_packets } else { rule.packets }
-  edit known = @by_mention.get_or_insert(mention, [])
-  covered_items.fill_with_regions(edit known, items, mention.field, whole, earlier, edit budget)
 }
 
 fn is_spare(

@@ -17,7 +17,7 @@ spec fn does_without(item: Frozen<Item>, mention: Mention, rule: Rule, earlier: 
   if not mention.is_exception { return is_covered(rule_item, rule.packets, earlier) }
   every packet: Packet {
     if rule.wide_packets.has(packet) and rule_item.admits(packet) {
-      verdicts.is_surely_taken(packet, earlier)
+      is_surely_taken(packet, earlier)
     }
   }
 }
@@ -93,18 +93,6 @@ spec fn Spare.has_none_under_bare_name(self, file: Firewall, groups: [Group]) ->
 spec fn Spare.is_all_unneeded(self, mention: Mention, rule: Rule, earlier: [Rule]) -> Bool {
   every item: Frozen<Item> {
     if @has(mention.group, item) { does_without(item, mention, rule, earlier) }
-  }
-}
-
-spec fn Regions.are_right(self, spare: Spare, earlier: [Rule]) -> Bool {
-  opaque
-
-  every mention: Mention {
-    every item: Frozen<Item> {
-      if @by_mention.get(mention) is some(boxes) and spare.has(mention.group, item) {
-        covered_items.is_covered_in(boxes, RuleItem { field: mention.field, item }, earlier)
-      }
-    }
   }
 }
 

@@ -1,23 +1,85 @@
 // Many rules may name one list, and differ only where the rules that block its items don't look.
 // So this keeps the regions in which all of a list's items are covered, as wide as they can be
 // made, and a rule that lies within them needs no search.
-part of covered_items
+part of group_findings
+
+// Where the rules so far are known to cover all of a group's spare items, in each kind of list.
+type Regions { by_mention: Map<Mention, List<PacketBox>> = Map() }
+
+spec fn Regions.are_right(self, spare: Spare, earlier: [Rule]) -> Bool {
+  opaque
+
+  every mention: Mention {
+    every item: Frozen<Item> {
+      if @by_mention.get(mention) is some(boxes) and spare.has(mention.group, item) {
+        is_covered_in(boxes, RuleItem { field: mention.field, item }, earlier)
+      }
+    }
+  }
+}
 
 // The earlier rules take each packet in the regions that has this item.
-pub spec fn is_covered_in(regions: [PacketBox], rule_item: RuleItem, earlier: [Rule]) -> Bool {
+spec fn is_covered_in(regions: [PacketBox], rule_item: RuleItem, earlier: [Rule]) -> Bool {
   every packet: Packet {
     if covers(regions, packet) and rule_item.admits(packet) { is_surely_taken(packet, earlier) }
   }
 }
 
 // All that one rule may spend on regions, since they may not settle it. Later rules add more.
-pub const max_region_boxes = 200
+const max_region_boxes = 200
 
 // A new region takes a pass over the earlier rules, so it counts as this many boxes.
 const region_cost = 25
 
+// Returns the rule's mentions that may still need a spare item.
+fn Regions.unsettled(
+  edit self,
+  spare: Spare,
+  rule: Rule,
+  earlier: [Rule],
+  verdict: Verdict,
+  max_boxes: Size,
+) -> List<Mention> {
+  proved require @are_right(spare, earlier)
+  claim @are_right(spare, earlier)
+  claim every mention in rule.mentions {
+    result.has(mention) or spare.is_all_unneeded(mention, rule, earlier)
+  }
+
+  // These boxes are extra, so that no search runs out because of them.
+  var budget = Budget { boxes_left: min(max_boxes, max_region_boxes) }
+  var mentions = List<Mention>()
+  for mention in rule.mentions {
+    is_settled =
+      is_searched(mention, rule, verdict) and @settle(mention, spare, rule, earlier, edit budget)
+    if not is_settled { mentions.push(mention) }
+  }
+
+  mentions
+}
+
+// Returns true if the regions show that this mention needs none of its group's spare items.
+fn Regions.settle(
+  edit self,
+  mention: Mention,
+  spare: Spare,
+  rule: Rule,
+  earlier: [Rule],
+  edit budget: Budget,
+) -> Bool {
+  proved require @are_right(spare, earlier)
+  claim @are_right(spare, earlier)
+  claim if result { spare.is_all_unneeded(mention, rule, earlier) }
+
+  items = spare.of(mention.group)
+  if items.is_empty() { return true }
+  whole = if mention.is_exception { rule.wide_packets } else { rule.packets }
+  edit known = @by_mention.get_or_insert(mention, [])
+  add_regions(edit known, items, mention.field, whole, earlier, edit budget)
+}
+
 // Adds regions until they hold the whole rule, and returns whether they do.
-pub fn fill_with_regions(
+fn add_regions(
   edit regions: List<PacketBox>,
   items: [Frozen<Item>],
   field: Field,

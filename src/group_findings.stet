@@ -1,6 +1,6 @@
 // Finds the items that can be struck from each group's line. Each group starts with all its items
 // as spare, including those of its inner groups, and loses those that something may need.
-part group_terms, regions
+part group_terms, regions, rule_needs
 
 import ./bare_names
 import ./boxes { Field, Packet, PacketBox }
@@ -45,14 +45,9 @@ pub fn find_all(
     invariant spare.is_right(file, file.rules[..at], [])
     invariant regions.are_right(spare, file.rules[..at])
 
-    spare.remove_needed_by_rule(
-      rule,
-      file.rules[..at],
-      judged[at],
-      found[at],
-      max_boxes,
-      edit regions,
-    )
+    earlier = file.rules[..at]
+    needs = Needs(spare, rule, earlier, judged[at], found[at], max_boxes, edit regions)
+    spare.remove_needed_by_rule(needs, rule, proof_only(earlier))
   }
 
   spare.remove_bare(file)
@@ -89,118 +84,15 @@ fn Spare.of(self, name: Text) -> [Frozen<Item>] {
   @by_group.get(name) else panic("every group has an entry")
 }
 
-fn Spare.remove_needed_by_rule(
-  edit self,
-  rule: Rule,
-  earlier: [Rule],
-  verdict: Verdict,
-  found: [Finding],
-  max_boxes: Size,
-  edit regions: Regions,
-) {
-  proved require is_right(verdict, rule, earlier) and are_findings(found, verdict, rule, earlier)
-  proved require regions.are_right(self, earlier)
+fn Spare.remove_needed_by_rule(edit self, needs: Needs, rule: Rule, earlier: ProofOnly<[Rule]>) {
+  proved require needs.are_right(self, rule, earlier)
   claim @is_left_by(rule.mentions, rule, earlier, old self)
-  claim regions.are_right(old self, earlier)
 
-  // A rule that ran out has had its boxes.
-  var budget = Budget {
-    boxes_left: if verdict is :undecided(:too_many_boxes) { 0 } else { max_boxes },
+  for at, mention in needs.mentions {
+    invariant @is_left_by(needs.mentions[..at], rule, earlier, old self)
+
+    @by_group[mention.group].retain(item => not needs.has(item, mention, rule))
   }
-
-  mentions = regions.unsettled(self, rule, earlier, verdict, budget.boxes_left)
-  hidden = match verdict {
-    :reachable(_) => hidden_items(found)
-    :undecided(_) => {
-      judgeable =
-        mentions.filter(each => not each.is_exception and is_searched(each, rule, verdict))
-      @find_covered(judgeable, rule.packets, earlier, edit budget)
-    }
-    :unreachable(_) => Set<RuleItem>()
-  }
-
-  // Striking an exception's item widens the rule, and could even make it reachable. Other
-  // exceptions may be struck too, so none is relied on.
-  exceptions = mentions.filter(each => each.is_exception)
-  idle = @find_covered(exceptions, rule.wide_packets, earlier, edit budget)
-
-  prove every rule_item in hidden { is_covered(rule_item, rule.packets, earlier) }
-  prove every mention: Mention {
-    every item: Frozen<Item> {
-      if is_spare(item, mention, rule, verdict, hidden, idle) {
-        does_without(item, mention, rule, earlier)
-      }
-    }
-  }
-
-  for at, mention in mentions {
-    invariant @is_left_by(mentions[..at], rule, earlier, old self)
-
-    @by_group[mention.group].retain(item => is_spare(item, mention, rule, verdict, hidden, idle))
-  }
-}
-
-// An undecided rule or an exception has no findings, so its spare items are searched for.
-fn is_searched(mention: Mention, rule: Rule, verdict: Verdict) -> Bool {
-  mention.is_exception or (verdict is :undecided(_) and rule.is_readable_but_for(mention.field))
-}
-
-fn is_spare(
-  item: Frozen<Item>,
-  mention: Mention,
-  rule: Rule,
-  verdict: Verdict,
-  hidden: Set<RuleItem>,
-  idle: Set<RuleItem>,
-) -> Bool {
-  rule_item = RuleItem { field: mention.field, item }
-  if mention.is_exception { return idle.has(rule_item) }
-  verdict is :unreachable(_) or hidden.has(rule_item) or not rule.packets.has_packet_with(rule_item)
-}
-
-fn hidden_items(found: [Finding]) -> Set<RuleItem> {
-  claim every rule_item in result {
-    any finding in found {
-      finding.verdict is :unreachable(_) and finding.rule_item == rule_item
-    }
-  }
-
-  var hidden = Set<RuleItem>()
-  for finding in found {
-    if finding.verdict is :unreachable(_) { hidden.add(finding.rule_item) }
-  }
-
-  hidden
-}
-
-fn Spare.find_covered(
-  self,
-  mentions: [Mention],
-  packets: PacketSet,
-  earlier: [Rule],
-  edit budget: Budget,
-) -> Set<RuleItem> {
-  claim every rule_item in result { is_covered(rule_item, packets, earlier) }
-
-  var covered = Set<RuleItem>()
-  for field in Field.all {
-    items = @in_list(mentions, field)
-    if items.is_empty() { continue }
-    for item in covered_items.find(items, field, packets, earlier, edit budget) {
-      covered.add(RuleItem { field, item })
-    }
-  }
-
-  covered
-}
-
-fn Spare.in_list(self, mentions: [Mention], field: Field) -> List<Frozen<Item>> {
-  var items = List<Frozen<Item>>()
-  for mention in mentions {
-    if mention.field == field { items.extend(@of(mention.group)) }
-  }
-
-  items
 }
 
 fn Spare.remove_bare(edit self, file: Firewall) {

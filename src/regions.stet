@@ -31,31 +31,29 @@ const max_region_boxes = 200
 // A new region takes a pass over the earlier rules, so it counts as this many boxes.
 const region_cost = 25
 
-// Returns the rule's mentions that may still need a spare item.
+// Returns those of the mentions that still need a search.
 fn Regions.unsettled(
   edit self,
+  mentions: [Mention],
   spare: Spare,
   rule: Rule,
   earlier: [Rule],
-  verdict: Verdict,
   max_boxes: Size,
 ) -> List<Mention> {
   proved require @are_right(spare, earlier)
   claim @are_right(spare, earlier)
-  claim every mention in rule.mentions {
+  claim every mention in mentions {
     result.has(mention) or spare.is_all_unneeded(mention, rule, earlier)
   }
 
   // These boxes are extra, so that no search runs out because of them.
   var budget = Budget { boxes_left: min(max_boxes, max_region_boxes) }
-  var mentions = List<Mention>()
-  for mention in rule.mentions {
-    is_settled =
-      is_searched(mention, rule, verdict) and @settle(mention, spare, rule, earlier, edit budget)
-    if not is_settled { mentions.push(mention) }
+  var unsettled = List<Mention>()
+  for mention in mentions {
+    if not @settle(mention, spare, rule, earlier, edit budget) { unsettled.push(mention) }
   }
 
-  mentions
+  unsettled
 }
 
 // Returns true if the regions show that this mention needs none of its group's spare items.
@@ -73,9 +71,9 @@ fn Regions.settle(
 
   items = spare.of(mention.group)
   if items.is_empty() { return true }
-  whole = if mention.is_exception { rule.wide_packets } else { rule.packets }
+  packets = packets_at_stake(rule, mention.is_exception)
   edit known = @by_mention.get_or_insert(mention, [])
-  add_regions(edit known, items, mention.field, whole, earlier, edit budget)
+  add_regions(edit known, items, mention.field, packets, earlier, edit budget)
 }
 
 // Adds regions until they hold the whole rule, and returns whether they do.

@@ -390,13 +390,19 @@ spec fn end_text(protocol: u8, address: [u8], port: u16) -> [u8] {
 // The words for a packet's protocol and addresses.
 pub spec data Names { protocol: [u8], source: [u8], destination: [u8] }
 
-pub spec fn shows_with(names: Names, text: [u8], packet: Packet) -> Bool {
+spec fn is_spelled_with(names: Names, text: [u8], packet: Packet) -> Bool {
+  opaque
+
   source = end_text(packet.protocol, names.source, packet.source_port)
   destination = end_text(packet.protocol, names.destination, packet.destination_port)
   protocols_in(names.protocol) == Span.only(packet.protocol)
+    and text == names.protocol + " from " + source + " to " + destination
+}
+
+pub spec fn shows_with(names: Names, text: [u8], packet: Packet) -> Bool {
+  is_spelled_with(names, text, packet)
     and addresses.was_written(packet.family, packet.source, names.source)
     and addresses.was_written(packet.family, packet.destination, names.destination)
-    and text == names.protocol + " from " + source + " to " + destination
 }
 
 // The text gives everything that `look_alike` compares, each part in its own place.

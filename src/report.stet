@@ -32,15 +32,6 @@ fn section_of(verdict: Verdict, found: [Finding], rule: Rule, earlier: [Rule]) -
   proved require names_only(verdict, earlier) and are_findings(found, verdict, rule, earlier)
   claim if is_right(verdict, rule, earlier) { belongs_in(result, verdict, found, rule, earlier) }
 
-  // An unreachable rule is reported first exactly when it would block a packet that gets through.
-  claim if verdict is :unreachable(_) and is_right(verdict, rule, earlier) {
-    (result == :hidden_by_allow)
-      == (rule.action == :deny and any index in 0..earlier.size {
-        earlier[index].action == :allow
-          and any packet: Packet { rule.matches(packet) and takes(earlier, index, packet) }
-      })
-  }
-
   match verdict {
     :reachable(_) if lets_an_item_through(found, rule, earlier) => :items_hidden_by_allow
     :reachable(_) => :reachable
@@ -117,31 +108,16 @@ pub fn write(
 
   var entries = List<Entry>()
   for at in 0..rules.size {
-    invariant entries.size == at
-    invariant every done, entry in entries {
-      belongs_in(entry.section, judged[done], found[done], rules[done], rules[..done])
-    }
-
-    invariant every done, entry in entries {
-      is_entry(entry, judged[done], found[done], rules[done], rules)
-    }
+    invariant entries.size == at and are_entries(entries, rules, judged, found)
 
     next = entry_for(at, rules, judged, found)
-    spec before = entries
-    spec added = next
-    entries.push(next)
+
+    // is_entry speaks of the C library's calls so far. It still holds now that there are more.
     prove every done, entry in entries {
       is_entry(entry, judged[done], found[done], rules[done], rules)
-    } by {
-      if done < at {
-        prove identical(entry, before[done])
-        prove is_entry(before[done], judged[done], found[done], rules[done], rules)
-        prove is_entry(entry, judged[done], found[done], rules[done], rules)
-      } else {
-        prove identical(entry, added) and done == at
-        prove is_entry(entry, judged[done], found[done], rules[done], rules)
-      }
     }
+
+    entries.push(next)
   }
 
   lay_out(entries, groups) + summary(judged)

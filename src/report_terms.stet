@@ -87,15 +87,26 @@ spec fn names_briefly(text: [u8], hiders: [Hider], rules: [Rule]) -> Bool {
 // What a rule does to a packet is only stated outright if no unreadable rule could take it sooner.
 // Otherwise the text names one that could.
 spec fn tells_fate(text: [u8], packet: Packet, rule: Rule, earlier: [Rule]) -> Bool {
-  if every other in earlier { other.is_readable() or not other.matches(packet) } {
+  if passes_unreadable(packet, earlier) {
     gives_packet(text, "  which " + does(rule.action), packet)
   } else {
     any other in earlier {
-      not other.is_readable()
-        and other.matches(packet)
+      is_unreadable_match(other, packet)
         and gives_packet(text, which_unless(other) + does(rule.action), packet)
     }
   }
+}
+
+spec fn passes_unreadable(packet: Packet, earlier: [Rule]) -> Bool {
+  opaque
+
+  every other in earlier { other.is_readable() or not other.matches(packet) }
+}
+
+spec fn is_unreadable_match(other: Rule, packet: Packet) -> Bool {
+  opaque
+
+  not other.is_readable() and other.matches(packet)
 }
 
 spec fn does(action: Action) -> [u8] {

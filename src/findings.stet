@@ -111,6 +111,7 @@ fn judge_item(
 
   if probes.reach_by(rule_item) { return none }
   packets = rule.packets.cut_down_to([rule_item.item], rule_item.field)
+  prove is_cut_down(packets, rule, rule_item)  // The list has just this item.
   if packets.boxes.is_empty() { return none }
   verdict = judge_within(packets, earlier, max_boxes)
   :reachable(packet) = verdict else return Finding { rule_item, packets, verdict }

@@ -44,7 +44,11 @@ fn Needs.new(
   claim regions.are_right(spare, earlier)
 
   var unsearched = List<Mention>(), searched = List<Mention>()
-  for mention in rule.mentions {
+  for at, mention in rule.mentions {
+    invariant every each in rule.mentions[..at] {
+      unsearched.has(each) or searched.has(each) or spare.is_all_unneeded(each, rule, earlier)
+    }
+
     match evidence_for(mention, rule, verdict) {
       :verdict => {}  // All of its items are covered.
       :findings | :nothing => unsearched.push(mention)
@@ -56,6 +60,10 @@ fn Needs.new(
   limit = if verdict is :undecided(:too_many_boxes) { 0 } else { max_boxes }
   unsettled = regions.unsettled(searched, spare, rule, earlier, limit)
   var covered = search_lists(unsettled, spare, rule, earlier, limit)
+  prove every finding in found {
+    if finding.verdict is :unreachable(_) { is_covered(finding.rule_item, rule.packets, earlier) }
+  }
+
   add_unreachable(edit covered, found)
   Needs { mentions: unsearched + unsettled, covered }
 }

@@ -105,14 +105,12 @@ pub fn Statement.rule(self, line: Int, take text: Text) -> Rule {
     short_text: quotes.shorten(text),
     text,
     action: @action,
-    packets: PacketSet { boxes: @boxes() },
+    packets: @packets(),
     unreadable: Field.all.flat_map(field => @selection(field).unreadable()),
     is_emptied: Field.all.any(field => @selection(field).is_empty(field)),
     items: Field.all.flat_map(field => @items_to_judge(field)),
     mentions,
-    wide_packets: PacketSet {
-      boxes: if excepts_a_group { @without_exceptions().boxes() } else { [] },
-    },
+    wide_packets: if excepts_a_group { @wide_packets() } else { PacketSet { boxes: [] } },
   }
 }
 
@@ -147,12 +145,16 @@ fn Statement.items_to_judge(self, field: Field) -> List<RuleItem> {
   items.map(item => RuleItem { field, item })
 }
 
-fn Statement.boxes(self) -> List<PacketBox> {
-  claim every packet: Packet {
-    result.any(box => box.has(packet)) == describes(self, packet)
-  }
+fn Statement.packets(self) -> PacketSet {
+  claim every packet: Packet { result.has(packet) == describes(self, packet) }
 
-  Family.all.filter_map(family => @box_for(family))
+  PacketSet { boxes: Family.all.filter_map(family => @box_for(family)) }
+}
+
+fn Statement.wide_packets(self) -> PacketSet {
+  claim every packet: Packet { result.has(packet) == lists_describe(self, packet) }
+
+  @without_exceptions().packets()
 }
 
 // A packet's two addresses are of one family, so this is none if either end has only the other.

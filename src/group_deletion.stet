@@ -120,7 +120,7 @@ proof fn thinning_changes_only_what_is_taken(
 
     // A rule matches if each of its fields does, so what holds of each field holds of the rule.
     describes_by_field(said.written, packet)
-    describes_by_field(said.meant, packet)
+    describes_by_field(said.meant, packet)  // This is the version that both are compared with.
     describes_by_field(said.struck, packet)
   }
 }

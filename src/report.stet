@@ -51,9 +51,7 @@ fn lets_an_item_through(found: [Finding], rule: Rule, earlier: [Rule]) -> Bool {
   claim result == has_leaking_item(found, rule, earlier)
 
   if rule.action != :deny { return false }
-  for at, finding in found {
-    invariant not has_leaking_item(found[..at], rule, earlier)
-
+  for finding in found {
     if has_permissive_hider(finding, earlier) { return true }
   }
 

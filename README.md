@@ -1,36 +1,53 @@
 # deadrules
 
-Finds the firewall rules, and the items of their lists, that no packet can reach. It names the
-earlier rules that hide them, and gives an example packet for every rule that still matters. The
-first match wins.
+After years of additions, nobody knows which of a firewall's rules still do anything. Give deadrules
+the ordered list, where the first match wins, and it finds the rules that no packet can reach. It
+names the earlier rules that hide them, and gives an example packet for every rule that still
+matters. It also finds the items of lists and groups that you can do without.
 
-    stet release -o out/deadrules       # needs a C compiler; ship the whole of out/
-    out/deadrules samples/office.rules
+It's proved that deleting what it calls unreachable changes no packet's fate. That relies on the C
+library to read addresses rightly, which is only tested. The last two sections say just what's
+proved and what isn't.
 
-The report begins like this, and samples/office.report has all of it:
+## Running it
+
+Build it with this command, which needs a C compiler. If you ship it, ship the whole of out/.
+
+    stet release -o out/deadrules
+
+Here two rules let each floor of an office reach the servers, and a third is meant to protect the
+database:
+
+    out/deadrules <<'END'
+    allow tcp from 10.1.0.0/17 to 10.2.0.0/24
+    allow tcp from 10.1.128.0/17 to 10.2.0.0/24
+    deny tcp from 10.1.0.0/16 to 10.2.0.20 port 5432
+    END
+
+The report shows that the third rule blocks nothing, because the first two hide it between them:
 
     Blocking rules hidden by permissive ones (1)
-      line 14: deny tcp from 10.1.0.0/16 to 10.2.0.20 port 5432
-        hidden by line 10: allow tcp from 10.1.0.0/17 to 10.2.0.0/24
+      line 3: deny tcp from 10.1.0.0/16 to 10.2.0.20 port 5432
+        hidden by line 1: allow tcp from 10.1.0.0/17 to 10.2.0.0/24
           which lets through tcp from 10.1.0.1 port 49152 to 10.2.0.20 port 5432
-        hidden by line 11: allow tcp from 10.1.128.0/17 to 10.2.0.0/24
+        hidden by line 2: allow tcp from 10.1.128.0/17 to 10.2.0.0/24
           which lets through tcp from 10.1.128.1 port 49152 to 10.2.0.20 port 5432
 
-Then come the blocking rules with items hidden by permissive ones, the permissive rules hidden by
-blocking ones, the other unreachable rules, the undecided ones, the groups with unreachable items
-and the reachable rules. With no file, or `-`, it reads standard input. It exits with 1 if any rule,
-or any item named below a rule, is unreachable or undecided, 0 if none is, and 2 on an error.
+    Reachable rules (2)
+      line 1: allow tcp from 10.1.0.0/17 to 10.2.0.0/24
+        reached by tcp from 10.1.0.1 port 49152 to 10.2.0.1 port 443
+      line 2: allow tcp from 10.1.128.0/17 to 10.2.0.0/24
+        reached by tcp from 10.1.128.1 port 49152 to 10.2.0.1 port 443
 
-A run is a longest stretch of one rule's hiders that have the same action. In a run of more than
-ten, the first and the last are printed as above, and one line between them names the rest:
+    3 rules: 1 unreachable, 0 undecided, 2 reachable
 
-        hidden by 9 more deny rules: lines 2-6, 8, 10-12
+It reads standard input if you give it no file, or `-`. For a larger example, run
+`out/deadrules samples/office.rules`, whose report is in samples/office.report.
 
-Where a rule is quoted below another, each of its lists and exceptions that has more than ten items
-is cut to the first ten, followed by `,...`. They're counted as they're written, so an `@NAME` is
-one and a repeat counts again. The rule's own entry gives it in full.
+It exits with 1 if any rule, or any item named below a rule, is unreachable or undecided. It exits
+with 0 if none is, and with 2 on an error.
 
-## Rules
+## Writing rules
 
 A rule is one line, and `#` starts a comment. Lines end with LF or CR LF. A file with another kind
 of line break inside a line, such as a lone CR, is refused, since a comment could hide a rule there.
@@ -46,13 +63,15 @@ of line break inside a line, such as a lone CR, is refused, since a comment coul
 
 **Warning:** an IPv4-mapped address, such as `::ffff:10.0.0.1`, is taken to be IPv6 only. The
 verdicts don't hold for a firewall that matches IPv4 packets against such addresses. There, deleting
-a rule that's called unreachable could change a packet's fate.
+a rule or striking an item that's called unreachable could change a packet's fate.
 
 Where a syntax error or an unreadable address's reason quotes a word, each byte outside printable
 ASCII is written as `\xNN`. So a stray byte order mark shows as `"\xef\xbb\xbfdeny"`. Bytes that
 aren't UTF-8 show as `\xef\xbf\xbd`.
 
 ## Lists, groups and exceptions
+
+One rule can name many hosts, ports or protocols, and can leave some of them out:
 
     group addresses admins 10.1.8.10,10.1.8.11
     group addresses servers 10.2.0.0/24,2001:db8:2::/64
@@ -69,12 +88,40 @@ aren't UTF-8 show as `\xef\xbf\xbd`.
   `any except 10.0.0.0/8` still covers all of IPv6. With `port`, each protocol before `except` has
   to be tcp, udp or sctp. If an exception leaves nothing of a list, the rule is unreachable.
 
-## Hidden items
+## Reading the report
+
+The sections come in this order, and any that's empty is left out:
+
+1. Blocking rules hidden by permissive ones
+2. Blocking rules with items hidden by permissive ones
+3. Permissive rules hidden by blocking ones
+4. Other unreachable rules
+5. Undecided rules
+6. Groups with unreachable items
+7. Reachable rules
+
+The earlier rules that take an unreachable rule's packets are its hiders, and a run is a longest
+stretch of them that have the same action. In a run of more than ten, the first and the last are
+printed in full, and one line between them names the rest:
+
+        hidden by 9 more deny rules: lines 2-6, 8, 10-12
+
+Where a rule is quoted below another, each of its lists and exceptions that has more than ten items
+is cut to the first ten, followed by `,...`. They're counted as they're written, so an `@NAME` is
+one and a repeat counts again. The rule's own entry gives it in full.
+
+### Hidden items
 
 A rule can be reachable while one of its items isn't. So each item of a reachable rule is judged as
 if its list had that item alone, with all the exceptions kept. That's done for every list with two
 or more different words once its groups are opened, but not for an exception's own items. An item
-is named if it's unreachable or undecided, unless it matches no packet:
+is named if it's unreachable or undecided, unless it matches no packet. Take these rules:
+
+    group ports remote 22,23
+    allow tcp from any to any port 23
+    deny tcp from any to any port @remote
+
+Their report begins like this:
 
     Blocking rules with items hidden by permissive ones (1)
       line 3: deny tcp from any to any port @remote
@@ -92,14 +139,14 @@ you edit a group, read the report's section "Groups with unreachable items". If 
 listed there, strike it from that rule alone, by writing out the rest or giving the rule its own
 group.
 
-## Groups with unreachable items
+### Groups with unreachable items
 
 This section lists what you can strike from each group's line. It doesn't change the summary or the
-exit code.
+exit code. For the rules above, it says that the group can do without port 23:
 
     Groups with unreachable items (1)
       line 1: group ports remote
-        unreachable: 23,513
+        unreachable: 23
 
 A group's own items are the words on its line, other than `@NAME`s. One is listed if no packet
 reaches any rule by it, in any list that names the group, directly or through other groups. So an
@@ -110,7 +157,8 @@ that a list gets from several places counts for each of them. These are left out
 - **An item that an exception needs,** because one of its packets could reach that rule if the rule
   had no exceptions. Striking it could change that packet's fate, even if the rule is unreachable.
 - **An item that's in doubt.** It may give a packet to a rule that has an unreadable address in
-  another list, only an unreadable rule may hide it, or the boxes ran out.
+  another list, only an unreadable rule may hide it, or the boxes ran out. The report doesn't say
+  when a higher `--max-boxes` would list more.
 - **All of a group whose `@` may be forgotten.** If an unreadable address is spelled exactly like
   the name of a group of addresses, nothing is listed under that group, nor under any that it names,
   directly or through others. The word may be in any rule, exception or group, above or below the
@@ -121,7 +169,7 @@ You can strike all that's listed at once. A list can't be empty, so if nothing i
 delete its line and each `@NAME` for it. If that empties an exception, drop its `except`. If it
 empties another of a rule's lists, delete the rule.
 
-## Odd examples
+### Odd examples
 
 A packet is odd if it's icmpv6 over IPv4, or icmp over IPv6. No ordinary host sends one, but it can
 be forged. So both protocols match in both families, and a rule that only odd packets reach is
@@ -135,11 +183,13 @@ There are two exceptions. Unreadable rules may be able to take all of a reachabl
 packets, so mend those first. Or the boxes may have run out in the search for another example, which
 a higher `--max-boxes` may find.
 
-## Undecided rules
+### Undecided rules
+
+The program doesn't guess. It leaves a rule undecided for one of three reasons:
 
 - **Its address is unreadable.** That includes a prefix with bits set beyond it, like `10.0.0.1/8`.
-  One anywhere in its lists, groups or exceptions is enough. Such a rule hides nothing, even by its
-  readable items.
+  One anywhere in its lists, groups or exceptions is enough, even if earlier rules cover all that
+  it could mean. Such a rule hides nothing, even by its readable items.
 - **It depends on such a rule.** An unreadable item could have meant any address, and an unreadable
   exception may take nothing away. A later rule is still decided if its verdict is the same whatever
   was meant. If the packet beside one of its hiders could stop sooner, the report says
@@ -148,6 +198,8 @@ a higher `--max-boxes` may find.
   aren't multiplied out. It's cut up until each piece lies inside an earlier rule, or one has a
   packet that's in none. `--max-boxes N` limits the new boxes for each rule and for each item, and
   is 100,000 by default.
+
+## Speed and limits
 
 Time grows with the square of the number of rules, or faster if many of them cross. On one core,
 1,000 ordinary rules took 0.1 seconds, 10,000 took 3 seconds and 50,000 took about a minute. A bogon
@@ -201,7 +253,7 @@ mistyped address, so "whatever it was meant to be" doesn't include a misspelled 
 - Each group is kept, in order, with the groups that its line names. So are the groups that each of
   a rule's lists and exceptions names.
 
-**Judging** (src/verdicts.stet, src/findings.stet)
+**Judging** (src/verdicts.stet, src/hiders.stet, src/findings.stet)
 - Deleting all the rules called unreachable, and striking any or all of the items called unreachable
   from their own rules, changes no packet's fate, whatever the unreadable rules were meant to be
   (src/deletion.stet).
@@ -257,26 +309,28 @@ mistyped address, so "whatever it was meant to be" doesn't include a misspelled 
 - A run without an error prints that report and nothing else. It exits with 0 if every rule is
   reachable and no item is named below one, and else with 1.
 
-## What isn't
+## What isn't proved
 
-**Checked on every run:** nothing is proved of the C code, which runs in a sandbox. Each address
-that inet_pton reads, and each one in an example packet, is written by inet_ntop and has to parse
-again to the same bytes. It's proved that no rule or example uses one without that check, but a
-library that was wrong in the same way in both directions would pass it.
+**Addresses are checked on every run.** Nothing is proved of the C code, which runs in a sandbox.
+Each address that inet_pton reads, and each one in an example packet, is written by inet_ntop and
+has to parse again to the same bytes. It's proved that no rule or example uses one without that
+check, but a library that was wrong in the same way in both directions would pass it.
 
-**Only tested:**
-- That inet_pton and inet_ntop, as src/inet.c calls them, read and write addresses rightly.
-- The command line, getting the text from a file or standard input, and the error messages.
-- That a quoted word's bytes are spelled out, and that the odd protocols are the right ones.
-- The titles of the later sections, the reasons given for an unreadable address, for too many boxes
-  and for a rule that matches no packet, and that no control character reaches the terminal.
-- That a rule's items are named once each, in order, and with the right field. The same goes for
-  the reasons for its unreadable addresses.
-- That no unreachable item of a group is missed, that groups and their items are listed once each
-  and in order, and that a group has the right line number.
-- That reading and reporting don't panic or hang, that finding a group's items doesn't panic, and
-  that the search stays shallow enough for the stack. If the C library crashes, the program panics.
-- The speed, and that the default limit is enough for ordinary firewalls.
+**These things are only tested:**
+- inet_pton and inet_ntop, as src/inet.c calls them, read and write addresses rightly.
+- The command line is understood, the text is read from a file or standard input, and the error
+  messages are right.
+- A quoted word's bytes are spelled out, and the odd protocols are the right ones.
+- The later sections have the right titles, and the right reasons are given for an unreadable
+  address, for too many boxes and for a rule that matches no packet.
+- No control character reaches the terminal.
+- A rule's items are named once each, in order, and with the right field. The same goes for the
+  reasons for its unreadable addresses.
+- No unreachable item of a group is missed, groups and their items are listed once each and in
+  order, and a group has the right line number.
+- Reading and reporting don't panic or hang, finding a group's items doesn't panic, and the search
+  stays shallow enough for the stack. If the C library crashes, the program panics.
+- The program is fast enough, and the default limit is enough for ordinary firewalls.
 
 test/reference.py compares the built program with a separate simulation on 1,000 random firewalls,
 and test/list_reference.py on 1,000 more with lists, groups and exceptions. test/large.py runs it on
@@ -285,3 +339,5 @@ test/item_cost.py and test/group_cost.py time the items and the section on group
 firewalls with large groups. test/every_port.py has it report on every port, protocol and prefix
 length. Other tests give it a C library that's wrong about one address, and follow that through to
 the report and the exit code.
+
+To check all of this, run `stet prove --thorough` and then `stet test --thorough --scripts`.
